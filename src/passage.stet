@@ -1,0 +1,68 @@
+// A stretch of typed text, with the splits and joins that were made in it by hand.
+//
+// A position is a gap between characters: 0 is before the first, and `size()` is after the last.
+
+// Zero width space, where a line may break.
+pub const break_mark: Char = '\u{200b}'
+
+// Word joiner, where a line may not.
+pub const join_mark: Char = '\u{2060}'
+
+pub type Decision = undecided | join | split
+
+// When two decisions land on one gap, a split wins, so that two names never fuse by accident.
+table stronger(first: Decision, second: Decision) -> Decision {
+  :split | _      => :split
+  _      | :split => :split
+  :join  | _      => :join
+  _      | :join  => :join
+  _      | _      => :undecided
+}
+
+pub type Passage { pub readonly chars: List<Char>, pub readonly decisions: List<Decision> }
+  // There's a decision for each gap, including those at the two ends.
+  claim @decisions.size == @chars.size + 1
+  // The two invisible marks are decisions, and never text.
+  claim every char in @chars { char != break_mark and char != join_mark }
+
+pub fn Passage.size(self) -> Size { @chars.size }
+
+// Reads text in which a break mark stands for a split, and a join mark for a join.
+pub fn Passage.from_marked(marked: [Char]) -> Passage {
+  claim result.chars == marked.filter(char => char != break_mark and char != join_mark)
+
+  var chars = List<Char>(), decisions = List<Decision>(), pending = Decision.undecided
+  for char in marked {
+    if char == break_mark {
+      pending = :split
+    } else if char == join_mark {
+      pending = stronger(pending, :join)
+    } else {
+      chars.push(char)
+      decisions.push(replace(edit pending, :undecided))
+    }
+  }
+
+  decisions.push(pending)
+  Passage { chars, decisions }
+}
+
+pub fn Passage.from_draft(draft: Str) -> Passage { Passage.from_marked(draft.char_list()) }
+
+// Returns the text with a mark for each decision, which is how a draft is saved.
+pub fn Passage.draft(self) -> Text {
+  var draft = ""
+  for at, decision in @decisions {
+    match decision {
+      :split => draft.push_char(break_mark)
+      :join => draft.push_char(join_mark)
+      :undecided => {}
+    }
+
+    if @chars.get(at) is some(char) { draft.push_char(char) }
+  }
+
+  draft
+}
+
+pub fn Passage.text(self, from: Size, to: Size) -> Text { Text.from_chars(@chars[from..to]) }
