@@ -7,3 +7,11 @@ test "the marks are Unicode's nonspacing marks of Thai, and sara am" {
     expect is_mark(char) == (is_nonspacing or char == 'ำ')
   }
 }
+
+fn divides(before: Str, after: Str) -> Bool { may_divide(before.char_list(), after.char_list()) }
+
+test "a syllable isn't divided" {
+  expect not divides("โ", "รง") and not divides("ห", "าด") and not divides("กะรั", "น")
+  expect not divides("ชั้", "น") and not divides("อินน", "ท์") and not divides("สิท", "ธิ์")
+  expect divides("หาด", "ทราย") and divides("มี", "เตียง") and divides("ที่", "นี่")
+}

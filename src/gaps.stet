@@ -1,0 +1,107 @@
+// What each gap between characters allows, before the word list is asked.
+import unicode
+import ./passage { Decision, Passage }
+import ./thai
+
+// A cluster is what a reader sees as one character, such as a letter with its marks. A row can't
+// wrap at a `word_edge`, such as the one before a comma.
+pub table Gap | is_boundary: Bool | may_wrap: Bool {
+  in_cluster  | false             | false
+  in_word     | false             | false
+  word_edge   | true              | false
+  after_space | true              | true
+  word_break  | true              | true
+}
+
+// `opening` punctuation belongs with what follows it, `closing` with what it follows, and
+// `binding`, such as a period or a straight quote, with both.
+pub type Kind = thai | foreign | space | opening | closing | binding
+
+// A no-break space isn't one of these.
+pub fn is_space(char: Char) -> Bool {
+  char is ' ' | '\t' | '\r' | '\n' | '\u{2002}'..='\u{2006}' | '\u{2008}'..='\u{200a}' | '\u{3000}'
+}
+
+pub fn kind_of(char: Char) -> Kind {
+  if thai.is_letter(char) { return :thai }
+  if is_space(char) { return :space }
+  if thai.is_suffix_sign(char) or char is ',' | ';' | ':' | '!' | '?' | '/' | '%' {
+    return :closing
+  }
+
+  if unicode.is_letter(char) or unicode.is_digit(char) { return :foreign }
+  match unicode.category(char) {
+    :open_punctuation | :initial_punctuation => :opening
+    :close_punctuation | :final_punctuation | :other_symbol => :closing
+    :dash_punctuation if char != '\u{2011}' => :closing
+    else => :binding
+  }
+}
+
+// Only a gap beside Thai gets a break, so that a price or a web address is exported as it is.
+table gap_between(before: Kind, after: Kind) -> Gap {
+  :thai or :foreign or :closing | :thai                => :word_break
+  :thai                         | :foreign or :opening => :word_break
+  :foreign                      | :foreign             => :in_word
+  _                             | _                    => :word_edge
+}
+
+// Returns whether each gap is between clusters.
+pub fn cluster_edges(chars: [Char]) -> List<Bool> {
+  claim result.size == chars.size + 1 and result[0] and result[chars.size]
+  claim every at in 1..chars.size {
+    if thai.is_mark(chars[at]) and chars[at - 1] != '\n' { not result[at] }
+  }
+
+  var starts_grapheme = List.filled(chars.size, false), start = 0
+  for grapheme in unicode.graphemes(Text.from_chars(chars)) {
+    starts_grapheme[start] = true
+    start += grapheme.char_count()
+  }
+
+  List.filled_by(chars.size + 1, at => {
+    at == 0
+      or at == chars.size
+      or chars[at - 1] == '\n'
+      or (starts_grapheme[at] and not thai.is_mark(chars[at]))
+  })
+}
+
+// Returns true if a word has to end here, whatever the word list says.
+pub fn is_forced(source: Passage, at: Size) -> Bool {
+  at == 0
+    or at == source.size()
+    or source.decisions[at] is :split
+    or is_space(source.chars[at - 1])
+    or is_space(source.chars[at])
+}
+
+// `before` is the kind of the cluster that ends at this gap.
+fn gap_between_clusters(source: Passage, at: Size, before: Kind) -> Gap {
+  if at == 0 or at == source.size() { return :word_edge }
+  (previous, next) = (source.chars[at - 1], source.chars[at])
+  if previous == '\n' or is_space(next) { return :word_edge }
+  if is_space(previous) {
+    return if thai.is_suffix_sign(next) { :word_edge } else { :after_space }
+  }
+
+  match source.decisions[at] {
+    :split => :word_break
+    :join => :in_word
+    :undecided if thai.may_divide(source.chars[..at], source.chars[at..]) =>
+      gap_between(before, kind_of(next))
+    :undecided => :in_word
+  }
+}
+
+// Returns what each gap would be if a word ended wherever one can.
+pub fn possible(source: Passage) -> List<Gap> {
+  edges = cluster_edges(source.chars)
+  var gaps = List<Gap>(), before = Kind.space
+  for at, is_edge in edges {
+    gaps.push(if is_edge { gap_between_clusters(source, at, before) } else { :in_cluster })
+    if is_edge and at < source.size() { before = kind_of(source.chars[at]) }
+  }
+
+  gaps
+}
