@@ -1,5 +1,6 @@
 // Tests write a split by hand as | and a join by hand as +.
 import ./passage { Passage }
+import ./word_list { WordList }
 
 pub fn marked(notation: Str) -> Text { notation.replace("|", "\u{200b}").replace("+", "\u{2060}") }
 
@@ -8,3 +9,44 @@ pub fn unmarked(text: Str) -> Text { text.replace("\u{200b}", "|").replace("\u{2
 pub fn passage_of(notation: Str) -> Passage { Passage.from_draft(marked(notation)) }
 
 pub fn notation_of(source: Passage) -> Text { unmarked(source.draft()) }
+
+pub fn sample_words() -> WordList {
+  WordList.parse(
+    "ตา ตาก กลม ลม ไป หา หาม เห สี มเหสี โรง แรม โรงแรม ห้อง พัก หาด ป่า ตอง มี ที่ ดี ใกล้ น้ำ".replace(
+      " ",
+      "\n",
+    )
+  )
+}
+
+// Generated texts are made of these, so that they have words, stray marks and decisions.
+pub table Piece | notation: Str {
+  eye           | "ตา"
+  letter        | "ก"
+  wind          | "ลม"
+  hotel         | "โรงแรม"
+  water         | "น้ำ"
+  leading_vowel | "เ"
+  upper_vowel   | "\u{e35}"
+  lower_vowel   | "\u{e38}"
+  tone          | "\u{e48}"
+  repeat        | "ๆ"
+  latin         | "ab"
+  emoji         | "👨‍👩‍👧"
+  bracket       | "("
+  space         | " "
+  tab           | "\t"
+  newline       | "\n"
+  crlf          | "\r\n"
+  split         | "|"
+  join          | "+"
+}
+
+pub fn spelled(pieces: [Piece]) -> Text { pieces.map(piece => piece.notation).join("") }
+
+// The marks that are written above or below a letter, listed apart from the program's own ranges.
+pub fn is_above_or_below(char: Char) -> Bool {
+  "\u{e31}\u{e33}\u{e34}\u{e35}\u{e36}\u{e37}\u{e38}\u{e39}\u{e3a}\u{e47}\u{e48}\u{e49}\u{e4a}\u{e4b}\u{e4c}\u{e4d}\u{e4e}".contains(
+    "{char}"
+  )
+}

@@ -1,0 +1,40 @@
+// The matcher is compared with a model that tries every way to cut a short run.
+
+// Returns every way to cut `size` letters, each as the positions of its cuts, with both ends.
+fn all_cuts(size: Size) -> List<List<Size>> {
+  var all: List<List<Size>> = [[0]]
+  for at in 1..size { all = all + all.map(cuts => cuts + [at]) }
+  all.map(cuts => cuts + [size])
+}
+
+// Returns how many letters are outside listed words, and how many listed words there are.
+fn score(chars: [Char], cuts: [Size], listed: [Text]) -> (Int, Int) {
+  var unknown = 0, words = 0
+  for index in 1..cuts.size {
+    piece = chars[cuts[index - 1]..cuts[index]]
+    if listed.has(Text.from_chars(piece)) { words += 1 } else { unknown += piece.size }
+  }
+
+  (unknown, words)
+}
+
+// With two letters and short words, readings often compete.
+fn letters(choices: [Bool]) -> List<Char> {
+  choices.map(choice => if choice { 'ก' } else { 'ม' })
+}
+
+fn short_words(choices: [List<Bool>]) -> List<Text> {
+  choices.map(word => Text.from_chars(letters(word.first_items(3))))
+}
+
+fn divided(chars: [Char], listed: [Text]) -> List<Word> {
+  divide(chars, List.filled(chars.size + 1, Gap.word_break), WordList.parse(listed.join("\n")))
+}
+
+fn cuts_of(words: [Word]) -> List<Size> { [0] + words.map(word => word.to) }
+
+test "no way to cut a run beats the chosen one" (run: [Bool; 8], choices: List<List<Bool>>) {
+  (chars, listed) = (letters(run), short_words(choices))
+  best = all_cuts(chars.size).map(cuts => score(chars, cuts, listed)).min()
+  expect score(chars, cuts_of(divided(chars, listed)), listed) == best
+}

@@ -1,0 +1,38 @@
+// How a passage divides into words. The matcher only proposes, so the rules about marks and
+// decisions don't depend on it.
+import ./gaps { Gap }
+import ./matching { Word }
+import ./passage { Passage }
+import ./word_list { WordList }
+
+// The words are in order, and cover the passage.
+pub data Reading { gaps: List<Gap>, words: List<Word> }
+
+pub fn of(source: Passage, listed: WordList) -> Reading {
+  possible = gaps.possible(source)
+  words = proposed_words(source, possible, listed)
+  var starts_word = List.filled(possible.size, false)
+  for word in words { starts_word[word.from] = true }
+
+  settled: List<Gap> = List.filled_by(possible.size, at => {
+    is_kept = starts_word[at] or gaps.is_forced(source, at)
+    if possible[at].is_boundary and not is_kept { :in_word } else { possible[at] }
+  })
+
+  Reading { gaps: settled, words }
+}
+
+// Matches each run between two forced boundaries by itself.
+fn proposed_words(source: Passage, possible: [Gap], listed: WordList) -> List<Word> {
+  var words = List<Word>(), start: Size = 0
+  for end in 1..=source.size() {
+    if not (possible[end].is_boundary and gaps.is_forced(source, end)) { continue }
+    for word in matching.divide(source.chars[start..end], possible[start..end + 1], listed) {
+      words.push(word.moved_by(start))
+    }
+
+    start = end
+  }
+
+  words
+}

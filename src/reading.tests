@@ -1,0 +1,56 @@
+import ./notation { Piece, is_above_or_below, passage_of, sample_words, spelled }
+
+// Draws the words with a / between them, and a ? after each unknown one.
+fn drawn(notation: Str, listed: WordList = sample_words()) -> Text {
+  source = passage_of(notation)
+  of(source, listed).words
+    .map(word => {
+      source.text(word.from, word.to) + if word.kind is :unknown { "?" } else { "" }
+    })
+    .join("/")
+}
+
+test "a run is divided into the fewest listed words" {
+  expect drawn("โรงแรมมีห้องพัก") == "โรงแรม/มี/ห้อง/พัก"
+  expect drawn("ไปหามเหสี") == "ไป/หา/มเหสี"
+  expect drawn("") == ""
+}
+
+test "of equal readings, the one with the longer first word is taken" {
+  expect drawn("ตากลม") == "ตาก/ลม"
+}
+
+test "unknown letters stay together" {
+  expect drawn("ใกล้หาดกะรนมีที่พัก") == "ใกล้/หาด/กะรน?/มี/ที่/พัก"
+  expect drawn("กะรน WiFi5ดีๆ", WordList.parse("")) == "กะรน?/ /WiFi5/ดี?/ๆ"
+}
+
+test "a listed word doesn't match part of a syllable" {
+  expect drawn("ดี่") == "ดี่?" and drawn("เลม") == "เลม?"
+}
+
+test "a listed name may have signs, digits and other scripts in it" {
+  listed = WordList.parse("กรุงเทพฯ\nเดอะ9\nที่")
+  expect drawn("ที่เดอะ9กรุงเทพฯ", listed) == "ที่/เดอะ9/กรุงเทพฯ"
+}
+
+test "decisions outrank the list" {
+  expect drawn("โรง|แรม") == "โรง/แรม"
+  expect drawn("ตา|กลม") == "ตา/กลม" and drawn("ตาก+ลม") == "ตา/กลม"
+  expect drawn("หาดป่า+ต+อ+งมี") == "หาด/ป่าตอง?/มี"
+  expect drawn("กะ|รน") == "กะ?/รน?"
+}
+
+test "the words cover the text, and end just at its boundaries" (pieces: List<Piece>) {
+  source = passage_of(spelled(pieces))
+  found = of(source, sample_words())
+  var at = 0
+  for word in found.words {
+    expect word.from == at and word.to > at and found.gaps[word.to].is_boundary
+    expect not found.gaps[at + 1..word.to].any(gap => gap.is_boundary)
+    expect at == 0 or source.chars[at - 1] == '\n' or not is_above_or_below(source.chars[at])
+    at = word.to
+  }
+
+  expect at == source.size()
+}
