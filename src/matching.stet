@@ -3,11 +3,23 @@
 import ./gaps { Gap }
 import ./word_list { WordList }
 
+// How many more words than the best reading a rival may have.
+const rival_extra_words = 1
+
 // `unknown` is Thai that isn't in the list, `foreign` is a number or a word of another script, and
 // a `separator` is a space or a punctuation mark.
 pub type WordKind = listed | unknown | foreign | separator
 
-pub data Word { from: Size, to: Size, kind: WordKind }
+// An end of a word is contested if a rival reading has a listed word across it.
+pub data Word {
+  from: Size,
+  to: Size,
+  kind: WordKind,
+  is_start_contested: Bool = false,
+  is_end_contested: Bool = false,
+}
+
+pub fn Word.is_doubtful(self) -> Bool { @is_start_contested or @is_end_contested }
 
 pub fn Word.moved_by(self, offset: Size) -> Word {
   Word { ..self, from: @from + offset, to: @to + offset }
@@ -19,7 +31,7 @@ data Candidate { word: Word, cost: Int }
 // Returns the candidates in order of where they start, and then of where they end.
 fn candidates(chars: [Char], possible: [Gap], words: WordList) -> List<Candidate> {
   // One unknown letter costs more than all the words that a run could have.
-  unknown_letter_cost = chars.size + 2
+  unknown_letter_cost = chars.size + rival_extra_words + 1
   var found = List<Candidate>(), next: Size = 0
   while next < chars.size {
     from = next
@@ -45,6 +57,23 @@ fn candidates(chars: [Char], possible: [Gap], words: WordList) -> List<Candidate
   found
 }
 
+// Returns whether each gap is inside a listed word of a reading that's nearly as good as the best.
+fn straddled_gaps(found: [Candidate], cost_after: [Int]) -> List<Bool> {
+  var cost_before = List.filled(cost_after.size, Int.max_value())
+  var is_straddled = List.filled(cost_after.size, false)
+  cost_before[0] = 0
+  for candidate in found {
+    word = candidate.word
+    cost = cost_before[word.from] + candidate.cost
+    cost_before[word.to] = min(cost_before[word.to], cost)
+    if word.kind is :listed and cost + cost_after[word.to] <= cost_after[0] + rival_extra_words {
+      for at in word.from + 1..word.to { is_straddled[at] = true }
+    }
+  }
+
+  is_straddled
+}
+
 // Returns the words of a run, which cover it. `possible` has its gaps, including the two ends.
 pub fn divide(chars: [Char], possible: [Gap], words: WordList) -> List<Word> {
   require possible.size == chars.size + 1
@@ -62,6 +91,7 @@ pub fn divide(chars: [Char], possible: [Gap], words: WordList) -> List<Word> {
     }
   }
 
+  is_straddled = straddled_gaps(found, cost_after)
   var chosen = List<Word>(), at: Size = 0
   while at < chars.size {
     var word = first_word[at] else panic("a candidate starts wherever one ends")
@@ -73,6 +103,8 @@ pub fn divide(chars: [Char], possible: [Gap], words: WordList) -> List<Word> {
       chosen.pop()
     }
 
+    word.is_start_contested = is_straddled[word.from]
+    word.is_end_contested = is_straddled[word.to]
     chosen.push(word)
   }
 

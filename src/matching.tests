@@ -38,3 +38,27 @@ test "no way to cut a run beats the chosen one" (run: [Bool; 8], choices: List<L
   best = all_cuts(chars.size).map(cuts => score(chars, cuts, listed)).min()
   expect score(chars, cuts_of(divided(chars, listed)), listed) == best
 }
+
+fn has_rival_across(gap: Size, chars: [Char], listed: [Text], best: (Int, Int)) -> Bool {
+  all_cuts(chars.size).any(cuts => {
+    (unknown, words) = score(chars, cuts, listed)
+    next = cuts.find_where(cut => cut >= gap) else panic("the last cut is at the end")
+    unknown == best.0
+      and words <= best.1 + 1
+      and cuts[next] != gap
+      and listed.has(Text.from_chars(chars[cuts[next - 1]..cuts[next]]))
+  })
+}
+
+test "just the words that a rival cuts differently are doubtful" (
+  run: [Bool; 7],
+  choices: List<List<Bool>>,
+) {
+  (chars, listed) = (letters(run), short_words(choices))
+  words = divided(chars, listed)
+  best = score(chars, cuts_of(words), listed)
+  for word in words {
+    expect word.is_doubtful()
+      == [word.from, word.to].any(gap => has_rival_across(gap, chars, listed, best))
+  }
+}

@@ -66,3 +66,10 @@ pub fn Passage.draft(self) -> Text {
 }
 
 pub fn Passage.text(self, from: Size, to: Size) -> Text { Text.from_chars(@chars[from..to]) }
+
+pub fn Passage.decide(edit self, at: Size, decision: Decision) {
+  require at <= @chars.size
+  claim @chars == old @chars and @decisions == (old @decisions).with_item_at(at, decision)
+
+  @decisions[at] = decision
+}

@@ -36,3 +36,26 @@ fn proposed_words(source: Passage, possible: [Gap], listed: WordList) -> List<Wo
 
   words
 }
+
+// Returns the word that starts at this gap or spans it.
+pub fn Reading.word_at(self, at: Size) -> Word? {
+  @words.get(@words.partition_point(word => word.to <= at))
+}
+
+// Returns the words that the best rival of a doubtful word has in its place, and in place of any
+// neighbors that it takes letters from.
+pub fn rival(source: Passage, listed: WordList, doubtful: Word) -> List<Word> {
+  require doubtful.is_doubtful()
+
+  chosen = of(source, listed)
+  contested = if doubtful.is_end_contested { doubtful.to } else { doubtful.from }
+  var joined = copy source
+  joined.decide(contested, :join)
+  other = of(joined, listed)
+
+  // The rival runs between the nearest boundaries that both readings have.
+  var from = contested, to = contested
+  while not (chosen.gaps[from].is_boundary and other.gaps[from].is_boundary) { from -= 1 }
+  while not (chosen.gaps[to].is_boundary and other.gaps[to].is_boundary) { to += 1 }
+  other.words.filter(word => from <= word.from < to)
+}

@@ -54,3 +54,25 @@ test "the words cover the text, and end just at its boundaries" (pieces: List<Pi
 
   expect at == source.size()
 }
+
+// Returns each doubtful word with its rival.
+fn rivals(notation: Str) -> List<Text> {
+  source = passage_of(notation)
+  of(source, sample_words()).words.filter(word => word.is_doubtful()).map(word => {
+    other = rival(source, sample_words(), word).map(part => source.text(part.from, part.to))
+    "{source.text(word.from, word.to)}: {other.join("/")}"
+  })
+}
+
+test "a stretch with a rival reading is doubtful, and its neighbors aren't" {
+  expect rivals("ที่ตากลมดี") == ["ตาก: ตา/กลม", "ลม: ตา/กลม"]
+  expect rivals("ไปหามเหสี") == ["หา: หาม/เห/สี", "มเหสี: หาม/เห/สี"]
+}
+
+test "a compound isn't doubtful just because its parts are words" {
+  expect rivals("โรงแรมดี").is_empty()
+}
+
+test "a split settles the doubt" {
+  expect rivals("ตา|กลม").is_empty() and rivals("ตาก|ลม").is_empty()
+}
