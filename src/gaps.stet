@@ -50,7 +50,11 @@ table gap_between(before: Kind, after: Kind) -> Gap {
 pub fn cluster_edges(chars: [Char]) -> List<Bool> {
   claim result.size == chars.size + 1 and result[0] and result[chars.size]
   claim every at in 1..chars.size {
-    if thai.is_mark(chars[at]) and chars[at - 1] != '\n' { not result[at] }
+    if chars[at - 1] == '\n' {
+      result[at]
+    } else {
+      if thai.is_mark(chars[at]) { not result[at] }
+    }
   }
 
   var starts_grapheme = List.filled(chars.size, false), start = 0
@@ -67,13 +71,34 @@ pub fn cluster_edges(chars: [Char]) -> List<Bool> {
   })
 }
 
+// A word always ends beside a space, so a decision there has no effect until the space is deleted.
+pub fn takes_decision(chars: [Char], at: Size) -> Bool {
+  0 < at < chars.size and not is_space(chars[at - 1]) and not is_space(chars[at])
+}
+
 // Returns true if a word has to end here, whatever the word list says.
 pub fn is_forced(source: Passage, at: Size) -> Bool {
-  at == 0
-    or at == source.size()
-    or source.decisions[at] is :split
-    or is_space(source.chars[at - 1])
-    or is_space(source.chars[at])
+  not takes_decision(source.chars, at) or source.decisions[at] is :split
+}
+
+// A mark is never parted from the character before it, unless that ends a line.
+pub spec fn keeps_mark(chars: [Char], at: Int, gap: Gap) -> Bool {
+  if at == 0 or at == chars.size or chars[at - 1] == '\n' {
+    gap is :word_edge
+  } else {
+    if thai.is_mark(chars[at]) { gap is :in_cluster }
+  }
+}
+
+// Between two clusters, a split is always a break and a join never is.
+pub spec fn obeys_decision(source: Passage, at: Size, gap: Gap) -> Bool {
+  if takes_decision(source.chars, at) and cluster_edges(source.chars)[at] {
+    match source.decisions[at] {
+      :split => gap is :word_break
+      :join => gap is :in_word
+      :undecided => true
+    }
+  }
 }
 
 // `before` is the kind of the cluster that ends at this gap.
@@ -96,9 +121,19 @@ fn gap_between_clusters(source: Passage, at: Size, before: Kind) -> Gap {
 
 // Returns what each gap would be if a word ended wherever one can.
 pub fn possible(source: Passage) -> List<Gap> {
+  claim result.size == source.chars.size + 1
+  claim every at, gap in result {
+    keeps_mark(source.chars, at, gap) and obeys_decision(source, at, gap)
+  }
+
   edges = cluster_edges(source.chars)
   var gaps = List<Gap>(), before = Kind.space
   for at, is_edge in edges {
+    invariant gaps.size == at
+    invariant every done, gap in gaps {
+      keeps_mark(source.chars, done, gap) and obeys_decision(source, done, gap)
+    }
+
     gaps.push(if is_edge { gap_between_clusters(source, at, before) } else { :in_cluster })
     if is_edge and at < source.size() { before = kind_of(source.chars[at]) }
   }

@@ -9,6 +9,10 @@ import ./word_list { WordList }
 pub data Reading { gaps: List<Gap>, words: List<Word> }
 
 pub fn of(source: Passage, listed: WordList) -> Reading {
+  claim result.gaps.size == source.chars.size + 1
+  claim every at, gap in result.gaps { gaps.keeps_mark(source.chars, at, gap) }
+  claim every at, gap in result.gaps { gaps.obeys_decision(source, at, gap) }
+
   possible = gaps.possible(source)
   words = proposed_words(source, possible, listed)
   var starts_word = List.filled(possible.size, false)

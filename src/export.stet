@@ -1,0 +1,33 @@
+// The text as it's published, with an invisible mark wherever a line may break between two words.
+import ./passage { Passage, break_mark }
+import ./reading
+import ./thai
+import ./word_list { WordList }
+
+pub fn with_break_marks(source: Passage, listed: WordList) -> List<Char> {
+  // Removing the break marks gives back exactly the typed text.
+  claim result.filter(char => char != break_mark) == source.chars
+
+  // What follows a break mark is never a vowel or tone mark that belongs to the letter before it.
+  claim every at in 1..result.size {
+    if result[at - 1] == break_mark { not thai.is_mark(result[at]) }
+  }
+
+  gaps = reading.of(source, listed).gaps
+  var marked = List<Char>()
+  for at, char in source.chars {
+    invariant marked.is_empty() or marked[marked.size - 1] != break_mark
+    invariant every done in 1..marked.size {
+      if marked[done - 1] == break_mark { not thai.is_mark(marked[done]) }
+    }
+
+    if gaps[at] is :word_break { marked.push(break_mark) }
+    marked.push(char)
+  }
+
+  marked
+}
+
+pub fn text(source: Passage, listed: WordList) -> Text {
+  Text.from_chars(with_break_marks(source, listed))
+}
