@@ -73,3 +73,21 @@ pub fn Passage.decide(edit self, at: Size, decision: Decision) {
 
   @decisions[at] = decision
 }
+
+// The slice has the decisions at both of its ends.
+pub fn Passage.slice(self, from: Size, to: Size) -> Passage {
+  require from <= to <= @chars.size
+  claim result.chars == @chars[from..to] and result.decisions == @decisions[from..to + 1]
+
+  Passage { chars: copy @chars[from..to], decisions: copy @decisions[from..to + 1] }
+}
+
+// Returns where the paragraph around this gap starts, and where it ends, after any line break.
+pub fn Passage.paragraph_at(self, at: Size) -> (Size, Size) {
+  before = @chars[..at].find_last_where(char => char == '\n')
+  after = @chars[at..].find('\n')
+  (
+    if before is some(index) { index + 1 } else { 0 },
+    if after is some(index) { at + index + 1 } else { @size() },
+  )
+}

@@ -18,3 +18,9 @@ test "a draft reads back as it was saved" (letters: List<(Decision, Char)>, last
   source = Passage { chars: kept.map(((_, char)) => char), decisions }
   expect Passage.from_draft(source.draft()) == source
 }
+
+test "a paragraph has its line break, and the last may be empty" {
+  source = passage_of("ab\n\nc\n")
+  expect [0, 2, 3, 4, 6].map(at => source.paragraph_at(at))
+    == [(0, 3), (0, 3), (3, 4), (4, 6), (6, 6)]
+}
