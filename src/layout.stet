@@ -155,3 +155,7 @@ pub fn rows_up_to(
 
   copy rows.last_items(count)
 }
+
+pub fn cell_at(row: Row, at: Size) -> Cell {
+  row.first_where(cell => cell.at == at) else panic("the caret is between clusters, in this row")
+}

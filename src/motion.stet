@@ -1,0 +1,114 @@
+// Where the caret goes. Each function takes a gap between clusters, and returns one.
+import ./gaps
+import ./layout { Format }
+import ./matching { Word }
+import ./passage { Passage }
+import ./reading
+import ./word_list { WordList }
+
+pub fn next_cluster(source: Passage, at: Size) -> Size {
+  if at == source.size() { at } else { snapped(source, at + 1) }
+}
+
+pub fn previous_cluster(source: Passage, at: Size) -> Size {
+  if at == 0 { return 0 }
+  (start, end) = source.paragraph_at(at - 1)
+  edges = gaps.cluster_edges(source.chars[start..end])
+  start
+    + (edges[..at - start].find_last_where(is_edge => is_edge)
+      else panic("a paragraph starts a cluster"))
+}
+
+// Takes any gap, and returns the end of its cluster if it's inside one.
+pub fn snapped(source: Passage, at: Size) -> Size {
+  (start, end) = source.paragraph_at(at)
+  edges = gaps.cluster_edges(source.chars[start..end])
+  at + (edges[at - start..].find(true) else panic("a paragraph ends a cluster"))
+}
+
+// The end of a paragraph's text, before its line break.
+pub fn paragraph_end(source: Passage, at: Size) -> Size {
+  (start, end) = source.paragraph_at(at)
+  if source.chars[start..end].last() == '\n' { previous_cluster(source, end) } else { end }
+}
+
+// Returns the words of the paragraph around this gap, at their places in the whole text.
+pub fn words_around(source: Passage, listed: WordList, at: Size) -> List<Word> {
+  (start, end) = source.paragraph_at(at)
+  reading.of(source.slice(start, end), listed).words.map(word => word.moved_by(start))
+}
+
+// Returns the word that this gap is inside or just before, or else the one that it's just after.
+pub fn word_at(source: Passage, listed: WordList, at: Size) -> Word? {
+  words_around(source, listed, at)
+    .last_where(word => word.from <= at <= word.to and word.kind is not :separator)
+}
+
+// Returns the first stop after `at`, where `stop` says what place to stop at in a word, if any.
+fn stop_after(source: Passage, listed: WordList, at: Int, stop: fn(Word) -> Size?) -> Size? {
+  var start: Size = max(at, 0)
+  while start < source.size() {
+    stops = words_around(source, listed, start).filter_map(stop)
+    if stops.first_where(place => place > at) is some(place) { return place }
+    start = source.paragraph_at(start).1
+  }
+
+  none
+}
+
+fn stop_before(source: Passage, listed: WordList, at: Size, stop: fn(Word) -> Size?) -> Size? {
+  var end = min(at, source.size())
+  while end > 0 {
+    stops = words_around(source, listed, end - 1).filter_map(stop)
+    if stops.last_where(place => place < at) is some(place) { return place }
+    end = source.paragraph_at(end - 1).0
+  }
+
+  none
+}
+
+pub fn next_word_end(source: Passage, listed: WordList, at: Size) -> Size {
+  stop_after(source, listed, at, word => if word.kind is :separator { none } else { word.to })
+    else source.size()
+}
+
+pub fn previous_word_start(source: Passage, listed: WordList, at: Size) -> Size {
+  stop_before(source, listed, at, word => if word.kind is :separator { none } else { word.from })
+    else 0
+}
+
+// The places that are worth a look: a boundary that a rival doesn't have, and an unknown word.
+fn doubt_in(word: Word) -> Size? {
+  if word.is_start_contested or word.kind is :unknown { word.from } else { none }
+}
+
+// This and `previous_doubt` go round the end of the text.
+pub fn next_doubt(source: Passage, listed: WordList, at: Size) -> Size? {
+  stop_after(source, listed, at, doubt_in) else stop_after(source, listed, -1, doubt_in)
+}
+
+pub fn previous_doubt(source: Passage, listed: WordList, at: Size) -> Size? {
+  stop_before(source, listed, at, doubt_in)
+    else stop_before(source, listed, source.size(), doubt_in)
+}
+
+// Moves down by `rows`, or up if that's negative, as far as the text goes. It aims for `column`, or
+// else for the one that it starts in. Returns the new place and the column that it aimed for.
+pub fn by_rows(
+  source: Passage,
+  listed: WordList,
+  format: Format,
+  at: Size,
+  rows: Int,
+  column: Size?,
+) -> (Size, Size) {
+  passed = if rows < 0 {
+    layout.rows_up_to(source, listed, format, at, 1 - rows).reversed()
+  } else {
+    layout.rows_from(source, listed, format, at, 1 + rows)
+  }
+
+  aim = column else layout.cell_at(passed[0], at).column
+  row = passed[passed.size - 1]
+  (row[row.partition_point(cell => cell.column <= aim) - 1].at, aim)
+}

@@ -1,0 +1,42 @@
+import ./notation { passage_of, sample_words }
+
+// Returns the places that a motion goes through, until it stays put or comes round again.
+fn visited(start: Size, step: fn(Size) -> Size?) -> List<Size> {
+  var places = [start] + List<Size>()
+  while step(places[places.size - 1]) is some(next) and not places.has(next) { places.push(next) }
+  places
+}
+
+test "the caret steps over a letter with its marks, and over a whole line break" {
+  source = passage_of("ที่น้ำ\r\n\u{e48}a")
+  expect visited(0, at => next_cluster(source, at)) == [0, 3, 6, 8, 9, 10]
+  expect visited(10, at => previous_cluster(source, at)) == [10, 9, 8, 6, 3, 0]
+  expect [1, 3, 7].map(at => snapped(source, at)) == [3, 3, 8]
+  expect [0, 6, 8].map(at => paragraph_end(source, at)) == [6, 6, 10]
+}
+
+test "word movement follows the list and the decisions, and skips separators" {
+  (source, listed) = (passage_of("โรง|แรมป่า+ตอง, \n\nหาดดี."), sample_words())
+  expect visited(0, at => next_word_end(source, listed, at)) == [0, 3, 6, 12, 19, 21, 22]
+  expect visited(22, at => previous_word_start(source, listed, at)) == [22, 19, 16, 6, 3, 0]
+}
+
+test "the word at the caret is the one after it, if there is one" {
+  source = passage_of("หาดดี  ")
+  expect [0, 2, 3, 5, 6].map(at => word_at(source, sample_words(), at)?.from) == [0, 0, 3, 3, none]
+}
+
+test "doubts are visited in a circle" {
+  (source, listed) = (passage_of("กะรนดี\nที่ตากลม"), sample_words())
+  expect visited(5, at => next_doubt(source, listed, at)) == [5, 13, 0]
+  expect visited(5, at => previous_doubt(source, listed, at)) == [5, 0, 13]
+  expect next_doubt(passage_of("หาดดี"), listed, 0) is none
+}
+
+test "moving by rows keeps to a column" {
+  (source, listed) = (passage_of("โรงแรมดี\nโรงแรม"), sample_words())
+  format = Format { width: 6, shows_dividers: false }
+  expect by_rows(source, listed, format, 4, 1, none) == (8, 4)
+  expect by_rows(source, listed, format, 8, 1, 4) == (13, 4)
+  expect by_rows(source, listed, format, 13, -9, none) == (4, 4)
+}
