@@ -2,6 +2,7 @@
 import extra/tui
 import server/scenarios { HostProcess, becomes_true, run_command, start_command, write_file }
 
+const arguments = "draft.txt --words words.txt"
 const quit = "\x11"
 
 fn screen(process: HostProcess) -> Text {
@@ -18,9 +19,10 @@ fn press(process: HostProcess, keys: Str, expected: Str) {
 
 test "a draft is shown until Ctrl-Q" with scenarios {
   scenarios.run(main, autostart: false, () => {
-    write_file("draft.txt", "โรงแรม")
-    process = start_command("draft.txt", has_terminal: true)
-    press(process, "", "โรงแรม")
+    write_file("draft.txt", "ห้องพัก")
+    write_file("words.txt", "ห้อง\nพัก\n")
+    process = start_command(arguments, has_terminal: true)
+    press(process, "", "ห้อง·พัก")
     process.type_text(quit)
     expect process.wait_for_exit(5s) == 0
   })
@@ -29,14 +31,14 @@ test "a draft is shown until Ctrl-Q" with scenarios {
 test "a draft that isn't UTF-8 is refused" with scenarios {
   scenarios.run(main, autostart: false, () => {
     write_file("draft.txt", [0xe2, 0xc3, 0xa7])
-    ended = run_command("draft.txt", has_terminal: true)
+    ended = run_command(arguments, has_terminal: true)
     expect ended.exit_code == 1
   })
 }
 
 test "it says so if there's no terminal" with scenarios {
   scenarios.run(main, autostart: false, () => {
-    ended = run_command("draft.txt")
+    ended = run_command(arguments)
     expect ended.exit_code == 1 and ended.stderr.contains("can't use the terminal")
   })
 }

@@ -21,7 +21,7 @@ pub data Word {
 
 pub fn Word.is_doubtful(self) -> Bool { @is_start_contested or @is_end_contested }
 
-pub fn Word.moved_by(self, offset: Size) -> Word {
+pub fn Word.moved_by(self, offset: Int) -> Word {
   Word { ..self, from: @from + offset, to: @to + offset }
 }
 

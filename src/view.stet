@@ -1,9 +1,111 @@
-// What the screen shows.
+// What the screen shows: a title, the text, a line about the word at the caret, and the main keys.
 import extra/term_ui as ui
+import extra/tui { Frame, Run, Style }
 import ./app { App }
+import ./editor { Editor }
+import ./keys
+import ./layout { Cell, Divider }
+import ./matching { Word }
+import ./reading
 
-pub fn show(edit app: App) {
-  ui.panel(app.title, height: :fill, () => ui.text(app.passage.text(0, app.passage.size())))
-  if ui.is_pressed(:char('q'), mods: :ctrl, help: "quit") { ui.quit() }
-  ui.key_help()
+// Shading is italic too, so that it shows without color.
+const shaded = Style { color: :black, background: :numbered(222), italic: true }
+const by_hand = Style { color: :cyan, bold: true }
+const muted = Style { dim: true }
+
+const main_keys = [("Tab", "next doubt"), ("^Q", "quit")]
+
+pub fn show(edit state: App) {
+  ui.label(" {state.title}", style: Style { reverse: true })
+  ui.row(
+    height: :fill,
+    padding: (1, 0),
+    () => ui.canvas((edit frame) => draw_text(edit frame, edit state)),
+  )
+  ui.separator()
+  ui.styled_text(status(state), wraps: false)
+  ui.styled_text(key_hints(main_keys), wraps: false)
+
+  if ui.is_pressed(:char('q'), mods: :ctrl) { ui.quit() }
+  ui.on_event(event => {
+    state.run(keys.command_for(event, state) else return false)
+    true
+  })
+}
+
+fn draw_text(edit frame: Frame, edit state: App) {
+  (from, to) = state.editor.selection()
+  for y, row in state.fit(frame.columns, frame.rows) {
+    for cell in row {
+      is_selected = from <= cell.at < to
+      style = Style { ..style_of(cell), reverse: is_selected }
+      frame.put(cell.column, y, if cell.width == 0 { " " } else { cell.shown }, style)
+      if cell.divider_after is some(divider) {
+        is_contested = cell.word is some(word) and word.is_end_contested
+        frame.append(divider_text(divider), Style {
+          ..divider_style(divider, is_contested),
+          reverse: is_selected,
+        })
+      }
+
+      if cell.at == state.editor.caret { frame.cursor = (cell.column, y) }
+    }
+  }
+}
+
+fn style_of(cell: Cell) -> Style {
+  word = cell.word else return Style {}
+  style = if word.is_doubtful() { shaded } else if cell.is_joined { by_hand } else { Style {} }
+  Style { ..style, underline: word.kind is :unknown }
+}
+
+table divider_text(divider: Divider) -> Str {
+  :found   => "·"
+  :by_hand => "|"
+}
+
+table divider_style(divider: Divider, is_contested: Bool) -> Style {
+  :by_hand | _     => by_hand
+  :found   | true  => shaded
+  :found   | false => muted
+}
+
+fn status(state: App) -> List<Run> {
+  if not state.notice.is_empty() {
+    return [Run { text: " {state.notice}", style: Style { bold: true } }]
+  }
+
+  word = state.editor.word_at_caret() else return [Run { text: " " }]
+  text = state.editor.passage.text(word.from, word.to)
+  if word.is_doubtful() {
+    return [
+      Run { text: " {text} has a rival reading: " },
+      Run { text: rival_text(state.editor, word), style: shaded },
+    ]
+  }
+
+  about = match word.kind {
+    :listed => " {text} is in your list."
+    :unknown => " {text} isn't in your list."
+    :foreign | :separator => " "
+  }
+
+  [Run { text: about, style: muted }]
+}
+
+fn rival_text(current: Editor, word: Word) -> Text {
+  (start, end) = current.passage.paragraph_at(word.from)
+  paragraph = current.passage.slice(start, end)
+  rival = reading.rival(paragraph, current.words.value, word.moved_by(-start))
+  rival.map(other => paragraph.text(other.from, other.to)).join(divider_text(:found))
+}
+
+fn key_hints(hints: [(Str, Str)]) -> List<Run> {
+  var runs = List<Run>()
+  for (key, action) in hints {
+    runs.push(Run { text: " {key}", style: Style { bold: true } })
+    runs.push(Run { text: " {action} ", style: muted })
+  }
+
+  runs
 }

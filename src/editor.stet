@@ -1,0 +1,85 @@
+// The text that's being edited, with its word list, caret and selection.
+import ./layout { Format }
+import ./matching { Word }
+import ./motion
+import ./passage { Passage }
+import ./word_list { WordList }
+
+pub type Editor {
+  pub readonly passage: Passage,
+  // The editor is copied for each key, and this makes that cheap.
+  pub readonly words: Frozen<WordList>,
+  pub readonly caret: Size = 0,
+  // The selection's other end. Nothing is selected while it's at the caret.
+  anchor: Size = 0,
+  // The column that Up and Down come back to after a short row.
+  column: Size? = none,
+}
+
+pub type Motion =
+  | left
+  | right
+  | word_left
+  | word_right
+  | rows(Int, Format)
+  | paragraph_start
+  | paragraph_end
+  | text_start
+  | text_end
+
+pub fn Editor.new(take source: Passage, take words: WordList) -> Editor {
+  Editor { passage: source, words: Frozen.of(words) }
+}
+
+pub fn Editor.selection(self) -> (Size, Size) { (min(@anchor, @caret), max(@anchor, @caret)) }
+
+pub fn Editor.has_selection(self) -> Bool { @anchor != @caret }
+
+pub fn Editor.word_at_caret(self) -> Word? { motion.word_at(@passage, @words.value, @caret) }
+
+fn Editor.select(edit self, anchor: Size, caret: Size) {
+  (@anchor, @caret, @column) = (anchor, caret, none)
+}
+
+pub fn Editor.move(edit self, how: Motion, is_selecting: Bool) {
+  (from, to) = @selection()
+  is_collapsing = @has_selection() and not is_selecting
+  var column: Size? = none
+  caret = match how {
+    :left => if is_collapsing { from } else { motion.previous_cluster(@passage, @caret) }
+    :right => if is_collapsing { to } else { motion.next_cluster(@passage, @caret) }
+    :word_left => motion.previous_word_start(@passage, @words.value, @caret)
+    :word_right => motion.next_word_end(@passage, @words.value, @caret)
+    :rows(count, format) => {
+      (at, aim) = motion.by_rows(@passage, @words.value, format, @caret, count, @column)
+      column = aim
+      at
+    }
+    :paragraph_start => @passage.paragraph_at(@caret).0
+    :paragraph_end => motion.paragraph_end(@passage, @caret)
+    :text_start => 0
+    :text_end => @passage.size()
+  }
+
+  @select(if is_selecting { @anchor } else { caret }, caret)
+  @column = column
+}
+
+// Returns false if the text has no doubtful or unknown words.
+pub fn Editor.go_to_doubt(edit self, is_forward: Bool) -> Bool {
+  found = if is_forward {
+    motion.next_doubt(@passage, @words.value, @caret)
+  } else {
+    motion.previous_doubt(@passage, @words.value, @caret)
+  }
+
+  at = found else return false
+  @select(at, at)
+  true
+}
+
+pub fn Editor.select_word(edit self) {
+  if @word_at_caret() is some(word) { @select(word.from, word.to) }
+}
+
+pub fn Editor.select_all(edit self) { @select(0, @passage.size()) }

@@ -1,0 +1,71 @@
+// A Session runs the view with no terminal.
+import ./notation { passage_of, sample_words }
+
+const right = "\x1b[C"
+const down = "\x1b[B"
+const up = "\x1b[A"
+const word_right = "\x1b[1;5C"
+const select_word_right = "\x1b[1;6C"
+const page_down = "\x1b[6~"
+
+type Screen { state: App, session: ui.Session }
+
+fn Screen.new(notation: Str, size: (Int, Int) = (60, 10)) -> Screen {
+  state = App { title: "hotel.txt", editor: Editor.new(passage_of(notation), sample_words()) }
+  var screen = Screen { state, session: ui.Session.new(size) }
+  _ = screen.press("")
+  screen
+}
+
+fn Screen.press(edit self, typed: Str) -> Frame {
+  @session.send_keys(typed)
+  @session.render((edit provider) => with ui.View = edit provider { show(edit @state) })
+}
+
+// Returns the rows of the text area.
+fn rows(frame: Frame) -> List<Text> {
+  lines = frame.text().lines().map(line => copy line.trim())
+  copy lines[1..frame.rows - 3]
+}
+
+fn styled(frame: Frame, has_style: fn(Style) -> Bool) -> Text {
+  runs = frame.runs()[1..frame.rows - 3].flat_map(row => copy row)
+  runs.filter(run => has_style(run.style)).map(run => run.text).join("")
+}
+
+test "the screen shows words, decisions, rival readings and unknown words" {
+  var screen = Screen.new("หาดกะรนที่ตากลมโรง|แรมป่า+ตอง")
+  frame = screen.press("")
+  expect rows(frame)[0] == "หาด·กะรน·ที่·ตาก·ลม·โรง|แรม·ป่าตอง"
+  expect styled(frame, style => style == shaded) == "ตาก·ลม"
+  expect styled(frame, style => style.underline) == "กะรนป่าตอง"
+  expect styled(frame, style => style.bold) == "|าต"
+  expect rows(screen.press("\x14"))[0] == "หาดกะรนที่ตากลมโรงแรมป่าตอง"
+}
+
+test "Tab goes to each doubt, and the status line explains it" {
+  var screen = Screen.new("ดี\nหาดกะรนที่ตากลม")
+  expect screen.press("\t").text().contains("กะรน isn't in your list.")
+  expect screen.press("\t").text().contains("ลม has a rival reading: ตา·กลม")
+  var plain = Screen.new("หาด")
+  expect plain.press("\t").text().contains("There are no rival readings")
+}
+
+test "the caret and the selection move by words" {
+  var screen = Screen.new("ที่พักใกล้หาด")
+  expect screen.press(word_right).cursor == (3, 1)
+  frame = screen.press(select_word_right + select_word_right)
+  expect styled(frame, style => style.reverse) == "พัก·ใกล้·"
+  expect screen.press(right).cursor == (10, 1)
+  expect styled(screen.press("\x17"), style => style.reverse) == "หาด"
+}
+
+test "the text scrolls with the caret, and wraps again at a new size" {
+  var screen = Screen.new("โรงแรมห้องพัก\n1\n2\n3", (12, 6))
+  expect rows(screen.press("")) == ["โรงแรม·", "ห้อง·พัก"]
+  expect rows(screen.press(down + down)) == ["ห้อง·พัก", "1"]
+  expect rows(screen.press(page_down)) == ["2", "3"]
+  expect rows(screen.press(up + up + up)) == ["ห้อง·พัก", "1"]
+  screen.session.resize((30, 6))
+  expect rows(screen.press("")) == ["โรงแรม·ห้อง·พัก", "1"]
+}
