@@ -91,3 +91,18 @@ pub fn Passage.paragraph_at(self, at: Size) -> (Size, Size) {
     if after is some(index) { at + index + 1 } else { @size() },
   )
 }
+
+// Adds a decision to whatever the gap already has.
+pub fn Passage.merge_decision(edit self, at: Size, decision: Decision) {
+  @decide(at, stronger(@decisions[at], decision))
+}
+
+// Puts `piece` in place of a slice, including the decisions at its ends.
+pub fn Passage.overwrite(edit self, from: Size, to: Size, take piece: Passage) {
+  require from <= to <= @chars.size
+  claim @chars == (old @chars)[..from] + piece.chars + (old @chars)[to..]
+  claim @decisions == (old @decisions)[..from] + piece.decisions + (old @decisions)[to + 1..]
+
+  @chars.replace_range(from, to, piece.chars)
+  @decisions.replace_range(from, to + 1, piece.decisions)
+}

@@ -1,0 +1,48 @@
+import ./notation { notation_of, passage_of }
+
+fn replaced(notation: Str, from: Size, to: Size, inserted: Str) -> Text {
+  var source = passage_of(notation)
+  replace_range(edit source, from, to, passage_of(inserted))
+  notation_of(source)
+}
+
+fn retyped(notation: Str, from: Size, to: Size, typed: Str) -> Text {
+  var source = passage_of(notation)
+  retype(edit source, from, to, typed.char_list())
+  notation_of(source)
+}
+
+test "decisions move with their letters" {
+  expect replaced("ab|cd+ef", 1, 1, "xyz") == "axyzb|cd+ef"
+  expect replaced("ab|cd+ef", 0, 1, "") == "b|cd+ef"
+}
+
+test "changing or deleting a letter beside a decision keeps it" {
+  expect replaced("ab|cd", 1, 2, "xy") == "axy|cd" and replaced("ab|cd", 2, 3, "xy") == "ab|xyd"
+  expect replaced("ab|cd", 1, 2, "") == "a|cd" and replaced("ab+cd", 2, 3, "") == "ab+d"
+  expect replaced("a+b|c", 1, 2, "") == "a|c"
+}
+
+test "a decision goes when the letters on both sides do" {
+  expect replaced("ab|cd", 1, 3, "x") == "axd"
+}
+
+test "text that's typed at a split goes after it, unless it belongs to the letter before" {
+  expect replaced("ab|cd", 2, 2, "x") == "ab|xcd"
+  expect replaced("มี|ดี", 2, 2, "\u{e48}ก") == "มี่|กดี" and replaced("ต|ก", 1, 1, "า") == "ตา|ก"
+  expect replaced("a |cd", 2, 2, "x") == "a x|cd"
+}
+
+test "letters that are typed in a joined name are part of it" {
+  expect replaced("ab+cd", 2, 2, "x") == "ab+x+cd"
+  expect replaced("ab+cd", 2, 2, "x y") == "ab+x ycd"
+}
+
+test "inserted text brings its own decisions" {
+  expect replaced("ab", 1, 1, "x+y|z") == "ax+y|zb" and replaced("ab", 1, 1, "|") == "a|b"
+}
+
+test "what's deleted and typed again keeps its decisions" {
+  expect retyped("ab|", 1, 2, "bcd") == "ab|cd"
+  expect retyped("ab|c+d", 0, 4, "xbcd") == "xb|c+d"
+}
