@@ -1,6 +1,7 @@
 // The state of the interface, and what each command does to it. There are no ports here.
 import ./editor { Editor, Motion }
 import ./layout { Format, Row }
+import ./passage { Passage }
 
 pub type Command =
   | move(Motion, is_selecting: Bool)
@@ -8,6 +9,16 @@ pub type Command =
   | select_word
   | select_all
   | toggle_dividers
+  | type_char(Char)
+  | new_line
+  | delete_backward
+  | delete_forward
+  | paste_text(Text)
+  | cut
+  | copy_selection
+  | paste
+  | undo
+  | redo
 
 pub data App {
   title: Text,
@@ -16,6 +27,8 @@ pub data App {
   // How many rows of text the screen has room for, and a gap in the first of them.
   height: Size = 20,
   top: Size = 0,
+  line_ending: Text = "\n",
+  clipboard: Passage? = none,
   // What the last command has to say.
   notice: Text = "",
 }
@@ -30,7 +43,35 @@ pub fn App.run(edit self, command: Command) {
     :select_word => @editor.select_word()
     :select_all => @editor.select_all()
     :toggle_dividers => @format.shows_dividers = not @format.shows_dividers
+    :type_char(char) => @editor.type_text("{char}")
+    :new_line => @editor.type_text(@line_ending)
+    :delete_backward => @editor.delete_backward()
+    :delete_forward => @editor.delete_forward()
+    :paste_text(text) => {
+      // A terminal sends a pasted line break as CR.
+      lines = text.replace("\r\n", "\n").replace("\r", "\n")
+      @editor.paste(Passage.from_draft(lines.replace("\n", @line_ending)))
+    }
+    :cut => if @copy_selection() { @editor.paste(Passage.from_draft("")) }
+    :copy_selection => _ = @copy_selection()
+    :paste => if @clipboard is some(copied) {
+      @editor.paste(copied)
+    } else {
+      @notice = "Nothing has been copied."
+    }
+    :undo => if not @editor.undo() { @notice = "There's nothing to undo." }
+    :redo => if not @editor.redo() { @notice = "There's nothing to redo." }
   }
+}
+
+fn App.copy_selection(edit self) -> Bool {
+  if @editor.has_selection() {
+    @clipboard = @editor.selected()
+  } else {
+    @notice = "Nothing is selected. Ctrl-Q quits."
+  }
+
+  @editor.has_selection()
 }
 
 // Scrolls as little as it takes to show the caret in an area of this size, and returns its rows.

@@ -1,8 +1,13 @@
 // The text that's being edited, with its word list, caret and selection.
+part history, typing
+
+import ./gaps
 import ./layout { Format }
 import ./matching { Word }
 import ./motion
 import ./passage { Passage }
+import ./splice
+import ./thai
 import ./word_list { WordList }
 
 pub type Editor {
@@ -14,6 +19,10 @@ pub type Editor {
   anchor: Size = 0,
   // The column that Up and Down come back to after a short row.
   column: Size? = none,
+  past: List<Frozen<Step>> = [],
+  future: List<Frozen<Step>> = [],
+  // Whether the next key that types or deletes continues the last step.
+  is_typing: Bool = false,
 }
 
 pub type Motion =
@@ -38,7 +47,7 @@ pub fn Editor.has_selection(self) -> Bool { @anchor != @caret }
 pub fn Editor.word_at_caret(self) -> Word? { motion.word_at(@passage, @words.value, @caret) }
 
 fn Editor.select(edit self, anchor: Size, caret: Size) {
-  (@anchor, @caret, @column) = (anchor, caret, none)
+  (@anchor, @caret, @column, @is_typing) = (anchor, caret, none, false)
 }
 
 pub fn Editor.move(edit self, how: Motion, is_selecting: Bool) {

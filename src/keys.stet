@@ -22,15 +22,26 @@ fn motion_for(key: Key, mods: Mods, state: App) -> Motion? {
 }
 
 table shortcut(key: Key, mods: Mods) -> Command? {
-  :tab       | :plain => :go_to_doubt(is_forward: true)
-  :tab       | :shift => :go_to_doubt(is_forward: false)
-  :char('w') | :ctrl  => :select_word
-  :char('a') | :ctrl  => :select_all
-  :char('t') | :ctrl  => :toggle_dividers
-  _          | _      => none
+  :tab        | :plain => :go_to_doubt(is_forward: true)
+  :tab        | :shift => :go_to_doubt(is_forward: false)
+  :char('w')  | :ctrl  => :select_word
+  :char('a')  | :ctrl  => :select_all
+  :char('t')  | :ctrl  => :toggle_dividers
+  :char(char) | :plain => :type_char(char)
+  :enter      | :plain => :new_line
+  :backspace  | _      => :delete_backward
+  :char('h')  | :ctrl  => :delete_backward
+  :delete     | _      => :delete_forward
+  :char('x')  | :ctrl  => :cut
+  :char('c')  | :ctrl  => :copy_selection
+  :char('v')  | :ctrl  => :paste
+  :char('z')  | :ctrl  => :undo
+  :char('y')  | :ctrl  => :redo
+  _           | _      => none
 }
 
 pub fn command_for(event: tui.Event, state: App) -> Command? {
+  if event is :paste(text) { return :paste_text(text) }
   :key(key, mods) = event else return none
   if motion_for(key, mods, state) is some(how) { return :move(how, is_selecting: mods.has_shift) }
   shortcut(key, mods)

@@ -32,7 +32,8 @@ fn open(options: Options) -> App {
   words = read_if_there(options.words.path()) else ""
   App {
     title: options.draft.text(),
-    editor: Editor.new(Passage.from_draft(draft), WordList.parse(words)),
+    editor: Editor.new(Passage.from_draft(draft.trim_prefix("\u{feff}")), WordList.parse(words)),
+    line_ending: if draft.contains("\r\n") { "\r\n" } else { "\n" },
   }
 }
 

@@ -69,3 +69,17 @@ test "the text scrolls with the caret, and wraps again at a new size" {
   screen.session.resize((30, 6))
   expect rows(screen.press("")) == ["โรงแรม·ห้อง·พัก", "1"]
 }
+
+test "words are found as they're typed or pasted" {
+  var screen = Screen.new("")
+  expect rows(screen.press("ห้องพั"))[0] == "ห้อง·พั"
+  expect rows(screen.press("ก\r\x1b[200~หาดดี\rมี\x1b[201~"))[..3] == ["ห้อง·พัก", "หาด·ดี", "มี"]
+  expect rows(screen.press("\x1a"))[..2] == ["ห้อง·พัก", ""]
+}
+
+test "a word that's cut and pasted keeps its joins" {
+  var screen = Screen.new("ป่า+ตองหาด")
+  expect rows(screen.press("\x17\x18" + word_right + "\x16"))[0] == "หาด·ป่าตอง"
+  expect screen.press("\x03").text().contains("Nothing is selected")
+    and not screen.session.has_quit()
+}
