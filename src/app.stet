@@ -1,7 +1,9 @@
 // The state of the interface, and what each command does to it. There are no ports here.
-import ./editor { Editor, Motion }
+import ./editor { Editor, Lesson, Motion }
 import ./layout { Format, Row }
 import ./passage { Passage }
+
+pub type Correction = join | split | name | release | forget
 
 pub type Command =
   | move(Motion, is_selecting: Bool)
@@ -19,6 +21,7 @@ pub type Command =
   | paste
   | undo
   | redo
+  | correct(Correction)
 
 pub data App {
   title: Text,
@@ -61,7 +64,35 @@ pub fn App.run(edit self, command: Command) {
     }
     :undo => if not @editor.undo() { @notice = "There's nothing to undo." }
     :redo => if not @editor.redo() { @notice = "There's nothing to redo." }
+    :correct(correction) => @notice = @correct(correction) catch refusal { copy refusal.message }
   }
+}
+
+// Returns what to tell the user.
+fn App.correct(edit self, correction: Correction) -> Text {
+  match correction {
+    :join => "Joined." + described(@editor.join())
+    :split => "Split." + described(@editor.split())
+    :name => "Marked as one word." + described(@editor.name())
+    :release => {
+      @editor.release()
+      "Your list decides here again."
+    }
+    :forget => copy described(@editor.forget()).trim()
+  }
+}
+
+fn described(lesson: Lesson) -> Text {
+  var description = ""
+  if not lesson.learned.is_empty() {
+    description.add(" Added {lesson.learned.map(name => name.text).join(" and ")} to your list.")
+  }
+
+  if not lesson.forgotten.is_empty() {
+    description.add(" Removed {lesson.forgotten.join(" and ")} from your list.")
+  }
+
+  description
 }
 
 fn App.copy_selection(edit self) -> Bool {

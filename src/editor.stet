@@ -1,5 +1,5 @@
 // The text that's being edited, with its word list, caret and selection.
-part history, typing
+part corrections, history, typing
 
 import ./gaps
 import ./layout { Format }

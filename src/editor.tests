@@ -1,4 +1,5 @@
-import ./notation { notation_of, passage_of, sample_words }
+import ./export
+import ./notation { notation_of, passage_of, sample_words, unmarked }
 
 // The caret is written as ^.
 fn editing(notation: Str) -> Editor {
@@ -58,4 +59,85 @@ test "undo takes back a phrase at a time, with its decisions" {
   expect editor.redo() and editor.shown() == "cd "
   editor.press("x")
   expect not editor.redo()
+}
+
+fn Editor.divided(self) -> Text { unmarked(export.text(@passage, @words.value)) }
+
+fn learned(lesson: Lesson) -> List<Text> { lesson.learned.map(name => name.text) }
+
+test "a join teaches a name, which is then found everywhere" {
+  var editor = editing("หาดป่า^ตอง ที่ป่าตอง")
+  expect learned(editor.join()) == ["ป่าตอง"]
+  expect editor.divided() == "หาด|ป่าตอง ที่|ป่าตอง"
+  expect editor.undo() and editor.divided() == "หาด|ป่า|ตอง ที่|ป่า|ตอง"
+  expect editor.redo() and editor.divided() == "หาด|ป่าตอง ที่|ป่าตอง"
+}
+
+test "the pieces of a long name don't stay in the list" {
+  var editor = editing("หาด^ป่าตอง")
+  expect learned(editor.join()) == ["หาดป่า"]
+  editor.move(:word_right, is_selecting: false)
+  lesson = editor.join()
+  expect learned(lesson) == ["หาดป่าตอง"] and lesson.forgotten == ["หาดป่า"]
+}
+
+test "a name stays in the list when it's part of a longer one elsewhere" {
+  var editor = editing("ป่า^ตอง หาดป่าตอง")
+  _ = editor.join()
+  editor.put_caret(10)
+  _ = editor.join()
+  expect editor.words.has("ป่าตอง") and editor.words.has("หาดป่าตอง")
+}
+
+test "a split teaches the unknown names beside it, but not a lone letter" {
+  var editor = editing("ที่กะรน^กะตะ ที่ก")
+  expect learned(editor.split()) == ["กะรน", "กะตะ"]
+  editor = editing("ตา^กล")
+  editor.move(:right, is_selecting: false)
+  expect learned(editor.split()).is_empty() and editor.divided() == "ตาก|ล"
+}
+
+test "a split picks a rival reading, or overrules a listed word just there" {
+  var editor = editing("ตา^กลม")
+  expect editor.split() == Lesson {} and editor.divided() == "ตา|กลม"
+  editor = editing("โรง^แรม โรงแรม")
+  expect editor.split() == Lesson {} and editor.divided() == "โรง|แรม โรงแรม"
+  editor.release()
+  expect editor.divided() == "โรงแรม โรงแรม"
+  expect editor.release() fails Refusal.nothing_to_release
+}
+
+test "splitting a mistaken join takes its name back" {
+  var editor = editing("ห้อง^พัก")
+  _ = editor.join()
+  expect editor.split().forgotten == ["ห้องพัก"] and editor.divided() == "ห้อง|พัก"
+}
+
+test "a selection becomes exactly one name, which outlasts the list and a mended letter" {
+  var editor = editing("ไปหามตาดี")
+  editor.select(4, 7)
+  expect learned(editor.name()) == ["มตา"] and editor.shown() == "ไปหา|ม+ต+า|ดี"
+  editor.put_caret(5)
+  expect editor.forget().forgotten == ["มตา"] and editor.divided() == "ไป|หา|มตา|ดี"
+  editor.press(">ห")
+  expect editor.divided() == "ไป|หา|มหา|ดี"
+}
+
+test "a correction that makes no sense is refused" {
+  var editor = editing("หาด^ กะรน  ")
+  expect editor.join() fails Refusal.not_between_letters
+  expect editor.split() fails Refusal.not_between_letters
+  editor.select_all()
+  expect editor.join() fails Refusal.has_space
+  expect editor.name() fails Refusal.has_space
+  editor.put_caret(10)
+  expect editor.name() fails Refusal.no_word
+  editor.put_caret(5)
+  expect editor.forget() fails Refusal.not_listed
+  expect not editor.undo()
+}
+
+test "only Thai is learned" {
+  var editor = editing("e^-mail")
+  expect editor.join() == Lesson {}
 }

@@ -37,6 +37,11 @@ table shortcut(key: Key, mods: Mods) -> Command? {
   :char('v')  | :ctrl  => :paste
   :char('z')  | :ctrl  => :undo
   :char('y')  | :ctrl  => :redo
+  :char('j')  | :ctrl  => :correct(:join)
+  :char('k')  | :ctrl  => :correct(:split)
+  :char('n')  | :ctrl  => :correct(:name)
+  :char('r')  | :ctrl  => :correct(:release)
+  :char('d')  | :ctrl  => :correct(:forget)
   _           | _      => none
 }
 

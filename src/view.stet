@@ -13,7 +13,14 @@ const shaded = Style { color: :black, background: :numbered(222), italic: true }
 const by_hand = Style { color: :cyan, bold: true }
 const muted = Style { dim: true }
 
-const main_keys = [("Tab", "next doubt"), ("^Z", "undo"), ("^Q", "quit")]
+const main_keys = [
+  ("^J", "join"),
+  ("^K", "split"),
+  ("^N", "name"),
+  ("Tab", "next doubt"),
+  ("^Z", "undo"),
+  ("^Q", "quit"),
+]
 
 pub fn show(edit state: App) {
   ui.label(" {state.title}", style: Style { reverse: true })

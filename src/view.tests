@@ -83,3 +83,11 @@ test "a word that's cut and pasted keeps its joins" {
   expect screen.press("\x03").text().contains("Nothing is selected")
     and not screen.session.has_quit()
 }
+
+test "a join changes the wrapping, and says what was learned" {
+  var screen = Screen.new("1234567890 1234567890 1234567890 หาดป่าตอง", (43, 8))
+  expect rows(screen.press(""))[1] == "ตอง"
+  frame = screen.press(word_right.repeat(5) + "\n")
+  expect rows(frame)[1] == "ป่าตอง" and frame.text().contains("Joined. Added ป่าตอง to your list.")
+  expect rows(screen.press("\x0b"))[1] == "ตอง"
+}

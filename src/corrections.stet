@@ -1,0 +1,146 @@
+part of editor
+
+// A word that a correction put in the list, and where it stood in the text.
+pub data Name { text: Text, from: Size, to: Size }
+
+// What a correction did to the word list.
+pub data Lesson { learned: List<Name> = [], forgotten: List<Text> = [] }
+
+pub table Refusal     | message: Str {
+  not_between_letters | "Put the caret between two letters first."
+  no_word             | "There's no word at the caret."
+  has_space           | "A space always ends a word, so select one part of the name at a time."
+  not_listed          | "That word isn't in your list."
+  nothing_to_release  | "There's no split or join here."
+}
+
+fn Editor.set_listed(edit self, word: Str, is_listed: Bool) {
+  require @words.has(word) != is_listed
+
+  @words.edit_value(words => if is_listed { words.add(word) } else { words.remove(word) })
+}
+
+fn Editor.learn(edit self, edit lesson: Lesson, from: Size, to: Size) {
+  text = @passage.text(from, to)
+  if @passage.chars[from..to].any(thai.is_letter)
+      and word_list.can_hold(text)
+      and not @words.has(text) {
+    @set_listed(text, true)
+    lesson.learned.push(Name { text, from, to })
+  }
+}
+
+// A long name takes several corrections, and the pieces along the way aren't words. So a name
+// that's corrected again where it was learned, before the text is edited, leaves the list.
+fn Editor.forget_superseded(edit self, edit lesson: Lesson, is_superseded: fn(Name) -> Bool) {
+  last_edit = @past.find_last_where(step => step.before.chars != step.after.chars)
+  recent = @past[if last_edit is some(index) { index + 1 } else { 0 }..]
+  for name in recent.flat_map(step => step.lesson.learned.filter(is_superseded)) {
+    if @words.has(name.text) {
+      @set_listed(name.text, false)
+      lesson.forgotten.push(name.text)
+    }
+  }
+}
+
+fn Editor.end_correction(edit self, take step: Step) -> Lesson {
+  (lesson, to) = (copy step.lesson, step.from + step.before.size())
+  @select(@caret, @caret)
+  @end_step(step, to)
+  lesson
+}
+
+// Joins every gap of `from..to`, so that it stays whole whatever happens to the list.
+fn Editor.make_word(edit self, edit lesson: Lesson, from: Size, to: Size) {
+  (start, end) = @passage.paragraph_at(from)
+  is_edge = gaps.cluster_edges(@passage.chars[start..end])
+  for at in from + 1..to {
+    @passage.decide(at, if is_edge[at - start] { :join } else { :undecided })
+  }
+
+  @forget_superseded(
+    edit lesson,
+    name => name.from < to and from < name.to and (name.from, name.to) != (from, to),
+  )
+  @learn(edit lesson, from, to)
+}
+
+// Returns the words that have the letters on either side of the caret.
+fn Editor.words_beside_caret(self) -> List<Word> {
+  motion.words_around(@passage, @words.value, @caret).filter(word => word.from <= @caret <= word.to)
+}
+
+// Makes one word of the two that meet at the caret, or of the selection.
+pub fn Editor.join(edit self) -> Lesson {
+  if @has_selection() { return @name() }
+  if not gaps.takes_decision(@passage.chars, @caret) { fail Refusal.not_between_letters }
+  beside = @words_beside_caret()
+  (from, to) = (beside[0].from, beside[beside.size - 1].to)
+  if @passage.chars[from..to].any(gaps.is_space) { fail Refusal.has_space }
+
+  var step = @begin_step(from, to)
+  @make_word(edit step.lesson, from, to)
+  @end_correction(step)
+}
+
+// Ends a word at the caret. If that leaves an unknown word on either side, it's taken for a name,
+// unless it's a lone letter.
+pub fn Editor.split(edit self) -> Lesson {
+  at = @caret
+  if not gaps.takes_decision(@passage.chars, at) { fail Refusal.not_between_letters }
+
+  var step = @begin_step(at, at)
+  @passage.decide(at, :split)
+  @forget_superseded(edit step.lesson, name => name.from < at < name.to)
+  for word in @words_beside_caret() {
+    if word.kind is :unknown and motion.next_cluster(@passage, word.from) < word.to {
+      @learn(edit step.lesson, word.from, word.to)
+    }
+  }
+
+  @end_correction(step)
+}
+
+fn Editor.selection_or_word(self) -> (Size, Size) {
+  if @has_selection() { return @selection() }
+  word = @word_at_caret() else fail Refusal.no_word
+  (word.from, word.to)
+}
+
+// Makes exactly the selection, or else the word at the caret, one word.
+pub fn Editor.name(edit self) -> Lesson {
+  (from, to) = @selection_or_word()
+  if @passage.chars[from..to].any(gaps.is_space) { fail Refusal.has_space }
+
+  var step = @begin_step(from, to)
+  @passage.decide(from, :split)
+  @passage.decide(to, :split)
+  @make_word(edit step.lesson, from, to)
+  @end_correction(step)
+}
+
+// Hands the split at the caret back to the word list, or else each decision in and around the
+// selection or the word.
+pub fn Editor.release(edit self) {
+  is_on_split = not @has_selection() and @passage.decisions[@caret] is :split
+  (from, to) = if is_on_split { (@caret, @caret) } else { @selection_or_word() }
+  if @passage.decisions[from..to + 1].all(decision => decision is :undecided) {
+    fail Refusal.nothing_to_release
+  }
+
+  step = @begin_step(from, to)
+  for at in from..=to { @passage.decide(at, :undecided) }
+  _ = @end_correction(step)
+}
+
+// Takes the selection, or else the word at the caret, out of the list.
+pub fn Editor.forget(edit self) -> Lesson {
+  (from, to) = @selection_or_word()
+  text = @passage.text(from, to)
+  if not @words.has(text) { fail Refusal.not_listed }
+
+  var step = @begin_step(from, to)
+  @set_listed(text, false)
+  step.lesson.forgotten.push(text)
+  @end_correction(step)
+}
