@@ -22,6 +22,16 @@ pub type Command =
   | undo
   | redo
   | correct(Correction)
+  | save
+  | export
+  | quit
+
+pub data Save { overwrites: Bool = false, then_quits: Bool = false }
+
+// What needs the disk, and so is left for the files module.
+pub type Request = save(Save) | export
+
+pub type Dialog = unsaved | overwrite(Save)
 
 pub data App {
   title: Text,
@@ -34,6 +44,27 @@ pub data App {
   clipboard: Passage? = none,
   // What the last command has to say.
   notice: Text = "",
+  dialog: Dialog? = none,
+  request: Request? = none,
+  has_quit: Bool = false,
+  saved_passage: Frozen<Passage>,
+  // The draft's file as it was last read or written, or none if there wasn't one.
+  draft_on_disk: Frozen<Text?>,
+}
+
+pub fn App.new(title: Str, take opened: Editor) -> App {
+  App {
+    title,
+    saved_passage: Frozen.of(opened.passage),
+    draft_on_disk: Frozen.of(none),
+    editor: opened,
+  }
+}
+
+pub fn App.is_draft_saved(self) -> Bool { @editor.passage == @saved_passage.value }
+
+pub fn App.is_saved(self) -> Bool {
+  @is_draft_saved() and @editor.added_words.is_empty() and @editor.removed_words.is_empty()
 }
 
 pub fn App.run(edit self, command: Command) {
@@ -65,6 +96,9 @@ pub fn App.run(edit self, command: Command) {
     :undo => if not @editor.undo() { @notice = "There's nothing to undo." }
     :redo => if not @editor.redo() { @notice = "There's nothing to redo." }
     :correct(correction) => @notice = @correct(correction) catch refusal { copy refusal.message }
+    :save => @request = :save(Save {})
+    :export => @request = :export
+    :quit => if @is_saved() { @has_quit = true } else { @dialog = :unsaved }
   }
 }
 

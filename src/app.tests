@@ -48,10 +48,7 @@ table motion_of(way: Way, format: Format) -> Motion {
 }
 
 fn started(pieces: [Piece]) -> App {
-  var state = App {
-    title: "",
-    editor: Editor.new(passage_of("โรง|แรมตากลม" + spelled(pieces)), sample_words()),
-  }
+  var state = App.new("", Editor.new(passage_of("โรง|แรมตากลม" + spelled(pieces)), sample_words()))
 
   state.run(:move(:word_right, is_selecting: false))
   state
@@ -126,7 +123,7 @@ test "undoing everything restores the text, its decisions and its reading" (acti
 test "no typing after a split, or before one, moves it" (actions: List<Action>, is_before: Bool) {
   // Each side is too long for these keys to delete their way to the split.
   side = "ก".repeat(45)
-  var state = App { title: "", editor: Editor.new(passage_of("{side}ข|ค+ง{side}"), sample_words()) }
+  var state = App.new("", Editor.new(passage_of("{side}ข|ค+ง{side}"), sample_words()))
   if not is_before { state.run(:move(:text_end, is_selecting: false)) }
   for action in actions.first_items(40) {
     if action is not (:key(_) | :paste(_, _) | :backspace | :delete | :move(:left | :right, _)) {

@@ -17,7 +17,13 @@ pub table Refusal     | message: Str {
 fn Editor.set_listed(edit self, word: Str, is_listed: Bool) {
   require @words.has(word) != is_listed
 
-  @words.edit_value(words => if is_listed { words.add(word) } else { words.remove(word) })
+  if is_listed {
+    @words.edit_value(words => words.add(word))
+    if not @removed_words.swap_remove(word) { @added_words.add(word) }
+  } else {
+    @words.edit_value(words => words.remove(word))
+    if not @added_words.swap_remove(word) { @removed_words.add(word) }
+  }
 }
 
 fn Editor.learn(edit self, edit lesson: Lesson, from: Size, to: Size) {

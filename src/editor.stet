@@ -14,6 +14,9 @@ pub type Editor {
   pub readonly passage: Passage,
   // The editor is copied for each key, and this makes that cheap.
   pub readonly words: Frozen<WordList>,
+  // How the list differs from when it was last opened or saved.
+  pub readonly added_words: Set<Text> = Set(),
+  pub readonly removed_words: Set<Text> = Set(),
   pub readonly caret: Size = 0,
   // The selection's other end. Nothing is selected while it's at the caret.
   anchor: Size = 0,
@@ -39,6 +42,8 @@ pub type Motion =
 pub fn Editor.new(take source: Passage, take words: WordList) -> Editor {
   Editor { passage: source, words: Frozen.of(words) }
 }
+
+pub fn Editor.mark_words_saved(edit self) { (@added_words, @removed_words) = (Set(), Set()) }
 
 pub fn Editor.selection(self) -> (Size, Size) { (min(@anchor, @caret), max(@anchor, @caret)) }
 

@@ -42,6 +42,9 @@ table shortcut(key: Key, mods: Mods) -> Command? {
   :char('n')  | :ctrl  => :correct(:name)
   :char('r')  | :ctrl  => :correct(:release)
   :char('d')  | :ctrl  => :correct(:forget)
+  :char('s')  | :ctrl  => :save
+  :char('e')  | :ctrl  => :export
+  :char('q')  | :ctrl  => :quit
   _           | _      => none
 }
 

@@ -1,4 +1,4 @@
-// thai-editor DRAFT --words LIST
+// thai-editor DRAFT --words LIST --export FILE
 //
 // Edits Thai text, and finds the words in it.
 import cli
@@ -7,43 +7,34 @@ import screen_io { ScreenIo }
 import terminal
 import extra/term_ui as ui
 import ./app { App }
-import ./editor { Editor }
-import ./passage { Passage }
+import ./files { Files }
 import ./view
-import ./word_list { WordList }
 
 // Edits the Thai text in DRAFT, and finds the words in it.
 data Options {
   draft: cli.File,
-  words: cli.File,  // your word list, with a word on each line
+  words: cli.File,   // your word list, with a word on each line
+  export: cli.File,  // where Ctrl-E writes the text with its break marks
 }
 
-Options is cli.Cli { draft as "DRAFT", words as "--words LIST" }
+Options is cli.Cli {
+  draft as "DRAFT", words as "--words LIST", export as "--export FILE"
+}
 
 // How long the program has to finish after a signal such as SIGTERM.
 const time_to_stop = 5s
 
-fn read_if_there(path: Path) -> Text? {
-  io.read_text(path) catch io.Error { reason: :missing, .. } { none }
-}
-
-fn open(options: Options) -> App {
-  draft = read_if_there(options.draft.path()) else ""
-  words = read_if_there(options.words.path()) else ""
-  App {
-    title: options.draft.text(),
-    editor: Editor.new(Passage.from_draft(draft.trim_prefix("\u{feff}")), WordList.parse(words)),
-    line_ending: if draft.contains("\r\n") { "\r\n" } else { "\n" },
-  }
-}
-
 // Takes over the terminal, runs the view until it ends, and then puts the terminal back.
-fn run_on_screen(edit app: App) -> ui.Ending {
+fn run_on_screen(edit app: App, paths: Files) -> ui.Ending {
   (ending, received) = terminal.full_screen(time_to_stop, screen => with ScreenIo = screen.io() {
     ui.run(
       edit app,
       ui.Options { uses_mouse: false },
-      (edit draft, edit provider) => with ui.View = edit provider { view.show(edit draft) },
+      (edit state, edit provider) => with ui.View = edit provider {
+        view.show(edit state)
+        paths.serve(edit state)
+        if state.has_quit { ui.quit() }
+      },
     )
   })
 
@@ -54,8 +45,14 @@ fn run_on_screen(edit app: App) -> ui.Ending {
 
 fn main() -> u8 {
   options = cli.read<Options>("thai-editor") catch e { return cli.report(e) }
-  var app = open(options) catch e { return io.report(1, "thai-editor: {e}") }
-  ending = run_on_screen(edit app) catch e {
+  paths = Files {
+    draft: options.draft.path(),
+    words: options.words.path(),
+    export: options.export.path(),
+  }
+
+  var app = paths.open(options.draft.text()) catch e { return io.report(1, "thai-editor: {e}") }
+  ending = run_on_screen(edit app, paths) catch e {
     return io.report(1, "thai-editor: can't use the terminal: {e}")
   }
 

@@ -1,8 +1,17 @@
 // These tests run the real main on a simulated machine, with a terminal and a disk.
 import extra/tui
-import server/scenarios { HostProcess, becomes_true, run_command, start_command, write_file }
+import server/scenarios {
+  HostProcess, becomes_true, read_file, run_command, set_disk_fault, start_command, write_file,
+}
+import ./notation { marked }
 
-const arguments = "draft.txt --words words.txt"
+const arguments = "draft.txt --words words.txt --export out.txt"
+const save = "\x13"
+const export = "\x05"
+const join = "\n"
+const split = "\x0b"
+const right = "\x1b[C"
+const word_right = "\x1b[1;5C"
 const quit = "\x11"
 
 fn screen(process: HostProcess) -> Text {
@@ -40,5 +49,124 @@ test "it says so if there's no terminal" with scenarios {
   scenarios.run(main, autostart: false, () => {
     ended = run_command(arguments)
     expect ended.exit_code == 1 and ended.stderr.contains("can't use the terminal")
+  })
+}
+
+const list = "# beaches\nหาด\nป่า\nตอง\n"
+
+fn start_on(draft: Str) -> HostProcess {
+  write_file("draft.txt", draft)
+  write_file("words.txt", list)
+  start_editor(arguments)
+}
+
+fn start_editor(words: Str) -> HostProcess {
+  process = start_command(words, has_terminal: true)
+  press(process, "", "^Q quit")
+  process
+}
+
+fn expect_quit(process: HostProcess, keys: Str) {
+  process.type_text(keys)
+  expect process.wait_for_exit(5s) == 0
+}
+
+test "a corrected name is saved, exported, and found in the next draft" with scenarios {
+  scenarios.run(main, autostart: false, () => {
+    first = start_on("หาดป่าตอง")
+    press(first, word_right + word_right + join, "(unsaved)")
+    press(first, export, "Exported to out.txt")
+    press(first, save, "Saved.")
+    expect_quit(first, quit)
+    expect read_file("draft.txt") == marked("หาดป่+า+ต+อ+ง")
+    expect read_file("words.txt") == list + "ป่าตอง\n"
+    expect read_file("out.txt") == marked("หาด|ป่าตอง")
+
+    second = start_editor("new.txt --words words.txt --export out.txt")
+    press(second, "ป่าตองหาด", "ป่าตอง·หาด")
+    expect_quit(second, quit + "\r")
+    expect read_file("new.txt") == "ป่าตองหาด"
+  })
+}
+
+test "a split is still there when the draft is opened again" with scenarios {
+  scenarios.run(main, autostart: false, () => {
+    expect_quit(start_on("หาดป่า"), word_right + split + save + quit)
+    again = start_editor(arguments)
+    press(again, "", "หาด|ป่า")
+    expect_quit(again, quit)
+  })
+}
+
+test "a name that's undone after a save leaves the list at the next one" with scenarios {
+  scenarios.run(main, autostart: false, () => {
+    expect_quit(start_on("ป่าตอง"), word_right + join + save + "\x1a" + save + quit)
+    expect read_file("words.txt") == list and read_file("draft.txt") == "ป่าตอง"
+  })
+}
+
+test "a draft from Windows keeps its line endings" with scenarios {
+  scenarios.run(main, autostart: false, () => {
+    expect_quit(start_on("\u{feff}หาด\r\n"), "a\r" + save + quit)
+    expect read_file("draft.txt") == "a\r\nหาด\r\n"
+  })
+}
+
+test "quitting asks about unsaved work" with scenarios {
+  scenarios.run(main, autostart: false, () => {
+    process = start_on("หาด")
+    press(process, "a" + quit, "Save your changes first?")
+    press(process, "\x03b", "ab·หาด")
+    expect_quit(process, quit + right + "\r")
+    expect read_file("draft.txt") == "หาด"
+  })
+}
+
+test "if a save fails, the editor says so and stays open" with scenarios {
+  scenarios.run(main, autostart: false, () => {
+    process = start_on("หาด")
+    set_disk_fault(:full)
+    press(process, "a" + quit + "\r", "Not saved")
+    press(process, export, "Not exported")
+    expect read_file("draft.txt") == "หาด"
+    set_disk_fault(:ok)
+    expect_quit(process, quit + "\r")
+    expect read_file("draft.txt") == "aหาด"
+  })
+}
+
+test "a draft that another program changed is only overwritten on request" with scenarios {
+  scenarios.run(main, autostart: false, () => {
+    process = start_on("หาด")
+    write_file("draft.txt", "theirs")
+    press(process, "a" + save, "Another program has changed")
+    press(process, "\rb", "ab·หาด")
+    expect read_file("draft.txt") == "theirs"
+    expect_quit(process, save + right + "\r" + quit)
+    expect read_file("draft.txt") == "abหาด"
+  })
+}
+
+test "two editors that save at once both add to the list" with scenarios {
+  scenarios.run(main, autostart: false, () => {
+    write_file("other.txt", "หาดป่า")
+    editors = [start_on("ป่าตอง"), start_editor("other.txt --words words.txt --export out.txt")]
+    for process in editors { process.type_text(word_right + join + save + quit) }
+    for process in editors { expect process.wait_for_exit(5s) == 0 }
+    saved = read_file("words.txt")
+    expect saved == list + "ป่าตอง\nหาดป่า\n" or saved == list + "หาดป่า\nป่าตอง\n"
+  })
+}
+
+test "the export never replaces the draft or the list" with scenarios {
+  scenarios.run(main, autostart: false, () => {
+    write_file("words.txt", list)
+    refused = run_command("a.txt --words words.txt --export words.txt", has_terminal: true)
+    expect refused.exit_code == 1 and read_file("words.txt") == list
+
+    process = start_editor("a.txt --words words.txt --export a.txt")
+    press(process, "หาดป่า" + save + export, "Not exported")
+    expect read_file("a.txt") == "หาดป่า"
+    expect_quit(process, quit)
   })
 }

@@ -1,7 +1,7 @@
 // What the screen shows: a title, the text, a line about the word at the caret, and the main keys.
 import extra/term_ui as ui
 import extra/tui { Frame, Run, Style }
-import ./app { App }
+import ./app { App, Dialog, Save }
 import ./editor { Editor }
 import ./keys
 import ./layout { Cell, Divider }
@@ -17,13 +17,17 @@ const main_keys = [
   ("^J", "join"),
   ("^K", "split"),
   ("^N", "name"),
-  ("Tab", "next doubt"),
-  ("^Z", "undo"),
+  ("Tab", "doubt"),
+  ("^S", "save"),
+  ("^E", "export"),
   ("^Q", "quit"),
 ]
 
 pub fn show(edit state: App) {
-  ui.label(" {state.title}", style: Style { reverse: true })
+  ui.label(" {state.title}" + if state.is_saved() { "" } else { " (unsaved)" }, style: Style {
+    reverse: true,
+  })
+
   ui.row(
     height: :fill,
     padding: (1, 0),
@@ -33,11 +37,48 @@ pub fn show(edit state: App) {
   ui.styled_text(status(state), wraps: false)
   ui.styled_text(key_hints(main_keys), wraps: false)
 
-  if ui.is_pressed(:char('q'), mods: :ctrl) { ui.quit() }
   ui.on_event(event => {
     state.run(keys.command_for(event, state) else return false)
     true
   })
+
+  if state.dialog is some(open) { show_dialog(edit state, open) }
+}
+
+// The answers are buttons, since a Thai keyboard has no Y or N.
+fn show_dialog(edit state: App, open: Dialog) {
+  match open {
+    :unsaved => ui.dialog("unsaved", "Save your changes first?", () => ui.row(gap: 1, () => {
+      if answer(edit state, "Save") { state.request = :save(Save { then_quits: true }) }
+      if answer(edit state, "Discard") { state.has_quit = true }
+      cancel(edit state)
+    }))
+    :overwrite(how) => ui.dialog(
+      "overwrite",
+      "Another program has changed the draft",
+      () => ui.row(gap: 1, () => {
+        cancel(edit state)
+        if answer(edit state, "Overwrite") {
+          state.request = :save(Save { ..how, overwrites: true })
+        }
+      }),
+    )
+  }
+}
+
+fn answer(edit state: App, title: Str) -> Bool {
+  is_chosen = ui.button(title, title)
+  if is_chosen { state.dialog = none }
+  is_chosen
+}
+
+// Ctrl-C would otherwise end the program.
+fn cancel(edit state: App) {
+  if ui.button("Cancel", "Cancel")
+      or ui.is_pressed(:escape)
+      or ui.is_pressed(:char('c'), mods: :ctrl) {
+    state.dialog = none
+  }
 }
 
 fn draw_text(edit frame: Frame, edit state: App) {

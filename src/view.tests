@@ -11,7 +11,7 @@ const page_down = "\x1b[6~"
 type Screen { state: App, session: ui.Session }
 
 fn Screen.new(notation: Str, size: (Int, Int) = (60, 10)) -> Screen {
-  state = App { title: "hotel.txt", editor: Editor.new(passage_of(notation), sample_words()) }
+  state = App.new("hotel.txt", Editor.new(passage_of(notation), sample_words()))
   var screen = Screen { state, session: ui.Session.new(size) }
   _ = screen.press("")
   screen

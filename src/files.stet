@@ -1,0 +1,119 @@
+// Opens, saves and exports. This is the only module that touches files.
+import file_changes { Snapshot }
+import io
+import ./app { App }
+import ./editor { Editor }
+import ./export
+import ./passage { Passage }
+import ./word_list { WordList }
+
+pub data Files { draft: Path, words: Path, export: Path }
+
+// One file has been given two jobs, so writing it would destroy the other.
+pub type SameFile {}
+
+pub SameFile is Shown {
+  fn text(self) -> LogLine {
+    "the draft, the word list and the export have to be different files"
+  }
+}
+
+fn read_if_there(path: Path) -> Text? {
+  io.read_text(path) catch io.Error { reason: :missing, .. } { none }
+}
+
+fn Files.check_distinct(self) {
+  if io.is_same_file(@draft, @words)
+      or io.is_same_file(@draft, @export)
+      or io.is_same_file(@words, @export) {
+    fail SameFile {}
+  }
+}
+
+// A draft or a list that's missing starts empty, and is created when it's first saved.
+pub fn Files.open(self, title: Str) -> App {
+  @check_distinct()
+  (draft, words) = (read_if_there(@draft), read_if_there(@words))
+  text = draft else ""
+  opened =
+    Editor.new(Passage.from_draft(text.trim_prefix("\u{feff}")), WordList.parse(words else ""))
+  App {
+    ..App.new(title, opened),
+    draft_on_disk: Frozen.of(draft),
+    line_ending: if text.contains("\r\n") { "\r\n" } else { "\n" },
+    notice: if words is none {
+      "That word list doesn't exist yet, so it starts empty."
+    } else {
+      ""
+    },
+  }
+}
+
+// Unless it `overwrites`, this fails with `changed` if another program has written the draft.
+fn Files.save_draft(self, edit state: App, overwrites: Bool) {
+  draft = state.editor.passage.draft()
+  if overwrites {
+    io.save(@draft, draft)
+  } else {
+    seen = Snapshot { bytes: state.draft_on_disk.value.map(text => copy text.bytes) }
+    seen.replace_if_unchanged(@draft, draft)
+  }
+
+  state.saved_passage = Frozen.of(state.editor.passage)
+  state.draft_on_disk = Frozen.of(draft)
+}
+
+// Only this session's changes are made to the file, so words that others have added are kept.
+fn Files.save_words(self, edit state: App) {
+  (added, removed) = (state.editor.added_words, state.editor.removed_words)
+  if added.is_empty() and removed.is_empty() { return }
+
+  @check_distinct()
+  io.update(@words, contents => {
+    file = (contents else []).utf8() else fail io.error(@words, :not_utf8)
+    word_list.updated_file(file, added, removed).into_bytes()
+  })
+
+  state.editor.mark_words_saved()
+}
+
+fn Files.save(self, edit state: App, how: app.Save) {
+  @save_draft(edit state, how.overwrites) catch e {
+    if e.reason is :changed {
+      state.dialog = :overwrite(how)
+    } else {
+      state.notice = "Not saved: {e}"
+    }
+
+    return
+  }
+
+  @save_words(edit state) catch e {
+    state.notice = "The draft is saved, but your list isn't: {e}"
+    return
+  }
+
+  state.notice = "Saved."
+  if how.then_quits { state.has_quit = true }
+}
+
+fn Files.write_export(self, state: App) {
+  @check_distinct()
+  io.save(@export, export.text(state.editor.passage, state.editor.words.value))
+}
+
+// Does what the last key asked for, if anything.
+pub fn Files.serve(self, edit state: App) {
+  request = state.request.take() else return
+  match request {
+    :save(how) => @save(edit state, how)
+    :export => {
+      @write_export(state) catch e {
+        state.notice = "Not exported: {e}"
+        return
+      }
+
+      state.notice = "Exported to {@export.display()}."
+    }
+  }
+}
