@@ -117,3 +117,32 @@ pub fn Files.serve(self, edit state: App) {
     }
   }
 }
+
+// Saves a copy of the draft in the working folder under a new name, and returns that.
+fn save_copy(draft: Str) -> Path {
+  var number = 0
+  loop {
+    number += 1
+    path: Path = "rescued-draft-{number}.txt"
+    io.save_new(path, draft) catch io.Error { reason: :exists, .. } { continue }
+    return path
+  }
+}
+
+// Keeps unsaved work when the editor is stopped with no chance to ask. The draft's own file is left
+// alone, since she may not have wanted these changes.
+pub fn Files.rescue(self, edit state: App) {
+  @save_words(edit state) catch e {
+    io.print_error("thai-editor: your new names weren't saved: {e}")
+  }
+
+  if state.is_draft_saved() { return }
+
+  draft = state.editor.passage.draft()
+  path = save_copy(draft) catch e {
+    io.print_error("thai-editor: can't save your draft, so it's printed instead: {e}")
+    return Console.print(draft)
+  }
+
+  io.print_error("thai-editor: your unsaved draft is in {path.display()}")
+}

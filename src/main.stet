@@ -53,11 +53,15 @@ fn main() -> u8 {
 
   var app = paths.open(options.draft.text()) catch e { return io.report(1, "thai-editor: {e}") }
   ending = run_on_screen(edit app, paths) catch e {
+    paths.rescue(edit app)
     return io.report(1, "thai-editor: can't use the terminal: {e}")
   }
 
   match ending {
     :quit => 0
-    :interrupted => 130  // as a shell reports Ctrl-C
+    :interrupted => {
+      paths.rescue(edit app)
+      130  // as a shell reports an interruption
+    }
   }
 }

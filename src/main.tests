@@ -170,3 +170,16 @@ test "the export never replaces the draft or the list" with scenarios {
     expect_quit(process, quit)
   })
 }
+
+test "unsaved work is rescued if the terminal closes or the editor is stopped" with scenarios {
+  scenarios.run(main, autostart: false, () => {
+    write_file("rescued-draft-1.txt", "earlier")
+    process = start_on("ป่าตอง")
+    press(process, word_right + join, "Joined.")
+    process.signal(each(:hup, :term))
+    expect process.wait_for_exit(10s) is not none
+    expect read_file("rescued-draft-2.txt") == marked("ป่+า+ต+อ+ง")
+    expect read_file("rescued-draft-1.txt") == "earlier" and read_file("draft.txt") == "ป่าตอง"
+    expect read_file("words.txt") == list + "ป่าตอง\n"
+  })
+}
