@@ -24,6 +24,7 @@ pub type Command =
   | correct(Correction)
   | save
   | export
+  | help
   | quit
 
 pub data Save { overwrites: Bool = false, then_quits: Bool = false }
@@ -31,7 +32,7 @@ pub data Save { overwrites: Bool = false, then_quits: Bool = false }
 // What needs the disk, and so is left for the files module.
 pub type Request = save(Save) | export
 
-pub type Dialog = unsaved | overwrite(Save)
+pub type Dialog = help | unsaved | overwrite(Save)
 
 pub data App {
   title: Text,
@@ -98,6 +99,7 @@ pub fn App.run(edit self, command: Command) {
     :correct(correction) => @notice = @correct(correction) catch refusal { copy refusal.message }
     :save => @request = :save(Save {})
     :export => @request = :export
+    :help => @dialog = :help
     :quit => if @is_saved() { @has_quit = true } else { @dialog = :unsaved }
   }
 }

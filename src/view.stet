@@ -13,16 +13,6 @@ const shaded = Style { color: :black, background: :numbered(222), italic: true }
 const by_hand = Style { color: :cyan, bold: true }
 const muted = Style { dim: true }
 
-const main_keys = [
-  ("^J", "join"),
-  ("^K", "split"),
-  ("^N", "name"),
-  ("Tab", "doubt"),
-  ("^S", "save"),
-  ("^E", "export"),
-  ("^Q", "quit"),
-]
-
 pub fn show(edit state: App) {
   ui.label(" {state.title}" + if state.is_saved() { "" } else { " (unsaved)" }, style: Style {
     reverse: true,
@@ -35,7 +25,7 @@ pub fn show(edit state: App) {
   )
   ui.separator()
   ui.styled_text(status(state), wraps: false)
-  ui.styled_text(key_hints(main_keys), wraps: false)
+  ui.styled_text(key_hints(keys.hints), wraps: false)
 
   ui.on_event(event => {
     state.run(keys.command_for(event, state) else return false)
@@ -48,21 +38,47 @@ pub fn show(edit state: App) {
 // The answers are buttons, since a Thai keyboard has no Y or N.
 fn show_dialog(edit state: App, open: Dialog) {
   match open {
+    :help => ui.dialog("help", "Keys (^ is Ctrl)", width: :fixed(76), () => {
+      help_text()
+      close(edit state, "Close")
+    })
     :unsaved => ui.dialog("unsaved", "Save your changes first?", () => ui.row(gap: 1, () => {
       if answer(edit state, "Save") { state.request = :save(Save { then_quits: true }) }
       if answer(edit state, "Discard") { state.has_quit = true }
-      cancel(edit state)
+      close(edit state, "Cancel")
     }))
     :overwrite(how) => ui.dialog(
       "overwrite",
       "Another program has changed the draft",
       () => ui.row(gap: 1, () => {
-        cancel(edit state)
+        close(edit state, "Cancel")
         if answer(edit state, "Overwrite") {
           state.request = :save(Save { ..how, overwrites: true })
         }
       }),
     )
+  }
+}
+
+fn help_text() {
+  for (key, action) in keys.help {
+    ui.styled_text([
+      Run { text: key.pad_end(16), style: Style { bold: true } },
+      Run { text: action },
+    ])
+  }
+
+  ui.separator()
+  for (sample, style, meaning) in [
+    ("·", muted, "a boundary that the editor found"),
+    ("| and bold", by_hand, "your own splits and joins"),
+    ("shaded", shaded, "has a rival reading; split where the right one does"),
+    ("underlined", Style { underline: true }, "isn't in your list"),
+  ] {
+    ui.styled_text([
+      Run { text: sample, style },
+      Run { text: " ".repeat(16 - sample.char_count()) + meaning },
+    ])
   }
 }
 
@@ -73,10 +89,8 @@ fn answer(edit state: App, title: Str) -> Bool {
 }
 
 // Ctrl-C would otherwise end the program.
-fn cancel(edit state: App) {
-  if ui.button("Cancel", "Cancel")
-      or ui.is_pressed(:escape)
-      or ui.is_pressed(:char('c'), mods: :ctrl) {
+fn close(edit state: App, title: Str) {
+  if ui.button(title, title) or ui.is_pressed(:escape) or ui.is_pressed(:char('c'), mods: :ctrl) {
     state.dialog = none
   }
 }

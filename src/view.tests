@@ -91,3 +91,23 @@ test "a join changes the wrapping, and says what was learned" {
   expect rows(frame)[1] == "ป่าตอง" and frame.text().contains("Joined. Added ป่าตอง to your list.")
   expect rows(screen.press("\x0b"))[1] == "ตอง"
 }
+
+test "the help fits a standard screen, and keys don't reach the text behind it" {
+  var screen = Screen.new("หาด", (80, 24))
+  expect screen.press("").text().contains("^Q quit")
+  help = screen.press("\x07x").text()
+  expect keys.help.all(((_, action)) => help.contains(action)) and help.contains("Close")
+  expect rows(screen.press("\r"))[0] == "หาด"
+}
+
+test "function keys join and split too" {
+  var screen = Screen.new("ป่าตอง")
+  expect rows(screen.press(word_right + "\x1bOQ"))[0] == "ป่าตอง"
+  expect rows(screen.press("\x1bOR"))[0] == "ป่า|ตอง"
+}
+
+test "a tiny screen can be drawn" {
+  var screen = Screen.new("น้ำดี", (each(1..5), each(1..7)))
+  _ = screen.press("ก" + down + page_down + up + "\x07")
+  expect screen.state.editor.passage.size() == 6
+}
