@@ -30,7 +30,9 @@ fn main() {
   terminal = Exec.stream(child, :input) else panic("it has no terminal")
   var screen = tui.Pane.new(80, 24, 0)
   wait_for(terminal, edit screen, "draft.txt")
-  terminal.add("\x11".bytes)
+  terminal.add("ที่กะรน\x1b[D\x1b[D\x1b[D\x1b[D\x0b".bytes)
+  wait_for(terminal, edit screen, "ที่|กะรน")
+  terminal.add("\x13\x11".bytes)
 
   // Read to the end, since it can't end while the terminal's buffer is full.
   while tasks.limit_waits(10s, () => terminal.next()) is not none {}
