@@ -121,7 +121,7 @@ fn App.correct(edit self, correction: Correction) -> Text {
 fn described(lesson: Lesson) -> Text {
   var description = ""
   if not lesson.learned.is_empty() {
-    description.add(" Added {lesson.learned.map(name => name.text).join(" and ")} to your list.")
+    description.add(" Added {lesson.learned_words().join(" and ")} to your list.")
   }
 
   if not lesson.forgotten.is_empty() {

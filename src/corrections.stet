@@ -6,6 +6,8 @@ pub data Name { text: Text, from: Size, to: Size }
 // What a correction did to the word list.
 pub data Lesson { learned: List<Name> = [], forgotten: List<Text> = [] }
 
+pub fn Lesson.learned_words(self) -> List<Text> { @learned.map(name => name.text) }
+
 pub table Refusal     | message: Str {
   not_between_letters | "Put the caret between two letters first."
   no_word             | "There's no word at the caret."

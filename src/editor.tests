@@ -63,11 +63,9 @@ test "undo takes back a phrase at a time, with its decisions" {
 
 fn Editor.divided(self) -> Text { unmarked(export.text(@passage, @words.value)) }
 
-fn learned(lesson: Lesson) -> List<Text> { lesson.learned.map(name => name.text) }
-
 test "a join teaches a name, which is then found everywhere" {
   var editor = editing("หาดป่า^ตอง ที่ป่าตอง")
-  expect learned(editor.join()) == ["ป่าตอง"]
+  expect editor.join().learned_words() == ["ป่าตอง"]
   expect editor.divided() == "หาด|ป่าตอง ที่|ป่าตอง"
   expect editor.undo() and editor.divided() == "หาด|ป่า|ตอง ที่|ป่า|ตอง"
   expect editor.redo() and editor.divided() == "หาด|ป่าตอง ที่|ป่าตอง"
@@ -75,10 +73,10 @@ test "a join teaches a name, which is then found everywhere" {
 
 test "the pieces of a long name don't stay in the list" {
   var editor = editing("หาด^ป่าตอง")
-  expect learned(editor.join()) == ["หาดป่า"]
+  expect editor.join().learned_words() == ["หาดป่า"]
   editor.move(:word_right, is_selecting: false)
   lesson = editor.join()
-  expect learned(lesson) == ["หาดป่าตอง"] and lesson.forgotten == ["หาดป่า"]
+  expect lesson.learned_words() == ["หาดป่าตอง"] and lesson.forgotten == ["หาดป่า"]
 }
 
 test "a name stays in the list when it's part of a longer one elsewhere" {
@@ -91,10 +89,10 @@ test "a name stays in the list when it's part of a longer one elsewhere" {
 
 test "a split teaches the unknown names beside it, but not a lone letter" {
   var editor = editing("ที่กะรน^กะตะ ที่ก")
-  expect learned(editor.split()) == ["กะรน", "กะตะ"]
+  expect editor.split().learned_words() == ["กะรน", "กะตะ"]
   editor = editing("ตา^กล")
   editor.move(:right, is_selecting: false)
-  expect learned(editor.split()).is_empty() and editor.divided() == "ตาก|ล"
+  expect editor.split().learned_words().is_empty() and editor.divided() == "ตาก|ล"
 }
 
 test "a split picks a rival reading, or overrules a listed word just there" {
@@ -116,7 +114,7 @@ test "splitting a mistaken join takes its name back" {
 test "a selection becomes exactly one name, which outlasts the list and a mended letter" {
   var editor = editing("ไปหามตาดี")
   editor.select(4, 7)
-  expect learned(editor.name()) == ["มตา"] and editor.shown() == "ไปหา|ม+ต+า|ดี"
+  expect editor.name().learned_words() == ["มตา"] and editor.shown() == "ไปหา|ม+ต+า|ดี"
   editor.put_caret(5)
   expect editor.forget().forgotten == ["มตา"] and editor.divided() == "ไป|หา|มตา|ดี"
   editor.press(">ห")

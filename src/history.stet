@@ -28,10 +28,17 @@ fn Editor.end_step(edit self, take step: Step, to: Size) -> ignorable Bool {
   true
 }
 
+fn Editor.change_list(edit self, removed: [Text], added: [Text]) {
+  // allow(slow-guard): it looks up one word, and catches a history that's out of step.
+  for word in removed { @set_listed(word, false) }
+
+  // allow(slow-guard): as above.
+  for word in added { @set_listed(word, true) }
+}
+
 fn Editor.revert(edit self, step: Step) {
   @passage.overwrite(step.from, step.from + step.after.size(), step.before)
-  for name in step.lesson.learned { @set_listed(name.text, false) }
-  for word in step.lesson.forgotten { @set_listed(word, true) }
+  @change_list(step.lesson.learned_words(), step.lesson.forgotten)
   @select(step.selection_before.0, step.selection_before.1)
 }
 
@@ -46,8 +53,7 @@ pub fn Editor.undo(edit self) -> Bool {
 pub fn Editor.redo(edit self) -> Bool {
   step = @future.pop() else return false
   @passage.overwrite(step.from, step.from + step.before.size(), step.after)
-  for word in step.lesson.forgotten { @set_listed(word, false) }
-  for name in step.lesson.learned { @set_listed(name.text, true) }
+  @change_list(step.lesson.forgotten, step.lesson.learned_words())
   @select(step.selection_after.0, step.selection_after.1)
   @past.push(step)
   true
