@@ -1,8 +1,19 @@
 // The text as it's published, with an invisible mark wherever a line may break between two words.
+import ./gaps { Gap }
 import ./passage { Passage, break_mark }
 import ./reading
 import ./thai
 import ./word_list { WordList }
+
+spec fn with_marks_at(found: [Gap], chars: [Char]) -> [Char] {
+  last = chars.last() else return []
+  before = with_marks_at(found, chars[..chars.size - 1])
+  if found.get(chars.size - 1) == :word_break {
+    before + [break_mark, last]
+  } else {
+    before + [last]
+  }
+}
 
 pub fn with_break_marks(source: Passage, listed: WordList) -> List<Char> {
   // Removing the break marks gives back exactly the typed text.
@@ -13,15 +24,19 @@ pub fn with_break_marks(source: Passage, listed: WordList) -> List<Char> {
     if result[at - 1] == break_mark { not thai.is_mark(result[at]) }
   }
 
-  gaps = reading.of(source, listed).gaps
+  // There's a mark at every word break, and nowhere else.
+  claim result == with_marks_at(reading.of(source, listed).gaps, source.chars)
+
+  found = reading.of(source, listed)
   var marked = List<Char>()
   for at, char in source.chars {
+    invariant marked == with_marks_at(found.gaps, source.chars[..at])
     invariant marked.is_empty() or marked[marked.size - 1] != break_mark
     invariant every done in 1..marked.size {
       if marked[done - 1] == break_mark { not thai.is_mark(marked[done]) }
     }
 
-    if gaps[at] is :word_break { marked.push(break_mark) }
+    if found.gaps[at] is :word_break { marked.push(break_mark) }
     marked.push(char)
   }
 
