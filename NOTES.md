@@ -3,6 +3,7 @@
 ## Open questions
 - **What if the typed text already has break marks?** Removing the exported marks would remove those too. So U+200B (zero width space) is never text: typed, pasted or loaded, it's a split by hand. Its opposite, U+2060 (word joiner), is a join by hand.
 - **Should the export also forbid breaks inside a name?** A browser with its own Thai dictionary may still wrap there. The brief only asks for break marks, so the export adds U+200B and nothing else.
+- **Should a name with a space in it stay on one row?** That would mean changing the typed space, so a space always ends a word, and each part is learned by itself.
 
 ## Rules that must always hold
 1. A vowel or tone mark above or below a letter is never parted from it: not by a word boundary, a wrapped row, the caret or a break mark.
@@ -12,3 +13,19 @@
 5. A row only wraps between words, unless one word is wider than the screen.
 6. A name that I've corrected is found the next time, and saving it loses nothing else in my list.
 7. My work isn't lost unless I say so.
+
+## Other rules
+- The likeliest reading leaves the fewest Thai letters outside listed words, then has the fewest words, and then has the longest words first. Unknown letters in a row are one word.
+- A rival reading has no more unknown letters and at most one more word, and has a listed word across one of the chosen boundaries. A compound isn't shaded just because its parts are words.
+- The editor only adds a break beside Thai, and not before ๆ, ฯ or closing punctuation, after an opening bracket, or beside a period, a straight quote or a no-break space.
+- A decision beside a space, or just before a mark, has no effect.
+- A word that's wider than the screen is cut between clusters.
+- Backspace takes off one mark at a time. Delete takes a letter with its marks.
+- A decision is removed when the letters on both sides of it are deleted in one go, unless they're typed again at once.
+- Text that's typed at a split goes after it, apart from a vowel or tone for the letter before, or letters that replace ones just deleted before it. Letters that are typed at a join become part of the name.
+- Only a word with Thai in it is learned, and a split doesn't learn a lone letter. Splitting a listed word only overrules it in that place.
+- A name that's corrected again where it was learned, before any typing, leaves the list. So the steps toward a long name aren't kept.
+- Undo takes back one correction, one paste, or the typing up to a space or a move.
+- A draft or a list that doesn't exist starts empty. One that isn't UTF-8 is refused, and so is one file that's named for two jobs.
+- A draft's byte order mark is dropped. If it has any CR LF, new line breaks are CR LF.
+- Saving asks before it overwrites another program's changes to the draft, and keeps such changes to the list. Exporting replaces its file without asking.

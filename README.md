@@ -1,2 +1,53 @@
 # Thai Word Boundary Editor
-A terminal editor that finds the words in unspaced Thai text. SPEC.md describes it.
+A terminal editor that finds the words in unspaced Thai text as you type. It shades stretches that have a rival reading, and learns hotel and place names when you join or split at the caret. Word movement, selection and wrapping follow those decisions, and the export has an invisible break mark (U+200B) between words.
+
+    stet build
+    cp sample/hotel.txt sample/words.txt tmp/
+    tmp/main tmp/hotel.txt --words tmp/words.txt --export tmp/export.txt
+
+You need a UTF-8 terminal with a Thai font. The sample starts with a hotel's name in three pieces:
+
+    โรงแรม·บ้าน·ทะเล·ดาว·ตั้ง·อยู่·ริม·หาด·กะรน
+
+Press Ctrl-Right twice, Ctrl-J, Ctrl-Right and Ctrl-J. Now บ้านทะเลดาว is one word, here and in the next paragraph. Ctrl-S saves the draft and adds the name to the list, Ctrl-E writes the export, and Ctrl-Q quits.
+
+## The screen and the keys
+`·` is a boundary that the editor found, and `|` is your own split. What you've joined is bold, and a word that isn't in your list is underlined. In a shaded stretch, the status line shows the rival reading. To choose a reading, split where it does.
+
+| Key | What it does |
+|-|-|
+| Ctrl-J or F2 | Joins the two words at the caret, and learns the name |
+| Ctrl-K or F3 | Splits at the caret, and learns an unknown name on either side |
+| Ctrl-N or F4 | Makes the selection, or the word at the caret, one name, and learns it |
+| Ctrl-R | Removes the split at the caret, or your decisions in the selection or the word |
+| Ctrl-D | Drops the word from your list |
+| Tab, Shift-Tab | Goes to the next or previous rival reading or unknown word |
+| Ctrl-Left, Ctrl-Right | Moves by words. Shift with any move selects |
+| Home, End | Goes to the ends of the paragraph, or with Ctrl, of the text |
+| Ctrl-W, Ctrl-A | Selects the word, or everything |
+| Ctrl-X, Ctrl-C, Ctrl-V | Cuts, copies and pastes within the editor. The terminal's own paste works too |
+| Ctrl-Z, Ctrl-Y | Undoes and redoes, including what a correction learned |
+| Ctrl-T | Hides or shows the dividers |
+| Ctrl-S, Ctrl-E, Ctrl-Q | Saves the draft and the list, exports, and quits |
+| Ctrl-G or F1 | Shows the help |
+
+## The files
+All three are UTF-8 text.
+- **The draft** is your text, with U+200B for each of your splits and U+2060 for each join.
+- **The word list** has a word on each line. A line that starts with # is a comment, and so is anything after a tab. The sample has about 300 words, so use a full dictionary for real work.
+- **The export** is your text with U+200B between words, and no other change.
+
+If the terminal closes while there's unsaved work, your new names are saved, and the draft goes to `rescued-draft-N.txt` in the working folder.
+
+## What's proved, and what's tested
+Proved, for any text and any word list:
+- No word boundary or exported break mark comes between a letter and a vowel or tone mark above or below it. Which characters those are is only tested, against Unicode's tables.
+- Between two clusters (letters with their marks) that aren't spaces, your split is always a word break, and your join never is. Finding the clusters is otherwise only tested.
+- The export has a mark at each word break and nowhere else, and removing the marks gives back exactly the editor's text.
+- Replacing a stretch of text leaves the decisions outside it between the same letters, and keeps those at its edges, except that a join gives way to a split on the same gap. Which stretch a key replaces is only tested.
+
+Only tested:
+- Which reading is chosen and which stretches are shaded, against a model that tries every way to cut a short run.
+- Wrapping, the caret, typing and undo, by examples and on random texts and sessions.
+- Learning names, saving, two editors that share a list, and the rescue, by examples.
+- The built program on a 5 MB draft with a list of 2 MB, where a key takes about 25 ms. A paragraph is read again at each key, so a single one of 20,000 words takes half a second.
