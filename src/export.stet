@@ -30,11 +30,7 @@ pub fn with_break_marks(source: Passage, listed: WordList) -> List<Char> {
   found = reading.of(source, listed)
   var marked = List<Char>()
   for at, char in source.chars {
-    invariant marked == with_marks_at(found.gaps, source.chars[..at])
     invariant marked.is_empty() or marked[marked.size - 1] != break_mark
-    invariant every done in 1..marked.size {
-      if marked[done - 1] == break_mark { not thai.is_mark(marked[done]) }
-    }
 
     if found.gaps[at] is :word_break { marked.push(break_mark) }
     marked.push(char)

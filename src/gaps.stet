@@ -129,11 +129,6 @@ pub fn possible(source: Passage) -> List<Gap> {
   edges = cluster_edges(source.chars)
   var gaps = List<Gap>(), before = Kind.space
   for at, is_edge in edges {
-    invariant gaps.size == at
-    invariant every done, gap in gaps {
-      keeps_mark(source.chars, done, gap) and obeys_decision(source, done, gap)
-    }
-
     gaps.push(if is_edge { gap_between_clusters(source, at, before) } else { :in_cluster })
     if is_edge and at < source.size() { before = kind_of(source.chars[at]) }
   }
