@@ -88,3 +88,81 @@ test "what's left of two names is two names" {
   press(edit state, "J<<<<<<")
   expect exported(state) == "โรงแรม|บ้านทะเล|ดอย"
 }
+
+// The tests from here on draw a draft as a list of letters, so they know where each letter starts
+// without asking the editor.
+table Letter | text: Str | is_space: Bool {
+  plain      | "ก"       | false
+  other      | "ง"       | false
+  with_vowel | "มี"       | false
+  with_tone  | "กี่"       | false
+  long_vowel | "า"       | false
+  latin      | "b"       | false
+  space      | " "       | true
+  newline    | "\n"      | true
+}
+
+// A join is here twice, so that names are often several letters long.
+table Tie   | notation: Str {
+  join      | "+"
+  also_join | "+"
+  undecided | ""
+  split     | "|"
+}
+
+// Each letter comes with the decision after it.
+type Drawn = List<(Letter, Tie)> where 1 <= it.size <= 8
+
+fn letters_of(drawn: Drawn) -> List<Letter> { drawn.map(((letter, _)) => letter) }
+
+fn text_of(letters: [Letter]) -> Text { letters.map(letter => letter.text).join("") }
+
+fn opened_drawn(drawn: Drawn) -> App {
+  opened(drawn.map(((letter, tie)) => "{letter.text}{tie.notation}").join(""))
+}
+
+// Returns whether each gap of the text, which has to be these letters, is inside a joined name.
+fn links(state: App, letters: [Letter]) -> List<Bool> {
+  source = state.editor.passage
+  expect source.text(0, source.size()) == text_of(letters)
+  List.filled_by(letters.size + 1, at => {
+    0 < at < letters.size
+      and not letters[at - 1].is_space
+      and not letters[at].is_space
+      and source.decisions[text_of(letters[..at]).char_count()] is :join
+  })
+}
+
+type Removal = backspace | delete | cut | select
+
+// Deletes `from..to`, or only selects it.
+fn remove(edit state: App, letters: [Letter], from: Size, to: Size, how: Removal) {
+  go_after(edit state, text_of(letters[..if how is :backspace { to } else { from }]))
+  press(edit state, match how {
+    :backspace => "<".repeat(text_of(letters[from..to]).char_count())
+    :delete => ">".repeat(to - from)
+    :cut => "]".repeat(to - from) + "X"
+    :select => "]".repeat(to - from)
+  })
+}
+
+test "after any deletion, the letters that meet are joined just if they were in one name" (
+  drawn: Drawn,
+  how: Removal,
+) {
+  (letters, original) = (letters_of(drawn), opened_drawn(drawn))
+  was = links(original, letters)
+  for from in 0..letters.size {
+    for to in from + 1..=letters.size {
+      var state = copy original
+      remove(edit state, letters, from, to, how)
+      if how is :select { press(edit state, "<") }
+      is_one_name = was[from..to + 1].all(is_joined => is_joined)
+      expect links(state, letters[..from] + letters[to..])
+        == was[..from] + [is_one_name] + was[to + 1..]
+
+      // Nor is a join left beside a space, to take hold of whatever comes there next.
+      expect (state.editor.passage.decisions[state.editor.caret] is :join) == is_one_name
+    }
+  }
+}
