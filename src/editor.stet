@@ -2,6 +2,7 @@
 part corrections, history, typing
 
 import ./gaps
+import ./joins
 import ./layout { Format }
 import ./matching { Word }
 import ./motion

@@ -18,6 +18,7 @@ fn Editor.type_over(edit self, from: Size, to: Size, chars: [Char]) {
 
   step = @begin_step(start, end)
   splice.retype(edit @passage, start, end, typed)
+  joins.carry(edit @passage, start, step.before, Passage.from_marked(typed))
   @put_caret(from + chars.size)
   has_changed = @end_step(step, start + typed.size)
   @is_typing = has_changed and not chars.any(gaps.is_space)
@@ -60,6 +61,7 @@ pub fn Editor.paste(edit self, inserted: Passage) {
   (from, to) = @selection()
   step = @begin_step(from, to)
   splice.replace_range(edit @passage, from, to, inserted)
+  joins.carry(edit @passage, from, step.before, inserted)
   @put_caret(from + inserted.size())
   @end_step(step, from + inserted.size())
 }
