@@ -38,6 +38,10 @@ fn press(edit state: App, keys: Str) {
   }
 }
 
+fn put(edit state: App, notation: Str, is_pasted: Bool) {
+  if is_pasted { state.run(:paste_text(marked(notation))) } else { press(edit state, notation) }
+}
+
 // Returns the export, which has to be the same once the draft has been saved and opened again.
 fn exported(state: App) -> Text {
   (source, words) = (state.editor.passage, state.editor.words.value)
@@ -87,6 +91,25 @@ test "what's left of two names is two names" {
   go_after(edit state, "โรงแรมบ้านทะเลดาวสวน")
   press(edit state, "J<<<<<<")
   expect exported(state) == "โรงแรม|บ้านทะเล|ดอย"
+}
+
+test "a word that's typed or pasted inside a name is part of it from end to end" {
+  var state = hotel_after("โรงแรมบ้านทะเล", "")
+  put(edit state, "ทราย", is_pasted: each(false, true))
+  expect exported(state) == "โรงแรม|บ้านทะเลทรายดาว|ตั้ง|อยู่|ริม|หาด"
+  expect draft(state) == "โรงแรมบ้+า+น+ท+ะ+เ+ล+ท+ร+า+ย+ด+า+วตั้งอยู่ริมหาด"
+}
+
+test "a split that's pasted inside a name stands" {
+  var state = hotel_after("โรงแรมบ้านทะเล", "")
+  put(edit state, "ทราย|สวย", is_pasted: true)
+  expect exported(state) == "โรงแรม|บ้านทะเลทราย|สวยดาว|ตั้ง|อยู่|ริม|หาด"
+}
+
+test "text with a space ends the name that it's put in, and the list divides it" {
+  var state = hotel_after("โรงแรมบ้านทะเล", "")
+  put(edit state, "ทราย สวย", is_pasted: each(false, true))
+  expect exported(state) == "โรงแรม|บ้านทะเล|ทราย สวย|ดาว|ตั้ง|อยู่|ริม|หาด"
 }
 
 // The tests from here on draw a draft as a list of letters, so they know where each letter starts
