@@ -189,3 +189,32 @@ test "after any deletion, the letters that meet are joined just if they were in 
     }
   }
 }
+
+type Letters = List<Letter> where 1 <= it.size <= 4
+
+test "whatever is put inside a name is joined from end to end, unless it has a space" (
+  drawn: Drawn,
+  added: Letters,
+  how: Removal,
+  is_pasted: Bool,
+) {
+  (letters, original) = (letters_of(drawn), opened_drawn(drawn))
+  was = links(original, letters)
+  has_space = added.any(letter => letter.is_space)
+  for from in 0..letters.size {
+    for to in from..letters.size {
+      if not was[to] { break }
+      var state = copy original
+      remove(edit state, letters, from, to, how)
+      put(edit state, text_of(added), is_pasted)
+      now = links(state, letters[..from] + added + letters[to..])
+      end = from + added.size
+      expect now[..from] == was[..from] and now[end + 1..] == was[to + 1..]
+
+      // Letters that are typed again keep their joins, even in text that has a space.
+      if not has_space or not added.any(letter => letters[from..to].has(letter)) {
+        expect now[from..end + 1] == List.filled(added.size + 1, not has_space)
+      }
+    }
+  }
+}
