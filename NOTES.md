@@ -14,6 +14,7 @@
 6. A name that I've corrected is found the next time, and saving it loses nothing else in my list.
 7. My work isn't lost unless I say so.
 8. An edit never joins two letters that were already in my text, unless they were in the same joined name.
+9. What's left of a joined name after an edit stays whole, and so does whatever I put inside it with no space or split.
 
 ## Other rules
 - The likeliest reading leaves the fewest Thai letters outside listed words, then has the fewest words, and then has the longest words first. Unknown letters in a row are one word.
@@ -24,7 +25,8 @@
 - Backspace takes off one mark at a time. Delete takes a letter with its marks.
 - A decision is removed when the letters on both sides of it are deleted in one go, unless they're typed again at once.
 - After a deletion, the two letters that now meet are joined only if they were in the same joined name.
-- Text that's typed at a split goes after it, apart from a vowel or tone for the letter before, or letters that replace ones just deleted before it. Letters that are typed at a join become part of the name.
+- Text that's typed at a split goes after it, apart from a vowel or tone for the letter before, or letters that replace ones just deleted before it.
+- What's put inside a joined name, with some of the name left on both sides, becomes part of it from end to end. If it has a space or a line break, it gets no join, and the name is in two parts from then on. Splits and joins that come with pasted text stand.
 - Only a word with Thai in it is learned, and a split doesn't learn a lone letter. Splitting a listed word only overrules it in that place.
 - A name that's corrected again where it was learned, before any typing, leaves the list. So the steps toward a long name aren't kept.
 - Undo takes back one correction, one paste, or the typing up to a space or a move.

@@ -2,7 +2,7 @@
 part corrections, history, typing
 
 import ./gaps
-import ./joins
+import ./joins { Edit }
 import ./layout { Format }
 import ./matching { Word }
 import ./motion
@@ -25,6 +25,9 @@ pub type Editor {
   column: Size? = none,
   past: List<Frozen<Step>> = [],
   future: List<Frozen<Step>> = [],
+  // The edit that ends at the caret, if the next key that changes the text continues it. It can
+  // outlast a step, since a cut is undone by itself, and typing again what was deleted is no step.
+  open_edit: Frozen<Edit>? = none,
   // Whether the next key that types or deletes continues the last step.
   is_typing: Bool = false,
 }
@@ -53,7 +56,8 @@ pub fn Editor.has_selection(self) -> Bool { @anchor != @caret }
 pub fn Editor.word_at_caret(self) -> Word? { motion.word_at(@passage, @words.value, @caret) }
 
 fn Editor.select(edit self, anchor: Size, caret: Size) {
-  (@anchor, @caret, @column, @is_typing) = (anchor, caret, none, false)
+  (@anchor, @caret, @column) = (anchor, caret, none)
+  (@open_edit, @is_typing) = (none, false)
 }
 
 pub fn Editor.move(edit self, how: Motion, is_selecting: Bool) {

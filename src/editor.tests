@@ -43,6 +43,10 @@ test "deleting through a split removes it, and it doesn't slide along" {
   expect after_keys("abc|d^ef", "<<<") == "aef"
 }
 
+test "letters that are typed in a joined name are part of it" {
+  expect after_keys("ab+^cd", "x") == "ab+x+cd" and after_keys("ab+^cd", "x y") == "abx ycd"
+}
+
 test "a typed break mark is a split" { expect after_keys("a^", "\u{200b}b") == "a|b" }
 
 test "the caret isn't left between a new letter and a stray mark" {

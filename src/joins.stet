@@ -4,6 +4,12 @@
 import ./gaps
 import ./passage { Passage }
 
+// All that's been deleted at one place, and all that's been put there, by one key or by several.
+// The only decisions in `inserted` are those that came with it.
+pub data Edit { from: Size, removed: Passage, inserted: Passage }
+
+pub fn Edit.end(self) -> Size { @from + @inserted.size() }
+
 // Returns the gaps of `from..=to` that are between letters.
 fn edges_in(chars: [Char], from: Size, to: Size) -> List<Size> {
   is_edge = gaps.cluster_edges(chars)
@@ -15,22 +21,33 @@ fn edges_in(chars: [Char], from: Size, to: Size) -> List<Size> {
   edges
 }
 
-// Returns whether the letters on either side of `from` were in one name, before `removed` was
-// deleted from there.
-fn was_one_name(source: Passage, from: Size, removed: Passage) -> Bool {
-  if not removed.decisions.has(:join) { return false }
+// Returns the gaps of `inserted` that the name around `removed` gives a join, or none if it's not
+// a deletion and wasn't inside one name.
+fn joined_gaps(source: Passage, change: Edit) -> List<Size>? {
+  Edit { from, removed, inserted } = change
+  if not removed.decisions.has(:join) { return [] }
 
   // Where a letter starts depends on the paragraph before it, and on its own first character.
   before = source.chars[source.paragraph_at(from).0..from]
-  was = before + removed.chars + source.chars[from..].first_items(1)
-  edges_in(was, before.size, before.size + removed.size())
+  after = source.chars[from + inserted.size()..].first_items(1)
+  (was, now) = (before + removed.chars + after, before + inserted.chars + after)
+  is_inside = edges_in(was, before.size, before.size + removed.size())
     .all(at => removed.decisions[at - before.size] is :join and gaps.takes_decision(was, at))
+  if not is_inside and (inserted.size() > 0 or removed.size() == 0) { return none }
+  if not is_inside or inserted.chars.any(gaps.is_space) { return [] }
+  edges_in(now, before.size, before.size + inserted.size()).map(at => at - before.size)
 }
 
-// Settles the join at `from`, where `inserted` has just taken the place of `removed`.
-pub fn carry(edit source: Passage, from: Size, removed: Passage, inserted: Passage) {
-  if inserted.size() > 0 or removed.size() == 0 or source.decisions[from] is :split { return }
+// Settles the joins in and beside an edit that's just been made. Those that came with its text
+// stand, and so does every split.
+pub fn carry(edit source: Passage, change: Edit) {
+  from = change.from
+  joined = joined_gaps(source, change) else return
+  for at, own in change.inserted.decisions {
+    if source.decisions[from + at] is :join and own is not :join {
+      source.decide(from + at, :undecided)
+    }
+  }
 
-  is_joined = inserted.decisions[0] is :join or was_one_name(source, from, removed)
-  source.decide(from, if is_joined { :join } else { :undecided })
+  for at in joined { source.merge_decision(from + at, :join) }
 }

@@ -14,12 +14,7 @@ fn replacement(source: Passage, from: Size, to: Size, inserted: Passage) -> Pass
   follows_space = from == 0 or gaps.is_space(source.chars[from - 1])
   added_to_letter = inserted.chars.find_where(char => not thai.needs_letter_before(char)) else end
   piece.merge_decision(if from == to and follows_space { end } else { added_to_letter }, first)
-
-  // Letters that are put into a joined name become part of it.
-  extends_name = last is :join
-    and gaps.takes_decision(source.chars, to)
-    and not inserted.chars.any(gaps.is_space)
-  if from < to or extends_name { piece.merge_decision(end, last) }
+  if from < to { piece.merge_decision(end, last) }
   piece
 }
 

@@ -33,11 +33,6 @@ test "text that's typed at a split goes after it, unless it belongs to the lette
   expect replaced("a |cd", 2, 2, "x") == "a x|cd"
 }
 
-test "letters that are typed in a joined name are part of it" {
-  expect replaced("ab+cd", 2, 2, "x") == "ab+x+cd"
-  expect replaced("ab+cd", 2, 2, "x y") == "ab+x ycd"
-}
-
 test "inserted text brings its own decisions" {
   expect replaced("ab", 1, 1, "x+y|z") == "ax+y|zb" and replaced("ab", 1, 1, "|") == "a|b"
 }

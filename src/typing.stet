@@ -1,27 +1,40 @@
 part of editor
 
+// Returns the edit as it stands once a key has put `inserted` in place of `from..to`.
+fn Editor.edit_with(self, from: Size, to: Size, inserted: Passage) -> Edit {
+  var start = from, end = to
+  if @open_edit is some(open) { (start, end) = (min(start, open.from), max(end, open.end())) }
+
+  var removed = @passage.slice(start, end)
+  if @open_edit is some(open) {
+    removed.overwrite(open.from - start, open.end() - start, open.removed)
+  }
+
+  var whole = Passage.from_marked(@passage.chars[start..end])
+  whole.overwrite(from - start, to - start, inserted)
+  Edit { from: start, removed, inserted: whole }
+}
+
 // Keys that type and delete at one place make up a single change, which is undone and made again at
 // each key. So deleting a letter and typing another is a replacement, and a split beside it stays
 // on the same side.
 fn Editor.type_over(edit self, from: Size, to: Size, chars: [Char]) {
-  var start = from, end = to, typed = copy chars
-  if @is_typing
-      and @past.last() is some(open)
-      and from <= open.from + open.after.size()
-      and open.from <= to {
-    (start, end) = (min(from, open.from), max(to, open.from + open.after.size()))
-    typed = @passage.chars[start..from] + chars + @passage.chars[to..end]
-    end += open.before.size() - open.after.size()
+  change = @edit_with(from, to, Passage.from_marked(chars))
+  var end = change.end() - chars.size + (to - from)
+  if @is_typing {
     earlier = @past.pop() else panic("the open step is the last")
+    end += earlier.before.size() - earlier.after.size()
     @revert(earlier.value)
   }
 
-  step = @begin_step(start, end)
-  splice.retype(edit @passage, start, end, typed)
-  joins.carry(edit @passage, start, step.before, Passage.from_marked(typed))
+  step = @begin_step(change.from, end)
+  splice.retype(edit @passage, change.from, end, change.inserted.chars)
+  joins.carry(edit @passage, change)
   @put_caret(from + chars.size)
-  has_changed = @end_step(step, start + typed.size)
-  @is_typing = has_changed and not chars.any(gaps.is_space)
+  has_changed = @end_step(step, change.end())
+  if @caret == change.end() and not chars.any(gaps.is_space) {
+    (@open_edit, @is_typing) = (Frozen.of(change), has_changed)
+  }
 }
 
 // An edit can put a letter in front of a stray mark, and the caret mustn't be left between them.
@@ -57,13 +70,18 @@ pub fn Editor.delete_forward(edit self) {
   @type_over(from, if from == to { motion.next_cluster(@passage, to) } else { to }, [])
 }
 
+// Pasting nothing is a cut, whose edit stays open for what's typed or pasted in its place.
 pub fn Editor.paste(edit self, inserted: Passage) {
   (from, to) = @selection()
-  step = @begin_step(from, to)
+  change = @edit_with(from, to, inserted)
+  step = @begin_step(change.from, change.end() - inserted.size() + (to - from))
   splice.replace_range(edit @passage, from, to, inserted)
-  joins.carry(edit @passage, from, step.before, inserted)
+  joins.carry(edit @passage, change)
   @put_caret(from + inserted.size())
-  @end_step(step, from + inserted.size())
+  @end_step(step, change.end())
+  if @caret == change.end() and inserted == Passage.from_draft("") {
+    @open_edit = Frozen.of(change)
+  }
 }
 
 // The decisions at the selection's ends are about its neighbors, so they aren't copied.
