@@ -112,6 +112,60 @@ test "text with a space ends the name that it's put in, and the list divides it"
   expect exported(state) == "โรงแรม|บ้านทะเล|ทราย สวย|ดาว|ตั้ง|อยู่|ริม|หาด"
 }
 
+test "a new word in place of the end of a name gets no join" {
+  var state = hotel_after("โรงแรมบ้านทะเลดาว", each("<<<", "[[[", "[[[X"))
+  put(edit state, "ทรายมีวิว", is_pasted: each(false, true))
+  expect exported(state) == "โรงแรม|บ้านทะเล|ทราย|มี|วิว|ตั้ง|อยู่|ริม|หาด"
+  expect draft(state) == "โรงแรมบ้+า+น+ท+ะ+เ+ลทรายมีวิวตั้งอยู่ริมหาด"
+}
+
+test "a new word in place of the start of a name gets no join" {
+  expect exported(hotel_after("โรงแรม", ">>>ทราย")) == "โรงแรม|ทราย|ทะเลดาว|ตั้ง|อยู่|ริม|หาด"
+}
+
+test "a new word gets no join for ending or starting with the letter that was deleted" {
+  expect draft(hotel_after("โรงแรม", ">>>สวน")) == "โรงแรมสวนท+ะ+เ+ล+ด+า+วตั้งอยู่ริมหาด"
+  for word in ["วิว", "ดอย"] {
+    state = hotel_after("โรงแรมบ้านทะเลดาว", "<<<{word}")
+    expect draft(state) == "โรงแรมบ้+า+น+ท+ะ+เ+ล{word}ตั้งอยู่ริมหาด"
+  }
+
+  state = hotel_after("โรงแรมบ้านทะเลดาว", "<วิว")
+  expect draft(state) == "โรงแรมบ้+า+น+ท+ะ+เ+ล+ด+าวิวตั้งอยู่ริมหาด"
+}
+
+test "a single new letter is a mend, and stays joined" {
+  var state = hotel_after("โรงแรมบ้านทะเลดาว", each("<", "[", "[X"))
+  put(edit state, "ง", is_pasted: each(false, true))
+  expect exported(state) == "โรงแรม|บ้านทะเลดาง|ตั้ง|อยู่|ริม|หาด"
+  expect draft(state) == draft(hotel()).replace("ว", "ง")
+}
+
+test "a mend stays joined to the letters that are typed again around it" {
+  for (keys, mended) in [("<<าง", "ด+า+ง"), ("<<<ขาว", "ข+า+ว"), ("<<<ดราว", "ด+ร+า+ว")] {
+    expect draft(hotel_after("โรงแรมบ้านทะเลดาว", keys)) == draft(hotel()).replace("ด+า+ว", mended)
+  }
+}
+
+test "letters that are typed again keep their joins, and pass none on" {
+  var state = hotel_after("โรงแรมบ้านทะเลดาว", each("<<<", "[[[", "[[[X"))
+  put(edit state, "ดาวสวย", is_pasted: each(false, true))
+  expect exported(state) == "โรงแรม|บ้านทะเลดาว|สวย|ตั้ง|อยู่|ริม|หาด"
+  expect draft(state) == draft(hotel()).replace("ว", "วสวย")
+
+  state = hotel_after("โรงแรมบ้านทะเลดาว", "<<<<<<<ทะเลทราย")
+  expect draft(state) == "โรงแรมบ้+า+น+ท+ะ+เ+ลทรายตั้งอยู่ริมหาด"
+  state = hotel_after("โรงแรมบ้านทะเลดาว", "<<<ทรายดาว")
+  expect draft(state) == "โรงแรมบ้+า+น+ท+ะ+เ+ลทรายด+า+วตั้งอยู่ริมหาด"
+}
+
+test "what's cut and pasted straight back is as it was, and each is undone by itself" {
+  var state = hotel_after("โรงแรมบ้านทะเลดาว", "[[[XV")
+  expect draft(state) == draft(hotel())
+  press(edit state, "Z")
+  expect draft(state) == "โรงแรมบ้+า+น+ท+ะ+เ+ลตั้งอยู่ริมหาด"
+}
+
 // The tests from here on draw a draft as a list of letters, so they know where each letter starts
 // without asking the editor.
 table Letter | text: Str | is_space: Bool {
