@@ -272,3 +272,66 @@ test "whatever is put inside a name is joined from end to end, unless it has a s
     }
   }
 }
+
+test "new text in place of anything but a name's inside gets no join, unless it's a mend" (
+  drawn: Drawn,
+  typed: Letters,
+  how: Removal,
+  is_pasted: Bool,
+  starts_alike: Bool,
+  ends_alike: Bool,
+) {
+  (letters, original) = (letters_of(drawn), opened_drawn(drawn))
+  was = links(original, letters)
+  for from in 0..letters.size {
+    for to in from + 1..=letters.size {
+      var added = typed.filter(letter => not letters[from..to].has(letter))
+      if added.is_empty() or was[from..to + 1].all(is_joined => is_joined) { continue }
+
+      // One letter in common with what was deleted isn't that text typed again.
+      is_word = added.size > 1 and not added.any(letter => letter.is_space)
+      if starts_alike and is_word and to - from > 1 { added.insert(0, letters[from]) }
+      if ends_alike { added.push(letters[to - 1]) }
+
+      var expected = List.filled(added.size + 1, false)
+      is_in_one_name = was[from + 1..to].all(is_joined => is_joined)
+      if added.size == 1 and not added[0].is_space and is_in_one_name {
+        expected = [was[from], was[to]]
+      }
+
+      var state = copy original
+      remove(edit state, letters, from, to, how)
+      put(edit state, text_of(added), is_pasted)
+      edited = letters[..from] + added + letters[to..]
+
+      // A split goes where it would with no name there, and can land on a mend's join.
+      for at in 0..expected.size {
+        gap = text_of(edited[..from + at]).char_count()
+        if state.editor.passage.decisions[gap] is :split { expected[at] = false }
+      }
+
+      expect links(state, edited) == was[..from] + expected + was[to + 1..]
+    }
+  }
+}
+
+test "whatever is deleted and put back at once has the joins that it had" (
+  drawn: Drawn,
+  how: Removal,
+  is_pasted: Bool,
+) {
+  // Splits have rules of their own, which can move one onto a join.
+  unsplit: Drawn =
+    drawn.map(((letter, tie)) => (letter, if tie is :split { Tie.undecided } else { tie }))
+  (letters, original) = (letters_of(unsplit), opened_drawn(unsplit))
+  for from in 0..letters.size {
+    for to in from + 1..=letters.size {
+      // A typed space ends the edit.
+      if not is_pasted and letters[from..to - 1].any(letter => letter.is_space) { break }
+      var state = copy original
+      remove(edit state, letters, from, to, how)
+      put(edit state, text_of(letters[from..to]), is_pasted)
+      expect links(state, letters) == links(original, letters)
+    }
+  }
+}
