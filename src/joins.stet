@@ -21,33 +21,97 @@ fn edges_in(chars: [Char], from: Size, to: Size) -> List<Size> {
   edges
 }
 
-// Returns the gaps of `inserted` that the name around `removed` gives a join, or none if it's not
-// a deletion and wasn't inside one name.
-fn joined_gaps(source: Passage, change: Edit) -> List<Size>? {
+fn letters_between(chars: [Char], edges: [Size]) -> List<[Char]> {
+  List.filled_by(edges.size - 1, at => chars[edges[at]..edges[at + 1]])
+}
+
+// Returns how many of the first letters, and how many of the last, were deleted and typed again.
+fn typed_again(removed: [[Char]], inserted: [[Char]]) -> (Size, Size) {
+  shorter = min(removed.size, inserted.size)
+  var first: Size = 0, last: Size = 0
+  while first < shorter and removed[first] == inserted[first] { first += 1 }
+  while last < shorter and removed[removed.size - 1 - last] == inserted[inserted.size - 1 - last] {
+    last += 1
+  }
+
+  // A new word can start or end with the deleted letter by chance, so one letter isn't enough. A
+  // first letter does count before a mend, or if it's all that was deleted.
+  if first == 1 and removed.size > 1 {
+    ending = min(last, shorter - 1)
+    between = inserted.size - 1 - if ending > 1 { ending } else { 0 }
+    if between > 1 { first = 0 }
+  }
+
+  last = min(last, shorter - first)
+  (first, if last == 1 and inserted.size - first > 1 { 0 } else { last })
+}
+
+// `was` says which gaps were in a name, from the one before the removed letters to the one after
+// them. Returns the same for the inserted letters.
+fn links_after(was: [Bool], removed: [[Char]], inserted: [[Char]]) -> List<Bool> {
+  require was.size == removed.size + 1
+
+  (first, last) = typed_again(removed, inserted)
+  (replaced, added) = (was[first..was.size - last], inserted[first..inserted.size - last])
+  var links = List.filled(added.size + 1, false)
+  if added.size == 0 {
+    links[0] = not replaced.has(false)
+  } else if not added.any(letter => letter.any(gaps.is_space)) {
+    if added.size > 1 {
+      // Letters that were typed again only put new text inside the name if they all came first.
+      is_inside = if first == removed.size { was[first] } else { not was.has(false) }
+      links.fill(is_inside)
+    } else if replaced.size == 1 or not replaced[1..replaced.size - 1].has(false) {
+      links = [replaced[0], replaced[replaced.size - 1]]  // It's a mend.
+    }
+  }
+
+  was[..first] + links + was[was.size - last..]
+}
+
+// Returns the gaps of the inserted text that get a join from the text that it replaced.
+fn joined_gaps(source: Passage, change: Edit) -> List<Size> {
   Edit { from, removed, inserted } = change
   if not removed.decisions.has(:join) { return [] }
 
   // Where a letter starts depends on the paragraph before it, and on its own first character.
   before = source.chars[source.paragraph_at(from).0..from]
-  after = source.chars[from + inserted.size()..].first_items(1)
+  after = source.chars[change.end()..].first_items(1)
   (was, now) = (before + removed.chars + after, before + inserted.chars + after)
-  is_inside = edges_in(was, before.size, before.size + removed.size())
-    .all(at => removed.decisions[at - before.size] is :join and gaps.takes_decision(was, at))
-  if not is_inside and (inserted.size() > 0 or removed.size() == 0) { return none }
-  if not is_inside or inserted.chars.any(gaps.is_space) { return [] }
-  edges_in(now, before.size, before.size + inserted.size()).map(at => at - before.size)
+
+  // A join that has no letter on one side, such as one that's just been typed, waits for one.
+  if removed.size() == 0 and not gaps.takes_decision(was, before.size) { return [0] }
+
+  old_edges = edges_in(was, before.size, before.size + removed.size())
+  new_edges = edges_in(now, before.size, before.size + inserted.size())
+
+  // An edit can fall wholly inside one letter, such as an emoji that's made of several.
+  if old_edges.is_empty() or new_edges.is_empty() { return [] }
+
+  links = links_after(
+    old_edges.map(
+      at => removed.decisions[at - before.size] is :join and gaps.takes_decision(was, at)
+    ),
+    letters_between(was, old_edges),
+    letters_between(now, new_edges),
+  )
+
+  var joined = List<Size>()
+  for index, at in new_edges {
+    if links[index] { joined.push(at - before.size) }
+  }
+
+  joined
 }
 
 // Settles the joins in and beside an edit that's just been made. Those that came with its text
 // stand, and so does every split.
 pub fn carry(edit source: Passage, change: Edit) {
-  from = change.from
-  joined = joined_gaps(source, change) else return
   for at, own in change.inserted.decisions {
-    if source.decisions[from + at] is :join and own is not :join {
-      source.decide(from + at, :undecided)
+    if source.decisions[change.from + at] is :join and own is not :join {
+      source.decide(change.from + at, :undecided)
     }
   }
 
-  for at in joined { source.merge_decision(from + at, :join) }
+  for at in joined_gaps(source, change) { source.merge_decision(change.from + at, :join) }
 }

@@ -1,26 +1,24 @@
-// Replaces some of the text, and carries the decisions at the edges of the change across it.
+// Replaces some of the text, and carries the splits at the edges of the change across it. Joins
+// belong to a whole name and not to an edge, so they're left to the joins module.
 import ./gaps
-import ./passage { Decision, Passage }
+import ./passage { Passage }
 import ./thai
 
 // Returns what takes the place of `from..to` when `inserted` is put there.
 fn replacement(source: Passage, from: Size, to: Size, inserted: Passage) -> Passage {
-  (first, last) = (source.decisions[from], source.decisions[to])
   end = inserted.size()
   var piece = copy inserted
 
-  // A decision stays with the letter before it, along with any vowel or tone that's added to that.
+  // A split stays with the letter before it, along with any vowel or tone that's added to that.
   // If there's no such letter, it stays with the one after it.
   follows_space = from == 0 or gaps.is_space(source.chars[from - 1])
   added_to_letter = inserted.chars.find_where(char => not thai.needs_letter_before(char)) else end
-  piece.merge_decision(if from == to and follows_space { end } else { added_to_letter }, first)
-  if from < to { piece.merge_decision(end, last) }
-  piece
-}
+  if source.decisions[from] is :split {
+    piece.decide(if from == to and follows_space { end } else { added_to_letter }, :split)
+  }
 
-// A join gives way to a split that lands on the same gap.
-spec fn is_kept(decision: Decision, now: Decision) -> Bool {
-  decision is :undecided or now == decision or now is :split
+  if from < to and source.decisions[to] is :split { piece.decide(end, :split) }
+  piece
 }
 
 pub fn replace_range(edit source: Passage, from: Size, to: Size, inserted: Passage) {
@@ -32,9 +30,12 @@ pub fn replace_range(edit source: Passage, from: Size, to: Size, inserted: Passa
   claim source.decisions[..from] == (old source.decisions)[..from]
   claim source.decisions[end + 1..] == (old source.decisions)[to + 1..]
 
-  // Those at its edges are still there, in or beside the new text.
-  claim any at in from..end + 1 { is_kept((old source.decisions)[from], source.decisions[at]) }
-  claim if from < to { is_kept((old source.decisions)[to], source.decisions[end]) }
+  // The splits at its edges are still there, in or beside the new text.
+  claim if (old source.decisions)[from] is :split {
+    any at in from..end + 1 { source.decisions[at] is :split }
+  }
+
+  claim if from < to and (old source.decisions)[to] is :split { source.decisions[end] is :split }
 
   source.overwrite(from, to, replacement(source, from, to, inserted))
 }

@@ -17,9 +17,9 @@ test "decisions move with their letters" {
   expect replaced("ab|cd+ef", 0, 1, "") == "b|cd+ef"
 }
 
-test "changing or deleting a letter beside a decision keeps it" {
+test "changing or deleting a letter beside a split keeps it" {
   expect replaced("ab|cd", 1, 2, "xy") == "axy|cd" and replaced("ab|cd", 2, 3, "xy") == "ab|xyd"
-  expect replaced("ab|cd", 1, 2, "") == "a|cd" and replaced("ab+cd", 2, 3, "") == "ab+d"
+  expect replaced("ab|cd", 1, 2, "") == "a|cd" and replaced("ab+cd", 2, 3, "") == "abd"
   expect replaced("a+b|c", 1, 2, "") == "a|c"
 }
 
