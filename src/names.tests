@@ -166,6 +166,19 @@ test "what's cut and pasted straight back is as it was, and each is undone by it
   expect draft(state) == "โรงแรมบ้+า+น+ท+ะ+เ+ลตั้งอยู่ริมหาด"
 }
 
+test "Delete leaves what's just been typed as it is" {
+  expect draft(hotel_after("โรงแรมบ้านทะเล", "ทราย>>>"))
+    == draft(hotel()).replace("ด+า+ว", "ท+ร+า+ย")
+  expect draft(hotel_after("โรงแรม", "ๆ>")) == draft(hotel()).replace("บ้+", "ๆ")
+}
+
+test "a letter that takes on a stray mark doesn't take on its join" {
+  var state = opened("ก\n\u{e48}+ง")
+  go_after(edit state, "ก")
+  press(edit state, ">")
+  expect draft(state) == "ก\u{e48}ง"
+}
+
 // The tests from here on draw a draft as a list of letters, so they know where each letter starts
 // without asking the editor.
 table Letter | text: Str | is_space: Bool {
