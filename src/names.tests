@@ -1,8 +1,9 @@
 // Edits in and around joined names, through the commands that the keys give.
-import ./app { App }
+import ./app { App, Command }
 import ./editor { Editor }
 import ./export
-import ./notation { marked, notation_of, passage_of, unmarked }
+import ./notation { is_above_or_below, marked, notation_of, passage_of, unmarked }
+import ./passage { Passage }
 import ./word_list { WordList }
 
 const sample_list: [u8] = embed "../sample/words.txt"
@@ -345,6 +346,114 @@ test "whatever is deleted and put back at once has the joins that it had" (
       remove(edit state, letters, from, to, how)
       put(edit state, text_of(letters[from..to]), is_pasted)
       expect links(state, letters) == links(original, letters)
+    }
+  }
+}
+
+table Bit | notation: Str {
+  joined  | "ก+"
+  marked  | "มี+"
+  plain   | "ง"
+  tone    | "\u{e48}+"
+  space   | " +"
+  newline | "\n"
+  split   | "|"
+}
+
+type Key = letter(Letter) | tone | paste(Letters) | backspace | delete | cut | left | right | select
+
+fn commands_of(key: Key) -> List<Command> {
+  match key {
+    :letter(letter) => letter.text.char_list().map(char => Command.type_char(char))
+    :tone => [:type_char('\u{e48}')]
+    :paste(letters) => [:paste_text(text_of(letters))]
+    :backspace => [:delete_backward]
+    :delete => [:delete_forward]
+    :cut => [:cut]
+    :left => [:move(:left, is_selecting: false)]
+    :right => [:move(:right, is_selecting: false)]
+    :select => [:move(:right, is_selecting: true)]
+  }
+}
+
+// Returns, for the first character of each letter, where its name starts. A letter that isn't
+// joined is a name by itself.
+fn names_in(source: Passage) -> List<Size?> {
+  var names = List<Size?>(), start: Size = 0
+  for at, char in source.chars {
+    is_space = char is ' ' | '\n'
+    if at > 0 and source.chars[at - 1] != '\n' and is_above_or_below(char) {
+      names.push(none)
+    } else {
+      if at == 0
+          or is_space
+          or source.chars[at - 1] is ' ' | '\n'
+          or source.decisions[at] is not :join {
+        start = at
+      }
+
+      names.push(start)
+    }
+  }
+
+  names
+}
+
+fn places_in(source: Passage) -> List<Size?> { List.filled_by(source.size(), at => at) }
+
+// `origins` says where each character was in `before`, or is none if it's been put in since.
+fn check_names(before: Passage, after: Passage, origins: [Size?]) {
+  (was, now) = (names_in(before), names_in(after))
+
+  // These are the names that the last old letter had and has.
+  var previous: (Size, Size)? = none, is_beside = false
+  for at, origin in origins {
+    name = now[at] else continue
+    if origin is some(place) and was[place] is some(old_name) and after.chars[at] != ' ' {
+      if previous is some((old_neighbor, neighbor)) {
+        if name == neighbor { expect old_name == old_neighbor }
+
+        // A split just before a mark takes effect when the mark is deleted, and outranks a join.
+        if is_beside and old_name == old_neighbor and after.decisions[at] is not :split {
+          expect name == neighbor
+        }
+      }
+
+      (previous, is_beside) = ((old_name, name), true)
+    } else {
+      is_beside = false
+    }
+  }
+}
+
+test "no keys join letters of different names, or part what's left of one" (
+  bits: List<Bit>,
+  keys: List<Key>,
+) {
+  var state = opened("ก+มี+" + bits.first_items(10).map(bit => bit.notation).join(""))
+  go_after(edit state, "ก")
+  var before = copy state.editor.passage, origins = places_in(before), has_ended = false
+  for key in keys.first_items(30) {
+    for command in commands_of(key) {
+      // What's being typed counts as already in the text once its edit has ended.
+      if has_ended or key is :delete {
+        (before, origins) = (copy state.editor.passage, places_in(state.editor.passage))
+      }
+
+      has_ended = key is :left | :right | :select | :paste(_) | :letter(:space | :newline)
+      (from, to) = state.editor.selection()
+      size = state.editor.passage.size()
+      state.run(command)
+      growth = state.editor.passage.size() - size
+      (start, end) = match key {
+        :left | :right | :select => (from, from)
+        :backspace => (to + growth, to)
+        :delete => (from, from - growth)
+        :letter(_) | :tone | :paste(_) | :cut => (from, to)
+      }
+
+      origins.replace_range(start, end, List<Size?>.filled(end - start + growth, none))
+      check_names(before, state.editor.passage, origins)
     }
   }
 }
