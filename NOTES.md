@@ -24,11 +24,12 @@
 - A word that's wider than the screen is cut between clusters.
 - Backspace takes off one mark at a time. Delete takes a letter with its marks.
 - A decision is removed when the letters on both sides of it are deleted in one go, unless they're typed again at once. Those letters also keep their join to the rest of the name.
-- For joins, one edit is all the deleting, cutting and typing at one place, up to a move, a correction, an undo, a typed space or the end of a paste. A letter is a letter with its marks.
+- For joins, one edit is all the deleting, cutting and typing at one place, up to a move, a correction, an undo, a typed space or the end of a paste. Delete starts a new edit if something has been typed. A letter is a letter with its marks.
 - After a deletion, the two letters that now meet are joined only if they were in the same joined name.
 - Text that's typed at a split goes after it, apart from a vowel or tone for the letter before, or letters that replace ones just deleted before it.
 - What's put inside a joined name, with some of the name left on both sides, becomes part of it from end to end. If it has a space or a line break, it gets no join, and the name is in two parts from then on. Splits and joins that come with pasted text stand.
 - A single new letter in place of part of one name is a mend, and stays joined to the rest. Anything longer in place of a name's start or end gets no join, even if its first or last letter is the one that was deleted.
+- If an edit brings a split and a join to the same gap, the split wins, even inside a name.
 - A join with no letter after it, such as a U+2060 that's just been typed, joins the letter that's typed next.
 - Only a word with Thai in it is learned, and a split doesn't learn a lone letter. Splitting a listed word only overrules it in that place.
 - A name that's corrected again where it was learned, before any typing, leaves the list. So the steps toward a long name aren't kept.

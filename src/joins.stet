@@ -69,10 +69,11 @@ fn links_after(was: [Bool], removed: [[Char]], inserted: [[Char]]) -> List<Bool>
   was[..first] + links + was[was.size - last..]
 }
 
-// Returns the gaps of the inserted text that get a join from the text that it replaced.
-fn joined_gaps(source: Passage, change: Edit) -> List<Size> {
+// Returns the inserted text with the joins that it gets from the text that it replaced.
+fn with_joins(source: Passage, change: Edit) -> Passage {
   Edit { from, removed, inserted } = change
-  if not removed.decisions.has(:join) { return [] }
+  var joined = copy inserted
+  if not removed.decisions.has(:join) { return joined }
 
   // Where a letter starts depends on the paragraph before it, and on its own first character.
   before = source.chars[source.paragraph_at(from).0..from]
@@ -80,38 +81,40 @@ fn joined_gaps(source: Passage, change: Edit) -> List<Size> {
   (was, now) = (before + removed.chars + after, before + inserted.chars + after)
 
   // A join that has no letter on one side, such as one that's just been typed, waits for one.
-  if removed.size() == 0 and not gaps.takes_decision(was, before.size) { return [0] }
+  if removed.size() == 0 and not gaps.takes_decision(was, before.size) {
+    joined.merge_decision(0, :join)
+    return joined
+  }
 
   old_edges = edges_in(was, before.size, before.size + removed.size())
   new_edges = edges_in(now, before.size, before.size + inserted.size())
 
   // An edit can fall wholly inside one letter, such as an emoji that's made of several.
-  if old_edges.is_empty() or new_edges.is_empty() { return [] }
+  if old_edges.is_empty() or new_edges.is_empty() { return joined }
 
-  links = links_after(
-    old_edges.map(
-      at => removed.decisions[at - before.size] is :join and gaps.takes_decision(was, at)
-    ),
-    letters_between(was, old_edges),
-    letters_between(now, new_edges),
-  )
+  old_links = old_edges.map(at => {
+    removed.decisions[at - before.size] is :join and gaps.takes_decision(was, at)
+  })
 
-  var joined = List<Size>()
+  links = links_after(old_links, letters_between(was, old_edges), letters_between(now, new_edges))
   for index, at in new_edges {
-    if links[index] { joined.push(at - before.size) }
+    if links[index] { joined.merge_decision(at - before.size, :join) }
   }
 
   joined
 }
 
+// Gives the stretch at `from` the joins of `model` and no others, except where it has a split.
+pub fn match_to(edit source: Passage, from: Size, model: Passage) {
+  for at, decision in model.decisions {
+    if source.decisions[from + at] is not :split {
+      source.decide(from + at, if decision is :join { :join } else { :undecided })
+    }
+  }
+}
+
 // Settles the joins in and beside an edit that's just been made. Those that came with its text
 // stand, and so does every split.
 pub fn carry(edit source: Passage, change: Edit) {
-  for at, own in change.inserted.decisions {
-    if source.decisions[change.from + at] is :join and own is not :join {
-      source.decide(change.from + at, :undecided)
-    }
-  }
-
-  for at in joined_gaps(source, change) { source.merge_decision(change.from + at, :join) }
+  match_to(edit source, change.from, with_joins(source, change))
 }

@@ -180,6 +180,22 @@ test "a letter that takes on a stray mark doesn't take on its join" {
   expect draft(state) == "ก\u{e48}ง"
 }
 
+test "a stray mark that still starts its line keeps its join" {
+  var state = opened("\u{e48}+ง")
+  press(edit state, "\n")
+  expect draft(state) == "\n\u{e48}+ง"
+}
+
+test "a split that lands on a join outranks it" {
+  // One was just before a mark that's deleted, and the other before a letter that's typed again.
+  for (notation, start, keys) in [("ก|\u{e48}+ง", "ก\u{e48}", "<"), ("ก+มี|ง", "ก", ">ง>")] {
+    var state = opened(notation)
+    go_after(edit state, start)
+    press(edit state, keys)
+    expect draft(state) == "ก|ง"
+  }
+}
+
 // The tests from here on draw a draft as a list of letters, so they know where each letter starts
 // without asking the editor.
 table Letter | text: Str | is_space: Bool {
@@ -402,7 +418,8 @@ fn names_in(source: Passage) -> List<Size?> {
 fn places_in(source: Passage) -> List<Size?> { List.filled_by(source.size(), at => at) }
 
 // `origins` says where each character was in `before`, or is none if it's been put in since.
-fn check_names(before: Passage, after: Passage, origins: [Size?]) {
+// `parted` collects the places that a split has landed on, since a split outranks a join.
+fn check_names(before: Passage, after: Passage, origins: [Size?], edit parted: Set<Size>) {
   (was, now) = (names_in(before), names_in(after))
 
   // These are the names that the last old letter had and has.
@@ -412,9 +429,8 @@ fn check_names(before: Passage, after: Passage, origins: [Size?]) {
     if origin is some(place) and was[place] is some(old_name) and after.chars[at] != ' ' {
       if previous is some((old_neighbor, neighbor)) {
         if name == neighbor { expect old_name == old_neighbor }
-
-        // A split just before a mark takes effect when the mark is deleted, and outranks a join.
-        if is_beside and old_name == old_neighbor and after.decisions[at] is not :split {
+        if after.decisions[at] is :split { parted.add(place) }
+        if is_beside and old_name == old_neighbor and not parted.has(place) {
           expect name == neighbor
         }
       }
@@ -432,12 +448,14 @@ test "no keys join letters of different names, or part what's left of one" (
 ) {
   var state = opened("ก+มี+" + bits.first_items(10).map(bit => bit.notation).join(""))
   go_after(edit state, "ก")
-  var before = copy state.editor.passage, origins = places_in(before), has_ended = false
+  var before = copy state.editor.passage, origins = places_in(before)
+  var parted = Set<Size>(), has_ended = false
   for key in keys.first_items(30) {
     for command in commands_of(key) {
       // What's being typed counts as already in the text once its edit has ended.
-      if has_ended or key is :delete {
+      if has_ended or (key is :delete and origins.any(origin => origin is none)) {
         (before, origins) = (copy state.editor.passage, places_in(state.editor.passage))
+        parted.clear()
       }
 
       has_ended = key is :left | :right | :select | :paste(_) | :letter(:space | :newline)
@@ -453,7 +471,7 @@ test "no keys join letters of different names, or part what's left of one" (
       }
 
       origins.replace_range(start, end, List<Size?>.filled(end - start + growth, none))
-      check_names(before, state.editor.passage, origins)
+      check_names(before, state.editor.passage, origins, edit parted)
     }
   }
 }

@@ -3,6 +3,12 @@ part of editor
 // Returns the edit as it stands once a key has put `inserted` in place of `from..to`.
 fn Editor.edit_with(self, from: Size, to: Size, inserted: Passage) -> Edit {
   var start = from, end = to
+
+  // A stray mark that becomes part of the letter before it is edited too.
+  if (inserted.chars.last() else @passage.chars[..from].last() else '\n') != '\n' {
+    while end < @passage.size() and thai.is_mark(@passage.chars[end]) { end += 1 }
+  }
+
   if @open_edit is some(open) { (start, end) = (min(start, open.from), max(end, open.end())) }
 
   var removed = @passage.slice(start, end)
@@ -20,15 +26,18 @@ fn Editor.edit_with(self, from: Size, to: Size, inserted: Passage) -> Edit {
 // on the same side.
 fn Editor.type_over(edit self, from: Size, to: Size, chars: [Char]) {
   change = @edit_with(from, to, Passage.from_marked(chars))
+  earlier = if @is_typing { @past.pop() } else { none }
+  start = min(change.from, earlier?.from else change.from)
+  finished = @passage.slice(start, change.from)  // Earlier edits in this step have settled this.
   var end = change.end() - chars.size + (to - from)
-  if @is_typing {
-    earlier = @past.pop() else panic("the open step is the last")
-    end += earlier.before.size() - earlier.after.size()
-    @revert(earlier.value)
+  if earlier is some(open) {
+    end += open.before.size() - open.after.size()
+    @revert(open.value)
   }
 
-  step = @begin_step(change.from, end)
-  splice.retype(edit @passage, change.from, end, change.inserted.chars)
+  step = @begin_step(start, end)
+  splice.retype(edit @passage, start, end, finished.chars + change.inserted.chars)
+  joins.match_to(edit @passage, start, finished)
   joins.carry(edit @passage, change)
   @put_caret(from + chars.size)
   has_changed = @end_step(step, change.end())
@@ -66,6 +75,8 @@ pub fn Editor.delete_backward(edit self) {
 }
 
 pub fn Editor.delete_forward(edit self) {
+  // What's been typed didn't replace the letter that goes now, so this starts another edit.
+  if @open_edit is some(open) and open.inserted.size() > 0 { @open_edit = none }
   (from, to) = @selection()
   @type_over(from, if from == to { motion.next_cluster(@passage, to) } else { to }, [])
 }
