@@ -47,6 +47,11 @@ def edit(title, text):
         press("a new line", "ฬ\r", "ฬ")
         press("a correction", "\x1b[A\x0e", "Added ฮฬ")
         press("going to the end", "\x1b[1;5F ฆ", "ฆ")
+        press("a name at the end", "\u2060ฌ", "ฌ")
+        press("a key inside that name", "\x1b[Dฐ", "ฐ")
+        press("replacing everything", "\x01ฒ", "ฒ")
+        press("a key after that", "ฎ", "ฎ")
+        press("undoing it", "\x1a", "ฐ")
         press("exporting", "\x05", "Exported")
         press("saving", "\x13", "Saved.")
         press("quitting", "\x11", "\x1b[?1049l")
@@ -54,11 +59,11 @@ def edit(title, text):
     finally:
         child.kill()
 
-    typed, exported = f"ฮฬ\n{text} ฆ", read("out.txt")
+    typed, exported = f"ฮฬ\n{text} ฆฐฌ", read("out.txt")
     assert exported.replace(BREAK, "") == typed
     assert exported.count(BREAK) > len(text) // 20
     assert not any(BREAK + mark in exported for mark in "\u0e31\u0e33\u0e35\u0e39\u0e48\u0e49")
-    assert read("draft.txt") == f"{BREAK}ฮ{JOIN}ฬ{BREAK}\n{text} ฆ"
+    assert read("draft.txt") == f"{BREAK}ฮ{JOIN}ฬ{BREAK}\n{text} ฆ{JOIN}ฐ{JOIN}ฌ"
     assert read("words.txt") == word_list + "ฮฬ\n"
 
 
