@@ -50,6 +50,22 @@ fn typed_again(removed: [[Char]], inserted: [[Char]]) -> (Size, Size) {
 // them. Returns the same for the inserted letters.
 fn links_after(was: [Bool], removed: [[Char]], inserted: [[Char]]) -> List<Bool> {
   require was.size == removed.size + 1
+  claim result.size == inserted.size + 1
+
+  // The letters on either side end up in one name only if they were in one.
+  claim if every link in result { link } {
+    every link in was { link }
+  }
+
+  // A neighbor that wasn't joined to the old letters isn't joined to what takes their place.
+  claim if result[0] { was[0] }
+  claim if result[inserted.size] { was[removed.size] }
+
+  // A name stays whole around a change inside it, unless that brings a space.
+  spec has_space = any letter in inserted { letter.any(gaps.is_space) }
+  claim if not has_space and every link in was { link } {
+    every link in result { link }
+  }
 
   (first, last) = typed_again(removed, inserted)
   (replaced, added) = (was[first..was.size - last], inserted[first..inserted.size - last])
@@ -116,5 +132,15 @@ pub fn match_to(edit source: Passage, from: Size, model: Passage) {
 // Settles the joins in and beside an edit that's just been made. Those that came with its text
 // stand, and so does every split.
 pub fn carry(edit source: Passage, change: Edit) {
+  require change.end() <= source.chars.size
+  claim source.chars == old source.chars
+  claim every at, decision in source.decisions {
+    if change.from <= at <= change.end() {
+      (decision is :split) == ((old source.decisions)[at] is :split)
+    } else {
+      decision == (old source.decisions)[at]
+    }
+  }
+
   match_to(edit source, change.from, with_joins(source, change))
 }
