@@ -98,6 +98,18 @@ test "a split is still there when the draft is opened again" with scenarios {
   })
 }
 
+test "an edited name is exported the same once it's opened again, and isn't learned"
+    with scenarios {
+  scenarios.run(main, autostart: false, () => {
+    first = start_on(marked("หาดป่+า+ต+อ+งหาด"))
+    expect_quit(first, word_right + right + right + "หาด" + word_right + "\x7f" + save + quit)
+    expect read_file("draft.txt") == marked("หาดป่+า+ห+า+ด+ต+อหาด")
+
+    expect_quit(start_editor(arguments), export + quit)
+    expect read_file("out.txt") == marked("หาด|ป่าหาดตอ|หาด") and read_file("words.txt") == list
+  })
+}
+
 test "a name that's undone after a save leaves the list at the next one" with scenarios {
   scenarios.run(main, autostart: false, () => {
     expect_quit(start_on("ป่าตอง"), word_right + join + save + "\x1a" + save + quit)
