@@ -1,9 +1,9 @@
 # Notes
 
 ## Open questions
-- **What if the typed text already has break marks?** Removing the exported marks would remove those too. So U+200B (zero width space) is never text: typed, pasted or loaded, it's a split by hand. Its opposite, U+2060 (word joiner), is a join by hand.
-- **Should the export also forbid breaks inside a name?** A browser with its own Thai dictionary may still wrap there. The brief only asks for break marks, so the export adds U+200B and nothing else.
-- **Should a name with a space in it stay on one row?** That would mean changing the typed space, so a space always ends a word, and each part is learned by itself.
+- **When is a new word that shares letters with the deleted ones "typed again"?** One letter in common, at either end, is taken for chance, so ดอย in place of ดาว gets no join. Two or more are taken as typed again, so ดารา there keeps ดา in the name. A first letter alone does count before a mend, or if it's all that was deleted.
+- **Is a letter and then a space still a mend?** It's longer than a single letter, so it gets no join. Likewise, text with a space that's put inside a name gets no join, even before the space.
+- **Should Backspace over a space that's just been typed in a name make it whole again?** The space ended the name, so the two parts stay apart. Ctrl-Z brings the join back.
 
 ## Rules that must always hold
 1. A vowel or tone mark above or below a letter is never parted from it: not by a word boundary, a wrapped row, the caret or a break mark.
@@ -17,18 +17,19 @@
 9. What's left of a joined name after an edit stays whole, and so does whatever I put inside it with no space or split.
 
 ## Other rules
+- U+200B (zero width space) is never text: typed, pasted or loaded, it's a split by hand. Its opposite, U+2060 (word joiner), is a join by hand.
+- The export adds U+200B and nothing else, so a browser with its own Thai dictionary may still wrap inside a name.
+- A space always ends a word, and each part of a name that has one is learned by itself.
 - The likeliest reading leaves the fewest Thai letters outside listed words, then has the fewest words, and then has the longest words first. Unknown letters in a row are one word.
 - A rival reading has no more unknown letters and at most one more word, and has a listed word across one of the chosen boundaries. A compound isn't shaded just because its parts are words.
 - The editor only adds a break beside Thai, and not before ๆ, ฯ or closing punctuation, after an opening bracket, or beside a period, a straight quote or a no-break space.
-- A decision beside a space, or just before a mark, has no effect.
+- A decision beside a space, or just before a mark, has no effect. Deleting that space or mark brings a split into effect, but never a join.
 - A word that's wider than the screen is cut between clusters.
 - Backspace takes off one mark at a time. Delete takes a letter with its marks.
-- A decision is removed when the letters on both sides of it are deleted in one go, unless they're typed again at once. Those letters also keep their join to the rest of the name.
+- A decision is removed when the letters on both sides of it are deleted in one go, unless they're typed again at once. A join also comes back if they were cut, or are pasted again.
 - For joins, one edit is all the deleting, cutting and typing at one place, up to a move, a correction, an undo, a typed space or the end of a paste. Delete starts a new edit if something has been typed. A letter is a letter with its marks.
-- After a deletion, the two letters that now meet are joined only if they were in the same joined name.
 - Text that's typed at a split goes after it, apart from a vowel or tone for the letter before, or letters that replace ones just deleted before it.
-- What's put inside a joined name, with some of the name left on both sides, becomes part of it from end to end. If it has a space or a line break, it gets no join, and the name is in two parts from then on. Splits and joins that come with pasted text stand.
-- A single new letter in place of part of one name is a mend, and stays joined to the rest. Anything longer in place of a name's start or end gets no join, even if its first or last letter is the one that was deleted.
+- Splits and joins that come with pasted text stand.
 - If an edit brings a split and a join to the same gap, the split wins, even inside a name.
 - A join with no letter after it, such as a U+2060 that's just been typed, joins the letter that's typed next.
 - Only a word with Thai in it is learned, and a split doesn't learn a lone letter. Splitting a listed word only overrules it in that place.

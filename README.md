@@ -31,6 +31,15 @@ Press Ctrl-Right twice, Ctrl-J, Ctrl-Right and Ctrl-J. Now บ้านทะเ
 | Ctrl-S, Ctrl-E, Ctrl-Q | Saves the draft and the list, exports, and quits |
 | Ctrl-G or F1 | Shows the help |
 
+## Editing a joined name
+A letter here is a letter with its marks. Deleting, cutting, typing and pasting all follow the same rules, and none of them teaches the list anything.
+- After a deletion, the two letters that meet are joined only if they were in the same name.
+- What you put inside a name becomes part of it, unless it has a space or a line break. Then the name is in two parts.
+- Letters that you delete and type again at once keep their joins, to each other and to the rest of the name.
+- A single new letter in place of part of one name is a mend, and stays joined to the rest.
+
+**The editor can't know where a name stops once you've replaced its start or end.** So anything longer than one letter gets no join there, and the list divides it, even if it happens to start or end with the letter that you deleted. Press Ctrl-J to make it part of the name. To keep a mend and go on typing after it, even a space, move the caret first.
+
 ## The files
 All three are UTF-8 text.
 - **The draft** is your text, with U+200B for each of your splits and U+2060 for each join.
@@ -44,10 +53,12 @@ Proved, for any text and any word list:
 - No word boundary or exported break mark comes between a letter and a vowel or tone mark above or below it. Which characters those are is only tested, against Unicode's tables.
 - Between two clusters (letters with their marks) that aren't spaces, your split is always a word break, and your join never is. Finding the clusters is otherwise only tested.
 - The export has a mark at each word break and nowhere else, and removing the marks gives back exactly the editor's text.
-- Replacing a stretch of text leaves the decisions outside it between the same letters, and keeps those at its edges, except that a join gives way to a split on the same gap. Which stretch a key replaces is only tested.
+- Replacing a stretch of text leaves the decisions outside it between the same letters, and keeps the splits at its edges. Which stretch a key replaces is only tested.
+- The rule that gives an edit its joins puts the letters on either side in one name only if they were in one, and never joins a neighbor that wasn't joined to the old letters. Inside a name, it joins every gap unless the new text has a space. Finding the letters and joins to give that rule, and putting its answer in the text, is only tested.
 
 Only tested:
 - Which reading is chosen and which stretches are shaded, against a model that tries every way to cut a short run.
 - Wrapping, the caret, typing and undo, by examples and on random texts and sessions.
+- Mends, letters that are typed again, and new words at an end of a name, by examples and on random drafts.
 - Learning names, saving, two editors that share a list, and the rescue, by examples.
 - The built program on a 5 MB draft with a list of 2 MB, where a key takes about 25 ms. A paragraph is read again at each key, so a single one of 20,000 words takes half a second.
