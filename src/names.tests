@@ -1,47 +1,12 @@
 // Edits in and around joined names, through the commands that the keys give.
-import ./app { App, Command }
-import ./editor { Editor }
+import ./app { App }
+import ./drafts {
+  Bit, Drawn, Key, Letter, Letters, Removal, Tie, commands_of, draft, go_after, letters_of, opened,
+  opened_drawn, places_in, press, put, remove, run_following, text_of,
+}
 import ./export
-import ./notation { is_above_or_below, marked, notation_of, passage_of, unmarked }
+import ./notation { is_above_or_below, notation_of, passage_of, unmarked }
 import ./passage { Passage }
-import ./word_list { WordList }
-
-const sample_list: [u8] = embed "../sample/words.txt"
-
-// A full dictionary has these short words too, which fit the pieces of a word that's been cut.
-fn opened(notation: Str) -> App {
-  words = WordList.parse(sample_list.utf8_lossy() + "โรง\nแร\nรา\nราย\n")
-  App.new("", Editor.new(passage_of(notation), words))
-}
-
-// Puts the caret after `start`, which is how the text begins.
-fn go_after(edit state: App, start: Str) {
-  state.run(:move(:text_start, is_selecting: false))
-  while state.editor.caret < start.char_count() { state.run(:move(:right, is_selecting: false)) }
-  expect state.editor.passage.text(0, state.editor.caret) == start
-}
-
-// Types each character, where < is Backspace, > is Delete, [ and ] are Shift with Left and Right,
-// X cuts, V pastes what was cut, J joins and Z undoes.
-fn press(edit state: App, keys: Str) {
-  for key in marked(keys).chars {
-    state.run(match key {
-      '<' => :delete_backward
-      '>' => :delete_forward
-      '[' => :move(:left, is_selecting: true)
-      ']' => :move(:right, is_selecting: true)
-      'X' => :cut
-      'V' => :paste
-      'J' => :correct(:join)
-      'Z' => :undo
-      else => :type_char(key)
-    })
-  }
-}
-
-fn put(edit state: App, notation: Str, is_pasted: Bool) {
-  if is_pasted { state.run(:paste_text(marked(notation))) } else { press(edit state, notation) }
-}
 
 // Returns the export, which has to be the same once the draft has been saved and opened again.
 fn exported(state: App) -> Text {
@@ -49,8 +14,6 @@ fn exported(state: App) -> Text {
   expect export.text(passage_of(notation_of(source)), words) == export.text(source, words)
   unmarked(export.text(source, words))
 }
-
-fn draft(state: App) -> Text { notation_of(state.editor.passage) }
 
 // Joins บ้านทะเลดาว, which is followed by `rest`.
 fn hotel(rest: Str = "ตั้งอยู่ริมหาด") -> App {
@@ -196,38 +159,6 @@ test "a split that lands on a join outranks it" {
   }
 }
 
-// The tests from here on draw a draft as a list of letters, so they know where each letter starts
-// without asking the editor.
-table Letter | text: Str | is_space: Bool {
-  plain      | "ก"       | false
-  other      | "ง"       | false
-  with_vowel | "มี"       | false
-  with_tone  | "กี่"       | false
-  long_vowel | "า"       | false
-  latin      | "b"       | false
-  space      | " "       | true
-  newline    | "\n"      | true
-}
-
-// A join is here twice, so that names are often several letters long.
-table Tie   | notation: Str {
-  join      | "+"
-  also_join | "+"
-  undecided | ""
-  split     | "|"
-}
-
-// Each letter comes with the decision after it.
-type Drawn = List<(Letter, Tie)> where 1 <= it.size <= 8
-
-fn letters_of(drawn: Drawn) -> List<Letter> { drawn.map(((letter, _)) => letter) }
-
-fn text_of(letters: [Letter]) -> Text { letters.map(letter => letter.text).join("") }
-
-fn opened_drawn(drawn: Drawn) -> App {
-  opened(drawn.map(((letter, tie)) => "{letter.text}{tie.notation}").join(""))
-}
-
 // Returns whether each gap of the text, which has to be these letters, is inside a joined name.
 fn links(state: App, letters: [Letter]) -> List<Bool> {
   source = state.editor.passage
@@ -237,19 +168,6 @@ fn links(state: App, letters: [Letter]) -> List<Bool> {
       and not letters[at - 1].is_space
       and not letters[at].is_space
       and source.decisions[text_of(letters[..at]).char_count()] is :join
-  })
-}
-
-type Removal = backspace | delete | cut | select
-
-// Deletes `from..to`, or only selects it.
-fn remove(edit state: App, letters: [Letter], from: Size, to: Size, how: Removal) {
-  go_after(edit state, text_of(letters[..if how is :backspace { to } else { from }]))
-  press(edit state, match how {
-    :backspace => "<".repeat(text_of(letters[from..to]).char_count())
-    :delete => ">".repeat(to - from)
-    :cut => "]".repeat(to - from) + "X"
-    :select => "]".repeat(to - from)
   })
 }
 
@@ -273,8 +191,6 @@ test "after any deletion, the letters that meet are joined just if they were in 
     }
   }
 }
-
-type Letters = List<Letter> where 1 <= it.size <= 4
 
 test "whatever is put inside a name is joined from end to end, unless it has a space" (
   drawn: Drawn,
@@ -366,32 +282,6 @@ test "whatever is deleted and put back at once has the joins that it had" (
   }
 }
 
-table Bit | notation: Str {
-  joined  | "ก+"
-  marked  | "มี+"
-  plain   | "ง"
-  tone    | "\u{e48}+"
-  space   | " +"
-  newline | "\n"
-  split   | "|"
-}
-
-type Key = letter(Letter) | tone | paste(Letters) | backspace | delete | cut | left | right | select
-
-fn commands_of(key: Key) -> List<Command> {
-  match key {
-    :letter(letter) => letter.text.char_list().map(char => Command.type_char(char))
-    :tone => [:type_char('\u{e48}')]
-    :paste(letters) => [:paste_text(text_of(letters))]
-    :backspace => [:delete_backward]
-    :delete => [:delete_forward]
-    :cut => [:cut]
-    :left => [:move(:left, is_selecting: false)]
-    :right => [:move(:right, is_selecting: false)]
-    :select => [:move(:right, is_selecting: true)]
-  }
-}
-
 // Returns, for the first character of each letter, where its name starts. A letter that isn't
 // joined is a name by itself.
 fn names_in(source: Passage) -> List<Size?> {
@@ -414,8 +304,6 @@ fn names_in(source: Passage) -> List<Size?> {
 
   names
 }
-
-fn places_in(source: Passage) -> List<Size?> { List.filled_by(source.size(), at => at) }
 
 // `origins` says where each character was in `before`, or is none if it's been put in since.
 // `parted` collects the places that a split has landed on, since a split outranks a join.
@@ -459,18 +347,7 @@ test "no keys join letters of different names, or part what's left of one" (
       }
 
       has_ended = key is :left | :right | :select | :paste(_) | :letter(:space | :newline)
-      (from, to) = state.editor.selection()
-      size = state.editor.passage.size()
-      state.run(command)
-      growth = state.editor.passage.size() - size
-      (start, end) = match key {
-        :left | :right | :select => (from, from)
-        :backspace => (to + growth, to)
-        :delete => (from, from - growth)
-        :letter(_) | :tone | :paste(_) | :cut => (from, to)
-      }
-
-      origins.replace_range(start, end, List<Size?>.filled(end - start + growth, none))
+      run_following(edit state, key, command, edit origins)
       check_names(before, state.editor.passage, origins, edit parted)
     }
   }

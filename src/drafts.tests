@@ -1,0 +1,146 @@
+// Drawn drafts, and the keys that edit them, for the tests of joins and of splits.
+import ./app { App, Command }
+import ./editor { Editor }
+import ./notation { marked, notation_of, passage_of }
+import ./passage { Passage }
+import ./word_list { WordList }
+
+const sample_list: [u8] = embed "../sample/words.txt"
+
+// A full dictionary has these short words too, which fit the pieces of a word that's been cut.
+pub fn opened(notation: Str) -> App {
+  words = WordList.parse(sample_list.utf8_lossy() + "โรง\nแร\nรา\nราย\n")
+  App.new("", Editor.new(passage_of(notation), words))
+}
+
+// Puts the caret after `start`, which is how the text begins.
+pub fn go_after(edit state: App, start: Str) {
+  state.run(:move(:text_start, is_selecting: false))
+  while state.editor.caret < start.char_count() { state.run(:move(:right, is_selecting: false)) }
+  expect state.editor.passage.text(0, state.editor.caret) == start
+}
+
+// Types each character, where < is Backspace, > is Delete, [ and ] are Shift with Left and Right,
+// X cuts, V pastes what was cut, J joins and Z undoes.
+pub fn press(edit state: App, keys: Str) {
+  for key in marked(keys).chars {
+    state.run(match key {
+      '<' => :delete_backward
+      '>' => :delete_forward
+      '[' => :move(:left, is_selecting: true)
+      ']' => :move(:right, is_selecting: true)
+      'X' => :cut
+      'V' => :paste
+      'J' => :correct(:join)
+      'Z' => :undo
+      else => :type_char(key)
+    })
+  }
+}
+
+pub fn put(edit state: App, notation: Str, is_pasted: Bool) {
+  if is_pasted { state.run(:paste_text(marked(notation))) } else { press(edit state, notation) }
+}
+
+pub fn draft(state: App) -> Text { notation_of(state.editor.passage) }
+
+// A draft is drawn as a list of letters, so a test knows where each letter starts without asking
+// the editor.
+pub table Letter | text: Str | is_space: Bool {
+  plain          | "ก"       | false
+  other          | "ง"       | false
+  with_vowel     | "มี"       | false
+  with_tone      | "กี่"       | false
+  long_vowel     | "า"       | false
+  latin          | "b"       | false
+  space          | " "       | true
+  newline        | "\n"      | true
+}
+
+// A join is here twice, so that names are often several letters long.
+pub table Tie | notation: Str {
+  join        | "+"
+  also_join   | "+"
+  undecided   | ""
+  split       | "|"
+}
+
+// Each letter comes with the decision after it.
+pub type Drawn = List<(Letter, Tie)> where 1 <= it.size <= 8
+
+pub fn letters_of(drawn: Drawn) -> List<Letter> { drawn.map(((letter, _)) => letter) }
+
+pub fn text_of(letters: [Letter]) -> Text { letters.map(letter => letter.text).join("") }
+
+pub fn opened_drawn(drawn: Drawn) -> App {
+  opened(drawn.map(((letter, tie)) => "{letter.text}{tie.notation}").join(""))
+}
+
+pub type Removal = backspace | delete | cut | select
+
+// Deletes `from..to`, or only selects it.
+pub fn remove(edit state: App, letters: [Letter], from: Size, to: Size, how: Removal) {
+  go_after(edit state, text_of(letters[..if how is :backspace { to } else { from }]))
+  press(edit state, match how {
+    :backspace => "<".repeat(text_of(letters[from..to]).char_count())
+    :delete => ">".repeat(to - from)
+    :cut => "]".repeat(to - from) + "X"
+    :select => "]".repeat(to - from)
+  })
+}
+
+pub type Letters = List<Letter> where 1 <= it.size <= 4
+
+pub table Bit | notation: Str {
+  joined      | "ก+"
+  marked      | "มี+"
+  plain       | "ง"
+  tone        | "\u{e48}+"
+  space       | " +"
+  newline     | "\n"
+  split       | "|"
+}
+
+pub type Key =
+  | letter(Letter)
+  | tone
+  | paste(Letters)
+  | backspace
+  | delete
+  | cut
+  | left
+  | right
+  | select
+
+pub fn commands_of(key: Key) -> List<Command> {
+  match key {
+    :letter(letter) => letter.text.char_list().map(char => Command.type_char(char))
+    :tone => [:type_char('\u{e48}')]
+    :paste(letters) => [:paste_text(text_of(letters))]
+    :backspace => [:delete_backward]
+    :delete => [:delete_forward]
+    :cut => [:cut]
+    :left => [:move(:left, is_selecting: false)]
+    :right => [:move(:right, is_selecting: false)]
+    :select => [:move(:right, is_selecting: true)]
+  }
+}
+
+pub fn places_in(source: Passage) -> List<Size?> { List.filled_by(source.size(), at => at) }
+
+// Runs one of the key's commands. `origins` says where each character once was, or is none if it's
+// been put in since.
+pub fn run_following(edit state: App, key: Key, command: Command, edit origins: List<Size?>) {
+  (from, to) = state.editor.selection()
+  size = state.editor.passage.size()
+  state.run(command)
+  growth = state.editor.passage.size() - size
+  (start, end) = match key {
+    :left | :right | :select => (from, from)
+    :backspace => (to + growth, to)
+    :delete => (from, from - growth)
+    :letter(_) | :tone | :paste(_) | :cut => (from, to)
+  }
+
+  origins.replace_range(start, end, List<Size?>.filled(end - start + growth, none))
+}
