@@ -26,10 +26,10 @@
 - A decision beside a space, or just before a mark, has no effect. Deleting that space or mark brings a split into effect, but never a join.
 - A word that's wider than the screen is cut between clusters.
 - Backspace takes off one mark at a time. Delete takes a letter with its marks.
-- A decision is removed when the letters on both sides of it are deleted in one go, unless they're typed again at once. A join also comes back if they were cut, or are pasted again.
-- For joins, one edit is all the deleting, cutting and typing at one place, up to a move, a correction, an undo, a typed space or the end of a paste. Delete starts a new edit if something has been typed. A letter is a letter with its marks.
-- Text that's typed at a split goes after it, apart from a vowel or tone for the letter before, or letters that replace ones just deleted before it.
-- Splits and joins that come with pasted text stand.
+- A decision is removed when the letters on both sides of it are deleted in one go, unless they're typed or pasted again at once.
+- For splits and joins, one edit is all the deleting, cutting and typing at one place, up to a move, a correction, an undo, a typed space or the end of a paste. Delete starts a new edit if something has been typed. A letter is a letter with its marks.
+- Text that's typed or pasted at a split goes after it, apart from a vowel or tone for the letter before, or letters that replace ones just deleted or cut before it. If the split follows a space or starts the text, it stays with the letter after it.
+- Splits and joins that come with pasted text stand, and such a join keeps a split in the replaced text from coming back.
 - If an edit brings a split and a join to the same gap, the split wins, even inside a name.
 - A join with no letter after it, such as a U+2060 that's just been typed, joins the letter that's typed next.
 - Only a word with Thai in it is learned, and a split doesn't learn a lone letter. Splitting a listed word only overrules it in that place.

@@ -16,7 +16,10 @@ pub fn opened(notation: Str) -> App {
 // Puts the caret after `start`, which is how the text begins.
 pub fn go_after(edit state: App, start: Str) {
   state.run(:move(:text_start, is_selecting: false))
-  while state.editor.caret < start.char_count() { state.run(:move(:right, is_selecting: false)) }
+  while state.editor.caret < min(start.char_count(), state.editor.passage.size()) {
+    state.run(:move(:right, is_selecting: false))
+  }
+
   expect state.editor.passage.text(0, state.editor.caret) == start
 }
 

@@ -18,6 +18,17 @@ fn Editor.begin_step(self, from: Size, to: Size) -> Step {
   Step { from, before, after: before, selection_before: selection, selection_after: selection }
 }
 
+// The same, for a key that types or deletes. If it continues the last step, that's taken out of the
+// history, and the result has both.
+fn Editor.continue_step(edit self, from: Size, to: Size) -> Step {
+  earlier = (if @is_typing { @past.pop() } else { none }) else return @begin_step(from, to)
+  var step = @begin_step(min(from, earlier.from), to)
+  offset = earlier.from - step.from
+  step.before.overwrite(offset, offset + earlier.after.size(), earlier.before)
+  step.selection_before = earlier.selection_before
+  step
+}
+
 // Records the change, which now ends at `to`. Returns false if nothing has changed.
 fn Editor.end_step(edit self, take step: Step, to: Size) -> ignorable Bool {
   step.after = @passage.slice(step.from, to)

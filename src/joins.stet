@@ -121,7 +121,7 @@ fn with_joins(source: Passage, change: Edit) -> Passage {
 }
 
 // Gives the stretch at `from` the joins of `model` and no others, except where it has a split.
-pub fn match_to(edit source: Passage, from: Size, model: Passage) {
+fn match_to(edit source: Passage, from: Size, model: Passage) {
   for at, decision in model.decisions {
     if source.decisions[from + at] is not :split {
       source.decide(from + at, if decision is :join { :join } else { :undecided })

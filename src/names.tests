@@ -1,7 +1,7 @@
 // Edits in and around joined names, through the commands that the keys give.
 import ./app { App }
 import ./drafts {
-  Bit, Drawn, Key, Letter, Letters, Removal, Tie, commands_of, draft, go_after, letters_of, opened,
+  Bit, Drawn, Key, Letter, Letters, Removal, commands_of, draft, go_after, letters_of, opened,
   opened_drawn, places_in, press, put, remove, run_following, text_of,
 }
 import ./export
@@ -151,7 +151,7 @@ test "a stray mark that still starts its line keeps its join" {
 
 test "a split that lands on a join outranks it" {
   // One was just before a mark that's deleted, and the other before a letter that's typed again.
-  for (notation, start, keys) in [("ก|\u{e48}+ง", "ก\u{e48}", "<"), ("ก+มี|ง", "ก", ">ง>")] {
+  for (notation, start, keys) in [("ก|\u{e48}+ง", "ก\u{e48}", "<"), ("ก+มี|ง", "ก", ">>ง")] {
     var state = opened(notation)
     go_after(edit state, start)
     press(edit state, keys)
@@ -261,15 +261,12 @@ test "new text in place of anything but a name's inside gets no join, unless it'
   }
 }
 
-test "whatever is deleted and put back at once has the joins that it had" (
+test "whatever is deleted and put back at once has the joins and splits that it had" (
   drawn: Drawn,
   how: Removal,
   is_pasted: Bool,
 ) {
-  // Splits have rules of their own, which can move one onto a join.
-  unsplit: Drawn =
-    drawn.map(((letter, tie)) => (letter, if tie is :split { Tie.undecided } else { tie }))
-  (letters, original) = (letters_of(unsplit), opened_drawn(unsplit))
+  (letters, original) = (letters_of(drawn), opened_drawn(drawn))
   for from in 0..letters.size {
     for to in from + 1..=letters.size {
       // A typed space ends the edit.
@@ -278,6 +275,7 @@ test "whatever is deleted and put back at once has the joins that it had" (
       remove(edit state, letters, from, to, how)
       put(edit state, text_of(letters[from..to]), is_pasted)
       expect links(state, letters) == links(original, letters)
+      expect draft(state).replace("+", "") == draft(original).replace("+", "")
     }
   }
 }

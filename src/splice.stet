@@ -1,7 +1,7 @@
 // Replaces some of the text, and carries the splits at the edges of the change across it. Joins
 // belong to a whole name and not to an edge, so they're left to the joins module.
 import ./gaps
-import ./passage { Passage }
+import ./passage { Decision, Passage }
 import ./thai
 
 // Returns what takes the place of `from..to` when `inserted` is put there.
@@ -40,22 +40,37 @@ pub fn replace_range(edit source: Passage, from: Size, to: Size, inserted: Passa
   source.overwrite(from, to, replacement(source, from, to, inserted))
 }
 
-// Puts typed characters in place of `from..to`. Whatever was only deleted and typed again, at
-// either end, keeps its decisions.
-pub fn retype(edit source: Passage, from: Size, to: Size, typed: [Char]) {
-  removed = source.chars[from..to]
-  shorter = min(removed.size, typed.size)
+// Returns how many of the first characters of `from..to`, and how many of the last, are in `typed`
+// again. One that brings a join to where there was a split is new.
+fn typed_again(source: Passage, from: Size, to: Size, typed: Passage) -> (Size, Size) {
+  end = typed.size()
+  shorter = min(to - from, end)
   var prefix: Size = 0, suffix: Size = 0
-  while prefix < shorter and removed[prefix] == typed[prefix] { prefix += 1 }
+  while prefix < shorter
+      and source.chars[from + prefix] == typed.chars[prefix]
+      and not overrules(typed.decisions[prefix + 1], source.decisions[from + prefix + 1]) {
+    prefix += 1
+  }
+
   while prefix + suffix < shorter
-      and removed[removed.size - 1 - suffix] == typed[typed.size - 1 - suffix] {
+      and source.chars[to - 1 - suffix] == typed.chars[end - 1 - suffix]
+      and not overrules(typed.decisions[end - 1 - suffix], source.decisions[to - 1 - suffix]) {
     suffix += 1
   }
 
-  replace_range(
-    edit source,
-    from + prefix,
-    to - suffix,
-    Passage.from_marked(typed[prefix..typed.size - suffix]),
-  )
+  (prefix, suffix)
+}
+
+fn overrules(brought: Decision, earlier: Decision) -> Bool {
+  brought is :join and earlier is :split
+}
+
+// Puts typed or pasted text in place of `from..to`. Whatever was only deleted and typed again, at
+// either end, keeps its decisions.
+pub fn retype(edit source: Passage, from: Size, to: Size, typed: Passage) {
+  (prefix, suffix) = typed_again(source, from, to, typed)
+  replace_range(edit source, from + prefix, to - suffix, typed.slice(prefix, typed.size() - suffix))
+  for at, decision in typed.decisions {
+    if decision is :split { source.decide(from + at, :split) }
+  }
 }

@@ -8,7 +8,7 @@ fn replaced(notation: Str, from: Size, to: Size, inserted: Str) -> Text {
 
 fn retyped(notation: Str, from: Size, to: Size, typed: Str) -> Text {
   var source = passage_of(notation)
-  retype(edit source, from, to, typed.char_list())
+  retype(edit source, from, to, passage_of(typed))
   notation_of(source)
 }
 

@@ -21,24 +21,21 @@ fn Editor.edit_with(self, from: Size, to: Size, inserted: Passage) -> Edit {
   Edit { from: start, removed, inserted: whole }
 }
 
-// Keys that type and delete at one place make up a single change, which is undone and made again at
-// each key. So deleting a letter and typing another is a replacement, and a split beside it stays
-// on the same side.
+// Takes back what there is of the edit so far, which ends at `end`, and makes all of it at once. So
+// deleting a letter and putting in another is a replacement, and a split beside it stays on the
+// same side.
+fn remake(edit source: Passage, change: Edit, end: Size) {
+  source.overwrite(change.from, end, change.removed)
+  splice.retype(edit source, change.from, change.from + change.removed.size(), change.inserted)
+  joins.carry(edit source, change)
+}
+
+// Keys that type and delete at one place make up a single step.
 fn Editor.type_over(edit self, from: Size, to: Size, chars: [Char]) {
   change = @edit_with(from, to, Passage.from_marked(chars))
-  earlier = if @is_typing { @past.pop() } else { none }
-  start = min(change.from, earlier?.from else change.from)
-  finished = @passage.slice(start, change.from)  // Earlier edits in this step have settled this.
-  var end = change.end() - chars.size + (to - from)
-  if earlier is some(open) {
-    end += open.before.size() - open.after.size()
-    @revert(open.value)
-  }
-
-  step = @begin_step(start, end)
-  splice.retype(edit @passage, start, end, finished.chars + change.inserted.chars)
-  joins.match_to(edit @passage, start, finished)
-  joins.carry(edit @passage, change)
+  end = change.end() - chars.size + (to - from)
+  step = @continue_step(change.from, end)
+  remake(edit @passage, change, end)
   @put_caret(from + chars.size)
   has_changed = @end_step(step, change.end())
   if @caret == change.end() and not chars.any(gaps.is_space) {
@@ -85,9 +82,9 @@ pub fn Editor.delete_forward(edit self) {
 pub fn Editor.paste(edit self, inserted: Passage) {
   (from, to) = @selection()
   change = @edit_with(from, to, inserted)
-  step = @begin_step(change.from, change.end() - inserted.size() + (to - from))
-  splice.replace_range(edit @passage, from, to, inserted)
-  joins.carry(edit @passage, change)
+  end = change.end() - inserted.size() + (to - from)
+  step = @begin_step(change.from, end)
+  remake(edit @passage, change, end)
   @put_caret(from + inserted.size())
   @end_step(step, change.end())
   if @caret == change.end() and inserted == Passage.from_draft("") {

@@ -1,0 +1,135 @@
+// Edits at and around splits, through the commands that the keys give.
+import ./app { App }
+import ./drafts {
+  Bit, Drawn, Key, Letter, Letters, Removal, commands_of, draft, go_after, letters_of, opened,
+  opened_drawn, places_in, press, put, remove, run_following, text_of,
+}
+import ./notation { is_above_or_below }
+import ./passage { Passage }
+
+fn after_keys(notation: Str, start: Str, keys: Str) -> Text {
+  var state = opened(notation)
+  go_after(edit state, start)
+  press(edit state, keys)
+  draft(state)
+}
+
+test "a name that's cut and pasted straight back has a split at each end again" {
+  expect after_keys("หาด|ป่+า+ต+อ+ง|ดี", "หาด", "]]]]]XV") == "หาด|ป่+า+ต+อ+ง|ดี"
+}
+
+test "a letter in place of one that's cut before a split goes before it" {
+  expect after_keys("ตอบ|มี", "ตอ", "]Xง") == "ตอง|มี"
+}
+
+test "mending the letters on both sides of a split, one after the other, keeps it" {
+  expect after_keys("ตอบ|ปาก", "ตอบ", "<ง>ม") == "ตอง|มาก"
+  expect after_keys("ก+มี|ง", "ก", ">ง>") == "ก+ง|"
+}
+
+test "a join that comes with pasted text stands over a split in the text that it replaces" {
+  var state = opened("ป่า|ตอง")
+  state.run(:select_all)
+  put(edit state, "ป่า+ตอ|ง", is_pasted: true)
+  expect draft(state) == "ป่า+ตอ|ง"
+}
+
+// Returns whether each gap between these letters has a split. No other gap may have one.
+fn splits(state: App, letters: [Letter]) -> List<Bool> {
+  source = state.editor.passage
+  expect source.text(0, source.size()) == text_of(letters)
+  found = List.filled_by(letters.size + 1, at => {
+    source.decisions[text_of(letters[..at]).char_count()] is :split
+  })
+
+  expect found.count(is_split => is_split) == splits_in(source, 0, source.size())
+  found
+}
+
+fn splits_in(source: Passage, from: Size, to: Size) -> Int {
+  source.decisions[from..to + 1].count(decision => decision is :split)
+}
+
+test "new text, or none, in place of any stretch leaves each split on its side" (
+  drawn: Drawn,
+  typed: Letters,
+  how: Removal,
+  is_pasted: Bool,
+) {
+  (letters, original) = (letters_of(drawn), opened_drawn(drawn))
+  was = splits(original, letters)
+  for from in 0..=letters.size {
+    for to in from..=letters.size {
+      added = typed.filter(letter => not letters[from..to].has(letter))
+
+      // A typed space ends the edit, and with nothing to put, a selection isn't deleted.
+      if not is_pasted and added.any(letter => letter.is_space) and added.size > 1 { continue }
+      if added.is_empty() and how is :select { continue }
+
+      // ก and กี่ start alike, so one would count as the other typed again.
+      if from < to
+          and added.first() is some(first)
+          and first.text.char_list()[0] == letters[from].text.char_list()[0] {
+        continue
+      }
+
+      var expected = List.filled(added.size + 1, false)
+      if from == to and (from == 0 or letters[from - 1].is_space) {
+        expected[added.size] = was[from]
+      } else {
+        expected[added.find_where(letter => letter is not :long_vowel) else added.size] = was[from]
+      }
+
+      if from < to and was[to] { expected[added.size] = true }
+
+      var state = copy original
+      remove(edit state, letters, from, to, how)
+      put(edit state, text_of(added), is_pasted)
+      expect splits(state, letters[..from] + added + letters[to..])
+        == was[..from] + expected + was[to + 1..]
+    }
+  }
+}
+
+fn is_stray_mark(chars: [Char], at: Size) -> Bool {
+  at < chars.size
+    and (chars[..at + 1].last_where(char => not is_above_or_below(char)) else '\n') == '\n'
+    and chars[at] != '\n'
+}
+
+// Looks between each two old characters that are left, and between those and the ends of the text.
+// A stray mark can become part of a letter, and a split inside a letter has no place to keep.
+fn check_splits(before: Passage, after: Passage, origins: [Size?]) {
+  var old_from: Size = 0, new_from: Size = 0
+  for at, origin in origins + [before.size()] {
+    old_to = origin else continue
+    if is_stray_mark(before.chars, old_to) { continue }
+    now = splits_in(after, new_from, at)
+    expect now <= splits_in(before, old_from, old_to)
+    if before.decisions[old_from] is :split or before.decisions[old_to] is :split { expect now > 0 }
+    (old_from, new_from) = (old_to + 1, at + 1)
+  }
+}
+
+test "no keys make a split, move one past a letter, or remove one beside a letter that's left" (
+  bits: List<(Bit, Bool)>,
+  keys: List<Key>,
+) {
+  rest =
+    bits.first_items(8).map(((bit, is_split)) => bit.notation + if is_split { "|" } else { "" })
+  var state = opened("ก|ง|" + rest.join(""))
+  go_after(edit state, "ก")
+  var before = copy state.editor.passage, origins = places_in(before), has_ended = false
+  for key in keys.first_items(30) {
+    for command in commands_of(key) {
+      // What's being typed counts as already in the text once its edit has ended.
+      if has_ended or (key is :delete and origins.any(origin => origin is none)) {
+        (before, origins) = (copy state.editor.passage, places_in(state.editor.passage))
+      }
+
+      has_ended = key is :left | :right | :select | :paste(_) | :letter(:space | :newline)
+      run_following(edit state, key, command, edit origins)
+      check_splits(before, state.editor.passage, origins)
+    }
+  }
+}
