@@ -120,6 +120,44 @@ test "undoing everything restores the text, its decisions and its reading" (acti
   expect state.editor.passage == finished.passage
 }
 
+// The text with its decisions, and how the list differs from the one that was opened.
+data Work { source: Passage, added: Set<Text>, removed: Set<Text> }
+
+fn work_of(state: App) -> Work {
+  Work {
+    source: state.editor.passage,
+    added: state.editor.added_words,
+    removed: state.editor.removed_words,
+  }
+}
+
+test "each undo goes back to an earlier state of the work, and each redo reverses one" (
+  pieces: List<Piece>,
+  actions: List<Action>,
+) {
+  var state = started(pieces.first_items(6)), seen: List<Work> = [work_of(state)]
+  for action in actions.first_items(40) {
+    if action is :undo | :redo { continue }
+    for command in commands(action, state.format) {
+      state.run(command)
+      seen.push(work_of(state))
+    }
+  }
+
+  var undone = List<Work>()
+  loop {
+    later = work_of(state)
+    if not state.editor.undo() { break }
+    seen.pop()
+    seen.truncate((seen.find_last_where(work => work == work_of(state)) else -1) + 1)
+    expect not seen.is_empty() and work_of(state) != later
+    undone.push(later)
+  }
+
+  expect work_of(state) == seen[0]
+  for later in reverse undone { expect state.editor.redo() and work_of(state) == later }
+}
+
 test "no typing after a split, or before one, moves it" (actions: List<Action>, is_before: Bool) {
   // Each side is too long for these keys to delete their way to the split.
   side = "ก".repeat(45)

@@ -65,6 +65,14 @@ test "undo takes back a phrase at a time, with its decisions" {
   expect not editor.redo()
 }
 
+test "undo brings back the selection that was typed over" {
+  var editor = editing("ab|cd")
+  editor.select(3, 1)
+  editor.press("xy<>z")
+  expect editor.shown() == "axz" and editor.undo()
+  expect editor.shown() == "ab|cd" and (editor.anchor, editor.caret) == (3, 1)
+}
+
 fn Editor.divided(self) -> Text { unmarked(export.text(@passage, @words.value)) }
 
 test "a join teaches a name, which is then found everywhere" {
