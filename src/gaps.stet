@@ -46,6 +46,23 @@ table gap_between(before: Kind, after: Kind) -> Gap {
   _                             | _                    => :word_edge
 }
 
+// Thai or printable ASCII. Whatever is around them, only a Thai mark makes a cluster of two of
+// these.
+pub fn is_plain(char: Char) -> Bool { char is ' '..='~' | 'ก'..='\u{e3a}' | '฿'..='๛' }
+
+// A gap that's between two clusters, with no need to ask Unicode's tables.
+pub spec fn is_plain_edge(chars: [Char], at: Int) -> Bool {
+  0 < at < chars.size
+    and is_plain(chars[at - 1])
+    and is_plain(chars[at])
+    and not thai.is_mark(chars[at])
+}
+
+// A gap between a character and a mark that's above or below it.
+pub spec fn is_before_mark(chars: [Char], at: Int) -> Bool {
+  0 < at < chars.size and chars[at - 1] != '\n' and thai.is_mark(chars[at])
+}
+
 // Returns whether each gap is between clusters.
 pub fn cluster_edges(chars: [Char]) -> List<Bool> {
   claim result.size == chars.size + 1 and result[0] and result[chars.size]
@@ -55,6 +72,10 @@ pub fn cluster_edges(chars: [Char]) -> List<Bool> {
     } else {
       if thai.is_mark(chars[at]) { not result[at] }
     }
+  }
+
+  claim every at in 1..chars.size {
+    if is_plain_edge(chars, at) { result[at] }
   }
 
   var starts_grapheme = List.filled(chars.size, false), start = 0
@@ -67,7 +88,8 @@ pub fn cluster_edges(chars: [Char]) -> List<Bool> {
     at == 0
       or at == chars.size
       or chars[at - 1] == '\n'
-      or (starts_grapheme[at] and not thai.is_mark(chars[at]))
+      or (not thai.is_mark(chars[at])
+        and (starts_grapheme[at] or (is_plain(chars[at - 1]) and is_plain(chars[at]))))
   })
 }
 
@@ -92,7 +114,8 @@ pub spec fn keeps_mark(chars: [Char], at: Int, gap: Gap) -> Bool {
 
 // Between two clusters, a split is always a break and a join never is.
 pub spec fn obeys_decision(source: Passage, at: Size, gap: Gap) -> Bool {
-  if takes_decision(source.chars, at) and cluster_edges(source.chars)[at] {
+  if takes_decision(source.chars, at)
+      and (is_plain_edge(source.chars, at) or cluster_edges(source.chars)[at]) {
     match source.decisions[at] {
       :split => gap is :word_break
       :join => gap is :in_word

@@ -41,3 +41,17 @@ test "a decision outranks spelling, but not a mark or a space" {
   expect drawn("ท|\u{0e35}|\u{0e48}น|ำ") == "ที่/นำ"
   expect drawn("ดี+ +ดี| |ดี") == "ดี' _ดี' _ดี"
 }
+
+test "the plain characters are Thai and printable ASCII, and Unicode finds the same clusters in them" {
+  chars = List.filled_by(0x1000, code => Char.of(u32(code)) else panic("it's below the surrogates"))
+  plain = chars.filter(is_plain)
+  expect plain == chars.filter(char => {
+    unicode.script(char) is :thai or char == '฿' or 0x20 <= Int(char) < 0x7f
+  })
+
+  for first in plain {
+    for second in plain {
+      expect thai.is_mark(second) == (unicode.graphemes("ก{first}{second}").last() != "{second}")
+    }
+  }
+}
