@@ -25,11 +25,35 @@ pub fn Word.moved_by(self, offset: Int) -> Word {
   Word { ..self, from: @from + offset, to: @to + offset }
 }
 
+// The words follow one another from the first gap to `end`, and none is empty.
+pub spec fn tiles(words: [Word], end: Int) -> Bool {
+  (if words.size == 0 { end == 0 } else { words[0].from == 0 and words[words.size - 1].to == end })
+    and (every word in words { word.from < word.to <= end })
+    and every index in 1..words.size { words[index - 1].to == words[index].from }
+}
+
+pub proof fn tiles_are_in_order(words: [Word], end: Int) {
+  require tiles(words, end)
+  claim every later in 0..words.size {
+    every earlier in 0..later { words[earlier].to <= words[later].from }
+  }
+
+  if words.size > 0 {
+    tiles_are_in_order(words[..words.size - 1], words[words.size - 1].from)
+  }
+}
+
 // A word that a reading could use. A reading's cost is the sum of its candidates' costs.
 data Candidate { word: Word, cost: Int }
 
 // Returns the candidates in order of where they start, and then of where they end.
 fn candidates(chars: [Char], possible: [Gap], words: WordList) -> List<Candidate> {
+  require possible.size == chars.size + 1
+  claim every candidate in result {
+    candidate.word.from < candidate.word.to <= chars.size
+      and possible[candidate.word.to].is_boundary
+  }
+
   // One unknown letter costs more than all the words that a run could have.
   unknown_letter_cost = chars.size + rival_extra_words + 1
   var found = List<Candidate>(), next: Size = 0
@@ -77,12 +101,21 @@ fn straddled_gaps(found: [Candidate], cost_after: [Int]) -> List<Bool> {
 // Returns the words of a run, which cover it. `possible` has its gaps, including the two ends.
 pub fn divide(chars: [Char], possible: [Gap], words: WordList) -> List<Word> {
   require possible.size == chars.size + 1
+  claim tiles(result, chars.size)
+  claim every word in result { possible[word.to].is_boundary }
 
   found = candidates(chars, possible, words)
 
   // For each gap, the cheapest way to read the rest of the run, and the word that starts it.
   var cost_after = List.filled(chars.size + 1, 0), first_word = List<Word?>.filled(chars.size, none)
   for candidate in reverse found {
+    invariant first_word.size == chars.size
+    invariant every at, first in first_word {
+      if first is some(word) {
+        word.from == at and at < word.to <= chars.size and possible[word.to].is_boundary
+      }
+    }
+
     word = candidate.word
     cost = candidate.cost + cost_after[word.to]
     if first_word[word.from] is none or cost < cost_after[word.from] {
@@ -94,6 +127,9 @@ pub fn divide(chars: [Char], possible: [Gap], words: WordList) -> List<Word> {
   is_straddled = straddled_gaps(found, cost_after)
   var chosen = List<Word>(), at: Size = 0
   while at < chars.size {
+    invariant at <= chars.size and tiles(chosen, at)
+    invariant every word in chosen { possible[word.to].is_boundary }
+
     var word = first_word[at] else panic("a candidate starts wherever one ends")
     at = word.to
 

@@ -5,18 +5,60 @@ import ./matching { Word }
 import ./passage { Passage }
 import ./word_list { WordList }
 
-// The words are in order, and cover the passage.
 pub data Reading { gaps: List<Gap>, words: List<Word> }
+
+// The word has a boundary at each end, and none inside it.
+pub spec fn lies_between(word: Word, found: [Gap]) -> Bool {
+  word.from < word.to < found.size
+    and found[word.from].is_boundary
+    and found[word.to].is_boundary
+    and every at in word.from + 1..word.to { not found[at].is_boundary }
+}
+
+// No forced boundary is inside the word, and one is possible at each end.
+spec fn is_allowed(word: Word, source: Passage, possible: [Gap]) -> Bool {
+  word.from < word.to < possible.size
+    and word.to <= source.chars.size
+    and possible[word.from].is_boundary
+    and possible[word.to].is_boundary
+    and every at in word.from + 1..word.to {
+      not (possible[at].is_boundary and gaps.is_forced(source, at))
+    }
+}
 
 pub fn of(source: Passage, listed: WordList) -> Reading {
   claim result.gaps.size == source.chars.size + 1
   claim every at, gap in result.gaps { gaps.keeps_mark(source.chars, at, gap) }
   claim every at, gap in result.gaps { gaps.obeys_decision(source, at, gap) }
 
+  // The words cover the passage, and end at its boundaries and nowhere else.
+  claim matching.tiles(result.words, source.chars.size)
+  claim every word in result.words { lies_between(word, result.gaps) }
+
   possible = gaps.possible(source)
   words = proposed_words(source, possible, listed)
   var starts_word = List.filled(possible.size, false)
-  for word in words { starts_word[word.from] = true }
+  for index, word in words {
+    invariant starts_word.size == possible.size
+    invariant every done in 0..index { starts_word[words[done].from] }
+    invariant every at, starts in starts_word {
+      if starts {
+        any done in 0..index { words[done].from == at }
+      }
+    }
+
+    starts_word[word.from] = true
+  }
+
+  proof matching.tiles_are_in_order(words, source.chars.size)
+  prove every index, word in words {
+    word.to == source.chars.size
+      or (index + 1 < words.size and words[index + 1].from == word.to and starts_word[word.to])
+  }
+
+  prove every word in words {
+    every at in word.from + 1..word.to { not starts_word[at] }
+  }
 
   settled: List<Gap> = List.filled_by(possible.size, at => {
     is_kept = starts_word[at] or gaps.is_forced(source, at)
@@ -28,10 +70,28 @@ pub fn of(source: Passage, listed: WordList) -> Reading {
 
 // Matches each run between two forced boundaries by itself.
 fn proposed_words(source: Passage, possible: [Gap], listed: WordList) -> List<Word> {
+  proved require possible.size == source.chars.size + 1
+  proved require possible[0].is_boundary and possible[source.chars.size].is_boundary
+  claim matching.tiles(result, source.chars.size)
+  claim every word in result { is_allowed(word, source, possible) }
+
   var words = List<Word>(), start: Size = 0
-  for end in 1..=source.size() {
+  for end in 1..source.size() + 1 {
+    invariant start < end and possible[start].is_boundary and matching.tiles(words, start)
+    invariant end <= source.chars.size or start == source.chars.size
+    invariant every at in start + 1..end {
+      not (possible[at].is_boundary and gaps.is_forced(source, at))
+    }
+
+    invariant every word in words { is_allowed(word, source, possible) }
+
     if not (possible[end].is_boundary and gaps.is_forced(source, end)) { continue }
-    for word in matching.divide(source.chars[start..end], possible[start..end + 1], listed) {
+    run = matching.divide(source.chars[start..end], possible[start..end + 1], listed)
+    for index, word in run {
+      invariant matching.tiles(words, start + if index == 0 { 0 } else { run[index - 1].to })
+      invariant every done in words { is_allowed(done, source, possible) }
+
+      prove possible[start + word.from].is_boundary and possible[start + word.to].is_boundary
       words.push(word.moved_by(start))
     }
 
