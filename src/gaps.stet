@@ -124,6 +124,20 @@ pub spec fn obeys_decision(source: Passage, at: Size, gap: Gap) -> Bool {
   }
 }
 
+// Whether the gap is between two plain letters, and has this decision.
+pub spec fn is_decided(source: Passage, at: Int, decision: Decision) -> Bool {
+  is_plain_edge(source.chars, at)
+    and takes_decision(source.chars, at)
+    and source.decisions[at] == decision
+}
+
+// No word may end before a mark or at a join.
+pub spec fn may_end_word(source: Passage, at: Int) -> Bool {
+  0 <= at <= source.chars.size
+    and not is_before_mark(source.chars, at)
+    and not is_decided(source, at, :join)
+}
+
 // `before` is the kind of the cluster that ends at this gap.
 fn gap_between_clusters(source: Passage, at: Size, before: Kind) -> Gap {
   if at == 0 or at == source.size() { return :word_edge }

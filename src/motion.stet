@@ -6,11 +6,23 @@ import ./passage { Passage }
 import ./reading
 import ./word_list { WordList }
 
+// `from..to` has a character in it, and not two plain letters.
+pub spec fn is_step(chars: [Char], from: Int, to: Int) -> Bool {
+  0 <= from < to <= chars.size and every at in from + 1..to { not gaps.is_plain_edge(chars, at) }
+}
+
 pub fn next_cluster(source: Passage, at: Size) -> Size {
+  claim if at == source.chars.size { result == at } else { is_step(source.chars, at, result) }
+  claim not gaps.is_before_mark(source.chars, result)
+
   if at == source.size() { at } else { snapped(source, at + 1) }
 }
 
 pub fn previous_cluster(source: Passage, at: Size) -> Size {
+  require at <= source.chars.size
+  claim if at == 0 { result == 0 } else { is_step(source.chars, result, at) }
+  claim not gaps.is_before_mark(source.chars, result)
+
   if at == 0 { return 0 }
   (start, end) = source.paragraph_at(at - 1)
   edges = gaps.cluster_edges(source.chars[start..end])
@@ -21,6 +33,9 @@ pub fn previous_cluster(source: Passage, at: Size) -> Size {
 
 // Takes any gap, and returns the end of its cluster if it's inside one.
 pub fn snapped(source: Passage, at: Size) -> Size {
+  claim at <= result <= source.chars.size and not gaps.is_before_mark(source.chars, result)
+  claim every passed in at..result { not gaps.is_plain_edge(source.chars, passed) }
+
   (start, end) = source.paragraph_at(at)
   edges = gaps.cluster_edges(source.chars[start..end])
   at + (edges[at - start..].find(true) else panic("a paragraph ends a cluster"))
@@ -28,18 +43,32 @@ pub fn snapped(source: Passage, at: Size) -> Size {
 
 // The end of a paragraph's text, before its line break.
 pub fn paragraph_end(source: Passage, at: Size) -> Size {
+  claim not gaps.is_before_mark(source.chars, result)
+
   (start, end) = source.paragraph_at(at)
   if source.chars[start..end].last() == '\n' { previous_cluster(source, end) } else { end }
 }
 
+// The word has all of its letters' marks, doesn't end at a join, and has no split inside it.
+pub spec fn is_whole(source: Passage, word: Word) -> Bool {
+  word.from < word.to
+    and gaps.may_end_word(source, word.from)
+    and gaps.may_end_word(source, word.to)
+    and every at in word.from + 1..word.to { not gaps.is_decided(source, at, :split) }
+}
+
 // Returns the words of the paragraph around this gap, at their places in the whole text.
 pub fn words_around(source: Passage, listed: WordList, at: Size) -> List<Word> {
+  claim every word in result { is_whole(source, word) }
+
   (start, end) = source.paragraph_at(at)
   reading.of(source.slice(start, end), listed).words.map(word => word.moved_by(start))
 }
 
 // Returns the word that this gap is inside or just before, or else the one that it's just after.
 pub fn word_at(source: Passage, listed: WordList, at: Size) -> Word? {
+  claim if result is some(word) { word.from <= at <= word.to and is_whole(source, word) }
+
   words_around(source, listed, at)
     .last_where(word => word.from <= at <= word.to and word.kind is not :separator)
 }
@@ -68,11 +97,15 @@ fn stop_before(source: Passage, listed: WordList, at: Size, stop: fn(Word) -> Si
 }
 
 pub fn next_word_end(source: Passage, listed: WordList, at: Size) -> Size {
+  claim gaps.may_end_word(source, result) and (result > at or result == source.chars.size)
+
   stop_after(source, listed, at, word => if word.kind is :separator { none } else { word.to })
     else source.size()
 }
 
 pub fn previous_word_start(source: Passage, listed: WordList, at: Size) -> Size {
+  claim gaps.may_end_word(source, result) and (result < at or result == 0)
+
   stop_before(source, listed, at, word => if word.kind is :separator { none } else { word.from })
     else 0
 }
@@ -84,10 +117,14 @@ fn doubt_in(word: Word) -> Size? {
 
 // This and `previous_doubt` go round the end of the text.
 pub fn next_doubt(source: Passage, listed: WordList, at: Size) -> Size? {
+  claim if result is some(place) { gaps.may_end_word(source, place) }
+
   stop_after(source, listed, at, doubt_in) else stop_after(source, listed, -1, doubt_in)
 }
 
 pub fn previous_doubt(source: Passage, listed: WordList, at: Size) -> Size? {
+  claim if result is some(place) { gaps.may_end_word(source, place) }
+
   stop_before(source, listed, at, doubt_in)
     else stop_before(source, listed, source.size(), doubt_in)
 }

@@ -84,6 +84,11 @@ pub fn Passage.slice(self, from: Size, to: Size) -> Passage {
 
 // Returns where the paragraph around this gap starts, and where it ends, after any line break.
 pub fn Passage.paragraph_at(self, at: Size) -> (Size, Size) {
+  claim result.0 <= at <= result.1 <= @chars.size and (at < result.1 or at == @chars.size)
+  claim result.0 == 0 or @chars[result.0 - 1] == '\n'
+  claim result.1 == @chars.size or @chars[result.1 - 1] == '\n'
+  claim every index in result.0..result.1 - 1 { @chars[index] != '\n' }
+
   before = @chars[..at].find_last_where(char => char == '\n')
   after = @chars[at..].find('\n')
   (
