@@ -33,6 +33,25 @@ pub type Wrap = in_syllable | in_word | beside_punctuation | between_words
 
 pub type Row = List<Cell> where it.size > 0
 
+spec fn starts_word(cell: Cell) -> Bool { cell.wrap_before is :beside_punctuation | :between_words }
+
+// A cell never starts at a mark. It starts a word at a split, and doesn't at a join.
+pub spec fn is_sound(source: Passage, cell: Cell) -> Bool {
+  cell.at <= source.chars.size
+    and not gaps.is_before_mark(source.chars, cell.at)
+    and (if gaps.is_decided(source, cell.at, :split) { cell.wrap_before is :between_words })
+    and (if gaps.is_decided(source, cell.at, :join) { not starts_word(cell) })
+}
+
+// The cell is part of its word, and a row can end well before it just if it starts that word.
+spec fn is_in_its_word(cell: Cell) -> Bool {
+  if cell.word is some(word) {
+    word.from <= cell.at < word.to and starts_word(cell) == (cell.at == word.from)
+  } else {
+    starts_word(cell) and cell.width == 0
+  }
+}
+
 // A character that would be invisible gets a stand-in, so that the caret can reach it.
 fn shown(cluster: [Char]) -> Text {
   if cluster.last() == '\n' { return "" }
@@ -49,12 +68,29 @@ fn wrap_at(chars: [Char], at: Size, gap: Gap) -> Wrap {
 }
 
 fn cells_of(paragraph: Passage, start: Size, listed: WordList, format: Format) -> List<Cell> {
+  claim every cell in result {
+    start <= cell.at
+      and is_in_its_word(cell)
+      and is_sound(paragraph, Cell { ..cell, at: cell.at - start })
+  }
+
+  // The words are those of the reading.
+  claim every cell in result {
+    if cell.word is some(word) {
+      any found in reading.of(paragraph, listed).words {
+        word.from == start + found.from and word.to == start + found.to
+      }
+    }
+  }
+
   found = reading.of(paragraph, listed)
   is_joined = paragraph.decisions.map(decision => decision is :join)
   var cells = List<Cell>()
   for word in found.words {
     var from = word.from
     for to in word.from + 1..=word.to {
+      invariant word.from <= from < to and found.gaps[from] is not :in_cluster
+
       if found.gaps[to] is :in_cluster { continue }
       text = shown(paragraph.chars[from..to])
       divider: Divider = if paragraph.decisions[to] is :split { :by_hand } else { :found }
@@ -89,8 +125,23 @@ fn Cell.advance(self) -> Size {
 
 // Returns how many of the cells go in the next row, which is at least one.
 fn row_size(cells: [Cell], width: Size) -> Size {
+  claim 1 <= result <= cells.size
+
+  // A word is only cut if it fills the row from its start, and is too wide for it.
+  claim if result < cells.size and not starts_word(cells[result]) {
+    any last in result..cells.size {
+      (every index in 1..last + 1 { not starts_word(cells[index]) })
+        and cells[..last].sum(cell => cell.advance()) + cells[last].width > width
+    }
+  }
+
   var column = cells[0].advance(), best: Size = 1
   for index in 1..cells.size {
+    invariant 1 <= best <= index and column == cells[..index].sum(cell => cell.advance())
+    invariant every passed in 1..index {
+      if starts_word(cells[passed]) { starts_word(cells[best]) }
+    }
+
     cell = cells[index]
     if Int(cell.wrap_before) >= Int(cells[best].wrap_before) { best = index }
     if cell.width > 0 and column + cell.width > width { return best }
@@ -101,6 +152,15 @@ fn row_size(cells: [Cell], width: Size) -> Size {
 }
 
 fn paragraph_rows(source: Passage, listed: WordList, format: Format, at: Size) -> List<Row> {
+  claim every row in result {
+    every cell in row { is_sound(source, cell) }
+  }
+
+  // A row only starts inside a word if no word starts in the rest of the row above.
+  claim every index in 1..result.size {
+    starts_word(result[index][0]) or every cell in result[index - 1][1..] { not starts_word(cell) }
+  }
+
   (start, end) = source.paragraph_at(at)
   cells = cells_of(source.slice(start, end), start, listed, format)
   var rows = List<Row>(), first: Size = 0
@@ -128,6 +188,10 @@ pub fn rows_from(
   at: Size,
   count: Size,
 ) -> List<Row> {
+  claim every row in result {
+    every cell in row { is_sound(source, cell) }
+  }
+
   var paragraph = paragraph_rows(source, listed, format, at)
   var rows = paragraph.split_off(index_of_row(paragraph, at)), next = at
   while rows.size < count and source.chars[next..].find('\n') is some(offset) {
@@ -147,6 +211,10 @@ pub fn rows_up_to(
   at: Size,
   count: Size,
 ) -> List<Row> {
+  claim every row in result {
+    every cell in row { is_sound(source, cell) }
+  }
+
   var rows = paragraph_rows(source, listed, format, at)
   rows.truncate(index_of_row(rows, at) + 1)
   while rows.size < count and rows[0][0].at > 0 {

@@ -139,6 +139,8 @@ pub fn by_rows(
   rows: Int,
   column: Size?,
 ) -> (Size, Size) {
+  claim not gaps.is_before_mark(source.chars, result.0)
+
   passed = if rows < 0 {
     layout.rows_up_to(source, listed, format, at, 1 - rows).reversed()
   } else {
