@@ -58,6 +58,14 @@ pub spec fn is_plain_edge(chars: [Char], at: Int) -> Bool {
     and not thai.is_mark(chars[at])
 }
 
+// The same, or the start of a line, or the end of the text.
+pub spec fn is_sure_edge(chars: [Char], at: Int) -> Bool {
+  at == 0
+    or at == chars.size
+    or (0 < at < chars.size and chars[at - 1] == '\n')
+    or is_plain_edge(chars, at)
+}
+
 // A gap between a character and a mark that's above or below it.
 pub spec fn is_before_mark(chars: [Char], at: Int) -> Bool {
   0 < at < chars.size and chars[at - 1] != '\n' and thai.is_mark(chars[at])
@@ -93,8 +101,14 @@ pub fn cluster_edges(chars: [Char]) -> List<Bool> {
   })
 }
 
+pub spec fn is_between_nonspaces(chars: [Char], at: Int) -> Bool {
+  0 < at < chars.size and not is_space(chars[at - 1]) and not is_space(chars[at])
+}
+
 // A word always ends beside a space, so a decision there has no effect until the space is deleted.
 pub fn takes_decision(chars: [Char], at: Size) -> Bool {
+  claim result == is_between_nonspaces(chars, at)
+
   0 < at < chars.size and not is_space(chars[at - 1]) and not is_space(chars[at])
 }
 

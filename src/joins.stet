@@ -1,8 +1,10 @@
 // Decides which letters are joined after an edit.
 //
 // A letter here is a cluster, and a name is a row of letters with a join between each two.
+part join_rules
+
 import ./gaps
-import ./passage { Passage }
+import ./passage { Decision, Passage }
 
 // All that's been deleted at one place, and all that's been put there, by one key or by several.
 // The only decisions in `inserted` are those that came with it.
@@ -12,6 +14,18 @@ pub fn Edit.end(self) -> Size { @from + @inserted.size() }
 
 // Returns the gaps of `from..=to` that are between letters.
 fn edges_in(chars: [Char], from: Size, to: Size) -> List<Size> {
+  claim every at in result {
+    from <= at <= to and at <= chars.size and not gaps.is_before_mark(chars, at)
+  }
+
+  claim every later in 0..result.size {
+    every earlier in 0..later { result[earlier] < result[later] }
+  }
+
+  claim every at in from..to + 1 {
+    if gaps.is_sure_edge(chars, at) { result.has(at) }
+  }
+
   is_edge = gaps.cluster_edges(chars)
   var edges = List<Size>()
   for at in from..to + 1 {
@@ -22,6 +36,9 @@ fn edges_in(chars: [Char], from: Size, to: Size) -> List<Size> {
 }
 
 fn letters_between(chars: [Char], edges: [Size]) -> List<[Char]> {
+  claim result.size == edges.size - 1
+  claim every at, letter in result { letter == chars[edges[at]..edges[at + 1]] }
+
   List.filled_by(edges.size - 1, at => chars[edges[at]..edges[at + 1]])
 }
 
@@ -67,6 +84,9 @@ fn links_after(was: [Bool], removed: [[Char]], inserted: [[Char]]) -> List<Bool>
     every link in result { link }
   }
 
+  // Letters that are all typed again are joined as they were.
+  claim if inserted == removed { result == was }
+
   (first, last) = typed_again(removed, inserted)
   (replaced, added) = (was[first..was.size - last], inserted[first..inserted.size - last])
   var links = List.filled(added.size + 1, false)
@@ -85,8 +105,26 @@ fn links_after(was: [Bool], removed: [[Char]], inserted: [[Char]]) -> List<Bool>
   was[..first] + links + was[was.size - last..]
 }
 
+// A gap is of the same kind in a paragraph as in the whole text.
+spec fn is_same_gap(part: [Char], at: Int, whole: [Char], place: Int) -> Bool {
+  gaps.is_sure_edge(part, at) == gaps.is_sure_edge(whole, place)
+    and gaps.is_before_mark(part, at) == gaps.is_before_mark(whole, place)
+    and gaps.is_between_nonspaces(part, at) == gaps.is_between_nonspaces(whole, place)
+}
+
 // Returns the inserted text with the joins that it gets from the text that it replaced.
 fn with_joins(source: Passage, change: Edit) -> Passage {
+  proved require is_made(source, change)
+  claim result.chars == change.inserted.chars
+  claim every at, decision in result.decisions {
+    (decision is :split) == (change.inserted.decisions[at] is :split)
+  }
+
+  claim joins_no_strangers(source.chars, change, result.decisions)
+  claim keeps_name_whole(source.chars, change, result.decisions)
+  claim keeps_brought_joins(change, result.decisions)
+  claim restores_joins(source.chars, change, result.decisions)
+
   Edit { from, removed, inserted } = change
   var joined = copy inserted
   if not removed.decisions.has(:join) { return joined }
@@ -95,6 +133,15 @@ fn with_joins(source: Passage, change: Edit) -> Passage {
   before = source.chars[source.paragraph_at(from).0..from]
   after = source.chars[change.end()..].first_items(1)
   (was, now) = (before + removed.chars + after, before + inserted.chars + after)
+
+  spec whole_was = text_before(source.chars, change)
+  prove every at in 0..removed.chars.size + 1 {
+    is_same_gap(was, before.size + at, whole_was, from + at)
+  }
+
+  prove every at in 0..inserted.chars.size + 1 {
+    is_same_gap(now, before.size + at, source.chars, from + at)
+  }
 
   // A join that has no letter on one side, such as one that's just been typed, waits for one.
   if removed.size() == 0 and not gaps.takes_decision(was, before.size) {
@@ -113,8 +160,54 @@ fn with_joins(source: Passage, change: Edit) -> Passage {
   })
 
   links = links_after(old_links, letters_between(was, old_edges), letters_between(now, new_edges))
+  prove every index, at in old_edges {
+    old_links[index] == was_joined(source.chars, change, at - before.size)
+  }
+
+  prove every at in 0..removed.chars.size + 1 {
+    if was_apart(source.chars, change, at) { old_edges.has(before.size + at) and links.has(false) }
+  }
+
+  prove if is_inside_name(source.chars, change) {
+    every link in old_links { link }
+  }
+
+  prove if not inserted.chars.any(gaps.is_space) {
+    every letter in letters_between(now, new_edges) { not letter.any(gaps.is_space) }
+  }
+
+  prove if inserted.chars == removed.chars {
+    was == now and old_edges == new_edges and links == old_links
+  }
+
   for index, at in new_edges {
+    invariant joined.chars == inserted.chars
+    invariant every gap, decision in joined.decisions {
+      if inserted.decisions[gap] is :undecided
+          and any done in 0..index { links[done] and new_edges[done] == before.size + gap } {
+        decision is :join
+      } else {
+        decision == inserted.decisions[gap]
+      }
+    }
+
     if links[index] { joined.merge_decision(at - before.size, :join) }
+  }
+
+  prove every index, at in new_edges {
+    if links[index] {
+      joined.decisions[at - before.size] is not :undecided
+    } else {
+      not gains_join(change, joined.decisions, at - before.size)
+    }
+  }
+
+  prove every at in new_edges {
+    not gaps.is_before_mark(source.chars, from + (at - before.size))
+  }
+
+  prove every at in 0..inserted.chars.size + 1 {
+    if gaps.is_sure_edge(source.chars, from + at) { new_edges.has(before.size + at) }
   }
 
   joined
@@ -122,6 +215,16 @@ fn with_joins(source: Passage, change: Edit) -> Passage {
 
 // Gives the stretch at `from` the joins of `model` and no others, except where it has a split.
 fn match_to(edit source: Passage, from: Size, model: Passage) {
+  claim source.chars == old source.chars
+  claim every at, decision in source.decisions {
+    was = (old source.decisions)[at]
+    if from <= at <= from + model.chars.size and was is not :split {
+      decision is not :split and (decision is :join) == (model.decisions[at - from] is :join)
+    } else {
+      decision == was
+    }
+  }
+
   for at, decision in model.decisions {
     if source.decisions[from + at] is not :split {
       source.decide(from + at, if decision is :join { :join } else { :undecided })
@@ -133,7 +236,9 @@ fn match_to(edit source: Passage, from: Size, model: Passage) {
 // stand, and so does every split.
 pub fn carry(edit source: Passage, change: Edit) {
   require change.end() <= source.chars.size
+  proved require is_made(source, change)
   claim source.chars == old source.chars
+  claim are_settled(source.chars, change, source.decisions[change.from..change.end() + 1])
   claim every at, decision in source.decisions {
     if change.from <= at <= change.end() {
       (decision is :split) == ((old source.decisions)[at] is :split)
