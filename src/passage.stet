@@ -27,12 +27,52 @@ pub type Passage { pub readonly chars: List<Char>, pub readonly decisions: List<
 
 pub fn Passage.size(self) -> Size { @chars.size }
 
+// The decision at each gap of the text that's left when the marks are taken out.
+spec fn decisions_in(marked: [Char]) -> [Decision] {
+  claim result.size >= 1
+
+  last = marked.last() else return [:undecided]
+  before = decisions_in(marked[..marked.size - 1])
+  pending = before[before.size - 1]
+  if last == break_mark {
+    before[..before.size - 1] + [:split]
+  } else if last == join_mark {
+    before[..before.size - 1] + [stronger(pending, :join)]
+  } else {
+    before + [:undecided]
+  }
+}
+
+spec fn marks_for(decision: Decision) -> [Char] {
+  match decision {
+    :split => [break_mark]
+    :join => [join_mark]
+    :undecided => []
+  }
+}
+
+// The first `count` characters, each after the mark for the gap before it.
+spec fn with_marks(source: Passage, count: Int) -> [Char] {
+  if not (0 < count <= source.chars.size) { return [] }
+  with_marks(source, count - 1) + marks_for(source.decisions[count - 1]) + [source.chars[count - 1]]
+}
+
+spec fn all_marked(source: Passage) -> [Char] {
+  with_marks(source, source.chars.size) + marks_for(source.decisions[source.chars.size])
+}
+
 // Reads text in which a break mark stands for a split, and a join mark for a join.
 pub fn Passage.from_marked(marked: [Char]) -> Passage {
   claim result.chars == marked.filter(char => char != break_mark and char != join_mark)
+  claim result.decisions == decisions_in(marked)
+  claim if not marked.has(break_mark) and not marked.has(join_mark) {
+    result.chars == marked and every decision in result.decisions { decision is :undecided }
+  }
 
   var chars = List<Char>(), decisions = List<Decision>(), pending = Decision.undecided
-  for char in marked {
+  for at, char in marked {
+    invariant decisions + [pending] == decisions_in(marked[..at])
+
     if char == break_mark {
       pending = :split
     } else if char == join_mark {
@@ -51,8 +91,15 @@ pub fn Passage.from_draft(draft: Str) -> Passage { Passage.from_marked(draft.cha
 
 // Returns the text with a mark for each decision, which is how a draft is saved.
 pub fn Passage.draft(self) -> Text {
+  claim utf8_chars(result) == all_marked(self).map(char => Int(u32(char)))
+
   var draft = ""
   for at, decision in @decisions {
+    invariant utf8_chars(draft)
+      == (if at <= @chars.size { with_marks(self, at) } else { all_marked(self) }).map(
+        char => Int(u32(char))
+      )
+
     match decision {
       :split => draft.push_char(break_mark)
       :join => draft.push_char(join_mark)
@@ -63,6 +110,25 @@ pub fn Passage.draft(self) -> Text {
   }
 
   draft
+}
+
+// A saved draft reads back with the same text, splits and joins.
+pub proof fn reads_back(source: Passage) {
+  claim Passage.from_draft(source.draft()) == source
+
+  start_reads_back(source, source.chars.size)
+  prove source.draft().char_list() == all_marked(source)
+}
+
+proof fn start_reads_back(source: Passage, count: Int) {
+  require 0 <= count <= source.chars.size
+  claim with_marks(source, count).filter(char => char != break_mark and char != join_mark)
+    == source.chars[..count]
+  claim decisions_in(with_marks(source, count)) == source.decisions[..count] + [:undecided]
+  claim decisions_in(with_marks(source, count) + marks_for(source.decisions[count]))
+    == source.decisions[..count + 1]
+
+  if count > 0 { start_reads_back(source, count - 1) }
 }
 
 pub fn Passage.text(self, from: Size, to: Size) -> Text { Text.from_chars(@chars[from..to]) }
