@@ -36,5 +36,5 @@
 - A name that's corrected again where it was learned, before any typing, leaves the list. So the steps toward a long name aren't kept.
 - Undo takes back one correction, one paste, or the typing up to a space or a move.
 - A draft or a list that doesn't exist starts empty. One that isn't UTF-8 is refused, and so is one file that's named for two jobs.
-- A draft's byte order mark is dropped. If it has any CR LF, new line breaks are CR LF.
+- A draft's byte order mark is dropped, so text that itself starts with U+FEFF is saved with one before it. If a draft has any CR LF, new line breaks are CR LF.
 - Saving asks before it overwrites another program's changes to the draft, and keeps such changes to the list. Exporting replaces its file without asking.

@@ -35,8 +35,7 @@ pub fn Files.open(self, title: Str) -> App {
   @check_distinct()
   (draft, words) = (read_if_there(@draft), read_if_there(@words))
   text = draft else ""
-  opened =
-    Editor.new(Passage.from_draft(text.trim_prefix("\u{feff}")), WordList.parse(words else ""))
+  opened = Editor.new(Passage.from_file(text), WordList.parse(words else ""))
   App {
     ..App.new(title, opened),
     draft_on_disk: Frozen.of(draft),
@@ -51,7 +50,7 @@ pub fn Files.open(self, title: Str) -> App {
 
 // Unless it `overwrites`, this fails with `changed` if another program has written the draft.
 fn Files.save_draft(self, edit state: App, overwrites: Bool) {
-  draft = state.editor.passage.draft()
+  draft = state.editor.passage.file()
   if overwrites {
     io.save(@draft, draft)
   } else {
@@ -138,7 +137,7 @@ pub fn Files.rescue(self, edit state: App) {
 
   if state.is_draft_saved() { return }
 
-  draft = state.editor.passage.draft()
+  draft = state.editor.passage.file()
   path = save_copy(draft) catch e {
     io.print_error("thai-editor: can't save your draft, so it's printed instead: {e}")
     return Console.print(draft)

@@ -124,6 +124,15 @@ test "a draft from Windows keeps its line endings" with scenarios {
   })
 }
 
+test "a U+FEFF that's pasted at the start of the text is there when it's opened again"
+    with scenarios {
+  scenarios.run(main, autostart: false, () => {
+    expect_quit(start_on("หาด"), "\x1b[200~\u{feff}\x1b[201~" + save + quit)
+    expect_quit(start_editor(arguments), export + quit)
+    expect read_file("out.txt") == "\u{feff}หาด"
+  })
+}
+
 test "quitting asks about unsaved work" with scenarios {
   scenarios.run(main, autostart: false, () => {
     process = start_on("หาด")

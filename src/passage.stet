@@ -8,6 +8,8 @@ pub const break_mark: Char = '\u{200b}'
 // Word joiner, where a line may not.
 pub const join_mark: Char = '\u{2060}'
 
+pub const byte_order_mark = "\u{feff}"
+
 pub type Decision = undecided | join | split
 
 // When two decisions land on one gap, a split wins, so that two names never fuse by accident.
@@ -89,7 +91,7 @@ pub fn Passage.from_marked(marked: [Char]) -> Passage {
 
 pub fn Passage.from_draft(draft: Str) -> Passage { Passage.from_marked(draft.char_list()) }
 
-// Returns the text with a mark for each decision, which is how a draft is saved.
+// Returns the text with a mark for each decision.
 pub fn Passage.draft(self) -> Text {
   claim utf8_chars(result) == all_marked(self).map(char => Int(u32(char)))
 
@@ -112,8 +114,19 @@ pub fn Passage.draft(self) -> Text {
   draft
 }
 
+pub fn Passage.from_file(file: Str) -> Passage {
+  Passage.from_draft(file.trim_prefix(byte_order_mark))
+}
+
+// If the text itself starts with a U+FEFF, another goes before it, to be dropped in its place.
+pub fn Passage.file(self) -> Text {
+  draft = @draft()
+  if draft.starts_with(byte_order_mark) { byte_order_mark + draft } else { draft }
+}
+
 // A saved draft reads back with the same text, splits and joins.
 pub proof fn reads_back(source: Passage) {
+  claim Passage.from_file(source.file()) == source
   claim Passage.from_draft(source.draft()) == source
 
   start_reads_back(source, source.chars.size)

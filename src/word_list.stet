@@ -3,9 +3,7 @@
 // The file has a word on each line. A line that starts with # is a comment, and so is anything
 // after a tab, such as a frequency.
 import unicode
-import ./passage { Passage }
-
-const byte_order_mark = "\u{feff}"
+import ./passage { Passage, byte_order_mark }
 
 // A trie. Its nodes are numbered from 0, which is the root.
 pub type WordList { children: Map<(Size, Char), Size>, ends_word: List<Bool> }
