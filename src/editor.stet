@@ -1,12 +1,12 @@
 // The text that's being edited, with its word list, caret and selection.
-part corrections, history, typing
+part corrections, history, typing, typing_rules
 
 import ./gaps
 import ./joins { Edit }
 import ./layout { Format }
 import ./matching { Word }
 import ./motion
-import ./passage { Passage }
+import ./passage { Decision, Passage }
 import ./splice
 import ./thai
 import ./word_list { WordList }
@@ -31,6 +31,9 @@ pub type Editor {
   // Whether the next key that types or deletes continues the last step.
   is_typing: Bool = false,
 }
+  claim if @open_edit is some(open) {
+    @anchor == @caret and @caret == open.from + open.inserted.chars.size
+  }
 
 pub type Motion =
   | left

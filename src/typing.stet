@@ -2,6 +2,9 @@ part of editor
 
 // Returns the edit as it stands once a key has put `inserted` in place of `from..to`.
 fn Editor.edit_with(self, from: Size, to: Size, inserted: Passage) -> Edit {
+  require from <= @caret <= to <= @passage.chars.size
+  claim @is_edit(result, from, to, inserted)
+
   var start = from, end = to
 
   // A stray mark that becomes part of the letter before it is edited too.
@@ -25,20 +28,31 @@ fn Editor.edit_with(self, from: Size, to: Size, inserted: Passage) -> Edit {
 // deleting a letter and putting in another is a replacement, and a split beside it stays on the
 // same side.
 fn remake(edit source: Passage, change: Edit, end: Size) {
+  claim is_remade(old source, source, change, end)
+
   source.overwrite(change.from, end, change.removed)
   splice.retype(edit source, change.from, change.from + change.removed.size(), change.inserted)
   joins.carry(edit source, change)
 }
 
 // Keys that type and delete at one place make up a single step.
-fn Editor.type_over(edit self, from: Size, to: Size, chars: [Char]) {
-  change = @edit_with(from, to, Passage.from_marked(chars))
-  end = change.end() - chars.size + (to - from)
+fn Editor.type_over(edit self, from: Size, to: Size, typed: Passage) {
+  claim @has_put(old self, from, to, typed.chars)
+  spec made = (old self).edit_with(from, to, typed)
+  claim is_remade(old @passage, @passage, made, made.end() - typed.chars.size + (to - from))
+  claim if @open_edit is some(open) {
+    open.value == made
+      and @first_chars() == (old self).first_chars()
+      and @first_decisions() == (old self).first_decisions()
+  }
+
+  change = @edit_with(from, to, typed)
+  end = change.end() - typed.size() + (to - from)
   step = @continue_step(change.from, end)
   remake(edit @passage, change, end)
-  @put_caret(from + chars.size)
+  @put_caret(from + typed.size())
   has_changed = @end_step(step, change.end())
-  if @caret == change.end() and not chars.any(gaps.is_space) {
+  if @caret == change.end() and not typed.chars.any(gaps.is_space) {
     (@open_edit, @is_typing) = (Frozen.of(change), has_changed)
   }
 }
@@ -51,14 +65,18 @@ fn Editor.put_caret(edit self, at: Size) {
 
 // Types what one key gives.
 pub fn Editor.type_text(edit self, text: Str) {
+  claim @has_typed(old self, Passage.from_draft(text).chars)
+
   typed = Passage.from_draft(text)
   if typed.decisions.any(decision => decision is not :undecided) { return @paste(typed) }
   (from, to) = @selection()
-  @type_over(from, to, typed.chars)
+  @type_over(from, to, typed)
 }
 
 // As in other Thai editors, this takes off one mark at a time, so a wrong tone is quick to mend.
 pub fn Editor.delete_backward(edit self) {
+  claim @has_deleted_backward(old self)
+
   var (from, to) = @selection()
   if from == to and to > 0 {
     from = if thai.is_mark(@passage.chars[to - 1]) {
@@ -68,18 +86,36 @@ pub fn Editor.delete_backward(edit self) {
     }
   }
 
-  @type_over(from, to, [])
+  @type_over(from, to, Passage.from_marked([]))
 }
 
 pub fn Editor.delete_forward(edit self) {
+  claim @has_deleted_forward(old self)
+
   // What's been typed didn't replace the letter that goes now, so this starts another edit.
   if @open_edit is some(open) and open.inserted.size() > 0 { @open_edit = none }
   (from, to) = @selection()
-  @type_over(from, if from == to { motion.next_cluster(@passage, to) } else { to }, [])
+  end = if from == to { motion.next_cluster(@passage, to) } else { to }
+  @type_over(from, end, Passage.from_marked([]))
 }
 
 // Pasting nothing is a cut, whose edit stays open for what's typed or pasted in its place.
 pub fn Editor.paste(edit self, inserted: Passage) {
+  spec selected = (old self).selection()
+  claim @has_typed(old self, inserted.chars)
+  spec made = (old self).edit_with(selected.0, selected.1, inserted)
+  claim is_remade(
+    old @passage,
+    @passage,
+    made,
+    made.end() - inserted.chars.size + (selected.1 - selected.0),
+  )
+  claim if @open_edit is some(open) {
+    open.value == made
+      and @first_chars() == (old self).first_chars()
+      and @first_decisions() == (old self).first_decisions()
+  }
+
   (from, to) = @selection()
   change = @edit_with(from, to, inserted)
   end = change.end() - inserted.size() + (to - from)

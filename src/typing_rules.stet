@@ -1,0 +1,98 @@
+// What the keys that type, delete and paste are proved to do.
+part of editor
+
+// Where the edit starts that a key at `from` is part of.
+spec fn Editor.edit_start(self, from: Int) -> Int {
+  if @open_edit is some(open) { min(from, open.from) } else { from }
+}
+
+// The text as it was before the open edit, if there is one.
+spec fn Editor.first_chars(self) -> [Char] {
+  open = @open_edit else return @passage.chars
+  @passage.chars[..open.from] + open.removed.chars + @passage.chars[@caret..]
+}
+
+spec fn Editor.first_decisions(self) -> [Decision] {
+  open = @open_edit else return @passage.decisions
+  @passage.decisions[..open.from] + open.removed.decisions + @passage.decisions[@caret + 1..]
+}
+
+// `change` is the open edit, if any, along with a key that puts `inserted` in place of `from..to`.
+spec fn Editor.is_edit(self, change: Edit, from: Int, to: Int, inserted: Passage) -> Bool {
+  (chars, decisions) = (@passage.chars, @passage.decisions)
+  end = change.from + change.inserted.chars.size - inserted.chars.size + (to - from)
+  change.from == @edit_start(from)
+    and change.from <= from <= to <= end <= chars.size
+    and @caret <= chars.size
+    and (every at in to..end { thai.is_mark(chars[at]) })
+    and chars[..change.from] + change.removed.chars + chars[end..] == @first_chars()
+    and decisions[..change.from] + change.removed.decisions + decisions[end + 1..]
+      == @first_decisions()
+    and change.inserted.chars == chars[change.from..from] + inserted.chars + chars[to..end]
+    and every at, decision in change.inserted.decisions {
+      offset = at - (from - change.from)
+      decision
+        == if 0 <= offset <= inserted.chars.size { inserted.decisions[offset] } else { :undecided }
+    }
+}
+
+// `now` is `was` with `change` made again in place of all up to `end`.
+spec fn is_remade(was: Passage, now: Passage, change: Edit, end: Int) -> Bool {
+  (from, new_end) = (change.from, change.from + change.inserted.chars.size)
+  from <= end <= was.chars.size
+    and now.chars == was.chars[..from] + change.inserted.chars + was.chars[end..]
+    and now.decisions[..from] == was.decisions[..from]
+    and now.decisions[new_end + 1..] == was.decisions[end + 1..]
+    and splice.keeps_splits(
+      was.chars[..from].last(),
+      change.removed,
+      change.inserted,
+      now.decisions[from..new_end + 1],
+    )
+    and joins.are_settled(now.chars, change, now.decisions[from..new_end + 1])
+}
+
+// A key has put `typed` in place of `from..to`. It's changed no decision before its edit, or after
+// any marks that follow it.
+spec fn Editor.has_put(self, earlier: Editor, from: Int, to: Int, typed: [Char]) -> Bool {
+  (was, now, start) = (earlier.passage, @passage, earlier.edit_start(from))
+  0 <= from <= to <= was.chars.size
+    and now.chars == was.chars[..from] + typed + was.chars[to..]
+    and now.decisions[..start] == was.decisions[..start]
+    and every letter in to..was.chars.size {
+      if not thai.is_mark(was.chars[letter]) {
+        now.decisions[from + typed.size + (letter - to) + 1..] == was.decisions[letter + 1..]
+      }
+    }
+}
+
+pub spec fn Editor.has_typed(self, earlier: Editor, typed: [Char]) -> Bool {
+  (from, to) = earlier.selection()
+  @has_put(earlier, from, to, typed)
+}
+
+// It took the selection, or else one mark or no more than one plain letter before the caret.
+pub spec fn Editor.has_deleted_backward(self, earlier: Editor) -> Bool {
+  ((from, to), was) = (earlier.selection(), earlier.passage.chars)
+  start = to - (was.size - @passage.chars.size)
+  @has_put(earlier, start, to, [])
+    and if from < to or to == 0 {
+      start == from
+    } else if thai.is_mark(was[to - 1]) {
+      start == to - 1
+    } else {
+      motion.is_step(was, start, to)
+    }
+}
+
+// It took the selection, or else no more than one plain letter after the caret, with all its marks.
+pub spec fn Editor.has_deleted_forward(self, earlier: Editor) -> Bool {
+  ((from, to), was) = (earlier.selection(), earlier.passage.chars)
+  end = from + (was.size - @passage.chars.size)
+  @has_put(earlier, from, end, [])
+    and if from < to or to == was.size {
+      end == to
+    } else {
+      motion.is_step(was, from, end) and not gaps.is_before_mark(was, end)
+    }
+}
