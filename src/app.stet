@@ -1,7 +1,7 @@
 // The state of the interface, and what each command does to it. There are no ports here.
 import ./editor { Editor, Lesson, Motion }
 import ./layout { Format, Row }
-import ./passage { Passage }
+import ./passage { Passage, break_mark, join_mark }
 
 pub type Correction = join | split | name | release | forget
 
@@ -69,6 +69,35 @@ pub fn App.is_saved(self) -> Bool {
 }
 
 pub fn App.run(edit self, command: Command) {
+  spec earlier = old @editor
+  claim match command {
+    :type_char(char) =>
+      @editor.has_typed(earlier, if char == break_mark or char == join_mark { [] } else { [char] })
+    :new_line => @editor.has_typed(earlier, Passage.from_draft(old @line_ending).chars)
+    :delete_backward => @editor.has_deleted_backward(earlier)
+    :delete_forward => @editor.has_deleted_forward(earlier)
+    :cut => if earlier.has_selection() {
+      @editor.has_typed(earlier, [])
+    } else {
+      @editor.passage == earlier.passage
+    }
+    :paste => if old @clipboard is some(copied) {
+      @editor.has_typed(earlier, copied.chars)
+    } else {
+      @editor.passage == earlier.passage
+    }
+    :paste_text(text) => @editor.has_typed(earlier, pasted(text, old @line_ending).chars)
+    :correct(_) => @editor.passage.chars == earlier.passage.chars
+    :undo | :redo => true
+    else => @editor.passage == earlier.passage
+  }
+
+  claim if earlier.is_off_marks() and command is not (:undo | :redo) { @editor.is_off_marks() }
+
+  // No command ends the program while there's unsaved work, or makes that look saved.
+  claim if @has_quit and not old @has_quit { command is :quit and @is_saved() }
+  claim @saved_passage.value == old @saved_passage.value
+
   @notice.clear()
   match command {
     :move(how, is_selecting) => @editor.move(how, is_selecting)
@@ -82,11 +111,7 @@ pub fn App.run(edit self, command: Command) {
     :new_line => @editor.type_text(@line_ending)
     :delete_backward => @editor.delete_backward()
     :delete_forward => @editor.delete_forward()
-    :paste_text(text) => {
-      // A terminal sends a pasted line break as CR.
-      lines = text.replace("\r\n", "\n").replace("\r", "\n")
-      @editor.paste(Passage.from_draft(lines.replace("\n", @line_ending)))
-    }
+    :paste_text(text) => @editor.paste(pasted(text, @line_ending))
     :cut => if @copy_selection() { @editor.paste(Passage.from_draft("")) }
     :copy_selection => _ = @copy_selection()
     :paste => if @clipboard is some(copied) {
@@ -104,8 +129,17 @@ pub fn App.run(edit self, command: Command) {
   }
 }
 
+// A terminal sends a pasted line break as CR.
+fn pasted(text: Str, line_ending: Str) -> Passage {
+  lines = text.replace("\r\n", "\n").replace("\r", "\n")
+  Passage.from_draft(lines.replace("\n", line_ending))
+}
+
 // Returns what to tell the user.
 fn App.correct(edit self, correction: Correction) -> Text {
+  claim @editor.passage.chars == old @editor.passage.chars
+  claim if (old @editor).is_off_marks() { @editor.is_off_marks() }
+
   match correction {
     :join => "Joined." + described(@editor.join())
     :split => "Split." + described(@editor.split())

@@ -46,7 +46,15 @@ pub type Motion =
   | text_start
   | text_end
 
+// Neither end of the selection is between a letter and its mark.
+pub spec fn Editor.is_off_marks(self) -> Bool {
+  not gaps.is_before_mark(@passage.chars, @anchor)
+    and not gaps.is_before_mark(@passage.chars, @caret)
+}
+
 pub fn Editor.new(take source: Passage, take words: WordList) -> Editor {
+  claim result.passage == source and result.is_off_marks()
+
   Editor { passage: source, words: Frozen.of(words) }
 }
 
@@ -64,6 +72,10 @@ fn Editor.select(edit self, anchor: Size, caret: Size) {
 }
 
 pub fn Editor.move(edit self, how: Motion, is_selecting: Bool) {
+  claim @passage == old @passage and @open_edit is none
+  claim if (old self).is_off_marks() { @is_off_marks() }
+  claim if how is :word_left | :word_right { gaps.may_end_word(@passage, @caret) }
+
   (from, to) = @selection()
   is_collapsing = @has_selection() and not is_selecting
   var column: Size? = none
