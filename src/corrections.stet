@@ -60,6 +60,15 @@ fn Editor.end_correction(edit self, take step: Step) -> Lesson {
 
 // Joins every gap of `from..to`, so that it stays whole whatever happens to the list.
 fn Editor.make_word(edit self, edit lesson: Lesson, from: Size, to: Size) {
+  claim @passage.chars == old @passage.chars
+  claim every at, decision in @passage.decisions {
+    if not (from < at < to) {
+      decision == (old @passage.decisions)[at]
+    } else {
+      decision is not :split and if gaps.is_plain_edge(@passage.chars, at) { decision is :join }
+    }
+  }
+
   (start, end) = @passage.paragraph_at(from)
   is_edge = gaps.cluster_edges(@passage.chars[start..end])
   for at in from + 1..to {
@@ -75,11 +84,35 @@ fn Editor.make_word(edit self, edit lesson: Lesson, from: Size, to: Size) {
 
 // Returns the words that have the letters on either side of the caret.
 fn Editor.words_beside_caret(self) -> List<Word> {
+  claim if gaps.takes_decision(@passage.chars, @caret) {
+    result.size > 0 and result[0].from < @caret < result[result.size - 1].to
+  }
+
+  claim every word in result {
+    word.from <= @caret <= word.to and motion.is_whole(@passage, word)
+  }
+
   motion.words_around(@passage, @words.value, @caret).filter(word => word.from <= @caret <= word.to)
 }
 
 // Makes one word of the two that meet at the caret, or of the selection.
 pub fn Editor.join(edit self) -> Lesson {
+  claim if fails { @passage == old @passage }
+  claim if succeeds
+      and not (old self).has_selection()
+      and gaps.is_plain_edge(@passage.chars, @caret) {
+    @passage.decisions[@caret] is :join
+  }
+
+  // It takes away no split but the one at the caret.
+  claim if not (old self).has_selection() {
+    every at in 0..@passage.chars.size {
+      if at != @caret and gaps.is_decided(old @passage, at, :split) {
+        @passage.decisions[at] is :split
+      }
+    }
+  }
+
   if @has_selection() { return @name() }
   if not gaps.takes_decision(@passage.chars, @caret) { fail Refusal.not_between_letters }
   beside = @words_beside_caret()
@@ -94,6 +127,14 @@ pub fn Editor.join(edit self) -> Lesson {
 // Ends a word at the caret. If that leaves an unknown word on either side, it's taken for a name,
 // unless it's a lone letter.
 pub fn Editor.split(edit self) -> Lesson {
+  claim succeeds == gaps.takes_decision(old @passage.chars, old @caret)
+  claim @passage.decisions
+    == if succeeds {
+      (old @passage.decisions).with_item_at(old @caret, :split)
+    } else {
+      old @passage.decisions
+    }
+
   at = @caret
   if not gaps.takes_decision(@passage.chars, at) { fail Refusal.not_between_letters }
 
@@ -117,6 +158,20 @@ fn Editor.selection_or_word(self) -> (Size, Size) {
 
 // Makes exactly the selection, or else the word at the caret, one word.
 pub fn Editor.name(edit self) -> Lesson {
+  spec selected = (old self).selection()
+  claim if fails { @passage == old @passage }
+  claim if succeeds and selected.0 < selected.1 {
+    every at, decision in @passage.decisions {
+      if at == selected.0 or at == selected.1 {
+        decision is :split
+      } else if at < selected.0 or at > selected.1 {
+        decision == (old @passage.decisions)[at]
+      } else {
+        if gaps.is_plain_edge(@passage.chars, at) { decision is :join }
+      }
+    }
+  }
+
   (from, to) = @selection_or_word()
   if @passage.chars[from..to].any(gaps.is_space) { fail Refusal.has_space }
 
@@ -143,6 +198,8 @@ pub fn Editor.release(edit self) {
 
 // Takes the selection, or else the word at the caret, out of the list.
 pub fn Editor.forget(edit self) -> Lesson {
+  claim @passage == old @passage
+
   (from, to) = @selection_or_word()
   text = @passage.text(from, to)
   if not @words.has(text) { fail Refusal.not_listed }

@@ -43,6 +43,14 @@ pub proof fn tiles_are_in_order(words: [Word], end: Int) {
   }
 }
 
+pub proof fn tiles_cover(words: [Word], end: Int, index: Int) {
+  require tiles(words, end), 0 <= index < end
+  claim any word in words { word.from <= index < word.to }
+
+  last = words[words.size - 1]
+  if index < last.from { tiles_cover(words[..words.size - 1], last.from, index) }
+}
+
 // A word that a reading could use. A reading's cost is the sum of its candidates' costs.
 data Candidate { word: Word, cost: Int }
 

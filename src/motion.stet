@@ -61,8 +61,25 @@ pub spec fn is_whole(source: Passage, word: Word) -> Bool {
 pub fn words_around(source: Passage, listed: WordList, at: Size) -> List<Word> {
   claim every word in result { is_whole(source, word) }
 
+  // They're in order, and have every character of the paragraph.
+  claim every later in 0..result.size {
+    every earlier in 0..later { result[earlier].to <= result[later].from }
+  }
+
+  claim every index in source.paragraph_at(at).0..source.paragraph_at(at).1 {
+    any word in result { word.from <= index < word.to }
+  }
+
   (start, end) = source.paragraph_at(at)
-  reading.of(source.slice(start, end), listed).words.map(word => word.moved_by(start))
+  words = reading.of(source.slice(start, end), listed).words
+  proof matching.tiles_are_in_order(words, end - start)
+  prove every index in start..end {
+    any word in words { word.from <= index - start < word.to }
+  } by {
+    matching.tiles_cover(words, end - start, index - start)
+  }
+
+  words.map(word => word.moved_by(start))
 }
 
 // Returns the word that this gap is inside or just before, or else the one that it's just after.
