@@ -40,5 +40,7 @@ pub fn with_break_marks(source: Passage, listed: WordList) -> List<Char> {
 }
 
 pub fn text(source: Passage, listed: WordList) -> Text {
+  claim result.char_list() == with_break_marks(source, listed)
+
   Text.from_chars(with_break_marks(source, listed))
 }

@@ -50,6 +50,18 @@ pub fn Files.open(self, title: Str) -> App {
 
 // Unless it `overwrites`, this fails with `changed` if another program has written the draft.
 fn Files.save_draft(self, edit state: App, overwrites: Bool) {
+  spec source = old state.editor.passage
+  claim before io.save(_, bytes, _) { overwrites and bytes == source.file().bytes }
+  claim before Snapshot.replace_if_unchanged(_, _, bytes, _) { bytes == source.file().bytes }
+
+  // The draft only counts as saved once it's been written.
+  claim if succeeds {
+    (io.save returned _ or Snapshot.replace_if_unchanged returned _)
+      and state.saved_passage.value == source
+  } else {
+    state.saved_passage.value == old state.saved_passage.value
+  }
+
   draft = state.editor.passage.file()
   if overwrites {
     io.save(@draft, draft)
@@ -64,6 +76,12 @@ fn Files.save_draft(self, edit state: App, overwrites: Bool) {
 
 // Only this session's changes are made to the file, so words that others have added are kept.
 fn Files.save_words(self, edit state: App) {
+  claim if fails {
+    identical(state, old state)
+  } else {
+    identical(state, old state) or io.update returned _
+  }
+
   (added, removed) = (state.editor.added_words, state.editor.removed_words)
   if added.is_empty() and removed.is_empty() { return }
 
@@ -77,6 +95,8 @@ fn Files.save_words(self, edit state: App) {
 }
 
 fn Files.save(self, edit state: App, how: app.Save) {
+  claim if state.has_quit and not old state.has_quit { how.then_quits and state.is_saved() }
+
   @save_draft(edit state, how.overwrites) catch e {
     if e.reason is :changed {
       state.dialog = :overwrite(how)
@@ -97,6 +117,11 @@ fn Files.save(self, edit state: App, how: app.Save) {
 }
 
 fn Files.write_export(self, state: App) {
+  claim before io.save(_, bytes, _) {
+    Files.check_distinct returned _
+      and bytes == export.text(state.editor.passage, state.editor.words.value).bytes
+  }
+
   @check_distinct()
   io.save(@export, export.text(state.editor.passage, state.editor.words.value))
 }

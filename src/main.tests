@@ -1,7 +1,8 @@
 // These tests run the real main on a simulated machine, with a terminal and a disk.
 import extra/tui
 import server/scenarios {
-  HostProcess, becomes_true, read_file, run_command, set_disk_fault, start_command, write_file,
+  HostProcess, becomes_true, power_loss, read_file, run_command, set_disk_fault, start_command,
+  write_file,
 }
 import ./notation { marked }
 
@@ -153,6 +154,26 @@ test "if a save fails, the editor says so and stays open" with scenarios {
     set_disk_fault(:ok)
     expect_quit(process, quit + "\r")
     expect read_file("draft.txt") == "aหาด"
+  })
+}
+
+test "a failing disk or a power cut during a save leaves each file old or new, and a quit means saved"
+    with scenarios {
+  scenarios.run(main, autostart: false, () => {
+    process = start_on("ป่าตอง")
+    press(process, word_right + join, "Joined.")
+    var exit_code: Int? = none
+    simulate(() => {
+      process.type_text(quit + "\r")
+      exit_code = process.wait_for_exit(30s)
+    })
+
+    power_loss()
+    (draft, words) = (read_file("draft.txt"), read_file("words.txt"))
+    (is_draft_new, is_list_new) = (draft == marked("ป่+า+ต+อ+ง"), words == list + "ป่าตอง\n")
+    expect is_draft_new or draft == "ป่าตอง"
+    expect is_list_new or words == list
+    if exit_code == 0 { expect is_draft_new and is_list_new }
   })
 }
 
