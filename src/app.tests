@@ -1,6 +1,8 @@
 // Random sessions, checked after every command against the rules in NOTES.md.
 import ./export
 import ./notation { Piece, is_above_or_below, marked, passage_of, sample_words, spelled }
+import ./reading
+import ./word_list { WordList }
 
 type Way = left | right | word_left | word_right | up | down | home | end
 
@@ -156,6 +158,38 @@ test "each undo goes back to an earlier state of the work, and each redo reverse
 
   expect work_of(state) == seen[0]
   for later in reverse undone { expect state.editor.redo() and work_of(state) == later }
+}
+
+test "a name that's learned is found by itself, and each save leaves the file with just the list" (
+  pieces: List<Piece>,
+  steps: List<(Action, Correction, Bool)>,
+) {
+  // The file has no line break at its end. No key can make หาด, so its line has to stay.
+  var file = "# mine\nหาด\t7\nตา\nลม\nโรงแรม"
+  var state = App.new(
+    "",
+    Editor.new(passage_of("โรงแรมตากลม" + spelled(pieces.first_items(6))), WordList.parse(file)),
+  )
+  var seen = Set.of(["หาด", "ตา", "ลม", "โรงแรม"].map(word => copy word))
+  for (action, correction, is_saved) in steps.first_items(15) {
+    for command in commands(action, state.format) + [:correct(correction)] {
+      state.run(command)
+      seen.add_all(state.editor.added_words)
+    }
+
+    if not is_saved { continue }
+    file = word_list.updated_file(file, state.editor.added_words, state.editor.removed_words)
+    reopened = WordList.parse(file)
+    for name in state.editor.added_words {
+      found = reading.of(Passage.from_draft("{name} "), reopened).words
+      expect found.size == 2 and found[0].kind is :listed | :foreign
+    }
+
+    state.editor.mark_words_saved()
+    expect file.starts_with("# mine\nหาด\t7\n")
+    expect seen.all(word => reopened.has(word) == state.editor.words.has(word))
+    expect file.lines().size == 1 + seen.count(word => reopened.has(word))
+  }
 }
 
 test "no typing after a split, or before one, moves it" (actions: List<Action>, is_before: Bool) {

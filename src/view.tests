@@ -60,6 +60,24 @@ test "the caret and the selection move by words" {
   expect styled(screen.press("\x17"), style => style.reverse) == "หาด"
 }
 
+test "Home, End, Page Up, Shift-Tab and Ctrl-A go where the README says" {
+  var screen = Screen.new("ดี\nหาดกะรนดี\nห้องพัก")
+  for (keys, anchor, caret) in [
+    ("\x1b[1;5F", 20, 20),
+    ("\x1b[1;5D", 17, 17),
+    ("\x1b[H", 13, 13),
+    ("\x1b[Z", 6, 6),
+    ("\x1b[1;2F", 6, 12),
+    ("\x1b[1;5H", 0, 0),
+    (page_down, 13, 13),
+    ("\x1b[5~", 0, 0),
+    ("\x01", 0, 20),
+  ] {
+    _ = screen.press(keys)
+    expect screen.state.editor.selection() == (anchor, caret)
+  }
+}
+
 test "the text scrolls with the caret, and wraps again at a new size" {
   var screen = Screen.new("โรงแรมห้องพัก\n1\n2\n3", (12, 6))
   expect rows(screen.press("")) == ["โรงแรม·", "ห้อง·พัก"]
