@@ -1,3 +1,4 @@
+import ./export
 import ./notation { Piece, is_above_or_below, passage_of, sample_words, spelled }
 
 fn all_rows(source: Passage, width: Size, shows_dividers: Bool) -> List<Row> {
@@ -65,4 +66,17 @@ test "rows fit, lose nothing, and only cut a word that fills one" (
 
   expect cells.map(cell => cell.at)
     == List.filled_by(source.size() + 1, at => at).filter(at => whole.gaps[at] is not :in_cluster)
+}
+
+// The screen reads a paragraph at a time, and the export reads the whole text.
+test "the screen has a divider just where the export has a break mark" (pieces: List<Piece>) {
+  source = passage_of(spelled(pieces))
+  cells = all_rows(source, 8, shows_dividers: true).flat_map(row => copy row)
+  var drawn = ""
+  for index in 1..cells.size {
+    drawn.add(source.text(cells[index - 1].at, cells[index].at))
+    if cells[index - 1].divider_after is not none { drawn.add("\u{200b}") }
+  }
+
+  expect drawn == export.text(source, sample_words())
 }
