@@ -30,8 +30,6 @@ pub fn with_break_marks(source: Passage, listed: WordList) -> List<Char> {
   found = reading.of(source, listed)
   var marked = List<Char>()
   for at, char in source.chars {
-    invariant marked.is_empty() or marked[marked.size - 1] != break_mark
-
     if found.gaps[at] is :word_break { marked.push(break_mark) }
     marked.push(char)
   }

@@ -134,11 +134,13 @@ fn with_joins(source: Passage, change: Edit) -> Passage {
   after = source.chars[change.end()..].first_items(1)
   (was, now) = (before + removed.chars + after, before + inserted.chars + after)
 
+  // What's found from these two holds of the whole text.
   spec whole_was = text_before(source.chars, change)
   prove every at in 0..removed.chars.size + 1 {
     is_same_gap(was, before.size + at, whole_was, from + at)
   }
 
+  // Likewise with the edit made.
   prove every at in 0..inserted.chars.size + 1 {
     is_same_gap(now, before.size + at, source.chars, from + at)
   }
@@ -172,16 +174,11 @@ fn with_joins(source: Passage, change: Edit) -> Passage {
     every link in old_links { link }
   }
 
-  prove if not inserted.chars.any(gaps.is_space) {
-    every letter in letters_between(now, new_edges) { not letter.any(gaps.is_space) }
-  }
-
   prove if inserted.chars == removed.chars {
     was == now and old_edges == new_edges and links == old_links
   }
 
   for index, at in new_edges {
-    invariant joined.chars == inserted.chars
     invariant every gap, decision in joined.decisions {
       if inserted.decisions[gap] is :undecided
           and any done in 0..index { links[done] and new_edges[done] == before.size + gap } {

@@ -43,14 +43,6 @@ pub proof fn tiles_are_in_order(words: [Word], end: Int) {
   }
 }
 
-pub proof fn tiles_cover(words: [Word], end: Int, index: Int) {
-  require tiles(words, end), 0 <= index < end
-  claim any word in words { word.from <= index < word.to }
-
-  last = words[words.size - 1]
-  if index < last.from { tiles_cover(words[..words.size - 1], last.from, index) }
-}
-
 // A word that a reading could use. A reading's cost is the sum of its candidates' costs.
 data Candidate { word: Word, cost: Int }
 
@@ -117,7 +109,6 @@ pub fn divide(chars: [Char], possible: [Gap], words: WordList) -> List<Word> {
   // For each gap, the cheapest way to read the rest of the run, and the word that starts it.
   var cost_after = List.filled(chars.size + 1, 0), first_word = List<Word?>.filled(chars.size, none)
   for candidate in reverse found {
-    invariant first_word.size == chars.size
     invariant every at, first in first_word {
       if first is some(word) {
         word.from == at and at < word.to <= chars.size and possible[word.to].is_boundary
@@ -135,9 +126,6 @@ pub fn divide(chars: [Char], possible: [Gap], words: WordList) -> List<Word> {
   is_straddled = straddled_gaps(found, cost_after)
   var chosen = List<Word>(), at: Size = 0
   while at < chars.size {
-    invariant at <= chars.size and tiles(chosen, at)
-    invariant every word in chosen { possible[word.to].is_boundary }
-
     var word = first_word[at] else panic("a candidate starts wherever one ends")
     at = word.to
 

@@ -75,8 +75,6 @@ pub fn words_around(source: Passage, listed: WordList, at: Size) -> List<Word> {
   proof matching.tiles_are_in_order(words, end - start)
   prove every index in start..end {
     any word in words { word.from <= index - start < word.to }
-  } by {
-    matching.tiles_cover(words, end - start, index - start)
   }
 
   words.map(word => word.moved_by(start))

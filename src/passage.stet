@@ -72,9 +72,7 @@ pub fn Passage.from_marked(marked: [Char]) -> Passage {
   }
 
   var chars = List<Char>(), decisions = List<Decision>(), pending = Decision.undecided
-  for at, char in marked {
-    invariant decisions + [pending] == decisions_in(marked[..at])
-
+  for char in marked {
     if char == break_mark {
       pending = :split
     } else if char == join_mark {

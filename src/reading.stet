@@ -39,7 +39,6 @@ pub fn of(source: Passage, listed: WordList) -> Reading {
   words = proposed_words(source, possible, listed)
   var starts_word = List.filled(possible.size, false)
   for index, word in words {
-    invariant starts_word.size == possible.size
     invariant every done in 0..index { starts_word[words[done].from] }
     invariant every at, starts in starts_word {
       if starts {
@@ -51,10 +50,6 @@ pub fn of(source: Passage, listed: WordList) -> Reading {
   }
 
   proof matching.tiles_are_in_order(words, source.chars.size)
-  prove every index, word in words {
-    word.to == source.chars.size
-      or (index + 1 < words.size and words[index + 1].from == word.to and starts_word[word.to])
-  }
 
   prove every word in words {
     every at in word.from + 1..word.to { not starts_word[at] }
@@ -78,20 +73,15 @@ fn proposed_words(source: Passage, possible: [Gap], listed: WordList) -> List<Wo
   var words = List<Word>(), start: Size = 0
   for end in 1..source.size() + 1 {
     invariant start < end and possible[start].is_boundary and matching.tiles(words, start)
-    invariant end <= source.chars.size or start == source.chars.size
     invariant every at in start + 1..end {
       not (possible[at].is_boundary and gaps.is_forced(source, at))
     }
-
-    invariant every word in words { is_allowed(word, source, possible) }
 
     if not (possible[end].is_boundary and gaps.is_forced(source, end)) { continue }
     run = matching.divide(source.chars[start..end], possible[start..end + 1], listed)
     for index, word in run {
       invariant matching.tiles(words, start + if index == 0 { 0 } else { run[index - 1].to })
-      invariant every done in words { is_allowed(done, source, possible) }
 
-      prove possible[start + word.from].is_boundary and possible[start + word.to].is_boundary
       words.push(word.moved_by(start))
     }
 

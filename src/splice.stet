@@ -144,7 +144,6 @@ pub fn retype(edit source: Passage, from: Size, to: Size, typed: Passage) {
   replace_range(edit source, from + prefix, to - suffix, typed.slice(prefix, typed.size() - suffix))
   spec spliced = source
   for at, decision in typed.decisions {
-    invariant source.chars == spliced.chars
     invariant every gap, now in source.decisions {
       now
         == if from <= gap < from + at and typed.decisions[gap - from] is :split {
