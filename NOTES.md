@@ -1,6 +1,7 @@
 # Notes
 
 ## Open questions
+- **Should splits follow the same edit as joins?** They used to follow the undo step, which broke rule 3: a cut and a paste, or a mend on each side of a split, lost or moved it. Now they do follow it. So a split inside replaced text also comes back if the letters up to it are pasted again, as it does when they're typed. Unlike for joins, one character in common is enough.
 - **When is a new word that shares letters with the deleted ones "typed again"?** One letter in common, at either end, is taken for chance, so ดอย in place of ดาว gets no join. Two or more are taken as typed again, so ดารา there keeps ดา in the name. A first letter alone does count before a mend, or if it's all that was deleted.
 - **Is a letter and then a space still a mend?** It's longer than a single letter, so it gets no join. Likewise, text with a space that's put inside a name gets no join, even before the space.
 - **Should Backspace over a space that's just been typed in a name make it whole again?** The space ended the name, so the two parts stay apart. Ctrl-Z brings the join back.

@@ -49,16 +49,36 @@ All three are UTF-8 text.
 If the terminal closes while there's unsaved work, your new names are saved, and the draft goes to `rescued-draft-N.txt` in the working folder.
 
 ## What's proved, and what's tested
-Proved, for any text and any word list:
-- No word boundary or exported break mark comes between a letter and a vowel or tone mark above or below it. Which characters those are is only tested, against Unicode's tables.
-- Between two clusters (letters with their marks) that aren't spaces, your split is always a word break, and your join never is. Finding the clusters is otherwise only tested.
-- The export has a mark at each word break and nowhere else, and removing the marks gives back exactly the editor's text.
-- Replacing a stretch of text leaves the decisions outside it between the same letters, and keeps the splits at its edges. Which stretch a key replaces is only tested.
-- The rule that gives an edit its joins puts the letters on either side in one name only if they were in one, and never joins a neighbor that wasn't joined to the old letters. Inside a name, it joins every gap unless the new text has a space. Finding the letters and joins to give that rule, and putting its answer in the text, is only tested.
+The proofs hold for any text and any word list. They're about calls that return, so that the editor doesn't crash is only tested. A *plain* letter is Thai or printable ASCII. Where other letters start and end comes from Unicode's tables, and is only tested.
 
-Only tested:
+**Proved about reading the text:**
+- No word boundary, screen cell or exported break mark comes between a letter and a vowel or tone mark above or below it. Which characters those are is only tested, against Unicode's tables.
+- Between two plain letters that aren't spaces, your split is always a word break and your join never is. That holds in the export and on the screen.
+- The words cover the text, and end at its boundaries and nowhere else. A move by words never stops at such a join, and the word at the caret never has such a split inside it. That a move stops at the very next word is only tested.
+- A row starts inside a word only if that word fills the row above and is too wide for it. How wide a letter is, and that every letter is drawn, is only tested.
+- The export has a mark at each word break and nowhere else, and removing the marks gives back exactly the editor's text.
+
+**Proved about every command but undo and redo:**
+- Typing and pasting put exactly that text in place of the selection. Backspace and Delete take the selection, or else a stretch beside the caret with no more than one plain letter. A move or a correction never changes the text. Which command a key gives, and a paste's line endings, are only tested.
+- The caret and the selection's ends are never brought between a letter and its mark.
+- An edit leaves the splits and joins outside it between the same letters.
+- An edit keeps a split at either of its edges, and makes none where the old and the new text had none. Which side of the new text the split goes to is proved for the usual cases. It's only tested after a space, before a typed vowel or tone, and when all that was deleted is typed again first.
+- In plain text, an edit never joins a neighbor that wasn't joined to the old letters. It puts the letters on either side in one name only if they were in one, unless pasted text brings joins of its own. Text with no space that's put inside a name gets a join at every gap that has no split.
+- Plain text that's deleted and put back in one edit gets its splits and joins back, unless it brings a different one to that gap. When an edit ends is only tested.
+- Ctrl-K sets a split at the caret and changes no other decision. Between plain letters, Ctrl-J sets a join there and removes no other split, and Ctrl-N makes the selection one word. That Ctrl-J and Ctrl-N aren't refused is only tested.
+
+**Proved about saving:**
+- A draft's file reads back with the same text, splits and joins.
+- A save writes exactly that file's contents, and the draft only counts as saved once the write has succeeded. An export writes exactly the export. Which file each goes to, and opening it again, is only tested.
+- Ctrl-Q and "Save" in its dialog only quit once the draft and the list count as saved. Keeping track of the list's changes is only tested.
+
+**Only tested:**
 - Which reading is chosen and which stretches are shaded, against a model that tries every way to cut a short run.
-- Wrapping, the caret, typing and undo, by examples and on random texts and sessions.
-- Mends, letters that are typed again, and new words at an end of a name, by examples and on random drafts.
-- Learning names, saving, two editors that share a list, and the rescue, by examples.
+- That the screen, which reads a paragraph at a time, divides the text where the export does, on random texts.
+- Undo and redo, Ctrl-R, and scrolling, by examples and on random sessions.
+- Mends, new words at an end of a name, and text that's only partly typed again, by examples and on random drafts.
+- Learning names and what a save does to the list's file, by examples and on random sessions.
+- A save with a failing disk or a power cut, in a simulation. The dialogs, two editors that share a list, and the rescue, by examples.
 - The built program on a 5 MB draft with a list of 2 MB, where a key takes about 25 ms. A paragraph is read again at each key, so a single one of 20,000 words takes half a second.
+
+**Checked as it runs:** that undo and redo only add a word that the list lacks, and only remove one that it has.
