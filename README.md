@@ -64,7 +64,7 @@ The proofs hold for any text and any word list. They're about calls that return,
 - An edit leaves the splits and joins outside it between the same letters.
 - An edit keeps a split at either of its edges, and makes none where the old and the new text had none. Which side of the new text the split goes to is proved for the usual cases. It's only tested after a space, before a typed vowel or tone, and when all that was deleted is typed again first.
 - In plain text, an edit never joins a neighbor that wasn't joined to the old letters. It puts the letters on either side in one name only if they were in one, unless pasted text brings joins of its own. Text with no space that's put inside a name gets a join at every gap that has no split.
-- Plain text that's deleted and put back in one edit gets its splits and joins back, unless it brings a different one to that gap. When an edit ends is only tested.
+- Plain text that's deleted and put back in one edit gets its splits and joins back, unless the pasted text has a join where there was a split, or the reverse. When an edit ends is only tested.
 - Ctrl-K sets a split at the caret and changes no other decision. Between plain letters, Ctrl-J sets a join there and removes no other split, and Ctrl-N makes the selection one word. That Ctrl-J and Ctrl-N aren't refused is only tested.
 
 **Proved about saving:**
