@@ -55,6 +55,12 @@ test "the caret isn't left between a new letter and a stray mark" {
   expect editor.caret == 2
 }
 
+test "a character that takes several keys isn't mixed up with the one after the caret" {
+  expect after_keys("^🇬🇧 English", "🇹🇭") == "🇹🇭🇬🇧 English"
+  expect after_keys("สปา^🌴", "💆\u{200d}♀\u{fe0f}") == "สปา💆\u{200d}♀\u{fe0f}🌴"
+  expect after_keys("^त", "नमस्ते") == "नमस्तेत"
+}
+
 test "undo takes back a phrase at a time, with its decisions" {
   var editor = editing("a|b^")
   editor.press("<<cd ef")
