@@ -60,7 +60,7 @@ fn Editor.type_over(edit self, from: Size, to: Size, typed: Passage) {
 // An edit can put a letter in front of a stray mark, and the caret mustn't be left between them.
 fn Editor.put_caret(edit self, at: Size) {
   claim @passage == old @passage and @is_off_marks() and @anchor == @caret and @open_edit is none
-  claim if gaps.is_plain_edge(@passage.chars, at) { @caret == at }
+  claim @is_caret_after(at)
 
   caret = motion.snapped(@passage, at)
   @select(caret, caret)

@@ -52,15 +52,22 @@ spec fn is_remade(was: Passage, now: Passage, change: Edit, end: Int) -> Bool {
     and joins.are_settled(now.chars, change, now.decisions[from..new_end + 1])
 }
 
+// The caret is at this gap, or past nothing but marks that belong to the letter before it.
+spec fn Editor.is_caret_after(self, at: Int) -> Bool {
+  at <= @caret <= @passage.chars.size
+    and every passed in at..@caret { gaps.is_before_mark(@passage.chars, passed) }
+}
+
 // A key has put `typed` in place of `from..to`. It's changed no decision before its edit, or after
-// any marks that follow it, and the caret is after the new text.
+// any marks that follow it. The caret is after the new text and just those marks, so the next key
+// goes on from there.
 spec fn Editor.has_put(self, earlier: Editor, from: Int, to: Int, typed: [Char]) -> Bool {
   (was, now, start) = (earlier.passage, @passage, earlier.edit_start(from))
   0 <= from <= to <= was.chars.size
     and now.chars == was.chars[..from] + typed + was.chars[to..]
     and @is_off_marks()
     and @anchor == @caret
-    and (if gaps.is_plain_edge(now.chars, from + typed.size) { @caret == from + typed.size })
+    and @is_caret_after(from + typed.size)
     and now.decisions[..start] == was.decisions[..start]
     and every letter in to..was.chars.size {
       if not thai.is_mark(was.chars[letter]) {
