@@ -140,6 +140,7 @@ fn App.correct(edit self, correction: Correction) -> Text {
   claim @editor.passage.chars == old @editor.passage.chars
   claim if (old @editor).is_off_marks() { @editor.is_off_marks() }
 
+  @editor.settle_caret()
   match correction {
     :join => "Joined." + described(@editor.join())
     :split => "Split." + described(@editor.split())
@@ -178,7 +179,7 @@ fn App.copy_selection(edit self) -> Bool {
 // Scrolls as little as it takes to show the caret in an area of this size, and returns its rows.
 pub fn App.fit(edit self, columns: Size, height: Size) -> List<Row> {
   (@format.width, @height) = (max(columns - 1, 0), max(height, 1))
-  (source, caret) = (@editor.passage, @editor.caret)
+  (source, caret) = (@editor.passage, @editor.shown_caret())
   var rows = layout.rows_from(source, @editor.words.value, @format, min(@top, caret), @height)
   if not rows.any(row => row.any(cell => cell.at == caret)) {
     rows = layout.rows_up_to(source, @editor.words.value, @format, caret, @height)

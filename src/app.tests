@@ -96,7 +96,8 @@ test "whatever is pressed, the text is as typed and the caret is on screen, off 
         or caret == chars.size
         or chars[caret - 1] == '\n'
         or not is_above_or_below(chars[caret])
-      expect state.fit(8, 3).any(row => row.any(cell => cell.at == caret))
+      shown = state.editor.shown_caret()
+      expect state.fit(8, 3).any(row => row.any(cell => cell.at == shown))
     }
   }
 

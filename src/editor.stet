@@ -71,11 +71,28 @@ fn Editor.select(edit self, anchor: Size, caret: Size) {
   (@open_edit, @is_typing) = (none, false)
 }
 
+// Typing can leave the caret inside a cluster, and then it's shown at the end of that.
+pub fn Editor.shown_caret(self) -> Size {
+  claim not gaps.is_before_mark(@passage.chars, result)
+
+  motion.snapped(@passage, @caret)
+}
+
+// A move or a correction starts from where she sees the caret.
+pub fn Editor.settle_caret(edit self) {
+  claim @passage == old @passage
+  claim if (old self).is_off_marks() { @is_off_marks() }
+
+  shown = @shown_caret()
+  if shown != @caret { @select(shown, shown) }
+}
+
 pub fn Editor.move(edit self, how: Motion, is_selecting: Bool) {
   claim @passage == old @passage and @open_edit is none
   claim if (old self).is_off_marks() { @is_off_marks() }
   claim if how is :word_left | :word_right { gaps.may_end_word(@passage, @caret) }
 
+  @settle_caret()
   (from, to) = @selection()
   is_collapsing = @has_selection() and not is_selecting
   var column: Size? = none

@@ -58,11 +58,16 @@ fn Editor.type_over(edit self, from: Size, to: Size, typed: Passage) {
 }
 
 // An edit can put a letter in front of a stray mark, and the caret mustn't be left between them.
+// It can be left inside any other cluster, as when half a flag has paired up with the next flag.
 fn Editor.put_caret(edit self, at: Size) {
   claim @passage == old @passage and @is_off_marks() and @anchor == @caret and @open_edit is none
   claim @is_caret_after(at)
 
-  caret = motion.snapped(@passage, at)
+  var caret = at
+  if at > 0 and @passage.chars[at - 1] != '\n' {
+    while caret < @passage.size() and thai.is_mark(@passage.chars[caret]) { caret += 1 }
+  }
+
   @select(caret, caret)
 }
 

@@ -96,7 +96,7 @@ fn close(edit state: App, title: Str) {
 }
 
 fn draw_text(edit frame: Frame, edit state: App) {
-  (from, to) = state.editor.selection()
+  ((from, to), caret) = (state.editor.selection(), state.editor.shown_caret())
   for y, row in state.fit(frame.columns, frame.rows) {
     for cell in row {
       is_selected = from <= cell.at < to
@@ -110,7 +110,7 @@ fn draw_text(edit frame: Frame, edit state: App) {
         })
       }
 
-      if cell.at == state.editor.caret { frame.cursor = (cell.column, y) }
+      if cell.at == caret { frame.cursor = (cell.column, y) }
     }
   }
 }

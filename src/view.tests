@@ -95,6 +95,15 @@ test "words are found as they're typed or pasted" {
   expect rows(screen.press("\x1a"))[..2] == ["ห้อง·พัก", ""]
 }
 
+test "while a flag is half typed, the caret is shown, moves and splits at the end of its cluster" {
+  var screen = Screen.new("🇬🇧\nabcd")
+  expect screen.press("🇹").cursor == (3, 1)
+  expect screen.press(down).cursor == (3, 2)
+
+  screen = Screen.new("🇬🇧")
+  expect rows(screen.press("🇹\x0b"))[0] == "🇹🇬|🇧"
+}
+
 test "a word that's cut and pasted keeps its joins" {
   var screen = Screen.new("ป่า+ตองหาด")
   expect rows(screen.press("\x17\x18" + word_right + "\x16"))[0] == "หาด·ป่าตอง"
