@@ -105,6 +105,26 @@ test "a name stays in the list when it's part of a longer one elsewhere" {
   expect editor.words.has("ป่าตอง") and editor.words.has("หาดป่าตอง")
 }
 
+test "a name that was made in two places stays in the list when one of them grows" {
+  var editor = editing("หาดป่า^ตอง ป่าตอง")
+  _ = editor.join()
+  editor.put_caret(13)
+  _ = if each(false, true) { editor.join() } else { editor.name() }
+  editor.put_caret(3)
+  expect editor.join().learned_words() == ["หาดป่าตอง"] and editor.words.has("ป่าตอง")
+}
+
+test "a name stays in the list though it was once a step toward a longer one" {
+  var editor = editing("หาด^ป่าตอง หาดป่า")
+  for at in [3, 6, 13] {
+    editor.put_caret(at)
+    _ = editor.join()
+  }
+
+  editor.put_caret(0)
+  expect editor.name().forgotten.is_empty() and editor.words.has("หาดป่า")
+}
+
 test "a split teaches the unknown names beside it, but not a lone letter" {
   var editor = editing("ที่กะรน^กะตะ ที่ก")
   expect editor.split().learned_words() == ["กะรน", "กะตะ"]
