@@ -177,3 +177,47 @@ test "only Thai is learned" {
   var editor = editing("e^-mail")
   expect editor.join() == Lesson {}
 }
+
+type Place = Int where 0 <= it <= 2
+type Gap = Int where 0 <= it <= 4
+type Teaching = join | split | name(anchor: Gap) | release | forget
+
+fn Editor.text_at_caret(self) -> Text {
+  (from, to) = @selection_or_word()
+  @passage.text(from, to)
+}
+
+// Makes the correction, and returns the names that it makes.
+fn Editor.teach(edit self, teaching: Teaching) -> List<Text> {
+  aimed_at = @text_at_caret()
+  match teaching {
+    :join => _ = @join()
+    :split => return @split().learned_words()
+    :name(_) => _ = @name()
+    :release => @release()
+    :forget => _ = @forget()
+  }
+
+  match teaching {
+    :join => [@text_at_caret()]
+    :name(_) => [aimed_at]
+    else => []
+  }
+}
+
+test "a name stays in the list until it's dropped, or corrected again where it was made" (
+  steps: List<(Place, Gap, Teaching)>,
+) {
+  var editor = Editor.new(Passage.from_draft("กขคง กขคง กขคง"), WordList.parse("ก\nข"))
+  var last_made = List.filled(3, List<Text>())
+  for (place, caret, teaching) in steps.first_items(30) {
+    start = 5 * place
+    editor.select(start + if teaching is :name(anchor) { anchor } else { caret }, start + caret)
+    aimed_at = editor.text_at_caret()
+    last_made[place] = editor.teach(teaching) catch _ { continue }
+    for edit names in last_made {
+      if teaching is :forget { names.retain(name => name != aimed_at) }
+      expect names.all(name => editor.words.has(name))
+    }
+  }
+}
