@@ -34,7 +34,7 @@
 - If an edit brings a split and a join to the same gap, the split wins, even inside a name.
 - A join with no letter after it, such as a U+2060 that's just been typed, joins the letter that's typed next.
 - Only a word with Thai in it is learned, and a split doesn't learn a lone letter. Splitting a listed word only overrules it in that place.
-- A name that's corrected again where it was learned, before any typing, leaves the list. So the steps toward a long name aren't kept.
+- A name that's corrected again where it was learned, before any typing, leaves the list, unless it's been made in another place since. So the steps toward a long name aren't kept.
 - Undo takes back one correction, one paste, or the typing up to a space or a move.
 - A draft or a list that doesn't exist starts empty. One that isn't UTF-8 is refused, and so is one file that's named for two jobs.
 - A draft's byte order mark is dropped, so text that itself starts with U+FEFF is saved with one before it. If a draft has any CR LF, new line breaks are CR LF.

@@ -1,6 +1,6 @@
 part of editor
 
-// A word that a correction put in the list, and where it stood in the text.
+// A word that a correction made, and where it stood in the text.
 pub data Name { text: Text, from: Size, to: Size }
 
 // What a correction did to the word list.
@@ -28,22 +28,31 @@ fn Editor.set_listed(edit self, word: Str, is_listed: Bool) {
   }
 }
 
-fn Editor.learn(edit self, edit lesson: Lesson, from: Size, to: Size) {
-  text = @passage.text(from, to)
+fn Editor.learn(edit self, edit step: Step, from: Size, to: Size) {
+  name = Name { text: @passage.text(from, to), from, to }
+  step.named.push(name)
   if @passage.chars[from..to].any(thai.is_letter)
-      and word_list.can_hold(text)
-      and not @words.has(text) {
-    @set_listed(text, true)
-    lesson.learned.push(Name { text, from, to })
+      and word_list.can_hold(name.text)
+      and not @words.has(name.text) {
+    @set_listed(name.text, true)
+    step.lesson.learned.push(name)
   }
 }
 
 // A long name takes several corrections, and the pieces along the way aren't words. So a name
-// that's corrected again where it was learned, before the text is edited, leaves the list.
+// that's corrected again where it was learned, before the text is edited, leaves the list, unless
+// it's been made somewhere else since.
 fn Editor.forget_superseded(edit self, edit lesson: Lesson, is_superseded: fn(Name) -> Bool) {
+  var superseded = List<Name>()
   last_edit = @past.find_last_where(step => step.before.chars != step.after.chars)
-  recent = @past[if last_edit is some(index) { index + 1 } else { 0 }..]
-  for name in recent.flat_map(step => step.lesson.learned.filter(is_superseded)) {
+  for step in @past[if last_edit is some(index) { index + 1 } else { 0 }..] {
+    superseded.append(step.lesson.learned.filter(is_superseded))
+    for other in step.named {
+      if not is_superseded(other) { superseded.retain(name => name.text != other.text) }
+    }
+  }
+
+  for name in superseded {
     if @words.has(name.text) {
       @set_listed(name.text, false)
       lesson.forgotten.push(name.text)
@@ -52,14 +61,19 @@ fn Editor.forget_superseded(edit self, edit lesson: Lesson, is_superseded: fn(Na
 }
 
 fn Editor.end_correction(edit self, take step: Step) -> Lesson {
-  (lesson, to) = (copy step.lesson, step.from + step.before.size())
+  (lesson, named, to) = (copy step.lesson, copy step.named, step.from + step.before.size())
   @select(@caret, @caret)
-  @end_step(step, to)
+
+  // A correction that changes nothing is no step, but it still vouches for its name.
+  if not @end_step(step, to) and edit @past.last() is some(last) {
+    last.edit_value(earlier => earlier.named.extend(named))
+  }
+
   lesson
 }
 
 // Joins every gap of `from..to`, so that it stays whole whatever happens to the list.
-fn Editor.make_word(edit self, edit lesson: Lesson, from: Size, to: Size) {
+fn Editor.make_word(edit self, edit step: Step, from: Size, to: Size) {
   claim @passage.chars == old @passage.chars
   claim every at, decision in @passage.decisions {
     if not (from < at < to) {
@@ -76,10 +90,10 @@ fn Editor.make_word(edit self, edit lesson: Lesson, from: Size, to: Size) {
   }
 
   @forget_superseded(
-    edit lesson,
+    edit step.lesson,
     name => name.from < to and from < name.to and (name.from, name.to) != (from, to),
   )
-  @learn(edit lesson, from, to)
+  @learn(edit step, from, to)
 }
 
 // Returns the words that have the letters on either side of the caret.
@@ -120,7 +134,7 @@ pub fn Editor.join(edit self) -> Lesson {
   if @passage.chars[from..to].any(gaps.is_space) { fail Refusal.has_space }
 
   var step = @begin_step(from, to)
-  @make_word(edit step.lesson, from, to)
+  @make_word(edit step, from, to)
   @end_correction(step)
 }
 
@@ -143,7 +157,7 @@ pub fn Editor.split(edit self) -> Lesson {
   @forget_superseded(edit step.lesson, name => name.from < at < name.to)
   for word in @words_beside_caret() {
     if word.kind is :unknown and motion.next_cluster(@passage, word.from) < word.to {
-      @learn(edit step.lesson, word.from, word.to)
+      @learn(edit step, word.from, word.to)
     }
   }
 
@@ -178,7 +192,7 @@ pub fn Editor.name(edit self) -> Lesson {
   var step = @begin_step(from, to)
   @passage.decide(from, :split)
   @passage.decide(to, :split)
-  @make_word(edit step.lesson, from, to)
+  @make_word(edit step, from, to)
   @end_correction(step)
 }
 

@@ -114,6 +114,16 @@ test "a name that was made in two places stays in the list when one of them grow
   expect editor.join().learned_words() == ["หาดป่าตอง"] and editor.words.has("ป่าตอง")
 }
 
+test "a name counts as made again even where it was joined already" {
+  var editor = editing("หาดป่า^ตอง ป่+า+ต+อ+ง")
+  for at in [6, 13, 3] {
+    editor.put_caret(at)
+    _ = editor.join()
+  }
+
+  expect editor.words.has("ป่าตอง") and editor.words.has("หาดป่าตอง")
+}
+
 test "a name stays in the list though it was once a step toward a longer one" {
   var editor = editing("หาด^ป่าตอง หาดป่า")
   for at in [3, 6, 13] {
@@ -189,7 +199,7 @@ fn Editor.text_at_caret(self) -> Text {
 
 // Makes the correction, and returns the names that it makes.
 fn Editor.teach(edit self, teaching: Teaching) -> List<Text> {
-  aimed_at = @text_at_caret()
+  (aimed_at, beside) = (@text_at_caret(), @words_beside_caret())
   match teaching {
     :join => _ = @join()
     :split => return @split().learned_words()
@@ -199,7 +209,7 @@ fn Editor.teach(edit self, teaching: Teaching) -> List<Text> {
   }
 
   match teaching {
-    :join => [@text_at_caret()]
+    :join => [@passage.text(beside[0].from, beside[beside.size - 1].to)]
     :name(_) => [aimed_at]
     else => []
   }

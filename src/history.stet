@@ -9,6 +9,8 @@ type Step {
   selection_before: (Size, Size),
   selection_after: (Size, Size),
   lesson: Lesson = Lesson {},
+  // The names that a correction made, whether or not the list had them already.
+  named: List<Name> = [],
 }
 
 // Notes how `from..to` stands, before a change to it.
