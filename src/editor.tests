@@ -169,6 +169,17 @@ test "a selection becomes exactly one name, which outlasts the list and a mended
   expect editor.divided() == "ไป|หา|มหา|ดี"
 }
 
+test "naming a word doesn't let a line break between it and its quotes or its comma" {
+  var editor = editing("ที่“^กะรน”ดี")
+  _ = editor.name()
+  expect editor.divided() == "ที่|“กะรน”|ดี"
+
+  editor = editing("หาด^ป่าตอง, ดี")
+  editor.select(3, 9)
+  _ = editor.name()
+  expect editor.divided() == "หาด|ป่าตอง, ดี"
+}
+
 test "a correction that makes no sense is refused" {
   var editor = editing("หาด^ กะรน  ")
   expect editor.join() fails Refusal.not_between_letters
