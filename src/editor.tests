@@ -180,6 +180,45 @@ test "naming a word doesn't let a line break between it and its quotes or its co
   expect editor.divided() == "หาด|ป่าตอง, ดี"
 }
 
+// Whether NOTES.md lets the editor add a break after each of these, and before it, beside Thai.
+table Neighbor   | text: Str | breaks_after: Bool | breaks_before: Bool {
+  word           | "ดี"       | true               | true
+  latin          | "ab"      | true               | true
+  space          | " "       | false              | false
+  no_break_space | "\u{a0}"  | false              | false
+  period         | "."       | false              | false
+  straight_quote | "\""      | false              | false
+  opening_quote  | "“"       | false              | true
+  bracket        | "("       | false              | true
+  closing_quote  | "”"       | true               | false
+  comma          | ","       | true               | false
+  repeat         | "ๆ"       | true               | false
+}
+
+test "a name is one word with just the breaks that its neighbors allow, however it's made" {
+  (before, after) = (each(Neighbor.all), each(Neighbor.all))
+  var editor = editing("{before.text}^ป่าตอง{after.text}")
+  (from, to) = (editor.caret, editor.caret + 6)
+  match each("join", "select", "mend") {
+    "join" => editor.put_caret(from + 3)
+    "select" => editor.select(from, to)
+    else => {
+      // She first takes in the neighbors by mistake.
+      editor.select_all()
+      _ = editor.name() catch :has_space { Lesson {} }
+      editor.select(from, to)
+    }
+  }
+
+  _ = editor.join()
+  (start, end) =
+    (if before.breaks_after { "|" } else { "" }, if after.breaks_before { "|" } else { "" })
+  expect editor.divided() == "{before.text}{start}ป่าตอง{end}{after.text}"
+  editor.put_caret(from + 3)
+  editor.select_word()
+  expect editor.selection() == (from, to)
+}
+
 test "a correction that makes no sense is refused" {
   var editor = editing("หาด^ กะรน  ")
   expect editor.join() fails Refusal.not_between_letters
