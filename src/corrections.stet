@@ -170,6 +170,19 @@ fn Editor.selection_or_word(self) -> (Size, Size) {
   (word.from, word.to)
 }
 
+// A split is also a place to break, so a name gets none where punctuation has to stay with it.
+fn Editor.end_name(edit self, at: Size) {
+  if @passage.decisions[at] is :split { return }
+  @passage.decide(
+    at,
+    if gaps.is_held_by_punctuation(@passage.chars, at) { :undecided } else { :split },
+  )
+}
+
+fn Editor.is_word(self, from: Size, to: Size) -> Bool {
+  motion.words_around(@passage, @words.value, from).any(word => word.from == from and word.to == to)
+}
+
 // Makes exactly the selection, or else the word at the caret, one word.
 pub fn Editor.name(edit self) -> Lesson {
   spec selected = (old self).selection()
@@ -178,6 +191,7 @@ pub fn Editor.name(edit self) -> Lesson {
     every at, decision in @passage.decisions {
       if at == selected.0 or at == selected.1 {
         decision is :split
+          or (gaps.is_held_by_punctuation(@passage.chars, at) and @is_word(selected.0, selected.1))
       } else if at < selected.0 or at > selected.1 {
         decision == (old @passage.decisions)[at]
       } else {
@@ -190,9 +204,16 @@ pub fn Editor.name(edit self) -> Lesson {
   if @passage.chars[from..to].any(gaps.is_space) { fail Refusal.has_space }
 
   var step = @begin_step(from, to)
-  @passage.decide(from, :split)
-  @passage.decide(to, :split)
+  @end_name(from)
+  @end_name(to)
   @make_word(edit step, from, to)
+
+  // A listed word can run on through punctuation, and her name has to outrank it.
+  if not @is_word(from, to) {
+    @passage.decide(from, :split)
+    @passage.decide(to, :split)
+  }
+
   @end_correction(step)
 }
 

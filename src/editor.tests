@@ -180,6 +180,17 @@ test "naming a word doesn't let a line break between it and its quotes or its co
   expect editor.divided() == "หาด|ป่าตอง, ดี"
 }
 
+test "a name outranks a listed word that takes in its punctuation, and keeps her splits beside it" {
+  var editor = Editor.new(passage_of("ที่กรุงเทพฯ"), WordList.parse("ที่\nกรุงเทพฯ"))
+  editor.select(3, 10)
+  _ = editor.name()
+  expect editor.divided() == "ที่|กรุงเทพ|ฯ"
+
+  editor = editing("อ.|^กะทู้")
+  _ = editor.name()
+  expect editor.divided() == "อ.|กะทู้"
+}
+
 // Whether NOTES.md lets the editor add a break after each of these, and before it, beside Thai.
 table Neighbor   | text: Str | breaks_after: Bool | breaks_before: Bool {
   word           | "ดี"       | true               | true

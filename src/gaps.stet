@@ -112,6 +112,12 @@ pub fn takes_decision(chars: [Char], at: Size) -> Bool {
   0 < at < chars.size and not is_space(chars[at - 1]) and not is_space(chars[at])
 }
 
+// Returns true if there's punctuation beside this gap that keeps the editor from breaking there.
+pub fn is_held_by_punctuation(chars: [Char], at: Size) -> Bool {
+  takes_decision(chars, at)
+    and gap_between(kind_of(chars[at - 1]), kind_of(chars[at])) is :word_edge
+}
+
 // Returns true if a word has to end here, whatever the word list says.
 pub fn is_forced(source: Passage, at: Size) -> Bool {
   not takes_decision(source.chars, at) or source.decisions[at] is :split
