@@ -213,6 +213,21 @@ test "the export never replaces the draft or the list" with scenarios {
   })
 }
 
+test "one file is refused for two jobs even if it doesn't exist yet" with scenarios {
+  scenarios.run(main, autostart: false, () => {
+    process = start_command(
+      each(
+        "a.txt --words b.txt --export b.txt",
+        "a.txt --words b.txt --export ./a.txt",
+        "a.txt --words a.txt --export b.txt",
+      ),
+      has_terminal: true,
+    )
+
+    expect process.wait_for_exit(5s) == 1
+  })
+}
+
 test "unsaved work is rescued if the terminal closes or the editor is stopped" with scenarios {
   scenarios.run(main, autostart: false, () => {
     write_file("rescued-draft-1.txt", "earlier")
