@@ -22,10 +22,13 @@ fn read_if_there(path: Path) -> Text? {
   io.read_text(path) catch io.Error { reason: :missing, .. } { none }
 }
 
+// `is_same_file` sees through hard links, but only `is_within` works before the file exists.
+fn is_one_file(first: Path, second: Path) -> Bool {
+  io.is_same_file(first, second) or (io.is_within(first, second) and io.is_within(second, first))
+}
+
 fn Files.check_distinct(self) {
-  if io.is_same_file(@draft, @words)
-      or io.is_same_file(@draft, @export)
-      or io.is_same_file(@words, @export) {
+  if is_one_file(@draft, @words) or is_one_file(@draft, @export) or is_one_file(@words, @export) {
     fail SameFile {}
   }
 }

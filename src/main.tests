@@ -1,8 +1,9 @@
 // These tests run the real main on a simulated machine, with a terminal and a disk.
+import file_details
 import extra/tui
 import server/scenarios {
-  HostProcess, becomes_true, power_loss, read_file, run_command, set_disk_fault, start_command,
-  write_file,
+  HostProcess, becomes_true, main_host, power_loss, read_file, run_command, set_disk_fault,
+  start_command, write_file,
 }
 import ./notation { marked }
 
@@ -206,7 +207,11 @@ test "the export never replaces the draft or the list" with scenarios {
     refused = run_command("a.txt --words words.txt --export words.txt", has_terminal: true)
     expect refused.exit_code == 1 and read_file("words.txt") == list
 
-    process = start_editor("a.txt --words words.txt --export a.txt")
+    process = start_editor("a.txt --words words.txt --export out.txt")
+    main_host().edit_disk(disk => with Fs, Disk, FileInfo, FileControl = edit disk {
+      file_details.make_symlink("a.txt", "out.txt") catch e { panic("{e}") }
+    })
+
     press(process, "หาดป่า" + save + export, "Not exported")
     expect read_file("a.txt") == "หาดป่า"
     expect_quit(process, quit)
