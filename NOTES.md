@@ -1,7 +1,11 @@
 # Notes
 
 ## Open questions
-- **Should splits follow the same edit as joins?** They used to follow the undo step, which broke rule 3: a cut and a paste, or a mend on each side of a split, lost or moved it. Now they do follow it. So a split inside replaced text also comes back if the letters up to it are pasted again, as it does when they're typed. Unlike for joins, one character in common is enough.
+- **Should closing punctuation that's typed at a name's split go before it?** Like any text, it goes after. So if you press Ctrl-N and then type a comma or a closing quote, or later put an opening quote before a name that follows a space, the export can break between them. The `|` shows it, and Ctrl-R removes it. Moving the split would bend rule 3, and couldn't tell which way a straight quote faces.
+- **Should the export keep your joins as U+2060?** It has none, not even those that you typed or pasted, so a browser with its own Thai dictionary may still wrap inside a name. With them, taking out the break marks wouldn't give back the text.
+- **Should an undo after a save put the list's file back as it was?** A save only adds and removes words. So a dropped word comes back at the end, without its comment or a byte order mark that was before it. And if a name is saved and then undone or made longer, its line goes even if another editor had added it too.
+- **Where should a rescued draft go if the working folder can't be written?** It's printed, which loses it if the terminal has closed. Saving it beside the draft would need access to that whole folder.
+- **Should splits follow the same edit as joins?** They used to follow the undo step, which broke rule 3: a cut and a paste, or a mend on each side of a split, lost or moved it. Now they do follow it. So a split inside replaced text also comes back if the letters up to it are pasted again, as it does when they're typed. Unlike for joins, one character in common is enough, so กีฬา in place of ก|มล becomes กี|ฬา.
 - **When is a new word that shares letters with the deleted ones "typed again"?** One letter in common, at either end, is taken for chance, so ดอย in place of ดาว gets no join. Two or more are taken as typed again, so ดารา there keeps ดา in the name. A first letter alone does count before a mend, or if it's all that was deleted.
 - **Is a letter and then a space still a mend?** It's longer than a single letter, so it gets no join. Likewise, text with a space that's put inside a name gets no join, even before the space.
 - **Should Backspace over a space that's just been typed in a name make it whole again?** The space ended the name, so the two parts stay apart. Ctrl-Z brings the join back.
@@ -19,7 +23,6 @@
 
 ## Other rules
 - U+200B (zero width space) is never text: typed, pasted or loaded, it's a split by hand. Its opposite, U+2060 (word joiner), is a join by hand.
-- The export adds U+200B and nothing else, so a browser with its own Thai dictionary may still wrap inside a name.
 - A space always ends a word, and each part of a name that has one is learned by itself.
 - The likeliest reading leaves the fewest Thai letters outside listed words, then has the fewest words, and then has the longest words first. Unknown letters in a row are one word.
 - A rival reading has no more unknown letters and at most one more word, and has a listed word across one of the chosen boundaries. A compound isn't shaded just because its parts are words.
@@ -28,7 +31,7 @@
 - A decision beside a space, or just before a mark, has no effect. Deleting that space or mark brings a split into effect, but never a join.
 - A word that's wider than the screen is cut between clusters.
 - Backspace takes off one mark at a time. Delete takes a letter with its marks.
-- A decision is removed when the letters on both sides of it are deleted in one go, unless they're typed or pasted again at once.
+- A decision is removed when the letters on both sides of it are deleted in one go, unless they're typed or pasted again at once. For a split, the deleted text on one side of it is enough.
 - For splits and joins, one edit is all the deleting, cutting and typing at one place, up to a move, a correction, an undo, a typed space or the end of a paste. Delete starts a new edit if something has been typed. A letter is a letter with its marks.
 - Text that's typed or pasted at a split goes after it, apart from a vowel or tone for the letter before, or letters that replace ones just deleted or cut before it. If the split follows a space or starts the text, it stays with the letter after it.
 - Splits and joins that come with pasted text stand, and such a join keeps a split in the replaced text from coming back.
@@ -37,6 +40,6 @@
 - Only a word with Thai in it is learned, and a split doesn't learn a lone letter. Splitting a listed word only overrules it in that place.
 - A name that's corrected again where it was learned, before any typing, leaves the list, unless it's been made in another place since. So the steps toward a long name aren't kept.
 - Undo takes back one correction, one paste, or the typing up to a space or a move.
-- A draft or a list that doesn't exist starts empty. One that isn't UTF-8 is refused, and so is one file that's named for two jobs.
+- A draft or a list that doesn't exist starts empty. One that isn't UTF-8 is refused, and so is one file that's named for two jobs. If that's through a link to a missing file, it's only noticed once the file exists.
 - A draft's byte order mark is dropped, so text that itself starts with U+FEFF is saved with one before it. If a draft has any CR LF, new line breaks are CR LF.
 - Saving asks before it overwrites another program's changes to the draft, and keeps such changes to the list. Exporting replaces its file without asking.

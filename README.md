@@ -53,19 +53,22 @@ The proofs hold for any text and any word list. They're about calls that return,
 
 **Proved about reading the text:**
 - No word boundary, screen cell or exported break mark comes between a letter and a vowel or tone mark above or below it. Which characters those are is only tested, against Unicode's tables.
-- Between two plain letters that aren't spaces, your split is always a word break and your join never is. That holds in the export and on the screen.
+- Between two plain letters that aren't spaces, your split is always a word break and your join never is. That holds in the export and in the screen's wrapping.
 - The words cover the text, and end at its boundaries and nowhere else. A move by words never stops at such a join, and the word at the caret never has such a split inside it. That a move stops at the very next word is only tested.
-- A row starts inside a word only if that word fills the row above and is too wide for it. How wide a letter is, and that every letter is drawn, is only tested.
+- A row starts inside a word only if that word fills the row above and is too wide for it. How wide a letter and a row are, and that every letter is drawn, is only tested.
 - The export has a mark at each word break and nowhere else, and removing the marks gives back exactly the editor's text.
 
 **Proved about every command but undo and redo:**
 - Typing and pasting put exactly that text in place of the selection. Backspace and Delete take the selection, or else a stretch beside the caret with no more than one plain letter. A move or a correction never changes the text. Which command a key gives, and a paste's line endings, are only tested.
+- After an edit the caret is just past the new text and any marks that belong to it, so typed characters keep their order.
 - The caret and the selection's ends are never brought between a letter and its mark.
 - An edit leaves the splits and joins outside it between the same letters.
+
+**Proved about the functions that edit and correct.** That each command calls the right one is only tested.
 - An edit keeps a split at either of its edges, and makes none where the old and the new text had none. Which side of the new text the split goes to is proved for the usual cases. It's only tested after a space, before a typed vowel or tone, and when all that was deleted is typed again first.
 - In plain text, an edit never joins a neighbor that wasn't joined to the old letters. It puts the letters on either side in one name only if they were in one, unless pasted text brings joins of its own. Text with no space that's put inside a name gets a join at every gap that has no split.
 - Plain text that's deleted and put back in one edit gets its splits and joins back, unless the pasted text has a join where there was a split, or the reverse. When an edit ends is only tested.
-- Ctrl-K sets a split at the caret and changes no other decision. Between plain letters, Ctrl-J sets a join there and removes no other split, and Ctrl-N makes the selection one word. That Ctrl-J and Ctrl-N aren't refused is only tested.
+- Ctrl-K sets a split at the caret and changes no other decision. Between plain letters, Ctrl-J with nothing selected sets a join there and removes no other split, and Ctrl-N makes the selection one word. That Ctrl-J and Ctrl-N aren't refused, and that Ctrl-N adds no break beside punctuation, is only tested.
 
 **Proved about saving:**
 - A draft's file reads back with the same text, splits and joins.
