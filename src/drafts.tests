@@ -1,7 +1,8 @@
 // Drawn drafts, and the keys that edit them, for the tests of joins and of splits.
 import ./app { App, Command }
 import ./editor { Editor }
-import ./notation { marked, notation_of, passage_of }
+import ./export
+import ./notation { marked, notation_of, passage_of, unmarked }
 import ./passage { Passage }
 import ./word_list { WordList }
 
@@ -24,7 +25,7 @@ pub fn go_after(edit state: App, start: Str) {
 }
 
 // Types each character, where < is Backspace, > is Delete, [ and ] are Shift with Left and Right,
-// X cuts, V pastes what was cut, J joins and Z undoes.
+// ← and → move, X cuts, V pastes what was cut, and J, K, N, R and Z are those keys with Ctrl.
 pub fn press(edit state: App, keys: Str) {
   for key in marked(keys).chars {
     state.run(match key {
@@ -32,13 +33,27 @@ pub fn press(edit state: App, keys: Str) {
       '>' => :delete_forward
       '[' => :move(:left, is_selecting: true)
       ']' => :move(:right, is_selecting: true)
+      '←' => :move(:left, is_selecting: false)
+      '→' => :move(:right, is_selecting: false)
       'X' => :cut
       'V' => :paste
       'J' => :correct(:join)
+      'K' => :correct(:split)
+      'N' => :correct(:name)
+      'R' => :correct(:release)
       'Z' => :undo
       else => :type_char(key)
     })
   }
+}
+
+// Opens a draft in which ^ is the caret, and presses the keys there.
+pub fn pressed(notation: Str, keys: Str) -> App {
+  var state = opened(notation.replace("^", ""))
+  start = passage_of(notation.cut('^').0)
+  go_after(edit state, start.text(0, start.size()))
+  press(edit state, keys)
+  state
 }
 
 pub fn put(edit state: App, notation: Str, is_pasted: Bool) {
@@ -46,6 +61,13 @@ pub fn put(edit state: App, notation: Str, is_pasted: Bool) {
 }
 
 pub fn draft(state: App) -> Text { notation_of(state.editor.passage) }
+
+// Returns the export, which has to be the same once the draft has been saved and opened again.
+pub fn exported(state: App) -> Text {
+  (source, words) = (state.editor.passage, state.editor.words.value)
+  expect export.text(passage_of(notation_of(source)), words) == export.text(source, words)
+  unmarked(export.text(source, words))
+}
 
 // A draft is drawn as a list of letters, so a test knows where each letter starts without asking
 // the editor.

@@ -1,19 +1,11 @@
 // Edits in and around joined names, through the commands that the keys give.
 import ./app { App }
 import ./drafts {
-  Bit, Drawn, Key, Letter, Letters, Removal, commands_of, draft, go_after, letters_of, opened,
-  opened_drawn, places_in, press, put, remove, run_following, text_of,
+  Bit, Drawn, Key, Letter, Letters, Removal, commands_of, draft, exported, go_after, letters_of,
+  opened, opened_drawn, places_in, press, put, remove, run_following, text_of,
 }
-import ./export
-import ./notation { is_above_or_below, notation_of, passage_of, unmarked }
+import ./notation { is_above_or_below }
 import ./passage { Passage }
-
-// Returns the export, which has to be the same once the draft has been saved and opened again.
-fn exported(state: App) -> Text {
-  (source, words) = (state.editor.passage, state.editor.words.value)
-  expect export.text(passage_of(notation_of(source)), words) == export.text(source, words)
-  unmarked(export.text(source, words))
-}
 
 // Joins บ้านทะเลดาว, which is followed by `rest`.
 fn hotel(rest: Str = "ตั้งอยู่ริมหาด") -> App {
