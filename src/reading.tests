@@ -76,3 +76,25 @@ test "a compound isn't doubtful just because its parts are words" {
 test "a split settles the doubt" {
   expect rivals("ตา|กลม").is_empty() and rivals("ตาก|ลม").is_empty()
 }
+
+// Words that a list could have, which end or start inside ฯลฯ, or are the whole of it.
+table Overlap | word: Str {
+  letter      | "ล"
+  start       | "ฯล"
+  end         | "ลฯ"
+  whole       | "ฯลฯ"
+  ends_inside | "ตาฯ"
+  runs_on     | "ลฯก"
+}
+
+test "in any text and with any list, ฯลฯ is read just as ฯ is" (
+  before: List<Piece>,
+  after: List<Piece>,
+  overlaps: List<Overlap>,
+) {
+  words = "ตา\nลม\nโรงแรม\n"
+  listed = WordList.parse(words + overlaps.map(overlap => overlap.word).join("\n"))
+  (start, end) = (spelled(before), spelled(after))
+  expect drawn("{start}ฯลฯ{end}", listed)
+    == drawn("{start}ฯ{end}", WordList.parse(words)).replace("ฯ", "ฯลฯ")
+}
