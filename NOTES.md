@@ -27,6 +27,7 @@
 - The likeliest reading leaves the fewest Thai letters outside listed words, then has the fewest words, and then has the longest words first. Unknown letters in a row are one word.
 - A rival reading has no more unknown letters and at most one more word, and has a listed word across one of the chosen boundaries. A compound isn't shaded just because its parts are words.
 - The editor only adds a break beside Thai, and not before ๆ, ฯ or closing punctuation, after an opening bracket, or beside a period, a straight quote or a no-break space.
+- ฯลฯ is one sign, like ฯ, whatever the list has. A split by hand inside it stands.
 - Ctrl-N puts a split at each end of the name, but not beside punctuation where the editor adds no break. It does there too if a listed word would otherwise take in that punctuation.
 - A decision beside a space, or just before a mark, has no effect. Deleting that space or mark brings a split into effect, but never a join.
 - A word that's wider than the screen is cut between clusters.

@@ -158,6 +158,12 @@ pub spec fn may_end_word(source: Passage, at: Int) -> Bool {
     and not is_decided(source, at, :join)
 }
 
+// A split before the ล of ฯลฯ leaves a letter and a sign, which aren't one word.
+fn is_inside_sign(source: Passage, at: Size) -> Bool {
+  thai.is_middle_of_sign(source.chars, at)
+    or (thai.is_middle_of_sign(source.chars, at - 1) and source.decisions[at - 1] is not :split)
+}
+
 // `before` is the kind of the cluster that ends at this gap.
 fn gap_between_clusters(source: Passage, at: Size, before: Kind) -> Gap {
   if at == 0 or at == source.size() { return :word_edge }
@@ -170,6 +176,7 @@ fn gap_between_clusters(source: Passage, at: Size, before: Kind) -> Gap {
   match source.decisions[at] {
     :split => :word_break
     :join => :in_word
+    :undecided if is_inside_sign(source, at) => :in_word
     :undecided if thai.may_divide(source.chars[..at], source.chars[at..]) =>
       gap_between(before, kind_of(next))
     :undecided => :in_word

@@ -92,9 +92,9 @@ test "in any text and with any list, ฯลฯ is read just as ฯ is" (
   after: List<Piece>,
   overlaps: List<Overlap>,
 ) {
-  words = "ตา\nลม\nโรงแรม\n"
-  listed = WordList.parse(words + overlaps.map(overlap => overlap.word).join("\n"))
+  words = ["ตา", "ลม", "โรงแรม"] + overlaps.map(overlap => overlap.word)
+  signless = words.filter(word => not word.contains("ฯ"))
   (start, end) = (spelled(before), spelled(after))
-  expect drawn("{start}ฯลฯ{end}", listed)
-    == drawn("{start}ฯ{end}", WordList.parse(words)).replace("ฯ", "ฯลฯ")
+  expect drawn("{start}ฯลฯ{end}", WordList.parse(words.join("\n")))
+    == drawn("{start}ฯ{end}", WordList.parse(signless.join("\n"))).replace("ฯ", "ฯลฯ")
 }

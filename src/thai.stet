@@ -20,6 +20,11 @@ pub fn needs_letter_before(char: Char) -> Bool { is_mark(char) or char is 'ะ' 
 // The signs that repeat and abbreviate the word before them.
 pub fn is_suffix_sign(char: Char) -> Bool { char is 'ๆ' | 'ฯ' }
 
+// Returns true if this character is the ล of ฯลฯ, which is one sign like ฯ.
+pub fn is_middle_of_sign(chars: [Char], at: Int) -> Bool {
+  0 < at < chars.size - 1 and chars[at] == 'ล' and chars[at - 1] == 'ฯ' and chars[at + 1] == 'ฯ'
+}
+
 const mai_han_akat: Char = '\u{e31}'
 const silencer: Char = '\u{e4c}'
 
