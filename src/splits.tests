@@ -2,7 +2,7 @@
 import ./app { App }
 import ./drafts {
   Bit, Drawn, Key, Letter, Letters, Removal, commands_of, draft, go_after, letters_of, opened,
-  opened_drawn, places_in, press, put, remove, run_following, text_of,
+  opened_drawn, places_in, press, pressed, put, remove, run_following, text_of,
 }
 import ./notation { is_above_or_below }
 import ./passage { Passage }
@@ -32,6 +32,12 @@ test "a join that comes with pasted text stands over a split in the text that it
   state.run(:select_all)
   put(edit state, "ป่า+ตอ|ง", is_pasted: true)
   expect draft(state) == "ป่า+ตอ|ง"
+}
+
+test "one Ctrl-R at either end of a name releases it, if that's beside a space or ends the text" {
+  (start, end) = (each("พักที่ ", ""), each(" ภูเก็ต", "\nภูเก็ต", ""))
+  name = each("^|ศ+รี+พั+น+ว+า|", "|ศ+รี+พั+น+ว+า^|")
+  expect draft(pressed("{start}{name}{end}", "R")) == "{start}ศรีพันวา{end}"
 }
 
 // Returns whether each gap between these letters has a split. No other gap may have one.
