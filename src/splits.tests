@@ -97,6 +97,29 @@ test "new text, or none, in place of any stretch leaves each split on its side" 
   }
 }
 
+test "Ctrl-R removes the split that she sees at the caret, or else all that's decided there" (
+  drawn: Drawn,
+) {
+  letters = letters_of(drawn)
+  for at in 0..=letters.size {
+    var state = opened_drawn(drawn)
+    go_after(edit state, text_of(letters[..at]))
+    (caret, rows) = (state.editor.caret, state.fit(80, 20))
+    is_seen = rows.any(row => row.any(cell => {
+      cell.divider_after == :by_hand and cell.at + cell.shown.char_count() == caret
+    }))
+
+    var expected = copy state.editor.passage
+    if expected.decisions[caret] is :split { expected.decide(caret, :undecided) }
+    if not is_seen and state.editor.word_at_caret() is some(word) {
+      for gap in word.from..=word.to { expected.decide(gap, :undecided) }
+    }
+
+    press(edit state, "R")
+    expect state.editor.passage == expected
+  }
+}
+
 fn is_stray_mark(chars: [Char], at: Size) -> Bool {
   at < chars.size
     and (chars[..at + 1].last_where(char => not is_above_or_below(char)) else '\n') == '\n'
