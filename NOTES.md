@@ -29,6 +29,7 @@
 - The editor only adds a break beside Thai, and not before ๆ, ฯ or closing punctuation, after an opening bracket, or beside a period, a straight quote or a no-break space.
 - ฯลฯ is one sign, like ฯ, whatever the list has. A split by hand inside it stands.
 - Ctrl-N puts a split at each end of the name, but not beside punctuation where the editor adds no break. It does there too if a listed word would otherwise take in that punctuation.
+- If the split at the caret is beside a space or at an end of the text, Ctrl-R removes it along with the decisions in and around the word at the caret.
 - A decision beside a space, or just before a mark, has no effect. Deleting that space or mark brings a split into effect, but never a join.
 - A word that's wider than the screen is cut between clusters.
 - Backspace takes off one mark at a time. Delete takes a letter with its marks.

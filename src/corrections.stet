@@ -218,10 +218,12 @@ pub fn Editor.name(edit self) -> Lesson {
 }
 
 // Hands the split at the caret back to the word list, or else each decision in and around the
-// selection or the word.
+// selection or the word. A split that has no effect isn't drawn, so it goes along with the word's.
 pub fn Editor.release(edit self) {
-  is_on_split = not @has_selection() and @passage.decisions[@caret] is :split
-  (from, to) = if is_on_split { (@caret, @caret) } else { @selection_or_word() }
+  is_split_only = not @has_selection()
+    and @passage.decisions[@caret] is :split
+    and (gaps.takes_decision(@passage.chars, @caret) or @word_at_caret() is none)
+  (from, to) = if is_split_only { (@caret, @caret) } else { @selection_or_word() }
   if @passage.decisions[from..to + 1].all(decision => decision is :undecided) {
     fail Refusal.nothing_to_release
   }
