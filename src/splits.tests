@@ -1,8 +1,8 @@
 // Edits at and around splits, through the commands that the keys give.
 import ./app { App }
 import ./drafts {
-  Bit, Drawn, Key, Letter, Letters, Removal, commands_of, draft, go_after, letters_of, opened,
-  opened_drawn, places_in, press, pressed, put, remove, run_following, text_of,
+  Bit, Drawn, Key, Letter, Letters, Removal, commands_of, draft, exported, go_after, letters_of,
+  opened, opened_drawn, places_in, press, pressed, put, remove, run_following, text_of,
 }
 import ./notation { is_above_or_below }
 import ./passage { Passage }
@@ -32,6 +32,25 @@ test "a join that comes with pasted text stands over a split in the text that it
   state.run(:select_all)
   put(edit state, "ป่า+ตอ|ง", is_pasted: true)
   expect draft(state) == "ป่า+ตอ|ง"
+}
+
+test "a split doesn't come back in a new word that shares a letter or two with the old one" {
+  for (notation, keys, word, divided) in [
+    ("นั่ง^ตา|กลมริมหาด", "]]]]]", "ตากแดด", "นั่ง|ตาก|แดด|ริม|หาด"),
+    ("หาด^ก|มลา", "]]]]", "กีฬา", "หาด|กีฬา"),
+    ("หาด^กม|ล", "]]]", "ทะเล", "หาด|ทะเล"),
+  ] {
+    var state = pressed(notation, keys)
+    put(edit state, word, is_pasted: each(false, true))
+    expect not draft(state).contains("|") and exported(state) == divided
+  }
+}
+
+test "a split comes back with the two letters after it, or with all that was deleted" {
+  var state = pressed("นั่งตอ|กลม^ริมหาด", "<<<<ากลม")
+  expect draft(state) == "นั่งตา|กลมริมหาด" and exported(state) == "นั่ง|ตา|กลม|ริม|หาด"
+  press(edit state, "←←<<าก")
+  expect draft(state) == "นั่งตา|กลมริมหาด"
 }
 
 test "one Ctrl-R at either end of a name releases it, if that's beside a space or ends the text" {
