@@ -116,6 +116,54 @@ test "new text, or none, in place of any stretch leaves each split on its side" 
   }
 }
 
+type Count = Int where 0 <= it <= 4
+
+test "a split in replaced text comes back just with its next two letters, or with all of the text" (
+  drawn: Drawn,
+  typed: Letters,
+  counts: (Count, Count, Count),
+  how: Removal,
+  is_pasted: Bool,
+) {
+  // A typed space would end the edit.
+  letters = letters_of(drawn).filter(letter => not letter.is_space)
+  added = letters.first_items(counts.0)
+    + typed.filter(letter => not letter.is_space).first_items(counts.1)
+    + letters.last_items(counts.2)
+  if added.is_empty() { return }
+
+  for at in 1..letters.size {
+    var state = opened("{text_of(letters[..at])}|{text_of(letters[at..])}")
+    remove(edit state, letters, 0, letters.size, how)
+    put(edit state, text_of(added), is_pasted)
+
+    // These are the places that it may come back to.
+    var places = List<Int>()
+    (from_end, has_two) = (added.size - (letters.size - at), at + 2 <= letters.size)
+    if has_two and added.starts_with(letters[..at + 2]) { places.push(at) }
+    if has_two and added.ends_with(letters[at..]) { places.push(from_end) }
+    for cut in 0..=letters.size {
+      if added.size >= letters.size
+          and added.starts_with(letters[..cut])
+          and added.ends_with(letters[cut..]) {
+        if at < cut { places.push(at) }
+        if at > cut { places.push(from_end) }
+
+        // The rest was put in at the split, and a vowel goes with the letter before it.
+        if at == cut {
+          places.push(
+            at + (added[at..].find_where(letter => letter is not :long_vowel) else added.size - at)
+          )
+        }
+      }
+    }
+
+    found = splits(state, added)
+    expect found.count(is_split => is_split) == min(places.size, 1)
+    if found.find(true) is some(place) { expect places.has(place) }
+  }
+}
+
 test "Ctrl-R removes the split that she sees at the caret, or else all that's decided there" (
   drawn: Drawn,
 ) {
