@@ -5,7 +5,6 @@
 - **Should the export keep your joins as U+2060?** It has none, not even those that you typed or pasted, so a browser with its own Thai dictionary may still wrap inside a name. With them, taking out the break marks wouldn't give back the text.
 - **Should an undo after a save put the list's file back as it was?** A save only adds and removes words. So a dropped word comes back at the end, without its comment or a byte order mark that was before it. And if a name is saved and then undone or made longer, its line goes even if another editor had added it too.
 - **Where should a rescued draft go if the working folder can't be written?** It's printed, which loses it if the terminal has closed. Saving it beside the draft would need access to that whole folder.
-- **Should splits follow the same edit as joins?** They used to follow the undo step, which broke rule 3: a cut and a paste, or a mend on each side of a split, lost or moved it. Now they do follow it. So a split inside replaced text also comes back if the letters up to it are pasted again, as it does when they're typed. Unlike for joins, one character in common is enough, so กีฬา in place of ก|มล becomes กี|ฬา.
 - **When is a new word that shares letters with the deleted ones "typed again"?** One letter in common, at either end, is taken for chance, so ดอย in place of ดาว gets no join. Two or more are taken as typed again, so ดารา there keeps ดา in the name. A first letter alone does count before a mend, or if it's all that was deleted.
 - **Is a letter and then a space still a mend?** It's longer than a single letter, so it gets no join. Likewise, text with a space that's put inside a name gets no join, even before the space.
 - **Should Backspace over a space that's just been typed in a name make it whole again?** The space ended the name, so the two parts stay apart. Ctrl-Z brings the join back.
@@ -33,7 +32,7 @@
 - A decision beside a space, or just before a mark, has no effect. Deleting that space or mark brings a split into effect, but never a join.
 - A word that's wider than the screen is cut between clusters.
 - Backspace takes off one mark at a time. Delete takes a letter with its marks.
-- A decision is removed when the letters on both sides of it are deleted in one go, unless they're typed or pasted again at once. For a split, the deleted text on one side of it is enough.
+- A decision is removed when the letters on both sides of it are deleted in one go, unless they're typed or pasted again at once. A split inside replaced text comes back only if what's put back, at either end of the new text, includes the two letters after it, or is all that was deleted. The two ends count together for that, so ก|ล replaced by กมล is ก|มล. A split at either edge is always kept.
 - For splits and joins, one edit is all the deleting, cutting and typing at one place, up to a move, a correction, an undo, a typed space or the end of a paste. Delete starts a new edit if something has been typed. A letter is a letter with its marks.
 - Text that's typed or pasted at a split goes after it, apart from a vowel or tone for the letter before, or letters that replace ones just deleted or cut before it. If the split follows a space or starts the text, it stays with the letter after it.
 - Splits and joins that come with pasted text stand, and such a join keeps a split in the replaced text from coming back.

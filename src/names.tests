@@ -2,7 +2,7 @@
 import ./app { App }
 import ./drafts {
   Bit, Drawn, Key, Letter, Letters, Removal, commands_of, draft, exported, go_after, letters_of,
-  opened, opened_drawn, places_in, press, put, remove, run_following, text_of,
+  opened, opened_drawn, places_in, press, pressed, put, remove, run_following, text_of,
 }
 import ./notation { is_above_or_below }
 import ./passage { Passage }
@@ -142,13 +142,9 @@ test "a stray mark that still starts its line keeps its join" {
 }
 
 test "a split that lands on a join outranks it" {
-  // One was just before a mark that's deleted, and the other before a letter that's typed again.
-  for (notation, start, keys) in [("ก|\u{e48}+ง", "ก\u{e48}", "<"), ("ก+มี|ง", "ก", ">>ง")] {
-    var state = opened(notation)
-    go_after(edit state, start)
-    press(edit state, keys)
-    expect draft(state) == "ก|ง"
-  }
+  // One was just before a mark that's deleted, and the other before letters that are typed again.
+  expect draft(pressed("ก|\u{e48}^+ง", "<")) == "ก|ง"
+  expect draft(pressed("ก^+มี|งก", ">>>งก")) == "ก|งก"
 }
 
 // Returns whether each gap of the text, which has to be these letters, is inside a joined name.

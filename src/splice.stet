@@ -1,76 +1,95 @@
-// Replaces some of the text, and carries the splits at the edges of the change across it. Joins
-// belong to a whole name and not to an edge, so they're left to the joins module.
+// Replaces some of the text, and carries its splits across the change. Joins belong to a whole name
+// and not to one gap, so they're left to the joins module.
 import ./gaps
 import ./passage { Decision, Passage }
 import ./thai
 
-// Returns what takes the place of `from..to` when `inserted` is put there.
-fn replacement(source: Passage, from: Size, to: Size, inserted: Passage) -> Passage {
-  end = inserted.size()
-  var piece = copy inserted
-
-  // A split stays with the letter before it, along with any vowel or tone that's added to that.
-  // If there's no such letter, it stays with the one after it.
-  follows_space = from == 0 or gaps.is_space(source.chars[from - 1])
-  added_to_letter = inserted.chars.find_where(char => not thai.needs_letter_before(char)) else end
-  if source.decisions[from] is :split {
-    piece.decide(if from == to and follows_space { end } else { added_to_letter }, :split)
-  }
-
-  if from < to and source.decisions[to] is :split { piece.decide(end, :split) }
-  piece
+// `typed` takes the place of `removed`, and `previous` is the character before them. They have
+// `prefix` characters in common at their start, and `suffix` at their end, and those may overlap.
+type Change {
+  previous: Char?,
+  removed: Passage,
+  typed: Passage,
+  prefix: Size,
+  suffix: Size,
+  is_edge: List<Bool>,
 }
 
-pub fn replace_range(edit source: Passage, from: Size, to: Size, inserted: Passage) {
-  require from <= to <= source.chars.size
-  spec end = from + inserted.chars.size
-  claim source.chars == (old source.chars)[..from] + inserted.chars + (old source.chars)[to..]
-
-  // The decisions before and after the change stay between the same letters.
-  claim source.decisions[..from] == (old source.decisions)[..from]
-  claim source.decisions[end + 1..] == (old source.decisions)[to + 1..]
-
-  // The splits at its edges are still there, in or beside the new text.
-  claim if (old source.decisions)[from] is :split {
-    any at in from..end + 1 { source.decisions[at] is :split }
-  }
-
-  claim if from < to and (old source.decisions)[to] is :split { source.decisions[end] is :split }
-
-  source.overwrite(from, to, replacement(source, from, to, inserted))
+fn Change.new(previous: Char?, take removed: Passage, take typed: Passage) -> Change {
+  prefix = removed.chars.common_prefix(typed.chars).size
+  suffix = removed.chars.common_suffix(typed.chars).size
+  Change { previous, prefix, suffix, is_edge: gaps.cluster_edges(typed.chars), removed, typed }
 }
 
-// Returns how many of the first characters of `from..to`, and how many of the last, are in `typed`
-// again. One that brings a join to where there was a split is new.
-fn typed_again(source: Passage, from: Size, to: Size, typed: Passage) -> (Size, Size) {
-  require from <= to <= source.chars.size
-  claim result.0 + result.1 <= min(to - from, typed.chars.size)
-  claim source.chars[from..from + result.0] == typed.chars[..result.0]
-  claim source.chars[to - result.1..to] == typed.chars[typed.chars.size - result.1..]
-  claim result.0 == min(to - from, typed.chars.size)
-    or source.chars[from + result.0] != typed.chars[result.0]
-    or overrules(typed.decisions[result.0 + 1], source.decisions[from + result.0 + 1])
+// Returns the gap of the new text that's as far from its end as this one was in the old.
+fn Change.from_end(self, at: Size) -> Size { @typed.size() - (@removed.size() - at) }
 
-  end = typed.size()
-  shorter = min(to - from, end)
-  var prefix: Size = 0, suffix: Size = 0
-  while prefix < shorter
-      and source.chars[from + prefix] == typed.chars[prefix]
-      and not overrules(typed.decisions[prefix + 1], source.decisions[from + prefix + 1]) {
-    prefix += 1
-  }
+fn Change.brings_join(self, at: Size) -> Bool { @typed.decisions[at] is :join }
 
-  while prefix + suffix < shorter
-      and source.chars[to - 1 - suffix] == typed.chars[end - 1 - suffix]
-      and not overrules(typed.decisions[end - 1 - suffix], source.decisions[to - 1 - suffix]) {
-    suffix += 1
-  }
-
-  (prefix, suffix)
+// A split stays with the letter before it, along with any vowel or tone that's added to that.
+fn Change.keep_with_previous(self, at: Size) -> Size {
+  var place = at
+  while place < @typed.size() and thai.needs_letter_before(@typed.chars[place]) { place += 1 }
+  place
 }
 
-fn overrules(brought: Decision, earlier: Decision) -> Bool {
-  brought is :join and earlier is :split
+// Returns where a split goes when all that's changed is that text has been put in at it. If there's
+// no letter before it, it stays with the one after it.
+fn Change.after_insertion(self, at: Size) -> Size {
+  before = @typed.chars[..at].last() else @previous else '\n'
+  if gaps.is_space(before) { @from_end(at) } else { @keep_with_previous(at) }
+}
+
+// Returns where a split goes that was just before the old text.
+fn Change.place_of_first(self) -> Size {
+  if @prefix > 0 { return 0 }
+  is_insertion =
+    @removed.size() == 0 or (@suffix == @removed.size() and not @brings_join(@from_end(0)))
+  if is_insertion { @after_insertion(0) } else { @keep_with_previous(0) }
+}
+
+// The same, for one that was just after it.
+fn Change.place_of_last(self) -> Size {
+  end = @removed.size()
+  if @prefix == end and not @brings_join(end) { @after_insertion(end) } else { @typed.size() }
+}
+
+// Returns where the two letters after this gap of the new text end, if there are two.
+fn Change.two_letters_on(self, at: Size) -> Size? {
+  first = at + 1 + try @is_edge[at + 1..].find(true)
+  first + 1 + try @is_edge[first + 1..].find(true)
+}
+
+// Returns where the splits inside the old text come back. A new word can share a letter or two with
+// the old one by chance, so it takes the two letters after the split, or all that was deleted.
+fn Change.places_of_inner(self) -> List<Size> {
+  end = @removed.size()
+
+  // A letter that's lost or gained a mark hasn't been put back.
+  was_edge = gaps.cluster_edges(@removed.chars.first_items(@prefix + 1))
+  var kept = @prefix
+  while not (was_edge[kept] and @is_edge[kept]) { kept -= 1 }
+  is_all_back = end <= @typed.size() and end - kept <= @suffix
+
+  var places = List<Size>()
+  for at in 1..end {
+    if @removed.decisions[at] is not :split { continue }
+    place = if at < kept and @two_letters_on(at) is some(next) and next <= kept {
+      at
+    } else if is_all_back and at == kept {
+      @after_insertion(at)
+    } else if end - at <= @suffix and @two_letters_on(@from_end(at)) is not none {
+      @from_end(at)
+    } else if is_all_back {
+      if at < kept { at } else { @from_end(at) }
+    } else {
+      continue
+    }
+
+    if not @brings_join(place) { places.push(place) }
+  }
+
+  places
 }
 
 // What becomes of the splits when `typed` takes the place of `removed`. `previous` is the character
@@ -125,8 +144,8 @@ pub spec fn keeps_splits(
   is_kept and is_start_kept and is_end_kept and are_brought_kept and are_restored
 }
 
-// Puts typed or pasted text in place of `from..to`. Whatever was only deleted and typed again, at
-// either end, keeps its decisions.
+// Puts typed or pasted text in place of `from..to`, with its own decisions and the splits that
+// stay.
 pub fn retype(edit source: Passage, from: Size, to: Size, typed: Passage) {
   require from <= to <= source.chars.size
   spec end = from + typed.chars.size
@@ -140,19 +159,13 @@ pub fn retype(edit source: Passage, from: Size, to: Size, typed: Passage) {
     source.decisions[from..end + 1],
   )
 
-  (prefix, suffix) = typed_again(source, from, to, typed)
-  replace_range(edit source, from + prefix, to - suffix, typed.slice(prefix, typed.size() - suffix))
-  spec spliced = source
-  for at, decision in typed.decisions {
-    invariant every gap, now in source.decisions {
-      now
-        == if from <= gap < from + at and typed.decisions[gap - from] is :split {
-          :split
-        } else {
-          spliced.decisions[gap]
-        }
-    }
-
-    if decision is :split { source.decide(from + at, :split) }
+  var piece = copy typed
+  if source.decisions[from..to + 1].has(:split) {
+    change = Change(source.chars[..from].last(), source.slice(from, to), typed)
+    for place in change.places_of_inner() { piece.decide(place, :split) }
+    if source.decisions[from] is :split { piece.decide(change.place_of_first(), :split) }
+    if from < to and source.decisions[to] is :split { piece.decide(change.place_of_last(), :split) }
   }
+
+  source.overwrite(from, to, piece)
 }

@@ -1,12 +1,6 @@
 import ./notation { notation_of, passage_of }
 
-fn replaced(notation: Str, from: Size, to: Size, inserted: Str) -> Text {
-  var source = passage_of(notation)
-  replace_range(edit source, from, to, passage_of(inserted))
-  notation_of(source)
-}
-
-fn retyped(notation: Str, from: Size, to: Size, typed: Str) -> Text {
+fn replaced(notation: Str, from: Size, to: Size, typed: Str) -> Text {
   var source = passage_of(notation)
   retype(edit source, from, to, passage_of(typed))
   notation_of(source)
@@ -37,7 +31,17 @@ test "inserted text brings its own decisions" {
   expect replaced("ab", 1, 1, "x+y|z") == "ax+y|zb" and replaced("ab", 1, 1, "|") == "a|b"
 }
 
-test "what's deleted and typed again keeps its decisions" {
-  expect retyped("ab|", 1, 2, "bcd") == "ab|cd"
-  expect retyped("ab|c+d", 0, 4, "xbcd") == "xb|c+d"
+test "what's deleted and typed again keeps its splits" {
+  expect replaced("ab|", 1, 2, "bcd") == "ab|cd"
+  expect replaced("ab|c+d", 0, 4, "xbcd") == "xb|cd"
+  expect replaced("ab|bcd", 0, 5, "abcd") == "a|bcd" and replaced("a|bc", 0, 3, "abxbc") == "abx|bc"
+}
+
+test "a letter that's put back with other marks is a new one" {
+  expect replaced("ตา|กลม", 0, 5, "ตากลี") == "ตากลี" and replaced("ตา|กลี", 0, 5, "ตากล") == "ตากล"
+  expect replaced("ก|ม", 0, 2, "กีม") == "กีม" and replaced("ก|ม", 0, 2, "กมี") == "กมี"
+}
+
+test "a join that comes with the text keeps just its own gap's split from coming back" {
+  expect replaced("a|b|c|d", 0, 4, "ab+cd") == "a|b+c|d"
 }
