@@ -1,5 +1,60 @@
 // Punctuation and signs, through the commands that the keys give.
-import ./drafts { exported, opened, pressed }
+import ./app { App }
+import ./drafts { draft, exported, go_after, opened, press, pressed, put }
+
+test "punctuation that's added after Ctrl-N stays with the name" {
+  added = each(", ภูเก็ต", "ฯลฯ", "ๆ", "ฯ", ".", "?!")
+  var state = pressed("^", "พักที่ศรีพันวา←←←←←←]]]]]]N")
+  put(edit state, added, is_pasted: each(false, true))
+  expect exported(state) == "พัก|ที่|ศรีพันวา{added}"
+}
+
+fn quoted(before: Str, after: Str, open: Str, close: Str) -> App {
+  var state = pressed("{before}^|ศ+รี+พั+น+ว+า|{after}", open)
+  go_after(edit state, "{before}{open}ศรีพันวา")
+  press(edit state, close)
+  state
+}
+
+test "quotes and brackets that are put around a name stay with it" {
+  for (open, close) in [("“", "”"), ("\"", "\""), ("'", "'"), ("(", ")")] {
+    expect exported(quoted("พักที่ ", " ภูเก็ต", open, close)) == "พัก|ที่ {open}ศรีพันวา{close} ภูเก็ต"
+  }
+
+  state = quoted("พักที่", "ภูเก็ต", "“", "”")
+  expect draft(state) == "พักที่|“ศ+รี+พั+น+ว+า”|ภูเก็ต" and exported(state) == "พัก|ที่|“ศรีพันวา”|ภูเก็ต"
+}
+
+test "a straight quote closes, unless it's after a space or starts a paragraph" {
+  expect draft(pressed("พักที่^|ศรี", "\"")) == "พักที่\"|ศรี"
+  for start in ["", "ดี\n", "ดี "] { expect draft(pressed("{start}^|ศรี", "\"")) == "{start}|\"ศรี" }
+}
+
+test "a sign goes before a split, and Backspace takes just the sign away" {
+  var state = pressed("ห้องสวย^|มาก", "ๆ")
+  expect draft(state) == "ห้องสวยๆ|มาก" and exported(state) == "ห้อง|สวยๆ|มาก"
+  press(edit state, "<")
+  expect draft(state) == "ห้องสวย|มาก"
+}
+
+test "a split beside punctuation stands if Ctrl-K, a deletion, a paste or the draft puts it there" {
+  var state = pressed("ห้องสวย^ มาก", "")
+  put(edit state, "|,", is_pasted: true)
+  for other in [
+    state,
+    pressed("ห้องสวย^, มาก", "K"),
+    pressed("ห้องสวย^|ดี, มาก", ">"),
+    pressed("ห้องสวย^|, มาก", "]XV"),
+    opened("ห้องสวย|, มาก"),
+  ] {
+    expect exported(other) == "ห้อง|สวย|, มาก"
+  }
+}
+
+test "a split doesn't land inside ฯลฯ when part of that was there already" {
+  expect draft(pressed("สปาฯ^|ดี", each("ลฯ", "<ฯลฯ"))) == "สปาฯลฯ|ดี"
+  expect draft(pressed("สปา|กฯ^ดี", "<<ฯลฯ")) == "สปาฯลฯ|ดี"
+}
 
 test "ฯลฯ is one sign, and isn't an unknown word" {
   var state = opened("มีสปา ฯลฯ")
