@@ -68,3 +68,57 @@ test "a split inside ฯลฯ stands, and teaches the list nothing" {
     expect exported(state) == notation.replace("^", "|") and state.editor.added_words.is_empty()
   }
 }
+
+// Which word each of these belongs with, from the ticket and NOTES.md.
+type Side = previous | next | either_way | neither
+
+table Sign       | text: Str | side: Side {
+  repeat         | "ๆ"       | :previous
+  short          | "ฯ"       | :previous
+  and_so_on      | "ฯลฯ"     | :previous
+  period         | "."       | :previous
+  ellipsis       | "…"       | :previous
+  comma          | ","       | :previous
+  closing_quote  | "”"       | :previous
+  closing        | ")"       | :previous
+  emoji          | "👨‍👩‍👧"      | :previous
+  opening_quote  | "“"       | :next
+  opening        | "("       | :next
+  straight_quote | "\""      | :either_way
+  apostrophe     | "'"       | :either_way
+  letter         | "มี"       | :neither
+  digit          | "1"       | :neither
+  space          | " "       | :neither
+}
+
+fn spelled(signs: [Sign]) -> Text { signs.map(sign => sign.text).join("") }
+
+test "punctuation that's put at a split stays with its word, and no other text changes sides" (
+  signs: List<Sign>,
+  is_pasted: Bool,
+) {
+  // The new text is put in at the split, or takes the place of the letter on one side of it.
+  start = each("", "ดี", "ดี ", "ดี\n")
+  (notation, keys) = each(("^|", ""), ("ก^|", "<"), ("^|ก", ">"))
+
+  // A space would end the edit that replaces the letter.
+  added = signs.filter(sign => keys.is_empty() or sign is not :space).first_items(6)
+  var state = pressed("{start}{notation}งาม", keys)
+  put(edit state, spelled(added), is_pasted)
+
+  sides = List.filled_by(added.size, at => {
+    follows_space = if at == 0 { start != "ดี" } else { added[at - 1] is :space }
+    match added[at].side {
+      :either_way => if follows_space { Side.next } else { Side.previous }
+      else => added[at].side
+    }
+  })
+
+  place = if keys == "<" or (keys.is_empty() and start != "ดี") {
+    (sides.find_last_where(side => side is not :next) else -1) + 1
+  } else {
+    sides.find_where(side => side is not :previous) else sides.size
+  }
+
+  expect draft(state) == "{start}{spelled(added[..place])}|{spelled(added[place..])}งาม"
+}
