@@ -1,7 +1,6 @@
 # Notes
 
 ## Open questions
-- **Should closing punctuation that's typed at a name's split go before it?** Like any text, it goes after. So if you press Ctrl-N and then type a comma or a closing quote, or later put an opening quote before a name that follows a space, the export can break between them. The `|` shows it, and Ctrl-R removes it. Moving the split would bend rule 3, and couldn't tell which way a straight quote faces.
 - **Should the export keep your joins as U+2060?** It has none, not even those that you typed or pasted, so a browser with its own Thai dictionary may still wrap inside a name. With them, taking out the break marks wouldn't give back the text.
 - **Should an undo after a save put the list's file back as it was?** A save only adds and removes words. So a dropped word comes back at the end, without its comment or a byte order mark that was before it. And if a name is saved and then undone or made longer, its line goes even if another editor had added it too.
 - **Where should a rescued draft go if the working folder can't be written?** It's printed, which loses it if the terminal has closed. Saving it beside the draft would need access to that whole folder.
@@ -19,6 +18,7 @@
 7. My work isn't lost unless I say so.
 8. An edit never joins two letters that were already in my text, unless they were in the same joined name.
 9. What's left of a joined name after an edit stays whole, and so does whatever I put inside it with no space or split.
+10. Punctuation that I add at a split stays with its word.
 
 ## Other rules
 - U+200B (zero width space) is never text: typed, pasted or loaded, it's a split by hand. Its opposite, U+2060 (word joiner), is a join by hand.
@@ -35,6 +35,8 @@
 - A decision is removed when the letters on both sides of it are deleted in one go, unless they're typed or pasted again at once. A split inside replaced text comes back only if what's put back, at either end of the new text, includes the two letters after it, or is all that was deleted. The two ends count together for that, so ก|ล replaced by กมล is ก|มล. A split at either edge is always kept.
 - For splits and joins, one edit is all the deleting, cutting and typing at one place, up to a move, a correction, an undo, a typed space or the end of a paste. Delete starts a new edit if something has been typed. A letter is a letter with its marks.
 - Text that's typed or pasted at a split goes after it, apart from a vowel or tone for the letter before, or letters that replace ones just deleted or cut before it. If the split follows a space or starts the text, it stays with the letter after it.
+- Either way, closing punctuation at the start of the new text goes before the split, and opening brackets and quotes at its end go after it. A split that Ctrl-K, a deletion, pasted text or a draft puts beside punctuation stands, also when that punctuation is deleted and typed again.
+- Closing punctuation is ๆ, ฯ, ฯลฯ, a period, …, `, ; : ! ? / %`, a closing bracket or quote, a dash, or a symbol such as ® or an emoji.
 - Splits and joins that come with pasted text stand, and such a join keeps a split in the replaced text from coming back.
 - If an edit brings a split and a join to the same gap, the split wins, even inside a name.
 - A join with no letter after it, such as a U+2060 that's just been typed, joins the letter that's typed next.

@@ -41,7 +41,9 @@ A letter here is a letter with its marks. Deleting, cutting, typing and pasting 
 **The editor can't know where a name stops once you've replaced its start or end.** So anything longer than one letter gets no join there, and the list divides it, even if it happens to start or end with the letter that you deleted. Press Ctrl-J to make it part of the name. To keep a mend and go on typing after it, even a space, move the caret first.
 
 ## Editing at a split
-A split at either edge of the text that you replace is kept.
+Punctuation that you type or paste at a split stays with its word: ๆ, ฯ, ฯลฯ, a period and closing punctuation go before the split, and opening brackets and quotes go after it. To break beside punctuation anyway, press Ctrl-K there. A split at either edge of the text that you replace is kept.
+
+**The editor can't know which way a straight quote faces.** So it opens after a space or at the start of a paragraph, and otherwise closes. To open a quote straight after a word, use a curly one.
 
 **The editor can't know whether a new word is the old one mended.** So a split inside replaced text comes back only if what you put back, at either end of the new text, includes the two letters after the split, or is all that you deleted. ตากลม in place of ตอ|กลม keeps the split, and ตากแดด in place of ตา|กลม doesn't. Press Ctrl-K if you want it again.
 

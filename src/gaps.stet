@@ -38,6 +38,20 @@ pub fn kind_of(char: Char) -> Kind {
   }
 }
 
+fn is_straight_quote(char: Char) -> Bool { char is '"' | '\'' }
+
+// Whether punctuation that's typed after `previous` belongs with the next word. A straight quote
+// can face either way, so it's taken to open just after a space or a line break.
+pub fn opens(previous: Char, char: Char) -> Bool {
+  if is_straight_quote(char) { is_space(previous) } else { kind_of(char) is :opening }
+}
+
+// Whether it belongs with the word before it.
+pub fn closes(previous: Char, char: Char) -> Bool {
+  if is_straight_quote(char) { return not is_space(previous) }
+  char is '.' | '…' or kind_of(char) is :closing
+}
+
 // Only a gap beside Thai gets a break, so that a price or a web address is exported as it is.
 table gap_between(before: Kind, after: Kind) -> Gap {
   :thai or :foreign or :closing | :thai                => :word_break

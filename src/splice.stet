@@ -26,18 +26,37 @@ fn Change.from_end(self, at: Size) -> Size { @typed.size() - (@removed.size() - 
 
 fn Change.brings_join(self, at: Size) -> Bool { @typed.decisions[at] is :join }
 
-// A split stays with the letter before it, along with any vowel or tone that's added to that.
+// The start of the text counts as the start of a line.
+fn Change.char_before(self, at: Size) -> Char { @typed.chars[..at].last() else @previous else '\n' }
+
+// Whether the character after this gap of the new text belongs with what's before it.
+fn Change.goes_with_previous(self, at: Size) -> Bool {
+  (before, char) = (@char_before(at), @typed.chars[at])
+  thai.needs_letter_before(char)
+    or gaps.closes(before, char)
+    or thai.is_middle_of_sign([before] + @typed.chars[at..].first_items(2), 1)
+    or not @is_edge[at]
+}
+
+// A split stays with the letter before it, along with any vowel, tone or closing punctuation that's
+// added to that.
 fn Change.keep_with_previous(self, at: Size) -> Size {
   var place = at
-  while place < @typed.size() and thai.needs_letter_before(@typed.chars[place]) { place += 1 }
+  while place < @typed.size() and @goes_with_previous(place) { place += 1 }
   place
 }
 
-// Returns where a split goes when all that's changed is that text has been put in at it. If there's
-// no letter before it, it stays with the one after it.
+// A split stays with the letter after it, along with any opening punctuation that's added to that.
+fn Change.keep_with_next(self, at: Size) -> Size {
+  var place = at
+  while place > 0 and gaps.opens(@char_before(place - 1), @typed.chars[place - 1]) { place -= 1 }
+  place
+}
+
+// Returns where a split goes when all that's changed is that text has been put in at it.
 fn Change.after_insertion(self, at: Size) -> Size {
-  before = @typed.chars[..at].last() else @previous else '\n'
-  if gaps.is_space(before) { @from_end(at) } else { @keep_with_previous(at) }
+  follows_space = gaps.is_space(@char_before(at))
+  if follows_space { @keep_with_next(@from_end(at)) } else { @keep_with_previous(at) }
 }
 
 // Returns where a split goes that was just before the old text.
@@ -51,7 +70,8 @@ fn Change.place_of_first(self) -> Size {
 // The same, for one that was just after it.
 fn Change.place_of_last(self) -> Size {
   end = @removed.size()
-  if @prefix == end and not @brings_join(end) { @after_insertion(end) } else { @typed.size() }
+  if @prefix == end and not @brings_join(end) { return @after_insertion(end) }
+  if @suffix > 0 { @typed.size() } else { @keep_with_next(@typed.size()) }
 }
 
 // Returns where the two letters after this gap of the new text end, if there are two.
@@ -79,7 +99,7 @@ fn Change.places_of_inner(self) -> List<Size> {
     } else if is_all_back and at == kept {
       @after_insertion(at)
     } else if end - at <= @suffix and @two_letters_on(@from_end(at)) is not none {
-      @from_end(at)
+      if end - at == @suffix { @keep_with_next(@from_end(at)) } else { @from_end(at) }
     } else if is_all_back {
       if at < kept { at } else { @from_end(at) }
     } else {
@@ -90,6 +110,26 @@ fn Change.places_of_inner(self) -> List<Size> {
   }
 
   places
+}
+
+spec fn char_before(previous: Char?, chars: [Char], at: Int) -> Char {
+  if at > 0 { chars[at - 1] } else { previous else '\n' }
+}
+
+spec fn opens_at(previous: Char?, chars: [Char], at: Int) -> Bool {
+  0 <= at < chars.size and gaps.opens(char_before(previous, chars, at), chars[at])
+}
+
+spec fn closes_at(previous: Char?, chars: [Char], at: Int) -> Bool {
+  0 <= at < chars.size and gaps.closes(char_before(previous, chars, at), chars[at])
+}
+
+// A vowel or tone, closing punctuation, the ล of ฯลฯ, or the rest of a cluster such as an emoji.
+spec fn may_go_before(previous: Char?, chars: [Char], at: Int) -> Bool {
+  thai.needs_letter_before(chars[at])
+    or closes_at(previous, chars, at)
+    or (char_before(previous, chars, at) == 'ฯ' and chars[at] == 'ล' and chars.get(at + 1) == 'ฯ')
+    or (at > 0 and not gaps.is_plain_edge(chars, at))
 }
 
 // What becomes of the splits when `typed` takes the place of `removed`. `previous` is the character
@@ -108,17 +148,38 @@ pub spec fn keeps_splits(
     now.has(:split)
   }
 
-  // One at the start stays with the letter before it, unless that's given a vowel or a tone.
+  // One at the start stays with the letter before it, unless the new text adds to that letter's
+  // word.
   is_start_kept = if removed.decisions[0] is :split
       and previous is some(char)
       and not gaps.is_space(char) {
-    now[0] is :split or (new_end > 0 and thai.needs_letter_before(typed.chars[0]))
+    any at in 0..new_end + 1 {
+      now[at] is :split and every passed in 0..at { may_go_before(previous, typed.chars, passed) }
+    }
   }
 
-  // One at the end stays with the letter after it, unless all that was removed is typed again
-  // first.
+  // One at the end stays with the letter after it and any opening punctuation, unless all that was
+  // removed is typed again first.
   is_end_kept = if removed.decisions[old_end] is :split {
-    now[new_end] is :split or removed.chars.is_prefix_of(typed.chars)
+    removed.chars.is_prefix_of(typed.chars) or any at in 0..new_end + 1 {
+      now[at] is :split and every passed in at..new_end { opens_at(previous, typed.chars, passed) }
+    }
+  }
+
+  // No split is left before closing punctuation that's new, or after opening punctuation, unless
+  // it came with the text.
+  is_all_new = old_end == 0
+    or new_end == 0
+    or (removed.chars[0] != typed.chars[0]
+      and removed.chars[old_end - 1] != typed.chars[new_end - 1])
+  is_punctuation_kept = if is_all_new {
+    every at, decision in now {
+      if decision is :split and typed.decisions[at] is not :split {
+        not closes_at(previous, typed.chars, at)
+          and not (opens_at(previous, typed.chars, at - 1)
+            and gaps.cluster_edges(typed.chars)[at - 1])
+      }
+    }
   }
 
   // Those that came with the text stand, and with none in the old text, there are no others.
@@ -141,7 +202,12 @@ pub spec fn keeps_splits(
     }
   }
 
-  is_kept and is_start_kept and is_end_kept and are_brought_kept and are_restored
+  is_kept
+    and is_start_kept
+    and is_end_kept
+    and is_punctuation_kept
+    and are_brought_kept
+    and are_restored
 }
 
 // Puts typed or pasted text in place of `from..to`, with its own decisions and the splits that
