@@ -1,5 +1,5 @@
 // Edits in and around joined names, through the commands that the keys give.
-import ./app { App }
+import ./app { App, Command }
 import ./drafts {
   Bit, Drawn, Key, Letter, Letters, Removal, commands_of, draft, exported, go_after, letters_of,
   opened, opened_drawn, places_in, press, pressed, put, remove, run_following, text_of,
@@ -66,6 +66,46 @@ test "text with a space ends the name that it's put in, and the list divides it"
   var state = hotel_after("โรงแรมบ้านทะเล", "")
   put(edit state, "ทราย สวย", is_pasted: each(false, true))
   expect exported(state) == "โรงแรม|บ้านทะเล|ทราย สวย|ดาว|ตั้ง|อยู่|ริม|หาด"
+}
+
+test "spaces that are typed in a name and taken straight back leave it whole" {
+  for (spaces, keys) in [(" ", "<"), ("\n", "<"), ("  ", "<<"), (" \n", "< <<")] {
+    var state = hotel_after("โรงแรมบ้านทะเล", "")
+    put(edit state, spaces, is_pasted: each(false, true))
+    press(edit state, keys)
+    expect draft(state) == draft(hotel())
+    expect exported(state) == "โรงแรม|บ้านทะเลดาว|ตั้ง|อยู่|ริม|หาด"
+  }
+}
+
+test "Enter is taken back whole in a draft that has CR LF" {
+  var state = App { ..hotel_after("โรงแรมบ้านทะเล", ""), line_ending: "\r\n" }
+  for command in [Command.new_line, :delete_backward] { state.run(command) }
+  expect draft(state) == draft(hotel())
+}
+
+test "after anything else between a space and its Backspace, the two parts stay apart" {
+  for keys in [" ←→<", " ก<<", "  <ก<<"] {
+    expect exported(pressed("โรงแรมบ้+า+น+ท+ะ+เ+ล^+ด+า+ว", keys)) == "โรงแรม|บ้านทะเล|ดาว"
+  }
+
+  for command in [
+    Command.save,
+    :toggle_dividers,
+    :copy_selection,
+    :paste,
+    :redo,
+    :correct(:split),
+  ] {
+    var state = pressed("โรงแรมบ้+า+น+ท+ะ+เ+ล^+ด+า+ว", " ")
+    state.run(command)
+    press(edit state, "<")
+    expect exported(state) == "โรงแรม|บ้านทะเล|ดาว"
+  }
+}
+
+test "a stray space doesn't stop deleted letters from being typed again" {
+  expect draft(hotel_after("โรงแรมบ้านทะเลดาว", each("<<< <ดาว", "<<<ด <าว"))) == draft(hotel())
 }
 
 test "a new word in place of the end of a name gets no join" {
