@@ -378,3 +378,29 @@ test "no keys join letters of different names, or part what's left of one" (
     }
   }
 }
+
+test "after any keys, spaces that are taken straight back change no split or join" (
+  bits: List<Bit>,
+  keys: List<Key>,
+  spaces: List<(Bool, Bool)>,
+) {
+  var state = opened("ก+มี+" + bits.first_items(10).map(bit => bit.notation).join(""))
+  go_after(edit state, "ก")
+  for key in keys.first_items(15) {
+    for command in commands_of(key) { state.run(command) }
+
+    // A space would take on a stray mark, and Backspace would then take that off.
+    (source, end) = (state.editor.passage, state.editor.selection().1)
+    if source.chars.get(end) is some(next) and is_above_or_below(next) { continue }
+
+    var expected = copy state, strayed = copy state
+    if state.editor.has_selection() { press(edit expected, "<") }
+    added = [(false, false)] + spaces.first_items(3)
+    for (is_enter, is_pasted) in reverse added {
+      put(edit strayed, if is_enter { "\n" } else { " " }, is_pasted)
+    }
+
+    press(edit strayed, "<".repeat(added.size))
+    expect draft(strayed) == draft(expected)
+  }
+}
