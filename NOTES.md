@@ -6,7 +6,6 @@
 - **Where should a rescued draft go if the working folder can't be written?** It's printed, which loses it if the terminal has closed. Saving it beside the draft would need access to that whole folder.
 - **When is a new word that shares letters with the deleted ones "typed again"?** One letter in common, at either end, is taken for chance, so ดอย in place of ดาว gets no join. Two or more are taken as typed again, so ดารา there keeps ดา in the name. A first letter alone does count before a mend, or if it's all that was deleted.
 - **Is a letter and then a space still a mend?** It's longer than a single letter, so it gets no join. Likewise, text with a space that's put inside a name gets no join, even before the space.
-- **Should Backspace over a space that's just been typed in a name make it whole again?** The space ended the name, so the two parts stay apart. Ctrl-Z brings the join back.
 
 ## Rules that must always hold
 1. A vowel or tone mark above or below a letter is never parted from it: not by a word boundary, a wrapped row, the caret or a break mark.
@@ -19,6 +18,7 @@
 8. An edit never joins two letters that were already in my text, unless they were in the same joined name.
 9. What's left of a joined name after an edit stays whole, and so does whatever I put inside it with no space or split.
 10. Punctuation that I add at a split stays with its word.
+11. Spaces that I type and take straight back change none of my splits and joins.
 
 ## Other rules
 - U+200B (zero width space) is never text: typed, pasted or loaded, it's a split by hand. Its opposite, U+2060 (word joiner), is a join by hand.
@@ -34,6 +34,7 @@
 - Backspace takes off one mark at a time. Delete takes a letter with its marks.
 - A decision is removed when the letters on both sides of it are deleted in one go, unless they're typed or pasted again at once. A split inside replaced text comes back only if what's put back, at either end of the new text, includes the two letters after it, or is all that was deleted. The two ends count together for that, so ก|ล replaced by กมล is ก|มล. A split at either edge is always kept.
 - For splits and joins, one edit is all the deleting, cutting and typing at one place, up to a move, a correction, an undo, a typed space or the end of a paste. Delete starts a new edit if something has been typed. A letter is a letter with its marks.
+- Spaces and line breaks that are typed, or pasted by themselves, don't end an edit if Backspace takes them straight back. Any other command in between does, even a save. If they replaced a selection, it counts as deleted. For undo, the spaces and their Backspace are still separate steps.
 - Text that's typed or pasted at a split goes after it, apart from a vowel or tone for the letter before, or letters that replace ones just deleted or cut before it. If the split follows a space or starts the text, it stays with the letter after it.
 - Either way, closing punctuation at the start of the new text goes before the split, and opening brackets and quotes at its end go after it. A split that Ctrl-K, a deletion, pasted text or a draft puts beside punctuation stands, also when that punctuation is deleted and typed again.
 - Closing punctuation is ๆ, ฯ, ฯลฯ, a period, …, `, ; : ! ? / %`, a closing bracket or quote, a dash, or a symbol such as ® or an emoji.

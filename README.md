@@ -34,7 +34,7 @@ Press Ctrl-Right twice, Ctrl-J, Ctrl-Right and Ctrl-J. Now บ้านทะเ
 ## Editing a joined name
 A letter here is a letter with its marks. Deleting, cutting, typing and pasting all follow the same rules, and none of them teaches the list anything.
 - After a deletion, the two letters that meet are joined only if they were in the same name.
-- What you put inside a name becomes part of it, unless it has a space or a line break. Then the name is in two parts.
+- What you put inside a name becomes part of it, unless it has a space or a line break. Then the name is in two parts, unless you take the spaces straight back with Backspace.
 - Letters that you delete and type again at once keep their joins, to each other and to the rest of the name.
 - A single new letter in place of part of one name is a mend, and stays joined to the rest.
 

@@ -99,6 +99,10 @@ pub fn App.run(edit self, command: Command) {
   claim @saved_passage.value == old @saved_passage.value
 
   @notice.clear()
+  is_typing = command is :type_char(_) | :new_line | :delete_backward | :paste_text(_)
+    or (command is :paste and @clipboard is not none)
+  if not is_typing { @editor.settle_spaces() }
+
   match command {
     :move(how, is_selecting) => @editor.move(how, is_selecting)
     :go_to_doubt(is_forward) => if not @editor.go_to_doubt(is_forward) {

@@ -169,3 +169,25 @@ pub fn run_following(edit state: App, key: Key, command: Command, edit origins: 
 
   origins.replace_range(start, end, List<Size?>.filled(end - start + growth, none))
 }
+
+// Returns true if `key` isn't part of the edit that has put in the characters with no origin.
+pub fn starts_edit(state: App, previous: Key?, key: Key, origins: [Size?]) -> Bool {
+  if previous is some(:left | :right | :select) { return true }
+  if previous is some(:paste(letters)) and not letters.all(letter => letter.is_space) {
+    return true
+  }
+
+  var added = List<Char>()
+  for at, char in state.editor.passage.chars {
+    if origins[at] is none { added.push(char) }
+  }
+
+  // Spaces end an edit, unless they're taken straight back.
+  has_space = added.any(char => char is ' ' | '\n')
+  match key {
+    :delete => not added.is_empty()
+    :backspace | :letter(:space | :newline) => false
+    :paste(letters) => has_space and not letters.all(letter => letter.is_space)
+    else => has_space
+  }
+}

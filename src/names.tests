@@ -2,7 +2,7 @@
 import ./app { App, Command }
 import ./drafts {
   Bit, Drawn, Key, Letter, Letters, Removal, commands_of, draft, exported, go_after, letters_of,
-  opened, opened_drawn, places_in, press, pressed, put, remove, run_following, text_of,
+  opened, opened_drawn, places_in, press, pressed, put, remove, run_following, starts_edit, text_of,
 }
 import ./notation { is_above_or_below }
 import ./passage { Passage }
@@ -363,16 +363,16 @@ test "no keys join letters of different names, or part what's left of one" (
   var state = opened("ก+มี+" + bits.first_items(10).map(bit => bit.notation).join(""))
   go_after(edit state, "ก")
   var before = copy state.editor.passage, origins = places_in(before)
-  var parted = Set<Size>(), has_ended = false
+  var parted = Set<Size>(), previous: Key? = none
   for key in keys.first_items(30) {
     for command in commands_of(key) {
       // What's being typed counts as already in the text once its edit has ended.
-      if has_ended or (key is :delete and origins.any(origin => origin is none)) {
+      if starts_edit(state, previous, key, origins) {
         (before, origins) = (copy state.editor.passage, places_in(state.editor.passage))
         parted.clear()
       }
 
-      has_ended = key is :left | :right | :select | :paste(_) | :letter(:space | :newline)
+      previous = key
       run_following(edit state, key, command, edit origins)
       check_names(before, state.editor.passage, origins, edit parted)
     }

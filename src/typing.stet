@@ -52,9 +52,20 @@ fn Editor.type_over(edit self, from: Size, to: Size, typed: Passage) {
   remake(edit @passage, change, end)
   @put_caret(from + typed.size())
   has_changed = @end_step(step, change.end())
-  if @caret == change.end() and not typed.chars.any(gaps.is_space) {
-    (@open_edit, @is_typing) = (Frozen.of(change), has_changed)
+  if @caret == change.end() {
+    @open_edit = Frozen.of(change)
+    @is_typing = has_changed and not typed.chars.any(gaps.is_space)
   }
+}
+
+// A space ends its edit, but that's left open in case Backspace takes the space straight back.
+// Anything but that or another space has to call this first.
+pub fn Editor.settle_spaces(edit self) {
+  if @open_edit is some(open) and open.inserted.chars.any(gaps.is_space) { @open_edit = none }
+}
+
+fn is_only_spaces(typed: Passage) -> Bool {
+  typed.chars.all(gaps.is_space) and typed.decisions.all(decision => decision is :undecided)
 }
 
 // An edit can put a letter in front of a stray mark, and the caret mustn't be left between them.
@@ -77,6 +88,7 @@ pub fn Editor.type_text(edit self, text: Str) {
 
   typed = Passage.from_draft(text)
   if typed.decisions.any(decision => decision is not :undecided) { return @paste(typed) }
+  if not is_only_spaces(typed) { @settle_spaces() }
   (from, to) = @selection()
   @type_over(from, to, typed)
 }
@@ -107,33 +119,33 @@ pub fn Editor.delete_forward(edit self) {
   @type_over(from, end, Passage.from_marked([]))
 }
 
-// Pasting nothing is a cut, whose edit stays open for what's typed or pasted in its place.
 pub fn Editor.paste(edit self, inserted: Passage) {
-  spec selected = (old self).selection()
   claim @has_typed(old self, inserted.chars)
-  spec made = (old self).edit_with(selected.0, selected.1, inserted)
-  claim is_remade(
-    old @passage,
-    @passage,
-    made,
-    made.end() - inserted.chars.size + (selected.1 - selected.0),
-  )
+
+  if not is_only_spaces(inserted) { @settle_spaces() }
+  (from, to) = @selection()
+  @paste_over(from, to, inserted)
+}
+
+// A paste ends its edit, unless it's only spaces, or nothing at all. That's a cut, whose edit stays
+// open for what's typed or pasted in its place.
+fn Editor.paste_over(edit self, from: Size, to: Size, inserted: Passage) {
+  claim @has_put(old self, from, to, inserted.chars)
+  spec made = (old self).edit_with(from, to, inserted)
+  claim is_remade(old @passage, @passage, made, made.end() - inserted.chars.size + (to - from))
   claim if @open_edit is some(open) {
     open.value == made
       and @first_chars() == (old self).first_chars()
       and @first_decisions() == (old self).first_decisions()
   }
 
-  (from, to) = @selection()
   change = @edit_with(from, to, inserted)
   end = change.end() - inserted.size() + (to - from)
   step = @begin_step(change.from, end)
   remake(edit @passage, change, end)
   @put_caret(from + inserted.size())
   @end_step(step, change.end())
-  if @caret == change.end() and inserted == Passage.from_draft("") {
-    @open_edit = Frozen.of(change)
-  }
+  if @caret == change.end() and is_only_spaces(inserted) { @open_edit = Frozen.of(change) }
 }
 
 // The decisions at the selection's ends are about its neighbors, so they aren't copied.
