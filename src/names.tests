@@ -143,6 +143,45 @@ test "a mend stays joined to the letters that are typed again around it" {
   }
 }
 
+test "a mend stays in its name and before its split, when a space or punctuation follows it" {
+  for (typed, rest, divided) in [
+    ("ว วิวสวย", "| วิวสวย", " วิว|สวย"),
+    ("ว\nวิวสวย", "|\nวิวสวย", "\nวิว|สวย"),
+    ("ว, วิวสวย", ",| วิวสวย", ", วิว|สวย"),
+  ] {
+    var state = pressed("โรงแรม|บ้+า+น+ท+ะ+เ+ล+ด+า+ง^|", "<")
+    put(edit state, typed, is_pasted: each(false, true))
+    expect draft(state) == "โรงแรม|บ้+า+น+ท+ะ+เ+ล+ด+า+ว{rest}"
+    expect exported(state) == "โรงแรม|บ้านทะเลดาว{divided}"
+    while state.editor.undo() {}
+    expect draft(state) == "โรงแรม|บ้+า+น+ท+ะ+เ+ล+ด+า+ง|"
+  }
+}
+
+test "so does any other kind of mend, and punctuation in a name can still be typed again" {
+  for (notation, keys, typed, mended) in [
+    ("ด+า+ง^|", "<<<", "ดาว ดี", "ด+า+ว| ดี"),
+    ("ด+า+ว^|", "<<<", "ขาว. ดี", "ข+า+ว.| ดี"),
+    ("ด+ด+า+ว^|", "<<<<", "ดาว ดี", "ด+า+ว| ดี"),
+    ("ด+า+รี^|", "<", "\u{e35}\u{e48} ดี", "ด+า+รี่| ดี"),
+    ("ด+า+รี่^|", "<", " ดี", "ด+า+รี| ดี"),
+    ("กะรม^|", "<", "น ดี", "กะรน| ดี"),
+    ("เ+ท+บ+ฯ^|", "<<", "พฯ ดี", "เ+ท+พฯ| ดี"),
+    ("ก+ฯ^|", "<", "ฯลฯ ดี", "ก+ฯลฯ| ดี"),
+    ("ดี+ๆ+ดี^|", "<<<<<", "ดีๆดีมาก", "ดี+ๆ+ดี|มาก"),
+    ("บ้+า+ม+-+ด+า+ว^|", "<<<<<", "น-ดาว ดี", "บ้+า+น+-+ด+า+ว| ดี"),
+  ] {
+    var state = pressed(notation, keys)
+    put(edit state, typed, is_pasted: each(false, true))
+    expect draft(state) == mended
+  }
+}
+
+test "longer text before a space or punctuation still isn't a mend" {
+  expect draft(pressed("ด+า+ง^|", "<วดี ")) == "ด+าวดี |"
+  expect draft(pressed("ด+า+ง^|", "<วดี,")) == "ด+าวดี,|"
+}
+
 test "letters that are typed again keep their joins, and pass none on" {
   var state = hotel_after("โรงแรมบ้านทะเลดาว", each("<<<", "[[[", "[[[X"))
   put(edit state, "ดาวสวย", is_pasted: each(false, true))
