@@ -328,6 +328,48 @@ test "new text in place of anything but a name's inside gets no join, unless it'
   }
 }
 
+table Stop | text: Str {
+  space    | " "
+  newline  | "\n"
+  comma    | ","
+  period   | "."
+  quote    | "\""
+  repeat   | "ๆ"
+  so_on    | "ฯลฯ"
+}
+
+test "a mend that's followed by a space or punctuation is as if the caret had moved in between" (
+  drawn: Drawn,
+  mend: Letter,
+  stop: Stop,
+  rest: List<Letter>,
+  how: Removal,
+  is_pasted: Bool,
+  is_taken_back: Bool,
+) {
+  if mend.is_space { return }
+  (letters, original) = (letters_of(drawn), opened_drawn(drawn))
+  was = links(original, letters)
+  for from in 0..letters.size {
+    for to in from + 1..=letters.size {
+      if letters[from].is_space or was[from + 1..to].has(false) { break }
+      var state = copy original
+      remove(edit state, letters, from, to, how)
+      var moved = copy state
+      put(edit moved, mend.text, is_pasted)
+      press(edit moved, "←→")
+
+      // Letters that are typed again after the punctuation would keep their joins.
+      added = text_of(rest.filter(letter => not letters[from..to].has(letter)).first_items(3))
+      can_take_back = is_taken_back and not is_pasted and mend != letters[from]
+      after = stop.text + if can_take_back { "<{added}" } else { added }
+      put(edit moved, after, is_pasted)
+      put(edit state, mend.text + after, is_pasted)
+      expect draft(state) == draft(moved)
+    }
+  }
+}
+
 test "whatever is deleted and put back at once has the joins and splits that it had" (
   drawn: Drawn,
   how: Removal,
