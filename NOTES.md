@@ -1,11 +1,8 @@
 # Notes
 
 ## Open questions
-- **Should the export keep your joins as U+2060?** It has none, not even those that you typed or pasted, so a browser with its own Thai dictionary may still wrap inside a name. With them, taking out the break marks wouldn't give back the text.
-- **Should an undo after a save put the list's file back as it was?** A save only adds and removes words. So a dropped word comes back at the end, without its comment or a byte order mark that was before it. And if a name is saved and then undone or made longer, its line goes even if another editor had added it too.
-- **Where should a rescued draft go if the working folder can't be written?** It's printed, which loses it if the terminal has closed. Saving it beside the draft would need access to that whole folder.
-- **When is a new word that shares letters with the deleted ones "typed again"?** One letter in common, at either end, is taken for chance, so ดอย in place of ดาว gets no join. Two or more are taken as typed again, so ดารา there keeps ดา in the name. A first letter alone does count before a mend, or if it's all that was deleted.
-- **Is a letter and then a space still a mend?** It's longer than a single letter, so it gets no join. Likewise, text with a space that's put inside a name gets no join, even before the space.
+- **Is one letter that's only put in, with nothing deleted, a mend?** README.md has a mend take the place of something, so no. A missing letter that's typed inside a name and followed at once by a space gets no join, like any text with a space.
+- **Is an emoji or a dash closing punctuation?** The editor never adds a break before one, so it counts as that at a split and after a mend too. So -20% typed at a split leaves the split after the dash.
 
 ## Rules that must always hold
 1. A vowel or tone mark above or below a letter is never parted from it: not by a word boundary, a wrapped row, the caret or a break mark.
@@ -22,6 +19,7 @@
 
 ## Other rules
 - U+200B (zero width space) is never text: typed, pasted or loaded, it's a split by hand. Its opposite, U+2060 (word joiner), is a join by hand.
+- The export adds only U+200B. It has no U+2060, not even one that was typed or pasted.
 - A space always ends a word, and each part of a name that has one is learned by itself.
 - The likeliest reading leaves the fewest Thai letters outside listed words, then has the fewest words, and then has the longest words first. Unknown letters in a row are one word.
 - A rival reading has no more unknown letters and at most one more word, and has a listed word across one of the chosen boundaries. A compound isn't shaded just because its parts are words.
@@ -33,8 +31,11 @@
 - A word that's wider than the screen is cut between clusters.
 - Backspace takes off one mark at a time. Delete takes a letter with its marks.
 - A decision is removed when the letters on both sides of it are deleted in one go, unless they're typed or pasted again at once. A split inside replaced text comes back only if what's put back, at either end of the new text, includes the two letters after it, or is all that was deleted. The two ends count together for that, so ก|ล replaced by กมล is ก|มล. A split at either edge is always kept.
-- For splits and joins, one edit is all the deleting, cutting and typing at one place, up to a move, a correction, an undo, a typed space or the end of a paste. Delete starts a new edit if something has been typed. A letter is a letter with its marks.
-- Spaces and line breaks that are typed, or pasted by themselves, don't end an edit if Backspace takes them straight back. Any other command in between does, even a save. If they replaced a selection, it counts as deleted. For undo, the spaces and their Backspace are still separate steps.
+- For splits and joins, one edit is all the deleting, cutting and typing at one place, up to a move, a correction, an undo, a typed space, the end of a paste, or closing punctuation after a mend. Delete starts a new edit if something has been typed. A letter is a letter with its marks.
+- For joins, one letter in common with the deleted text, at either end, is chance, so ดอย in place of ดาว gets no join. Two or more are typed again, so ดารา there keeps ดา in the name. A first letter alone does count before a mend, or if it's all that was deleted.
+- A mend has no more than one new letter, in place of one letter or of part of one name. It may have letters that are typed again around it, or only change a letter's marks. Longer text with a space gets no join, even before the space.
+- A space, a line break or closing punctuation after a mend is put in as if the caret had moved first. But punctuation that was in the deleted text can still be typed again as part of the mend, and a join that's pasted there stands.
+- Spaces and line breaks that are typed, or pasted by themselves, don't end an edit if Backspace takes them straight back. Any other command in between does, even a save, and a mend with a new letter stays ended. If they replaced a selection, it counts as deleted. For undo, the spaces and their Backspace are still separate steps.
 - Text that's typed or pasted at a split goes after it, apart from a vowel or tone for the letter before, or letters that replace ones just deleted or cut before it. If the split follows a space or starts the text, it stays with the letter after it.
 - Either way, closing punctuation at the start of the new text goes before the split, and opening brackets and quotes at its end go after it. A split that Ctrl-K, a deletion, pasted text or a draft puts beside punctuation stands, also when that punctuation is deleted and typed again.
 - Closing punctuation is ๆ, ฯ, ฯลฯ, a period, …, `, ; : ! ? / %`, a closing bracket or quote, a dash, or a symbol such as ® or an emoji.
@@ -46,4 +47,5 @@
 - Undo takes back one correction, one paste, or the typing up to a space or a move.
 - A draft or a list that doesn't exist starts empty. One that isn't UTF-8 is refused, and so is one file that's named for two jobs. If that's through a link to a missing file, it's only noticed once the file exists.
 - A draft's byte order mark is dropped, so text that itself starts with U+FEFF is saved with one before it. If a draft has any CR LF, new line breaks are CR LF.
+- A save only adds and removes words in the list. So a dropped word that's brought back by an undo goes at the end, without its comment, and a name that's saved and then undone loses its line even if another editor added it too.
 - Saving asks before it overwrites another program's changes to the draft, and keeps such changes to the list. Exporting replaces its file without asking.

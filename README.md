@@ -19,7 +19,7 @@ Press Ctrl-Right twice, Ctrl-J, Ctrl-Right and Ctrl-J. Now บ้านทะเ
 | Ctrl-J or F2 | Joins the two words at the caret, and learns the name |
 | Ctrl-K or F3 | Splits at the caret, and learns an unknown name on either side |
 | Ctrl-N or F4 | Makes the selection, or the word at the caret, one name, and learns it |
-| Ctrl-R | Removes the split at the caret, or your decisions in the selection or the word |
+| Ctrl-R | Removes the `\|` at the caret, or else your decisions in the selection or the word |
 | Ctrl-D | Drops the word from your list |
 | Tab, Shift-Tab | Goes to the next or previous rival reading or unknown word |
 | Ctrl-Left, Ctrl-Right | Moves by words. Shift with any move selects |
@@ -36,9 +36,9 @@ A letter here is a letter with its marks. Deleting, cutting, typing and pasting 
 - After a deletion, the two letters that meet are joined only if they were in the same name.
 - What you put inside a name becomes part of it, unless it has a space or a line break. Then the name is in two parts, unless you take the spaces straight back with Backspace.
 - Letters that you delete and type again at once keep their joins, to each other and to the rest of the name.
-- A single new letter in place of part of one name is a mend, and stays joined to the rest.
+- A single new letter in place of part of one name is a mend, and stays joined to the rest, also when you go on with a space, a line break or closing punctuation.
 
-**The editor can't know where a name stops once you've replaced its start or end.** So anything longer than one letter gets no join there, and the list divides it, even if it happens to start or end with the letter that you deleted. Press Ctrl-J to make it part of the name. To keep a mend and go on typing after it, even a space, move the caret first.
+**The editor can't know where a name stops once you've replaced its start or end.** So anything longer than one letter gets no join there, and the list divides it, even if it happens to start or end with the letter that you deleted. Press Ctrl-J to make it part of the name. To keep a mend and go straight on with more letters, move the caret first.
 
 ## Editing at a split
 Punctuation that you type or paste at a split stays with its word: ๆ, ฯ, ฯลฯ, a period and closing punctuation go before the split, and opening brackets and quotes go after it. To break beside punctuation anyway, press Ctrl-K there. A split at either edge of the text that you replace is kept.
@@ -53,7 +53,7 @@ All three are UTF-8 text.
 - **The word list** has a word on each line. A line that starts with # is a comment, and so is anything after a tab. The sample has about 300 words, so use a full dictionary for real work.
 - **The export** is your text with U+200B between words, and no other change.
 
-If the terminal closes while there's unsaved work, your new names are saved, and the draft goes to `rescued-draft-N.txt` in the working folder.
+If the terminal closes while there's unsaved work, your new names are saved, and the draft goes to `rescued-draft-N.txt` in the working folder. The rescue needs a working folder that can be written.
 
 ## What's proved, and what's tested
 The proofs hold for any text and any word list. They're about calls that return, so that the editor doesn't crash is only tested. A *plain* letter is Thai or printable ASCII. Where other letters start and end comes from Unicode's tables, and is only tested.

@@ -116,6 +116,11 @@ pub fn remove(edit state: App, letters: [Letter], from: Size, to: Size, how: Rem
 
 pub type Letters = List<Letter> where 1 <= it.size <= 4
 
+// A single letter that has a space after it, which in place of part of one name is still a mend.
+pub fn starts_with_mend(added: [Letter]) -> Bool {
+  added is [first, second, ..] and not first.is_space and second.is_space
+}
+
 pub table Bit | notation: Str {
   joined      | "ก+"
   marked      | "มี+"

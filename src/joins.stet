@@ -1,10 +1,11 @@
 // Decides which letters are joined after an edit.
 //
 // A letter here is a cluster, and a name is a row of letters with a join between each two.
-part join_rules
+part join_rules, mends
 
 import ./gaps
 import ./passage { Decision, Passage }
+import ./thai
 
 // All that's been deleted at one place, and all that's been put there, by one key or by several.
 // The only decisions in `inserted` are those that came with it.

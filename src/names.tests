@@ -2,7 +2,8 @@
 import ./app { App, Command }
 import ./drafts {
   Bit, Drawn, Key, Letter, Letters, Removal, commands_of, draft, exported, go_after, letters_of,
-  opened, opened_drawn, places_in, press, pressed, put, remove, run_following, starts_edit, text_of,
+  opened, opened_drawn, places_in, press, pressed, put, starts_with_mend, remove, run_following,
+  starts_edit, text_of,
 }
 import ./notation { is_above_or_below }
 import ./passage { Passage }
@@ -280,7 +281,9 @@ test "whatever is put inside a name is joined from end to end, unless it has a s
 
       // Letters that are typed again keep their joins, even in text that has a space.
       if not has_space or not added.any(letter => letters[from..to].has(letter)) {
-        expect now[from..end + 1] == List.filled(added.size + 1, not has_space)
+        var expected = List.filled(added.size + 1, not has_space)
+        if from < to and starts_with_mend(added) { expected[0] = true }
+        expect now[from..end + 1] == expected
       }
     }
   }
@@ -310,6 +313,8 @@ test "new text in place of anything but a name's inside gets no join, unless it'
       is_in_one_name = was[from + 1..to].all(is_joined => is_joined)
       if added.size == 1 and not added[0].is_space and is_in_one_name {
         expected = [was[from], was[to]]
+      } else if starts_with_mend(added) and is_in_one_name {
+        expected[0] = was[from]
       }
 
       var state = copy original

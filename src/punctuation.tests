@@ -114,7 +114,14 @@ test "punctuation that's put at a split stays with its word, and no other text c
     }
   })
 
-  place = if keys == "<" or (keys.is_empty() and start != "ดี") {
+  // A single character in place of the letter is a mend, and closing punctuation then ends its
+  // edit.
+  is_mend = keys == "<" and sides.get(1) == :previous and added[0] is not :and_so_on
+  place = if is_mend and sides[0] is :next {
+    0
+  } else if is_mend {
+    1 + (sides[1..].find_where(side => side is not :previous) else sides.size - 1)
+  } else if keys == "<" or (keys.is_empty() and start != "ดี") {
     (sides.find_last_where(side => side is not :next) else -1) + 1
   } else {
     sides.find_where(side => side is not :previous) else sides.size

@@ -2,7 +2,8 @@
 import ./app { App }
 import ./drafts {
   Bit, Drawn, Key, Letter, Letters, Removal, commands_of, draft, exported, go_after, letters_of,
-  opened, opened_drawn, places_in, press, pressed, put, remove, run_following, starts_edit, text_of,
+  opened, opened_drawn, places_in, press, pressed, put, starts_with_mend, remove, run_following,
+  starts_edit, text_of,
 }
 import ./notation { is_above_or_below }
 import ./passage { Passage }
@@ -105,7 +106,13 @@ test "new text, or none, in place of any stretch leaves each split on its side" 
         expected[added.find_where(letter => letter is not :long_vowel) else added.size] = was[from]
       }
 
-      if from < to and was[to] { expected[added.size] = true }
+      is_mend = from < to
+        and starts_with_mend(added)
+        and not letters[from..to].any(letter => letter.is_space)
+        and drawn[from..to - 1].all(((_, tie)) => tie is :join | :also_join)
+      if from < to and was[to] {
+        expected[if is_mend { 1 } else { added.size }] = true
+      }
 
       var state = copy original
       remove(edit state, letters, from, to, how)

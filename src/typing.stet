@@ -35,11 +35,36 @@ fn remake(edit source: Passage, change: Edit, end: Size) {
   joins.carry(edit source, change)
 }
 
+// The same, but a mend is an edit by itself if a space or closing punctuation follows it.
+fn make(edit source: Passage, change: Edit, end: Size) {
+  claim is_made(old source, source, change, end)
+
+  size = joins.mend_size(source.chars, change) else return remake(edit source, change, end)
+  mend = mend_in(change, size)
+  remake(edit source, mend, end)
+  remake(edit source, rest_of(change, size, source), mend.end())
+}
+
+fn mend_in(change: Edit, size: Size) -> Edit {
+  var inserted = change.inserted.slice(0, size)
+  inserted.decide(size, :undecided)
+  Edit { ..change, inserted }
+}
+
+fn rest_of(change: Edit, size: Size, mended: Passage) -> Edit {
+  from = change.from + size
+  Edit {
+    from,
+    removed: mended.slice(from, from),
+    inserted: change.inserted.slice(size, change.inserted.size()),
+  }
+}
+
 // Keys that type and delete at one place make up a single step.
 fn Editor.type_over(edit self, from: Size, to: Size, typed: Passage) {
   claim @has_put(old self, from, to, typed.chars)
   spec made = (old self).edit_with(from, to, typed)
-  claim is_remade(old @passage, @passage, made, made.end() - typed.chars.size + (to - from))
+  claim is_made(old @passage, @passage, made, made.end() - typed.chars.size + (to - from))
   claim if @open_edit is some(open) {
     open.value == made
       and @first_chars() == (old self).first_chars()
@@ -49,7 +74,7 @@ fn Editor.type_over(edit self, from: Size, to: Size, typed: Passage) {
   change = @edit_with(from, to, typed)
   end = change.end() - typed.size() + (to - from)
   step = @continue_step(change.from, end)
-  remake(edit @passage, change, end)
+  make(edit @passage, change, end)
   @put_caret(from + typed.size())
   has_changed = @end_step(step, change.end())
   if @caret == change.end() {
@@ -62,6 +87,26 @@ fn Editor.type_over(edit self, from: Size, to: Size, typed: Passage) {
 // Anything but that or another space has to call this first.
 pub fn Editor.settle_spaces(edit self) {
   if @open_edit is some(open) and open.inserted.chars.any(gaps.is_space) { @open_edit = none }
+}
+
+// Closes the open edit if this text isn't part of it. So Backspace doesn't reopen a mend that a
+// space or punctuation has ended, unless she may be typing the deleted text again.
+fn Editor.settle_before(edit self, typed: Passage) {
+  if not is_only_spaces(typed) { @settle_spaces() }
+  open = @open_edit else return
+  (some(last), some(next)) = (open.inserted.chars.last(), typed.chars.first()) else return
+  if not joins.ends_mend(last, next) or open.removed.chars.has(next) { return }
+  has_new_letter = if open.removed.chars.strip_prefix(open.inserted.chars) is some(rest) {
+    rest is [char, ..] and thai.is_mark(char)
+  } else {
+    true
+  }
+
+  if has_new_letter
+      and joins.mend_size(@passage.chars, @edit_with(@caret, @caret, typed))
+        == open.inserted.size() {
+    @open_edit = none
+  }
 }
 
 fn is_only_spaces(typed: Passage) -> Bool {
@@ -88,7 +133,7 @@ pub fn Editor.type_text(edit self, text: Str) {
 
   typed = Passage.from_draft(text)
   if typed.decisions.any(decision => decision is not :undecided) { return @paste(typed) }
-  if not is_only_spaces(typed) { @settle_spaces() }
+  @settle_before(typed)
   (from, to) = @selection()
   @type_over(from, to, typed)
 }
@@ -122,7 +167,7 @@ pub fn Editor.delete_forward(edit self) {
 pub fn Editor.paste(edit self, inserted: Passage) {
   claim @has_typed(old self, inserted.chars)
 
-  if not is_only_spaces(inserted) { @settle_spaces() }
+  @settle_before(inserted)
   (from, to) = @selection()
   @paste_over(from, to, inserted)
 }
@@ -132,7 +177,7 @@ pub fn Editor.paste(edit self, inserted: Passage) {
 fn Editor.paste_over(edit self, from: Size, to: Size, inserted: Passage) {
   claim @has_put(old self, from, to, inserted.chars)
   spec made = (old self).edit_with(from, to, inserted)
-  claim is_remade(old @passage, @passage, made, made.end() - inserted.chars.size + (to - from))
+  claim is_made(old @passage, @passage, made, made.end() - inserted.chars.size + (to - from))
   claim if @open_edit is some(open) {
     open.value == made
       and @first_chars() == (old self).first_chars()
@@ -142,7 +187,7 @@ fn Editor.paste_over(edit self, from: Size, to: Size, inserted: Passage) {
   change = @edit_with(from, to, inserted)
   end = change.end() - inserted.size() + (to - from)
   step = @begin_step(change.from, end)
-  remake(edit @passage, change, end)
+  make(edit @passage, change, end)
   @put_caret(from + inserted.size())
   @end_step(step, change.end())
   if @caret == change.end() and is_only_spaces(inserted) { @open_edit = Frozen.of(change) }

@@ -52,6 +52,17 @@ spec fn is_remade(was: Passage, now: Passage, change: Edit, end: Int) -> Bool {
     and joins.are_settled(now.chars, change, now.decisions[from..new_end + 1])
 }
 
+// The same, or else a mend and what follows it are made one after the other.
+spec fn is_made(was: Passage, now: Passage, change: Edit, end: Int) -> Bool {
+  is_remade(was, now, change, end) or any size: Size {
+    any mended: Passage {
+      joins.may_end_mend(was.chars, change, size)
+        and is_remade(was, mended, mend_in(change, size), end)
+        and is_remade(mended, now, rest_of(change, size, mended), change.from + size)
+    }
+  }
+}
+
 // The caret is at this gap, or past nothing but marks that belong to the letter before it.
 spec fn Editor.is_caret_after(self, at: Int) -> Bool {
   at <= @caret <= @passage.chars.size
