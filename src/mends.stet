@@ -39,6 +39,15 @@ pub fn mend_size(chars: [Char], change: Edit) -> Size? {
 
   Edit { from, removed, inserted } = change
   if removed.size() == 0 or removed.chars == inserted.chars { return none }
+
+  // This keeps keys quick after a long text is deleted. What's too far in to have been typed again
+  // has to be part of one name.
+  reach = inserted.size()
+  if 2 * reach < removed.size()
+      and removed.chars[reach..removed.size() - reach].any(gaps.is_space) {
+    return none
+  }
+
   before = chars[..from].last_items(1)
   now = before + inserted.chars
   if not any at in 1..now.size { ends_mend(now[at - 1], now[at]) } { return none }
