@@ -14,6 +14,12 @@ type Change {
   suffix: Size,
   is_edge: List<Bool>,
 }
+  claim @prefix == @removed.chars.common_prefix(@typed.chars).size
+  claim @suffix == @removed.chars.common_suffix(@typed.chars).size
+  claim @is_edge.size == @typed.chars.size + 1 and @is_edge[0] and @is_edge[@typed.chars.size]
+  claim every at in 1..@typed.chars.size {
+    if gaps.is_plain_edge(@typed.chars, at) { @is_edge[at] }
+  }
 
 fn Change.new(previous: Char?, take removed: Passage, take typed: Passage) -> Change {
   prefix = removed.chars.common_prefix(typed.chars).size
@@ -35,12 +41,18 @@ fn Change.goes_with_previous(self, at: Size) -> Bool {
   thai.needs_letter_before(char)
     or gaps.closes(before, char)
     or thai.is_middle_of_sign([before] + @typed.chars[at..].first_items(2), 1)
-    or not @is_edge[at]
+    or not (@is_edge[at] or gaps.opens(before, char))
 }
 
 // A split stays with the letter before it, along with any vowel, tone or closing punctuation that's
 // added to that.
 fn Change.keep_with_previous(self, at: Size) -> Size {
+  require at <= @typed.chars.size
+  claim at <= result <= @typed.chars.size and not closes_at(@previous, @typed.chars, result)
+  claim every passed in at..result {
+    may_go_before(@previous, @typed.chars, passed) and not opens_at(@previous, @typed.chars, passed)
+  }
+
   var place = at
   while place < @typed.size() and @goes_with_previous(place) { place += 1 }
   place
@@ -48,6 +60,12 @@ fn Change.keep_with_previous(self, at: Size) -> Size {
 
 // A split stays with the letter after it, along with any opening punctuation that's added to that.
 fn Change.keep_with_next(self, at: Size) -> Size {
+  require at <= @typed.chars.size
+  claim result <= at and not opens_at(@previous, @typed.chars, result - 1)
+  claim every passed in result..at {
+    opens_at(@previous, @typed.chars, passed) and not closes_at(@previous, @typed.chars, passed)
+  }
+
   var place = at
   while place > 0 and gaps.opens(@char_before(place - 1), @typed.chars[place - 1]) { place -= 1 }
   place
@@ -61,6 +79,13 @@ fn Change.after_insertion(self, at: Size) -> Size {
 
 // Returns where a split goes that was just before the old text.
 fn Change.place_of_first(self) -> Size {
+  claim result <= @typed.chars.size
+  claim if @typed.chars == @removed.chars { result == 0 }
+  claim if @prefix == 0 and @suffix == 0 { parts_no_punctuation(@previous, @typed.chars, result) }
+  claim if @previous is some(char) and not gaps.is_space(char) {
+    every passed in 0..result { may_go_before(@previous, @typed.chars, passed) }
+  }
+
   if @prefix > 0 { return 0 }
   is_insertion =
     @removed.size() == 0 or (@suffix == @removed.size() and not @brings_join(@from_end(0)))
@@ -69,6 +94,13 @@ fn Change.place_of_first(self) -> Size {
 
 // The same, for one that was just after it.
 fn Change.place_of_last(self) -> Size {
+  require @removed.chars.size > 0
+  claim result <= @typed.chars.size
+  claim if @typed.chars == @removed.chars { result == @typed.chars.size }
+  claim if @prefix == 0 and @suffix == 0 { parts_no_punctuation(@previous, @typed.chars, result) }
+  claim @removed.chars.is_prefix_of(@typed.chars)
+    or every passed in result..@typed.chars.size { opens_at(@previous, @typed.chars, passed) }
+
   end = @removed.size()
   if @prefix == end and not @brings_join(end) { return @after_insertion(end) }
   if @suffix > 0 { @typed.size() } else { @keep_with_next(@typed.size()) }
@@ -83,6 +115,16 @@ fn Change.two_letters_on(self, at: Size) -> Size? {
 // Returns where the splits inside the old text come back. A new word can share a letter or two with
 // the old one by chance, so it takes the two letters after the split, or all that was deleted.
 fn Change.places_of_inner(self) -> List<Size> {
+  claim if @prefix == 0 and @suffix == 0 { result.size == 0 }
+  claim if @typed.chars == @removed.chars {
+    every at in 0..@typed.chars.size + 1 {
+      result.has(at)
+        == (0 < at < @typed.chars.size
+          and @removed.decisions[at] is :split
+          and not @brings_join(at))
+    }
+  }
+
   end = @removed.size()
 
   // A letter that's lost or gained a mark hasn't been put back.
@@ -92,7 +134,15 @@ fn Change.places_of_inner(self) -> List<Size> {
   is_all_back = end <= @typed.size() and end - kept <= @suffix
 
   var places = List<Size>()
+  prove if @typed.chars == @removed.chars { @prefix == end and @suffix == end and kept == end }
   for at in 1..end {
+    invariant if @typed.chars == @removed.chars {
+      every gap in 0..end + 1 {
+        places.has(gap)
+          == (0 < gap < at and @removed.decisions[gap] is :split and not @brings_join(gap))
+      }
+    }
+
     if @removed.decisions[at] is not :split { continue }
     place = if at < kept and @two_letters_on(at) is some(next) and next <= kept {
       at
@@ -122,6 +172,10 @@ spec fn opens_at(previous: Char?, chars: [Char], at: Int) -> Bool {
 
 spec fn closes_at(previous: Char?, chars: [Char], at: Int) -> Bool {
   0 <= at < chars.size and gaps.closes(char_before(previous, chars, at), chars[at])
+}
+
+spec fn parts_no_punctuation(previous: Char?, chars: [Char], at: Int) -> Bool {
+  not closes_at(previous, chars, at) and not opens_at(previous, chars, at - 1)
 }
 
 // A vowel or tone, closing punctuation, the ล of ฯลฯ, or the rest of a cluster such as an emoji.
@@ -175,9 +229,7 @@ pub spec fn keeps_splits(
   is_punctuation_kept = if is_all_new {
     every at, decision in now {
       if decision is :split and typed.decisions[at] is not :split {
-        not closes_at(previous, typed.chars, at)
-          and not (opens_at(previous, typed.chars, at - 1)
-            and gaps.cluster_edges(typed.chars)[at - 1])
+        parts_no_punctuation(previous, typed.chars, at)
       }
     }
   }
@@ -228,7 +280,15 @@ pub fn retype(edit source: Passage, from: Size, to: Size, typed: Passage) {
   var piece = copy typed
   if source.decisions[from..to + 1].has(:split) {
     change = Change(source.chars[..from].last(), source.slice(from, to), typed)
-    for place in change.places_of_inner() { piece.decide(place, :split) }
+    places = change.places_of_inner()
+    for index, place in places {
+      invariant piece.chars == typed.chars and every at, decision in piece.decisions {
+        decision == if places[..index].has(at) { :split } else { typed.decisions[at] }
+      }
+
+      piece.decide(place, :split)
+    }
+
     if source.decisions[from] is :split { piece.decide(change.place_of_first(), :split) }
     if from < to and source.decisions[to] is :split { piece.decide(change.place_of_last(), :split) }
   }

@@ -40,24 +40,16 @@ fn make(edit source: Passage, change: Edit, end: Size) {
   claim is_made(old source, source, change, end)
 
   size = joins.mend_size(source.chars, change) else return remake(edit source, change, end)
-  mend = mend_in(change, size)
+  var mend = Edit { ..change, inserted: change.inserted.slice(0, size) }
+  mend.inserted.decide(size, :undecided)
   remake(edit source, mend, end)
-  remake(edit source, rest_of(change, size, source), mend.end())
-}
+  spec mended = source
 
-fn mend_in(change: Edit, size: Size) -> Edit {
-  var inserted = change.inserted.slice(0, size)
-  inserted.decide(size, :undecided)
-  Edit { ..change, inserted }
-}
-
-fn rest_of(change: Edit, size: Size, mended: Passage) -> Edit {
-  from = change.from + size
-  Edit {
-    from,
-    removed: mended.slice(from, from),
-    inserted: change.inserted.slice(size, change.inserted.size()),
-  }
+  from = mend.end()
+  inserted = change.inserted.slice(size, change.inserted.size())
+  rest = Edit { from, removed: source.slice(from, from), inserted }
+  remake(edit source, rest, from)
+  prove is_made_in_two(old source, mended, source, change, mend, rest, end)
 }
 
 // Keys that type and delete at one place make up a single step.

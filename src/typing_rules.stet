@@ -52,13 +52,35 @@ spec fn is_remade(was: Passage, now: Passage, change: Edit, end: Int) -> Bool {
     and joins.are_settled(now.chars, change, now.decisions[from..new_end + 1])
 }
 
-// The same, or else a mend and what follows it are made one after the other.
+// `change` is cut before a space or closing punctuation, and its parts are made one after the
+// other.
+spec fn is_made_in_two(
+  was: Passage,
+  mended: Passage,
+  now: Passage,
+  change: Edit,
+  mend: Edit,
+  rest: Edit,
+  end: Int,
+) -> Bool {
+  (size, whole) = (mend.inserted.chars.size, change.inserted)
+  joins.may_end_mend(was.chars, change, size)
+    and mend.from == change.from
+    and mend.removed == change.removed
+    and mend.inserted.chars == whole.chars[..size]
+    and mend.inserted.decisions == whole.decisions[..size] + [:undecided]
+    and is_remade(was, mended, mend, end)
+    and rest.from == change.from + size
+    and rest.removed.decisions == [mended.decisions[rest.from]]
+    and rest.inserted.chars == whole.chars[size..]
+    and rest.inserted.decisions == whole.decisions[size..]
+    and is_remade(mended, now, rest, rest.from)
+}
+
 spec fn is_made(was: Passage, now: Passage, change: Edit, end: Int) -> Bool {
-  is_remade(was, now, change, end) or any size: Size {
-    any mended: Passage {
-      joins.may_end_mend(was.chars, change, size)
-        and is_remade(was, mended, mend_in(change, size), end)
-        and is_remade(mended, now, rest_of(change, size, mended), change.from + size)
+  is_remade(was, now, change, end) or any mended: Passage {
+    any mend: Edit {
+      any rest: Edit { is_made_in_two(was, mended, now, change, mend, rest, end) }
     }
   }
 }
