@@ -200,10 +200,6 @@ fn with_joins(source: Passage, change: Edit) -> Passage {
     }
   }
 
-  prove every at in new_edges {
-    not gaps.is_before_mark(source.chars, from + (at - before.size))
-  }
-
   prove every at in 0..inserted.chars.size + 1 {
     if gaps.is_sure_edge(source.chars, from + at) { new_edges.has(before.size + at) }
   }

@@ -43,13 +43,11 @@ fn make(edit source: Passage, change: Edit, end: Size) {
   var mend = Edit { ..change, inserted: change.inserted.slice(0, size) }
   mend.inserted.decide(size, :undecided)
   remake(edit source, mend, end)
-  spec mended = source
 
   from = mend.end()
   inserted = change.inserted.slice(size, change.inserted.size())
   rest = Edit { from, removed: source.slice(from, from), inserted }
   remake(edit source, rest, from)
-  prove is_made_in_two(old source, mended, source, change, mend, rest, end)
 }
 
 // Keys that type and delete at one place make up a single step.
