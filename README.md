@@ -71,8 +71,9 @@ The proofs hold for any text and any word list. They're about calls that return,
 - The caret and the selection's ends are never brought between a letter and its mark.
 - An edit leaves the splits and joins outside it between the same letters.
 
-**Proved about the functions that edit and correct.** That each command calls the right one is only tested.
-- An edit keeps a split at either of its edges, and makes none where the old and the new text had none. Which side of the new text the split goes to is proved for the usual cases. It's only tested after a space, before a typed vowel or tone, and when all that was deleted is typed again first.
+**Proved about the functions that edit and correct.** That each command calls the right one is only tested. A mend and the space or punctuation after it count as two edits here, and what counts as a mend is only tested.
+- An edit keeps a split at either of its edges, and makes none where the old and the new text had none. Which side of the new text the split goes to is proved for the usual cases. It's only tested after a space, around a typed vowel or tone or a letter that isn't plain, and when all that was deleted is typed again first.
+- An edit leaves no split just before closing punctuation in its new text, or just after opening punctuation there, unless it came with that text. That's only tested if the new text starts or ends as the deleted text did. Which characters open and close, and that ฯลฯ moves whole, are only tested.
 - In plain text, an edit never joins a neighbor that wasn't joined to the old letters. It puts the letters on either side in one name only if they were in one, unless pasted text brings joins of its own. Text with no space that's put inside a name gets a join at every gap that has no split.
 - Plain text that's deleted and put back in one edit gets its splits and joins back, unless the pasted text has a join where there was a split, or the reverse. When an edit ends is only tested.
 - Ctrl-K sets a split at the caret and changes no other decision. Between plain letters, Ctrl-J with nothing selected sets a join there and removes no other split, and Ctrl-N makes the selection one word. That Ctrl-J and Ctrl-N aren't refused, and that Ctrl-N adds no break beside punctuation, is only tested.
@@ -86,7 +87,9 @@ The proofs hold for any text and any word list. They're about calls that return,
 - Which reading is chosen and which stretches are shaded, against a model that tries every way to cut a short run.
 - That the screen, which reads a paragraph at a time, divides the text where the export does, on random texts.
 - Undo and redo, Ctrl-R, and scrolling, by examples and on random sessions.
-- Mends, new words at an end of a name, and text that's only partly typed again, by examples and on random drafts.
+- Mends, new words at an end of a name, and the splits and joins of text that's only partly typed again, by examples and on random drafts.
+- That spaces which are taken straight back change no split or join, by examples and on random sessions.
+- That ฯลฯ is read as ฯ is, on random texts and lists.
 - Learning names and what a save does to the list's file, by examples and on random sessions.
 - A save with a failing disk or a power cut, in a simulation. The dialogs, two editors that share a list, and the rescue, by examples.
 - The built program on a 5 MB draft with a list of 2 MB, where a key takes about 25 ms. A paragraph is read again at each key, so a single one of 20,000 words takes half a second.
