@@ -87,6 +87,9 @@ fn Change.place_of_first(self) -> Size {
   }
 
   if @prefix > 0 { return 0 }
+
+  // A stray mark that's left by a deletion is part of the edit, but it hasn't been added.
+  if @suffix == @typed.size() and @typed.chars.all(thai.is_mark) { return 0 }
   is_insertion =
     @removed.size() == 0 or (@suffix == @removed.size() and not @brings_join(@from_end(0)))
   if is_insertion { @after_insertion(0) } else { @keep_with_previous(0) }

@@ -28,6 +28,11 @@ test "mending the letters on both sides of a split, one after the other, keeps i
   expect after_keys("ก+มี|ง", "ก", ">ง>") == "ก+ง|"
 }
 
+test "a split doesn't move past a stray mark that a deletion brings up to it" {
+  expect draft(pressed("ก^|ง|\n\u{e48}ก", ">>")) == "ก|\u{e48}ก"
+  expect draft(pressed("ก^|ง|\n\u{e48}ก", ">>><")) == "ก|"
+}
+
 test "a join that comes with pasted text stands over a split in the text that it replaces" {
   var state = opened("ป่า|ตอง")
   state.run(:select_all)
