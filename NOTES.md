@@ -35,7 +35,7 @@
 - For joins, one letter in common with the deleted text, at either end, is chance, so ดอย in place of ดาว gets no join. Two or more are typed again, so ดารา there keeps ดา in the name. A first letter alone does count before a mend, or if it's all that was deleted.
 - A mend has no more than one new letter, in place of one letter or of part of one name. It may have letters that are typed again around it, or only change a letter's marks. Longer text with a space gets no join, even before the space.
 - A space, a line break or closing punctuation after a mend is put in as if the caret had moved first. But punctuation that was in the deleted text can still be typed again as part of the mend, and a join that's pasted there stands.
-- Spaces and line breaks that are typed, or pasted by themselves, don't end an edit if Backspace takes them straight back. Any other command in between does, even a save, and a mend with a new letter stays ended. If they replaced a selection, it counts as deleted. For undo, the spaces and their Backspace are still separate steps.
+- Spaces and line breaks that are typed, or pasted by themselves, don't end an edit if Backspace takes them straight back. Any other command in between does, even a save, and a mend that has changed a letter stays ended. If they replaced a selection, it counts as deleted. For undo, the spaces and their Backspace are still separate steps.
 - Text that's typed or pasted at a split goes after it, apart from a vowel or tone for the letter before, or letters that replace ones just deleted or cut before it. If the split follows a space or starts the text, it stays with the letter after it.
 - Either way, closing punctuation at the start of the new text goes before the split, and opening brackets and quotes at its end go after it. A split that Ctrl-K, a deletion, pasted text or a draft puts beside punctuation stands, also when that punctuation is deleted and typed again.
 - Closing punctuation is ๆ, ฯ, ฯลฯ, a period, …, `, ; : ! ? / %`, a closing bracket or quote, a dash, or a symbol such as ® or an emoji.

@@ -175,8 +175,14 @@ pub fn run_following(edit state: App, key: Key, command: Command, edit origins: 
   origins.replace_range(start, end, List<Size?>.filled(end - start + growth, none))
 }
 
-// Returns true if `key` isn't part of the edit that has put in the characters with no origin.
-pub fn starts_edit(state: App, previous: Key?, key: Key, origins: [Size?]) -> Bool {
+// Returns true if `key` isn't part of the edit that's been made to `before`.
+pub fn starts_edit(
+  edit state: App,
+  before: Passage,
+  previous: Key?,
+  key: Key,
+  origins: [Size?],
+) -> Bool {
   if previous is some(:left | :right | :select) { return true }
   if previous is some(:paste(letters)) and not letters.all(letter => letter.is_space) {
     return true
@@ -189,6 +195,15 @@ pub fn starts_edit(state: App, previous: Key?, key: Key, origins: [Size?]) -> Bo
 
   // Spaces end an edit, unless they're taken straight back.
   has_space = added.any(char => char is ' ' | '\n')
+
+  // After a mend they end it for good. This doesn't know a mend from other replacements, so it ends
+  // them all with a command that changes nothing.
+  has_deleted = origins.size - added.size < before.size()
+  if has_space and has_deleted and added.any(char => char is not (' ' | '\n')) {
+    state.run(:toggle_dividers)
+    return true
+  }
+
   match key {
     :delete => not added.is_empty()
     :backspace | :letter(:space | :newline) => false

@@ -453,7 +453,7 @@ test "no keys join letters of different names, or part what's left of one" (
   for key in keys.first_items(30) {
     for command in commands_of(key) {
       // What's being typed counts as already in the text once its edit has ended.
-      if starts_edit(state, previous, key, origins) {
+      if starts_edit(edit state, before, previous, key, origins) {
         (before, origins) = (copy state.editor.passage, places_in(state.editor.passage))
         parted.clear()
       }

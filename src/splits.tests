@@ -33,6 +33,10 @@ test "a split doesn't move past a stray mark that a deletion brings up to it" {
   expect draft(pressed("ก^|ง|\n\u{e48}ก", ">>><")) == "ก|"
 }
 
+test "a stray space doesn't end the edit of a letter that's typed again with more after it" {
+  expect draft(pressed("ก^|ง", "<กง <<<")) == "|ง"
+}
+
 test "a join that comes with pasted text stands over a split in the text that it replaces" {
   var state = opened("ป่า|ตอง")
   state.run(:select_all)
@@ -231,7 +235,7 @@ test "no keys make a split, move one past a letter, or remove one beside a lette
   for key in keys.first_items(30) {
     for command in commands_of(key) {
       // What's being typed counts as already in the text once its edit has ended.
-      if starts_edit(state, previous, key, origins) {
+      if starts_edit(edit state, before, previous, key, origins) {
         (before, origins) = (copy state.editor.passage, places_in(state.editor.passage))
       }
 

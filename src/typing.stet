@@ -86,13 +86,12 @@ fn Editor.settle_before(edit self, typed: Passage) {
   open = @open_edit else return
   (some(last), some(next)) = (open.inserted.chars.last(), typed.chars.first()) else return
   if not joins.ends_mend(last, next) or open.removed.chars.has(next) { return }
-  has_new_letter = if open.removed.chars.strip_prefix(open.inserted.chars) is some(rest) {
-    rest is [char, ..] and thai.is_mark(char)
-  } else {
-    true
-  }
 
-  if has_new_letter
+  // No letter has changed if she's only typed less than she deleted, or all of it and more.
+  shared = open.removed.chars.common_prefix(open.inserted.chars).size
+  differing =
+    open.removed.chars[shared..].first_items(1) + open.inserted.chars[shared..].first_items(1)
+  if (differing.size == 2 or differing.any(thai.is_mark))
       and joins.mend_size(@passage.chars, @edit_with(@caret, @caret, typed))
         == open.inserted.size() {
     @open_edit = none
