@@ -21,6 +21,15 @@ fn is_mend(was: [Bool], removed: [[Char]], inserted: [[Char]]) -> Bool {
     and not (replaced + added).any(letter => letter.any(gaps.is_space))
 }
 
+// Returns false if the edit has only typed the start of what it deleted, or all of it with more
+// letters before or after.
+pub fn changes_letter(change: Edit) -> Bool {
+  (was, now) = (change.removed.chars, change.inserted.chars)
+  shared = was.common_prefix(now).size
+  differing = was[shared..].first_items(1) + now[shared..].first_items(1)
+  (differing.size == 2 or differing.any(thai.is_mark)) and not now.ends_with(was)
+}
+
 // The edit replaced something, and has a space or closing punctuation at this gap of its new text.
 pub spec fn may_end_mend(chars: [Char], change: Edit, at: Int) -> Bool {
   inserted = change.inserted.chars

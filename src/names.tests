@@ -109,6 +109,12 @@ test "a stray space doesn't stop deleted letters from being typed again" {
   expect draft(hotel_after("โรงแรมบ้านทะเลดาว", each("<<< <ดาว", "<<<ด <าว"))) == draft(hotel())
 }
 
+test "a second stray space doesn't end the edit, though the first was typed again" {
+  for (notation, keys) in [("ด+า+ง| ^ดี", "<<ว"), ("มี^|\n\u{e48}", ">")] {
+    expect draft(pressed(notation, keys + each(" \n<<", "\n <<"))) == draft(pressed(notation, keys))
+  }
+}
+
 test "a new word in place of the end of a name gets no join" {
   var state = hotel_after("โรงแรมบ้านทะเลดาว", each("<<<", "[[[", "[[[X"))
   put(edit state, "ทรายมีวิว", is_pasted: each(false, true))

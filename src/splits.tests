@@ -33,8 +33,10 @@ test "a split doesn't move past a stray mark that a deletion brings up to it" {
   expect draft(pressed("ก^|ง|\n\u{e48}ก", ">>><")) == "ก|"
 }
 
-test "a stray space doesn't end the edit of a letter that's typed again with more after it" {
+test "a stray space doesn't end the edit of a letter that's typed again with more beside it" {
   expect draft(pressed("ก^|ง", "<กง <<<")) == "|ง"
+  expect draft(pressed("ก ^|ง", ">มง <<<")) == "ก |"
+  expect draft(pressed("ก\n^|\u{e48}", "b <<<")) == "ก\n|"
 }
 
 test "a join that comes with pasted text stands over a split in the text that it replaces" {

@@ -85,13 +85,10 @@ fn Editor.settle_before(edit self, typed: Passage) {
   if not is_only_spaces(typed) { @settle_spaces() }
   open = @open_edit else return
   (some(last), some(next)) = (open.inserted.chars.last(), typed.chars.first()) else return
-  if not joins.ends_mend(last, next) or open.removed.chars.has(next) { return }
-
-  // No letter has changed if she's only typed less than she deleted, or all of it and more.
-  shared = open.removed.chars.common_prefix(open.inserted.chars).size
-  differing =
-    open.removed.chars[shared..].first_items(1) + open.inserted.chars[shared..].first_items(1)
-  if (differing.size == 2 or differing.any(thai.is_mark))
+  if joins.ends_mend(last, next)
+      and not gaps.is_space(last)
+      and not open.removed.chars.has(next)
+      and joins.changes_letter(open.value)
       and joins.mend_size(@passage.chars, @edit_with(@caret, @caret, typed))
         == open.inserted.size() {
     @open_edit = none
