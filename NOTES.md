@@ -1,8 +1,9 @@
 # Notes
 
 ## Open questions
-- **Is one letter that's only put in, with nothing deleted, a mend?** README.md has a mend take the place of something, so no. A missing letter that's typed inside a name and followed at once by a space gets no join, like any text with a space.
-- **Is an emoji or a dash closing punctuation?** The editor never adds a break before one, so it counts as that at a split and after a mend too. So -20% typed at a split leaves the split after the dash.
+- **Should Ctrl-J on a selection take spaces too?** The ticket only names Ctrl-N, so no. Ctrl-J still refuses a selection with a space, and only learns Thai that isn't listed yet.
+- **Should a name that fits be kept whole when it overlaps others, and together they don't fit?** The ticket counts them as one long name, so no. That wraps like other text, even inside the shorter name.
+- **How should the list hold a name that starts with #?** Such a line is a comment, so it can't. Ctrl-N joins the name's parts, and says that it wasn't added.
 
 ## Rules that must always hold
 1. A vowel or tone mark above or below a letter is never parted from it: not by a word boundary, a wrapped row, the caret or a break mark.
@@ -16,15 +17,23 @@
 9. What's left of a joined name after an edit stays whole, and so does whatever I put inside it with no space or split.
 10. Punctuation that I add at a split stays with its word.
 11. Spaces that I type and take straight back change none of my splits and joins.
+12. A found name stays on one line: on the page it's inside one span, with no `<wbr>`, and on the screen it's in one row if it fits.
+13. Taking the tags out of the page and undoing the three escapes gives back exactly what I typed.
 
 ## Other rules
 - U+200B (zero width space) is never text: typed, pasted or loaded, it's a split by hand. Its opposite, U+2060 (word joiner), is a join by hand.
 - The export adds only U+200B. It has no U+2060, not even one that was typed or pasted.
-- A space always ends a word, and each part of a name that has one is learned by itself.
+- A space always ends a word for moves, Ctrl-W and editing, even in a found name.
+- A line of the list holds a name if its comment is just `name`, with any blanks around that. Each part of a name counts as a listed word. A word's line and a name's line are added and dropped separately.
+- A name is found wherever the text spells it, from the start of a word to the end of one, unless my split divides one of its parts. Any run of spaces matches any other. A tab is a space, but a line break and a no-break space aren't.
+- For wrapping and for the page, names that overlap count as one long name, and names that only touch don't. One that's wider than the screen wraps like other text. Punctuation beside a name goes to another row if only the name fits.
+- The caret is in a found name if it's between two of its characters, or if the word at the caret is part of it. Of several, the status line and Ctrl-D take the one that starts first, and then the longest. Shading and its message come before a name's color and message.
+- Ctrl-D drops just the name's line if the caret is in a found name, or if the selection spells a name, with any spaces around it. Otherwise it drops the word's line, and refuses a word that's only listed as part of a name.
 - The likeliest reading leaves the fewest Thai letters outside listed words, then has the fewest words, and then has the longest words first. Unknown letters in a row are one word.
 - A rival reading has no more unknown letters and at most one more word, and has a listed word across one of the chosen boundaries. A compound isn't shaded just because its parts are words.
 - The editor only adds a break beside Thai, and not before ๆ, ฯ or closing punctuation, after an opening bracket, or beside a period, a straight quote or a no-break space.
 - ฯลฯ is one sign, like ฯ, whatever the list has. A split by hand inside it stands.
+- Ctrl-N leaves out the spaces at a selection's ends, with any stray mark on one at its start. It refuses a selection that has a line break or only spaces. Each part is joined by itself, no decision is left beside the spaces inside, and the list gets the name with single spaces.
 - Ctrl-N puts a split at each end of the name, but not beside punctuation where the editor adds no break. It does there too if a listed word would otherwise take in that punctuation.
 - If the split at the caret is beside a space or at an end of the text, Ctrl-R removes it along with the decisions in and around the word at the caret.
 - A decision beside a space, or just before a mark, has no effect. Deleting that space or mark brings a split into effect, but never a join.
@@ -33,19 +42,22 @@
 - A decision is removed when the letters on both sides of it are deleted in one go, unless they're typed or pasted again at once. A split inside replaced text comes back only if what's put back, at either end of the new text, includes the two letters after it, or is all that was deleted. The two ends count together for that, so ก|ล replaced by กมล is ก|มล. A split at either edge is always kept.
 - For splits and joins, one edit is all the deleting, cutting and typing at one place, up to a move, a correction, an undo, a typed space, the end of a paste, or closing punctuation after a mend. Delete starts a new edit if something has been typed. A letter is a letter with its marks.
 - For joins, one letter in common with the deleted text, at either end, is chance, so ดอย in place of ดาว gets no join. Two or more are typed again, so ดารา there keeps ดา in the name. A first letter alone does count before a mend, or if it's all that was deleted.
+- A letter that's only put in, with nothing deleted, isn't a mend. So if a space follows it at once it gets no join, like any text with a space.
 - A mend has no more than one new letter, in place of one letter or of part of one name. It may have letters that are typed again around it, or only change a letter's marks. Longer text with a space gets no join, even before the space.
 - A space, a line break or closing punctuation after a mend is put in as if the caret had moved first. But punctuation that was in the deleted text can still be typed again as part of the mend, and a join that's pasted there stands.
 - Spaces and line breaks that are typed, or pasted by themselves, don't end an edit if Backspace takes them straight back. Any other command in between does, even a save, and a mend that has changed a letter stays ended. If they replaced a selection, it counts as deleted. For undo, the spaces and their Backspace are still separate steps.
 - Text that's typed or pasted at a split goes after it, apart from a vowel or tone for the letter before, or letters that replace ones just deleted or cut before it. If the split follows a space or starts the text, it stays with the letter after it.
 - Either way, closing punctuation at the start of the new text goes before the split, and opening brackets and quotes at its end go after it. A split that Ctrl-K, a deletion, pasted text or a draft puts beside punctuation stands, also when that punctuation is deleted and typed again.
-- Closing punctuation is ๆ, ฯ, ฯลฯ, a period, …, `, ; : ! ? / %`, a closing bracket or quote, a dash, or a symbol such as ® or an emoji.
+- Closing punctuation is ๆ, ฯ, ฯลฯ, a period, …, `, ; : ! ? / %`, a closing bracket or quote, a dash, or a symbol such as ® or an emoji. So -20% typed at a split leaves the split after the dash.
 - Splits and joins that come with pasted text stand, and such a join keeps a split in the replaced text from coming back.
 - If an edit brings a split and a join to the same gap, the split wins, even inside a name.
 - A join with no letter after it, such as a U+2060 that's just been typed, joins the letter that's typed next.
-- Only a word with Thai in it is learned, and a split doesn't learn a lone letter. Splitting a listed word only overrules it in that place.
-- A name that's corrected again where it was learned, before any typing, leaves the list, unless it's been made in another place since. So the steps toward a long name aren't kept.
+- Whatever is learned is saved as a name. Ctrl-N learns one even if it has no Thai or is a listed word. Ctrl-J and Ctrl-K only learn a word with Thai in it that isn't listed, even as part of a name, and a split doesn't learn a lone letter. Splitting a listed word only overrules it in that place.
+- A name that's corrected again where it was learned, before any typing, leaves the list, unless it's been made in another place since. So the steps toward a long name aren't kept. Ctrl-J inside one of its parts doesn't count as correcting it.
 - Undo takes back one correction, one paste, or the typing up to a space or a move.
 - A draft or a list that doesn't exist starts empty. One that isn't UTF-8 is refused, and so is one file that's named for two jobs. If that's through a link to a missing file, it's only noticed once the file exists.
 - A draft's byte order mark is dropped, so text that itself starts with U+FEFF is saved with one before it. If a draft has any CR LF, new line breaks are CR LF.
 - A save only adds and removes words in the list. So a dropped word that's brought back by an undo goes at the end, without its comment, and a name that's saved and then undone loses its line even if another editor added it too.
-- Saving asks before it overwrites another program's changes to the draft, and keeps such changes to the list. Exporting replaces its file without asking.
+- Saving asks before it overwrites another program's changes to the draft, and keeps such changes to the list. Exporting replaces its files without asking.
+- On the page, a paragraph of only spaces isn't empty, and a CR with no LF after it is text. A join that has no effect gives no span.
+- If the page or the export can't be written, the other still is. If the page turns out to be the same file as another once the editor is open, only the page is refused.
