@@ -164,7 +164,7 @@ fn described(lesson: Lesson) -> Text {
   }
 
   if not lesson.forgotten.is_empty() {
-    description.add(" Removed {lesson.forgotten.join(" and ")} from your list.")
+    description.add(" Removed {lesson.forgotten_words().join(" and ")} from your list.")
   }
 
   description

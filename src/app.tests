@@ -2,7 +2,7 @@
 import ./export
 import ./notation { Piece, is_above_or_below, marked, passage_of, sample_words, spelled }
 import ./reading
-import ./word_list { WordList }
+import ./word_list { Entry, WordList }
 
 type Way = left | right | word_left | word_right | up | down | home | end
 
@@ -124,7 +124,7 @@ test "undoing everything restores the text, its decisions and its reading" (acti
 }
 
 // The text with its decisions, and how the list differs from the one that was opened.
-data Work { source: Passage, added: Set<Text>, removed: Set<Text> }
+data Work { source: Passage, added: Set<Entry>, removed: Set<Entry> }
 
 fn work_of(state: App) -> Work {
   Work {
@@ -171,7 +171,7 @@ test "a name that's learned is found by itself, and each save leaves the file wi
     "",
     Editor.new(passage_of("โรงแรมตากลม" + spelled(pieces.first_items(6))), WordList.parse(file)),
   )
-  var seen = Set.of(["หาด", "ตา", "ลม", "โรงแรม"].map(word => copy word))
+  var seen = Set.of(["หาด", "ตา", "ลม", "โรงแรม"].map(word => Entry.word(word)))
   for (action, correction, is_saved) in steps.first_items(15) {
     for command in commands(action, state.format) + [:correct(correction)] {
       state.run(command)
@@ -181,15 +181,15 @@ test "a name that's learned is found by itself, and each save leaves the file wi
     if not is_saved { continue }
     file = word_list.updated_file(file, state.editor.added_words, state.editor.removed_words)
     reopened = WordList.parse(file)
-    for name in state.editor.added_words {
-      found = reading.of(Passage.from_draft("{name} "), reopened).words
+    for entry in state.editor.added_words {
+      found = reading.of(Passage.from_draft("{entry.text()} "), reopened).words
       expect found.size == 2 and found[0].kind is :listed | :foreign
     }
 
     state.editor.mark_words_saved()
     expect file.starts_with("# mine\nหาด\t7\n")
-    expect seen.all(word => reopened.has(word) == state.editor.words.has(word))
-    expect file.lines().size == 1 + seen.count(word => reopened.has(word))
+    expect seen.all(entry => reopened.has_entry(entry) == state.editor.words.has_entry(entry))
+    expect file.lines().size == 1 + seen.count(entry => reopened.has_entry(entry))
   }
 }
 

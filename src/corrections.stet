@@ -4,9 +4,13 @@ part of editor
 pub data Name { text: Text, from: Size, to: Size }
 
 // What a correction did to the word list.
-pub data Lesson { learned: List<Name> = [], forgotten: List<Text> = [] }
+pub data Lesson { learned: List<Name> = [], forgotten: List<Entry> = [] }
 
 pub fn Lesson.learned_words(self) -> List<Text> { @learned.map(name => name.text) }
+
+pub fn Lesson.forgotten_words(self) -> List<Text> { @forgotten.map(entry => entry.text()) }
+
+fn Lesson.learned_entries(self) -> List<Entry> { @learned.map(name => Entry.name(name.text)) }
 
 pub table Refusal     | message: Str {
   not_between_letters | "Put the caret between two letters first."
@@ -16,15 +20,14 @@ pub table Refusal     | message: Str {
   nothing_to_release  | "There's no split or join here."
 }
 
-fn Editor.set_listed(edit self, word: Str, is_listed: Bool) {
-  require @words.has(word) != is_listed
+fn Editor.set_listed(edit self, entry: Entry, is_listed: Bool) {
+  require @words.has_entry(entry) != is_listed
 
+  @words.edit_value(words => words.set(entry, is_listed))
   if is_listed {
-    @words.edit_value(words => words.add(word))
-    if not @removed_words.swap_remove(word) { @added_words.add(word) }
+    if not @removed_words.swap_remove(entry) { @added_words.add(entry) }
   } else {
-    @words.edit_value(words => words.remove(word))
-    if not @added_words.swap_remove(word) { @removed_words.add(word) }
+    if not @added_words.swap_remove(entry) { @removed_words.add(entry) }
   }
 }
 
@@ -32,9 +35,9 @@ fn Editor.learn(edit self, edit step: Step, from: Size, to: Size) {
   name = Name { text: @passage.text(from, to), from, to }
   step.named.push(name)
   if @passage.chars[from..to].any(thai.is_letter)
-      and word_list.can_hold(name.text)
+      and word_list.can_hold(:name(name.text))
       and not @words.has(name.text) {
-    @set_listed(name.text, true)
+    @set_listed(:name(name.text), true)
     step.lesson.learned.push(name)
   }
 }
@@ -53,9 +56,10 @@ fn Editor.forget_superseded(edit self, edit lesson: Lesson, is_superseded: fn(Na
   }
 
   for name in superseded {
-    if @words.has(name.text) {
-      @set_listed(name.text, false)
-      lesson.forgotten.push(name.text)
+    entry = Entry.name(name.text)
+    if @words.has_entry(entry) {
+      @set_listed(entry, false)
+      lesson.forgotten.push(entry)
     }
   }
 }
@@ -239,10 +243,11 @@ pub fn Editor.forget(edit self) -> Lesson {
 
   (from, to) = @selection_or_word()
   text = @passage.text(from, to)
-  if not @words.has(text) { fail Refusal.not_listed }
+  entry: Entry = if @words.has_entry(:name(text)) { :name(text) } else { :word(text) }
+  if not @words.has_entry(entry) { fail Refusal.not_listed }
 
   var step = @begin_step(from, to)
-  @set_listed(text, false)
-  step.lesson.forgotten.push(text)
+  @set_listed(entry, false)
+  step.lesson.forgotten.push(entry)
   @end_correction(step)
 }

@@ -9,15 +9,15 @@ import ./motion
 import ./passage { Decision, Passage }
 import ./splice
 import ./thai
-import ./word_list { WordList }
+import ./word_list { Entry, WordList }
 
 pub type Editor {
   pub readonly passage: Passage,
   // The editor is copied for each key, and this makes that cheap.
   pub readonly words: Frozen<WordList>,
   // How the list differs from when it was last opened or saved.
-  pub readonly added_words: Set<Text> = Set(),
-  pub readonly removed_words: Set<Text> = Set(),
+  pub readonly added_words: Set<Entry> = Set(),
+  pub readonly removed_words: Set<Entry> = Set(),
   pub readonly caret: Size = 0,
   // The selection's other end. Nothing is selected while it's at the caret.
   anchor: Size = 0,

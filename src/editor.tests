@@ -94,7 +94,7 @@ test "the pieces of a long name don't stay in the list" {
   expect editor.join().learned_words() == ["หาดป่า"]
   editor.move(:word_right, is_selecting: false)
   lesson = editor.join()
-  expect lesson.learned_words() == ["หาดป่าตอง"] and lesson.forgotten == ["หาดป่า"]
+  expect lesson.learned_words() == ["หาดป่าตอง"] and lesson.forgotten == [:name("หาดป่า")]
 }
 
 test "a name stays in the list when it's part of a longer one elsewhere" {
@@ -156,7 +156,7 @@ test "a split picks a rival reading, or overrules a listed word just there" {
 test "splitting a mistaken join takes its name back" {
   var editor = editing("ห้อง^พัก")
   _ = editor.join()
-  expect editor.split().forgotten == ["ห้องพัก"] and editor.divided() == "ห้อง|พัก"
+  expect editor.split().forgotten == [:name("ห้องพัก")] and editor.divided() == "ห้อง|พัก"
 }
 
 test "a selection becomes exactly one name, which outlasts the list and a mended letter" {
@@ -164,7 +164,7 @@ test "a selection becomes exactly one name, which outlasts the list and a mended
   editor.select(4, 7)
   expect editor.name().learned_words() == ["มตา"] and editor.shown() == "ไปหา|ม+ต+า|ดี"
   editor.put_caret(5)
-  expect editor.forget().forgotten == ["มตา"] and editor.divided() == "ไป|หา|มตา|ดี"
+  expect editor.forget().forgotten == [:name("มตา")] and editor.divided() == "ไป|หา|มตา|ดี"
   editor.press(">ห")
   expect editor.divided() == "ไป|หา|มหา|ดี"
 }

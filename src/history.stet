@@ -41,17 +41,17 @@ fn Editor.end_step(edit self, take step: Step, to: Size) -> ignorable Bool {
   true
 }
 
-fn Editor.change_list(edit self, removed: [Text], added: [Text]) {
+fn Editor.change_list(edit self, removed: [Entry], added: [Entry]) {
   // allow(slow-guard): it looks up one word, and catches a history that's out of step.
-  for word in removed { @set_listed(word, false) }
+  for entry in removed { @set_listed(entry, false) }
 
   // allow(slow-guard): as above.
-  for word in added { @set_listed(word, true) }
+  for entry in added { @set_listed(entry, true) }
 }
 
 fn Editor.revert(edit self, step: Step) {
   @passage.overwrite(step.from, step.from + step.after.size(), step.before)
-  @change_list(step.lesson.learned_words(), step.lesson.forgotten)
+  @change_list(step.lesson.learned_entries(), step.lesson.forgotten)
   @select(step.selection_before.0, step.selection_before.1)
 }
 
@@ -66,7 +66,7 @@ pub fn Editor.undo(edit self) -> Bool {
 pub fn Editor.redo(edit self) -> Bool {
   step = @future.pop() else return false
   @passage.overwrite(step.from, step.from + step.before.size(), step.after)
-  @change_list(step.lesson.forgotten, step.lesson.learned_words())
+  @change_list(step.lesson.forgotten, step.lesson.learned_entries())
   @select(step.selection_after.0, step.selection_after.1)
   @past.push(step)
   true

@@ -81,7 +81,7 @@ test "a corrected name is saved, exported, and found in the next draft" with sce
     press(first, save, "Saved.")
     expect_quit(first, quit)
     expect read_file("draft.txt") == marked("หาดป่+า+ต+อ+ง")
-    expect read_file("words.txt") == list + "ป่าตอง\n"
+    expect read_file("words.txt") == list + "ป่าตอง\tname\n"
     expect read_file("out.txt") == marked("หาด|ป่าตอง")
 
     second = start_editor("new.txt --words words.txt --export out.txt")
@@ -171,7 +171,7 @@ test "a failing disk or a power cut during a save leaves each file old or new, a
 
     power_loss()
     (draft, words) = (read_file("draft.txt"), read_file("words.txt"))
-    (is_draft_new, is_list_new) = (draft == marked("ป่+า+ต+อ+ง"), words == list + "ป่าตอง\n")
+    (is_draft_new, is_list_new) = (draft == marked("ป่+า+ต+อ+ง"), words == list + "ป่าตอง\tname\n")
     expect is_draft_new or draft == "ป่าตอง"
     expect is_list_new or words == list
     if exit_code == 0 { expect is_draft_new and is_list_new }
@@ -197,7 +197,8 @@ test "two editors that save at once both add to the list" with scenarios {
     for process in editors { process.type_text(word_right + join + save + quit) }
     for process in editors { expect process.wait_for_exit(5s) == 0 }
     saved = read_file("words.txt")
-    expect saved == list + "ป่าตอง\nหาดป่า\n" or saved == list + "หาดป่า\nป่าตอง\n"
+    expect saved == list + "ป่าตอง\tname\nหาดป่า\tname\n"
+      or saved == list + "หาดป่า\tname\nป่าตอง\tname\n"
   })
 }
 
@@ -242,6 +243,6 @@ test "unsaved work is rescued if the terminal closes or the editor is stopped" w
     expect process.wait_for_exit(10s) is not none
     expect read_file("rescued-draft-2.txt") == marked("ป่+า+ต+อ+ง")
     expect read_file("rescued-draft-1.txt") == "earlier" and read_file("draft.txt") == "ป่าตอง"
-    expect read_file("words.txt") == list + "ป่าตอง\n"
+    expect read_file("words.txt") == list + "ป่าตอง\tname\n"
   })
 }

@@ -1,52 +1,122 @@
 // The copywriter's word list, and the file that holds it.
 //
-// The file has a word on each line. A line that starts with # is a comment, and so is anything
-// after a tab, such as a frequency.
+// The file has a word or a name on each line. A line that starts with # is a comment, and so is
+// anything after a tab, such as a frequency. The comment `name` makes the line a name's.
 import unicode
+import ./gaps
 import ./passage { Passage, byte_order_mark }
 
-// A trie. Its nodes are numbered from 0, which is the root.
-pub type WordList { children: Map<(Size, Char), Size>, ends_word: List<Bool> }
+// What one line holds. A name has single spaces between its parts, and none at its ends.
+pub type Entry = word(Text) | name(Text)
+
+pub fn Entry.text(self) -> Text {
+  match self {
+    :word(text) | :name(text) => text
+  }
+}
+
+const name_comment = "name"
+
+// A trie of the plain words and the parts of names. Its nodes are numbered from 0, which is the
+// root.
+pub type WordList {
+  children: Map<(Size, Char), Size> = Map(),
+  nodes: List<Node> = [Node {}],
+  names: Set<Text> = Set(),
+}
+
+// What ends at a node. Several names may share a part.
+data Node { ends_entry: Bool = false, part_count: Size = 0 }
+
+fn Node.is_listed(self) -> Bool { @ends_entry or @part_count > 0 }
 
 pub fn WordList.parse(file: Str) -> WordList {
-  var words = WordList { children: Map(), ends_word: [false] }
+  var words = WordList {}
   for line in file.split('\n') {
-    if word_on(line) is some(word) { words.add(word) }
+    if entry_on(line) is some(entry) { words.set(entry, is_listed: true) }
   }
 
   words
 }
 
-// A word that was copied from a web page may have invisible marks in it, which no text would match.
-fn word_on(line: Str) -> Text? {
-  (field, _) = line.trim_prefix(byte_order_mark).cut('\t')
-  entry = Passage.from_draft(unicode.trim(field))
-  if entry.size() == 0 or entry.chars[0] == '#' { none } else { entry.text(0, entry.size()) }
+// Returns the text as the list spells a name.
+pub fn as_name(chars: [Char]) -> Text {
+  var name = ""
+  for at, char in chars {
+    if gaps.is_space(char) { continue }
+    if not name.is_empty() and gaps.is_space(chars[at - 1]) { name.push(' ') }
+    name.push_char(char)
+  }
+
+  name
 }
 
-// Returns true if the word would be read back from a line of its own.
-pub fn can_hold(word: Str) -> Bool { not word.has('\n') and word_on(word) == word }
+// A word that was copied from a web page may have invisible marks in it, which no text would match.
+fn entry_on(line: Str) -> Entry? {
+  (field, comment) = line.trim_prefix(byte_order_mark).cut('\t')
+  chars = Passage.from_draft(unicode.trim(field)).chars
+  is_name = comment is some(written) and unicode.trim(written) == name_comment
+  text = if is_name { as_name(chars) } else { Text.from_chars(chars) }
+  if text.is_empty() or text.starts_with("#") { return none }
+  if is_name { :name(text) } else { :word(text) }
+}
 
-fn WordList.node_of(self, word: Str) -> Size? {
+fn line_for(entry: Entry) -> Text {
+  match entry {
+    :word(word) => word
+    :name(name) => "{name}\t{name_comment}"
+  }
+}
+
+// Returns true if the entry would be read back from a line of its own.
+pub fn can_hold(entry: Entry) -> Bool {
+  line = line_for(entry)
+  not line.has('\n') and entry_on(line) == entry
+}
+
+fn WordList.node_of(self, word: Str) -> Node? {
   var node: Size = 0
   for char in word.chars { node = try @children.get((node, char)) }
+  @nodes[node]
+}
+
+// Returns the number of the word's node, which is made if it's missing.
+fn WordList.add_node(edit self, word: Str) -> Size {
+  var node: Size = 0
+  for char in word.chars {
+    node = @children.get_or_insert((node, char), @nodes.size)
+    if node == @nodes.size { @nodes.push(Node {}) }
+  }
+
   node
 }
 
-pub fn WordList.has(self, word: Str) -> Bool { @node_of(word) is some(node) and @ends_word[node] }
+// Returns true for a plain word, and for a part of a name.
+pub fn WordList.has(self, word: Str) -> Bool { @node_of(word) is some(node) and node.is_listed() }
 
-pub fn WordList.add(edit self, word: Str) {
-  var node: Size = 0
-  for char in word.chars {
-    node = @children.get_or_insert((node, char), @ends_word.size)
-    if node == @ends_word.size { @ends_word.push(false) }
+pub fn WordList.has_entry(self, entry: Entry) -> Bool {
+  match entry {
+    :word(word) => @node_of(word) is some(node) and node.ends_entry
+    :name(name) => @names.has(name)
   }
-
-  @ends_word[node] = true
 }
 
-pub fn WordList.remove(edit self, word: Str) {
-  if @node_of(word) is some(node) { @ends_word[node] = false }
+// Adds or removes the entry.
+pub fn WordList.set(edit self, entry: Entry, is_listed: Bool) {
+  match entry {
+    :word(word) => {
+      node = @add_node(word)
+      @nodes[node].ends_entry = is_listed
+    }
+    :name(name) => {
+      if @names.has(name) == is_listed { return }
+      if is_listed { @names.add(name) } else { _ = @names.swap_remove(name) }
+      for part in name.split(' ') {
+        node = @add_node(part)
+        @nodes[node].part_count += if is_listed { 1 } else { -1 }
+      }
+    }
+  }
 }
 
 // Passes `found` the size of each listed word that `chars` starts with, the shortest first.
@@ -54,28 +124,28 @@ pub fn WordList.each_prefix(self, chars: [Char], found: fn(Size)) {
   var node: Size = 0
   for at, char in chars {
     node = @children.get((node, char)) else return
-    if @ends_word[node] { found(at + 1) }
+    if @nodes[node].is_listed() { found(at + 1) }
   }
 }
 
-// Returns the file without the lines of the `removed` words, and with a line at its end for each
-// `added` word that it lacks. Every other line stays as it was.
-pub fn updated_file(file: Str, added: Set<Text>, removed: Set<Text>) -> Text {
+// Returns the file without the lines of the `removed` entries, and with a line at its end for each
+// `added` one that it lacks. Every other line stays as it was.
+pub fn updated_file(file: Str, added: Set<Entry>, removed: Set<Entry>) -> Text {
   var updated = "", missing = copy added
   for line in file.split_inclusive('\n') {
-    if word_on(line) is some(word) {
-      if removed.has(word) { continue }
-      _ = missing.swap_remove(word)
+    if entry_on(line) is some(entry) {
+      if removed.has(entry) { continue }
+      _ = missing.swap_remove(entry)
     }
 
     updated.add(line)
   }
 
   line_ending = if file.contains("\r\n") { "\r\n" } else { "\n" }
-  for word in added {
-    if not missing.has(word) { continue }
+  for entry in added {
+    if not missing.has(entry) { continue }
     if not updated.is_empty() and not updated.ends_with("\n") { updated.add(line_ending) }
-    updated.add("{word}{line_ending}")
+    updated.add("{line_for(entry)}{line_ending}")
   }
 
   updated

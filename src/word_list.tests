@@ -1,5 +1,9 @@
 fn updated(file: Str, added: [Text], removed: [Text]) -> Text {
-  updated_file(file, Set.of(added), Set.of(removed))
+  updated_file(
+    file,
+    Set.of(added.map(word => Entry.word(word))),
+    Set.of(removed.map(word => Entry.word(word))),
+  )
 }
 
 test "a list may have comments, counts, blank lines and Windows line endings" {
@@ -15,24 +19,31 @@ test "every word at the start of a text is found" {
   expect sizes == [2, 3, 5]
 }
 
-test "a list agrees with a set" (steps: List<(Bool, u8)>) {
-  choices = ["ตา", "ตาก", "ตากลม", "ลม"]
-  var words = WordList.parse(""), model = Set<Text>()
-  for (is_added, choice) in steps {
-    word = choices[choice % 4]
-    if is_added {
-      words.add(word)
-      model.add(word)
-    } else {
-      words.remove(word)
-      _ = model.swap_remove(word)
-    }
+test "a line holds a name just if its comment is name, and each part is a listed word" {
+  words =
+    WordList.parse("Sri \u{3000}Panwa \tname\r\nหาด\t name \nป่า ตอง\tnames\nดี\tname\t7\n#ตา\tname")
+  expect words.names.keys() == ["Sri Panwa", "หาด"]
+  expect ["Sri", "Panwa", "หาด", "ดี"].all(word => words.has(word))
+  expect not ["Sri Panwa", "ป่า", "#ตา"].any(word => words.has(word))
+  expect words.has_entry(:word("ดี")) and not words.has_entry(:word("หาด"))
+}
 
-    expect choices.all(other => words.has(other) == model.has(other))
+test "a list agrees with a set" (steps: List<(Bool, u8)>) {
+  texts = ["ตา", "ตาก", "ตากลม", "ลม"]
+  choices =
+    texts.map(text => Entry.word(text)) + ["ตา", "ตา ลม", "ลม ตาก ลม"].map(text => Entry.name(text))
+  var words = WordList.parse(""), model = Set<Entry>()
+  for (is_added, choice) in steps {
+    entry = choices[Int(choice) % choices.size]
+    words.set(entry, is_added)
+    if is_added { model.add(entry) } else { _ = model.swap_remove(entry) }
+
+    expect choices.all(other => words.has_entry(other) == model.has(other))
+    expect texts.all(text => words.has(text) == model.any(kept => kept.text().split(' ').has(text)))
   }
 }
 
-test "new names go at the end, once, and the other lines stay" {
+test "new words go at the end, once, and the other lines stay" {
   expect updated("# mine\nหาด\t7\n\n", ["กะรน", "หาด"], []) == "# mine\nหาด\t7\n\nกะรน\n"
   expect updated("หาด\r\nมี", ["กะรน"], []) == "หาด\r\nมี\r\nกะรน\r\n"
   expect updated("", ["กะรน"], []) == "กะรน\n"
@@ -42,10 +53,19 @@ test "a forgotten word loses each of its lines" {
   expect updated("หาด\t7\nหาดทราย\n# หาด\nหาด", [], ["หาด"]) == "หาดทราย\n# หาด\n"
 }
 
-test "adding a word keeps the whole file, and it's found afterward" (file: Text, word: Text) {
-  if not can_hold(word) { return }
-  after = updated(file, [word], [])
-  expect after.starts_with(file) and WordList.parse(after).has(word)
+test "a name's line comes and goes apart from a word's" {
+  (name, word) = (Set.of([Entry.name("หาด")]), Set.of([Entry.word("หาด")]))
+  expect updated_file("หาด\r\n", name, Set()) == "หาด\r\nหาด\tname\r\n"
+  expect updated_file("หาด\tname\nหาด\t7\n", Set(), name) == "หาด\t7\n"
+  expect updated_file("หาด\tname\nหาด\t7\n", Set(), word) == "หาด\tname\n"
+  expect updated_file("a  b\tname\na b\n", Set(), Set.of([Entry.name("a b")])) == "a b\n"
 }
 
-expect can_hold("กะรน") and not can_hold("#กะรน") and not can_hold("")
+test "adding an entry keeps the whole file, and it's found afterward" (file: Text, entry: Entry) {
+  if not can_hold(entry) { return }
+  after = updated_file(file, Set.of([entry]), Set())
+  expect after.starts_with(file) and WordList.parse(after).has_entry(entry)
+}
+
+expect can_hold(:word("กะรน")) and not can_hold(:word("#กะรน")) and not can_hold(:word(""))
+expect can_hold(:name("Sri Panwa")) and not can_hold(:name("#1 Spa")) and not can_hold(:name(""))

@@ -64,7 +64,7 @@ def edit(title, text):
     assert exported.count(BREAK) > len(text) // 20
     assert not any(BREAK + mark in exported for mark in "\u0e31\u0e33\u0e35\u0e39\u0e48\u0e49")
     assert read("draft.txt") == f"{BREAK}ฮ{JOIN}ฬ{BREAK}\n{text} ฆ{JOIN}ฐ{JOIN}ฌ"
-    assert read("words.txt") == word_list + "ฮฬ\n"
+    assert read("words.txt") == word_list + "ฮฬ\tname\n"
 
 
 edit("5,000 paragraphs", "\n".join(paragraph(40) for _ in range(5_000)))
