@@ -10,13 +10,16 @@ pub fn passage_of(notation: Str) -> Passage { Passage.from_draft(marked(notation
 
 pub fn notation_of(source: Passage) -> Text { unmarked(source.draft()) }
 
-pub fn sample_words() -> WordList {
-  WordList.parse(
+pub fn sample_words(names: [Text] = []) -> WordList {
+  var words = WordList.parse(
     "ตา ตาก กลม ลม ไป หา หาม เห สี มเหสี โรง แรม โรงแรม ห้อง พัก หาด ป่า ตอง มี ที่ ดี ใกล้ น้ำ".replace(
       " ",
       "\n",
     )
   )
+
+  for name in names { words.set(:name(name), is_listed: true) }
+  words
 }
 
 // Generated texts are made of these, so that they have words, stray marks and decisions.
@@ -43,6 +46,36 @@ pub table Piece | notation: Str {
 }
 
 pub fn spelled(pieces: [Piece]) -> Text { pieces.map(piece => piece.notation).join("") }
+
+// Names that the pieces can spell. Some overlap or have another inside them, and the last has a
+// stray mark.
+pub const piece_names: List<Text> = [
+  "ตา ลม",
+  "ลม ab",
+  "ตา ลม ab",
+  "ตาก",
+  "ก",
+  "ลมตา โรงแรม",
+  "ab ab",
+  "ก \u{e48}abตา",
+]
+
+// Texts that are made of these often spell a name, or one with a piece after its space or inside a
+// part.
+pub type Phrase = piece(Piece) | name(u8) | near_name(u8, Piece) | cut_name(u8, Piece)
+
+pub fn phrased(phrases: [Phrase]) -> Text {
+  phrases
+    .map(phrase => match phrase {
+      :piece(piece) => copy piece.notation
+      :name(choice) => piece_name(choice)
+      :near_name(choice, piece) => piece_name(choice).replace(" ", " {piece.notation}")
+      :cut_name(choice, piece) => piece_name(choice).replace("ตา", "ตา{piece.notation}")
+    })
+    .join("")
+}
+
+fn piece_name(choice: u8) -> Text { piece_names[Int(choice) % piece_names.size] }
 
 // The marks that are written above or below a letter, listed apart from the program's own ranges.
 pub fn is_above_or_below(char: Char) -> Bool {

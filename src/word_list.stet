@@ -17,11 +17,14 @@ pub fn Entry.text(self) -> Text {
 
 const name_comment = "name"
 
-// A trie of the plain words and the parts of names. Its nodes are numbered from 0, which is the
-// root.
+const word_root: Size = 0
+const name_root: Size = 1
+
+// Two tries with numbered nodes. One has the plain words and the parts of names, and the other has
+// the whole names.
 pub type WordList {
   children: Map<(Size, Char), Size> = Map(),
-  nodes: List<Node> = [Node {}],
+  nodes: List<Node> = [Node {}, Node {}],
   names: Set<Text> = Set(),
 }
 
@@ -75,15 +78,15 @@ pub fn can_hold(entry: Entry) -> Bool {
 }
 
 fn WordList.node_of(self, word: Str) -> Node? {
-  var node: Size = 0
+  var node = word_root
   for char in word.chars { node = try @children.get((node, char)) }
   @nodes[node]
 }
 
-// Returns the number of the word's node, which is made if it's missing.
-fn WordList.add_node(edit self, word: Str) -> Size {
-  var node: Size = 0
-  for char in word.chars {
+// Returns the number of the text's node, which is made if it's missing.
+fn WordList.add_node(edit self, root: Size, text: Str) -> Size {
+  var node = root
+  for char in text.chars {
     node = @children.get_or_insert((node, char), @nodes.size)
     if node == @nodes.size { @nodes.push(Node {}) }
   }
@@ -105,14 +108,16 @@ pub fn WordList.has_entry(self, entry: Entry) -> Bool {
 pub fn WordList.set(edit self, entry: Entry, is_listed: Bool) {
   match entry {
     :word(word) => {
-      node = @add_node(word)
+      node = @add_node(word_root, word)
       @nodes[node].ends_entry = is_listed
     }
     :name(name) => {
       if @names.has(name) == is_listed { return }
       if is_listed { @names.add(name) } else { _ = @names.swap_remove(name) }
+      whole = @add_node(name_root, name)
+      @nodes[whole].ends_entry = is_listed
       for part in name.split(' ') {
-        node = @add_node(part)
+        node = @add_node(word_root, part)
         @nodes[node].part_count += if is_listed { 1 } else { -1 }
       }
     }
@@ -121,10 +126,22 @@ pub fn WordList.set(edit self, entry: Entry, is_listed: Bool) {
 
 // Passes `found` the size of each listed word that `chars` starts with, the shortest first.
 pub fn WordList.each_prefix(self, chars: [Char], found: fn(Size)) {
-  var node: Size = 0
+  var node = word_root
   for at, char in chars {
     node = @children.get((node, char)) else return
     if @nodes[node].is_listed() { found(at + 1) }
+  }
+}
+
+// The same for whole names. Any run of spaces matches a name's space, but a line break doesn't.
+pub fn WordList.each_name_prefix(self, chars: [Char], found: fn(Size)) {
+  var node = name_root
+  for at, char in chars {
+    if char == '\n' { return }
+    is_space = gaps.is_space(char)
+    if is_space and at > 0 and gaps.is_space(chars[at - 1]) { continue }
+    node = @children.get((node, if is_space { ' ' } else { char })) else return
+    if @nodes[node].ends_entry { found(at + 1) }
   }
 }
 

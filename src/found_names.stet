@@ -1,0 +1,28 @@
+// Finds the list's names among the words of a text.
+import ./gaps
+import ./matching { Word }
+import ./passage { Passage }
+import ./word_list { WordList }
+
+pub data Span { from: Size, to: Size }
+
+// Returns each name that's spelled from the start of a word to the end of one, with no split in any
+// of its parts. They're in order of where they start, and then of where they end.
+pub fn among(source: Passage, words: [Word], listed: WordList) -> List<Span> {
+  var names = List<Span>()
+  for first, word in words {
+    var last = first
+    listed.each_name_prefix(source.chars[word.from..], size => {
+      to = word.from + size
+      while words[last].to < to and not is_split(source, words[last].to) { last += 1 }
+      if words[last].to == to { names.push(Span { from: word.from, to }) }
+    })
+  }
+
+  names
+}
+
+// A split beside a space has no effect, and so divides no part.
+fn is_split(source: Passage, at: Size) -> Bool {
+  gaps.takes_decision(source.chars, at) and source.decisions[at] is :split
+}
