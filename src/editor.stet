@@ -5,7 +5,7 @@ import ./gaps
 import ./joins { Edit }
 import ./layout { Format }
 import ./matching { Word }
-import ./motion
+import ./motion { Spot }
 import ./passage { Decision, Passage }
 import ./splice
 import ./thai
@@ -65,6 +65,8 @@ pub fn Editor.selection(self) -> (Size, Size) { (min(@anchor, @caret), max(@anch
 pub fn Editor.has_selection(self) -> Bool { @anchor != @caret }
 
 pub fn Editor.word_at_caret(self) -> Word? { motion.word_at(@passage, @words.value, @caret) }
+
+pub fn Editor.spot_at_caret(self) -> Spot { motion.spot_at(@passage, @words.value, @caret) }
 
 fn Editor.select(edit self, anchor: Size, caret: Size) {
   (@anchor, @caret, @column) = (anchor, caret, none)

@@ -26,3 +26,27 @@ pub fn among(source: Passage, words: [Word], listed: WordList) -> List<Span> {
 fn is_split(source: Passage, at: Size) -> Bool {
   gaps.takes_decision(source.chars, at) and source.decisions[at] is :split
 }
+
+// Returns the name that has this gap inside it, or that has `word`. Of several, that's the one that
+// starts first, and then the longest.
+pub fn at_gap(names: [Span], at: Size, word: Word?) -> Span? {
+  names
+    .filter(
+      name => name.from < at < name.to or (word is some(part) and name.from <= part.from < name.to)
+    )
+    .min_by(name => (name.from, -name.to))
+}
+
+// Where a character is in a stretch that stays on one line.
+pub type Place = outside | first | later
+
+// Returns the place of each of `size` characters. Spans that overlap count as one long span.
+pub fn places(spans: [Span], size: Size) -> List<Place> {
+  var found = List.filled(size, Place.outside)
+  for span in spans {
+    if found[span.from] is :outside { found[span.from] = :first }
+    for at in span.from + 1..span.to { found[at] = :later }
+  }
+
+  found
+}

@@ -1,6 +1,7 @@
 // Wraps the text into rows. Only the paragraphs that are asked for are read, and nothing is kept
 // between calls, so the rows always follow the latest text and word list.
 import extra/tui
+import ./found_names { Place }
 import ./gaps { Gap }
 import ./matching { Word }
 import ./passage { Passage }
@@ -24,6 +25,7 @@ pub data Cell {
   word: Word? = none,
   // Whether a join by hand touches it.
   is_joined: Bool = false,
+  in_name: Place = :outside,
   divider_after: Divider? = none,
   wrap_before: Wrap = :between_words,
 }
@@ -85,6 +87,7 @@ fn cells_of(paragraph: Passage, start: Size, listed: WordList, format: Format) -
 
   found = reading.of(paragraph, listed)
   is_joined = paragraph.decisions.map(decision => decision is :join)
+  in_name = found_names.places(found_names.among(paragraph, found.words, listed), paragraph.size())
   var cells = List<Cell>()
   for word in found.words {
     var from = word.from
@@ -100,6 +103,7 @@ fn cells_of(paragraph: Passage, start: Size, listed: WordList, format: Format) -
         shown: text,
         word: word.moved_by(start),
         is_joined: (from > word.from and is_joined[from]) or (to < word.to and is_joined[to]),
+        in_name: in_name[from],
         divider_after: if format.shows_dividers and found.gaps[to] is :word_break {
           divider
         } else {

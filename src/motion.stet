@@ -1,4 +1,5 @@
 // Where the caret goes. Each function takes a gap between clusters, and returns one.
+import ./found_names
 import ./gaps
 import ./layout { Format }
 import ./matching { Word }
@@ -84,8 +85,21 @@ pub fn words_around(source: Passage, listed: WordList, at: Size) -> List<Word> {
 pub fn word_at(source: Passage, listed: WordList, at: Size) -> Word? {
   claim if result is some(word) { word.from <= at <= word.to and is_whole(source, word) }
 
-  words_around(source, listed, at)
-    .last_where(word => word.from <= at <= word.to and word.kind is not :separator)
+  word_among(words_around(source, listed, at), at)
+}
+
+fn word_among(words: [Word], at: Size) -> Word? {
+  words.last_where(word => word.from <= at <= word.to and word.kind is not :separator)
+}
+
+// The word at a gap, and the found name there as the list spells it.
+pub data Spot { word: Word?, name: Text? }
+
+pub fn spot_at(source: Passage, listed: WordList, at: Size) -> Spot {
+  words = words_around(source, listed, at)
+  word = word_among(words, at)
+  name = found_names.at_gap(found_names.among(source, words, listed), at, word)
+  Spot { word, name: name.map(span => word_list.as_name(source.chars[span.from..span.to])) }
 }
 
 // Returns the first stop after `at`, where `stop` says what place to stop at in a word, if any.

@@ -11,6 +11,7 @@ import ./reading
 // Shading is italic too, so that it shows without color.
 const shaded = Style { color: :black, background: :numbered(222), italic: true }
 const by_hand = Style { color: :cyan, bold: true }
+const named = Style { color: :magenta }
 const muted = Style { dim: true }
 
 pub fn show(edit state: App) {
@@ -72,6 +73,7 @@ fn help_text() {
   for (sample, style, meaning) in [
     ("·", muted, "a boundary that the editor found"),
     ("| and bold", by_hand, "your own splits and joins"),
+    ("magenta", named, "a name from your list, which stays on one line"),
     ("shaded", shaded, "has a rival reading; split where the right one does"),
     ("underlined", Style { underline: true }, "isn't in your list"),
   ] {
@@ -117,7 +119,16 @@ fn draw_text(edit frame: Frame, edit state: App) {
 
 fn style_of(cell: Cell) -> Style {
   word = cell.word else return Style {}
-  style = if word.is_doubtful() { shaded } else if cell.is_joined { by_hand } else { Style {} }
+  style = if word.is_doubtful() {
+    shaded
+  } else if cell.in_name is not :outside {
+    Style { ..named, bold: cell.is_joined }
+  } else if cell.is_joined {
+    by_hand
+  } else {
+    Style {}
+  }
+
   Style { ..style, underline: word.kind is :unknown }
 }
 
@@ -137,7 +148,15 @@ fn status(state: App) -> List<Run> {
     return [Run { text: " {state.notice}", style: Style { bold: true } }]
   }
 
-  word = state.editor.word_at_caret() else return [Run { text: " " }]
+  spot = state.editor.spot_at_caret()
+  if spot.name is some(name) and not (spot.word is some(part) and part.is_doubtful()) {
+    return [
+      Run { text: " {name}", style: named },
+      Run { text: " is a name in your list.", style: muted },
+    ]
+  }
+
+  word = spot.word else return [Run { text: " " }]
   text = state.editor.passage.text(word.from, word.to)
   if word.is_doubtful() {
     return [

@@ -10,8 +10,8 @@ const page_down = "\x1b[6~"
 
 type Screen { state: App, session: ui.Session }
 
-fn Screen.new(notation: Str, size: (Int, Int) = (60, 10)) -> Screen {
-  state = App.new("hotel.txt", Editor.new(passage_of(notation), sample_words()))
+fn Screen.new(notation: Str, size: (Int, Int) = (60, 10), names: [Text] = []) -> Screen {
+  state = App.new("hotel.txt", Editor.new(passage_of(notation), sample_words(names)))
   var screen = Screen { state, session: ui.Session.new(size) }
   _ = screen.press("")
   screen
@@ -49,6 +49,30 @@ test "Tab goes to each doubt, and the status line explains it" {
   expect screen.press("\t").text().contains("ลม has a rival reading: ตา·กลม")
   var plain = Screen.new("หาด")
   expect plain.press("\t").text().contains("There are no rival readings")
+}
+
+test "a found name has its own color, and is bold where it's joined" {
+  var screen = Screen.new("ที่ป่+า+ต+อ+ง ห้องพักดี ป่าตอง", names: ["ป่าตอง ห้องพัก"])
+  frame = screen.press("")
+  expect styled(frame, style => style.color == named.color) == "ป่าตอง ห้องพัก"
+  expect styled(frame, style => style.bold) == "ป่าตอง"
+}
+
+test "the status line gives all of the name at the caret, and Ctrl-W selects one part" {
+  var screen = Screen.new("ที่ป่าตอง  ห้องพักดี", names: ["ป่าตอง ห้องพัก"])
+  message = "ป่าตอง ห้องพัก is a name in your list."
+  expect screen.press("").text().contains("ที่ is in your list.")
+  for _ in 0..12 { expect screen.press(right).text().contains(message) }
+  expect styled(screen.press("\x17"), style => style.reverse) == "ห้องพัก·"
+  expect screen.press(right).text().contains("ดี is in your list.")
+}
+
+test "shading and its message come before a name's" {
+  var screen = Screen.new("ดี ตากลม", names: ["ดี ตาก"])
+  frame = screen.press("")
+  expect styled(frame, style => style == named) == "ดี " and frame.text().contains("ดี ตาก is a name")
+  expect styled(frame, style => style == shaded) == "ตาก·ลม"
+  expect screen.press(right + right).text().contains("ตาก has a rival reading")
 }
 
 test "the caret and the selection move by words" {
@@ -124,6 +148,7 @@ test "the help fits a standard screen, and keys don't reach the text behind it" 
   expect screen.press("").text().contains("^Q quit")
   help = screen.press("\x07x").text()
   expect keys.help.all(((_, action)) => help.contains(action)) and help.contains("Close")
+  expect help.contains("a name from your list")
   expect rows(screen.press("\r"))[0] == "หาด"
 }
 
