@@ -6,7 +6,7 @@ import ./notation { marked, notation_of, passage_of, unmarked }
 import ./passage { Passage }
 import ./word_list { WordList }
 
-const sample_list: [u8] = embed "../sample/words.txt"
+pub const sample_list: [u8] = embed "../sample/words.txt"
 
 // A full dictionary has these short words too, which fit the pieces of a word that's been cut.
 pub fn opened(notation: Str) -> App {

@@ -30,12 +30,15 @@ pub data Cell {
   wrap_before: Wrap = :between_words,
 }
 
-// The places where a row can end, from the worst to the best.
-pub type Wrap = in_syllable | in_word | beside_punctuation | between_words
+// The places where a row can end, from the worst to the best. `in_name` is between two words of a
+// name that fits in a row.
+pub type Wrap = in_syllable | in_word | in_name | beside_punctuation | between_words
 
 pub type Row = List<Cell> where it.size > 0
 
-spec fn starts_word(cell: Cell) -> Bool { cell.wrap_before is :beside_punctuation | :between_words }
+spec fn starts_word(cell: Cell) -> Bool {
+  cell.wrap_before is :in_name | :beside_punctuation | :between_words
+}
 
 // A cell never starts at a mark. It starts a word at a split, and doesn't at a join.
 pub spec fn is_sound(source: Passage, cell: Cell) -> Bool {
@@ -127,6 +130,22 @@ fn Cell.advance(self) -> Size {
   if @divider_after is none { @width } else { @width + 1 }
 }
 
+// A name that fits can have a row to itself, so a row then always has a better place to end than
+// inside it. One that's too wide is left to wrap like other text.
+fn hold_names(edit cells: [Cell], width: Size) {
+  for first in 0..cells.size {
+    if cells[first].in_name is not :first { continue }
+    var last = first
+    while last + 1 < cells.size and cells[last + 1].in_name is :later { last += 1 }
+    if cells[first..last].sum(cell => cell.advance()) + cells[last].width > width { continue }
+    for index in first + 1..last + 1 {
+      if cells[index].wrap_before is :beside_punctuation | :between_words {
+        cells[index].wrap_before = :in_name
+      }
+    }
+  }
+}
+
 // Returns how many of the cells go in the next row, which is at least one.
 fn row_size(cells: [Cell], width: Size) -> Size {
   claim 1 <= result <= cells.size
@@ -166,7 +185,8 @@ fn paragraph_rows(source: Passage, listed: WordList, format: Format, at: Size) -
   }
 
   (start, end) = source.paragraph_at(at)
-  cells = cells_of(source.slice(start, end), start, listed, format)
+  var cells = cells_of(source.slice(start, end), start, listed, format)
+  hold_names(edit cells, format.width)
   var rows = List<Row>(), first: Size = 0
   while first < cells.size {
     var row = copy cells[first..first + row_size(cells[first..], format.width)], column: Size = 0

@@ -1,14 +1,21 @@
 import ./export
-import ./notation { Piece, is_above_or_below, passage_of, sample_words, spelled }
+import ./notation {
+  Phrase, Piece, is_above_or_below, passage_of, phrased, piece_names, sample_words, spelled,
+}
 
-fn all_rows(source: Passage, width: Size, shows_dividers: Bool) -> List<Row> {
-  rows_from(source, sample_words(), Format { width, shows_dividers }, 0, source.size() + 1)
+fn all_rows(source: Passage, width: Size, shows_dividers: Bool, names: [Text] = []) -> List<Row> {
+  rows_from(source, sample_words(names), Format { width, shows_dividers }, 0, source.size() + 1)
 }
 
 fn texts(rows: [Row]) -> List<Text> { rows.map(row => row.map(cell => cell.shown).join("")) }
 
-fn wrapped(notation: Str, width: Size, shows_dividers: Bool = false) -> List<Text> {
-  texts(all_rows(passage_of(notation), width, shows_dividers))
+fn wrapped(
+  notation: Str,
+  width: Size,
+  shows_dividers: Bool = false,
+  names: [Text] = [],
+) -> List<Text> {
+  texts(all_rows(passage_of(notation), width, shows_dividers, names))
 }
 
 test "rows wrap between words, and marks take no room" {
@@ -28,6 +35,21 @@ test "a row doesn't start with closing punctuation" { expect wrapped("หาด�
 test "a word that's wider than the screen is cut, between syllables if it can be" {
   expect wrapped("โรงแรม", 4) == ["โรง", "แรม"]
   expect wrapped("น้ำที่", 0) == ["น้ำ", "ที่"]
+}
+
+test "a name stays in one row if it fits, and otherwise wraps like other text" {
+  expect wrapped("x ab cd", 5, names: ["ab cd"]) == ["x ", "ab cd"]
+  expect wrapped("x ab cde", 5, names: ["ab cde"]) == ["x ab ", "cde"]
+  expect wrapped("ดีab cdดี", 5, shows_dividers: true, names: ["ab cd"]) == ["ดี", "ab cd", "ดี"]
+}
+
+test "a name that just fits is parted from its quotes, and not cut" {
+  expect wrapped("x “ab cd” y", 5, names: ["ab cd"]) == ["x ", "“", "ab cd", "” y"]
+}
+
+test "names that overlap wrap as one long name" {
+  expect wrapped("x a b c", 5, names: ["a b", "b c"]) == ["x ", "a b c"]
+  expect wrapped("x a b cc", 5, names: ["a b", "b cc"]) == ["x a ", "b cc"]
 }
 
 test "what would be invisible has a stand-in" {
@@ -79,4 +101,28 @@ test "the screen has a divider just where the export has a break mark" (pieces: 
   }
 
   expect drawn == export.text(source, sample_words())
+}
+
+test "a row only starts inside names that are too wide, and names never make a row too wide" (
+  phrases: List<Phrase>,
+  width: Width,
+  shows_dividers: Bool,
+) {
+  (source, listed) = (passage_of(phrased(phrases)), sample_words(piece_names))
+  whole = reading.of(source, listed)
+  names = found_names.among(source, whole.words, listed)
+  rows = all_rows(source, width, shows_dividers, piece_names)
+  cells = rows.flat_map(row => copy row)
+  for row in rows {
+    expect row.all(cell => cell.column + cell.width <= width)
+
+    // This grows to the ends of the names that overlap here.
+    var from = row[0].at, to = row[0].at
+    while names.any(name => name.from < from < name.to) { from -= 1 }
+    while names.any(name => name.from < to < name.to) { to += 1 }
+    held = cells.filter(cell => from <= cell.at < to)
+    if held.last() is some(last) {
+      expect held.sum(cell => cell.advance()) - last.advance() + last.width > width
+    }
+  }
 }

@@ -1,5 +1,7 @@
 // A Session runs the view with no terminal.
+import ./drafts { sample_list }
 import ./notation { passage_of, sample_words }
+import ./word_list { WordList }
 
 const right = "\x1b[C"
 const down = "\x1b[B"
@@ -141,6 +143,24 @@ test "a join changes the wrapping, and says what was learned" {
   frame = screen.press(word_right.repeat(5) + "\n")
   expect rows(frame)[1] == "ป่าตอง" and frame.text().contains("Joined. Added ป่าตอง to your list.")
   expect rows(screen.press("\x0b"))[1] == "ตอง"
+}
+
+test "a hotel's name is kept in one row unless the terminal is too narrow for it" {
+  var screen = Screen.new("")
+  screen.state.editor = Editor.new(
+    passage_of("ยินดีต้อนรับสู่อนันตรา ริเวอร์ไซด์"),
+    WordList.parse(sample_list.utf8_lossy() + "อนันตรา ริเวอร์ไซด์\tname\n"),
+  )
+
+  screen.session.resize((24, 11))
+  expect rows(screen.press(""))[..3] == ["ยินดี·ต้อนรับ·สู่·", "อนันตรา ริเวอร์ไซด์", ""]
+  screen.session.resize((14, 11))
+  expect rows(screen.press(""))[..4] == ["ยินดี·ต้อนรับ·สู่·", "อนันตรา", "ริเวอร์ไซด์", ""]
+  screen.session.resize((80, 11))
+  expect screen.press(word_right.repeat(4) + right + right)
+    .text()
+    .contains("อนันตรา ริเวอร์ไซด์ is a name")
+  expect styled(screen.press("\x17"), style => style.reverse) == "ริเวอร์ไซด์"
 }
 
 test "the help fits a standard screen, and keys don't reach the text behind it" {
