@@ -148,7 +148,7 @@ fn App.correct(edit self, correction: Correction) -> Text {
   match correction {
     :join => "Joined." + described(@editor.join())
     :split => "Split." + described(@editor.split())
-    :name => "Marked as one word." + described(@editor.name())
+    :name => "Marked as one name." + described(@editor.name())
     :release => {
       @editor.release()
       "Your list decides here again."
@@ -165,6 +165,10 @@ fn described(lesson: Lesson) -> Text {
 
   if not lesson.forgotten.is_empty() {
     description.add(" Removed {lesson.forgotten_words().join(" and ")} from your list.")
+  }
+
+  if lesson.is_unlistable {
+    description.add(" Your list can't hold it, so it wasn't added.")
   }
 
   description

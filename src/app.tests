@@ -182,8 +182,14 @@ test "a name that's learned is found by itself, and each save leaves the file wi
     file = word_list.updated_file(file, state.editor.added_words, state.editor.removed_words)
     reopened = WordList.parse(file)
     for entry in state.editor.added_words {
-      found = reading.of(Passage.from_draft("{entry.text()} "), reopened).words
-      expect found.size == 2 and found[0].kind is :listed | :foreign
+      for part in entry.text().split(' ') {
+        found = reading.of(Passage.from_draft("{part} "), reopened).words
+        expect found.size == 2 and found[0].kind is :listed | :foreign
+      }
+
+      if entry is :name(name) {
+        expect Editor.new(Passage.from_draft(name), reopened).spot_at_caret().name == name
+      }
     }
 
     state.editor.mark_words_saved()

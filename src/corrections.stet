@@ -1,10 +1,15 @@
 part of editor
 
-// A word that a correction made, and where it stood in the text.
+// A name that a correction made, as the list spells it, and where it stood in the text.
 pub data Name { text: Text, from: Size, to: Size }
 
 // What a correction did to the word list.
-pub data Lesson { learned: List<Name> = [], forgotten: List<Entry> = [] }
+pub data Lesson {
+  learned: List<Name> = [],
+  forgotten: List<Entry> = [],
+  // Whether she asked for a name that no line of the list can hold.
+  is_unlistable: Bool = false,
+}
 
 pub fn Lesson.learned_words(self) -> List<Text> { @learned.map(name => name.text) }
 
@@ -15,7 +20,9 @@ fn Lesson.learned_entries(self) -> List<Entry> { @learned.map(name => Entry.name
 pub table Refusal     | message: Str {
   not_between_letters | "Put the caret between two letters first."
   no_word             | "There's no word at the caret."
-  has_space           | "A space always ends a word, so select one part of the name at a time."
+  has_space           | "A space always ends a word, so use Ctrl-N for a name that has one."
+  has_line_break      | "A name can't have a line break in it."
+  only_spaces         | "Only spaces are selected."
   not_listed          | "That word isn't in your list."
   nothing_to_release  | "There's no split or join here."
 }
@@ -31,13 +38,24 @@ fn Editor.set_listed(edit self, entry: Entry, is_listed: Bool) {
   }
 }
 
-fn Editor.learn(edit self, edit step: Step, from: Size, to: Size) {
-  name = Name { text: @passage.text(from, to), from, to }
+// Ctrl-N says that something is a name. A join or a split only suggests one, if it's new and Thai.
+type Learning = any_name | new_thai
+
+fn Editor.name_text(self, from: Size, to: Size) -> Text {
+  word_list.as_name(@passage.chars[from..to])
+}
+
+fn Editor.learn(edit self, edit step: Step, from: Size, to: Size, learning: Learning) {
+  name = Name { text: @name_text(from, to), from, to }
   step.named.push(name)
-  if @passage.chars[from..to].any(thai.is_letter)
-      and word_list.can_hold(:name(name.text))
-      and not @words.has(name.text) {
-    @set_listed(:name(name.text), true)
+  entry = Entry.name(name.text)
+  is_wanted = match learning {
+    :any_name => not @words.has_entry(entry)
+    :new_thai => @passage.chars[from..to].any(thai.is_letter) and not @words.has(name.text)
+  }
+
+  if is_wanted and word_list.can_hold(entry) {
+    @set_listed(entry, true)
     step.lesson.learned.push(name)
   }
 }
@@ -76,28 +94,36 @@ fn Editor.end_correction(edit self, take step: Step) -> Lesson {
   lesson
 }
 
-// Joins every gap of `from..to`, so that it stays whole whatever happens to the list.
-fn Editor.make_word(edit self, edit step: Step, from: Size, to: Size) {
+// Returns true if making `made` corrects `name`. A join inside one of its parts only confirms it.
+fn corrects(made: Name, name: Name, learning: Learning) -> Bool {
+  if (made.from, made.to) == (name.from, name.to) { return false }
+  is_part = name.from <= made.from and made.to <= name.to and name.text.split(' ').has(made.text)
+  name.from < made.to and made.from < name.to and not (is_part and learning is :new_thai)
+}
+
+// Joins each part of `from..to`, so that it stays whole whatever happens to the list.
+fn Editor.make_name(edit self, edit step: Step, from: Size, to: Size, learning: Learning) {
   claim @passage.chars == old @passage.chars
   claim every at, decision in @passage.decisions {
     if not (from < at < to) {
       decision == (old @passage.decisions)[at]
-    } else {
+    } else if gaps.takes_decision(@passage.chars, at) {
       decision is not :split and if gaps.is_plain_edge(@passage.chars, at) { decision is :join }
+    } else {
+      decision is :undecided
     }
   }
 
   (start, end) = @passage.paragraph_at(from)
   is_edge = gaps.cluster_edges(@passage.chars[start..end])
   for at in from + 1..to {
-    @passage.decide(at, if is_edge[at - start] { :join } else { :undecided })
+    is_joined = is_edge[at - start] and gaps.takes_decision(@passage.chars, at)
+    @passage.decide(at, if is_joined { :join } else { :undecided })
   }
 
-  @forget_superseded(
-    edit step.lesson,
-    name => name.from < to and from < name.to and (name.from, name.to) != (from, to),
-  )
-  @learn(edit step, from, to)
+  made = Name { text: @name_text(from, to), from, to }
+  @forget_superseded(edit step.lesson, name => corrects(made, name, learning))
+  @learn(edit step, from, to, learning)
 }
 
 // Returns the words that have the letters on either side of the caret.
@@ -131,14 +157,19 @@ pub fn Editor.join(edit self) -> Lesson {
     }
   }
 
-  if @has_selection() { return @name() }
+  if @has_selection() {
+    (start, end) = @selection()
+    if @passage.chars[start..end].any(gaps.is_space) { fail Refusal.has_space }
+    return @set_apart(start, end, :new_thai)
+  }
+
   if not gaps.takes_decision(@passage.chars, @caret) { fail Refusal.not_between_letters }
   beside = @words_beside_caret()
   (from, to) = (beside[0].from, beside[beside.size - 1].to)
   if @passage.chars[from..to].any(gaps.is_space) { fail Refusal.has_space }
 
   var step = @begin_step(from, to)
-  @make_word(edit step, from, to)
+  @make_name(edit step, from, to, :new_thai)
   @end_correction(step)
 }
 
@@ -161,7 +192,7 @@ pub fn Editor.split(edit self) -> Lesson {
   @forget_superseded(edit step.lesson, name => name.from < at < name.to)
   for word in @words_beside_caret() {
     if word.kind is :unknown and motion.next_cluster(@passage, word.from) < word.to {
-      @learn(edit step, word.from, word.to)
+      @learn(edit step, word.from, word.to, :new_thai)
     }
   }
 
@@ -183,42 +214,65 @@ fn Editor.end_name(edit self, at: Size) {
   )
 }
 
-fn Editor.is_word(self, from: Size, to: Size) -> Bool {
-  motion.words_around(@passage, @words.value, from).any(word => word.from == from and word.to == to)
+// Returns true if a word starts at `from` and one ends at `to`.
+fn Editor.is_whole_words(self, from: Size, to: Size) -> Bool {
+  words = motion.words_around(@passage, @words.value, from)
+  words.any(word => word.from == from) and words.any(word => word.to == to)
 }
 
-// Makes exactly the selection, or else the word at the caret, one word.
-pub fn Editor.name(edit self) -> Lesson {
-  spec selected = (old self).selection()
-  claim if fails { @passage == old @passage }
-  claim if succeeds and selected.0 < selected.1 {
-    every at, decision in @passage.decisions {
-      if at == selected.0 or at == selected.1 {
-        decision is :split
-          or (gaps.is_held_by_punctuation(@passage.chars, at) and @is_word(selected.0, selected.1))
-      } else if at < selected.0 or at > selected.1 {
-        decision == (old @passage.decisions)[at]
-      } else {
-        if gaps.is_plain_edge(@passage.chars, at) { decision is :join }
-      }
-    }
-  }
-
-  (from, to) = @selection_or_word()
-  if @passage.chars[from..to].any(gaps.is_space) { fail Refusal.has_space }
-
+// Makes exactly `from..to` one name, whatever is around it.
+fn Editor.set_apart(edit self, from: Size, to: Size, learning: Learning) -> Lesson {
   var step = @begin_step(from, to)
   @end_name(from)
   @end_name(to)
-  @make_word(edit step, from, to)
+  @make_name(edit step, from, to, learning)
 
   // A listed word can run on through punctuation, and her name has to outrank it.
-  if not @is_word(from, to) {
+  if not @is_whole_words(from, to) {
     @passage.decide(from, :split)
     @passage.decide(to, :split)
   }
 
   @end_correction(step)
+}
+
+// Returns `from..to` without the spaces at its ends. A name can't start inside a cluster, so a
+// stray mark goes with the space that it's on.
+fn trimmed(chars: [Char], from: Size, to: Size) -> (Size, Size) {
+  is_edge = gaps.cluster_edges(chars[from..to])
+  var start = from, end = to
+  while start < end and (gaps.is_space(chars[start]) or not is_edge[start - from]) { start += 1 }
+  while start < end and gaps.is_space(chars[end - 1]) { end -= 1 }
+  (start, end)
+}
+
+// Makes the selection, or else the word at the caret, one name.
+pub fn Editor.name(edit self) -> Lesson {
+  spec selected = (old self).selection()
+  spec named = trimmed(old @passage.chars, selected.0, selected.1)
+  claim if fails { @passage == old @passage }
+  claim if succeeds and selected.0 < selected.1 {
+    every at, decision in @passage.decisions {
+      if at == named.0 or at == named.1 {
+        decision is :split
+          or (gaps.is_held_by_punctuation(@passage.chars, at) and @is_whole_words(named.0, named.1))
+      } else if at < named.0 or at > named.1 {
+        decision == (old @passage.decisions)[at]
+      } else if gaps.takes_decision(@passage.chars, at) {
+        if gaps.is_plain_edge(@passage.chars, at) { decision is :join }
+      } else {
+        decision is :undecided
+      }
+    }
+  }
+
+  (start, end) = @selection_or_word()
+  if @passage.chars[start..end].has('\n') { fail Refusal.has_line_break }
+  (from, to) = trimmed(@passage.chars, start, end)
+  if from == to { fail Refusal.only_spaces }
+
+  is_unlistable = not word_list.can_hold(:name(@name_text(from, to)))
+  Lesson { ..@set_apart(from, to, :any_name), is_unlistable }
 }
 
 // Hands the split at the caret back to the word list, or else each decision in and around the

@@ -1,5 +1,6 @@
 import ./export
-import ./notation { notation_of, passage_of, sample_words, unmarked }
+import ./found_names { Span }
+import ./notation { Piece, notation_of, passage_of, sample_words, spelled, unmarked }
 
 // The caret is written as ^.
 fn editing(notation: Str) -> Editor {
@@ -216,7 +217,7 @@ test "a name is one word with just the breaks that its neighbors allow, however 
     else => {
       // She first takes in the neighbors by mistake.
       editor.select_all()
-      _ = editor.name() catch :has_space { Lesson {} }
+      _ = editor.name()
       editor.select(from, to)
     }
   }
@@ -236,7 +237,8 @@ test "a correction that makes no sense is refused" {
   expect editor.split() fails Refusal.not_between_letters
   editor.select_all()
   expect editor.join() fails Refusal.has_space
-  expect editor.name() fails Refusal.has_space
+  editor.select(8, 10)
+  expect editor.name() fails Refusal.only_spaces
   editor.put_caret(10)
   expect editor.name() fails Refusal.no_word
   editor.put_caret(5)
@@ -244,9 +246,90 @@ test "a correction that makes no sense is refused" {
   expect not editor.undo()
 }
 
-test "only Thai is learned" {
-  var editor = editing("e^-mail")
+test "a join only learns Thai that isn't listed, but Ctrl-N learns any name once" {
+  var editor = editing(each("e^-mail", "โรง|^แรม"))
+  if each(false, true) { editor.select_all() }
   expect editor.join() == Lesson {}
+  expect editor.name().learned.size == 1 and editor.name() == Lesson {}
+}
+
+test "a selection with spaces is one name, whose parts are joined by themselves" {
+  var editor = editing("ที่ ป่า|ตอง+ |\t+ab ดี")
+  editor.select(3, 15)
+  expect editor.name().learned_words() == ["ป่าตอง ab"]
+  expect editor.shown() == "ที่ |ป่+า+ต+อ+ง \ta+b| ดี"
+  expect editor.undo() and editor.shown() == "ที่ ป่า|ตอง+ |\t+ab ดี" and editor.added_words.is_empty()
+  expect editor.redo() and editor.added_words == Set.of([Entry.name("ป่าตอง ab")])
+}
+
+test "a name doesn't start with a stray mark that's on a space" {
+  var editor = editing(" \u{e48} ab")
+  editor.select_all()
+  expect editor.name().learned_words() == ["ab"]
+}
+
+test "a selection with a line break is refused, even at one end" {
+  notation = each("Sri\nPanwa", "Sri Panwa\r\n", "\nSri")
+  var editor = editing(notation)
+  editor.select_all()
+  expect editor.name() fails Refusal.has_line_break
+  expect editor.shown() == notation and not editor.undo()
+}
+
+test "a name that would be a comment in the list is joined, and reported" {
+  var editor = editing("#1 Spa")
+  editor.select_all()
+  expect editor.name() == Lesson { is_unlistable: true } and editor.shown() == "|#+1 S+p+a|"
+}
+
+test "the steps toward a name with spaces are dropped, but not the line of a plain word" {
+  var editor = editing("ป่า^ตอง หาด ดี")
+  _ = editor.join()
+  editor.put_caret(8)
+  _ = editor.name()
+  editor.select(0, 10)
+  expect editor.name().forgotten_words() == ["ป่าตอง", "หาด"]
+  editor.select_all()
+  expect editor.name().forgotten_words() == ["ป่าตอง หาด"]
+  expect editor.added_words == Set.of([Entry.name("ป่าตอง หาด ดี")])
+    and editor.removed_words.is_empty()
+}
+
+test "a new name with spaces outlasts a join inside a part, but not a split" {
+  var editor = editing("ป่าตอง หาด")
+  editor.select_all()
+  _ = editor.name()
+  editor.put_caret(3)
+  expect editor.join() == Lesson {}
+  expect editor.split().forgotten_words() == ["ป่าตอง หาด"]
+}
+
+test "whatever Ctrl-N takes is then found there as a name" (
+  before: List<Piece>,
+  selected: List<Piece>,
+  after: List<Piece>,
+) {
+  start = spelled(before.first_items(4))
+  middle = spelled(selected.first_items(6))
+  var editor = editing(start + middle + spelled(after.first_items(4)))
+  source = copy editor.passage
+  (from, to) = (
+    motion.snapped(source, passage_of(start).size()),
+    motion.snapped(source, passage_of(start + middle).size()),
+  )
+
+  editor.select(from, to)
+  lesson = editor.name() catch _ {
+    expect editor.passage == source
+    refused = source.chars[from..to]
+    expect refused.has('\n') or refused.all(char => gaps.is_space(char) or thai.is_mark(char))
+    return
+  }
+
+  name = lesson.learned[0]
+  words = motion.words_around(editor.passage, editor.words.value, name.from)
+  expect found_names.among(editor.passage, words, editor.words.value)
+    .has(Span { from: name.from, to: name.to })
 }
 
 type Place = Int where 0 <= it <= 2

@@ -76,7 +76,7 @@ pub const hints = [
 pub const help = [
   ("^J or F2", "join the words at the caret, and learn the name"),
   ("^K or F3", "split at the caret, and learn unknown names beside it"),
-  ("^N or F4", "make the selection or the word one name, and learn it"),
+  ("^N or F4", "learn the word or the selection, with spaces, as a name"),
   ("^R", "remove your splits and joins here"),
   ("^D", "drop the word from your list"),
   ("Tab, Shift-Tab", "go to the next or previous doubt"),
