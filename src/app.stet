@@ -1,5 +1,5 @@
 // The state of the interface, and what each command does to it. There are no ports here.
-import ./editor { Editor, Lesson, Motion }
+import ./editor { Editor, Lesson, Motion, OnlyInName, Refusal }
 import ./layout { Format, Row }
 import ./passage { Passage, break_mark, join_mark }
 
@@ -125,7 +125,12 @@ pub fn App.run(edit self, command: Command) {
     }
     :undo => if not @editor.undo() { @notice = "There's nothing to undo." }
     :redo => if not @editor.redo() { @notice = "There's nothing to redo." }
-    :correct(correction) => @notice = @correct(correction) catch refusal { copy refusal.message }
+    :correct(correction) => @notice = @correct(correction) catch e {
+      match e {
+        Refusal(refusal) => copy refusal.message
+        OnlyInName(only) => "{only.word} is only listed as part of the name {only.name}."
+      }
+    }
     :save => @request = :save(Save {})
     :export => @request = :export
     :help => @dialog = :help
@@ -153,7 +158,11 @@ fn App.correct(edit self, correction: Correction) -> Text {
       @editor.release()
       "Your list decides here again."
     }
-    :forget => copy described(@editor.forget()).trim()
+    :forget => {
+      lesson = @editor.forget()
+      is_still_word = lesson.forgotten.any(entry => @editor.words.has(entry.text()))
+      "{described(lesson).trim()}{if is_still_word { " It still counts as a word." } else { "" }}"
+    }
   }
 }
 

@@ -27,6 +27,9 @@ pub table Refusal     | message: Str {
   nothing_to_release  | "There's no split or join here."
 }
 
+// The word has no line of its own to drop.
+pub data OnlyInName { word: Text, name: Text }
+
 fn Editor.set_listed(edit self, entry: Entry, is_listed: Bool) {
   require @words.has_entry(entry) != is_listed
 
@@ -291,16 +294,33 @@ pub fn Editor.release(edit self) {
   _ = @end_correction(step)
 }
 
-// Takes the selection, or else the word at the caret, out of the list.
+// Returns the listed name that's selected, or else the found name at the caret.
+fn Editor.name_to_forget(self) -> Text? {
+  if not @has_selection() { return @spot_at_caret().name }
+  (from, to) = @selection()
+  name = @name_text(from, to)
+  if @words.has_entry(:name(name)) and not @passage.chars[from..to].has('\n') { name } else { none }
+}
+
+fn Editor.word_to_forget(self) -> Text {
+  (from, to) = @selection_or_word()
+  word = @passage.text(from, to)
+  if @words.has_entry(:word(word)) { return word }
+  name = @words.name_with_part(word) else fail Refusal.not_listed
+  fail OnlyInName { word, name }
+}
+
+// Takes one line out of the list: a name's if there's a name here, and otherwise a word's.
 pub fn Editor.forget(edit self) -> Lesson {
   claim @passage == old @passage
 
-  (from, to) = @selection_or_word()
-  text = @passage.text(from, to)
-  entry: Entry = if @words.has_entry(:name(text)) { :name(text) } else { :word(text) }
-  if not @words.has_entry(entry) { fail Refusal.not_listed }
+  entry: Entry = if @name_to_forget() is some(name) {
+    :name(name)
+  } else {
+    :word(@word_to_forget())
+  }
 
-  var step = @begin_step(from, to)
+  var step = @begin_step(@caret, @caret)
   @set_listed(entry, false)
   step.lesson.forgotten.push(entry)
   @end_correction(step)

@@ -332,6 +332,43 @@ test "whatever Ctrl-N takes is then found there as a name" (
     .has(Span { from: name.from, to: name.to })
 }
 
+fn naming(notation: Str, names: [Text]) -> Editor {
+  var editor = editing(notation)
+  editor.words = Frozen.of(sample_words(names))
+  editor
+}
+
+test "Ctrl-D drops the name that starts first and then the longest, and at last the word" {
+  var editor = naming("ป่า ต^อง ดี", ["ตอง", "ตอง ดี", "ป่า ตอง", "ป่า ตอง ดี"])
+  for name in ["ป่า ตอง ดี", "ป่า ตอง", "ตอง ดี", "ตอง"] {
+    expect editor.forget().forgotten == [:name(name)]
+  }
+
+  expect editor.forget().forgotten == [:word("ตอง")]
+  expect editor.forget() fails Refusal.not_listed
+  while editor.undo() {}
+  expect editor.spot_at_caret().name == "ป่า ตอง ดี" and editor.removed_words.is_empty()
+}
+
+test "Ctrl-D takes a name from either end or from between its spaces, but not from the next word" {
+  var editor = naming(each("ที่^Sri Panwa", "Sri ^ Panwa", "Sri Panwa^, ดี"), ["Sri Panwa"])
+  expect editor.forget().forgotten == [:name("Sri Panwa")]
+  editor = naming("Sri Panwa^ดี", ["Sri Panwa"])
+  expect editor.forget().forgotten == [:word("ดี")]
+}
+
+test "Ctrl-D drops just what's selected" {
+  var editor = naming("ab  หาด ดี ab\nหาด", ["ab หาด", "ab หาด ดี"])
+  editor.select(11, 17)
+  expect editor.forget() fails Refusal.not_listed
+  editor.select(0, 2)
+  expect editor.forget() fails OnlyInName { word: "ab", name: "ab หาด" }
+  editor.select(4, 7)
+  expect editor.forget().forgotten == [:word("หาด")]
+  editor.select(0, 8)
+  expect editor.forget().forgotten == [:name("ab หาด")]
+}
+
 type Place = Int where 0 <= it <= 2
 type Gap = Int where 0 <= it <= 4
 type Teaching = join | split | name(anchor: Gap) | release | forget

@@ -78,7 +78,7 @@ pub const help = [
   ("^K or F3", "split at the caret, and learn unknown names beside it"),
   ("^N or F4", "learn the word or the selection, with spaces, as a name"),
   ("^R", "remove your splits and joins here"),
-  ("^D", "drop the word from your list"),
+  ("^D", "drop the name, or else the word, from your list"),
   ("Tab, Shift-Tab", "go to the next or previous doubt"),
   ("Ctrl-arrows", "move by words; Shift with any move selects"),
   ("^W, ^A", "select the word, or everything"),

@@ -69,6 +69,15 @@ test "the status line gives all of the name at the caret, and Ctrl-W selects one
   expect screen.press(right).text().contains("ดี is in your list.")
 }
 
+test "Ctrl-D says which name keeps a word in the list" {
+  var screen = Screen.new("กะรน\nดี", names: ["หาด กะรน", "ดี"])
+  expect screen.press("\x04").text().contains("กะรน is only listed as part of the name หาด กะรน.")
+  expect screen.state.is_saved()
+  expect screen.press(down + "\x04")
+    .text()
+    .contains("Removed ดี from your list. It still counts as a word.")
+}
+
 test "shading and its message come before a name's" {
   var screen = Screen.new("ดี ตากลม", names: ["ดี ตาก"])
   frame = screen.press("")

@@ -104,6 +104,14 @@ pub fn WordList.has_entry(self, entry: Entry) -> Bool {
   }
 }
 
+pub fn WordList.name_with_part(self, part: Str) -> Text? {
+  for name in @names {
+    if name.split(' ').has(part) { return name }
+  }
+
+  none
+}
+
 // Adds or removes the entry.
 pub fn WordList.set(edit self, entry: Entry, is_listed: Bool) {
   match entry {
