@@ -83,3 +83,13 @@ pub fn is_above_or_below(char: Char) -> Bool {
     "{char}"
   )
 }
+
+// Writes a page with | for <wbr>, braces for a span, and square brackets for a paragraph.
+pub fn page_notation(page: Str) -> Text {
+  page
+    .replace("<wbr>", "|")
+    .replace(`<span style="white-space:nowrap">`, `{`)
+    .replace("</span>", `}`)
+    .replace(`<p lang="th">`, "[")
+    .replace("</p>", "]")
+}

@@ -1,0 +1,82 @@
+// The text as a piece of HTML, in which a browser can't break a name by its own dictionary.
+import ./found_names { Place, Span }
+import ./gaps { Gap }
+import ./matching { Word }
+import ./passage { Passage }
+import ./reading { Reading }
+import ./word_list { WordList }
+
+// `inside` is what stands between the angle brackets.
+table Tag       | inside: Str {
+  paragraph     | `p lang="th"`
+  paragraph_end | "/p"
+  span          | `span style="white-space:nowrap"`
+  span_end      | "/span"
+  word_break    | "wbr"
+}
+
+// A join just before a mark isn't between two letters.
+fn is_joined(source: Passage, found: [Gap], word: Word) -> Bool {
+  for at in word.from + 1..word.to {
+    if source.decisions[at] is :join and found[at] is :in_word { return true }
+  }
+
+  false
+}
+
+// Returns where each character is in a span.
+fn span_places(source: Passage, found: Reading, listed: WordList) -> List<Place> {
+  var spans = found_names.among(source, found.words, listed)
+  for word in found.words {
+    if is_joined(source, found.gaps, word) { spans.push(Span { from: word.from, to: word.to }) }
+  }
+
+  found_names.places(spans, source.size())
+}
+
+// Returns false for a line break, and past either end of the text.
+fn is_in_paragraph(chars: [Char], at: Int) -> Bool {
+  char = chars.get(at) else return false
+  char != '\n' and not (char == '\r' and chars.get(at + 1) == '\n')
+}
+
+fn tags_at(chars: [Char], places: [Place], at: Size, gap: Gap) -> List<Tag> {
+  var tags = List<Tag>()
+  if places.get(at) == :later { return tags }
+
+  (is_after_text, is_before_text) = (is_in_paragraph(chars, at - 1), is_in_paragraph(chars, at))
+  if places.get(at - 1) is some(:first | :later) { tags.push(:span_end) }
+  if is_after_text and not is_before_text { tags.push(:paragraph_end) }
+  if gap is :word_break { tags.push(:word_break) }
+  if is_before_text and not is_after_text { tags.push(:paragraph) }
+  if places.get(at) == :first { tags.push(:span) }
+  tags
+}
+
+fn add_tag(edit page: List<Char>, tag: Tag) {
+  page.push('<')
+  page.extend(tag.inside.char_list())
+  page.push('>')
+}
+
+// The markup library escapes quotes too, and the page may have only these three escapes.
+fn add_char(edit page: List<Char>, char: Char) {
+  match char {
+    '&' => page.extend(['&', 'a', 'm', 'p', ';'])
+    '<' => page.extend(['&', 'l', 't', ';'])
+    '>' => page.extend(['&', 'g', 't', ';'])
+    else => page.push(char)
+  }
+}
+
+pub fn text(source: Passage, listed: WordList) -> Text {
+  found = reading.of(source, listed)
+  places = span_places(source, found, listed)
+  var page = List<Char>()
+  for at, gap in found.gaps {
+    for tag in tags_at(source.chars, places, at, gap) { add_tag(edit page, tag) }
+    if source.chars.get(at) is some(char) { add_char(edit page, char) }
+  }
+
+  Text.from_chars(page)
+}

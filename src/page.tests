@@ -1,0 +1,75 @@
+import ./export
+import ./notation {
+  Phrase, page_notation, passage_of, phrased, piece_names, sample_words, unmarked,
+}
+
+fn page_of(notation: Str, names: [Text] = []) -> Text {
+  page_notation(text(passage_of(notation), sample_words(names)))
+}
+
+test "each paragraph that isn't empty has tags, and the line breaks stay outside them" {
+  expect text(passage_of("ที่ป่า+ตอง\n"), sample_words())
+    == `<p lang="th">ที่<wbr><span style="white-space:nowrap">ป่าตอง</span></p>` + "\n"
+  expect page_of("\nดี\r\n\r\n \n|\na\rb\r") == "\n[ดี]\r\n\r\n[ ]\n\n[a\rb\r]"
+  expect page_of(each("", "|")) == ""
+}
+
+test "only three characters are escaped" {
+  expect page_of(`<wbr> &lt; "a" 'b'`) == `[&lt;wbr&gt; &amp;lt; "a" 'b']`
+  expect page_of("B&B <3", ["B&B <3"]) == `[{B&amp;B &lt;3}]`
+}
+
+test "names that overlap share a span, and names that touch have one each" {
+  expect page_of("a b+b c d", ["a bb", "bb c"]) == `[{a bb c} d]`
+  expect page_of("หาดดีa", ["หาด", "ดี", "a"]) == `[{หาด}|{ดี}|{a}]`
+}
+
+test "a join that has no effect gives no span" { expect page_of("+ด+\u{0e35}+ +หาด+") == "[ดี หาด]" }
+
+fn read_back(page: Str) -> Text {
+  var untagged = ""
+  for piece in ">{page}".split('<') {
+    untagged.add(piece.cut('>').1 else panic("a tag has no end"))
+  }
+
+  untagged.replace("&lt;", "<").replace("&gt;", ">").replace("&amp;", "&")
+}
+
+test "taking out the tags and undoing the escapes gives back any text" (typed: Text) {
+  source = Passage.from_draft(typed)
+  expect read_back(text(source, sample_words(piece_names))).char_list() == source.chars
+}
+
+test "the page is the export, with a span around each name or joined word" (phrases: List<Phrase>) {
+  (source, listed) = (passage_of(phrased(phrases)), sample_words(piece_names))
+  whole = reading.of(source, listed)
+  var spans = found_names.among(source, whole.words, listed)
+  for at, decision in source.decisions {
+    if decision is :join and whole.gaps[at] is :in_word and whole.word_at(at) is some(word) {
+      spans.push(Span { from: word.from, to: word.to })
+    }
+  }
+
+  var marked = "", at = 0
+  for char in unmarked(export.text(source, listed)).chars {
+    is_inside = spans.any(span => span.from < at < span.to)
+    if char == '|' {
+      if not is_inside { marked.push('|') }
+      continue
+    }
+
+    if not is_inside and spans.any(span => span.from == at) { marked.push('{') }
+    marked.push_char(char)
+    at += 1
+    if spans.any(span => span.to == at) and not spans.any(span => span.from < at < span.to) {
+      marked.push('}')
+    }
+  }
+
+  expected = marked.split('\n').map(line => {
+    paragraph = line.trim_suffix("\r")
+    if paragraph.is_empty() { copy line } else { "[{paragraph}]{line[paragraph.size..]}" }
+  })
+
+  expect page_notation(text(source, listed)) == expected.join("\n")
+}
