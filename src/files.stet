@@ -4,17 +4,18 @@ import io
 import ./app { App }
 import ./editor { Editor }
 import ./export
+import ./page
 import ./passage { Passage }
 import ./word_list { WordList }
 
-pub data Files { draft: Path, words: Path, export: Path }
+pub data Files { draft: Path, words: Path, export: Path, page: Path? }
 
 // One file has been given two jobs, so writing it would destroy the other.
 pub type SameFile {}
 
 pub SameFile is Shown {
   fn text(self) -> LogLine {
-    "the draft, the word list and the export have to be different files"
+    "the draft, the word list, the export and any page have to be different files"
   }
 }
 
@@ -33,9 +34,16 @@ fn Files.check_distinct(self) {
   }
 }
 
+fn Files.check_page_distinct(self, path: Path) {
+  if is_one_file(path, @draft) or is_one_file(path, @words) or is_one_file(path, @export) {
+    fail SameFile {}
+  }
+}
+
 // A draft or a list that's missing starts empty, and is created when it's first saved.
 pub fn Files.open(self, title: Str) -> App {
   @check_distinct()
+  if @page is some(path) { @check_page_distinct(path) }
   (draft, words) = (read_if_there(@draft), read_if_there(@words))
   text = draft else ""
   opened = Editor.new(Passage.from_file(text), WordList.parse(words else ""))
@@ -129,19 +137,41 @@ fn Files.write_export(self, state: App) {
   io.save(@export, export.text(state.editor.passage, state.editor.words.value))
 }
 
+fn Files.write_page(self, path: Path, state: App) {
+  claim before io.save(_, bytes, _) {
+    Files.check_page_distinct returned _
+      and bytes == page.text(state.editor.passage, state.editor.words.value).bytes
+  }
+
+  @check_page_distinct(path)
+  io.save(path, page.text(state.editor.passage, state.editor.words.value))
+}
+
+// Writes the export and any page, each even if the other fails, and returns what to tell the user.
+// That says what failed before it says why, since the status line may cut it short.
+fn Files.publish(self, state: App) -> Text {
+  var export_error: Text? = none, page_error: Text? = none
+  @write_export(state) catch e { export_error = "{e}" }
+  path = @page else {
+    if export_error is some(why) { return "Not exported: {why}" }
+    return "Exported to {@export.display()}."
+  }
+
+  @write_page(path, state) catch e { page_error = "{e}" }
+  match (export_error, page_error) {
+    (none, none) => "Exported to {@export.display()} and {path.display()}."
+    (some(why), none) => "The export wasn't written, but the page was: {why}"
+    (none, some(why)) => "The page wasn't written, but the export was: {why}"
+    (some(first), some(second)) => "Neither the export nor the page was written: {first}; {second}"
+  }
+}
+
 // Does what the last key asked for, if anything.
 pub fn Files.serve(self, edit state: App) {
   request = state.request.take() else return
   match request {
     :save(how) => @save(edit state, how)
-    :export => {
-      @write_export(state) catch e {
-        state.notice = "Not exported: {e}"
-        return
-      }
-
-      state.notice = "Exported to {@export.display()}."
-    }
+    :export => state.notice = @publish(state)
   }
 }
 

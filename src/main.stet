@@ -1,4 +1,4 @@
-// thai-editor DRAFT --words LIST --export FILE
+// thai-editor DRAFT --words LIST --export FILE [--page FILE]
 //
 // Edits Thai text, and finds the words in it.
 import cli
@@ -15,10 +15,11 @@ data Options {
   draft: cli.File,
   words: cli.File,   // your word list, with a word on each line
   export: cli.File,  // where Ctrl-E writes the text with its break marks
+  page: cli.File?,   // where Ctrl-E also writes it as HTML, with each name kept on one line
 }
 
 Options is cli.Cli {
-  draft as "DRAFT", words as "--words LIST", export as "--export FILE"
+  draft as "DRAFT", words as "--words LIST", export as "--export FILE", page as "--page FILE"
 }
 
 // How long the program has to finish after a signal such as SIGTERM.
@@ -49,6 +50,7 @@ fn main() -> u8 {
     draft: options.draft.path(),
     words: options.words.path(),
     export: options.export.path(),
+    page: options.page?.path(),
   }
 
   var app = paths.open(options.draft.text()) catch e { return io.report(1, "thai-editor: {e}") }

@@ -246,3 +246,54 @@ test "unsaved work is rescued if the terminal closes or the editor is stopped" w
     expect read_file("words.txt") == list + "ป่าตอง\tname\n"
   })
 }
+
+const with_page = "{arguments} --page page.html"
+
+test "the page is never the draft, the list or the export" with scenarios {
+  scenarios.run(main, autostart: false, () => {
+    write_file("draft.txt", "หาด")
+    write_file("words.txt", list)
+    others: List<Path> = ["draft.txt", "./words.txt", "out.txt"]
+    other = others[each(0..others.size)]
+    refused = run_command("{arguments} --page {other.display()}", has_terminal: true)
+    expect refused.exit_code == 1 and refused.stderr.contains("different files")
+
+    process = start_editor(with_page)
+    main_host().edit_disk(disk => with Fs, Disk, FileInfo, FileControl = edit disk {
+      file_details.make_symlink(other, "page.html") catch e { panic("{e}") }
+    })
+
+    expect read_file("out.txt") is none
+    press(process, export, "The page wasn't written, but the export was")
+    expect read_file("draft.txt") == "หาด" and read_file("words.txt") == list
+    expect read_file("out.txt") == "หาด"
+    expect_quit(process, quit)
+  })
+}
+
+test "if the page or the export can't be written, the other still is" with scenarios {
+  scenarios.run(main, autostart: false, () => {
+    write_file("draft.txt", "หาด")
+    write_file("folder/kept.txt", "")
+    first = start_editor("{arguments} --page folder")
+    press(first, export, "The page wasn't written, but the export was")
+    expect_quit(first, quit)
+    expect read_file("out.txt") == "หาด"
+
+    second = start_editor("draft.txt --words words.txt --export folder --page page.html")
+    press(second, export, "The export wasn't written, but the page was")
+    expect read_file("page.html") == `<p lang="th">หาด</p>`
+    set_disk_fault(:full)
+    press(second, export, "Neither the export nor the page was written")
+    expect_quit(second, quit)
+  })
+}
+
+test "Ctrl-E writes the page too, which is empty for an empty draft" with scenarios {
+  scenarios.run(main, autostart: false, () => {
+    process = start_editor(with_page)
+    press(process, export, "Exported to out.txt and page.html.")
+    expect read_file("page.html") == "" and read_file("out.txt") == ""
+    expect_quit(process, quit)
+  })
+}
