@@ -5,7 +5,8 @@ import server/scenarios {
   HostProcess, becomes_true, main_host, power_loss, read_file, run_command, set_disk_fault,
   start_command, write_file,
 }
-import ./notation { marked }
+import ./drafts { sample_list }
+import ./notation { marked, page_notation }
 
 const arguments = "draft.txt --words words.txt --export out.txt"
 const save = "\x13"
@@ -14,6 +15,11 @@ const join = "\n"
 const split = "\x0b"
 const right = "\x1b[C"
 const word_right = "\x1b[1;5C"
+const select_right = "\x1b[1;2C"
+const select_word_right = "\x1b[1;6C"
+const name = "\x0e"
+const drop = "\x04"
+const undo = "\x1a"
 const quit = "\x11"
 
 fn screen(process: HostProcess) -> Text {
@@ -114,7 +120,7 @@ test "an edited name is exported the same once it's opened again, and isn't lear
 
 test "a name that's undone after a save leaves the list at the next one" with scenarios {
   scenarios.run(main, autostart: false, () => {
-    expect_quit(start_on("ป่าตอง"), word_right + join + save + "\x1a" + save + quit)
+    expect_quit(start_on("ป่าตอง"), word_right + join + save + undo + save + quit)
     expect read_file("words.txt") == list and read_file("draft.txt") == "ป่าตอง"
   })
 }
@@ -295,5 +301,135 @@ test "Ctrl-E writes the page too, which is empty for an empty draft" with scenar
     press(process, export, "Exported to out.txt and page.html.")
     expect read_file("page.html") == "" and read_file("out.txt") == ""
     expect_quit(process, quit)
+  })
+}
+
+const sample_draft: [u8] = embed "../sample/hotel.txt"
+
+fn sample_with(names: [Text]) -> Text {
+  sample_list.utf8_lossy() + names.map(added => "{added}\tname\n").join("")
+}
+
+fn start_with_names(draft: Str, names: [Text] = []) -> HostProcess {
+  write_file("draft.txt", marked(draft))
+  write_file("words.txt", sample_with(names))
+  start_editor(with_page)
+}
+
+// Types the keys, saves, and returns the page, which has to be the same in another editor that then
+// opens the draft.
+fn page_after(process: HostProcess, keys: Str) -> Text {
+  press(process, keys + save, "Saved.")
+  press(process, export, "Exported")
+  page = read_file("page.html") else panic("there's no page")
+  write_file("page.html", "stale")
+  expect_quit(start_editor(with_page), export + quit)
+  expect read_file("page.html") == page
+  page_notation(page)
+}
+
+test "a name with a space is learned once, kept whole in each paragraph, and undone"
+    with scenarios {
+  scenarios.run(main, autostart: false, () => {
+    second = "\nชมอนันตรา  ริเวอร์ไซด์, กรุงเทพ"
+    draft = "พักที่อนันตรา ริเวอร์ไซด์ริมแม่น้ำ" + second
+    process = start_with_names(draft)
+    _ = page_after(process, right.repeat(3) + select_right.repeat(15) + name)
+    expect read_file("page.html") == """
+      <p lang="th">พัก<wbr>ที่<wbr><span style="white-space:nowrap">อนันตรา ริเวอร์ไซด์</span><wbr>ริม<wbr>แม่น้ำ</p>
+      <p lang="th">ชม<wbr><span style="white-space:nowrap">อนันตรา  ริเวอร์ไซด์</span>, กรุงเทพ</p>
+      """
+    expect read_file("words.txt") == sample_with(["อนันตรา ริเวอร์ไซด์"])
+    expect read_file("draft.txt") == marked("พักที่|อ+นั+น+ต+ร+า ริ+เ+ว+อ+ร์+ไ+ซ+ด์|ริมแม่น้ำ") + second
+    expect read_file("out.txt")
+      == marked("พัก|ที่|อนันตรา ริเวอร์ไซด์|ริม|แม่น้ำ\nชม|อนันตรา  ริเวอร์ไซด์, กรุงเทพ")
+
+    expect_quit(process, undo + save + quit)
+    expect read_file("draft.txt") == draft and read_file("words.txt") == sample_with([])
+  })
+}
+
+test "a name needs no Thai, and isn't found in a longer word or across a line break"
+    with scenarios {
+  scenarios.run(main, autostart: false, () => {
+    first = start_with_names("พักที่Sri Panwa & Spa <3")
+    expect page_after(first, right.repeat(3) + select_right.repeat(10) + name)
+      == `[พัก|ที่|{Sri Panwa} &amp; Spa &lt;3]`
+    expect read_file("words.txt") == sample_with(["Sri Panwa"])
+    expect_quit(first, quit)
+
+    draft = "Sri\nPanwa\nSri Panwan"
+    second = start_with_names(draft, ["Sri Panwa"])
+    press(second, select_right.repeat(9) + name, "A name can't have a line break in it.")
+    expect page_after(second, "") == "[Sri]\n[Panwa]\n[Sri Panwan]"
+    expect read_file("draft.txt") == draft and read_file("words.txt") == sample_with(["Sri Panwa"])
+    expect_quit(second, quit)
+  })
+}
+
+const overlapping: List<Text> = ["บ้านทะเล หัวหิน", "หัวหิน รีสอร์ท"]
+
+test "two names that overlap share a span until one is split or dropped" with scenarios {
+  scenarios.run(main, autostart: false, () => {
+    process = start_with_names("ที่บ้านทะเล หัวหิน รีสอร์ทมีสปา", overlapping)
+    expect page_after(process, "") == `[ที่|{บ้านทะเล หัวหิน รีสอร์ท}|มี|สปา]`
+
+    is_split = each(true, false)
+    keys = if is_split { right.repeat(4) + split } else { right.repeat(11) + drop }
+    expect page_after(process, keys) == `[ที่|บ้าน|ทะเล {หัวหิน รีสอร์ท}|มี|สปา]`
+    expect read_file("words.txt") == sample_with(overlapping[if is_split { 0 } else { 1 }..])
+    expect_quit(process, quit)
+  })
+}
+
+test "a part of a name is a word by itself, with no span, and can't be dropped" with scenarios {
+  scenarios.run(main, autostart: false, () => {
+    process = start_with_names("ไปหัวหิน", overlapping)
+    press(process, word_right + right + drop, "part of the name บ้านทะเล หัวหิน.")
+    expect page_after(process, "") == "[ไป|หัวหิน]"
+      and read_file("words.txt") == sample_with(overlapping)
+    expect_quit(process, quit)
+  })
+}
+
+test "two joins in the sample make one name, which has a span in both paragraphs" with scenarios {
+  scenarios.run(main, autostart: false, () => {
+    process = start_with_names(sample_draft.utf8_lossy())
+    page = page_after(process, word_right + word_right + join + word_right + join)
+    expect page.starts_with(`[โรงแรม|{บ้านทะเลดาว}|ตั้ง|อยู่`)
+    expect page.contains("]\n\n" + `[แขก|ของ|{บ้านทะเลดาว}|สามารถ`)
+    expect read_file("words.txt") == sample_with(["บ้านทะเลดาว"])
+    expect_quit(process, quit)
+  })
+}
+
+test "a plain word gains a name's line, and Ctrl-D drops that before the word's" with scenarios {
+  scenarios.run(main, autostart: false, () => {
+    process = start_with_names("ไปภูเก็ต ชมภูเก็ต")
+    expect page_after(process, word_right + right + name) == `[ไป|{ภูเก็ต} ชม|{ภูเก็ต}]`
+    expect read_file("words.txt") == sample_with(["ภูเก็ต"])
+    expect page_after(process, drop) == `[ไป|{ภูเก็ต} ชม|ภูเก็ต]`
+    expect read_file("words.txt") == sample_with([])
+    expect_quit(process, drop + save + quit)
+    expect read_file("words.txt") == sample_with([]).replace("\nภูเก็ต\n", "\n")
+  })
+}
+
+test "a joined word has a span without being a name, and CR LF stays outside the tags"
+    with scenarios {
+  scenarios.run(main, autostart: false, () => {
+    process = start_with_names("นั่งต+า+ก+แ+ด+ด\r\n\r\nริมหาด")
+    expect page_after(process, "") == `[นั่ง|{ตากแดด}]` + "\r\n\r\n[ริม|หาด]"
+    expect_quit(process, quit)
+  })
+}
+
+test "a name with a space is rescued" with scenarios {
+  scenarios.run(main, autostart: false, () => {
+    process = start_with_names("Sri Panwa")
+    press(process, select_word_right + select_word_right + name, "Added Sri Panwa")
+    process.signal(:hup)
+    expect process.wait_for_exit(10s) is not none
+    expect read_file("words.txt") == sample_with(["Sri Panwa"])
   })
 }
