@@ -1,6 +1,6 @@
 #!/usr/bin/env python3
 """Edits large drafts with a large word list in the built program, and checks the files it writes."""
-import fcntl, os, pty, random, select, struct, subprocess, termios, time
+import fcntl, os, pty, random, re, select, struct, subprocess, termios, time
 
 BREAK, JOIN = "\u200b", "\u2060"
 rng = random.Random(1)
@@ -11,11 +11,18 @@ def syllable():
 
 
 words = sorted({"".join(syllable() for _ in range(rng.randint(1, 4))) for _ in range(120_000)})
-word_list = "\n".join(words) + "\n"
+names = [f"Hotel{number} {rng.choice(words)}" for number in range(5_000)]
+word_list = "".join(f"{word}\n" for word in words) + "".join(f"{name}\tname\n" for name in names)
+SPAN = '<span style="white-space:nowrap">'
 
 
 def paragraph(word_count):
-    return "".join(rng.choice(words) + (" " if rng.random() < 0.1 else "") for _ in range(word_count))
+    def word():
+        if rng.random() < 0.02:
+            return rng.choice(names) + " "
+        return rng.choice(words) + (" " if rng.random() < 0.1 else "")
+
+    return "".join(word() for _ in range(word_count))
 
 
 def read(path):
@@ -31,6 +38,7 @@ def edit(title, text):
     terminal, child_end = pty.openpty()
     fcntl.ioctl(terminal, termios.TIOCSWINSZ, struct.pack("HHHH", 24, 80, 0, 0))
     command = [os.environ["PROGRAM"], "draft.txt", "--words", "words.txt", "--export", "out.txt"]
+    command += ["--page", "page.html"]
     child = subprocess.Popen(command, stdin=child_end, stdout=child_end, start_new_session=True)
 
     def press(what, keys, expected):
@@ -54,7 +62,9 @@ def edit(title, text):
         press("undoing it", "\x1a", "ฐ")
         press("exporting", "\x05", "Exported")
         press("saving", "\x13", "Saved.")
-        press("quitting", "\x11", "\x1b[?1049l")
+        press("naming the last paragraph", "\x1b[F\x1b[1;2H\x0e", "Marked")
+        press("dropping that name", "\x04", "Removed")
+        press("undoing both and quitting", "\x1a\x1a\x11", "\x1b[?1049l")
         assert child.wait(60) == 0
     finally:
         child.kill()
@@ -65,6 +75,10 @@ def edit(title, text):
     assert not any(BREAK + mark in exported for mark in "\u0e31\u0e33\u0e35\u0e39\u0e48\u0e49")
     assert read("draft.txt") == f"{BREAK}ฮ{JOIN}ฬ{BREAK}\n{text} ฆ{JOIN}ฐ{JOIN}ฌ"
     assert read("words.txt") == word_list + "ฮฬ\tname\n"
+
+    page = read("page.html")
+    assert re.sub("<[^>]*>", "", page.replace("<wbr>", BREAK)) == exported
+    assert len(re.findall(SPAN + "Hotel[0-9]+ [^<]+</span>", page)) == text.count("Hotel")
 
 
 edit("5,000 paragraphs", "\n".join(paragraph(40) for _ in range(5_000)))
