@@ -58,6 +58,7 @@ fn Editor.learn(edit self, edit step: Step, from: Size, to: Size, learning: Lear
   }
 
   if is_wanted and word_list.can_hold(entry) {
+    // allow(slow-guard): it looks up one entry, as in `change_list`.
     @set_listed(entry, true)
     step.lesson.learned.push(name)
   }
@@ -321,6 +322,8 @@ pub fn Editor.forget(edit self) -> Lesson {
   }
 
   var step = @begin_step(@caret, @caret)
+
+  // allow(slow-guard): it looks up one entry, as in `change_list`.
   @set_listed(entry, false)
   step.lesson.forgotten.push(entry)
   @end_correction(step)
