@@ -6,15 +6,46 @@ import ./word_list { WordList }
 
 pub data Span { from: Size, to: Size }
 
+pub spec fn has_no_split(source: Passage, from: Int, to: Int) -> Bool {
+  every at in from + 1..to { not gaps.is_decided(source, at, :split) }
+}
+
+// The words follow one another, and none has a split inside it.
+pub spec fn are_unsplit(source: Passage, words: [Word]) -> Bool {
+  (every word in words { has_no_split(source, word.from, word.to) })
+    and every index in 1..words.size { words[index - 1].to == words[index].from }
+}
+
 // Returns each name that's spelled from the start of a word to the end of one, with no split in any
 // of its parts. They're in order of where they start, and then of where they end.
 pub fn among(source: Passage, words: [Word], listed: WordList) -> List<Span> {
+  claim every name in result {
+    name.from < name.to
+      and (any word in words { word.from == name.from })
+      and any word in words { word.to == name.to }
+  }
+
+  // Her split outranks the list's names, as it does its words.
+  claim if are_unsplit(source, words) {
+    every name in result { has_no_split(source, name.from, name.to) }
+  }
+
   var names = List<Span>()
   for first, word in words {
     var last = first
     listed.each_name_prefix(source.chars[word.from..], size => {
+      invariant first <= last < words.size
+      invariant if are_unsplit(source, words) { has_no_split(source, word.from, words[last].to) }
+
       to = word.from + size
-      while words[last].to < to and not is_split(source, words[last].to) { last += 1 }
+      while words[last].to < to and not is_split(source, words[last].to) {
+        invariant if are_unsplit(source, words) and last < words.size {
+          has_no_split(source, word.from, words[last].to)
+        }
+
+        last += 1
+      }
+
       if words[last].to == to { names.push(Span { from: word.from, to }) }
     })
   }
@@ -42,6 +73,21 @@ pub type Place = outside | first | later
 
 // Returns the place of each of `size` characters. Spans that overlap count as one long span.
 pub fn places(spans: [Span], size: Size) -> List<Place> {
+  claim result.size == size
+  claim every span in spans {
+    span.from < size
+      and result[span.from] is not :outside
+      and every at in span.from + 1..span.to { at < size and result[at] is :later }
+  }
+
+  claim every at, place in result {
+    match place {
+      :outside => true
+      :first => any span in spans { span.from == at }
+      :later => any span in spans { span.from < at < span.to }
+    }
+  }
+
   var found = List.filled(size, Place.outside)
   for span in spans {
     if found[span.from] is :outside { found[span.from] = :first }

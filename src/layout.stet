@@ -40,6 +40,9 @@ spec fn starts_word(cell: Cell) -> Bool {
   cell.wrap_before is :in_name | :beside_punctuation | :between_words
 }
 
+// The cell starts a word, and isn't held to the one before it by a name.
+spec fn is_free(cell: Cell) -> Bool { cell.wrap_before is :beside_punctuation | :between_words }
+
 // A cell never starts at a mark. It starts a word at a split, and doesn't at a join.
 pub spec fn is_sound(source: Passage, cell: Cell) -> Bool {
   cell.at <= source.chars.size
@@ -88,6 +91,10 @@ fn cells_of(paragraph: Passage, start: Size, listed: WordList, format: Format) -
     }
   }
 
+  claim every cell in result {
+    if cell.in_name is :later { not gaps.is_decided(paragraph, cell.at - start, :split) }
+  }
+
   found = reading.of(paragraph, listed)
   is_joined = paragraph.decisions.map(decision => decision is :join)
   in_name = found_names.places(found_names.among(paragraph, found.words, listed), paragraph.size())
@@ -133,6 +140,14 @@ fn Cell.advance(self) -> Size {
 // A name that fits can have a row to itself, so a row then always has a better place to end than
 // inside it. One that's too wide is left to wrap like other text.
 fn hold_names(edit cells: [Cell], width: Size) {
+  claim every index, cell in cells {
+    spec was = (old cells)[index]
+    cell == was
+      or (was.in_name is :later
+        and starts_word(was)
+        and cell == Cell { ..was, wrap_before: :in_name })
+  }
+
   for first in 0..cells.size {
     if cells[first].in_name is not :first { continue }
     var last = first
@@ -158,11 +173,23 @@ fn row_size(cells: [Cell], width: Size) -> Size {
     }
   }
 
+  // A name is only cut if it fills the row from its start, and is too wide for it.
+  claim if result < cells.size and not is_free(cells[result]) {
+    any last in result..cells.size {
+      (every index in 1..last + 1 { not is_free(cells[index]) })
+        and cells[..last].sum(cell => cell.advance()) + cells[last].width > width
+    }
+  }
+
   var column = cells[0].advance(), best: Size = 1
   for index in 1..cells.size {
     invariant 1 <= best <= index and column == cells[..index].sum(cell => cell.advance())
     invariant every passed in 1..index {
       if starts_word(cells[passed]) { starts_word(cells[best]) }
+    }
+
+    invariant every passed in 1..index {
+      if is_free(cells[passed]) { is_free(cells[best]) }
     }
 
     cell = cells[index]
@@ -189,6 +216,10 @@ fn paragraph_rows(source: Passage, listed: WordList, format: Format, at: Size) -
   hold_names(edit cells, format.width)
   var rows = List<Row>(), first: Size = 0
   while first < cells.size {
+    invariant if rows.size > 0 and first < cells.size and not starts_word(cells[first]) {
+      every cell in rows[rows.size - 1][1..] { not starts_word(cell) }
+    }
+
     var row = copy cells[first..first + row_size(cells[first..], format.width)], column: Size = 0
     for edit cell in row {
       cell.column = column
