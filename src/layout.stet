@@ -137,6 +137,15 @@ fn Cell.advance(self) -> Size {
   if @divider_after is none { @width } else { @width + 1 }
 }
 
+// The cells from `first` to `last` are all of a name, which is no wider than a row.
+spec fn is_fitting_name(cells: [Cell], first: Int, last: Int, width: Int) -> Bool {
+  0 <= first <= last < cells.size
+    and cells[first].in_name is :first
+    and (every index in first + 1..last + 1 { cells[index].in_name is :later })
+    and (last + 1 == cells.size or cells[last + 1].in_name is not :later)
+    and cells[first..last].sum(cell => cell.advance()) + cells[last].width <= width
+}
+
 // A name that fits can have a row to itself, so a row then always has a better place to end than
 // inside it. One that's too wide is left to wrap like other text.
 fn hold_names(edit cells: [Cell], width: Size) {
@@ -148,10 +157,28 @@ fn hold_names(edit cells: [Cell], width: Size) {
         and cell == Cell { ..was, wrap_before: :in_name })
   }
 
+  claim every first in 0..cells.size {
+    every last in first..cells.size {
+      if is_fitting_name(old cells, first, last, width) {
+        every index in first + 1..last + 1 { not is_free(cells[index]) }
+      }
+    }
+  }
+
   for first in 0..cells.size {
+    invariant every done in 0..first {
+      every last in done..cells.size {
+        if is_fitting_name(old cells, done, last, width) {
+          every index in done + 1..last + 1 { not is_free(cells[index]) }
+        }
+      }
+    }
+
     if cells[first].in_name is not :first { continue }
     var last = first
     while last + 1 < cells.size and cells[last + 1].in_name is :later { last += 1 }
+    prove cells[first..last].sum(cell => cell.advance())
+      == (old cells)[first..last].sum(cell => cell.advance())
     if cells[first..last].sum(cell => cell.advance()) + cells[last].width > width { continue }
     for index in first + 1..last + 1 {
       if cells[index].wrap_before is :beside_punctuation | :between_words {
