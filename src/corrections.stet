@@ -243,6 +243,17 @@ fn Editor.set_apart(edit self, from: Size, to: Size, learning: Learning) -> Less
 // Returns `from..to` without the spaces at its ends. A name can't start inside a cluster, so a
 // stray mark goes with the space that it's on.
 fn trimmed(chars: [Char], from: Size, to: Size) -> (Size, Size) {
+  claim if from <= to { from <= result.0 <= result.1 <= to }
+  claim if result.0 < result.1 {
+    not gaps.is_space(chars[result.0]) and not gaps.is_space(chars[result.1 - 1])
+  }
+
+  claim every at in from..result.0 {
+    gaps.is_space(chars[at]) or (at > from and not gaps.is_plain_edge(chars, at))
+  }
+
+  claim every at in result.1..to { gaps.is_space(chars[at]) }
+
   is_edge = gaps.cluster_edges(chars[from..to])
   var start = from, end = to
   while start < end and (gaps.is_space(chars[start]) or not is_edge[start - from]) { start += 1 }

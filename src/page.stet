@@ -1,4 +1,6 @@
 // The text as a piece of HTML, in which a browser can't break a name by its own dictionary.
+part page_rules
+
 import ./found_names { Place, Span }
 import ./gaps { Gap }
 import ./matching { Word }
@@ -54,6 +56,10 @@ fn tags_at(chars: [Char], places: [Place], at: Size, gap: Gap) -> List<Tag> {
 }
 
 fn add_tag(edit page: List<Char>, tag: Tag) {
+  claim page == old page + ['<'] + tag.inside.char_list() + ['>']
+  claim not ends_in_tag(page) and without_tags(page) == without_tags(old page)
+
+  proof tag_is_taken_out(page, tag.inside.char_list())
   page.push('<')
   page.extend(tag.inside.char_list())
   page.push('>')
@@ -61,6 +67,12 @@ fn add_tag(edit page: List<Char>, tag: Tag) {
 
 // The markup library escapes quotes too, and the page may have only these three escapes.
 fn add_char(edit page: List<Char>, char: Char) {
+  claim page == old page + escape(char)
+  claim if not ends_in_tag(old page) and is_finished(without_tags(old page)) {
+    reads_as(page, unescaped(without_tags(old page)) + [char])
+  }
+
+  proof if not ends_in_tag(page) { text_is_kept(page, escape(char)) }
   match char {
     '&' => page.extend(['&', 'a', 'm', 'p', ';'])
     '<' => page.extend(['&', 'l', 't', ';'])
@@ -70,11 +82,20 @@ fn add_char(edit page: List<Char>, char: Char) {
 }
 
 pub fn text(source: Passage, listed: WordList) -> Text {
+  claim reads_as(result.char_list(), source.chars)
+
   found = reading.of(source, listed)
   places = span_places(source, found, listed)
   var page = List<Char>()
   for at, gap in found.gaps {
-    for tag in tags_at(source.chars, places, at, gap) { add_tag(edit page, tag) }
+    invariant reads_as(page, source.chars[..min(at, source.chars.size)])
+
+    for tag in tags_at(source.chars, places, at, gap) {
+      invariant reads_as(page, source.chars[..at])
+
+      add_tag(edit page, tag)
+    }
+
     if source.chars.get(at) is some(char) { add_char(edit page, char) }
   }
 
