@@ -28,6 +28,17 @@ fn is_joined(source: Passage, found: [Gap], word: Word) -> Bool {
 
 // Returns where each character is in a span.
 fn span_places(source: Passage, found: Reading, listed: WordList) -> List<Place> {
+  claim result.size == source.chars.size
+  claim every at, place in result {
+    if place is :later { at > 0 and result[at - 1] is not :outside }
+  }
+
+  claim every name in found_names.among(source, found.words, listed) {
+    name.from < result.size
+      and result[name.from] is not :outside
+      and every at in name.from + 1..name.to { at < result.size and result[at] is :later }
+  }
+
   var spans = found_names.among(source, found.words, listed)
   for word in found.words {
     if is_joined(source, found.gaps, word) { spans.push(Span { from: word.from, to: word.to }) }
@@ -43,6 +54,14 @@ fn is_in_paragraph(chars: [Char], at: Int) -> Bool {
 }
 
 fn tags_at(chars: [Char], places: [Place], at: Size, gap: Gap) -> List<Tag> {
+  claim if places.get(at) == :later {
+    result.is_empty()
+  } else {
+    (result.first() == :span_end) == (places.get(at - 1) is some(:first | :later))
+      and (result.last() == :span) == (places.get(at) == :first)
+      and result.has(:word_break) == (gap is :word_break)
+  }
+
   var tags = List<Tag>()
   if places.get(at) == :later { return tags }
 
@@ -52,6 +71,27 @@ fn tags_at(chars: [Char], places: [Place], at: Size, gap: Gap) -> List<Tag> {
   if gap is :word_break { tags.push(:word_break) }
   if is_before_text and not is_after_text { tags.push(:paragraph) }
   if places.get(at) == :first { tags.push(:span) }
+  tags
+}
+
+// Returns the tags at each gap.
+fn tags_of(source: Passage, listed: WordList) -> List<List<Tag>> {
+  spec names = found_names.among(source, reading.of(source, listed).words, listed)
+  claim result.size == source.chars.size + 1
+  claim every name in names { is_in_one_span(result, name) }
+
+  found = reading.of(source, listed)
+  places = span_places(source, found, listed)
+  tags = List.filled_by(found.gaps.size, at => tags_at(source.chars, places, at, found.gaps[at]))
+  prove every name in names {
+    spec start = start_of_span(places, name.from)
+    spec end = end_of_span(places, name.to)
+    tags[start].last() == :span
+      and has_no_tags(tags, start, name.to)
+      and tags[end].first() == :span_end
+      and has_no_tags(tags, name.from, end)
+  }
+
   tags
 }
 
@@ -83,15 +123,17 @@ fn add_char(edit page: List<Char>, char: Char) {
 
 pub fn text(source: Passage, listed: WordList) -> Text {
   claim reads_as(result.char_list(), source.chars)
+  claim result.char_list() == written(source.chars, tags_of(source, listed), source.chars.size + 1)
 
-  found = reading.of(source, listed)
-  places = span_places(source, found, listed)
+  tags = tags_of(source, listed)
   var page = List<Char>()
-  for at, gap in found.gaps {
+  for at, here in tags {
     invariant reads_as(page, source.chars[..min(at, source.chars.size)])
+    invariant page == written(source.chars, tags, at)
 
-    for tag in tags_at(source.chars, places, at, gap) {
+    for index, tag in here {
       invariant reads_as(page, source.chars[..at])
+      invariant page == written(source.chars, tags, at) + spelled(here[..index])
 
       add_tag(edit page, tag)
     }

@@ -64,3 +64,49 @@ proof fn text_is_kept(html: [Char], added: [Char]) {
 
   if added.size > 0 { text_is_kept(html, added[..added.size - 1]) }
 }
+
+spec fn spelled(tags: [Tag]) -> [Char] {
+  last = tags.last() else return []
+  spelled(tags[..tags.size - 1]) + ['<'] + last.inside.char_list() + ['>']
+}
+
+// The tags at the first `count` gaps, each with the character after its gap.
+spec fn written(chars: [Char], tags: [List<Tag>], count: Int) -> [Char] {
+  if not (0 < count <= tags.size) { return [] }
+  before = written(chars, tags, count - 1) + spelled(tags[count - 1])
+  if count <= chars.size { before + escape(chars[count - 1]) } else { before }
+}
+
+// A span opens before the name and closes after it, and there's no other tag between those two.
+spec fn is_in_one_span(tags: [List<Tag>], name: Span) -> Bool {
+  (any start in 0..name.from + 1 {
+    start < tags.size and tags[start].last() == :span and has_no_tags(tags, start, name.to)
+  })
+    and any end in name.to..tags.size {
+      tags[end].first() == :span_end and has_no_tags(tags, name.from, end)
+    }
+}
+
+spec fn has_no_tags(tags: [List<Tag>], from: Int, to: Int) -> Bool {
+  every at, here in tags {
+    if from < at < to { here.is_empty() }
+  }
+}
+
+// Where the span that has this character starts.
+spec fn start_of_span(places: [Place], at: Int) -> Int {
+  claim if at >= 0 { 0 <= result <= at }
+  claim every inside in result + 1..at + 1 { places.get(inside) == :later }
+  claim result <= 0 or places.get(result) != :later
+
+  if at > 0 and places.get(at) == :later { start_of_span(places, at - 1) } else { at }
+}
+
+// Where a span that has reached this gap ends.
+spec fn end_of_span(places: [Place], at: Int) -> Int {
+  decreases max(places.size - at, 0)
+  claim at <= result and (result <= places.size or result == at) and places.get(result) != :later
+  claim every inside in at..result { places.get(inside) == :later }
+
+  if places.get(at) == :later { end_of_span(places, at + 1) } else { at }
+}
