@@ -1,26 +1,26 @@
 # Thai Word Boundary Editor
-A terminal editor that finds the words in unspaced Thai text as you type. It shades stretches that have a rival reading, and learns hotel and place names when you join or split at the caret. Word movement, selection and wrapping follow those decisions, and the export has an invisible break mark (U+200B) between words.
+A terminal editor that finds the words in unspaced Thai text as you type. It shades stretches that have a rival reading, and learns hotel and place names when you join or split at the caret. Word movement, selection and wrapping follow those decisions, and the export has an invisible break mark (U+200B) between words. Names from your list stay on one line, on the screen and in an HTML page for your site.
 
     stet build
     cp sample/hotel.txt sample/words.txt tmp/
-    tmp/main tmp/hotel.txt --words tmp/words.txt --export tmp/export.txt
+    tmp/main tmp/hotel.txt --words tmp/words.txt --export tmp/export.txt --page tmp/page.html
 
-You need a UTF-8 terminal with a Thai font. The sample starts with a hotel's name in three pieces:
+You can leave out `--page`. You need a UTF-8 terminal with a Thai font. The sample starts with a hotel's name in three pieces:
 
     โรงแรม·บ้าน·ทะเล·ดาว·ตั้ง·อยู่·ริม·หาด·กะรน
 
-Press Ctrl-Right twice, Ctrl-J, Ctrl-Right and Ctrl-J. Now บ้านทะเลดาว is one word, here and in the next paragraph. Ctrl-S saves the draft and adds the name to the list, Ctrl-E writes the export, and Ctrl-Q quits.
+Press Ctrl-Right twice, Ctrl-J, Ctrl-Right and Ctrl-J. Now บ้านทะเลดาว is one word, here and in the next paragraph. Ctrl-S saves the draft and adds the name to the list, Ctrl-E writes the export and the page, and Ctrl-Q quits.
 
 ## The screen and the keys
-`·` is a boundary that the editor found, and `|` is your own split. What you've joined is bold, and a word that isn't in your list is underlined. In a shaded stretch, the status line shows the rival reading. To choose a reading, split where it does.
+`·` is a boundary that the editor found, and `|` is your own split. What you've joined is bold, a name from your list is magenta, and a word that isn't in your list is underlined. In a shaded stretch, the status line shows the rival reading. To choose a reading, split where it does.
 
 | Key | What it does |
 |-|-|
 | Ctrl-J or F2 | Joins the two words at the caret, and learns the name |
 | Ctrl-K or F3 | Splits at the caret, and learns an unknown name on either side |
-| Ctrl-N or F4 | Makes the selection, or the word at the caret, one name, and learns it |
+| Ctrl-N or F4 | Makes the selection, or the word at the caret, one name, and learns it. It may have spaces, and needs no Thai |
 | Ctrl-R | Removes the `\|` at the caret, or else your decisions in the selection or the word |
-| Ctrl-D | Drops the word from your list |
+| Ctrl-D | Drops the name that's selected or at the caret from your list, or else the word |
 | Tab, Shift-Tab | Goes to the next or previous rival reading or unknown word |
 | Ctrl-Left, Ctrl-Right | Moves by words. Shift with any move selects |
 | Home, End | Goes to the ends of the paragraph, or with Ctrl, of the text |
@@ -30,6 +30,13 @@ Press Ctrl-Right twice, Ctrl-J, Ctrl-Right and Ctrl-J. Now บ้านทะเ
 | Ctrl-T | Hides or shows the dividers |
 | Ctrl-S, Ctrl-E, Ctrl-Q | Saves the draft and the list, exports, and quits |
 | Ctrl-G or F1 | Shows the help |
+
+## Names
+To keep อนันตรา ริเวอร์ไซด์ together, select it and press Ctrl-N. It's then found wherever the text spells it, from the start of a word to the end of one, unless your split divides one of its parts. Any run of spaces matches its space, but a line break doesn't.
+- With the caret in a found name, the status line gives all of it. Shading and its message come first.
+- A row doesn't wrap inside a name, unless that's wider than the screen. Names that overlap count as one long name, there and on the page.
+- Each part counts as a listed word, and a space still ends a word for moves, Ctrl-W and editing. Ctrl-D refuses a word that's only listed as part of a name, and says which name.
+- A word that an earlier version learned is a plain word. Press Ctrl-N in it to make it a name.
 
 ## Editing a joined name
 A letter here is a letter with its marks. Deleting, cutting, typing and pasting all follow the same rules, and none of them teaches the list anything.
@@ -48,10 +55,11 @@ Punctuation that you type or paste at a split stays with its word: ๆ, ฯ, ฯ
 **The editor can't know whether a new word is the old one mended.** So a split inside replaced text comes back only if what you put back, at either end of the new text, includes the two letters after the split, or is all that you deleted. ตากลม in place of ตอ|กลม keeps the split, and ตากแดด in place of ตา|กลม doesn't. Press Ctrl-K if you want it again.
 
 ## The files
-All three are UTF-8 text.
+They are all UTF-8 text, and have to be different files.
 - **The draft** is your text, with U+200B for each of your splits and U+2060 for each join.
-- **The word list** has a word on each line. A line that starts with # is a comment, and so is anything after a tab. The sample has about 300 words, so use a full dictionary for real work.
+- **The word list** has a word on each line. A line that starts with # is a comment, and so is anything after a tab. If the comment after the tab is just `name`, the line holds a name, and that's how your corrections are saved. The sample has about 300 words, so use a full dictionary for real work.
 - **The export** is your text with U+200B between words, and no other change.
+- **The page** has each paragraph that isn't empty in `<p lang="th">`, and `<wbr>` for the export's marks. Each found name, and each word that you've joined, is in `<span style="white-space:nowrap">`, with no `<wbr>` inside. `&`, `<` and `>` are escaped. If the page or the export can't be written, the other still is.
 
 If the terminal closes while there's unsaved work, your new names are saved, and the draft goes to `rescued-draft-N.txt` in the working folder. The rescue needs a working folder that can be written.
 
@@ -65,6 +73,12 @@ The proofs hold for any text and any word list. They're about calls that return,
 - A row starts inside a word only if that word fills the row above and is too wide for it. How wide a letter and a row are, and that every letter is drawn, is only tested.
 - The export has a mark at each word break and nowhere else, and removing the marks gives back exactly the editor's text.
 
+**Proved about names and the page.** That the names which are found are just those that the text spells is only tested.
+- A found name runs from the start of a word to the end of one, and has no split between two plain letters that aren't spaces.
+- A name that fits in a row is held together, and a row only ends inside such a stretch if that fills the row from its start and is too wide for it. That the two add up to each such name being in one row is only tested.
+- On the page, each found name is inside one span, with no other tag in that span.
+- Taking the tags out of the page and undoing the three escapes gives back exactly the editor's text. How each tag is spelled, where the paragraphs' tags and `<wbr>` go, and which other words get a span, are only tested.
+
 **Proved about every command but undo and redo:**
 - Typing and pasting put exactly that text in place of the selection. Backspace and Delete take the selection, or else a stretch beside the caret with no more than one plain letter. A move or a correction never changes the text. Which command a key gives, and a paste's line endings, are only tested.
 - After an edit the caret is just past the new text and any marks that belong to it, so typed characters keep their order.
@@ -76,11 +90,11 @@ The proofs hold for any text and any word list. They're about calls that return,
 - An edit leaves no split just before closing punctuation in its new text, or just after opening punctuation there, unless it came with that text. That's only tested if the new text starts or ends as the deleted text did. Which characters open and close, and that ฯลฯ moves whole, are only tested.
 - In plain text, an edit never joins a neighbor that wasn't joined to the old letters. It puts the letters on either side in one name only if they were in one, unless pasted text brings joins of its own. Text with no space that's put inside a name gets a join at every gap that has no split.
 - Plain text that's deleted and put back in one edit gets its splits and joins back, unless the pasted text has a join where there was a split, or the reverse. When an edit ends is only tested.
-- Ctrl-K sets a split at the caret and changes no other decision. Between plain letters, Ctrl-J with nothing selected sets a join there and removes no other split, and Ctrl-N makes the selection one word. That Ctrl-J and Ctrl-N aren't refused, and that Ctrl-N adds no break beside punctuation, is only tested.
+- Ctrl-K sets a split at the caret and changes no other decision. Between plain letters, Ctrl-J with nothing selected sets a join there and removes no other split, and Ctrl-N joins each part of the selection, and ends a word at each of its ends, leaving out any spaces there. It leaves no decision beside the spaces inside. That Ctrl-J and Ctrl-N aren't refused, and that Ctrl-N adds no break beside punctuation, is only tested.
 
 **Proved about saving:**
 - A draft's file reads back with the same text, splits and joins.
-- A save writes exactly that file's contents, and the draft only counts as saved once the write has succeeded. An export writes exactly the export. Which file each goes to, and opening it again, is only tested.
+- A save writes exactly that file's contents, and the draft only counts as saved once the write has succeeded. An export writes exactly the export and the page. Which file each goes to, and opening it again, is only tested.
 - Ctrl-Q and "Save" in its dialog only quit once the draft and the list count as saved. Keeping track of the list's changes is only tested.
 
 **Only tested:**
@@ -90,8 +104,9 @@ The proofs hold for any text and any word list. They're about calls that return,
 - Mends, new words at an end of a name, and the splits and joins of text that's only partly typed again, by examples and on random drafts.
 - That spaces which are taken straight back change no split or join, by examples and on random sessions.
 - That ฯลฯ is read as ฯ is, on random texts and lists.
+- Which names are found, against a model that tries every stretch of words. Their color, their message and Ctrl-D, by examples.
 - Learning names and what a save does to the list's file, by examples and on random sessions.
-- A save with a failing disk or a power cut, in a simulation. The dialogs, two editors that share a list, and the rescue, by examples.
-- The built program on a 5 MB draft with a list of 2 MB, where a key takes about 25 ms. A paragraph is read again at each key, so a single one of 20,000 words takes half a second.
+- A save with a failing disk or a power cut, in a simulation. The dialogs, two editors that share a list, a page or an export that can't be written, and the rescue, by examples.
+- The built program on a 5 MB draft with a list of 2 MB, where a key takes about 25 ms and the export and page about a second. A paragraph is read again at each key, so a single one of 20,000 words takes half a second.
 
-**Checked as it runs:** that undo and redo only add a word that the list lacks, and only remove one that it has.
+**Checked as it runs:** that undo and redo only add a word or a name that the list lacks, and only remove one that it has.

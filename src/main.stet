@@ -13,7 +13,7 @@ import ./view
 // Edits the Thai text in DRAFT, and finds the words in it.
 data Options {
   draft: cli.File,
-  words: cli.File,   // your word list, with a word on each line
+  words: cli.File,   // your word list, with a word or a name on each line
   export: cli.File,  // where Ctrl-E writes the text with its break marks
   page: cli.File?,   // where Ctrl-E also writes it as HTML, with each name kept on one line
 }
