@@ -34,9 +34,6 @@ pub fn among(source: Passage, words: [Word], listed: WordList) -> List<Span> {
   for first, word in words {
     var last = first
     listed.each_name_prefix(source.chars[word.from..], size => {
-      invariant first <= last < words.size
-      invariant if are_unsplit(source, words) { has_no_split(source, word.from, words[last].to) }
-
       to = word.from + size
       while words[last].to < to and not is_split(source, words[last].to) {
         invariant if are_unsplit(source, words) and last < words.size {

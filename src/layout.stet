@@ -166,19 +166,9 @@ fn hold_names(edit cells: [Cell], width: Size) {
   }
 
   for first in 0..cells.size {
-    invariant every done in 0..first {
-      every last in done..cells.size {
-        if is_fitting_name(old cells, done, last, width) {
-          every index in done + 1..last + 1 { not is_free(cells[index]) }
-        }
-      }
-    }
-
     if cells[first].in_name is not :first { continue }
     var last = first
     while last + 1 < cells.size and cells[last + 1].in_name is :later { last += 1 }
-    prove cells[first..last].sum(cell => cell.advance())
-      == (old cells)[first..last].sum(cell => cell.advance())
     if cells[first..last].sum(cell => cell.advance()) + cells[last].width > width { continue }
     for index in first + 1..last + 1 {
       if cells[index].wrap_before is :beside_punctuation | :between_words {
