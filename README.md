@@ -75,7 +75,7 @@ The proofs hold for any text and any word list. They're about calls that return,
 
 **Proved about names and the page.** That the names which are found are just those that the text spells is only tested.
 - A found name runs from the start of a word to the end of one, and has no split between two plain letters that aren't spaces.
-- A name that fits in a row is held together, and a row only ends inside such a stretch if that fills the row from its start and is too wide for it. That the two add up to each such name being in one row is only tested.
+- A name that fits in a row is held together, and a row only ends inside such a stretch if that fills the row from its start and is too wide for it. Which letters on the screen are a name's, and so that each such name is in one row, is only tested.
 - On the page, each found name is inside one span, with no other tag in that span.
 - Taking the tags out of the page and undoing the three escapes gives back exactly the editor's text. How each tag is spelled, where the paragraphs' tags and `<wbr>` go, and which other words get a span, are only tested.
 
