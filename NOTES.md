@@ -1,9 +1,8 @@
 # Notes
 
 ## Open questions
-- **Should Ctrl-J on a selection take spaces too?** The ticket only names Ctrl-N, so no. Ctrl-J still refuses a selection with a space, and only learns Thai that isn't listed yet.
-- **Should a name that fits be kept whole when it overlaps others, and together they don't fit?** The ticket counts them as one long name, so no. That wraps like other text, even inside the shorter name.
-- **How should the list hold a name that starts with #?** Such a line is a comment, so it can't. Ctrl-N joins the name's parts, and says that it wasn't added.
+- **Which gives way when a pair overlaps a name, and each fits in a row but together they don't?** The ticket doesn't name rule 12, so the name stays whole, and the pair wraps like other text. If a name has a pair at each end and there's only room for one, the first is kept.
+- **Should a number stay with its unit inside a long pair that's wider than the screen?** There may be room for 2 วัน but not for 2 วัน ๆ. The ticket counts that as one pair, which wraps like other text, so no.
 
 ## Rules that must always hold
 1. A vowel or tone mark above or below a letter is never parted from it: not by a word boundary, a wrapped row, the caret or a break mark.
@@ -19,14 +18,21 @@
 11. Spaces that I type and take straight back change none of my splits and joins.
 12. A found name stays on one line: on the page it's inside one span, with no `<wbr>`, and on the screen it's in one row if it fits.
 13. Taking the tags out of the page and undoing the three escapes gives back exactly what I typed.
+14. A number stays on one line with its unit, and a ๆ with its word, wherever there's room for that.
 
 ## Other rules
 - U+200B (zero width space) is never text: typed, pasted or loaded, it's a split by hand. Its opposite, U+2060 (word joiner), is a join by hand.
 - The export adds only U+200B. It has no U+2060, not even one that was typed or pasted.
 - A space always ends a word for moves, Ctrl-W and editing, even in a found name.
 - A line of the list holds a name if its comment is just `name`, with any blanks around that. Each part of a name counts as a listed word. A word's line and a name's line are added and dropped separately.
+- The list can't hold a name that starts with #, since such a line is a comment. Ctrl-N joins the name's parts, and says that it wasn't added.
 - A name is found wherever the text spells it, from the start of a word to the end of one, unless my split divides one of its parts. Any run of spaces matches any other. A tab is a space, but a line break and a no-break space aren't.
-- For wrapping and for the page, names that overlap count as one long name, and names that only touch don't. One that's wider than the screen wraps like other text. Punctuation beside a name goes to another row if only the name fits.
+- For wrapping and for the page, names that overlap count as one long name, and names that only touch don't. One that's wider than the screen wraps like other text, even inside a shorter name that would fit alone. Punctuation beside a name goes to another row if only the name fits.
+- A piece is the text from one space or break mark to the next, as the export has them. Two pieces with only spaces between them are a pair if the first ends in a digit (0 to 9, or ๐ to ๙) and the second starts with a Thai letter, or if the second starts with ๆ. Pairs that share a piece count as one long pair.
+- A pair's spaces are those that a name may have, so a line break is never inside one. Any Thai consonant, vowel or mark counts as a letter there, but ฯ, ฿ and the Thai digits don't.
+- A row doesn't wrap inside a pair, unless it's wider than the screen, by itself or with the names that it overlaps. A name that's too wide to be kept whole doesn't count toward that.
+- On the page, each pair is in a span, with its spaces as typed. It shares that span with any name or joined word that it overlaps.
+- Pairs have no color and no message, and the list learns nothing from them.
 - The caret is in a found name if it's between two of its characters, or if the word at the caret is part of it. Of several, the status line and Ctrl-D take the one that starts first, and then the longest. Shading and its message come before a name's color and message.
 - Ctrl-D drops just the name's line if the caret is in a found name, or if the selection spells a name, with any spaces around it. Otherwise it drops the word's line, and refuses a word that's only listed as part of a name.
 - The likeliest reading leaves the fewest Thai letters outside listed words, then has the fewest words, and then has the longest words first. Unknown letters in a row are one word.
@@ -34,6 +40,7 @@
 - The editor only adds a break beside Thai, and not before ๆ, ฯ or closing punctuation, after an opening bracket, or beside a period, a straight quote or a no-break space.
 - ฯลฯ is one sign, like ฯ, whatever the list has. A split by hand inside it stands.
 - Ctrl-N leaves out the spaces at a selection's ends, with any stray mark on one at its start. It refuses a selection that has a line break or only spaces. Each part is joined by itself, no decision is left beside the spaces inside, and the list gets the name with single spaces.
+- Ctrl-J refuses a selection that has a space.
 - Ctrl-N puts a split at each end of the name, but not beside punctuation where the editor adds no break. It does there too if a listed word would otherwise take in that punctuation.
 - If the split at the caret is beside a space or at an end of the text, Ctrl-R removes it along with the decisions in and around the word at the caret.
 - A decision beside a space, or just before a mark, has no effect. Deleting that space or mark brings a split into effect, but never a join.
