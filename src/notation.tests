@@ -1,4 +1,6 @@
 // Tests write a split by hand as | and a join by hand as +.
+import ./export
+import ./found_names { Span }
 import ./passage { Passage }
 import ./word_list { WordList }
 
@@ -76,6 +78,63 @@ pub fn phrased(phrases: [Phrase]) -> Text {
 }
 
 fn piece_name(choice: u8) -> Text { piece_names[Int(choice) % piece_names.size] }
+
+// Texts that are made of these have many pairs, and names that overlap them.
+pub type Scrap = piece(Piece) | common(u8)
+
+const common_scraps: List<Text> = [
+  " ",
+  "5",
+  "5 ",
+  "๒ ",
+  "4,5 ",
+  " ๆ",
+  "ตา",
+  "ตา ลม",
+  "ab 5",
+  "ab 5 ตา ลม",
+  "5 ตา ab 5 ลม",
+  "ก.ม.",
+  "%",
+]
+
+pub const scrap_names: List<Text> = ["ตา ลม", "ab 5", "ตา ab 5", "5 ลม ab", "ก"]
+
+pub fn scrapped(scraps: [Scrap]) -> Text {
+  scraps
+    .map(scrap => match scrap {
+      :piece(piece) => copy piece.notation
+      :common(choice) => common_scraps[Int(choice) % common_scraps.size]
+    })
+    .join("")
+}
+
+// A model of pairs, which cuts the export into pieces. It only knows the characters of generated
+// texts.
+pub fn pairs_in_export(source: Passage, listed: WordList) -> List<Span> {
+  var pieces = List<Span>(), at = 0
+  for piece in unmarked(export.text(source, listed))
+      .replace("|", "| ")
+      .split_in(ascii_set(" \t\r\n")) {
+    size = piece.trim_suffix("|").char_count()
+    if size > 0 { pieces.push(Span { from: at, to: at + size }) }
+    at += if piece.ends_with("|") { size } else { size + 1 }
+  }
+
+  var pairs = List<Span>()
+  for index in 1..pieces.size {
+    (first, second) = (pieces[index - 1], pieces[index])
+    between = source.text(first.to, second.from)
+    if between.is_empty() or between.contains("\n") { continue }
+    (last, next) = (source.chars[first.to - 1], source.chars[second.from])
+    is_thai = "กตนมลรหาเแโ".contains("{next}") or is_above_or_below(next)
+    if next == 'ๆ' or ("45๒".contains("{last}") and is_thai) {
+      pairs.push(Span { from: first.from, to: second.to })
+    }
+  }
+
+  pairs
+}
 
 // The marks that are written above or below a letter, listed apart from the program's own ranges.
 pub fn is_above_or_below(char: Char) -> Bool {
