@@ -424,6 +424,44 @@ test "a joined word has a span without being a name, and CR LF stays outside the
   })
 }
 
+test "a pair has a span on the page, and changes no other file" with scenarios {
+  scenarios.run(main, autostart: false, () => {
+    draft = "ราคาเริ่มต้น 4,500 บาทต่อคืน"
+    process = start_with_names(draft)
+    expect page_after(process, "") == `[ราคา|เริ่มต้น {4,500 บาท}|ต่อ|คืน]`
+    expect read_file("out.txt") == marked("ราคา|เริ่มต้น 4,500 บาท|ต่อ|คืน")
+    expect read_file("draft.txt") == draft and read_file("words.txt") == sample_with([])
+    expect_quit(process, quit)
+  })
+}
+
+test "prices, sizes, times and ๆ get their spans, and other numbers get none" with scenarios {
+  cases = [
+    ("ห้องพักขนาด 38 ตร.ม. (฿900 ต่อคืน)", `ห้องพัก|ขนาด {38 ตร.ม.} {(฿900 ต่อ}|คืน)`),
+    ("เปิด 10.00-14.00  น. ทุกวัน", `เปิด {10.00-14.00  น.} ทุก|วัน`),
+    ("พัก ๓ วัน ๒ คืน", `พัก {๓ วัน} {๒ คืน}`),
+    ("พัก 2 วัน ๆ ละ 900 บาท", `พัก {2 วัน ๆ} ละ {900 บาท}`),
+    ("ห้องพักสวย ๆ ริมทะเล", `ห้องพัก|{สวย ๆ} ริม|ทะเล`),
+    ("เดิน 50 เมตร", `เดิน {50 เมตร}`),
+    ("ลด 20% ทุกวัน", "ลด 20% ทุก|วัน"),
+    ("5 km", "5 km"),
+    ("โทร 02 476 0022", "โทร 02 476 0022"),
+    ("ห้องสวยๆ ริมทะเล", "ห้อง|สวยๆ ริม|ทะเล"),
+    ("ๆ มาก", "ๆ มาก"),
+    ("900\nบาท", "900]\n[บาท"),
+    ("900บาท", "900|บาท"),
+    ("มี 2 ห้องพัก", `มี {2 ห้องพัก}`),
+    ("มี 2 ห้อง|พัก", `มี {2 ห้อง}|พัก`),
+    ("นั่ง 2 ต+า+ก+แ+ด+ด", `นั่ง {2 ตากแดด}`),
+  ]
+
+  scenarios.run(main, autostart: false, () => {
+    process = start_with_names(cases.map(((draft, _)) => draft).join("\n"))
+    expect page_after(process, "") == cases.map(((_, page)) => "[{page}]").join("\n")
+    expect_quit(process, quit)
+  })
+}
+
 test "a name with a space is rescued" with scenarios {
   scenarios.run(main, autostart: false, () => {
     process = start_with_names("Sri Panwa")

@@ -1,9 +1,10 @@
-// The text as a piece of HTML, in which a browser can't break a name by its own dictionary.
+// The text as a piece of HTML, in which a browser can't break a name or a pair.
 part page_rules
 
 import ./found_names { Place, Span }
 import ./gaps { Gap }
 import ./matching { Word }
+import ./pairs
 import ./passage { Passage }
 import ./reading { Reading }
 import ./word_list { WordList }
@@ -39,7 +40,7 @@ fn span_places(source: Passage, found: Reading, listed: WordList) -> List<Place>
       and every at in name.from + 1..name.to { at < result.size and result[at] is :later }
   }
 
-  var spans = found_names.among(source, found.words, listed)
+  var spans = found_names.among(source, found.words, listed) + pairs.among(source.chars, found.gaps)
   for word in found.words {
     if is_joined(source, found.gaps, word) { spans.push(Span { from: word.from, to: word.to }) }
   }

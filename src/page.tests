@@ -1,6 +1,7 @@
 import ./export
 import ./notation {
-  Phrase, page_notation, passage_of, phrased, piece_names, sample_words, unmarked,
+  Phrase, Scrap, page_notation, pairs_in_export, passage_of, phrased, piece_names, sample_words,
+  scrap_names, scrapped, unmarked,
 }
 
 fn page_of(notation: Str, names: [Text] = []) -> Text {
@@ -26,6 +27,16 @@ test "names that overlap share a span, and names that touch have one each" {
 
 test "a join that has no effect gives no span" { expect page_of("+ด+\u{0e35}+ +หาด+") == "[ดี หาด]" }
 
+test "a pair has one span, with any names and joined words that it overlaps" {
+  expect page_of("2\t<ป่า+ตอง 3  ป่า+ตองดี") == "[2\t&lt;" + `{ป่าตอง} {3  ป่าตอง}|ดี]`
+  expect page_of("Villa 2 ห้อง Suite ดี", ["Villa 2", "ห้อง Suite"]) == `[{Villa 2 ห้อง Suite} ดี]`
+  expect page_of("(B&B) ๆ", ["B&B"]) == `[{(B&amp;B) ๆ}]`
+}
+
+test "pairs that only touch have a span each" {
+  expect page_of("2 ห้อง3 ที่หาด", ["หาด"]) == `[{2 ห้อง}|{3 ที่}|{หาด}]`
+}
+
 fn read_back(page: Str) -> Text {
   var untagged = ""
   for piece in ">{page}".split('<') {
@@ -41,9 +52,16 @@ test "taking out the tags and undoing the escapes gives back any text" (typed: T
 }
 
 test "the page is the export, with a span around each name or joined word" (phrases: List<Phrase>) {
-  (source, listed) = (passage_of(phrased(phrases)), sample_words(piece_names))
+  check_page(passage_of(phrased(phrases)), sample_words(piece_names))
+}
+
+test "and around each pair" (scraps: List<Scrap>) {
+  check_page(passage_of(scrapped(scraps)), sample_words(scrap_names))
+}
+
+fn check_page(source: Passage, listed: WordList) {
   whole = reading.of(source, listed)
-  var spans = found_names.among(source, whole.words, listed)
+  var spans = found_names.among(source, whole.words, listed) + pairs_in_export(source, listed)
   for at, decision in source.decisions {
     if decision is :join and whole.gaps[at] is :in_word and whole.word_at(at) is some(word) {
       spans.push(Span { from: word.from, to: word.to })
