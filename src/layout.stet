@@ -4,6 +4,7 @@ import extra/tui
 import ./found_names { Place }
 import ./gaps { Gap }
 import ./matching { Word }
+import ./pairs
 import ./passage { Passage }
 import ./reading
 import ./thai
@@ -26,22 +27,24 @@ pub data Cell {
   // Whether a join by hand touches it.
   is_joined: Bool = false,
   in_name: Place = :outside,
+  // Whether it's in a pair with the cell before it.
+  continues_pair: Bool = false,
   divider_after: Divider? = none,
   wrap_before: Wrap = :between_words,
 }
 
-// The places where a row can end, from the worst to the best. `in_name` is between two words of a
-// name that fits in a row.
-pub type Wrap = in_syllable | in_word | in_name | beside_punctuation | between_words
+// The places where a row can end, from the worst to the best. `held` is between two words of a
+// name or a pair that fits in a row.
+pub type Wrap = in_syllable | in_word | held | beside_punctuation | between_words
 
 pub type Row = List<Cell> where it.size > 0
 
 spec fn starts_word(cell: Cell) -> Bool {
-  cell.wrap_before is :in_name | :beside_punctuation | :between_words
+  cell.wrap_before is :held | :beside_punctuation | :between_words
 }
 
-// The cell starts a word, and isn't held to the one before it by a name.
-spec fn is_free(cell: Cell) -> Bool { cell.wrap_before is :beside_punctuation | :between_words }
+// The cell starts a word, and isn't held to the one before it by a name or a pair.
+fn is_free(cell: Cell) -> Bool { cell.wrap_before is :beside_punctuation | :between_words }
 
 // A cell never starts at a mark. It starts a word at a split, and doesn't at a join.
 pub spec fn is_sound(source: Passage, cell: Cell) -> Bool {
@@ -98,6 +101,7 @@ fn cells_of(paragraph: Passage, start: Size, listed: WordList, format: Format) -
   found = reading.of(paragraph, listed)
   is_joined = paragraph.decisions.map(decision => decision is :join)
   in_name = found_names.places(found_names.among(paragraph, found.words, listed), paragraph.size())
+  in_pair = found_names.places(pairs.among(paragraph.chars, found.gaps), paragraph.size())
   var cells = List<Cell>()
   for word in found.words {
     var from = word.from
@@ -114,6 +118,7 @@ fn cells_of(paragraph: Passage, start: Size, listed: WordList, format: Format) -
         word: word.moved_by(start),
         is_joined: (from > word.from and is_joined[from]) or (to < word.to and is_joined[to]),
         in_name: in_name[from],
+        continues_pair: in_pair[from] is :later,
         divider_after: if format.shows_dividers and found.gaps[to] is :word_break {
           divider
         } else {
@@ -152,9 +157,7 @@ fn hold_names(edit cells: [Cell], width: Size) {
   claim every index, cell in cells {
     spec was = (old cells)[index]
     cell == was
-      or (was.in_name is :later
-        and starts_word(was)
-        and cell == Cell { ..was, wrap_before: :in_name })
+      or (was.in_name is :later and starts_word(was) and cell == Cell { ..was, wrap_before: :held })
   }
 
   claim every first in 0..cells.size {
@@ -169,12 +172,31 @@ fn hold_names(edit cells: [Cell], width: Size) {
     if cells[first].in_name is not :first { continue }
     var last = first
     while last + 1 < cells.size and cells[last + 1].in_name is :later { last += 1 }
-    if cells[first..last].sum(cell => cell.advance()) + cells[last].width > width { continue }
-    for index in first + 1..last + 1 {
-      if cells[index].wrap_before is :beside_punctuation | :between_words {
-        cells[index].wrap_before = :in_name
-      }
-    }
+    if fits(cells, first, last, width) { hold(edit cells, first, last) }
+  }
+}
+
+// This comes after `hold_names`. A pair is only held if it fits along with all that's already held
+// to its ends, so that it never makes a row end inside a name.
+fn hold_pairs(edit cells: [Cell], width: Size) {
+  for first in 0..cells.size - 1 {
+    if cells[first].continues_pair or not cells[first + 1].continues_pair { continue }
+    var last = first + 1
+    while last + 1 < cells.size and cells[last + 1].continues_pair { last += 1 }
+    var from = first, to = last
+    while from > 0 and not is_free(cells[from]) { from -= 1 }
+    while to + 1 < cells.size and not is_free(cells[to + 1]) { to += 1 }
+    if fits(cells, from, to, width) { hold(edit cells, first, last) }
+  }
+}
+
+fn fits(cells: [Cell], first: Size, last: Size, width: Size) -> Bool {
+  cells[first..last].sum(cell => cell.advance()) + cells[last].width <= width
+}
+
+fn hold(edit cells: [Cell], first: Size, last: Size) {
+  for index in first + 1..last + 1 {
+    if is_free(cells[index]) { cells[index].wrap_before = :held }
   }
 }
 
@@ -190,7 +212,7 @@ fn row_size(cells: [Cell], width: Size) -> Size {
     }
   }
 
-  // A name is only cut if it fills the row from its start, and is too wide for it.
+  // A name or a pair is only cut if it fills the row from its start, and is too wide for it.
   claim if result < cells.size and not is_free(cells[result]) {
     any last in result..cells.size {
       (every index in 1..last + 1 { not is_free(cells[index]) })
@@ -231,6 +253,7 @@ fn paragraph_rows(source: Passage, listed: WordList, format: Format, at: Size) -
   (start, end) = source.paragraph_at(at)
   var cells = cells_of(source.slice(start, end), start, listed, format)
   hold_names(edit cells, format.width)
+  hold_pairs(edit cells, format.width)
   var rows = List<Row>(), first: Size = 0
   while first < cells.size {
     invariant if rows.size > 0 and first < cells.size and not starts_word(cells[first]) {

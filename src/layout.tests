@@ -1,6 +1,8 @@
 import ./export
+import ./found_names { Span }
 import ./notation {
-  Phrase, Piece, is_above_or_below, passage_of, phrased, piece_names, sample_words, spelled,
+  Phrase, Piece, Scrap, is_above_or_below, pairs_in_export, passage_of, phrased, piece_names,
+  sample_words, scrap_names, scrapped, spelled,
 }
 
 fn all_rows(source: Passage, width: Size, shows_dividers: Bool, names: [Text] = []) -> List<Row> {
@@ -50,6 +52,33 @@ test "a name that just fits is parted from its quotes, and not cut" {
 test "names that overlap wrap as one long name" {
   expect wrapped("x a b c", 5, names: ["a b", "b c"]) == ["x ", "a b c"]
   expect wrapped("x a b cc", 5, names: ["a b", "b cc"]) == ["x a ", "b cc"]
+}
+
+test "a pair stays in one row if it fits, and otherwise wraps like other text" {
+  expect wrapped("x 4,5 หาดดี", 7) == ["x ", "4,5 หาด", "ดี"]
+  expect wrapped("x 4,5 หาดดี", 6) == ["x 4,5 ", "หาดดี"]
+  expect wrapped("หาด ๆ ดี", 5) == ["หาด ๆ", " ดี"]
+}
+
+test "pairs that share a piece wrap as one long pair" {
+  expect wrapped("x 2 ตา ๆ", 6) == ["x ", "2 ตา ๆ"]
+  expect wrapped("xx 2 ตา ๆ", 5) == ["xx 2 ", "ตา ๆ"]
+}
+
+test "a pair and a name that overlap share a row, and if they can't, the name stays whole" {
+  expect wrapped("x ab 2 ตา", 7, names: ["ab 2"]) == ["x ", "ab 2 ตา"]
+  expect wrapped("x ab 2 ตา", 6, names: ["ab 2"]) == ["x ", "ab 2 ", "ตา"]
+  expect wrapped("x 2 ตา ab", 6, names: ["ตา ab"]) == ["x 2 ", "ตา ab"]
+  expect wrapped("ab 2 ก.ม.", 7, names: ["ab 2"]) == ["ab 2 ", "ก.ม."]
+}
+
+test "if a name only has room for one of its two pairs, that's the first" {
+  expect wrapped("x 2 ตา 3 ลม", 7, names: ["ตา 3"]) == ["x ", "2 ตา 3 ", "ลม"]
+}
+
+test "a pair is kept whole in a name that's too wide, and a name in a pair that is" {
+  expect wrapped("ab 2 ตา cd", 5, names: ["ab 2 ตา cd"]) == ["ab ", "2 ตา ", "cd"]
+  expect wrapped("x 1-a-b ๆ", 4, names: ["a-b"]) == ["x ", "1-", "a-b ", "ๆ"]
 }
 
 test "what would be invisible has a stand-in" {
@@ -125,4 +154,57 @@ test "a row only starts inside names that are too wide, and names never make a r
       expect held.sum(cell => cell.advance()) - last.advance() + last.width > width
     }
   }
+}
+
+// Returns the spans in order, with those that overlap made one.
+fn merged(spans: [Span]) -> List<Span> {
+  var long = List<Span>()
+  for span in spans.sorted_by(span => span.from) {
+    if long.last() is some(last) and span.from < last.to {
+      long[long.size - 1].to = max(last.to, span.to)
+    } else {
+      long.push(span)
+    }
+  }
+
+  long
+}
+
+test "a name that fits is in one row, and so is a pair unless its row would have no room" (
+  scraps: List<Scrap>,
+  width: Width,
+  shows_dividers: Bool,
+) {
+  (source, listed) = (passage_of(scrapped(scraps)), sample_words(scrap_names))
+  whole = reading.of(source, listed)
+  rows = all_rows(source, width, shows_dividers, scrap_names)
+  cells = rows.flat_map(row => copy row)
+  expect cells.all(cell => cell.column + cell.width <= width)
+
+  var kept = merged(found_names.among(source, whole.words, listed))
+    .filter(name => span_width(cells, name) <= width)
+  for pair in merged(pairs_in_export(source, listed)) {
+    with_pair = merged(kept + [pair])
+    if with_pair.all(span => span_width(cells, span) <= width) { kept = with_pair }
+  }
+
+  for row in rows { expect not kept.any(span => span.from < row[0].at < span.to) }
+
+  // Everywhere else, a row ends at the last break that it has room for.
+  for index in 1..rows.size {
+    (start, end) = (rows[index - 1][0].at, rows[index][0].at)
+    if source.chars[end - 1] == '\n' { continue }
+    for at in end + 1..source.paragraph_at(end).1 {
+      if whole.gaps[at].may_wrap and not kept.any(span => span.from < at < span.to) {
+        expect span_width(cells, Span { from: start, to: at }) > width
+      }
+    }
+  }
+}
+
+// A span that starts at a stray mark takes in the space that the mark is on.
+fn span_width(cells: [Cell], span: Span) -> Int {
+  first = cells.partition_point(cell => cell.at <= span.from) - 1
+  last = cells.partition_point(cell => cell.at < span.to) - 1
+  cells[first..last].sum(cell => cell.advance()) + cells[last].width
 }

@@ -172,6 +172,25 @@ test "a hotel's name is kept in one row unless the terminal is too narrow for it
   expect styled(screen.press("\x17"), style => style.reverse) == "ริเวอร์ไซด์"
 }
 
+test "a price stays in one row with its unit, but has no color or message, and is still two words" {
+  var screen = Screen.new("")
+  screen.state.editor =
+    Editor.new(passage_of("ราคาเริ่มต้น 4,500 บาทต่อคืน"), WordList.parse(sample_list.utf8_lossy()))
+
+  screen.session.resize((21, 11))
+  expect rows(screen.press(""))[..3] == ["ราคา·เริ่มต้น", "4,500 บาท·ต่อ·คืน", ""]
+  screen.session.resize((23, 11))
+  expect rows(screen.press(""))[..3] == ["ราคา·เริ่มต้น 4,500 บาท·", "ต่อ·คืน", ""]
+  screen.session.resize((11, 11))
+  expect rows(screen.press(""))[..6] == ["ราคา·", "เริ่มต้น", "4,500", "บาท·ต่อ·", "คืน", ""]
+
+  screen.session.resize((80, 11))
+  frame = screen.press(right.repeat(17))
+  expect styled(frame, style => style != Style {}) == "···"
+  expect frame.text().contains(" บาท is in your list.")
+  expect styled(screen.press("\x17"), style => style.reverse) == "บาท·"
+}
+
 test "the help fits a standard screen, and keys don't reach the text behind it" {
   var screen = Screen.new("หาด", (80, 24))
   expect screen.press("").text().contains("^Q quit")
