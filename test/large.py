@@ -20,6 +20,8 @@ def paragraph(word_count):
     def word():
         if rng.random() < 0.02:
             return rng.choice(names) + " "
+        if rng.random() < 0.02:
+            return f" ฿{rng.randint(1, 9999):,} {rng.choice(words)}" + rng.choice([" ", " ๆ "])
         return rng.choice(words) + (" " if rng.random() < 0.1 else "")
 
     return "".join(word() for _ in range(word_count))
@@ -79,6 +81,8 @@ def edit(title, text):
     page = read("page.html")
     assert re.sub("<[^>]*>", "", page.replace("<wbr>", BREAK)) == exported
     assert len(re.findall(SPAN + "Hotel[0-9]+ [^<]+</span>", page)) == text.count("Hotel")
+    assert len(re.findall(SPAN + "฿[0-9,]+ [^<]+</span>", page)) == text.count("฿")
+    assert " ๆ" not in re.sub(SPAN + "[^<]+</span>", "", page)
 
 
 edit("5,000 paragraphs", "\n".join(paragraph(40) for _ in range(5_000)))
