@@ -44,7 +44,7 @@ spec fn starts_word(cell: Cell) -> Bool {
 }
 
 // The cell starts a word, and isn't held to the one before it by a name or a pair.
-fn is_free(cell: Cell) -> Bool { cell.wrap_before is :beside_punctuation | :between_words }
+spec fn is_free(cell: Cell) -> Bool { cell.wrap_before is :beside_punctuation | :between_words }
 
 // A cell never starts at a mark. It starts a word at a split, and doesn't at a join.
 pub spec fn is_sound(source: Passage, cell: Cell) -> Bool {
@@ -95,7 +95,16 @@ fn cells_of(paragraph: Passage, start: Size, listed: WordList, format: Format) -
   }
 
   claim every cell in result {
-    if cell.in_name is :later { not gaps.is_decided(paragraph, cell.at - start, :split) }
+    if cell.in_name is :later or cell.continues_pair {
+      not gaps.is_decided(paragraph, cell.at - start, :split)
+    }
+  }
+
+  claim every cell in result {
+    cell.continues_pair
+      == any pair in pairs.among(paragraph.chars, reading.of(paragraph, listed).gaps) {
+        pair.from < cell.at - start < pair.to
+      }
   }
 
   found = reading.of(paragraph, listed)
@@ -142,13 +151,18 @@ fn Cell.advance(self) -> Size {
   if @divider_after is none { @width } else { @width + 1 }
 }
 
+spec fn width_of(cells: [Cell], first: Int, last: Int) -> Int {
+  if not (0 <= first <= last < cells.size) { return 0 }
+  cells[first..last].sum(cell => cell.advance()) + cells[last].width
+}
+
 // The cells from `first` to `last` are all of a name, which is no wider than a row.
 spec fn is_fitting_name(cells: [Cell], first: Int, last: Int, width: Int) -> Bool {
   0 <= first <= last < cells.size
     and cells[first].in_name is :first
     and (every index in first + 1..last + 1 { cells[index].in_name is :later })
     and (last + 1 == cells.size or cells[last + 1].in_name is not :later)
-    and cells[first..last].sum(cell => cell.advance()) + cells[last].width <= width
+    and width_of(cells, first, last) <= width
 }
 
 // A name that fits can have a row to itself, so a row then always has a better place to end than
@@ -176,27 +190,94 @@ fn hold_names(edit cells: [Cell], width: Size) {
   }
 }
 
+// The cells from `first` to `last` are all of a pair, and no name is held across either end.
+spec fn is_lone_pair(cells: [Cell], first: Int, last: Int) -> Bool {
+  0 <= first < last < cells.size
+    and not cells[first].continues_pair
+    and (first == 0 or is_free(cells[first]))
+    and (every index in first + 1..last + 1 { cells[index].continues_pair })
+    and (last + 1 == cells.size
+      or (is_free(cells[last + 1]) and not cells[last + 1].continues_pair))
+}
+
+// A row is free to end on either side of these cells, and nowhere between them.
+spec fn is_stretch(cells: [Cell], from: Int, to: Int) -> Bool {
+  0 <= from <= to < cells.size
+    and (from == 0 or is_free(cells[from]))
+    and (every index in from + 1..to + 1 { not is_free(cells[index]) })
+    and (to + 1 == cells.size or is_free(cells[to + 1]))
+}
+
+spec fn only_pairs_are_held(before: [Cell], after: [Cell]) -> Bool {
+  before.size == after.size and every index, cell in after {
+    spec was = before[index]
+    cell == was
+      or (was.continues_pair and is_free(was) and cell == Cell { ..was, wrap_before: :held })
+  }
+}
+
+spec fn new_stretches_fit(before: [Cell], after: [Cell], width: Size) -> Bool {
+  every from in 0..before.size {
+    every to in from..before.size {
+      if is_stretch(after, from, to) and not is_stretch(before, from, to) {
+        width_of(before, from, to) <= width
+      }
+    }
+  }
+}
+
 // This comes after `hold_names`. A pair is only held if it fits along with all that's already held
 // to its ends, so that it never makes a row end inside a name.
 fn hold_pairs(edit cells: [Cell], width: Size) {
+  claim only_pairs_are_held(old cells, cells)
+
+  claim every first in 0..cells.size {
+    every last in first..cells.size {
+      if is_lone_pair(old cells, first, last) and width_of(old cells, first, last) <= width {
+        every index in first + 1..last + 1 { not is_free(cells[index]) }
+      }
+    }
+  }
+
+  // Holding a pair never makes a stretch that's too wide for a row.
+  claim new_stretches_fit(old cells, cells, width)
+
   for first in 0..cells.size - 1 {
+    invariant only_pairs_are_held(old cells, cells)
+    invariant new_stretches_fit(old cells, cells, width)
+
     if cells[first].continues_pair or not cells[first + 1].continues_pair { continue }
     var last = first + 1
     while last + 1 < cells.size and cells[last + 1].continues_pair { last += 1 }
     var from = first, to = last
-    while from > 0 and not is_free(cells[from]) { from -= 1 }
-    while to + 1 < cells.size and not is_free(cells[to + 1]) { to += 1 }
+    while from > 0 and cells[from].is_tied() { from -= 1 }
+    while to + 1 < cells.size and cells[to + 1].is_tied() { to += 1 }
+    prove every index in from + 1..to + 1 { first < index <= last or not is_free(cells[index]) }
+    prove width_of(cells, from, to) == width_of(old cells, from, to)
     if fits(cells, from, to, width) { hold(edit cells, first, last) }
   }
 }
+
+// Whether a word, a name or a pair holds this cell to the one before it.
+fn Cell.is_tied(self) -> Bool { @wrap_before is :in_syllable | :in_word | :held }
 
 fn fits(cells: [Cell], first: Size, last: Size, width: Size) -> Bool {
   cells[first..last].sum(cell => cell.advance()) + cells[last].width <= width
 }
 
 fn hold(edit cells: [Cell], first: Size, last: Size) {
+  claim every index, cell in cells {
+    spec was = (old cells)[index]
+    cell
+      == if first < index <= last and is_free(was) {
+        Cell { ..was, wrap_before: :held }
+      } else {
+        was
+      }
+  }
+
   for index in first + 1..last + 1 {
-    if is_free(cells[index]) { cells[index].wrap_before = :held }
+    if not cells[index].is_tied() { cells[index].wrap_before = :held }
   }
 }
 

@@ -40,6 +40,12 @@ fn span_places(source: Passage, found: Reading, listed: WordList) -> List<Place>
       and every at in name.from + 1..name.to { at < result.size and result[at] is :later }
   }
 
+  claim every pair in pairs.among(source.chars, found.gaps) {
+    pair.from < result.size
+      and result[pair.from] is not :outside
+      and every at in pair.from + 1..pair.to { at < result.size and result[at] is :later }
+  }
+
   var spans = found_names.among(source, found.words, listed) + pairs.among(source.chars, found.gaps)
   for word in found.words {
     if is_joined(source, found.gaps, word) { spans.push(Span { from: word.from, to: word.to }) }
@@ -78,19 +84,21 @@ fn tags_at(chars: [Char], places: [Place], at: Size, gap: Gap) -> List<Tag> {
 // Returns the tags at each gap.
 fn tags_of(source: Passage, listed: WordList) -> List<List<Tag>> {
   spec names = found_names.among(source, reading.of(source, listed).words, listed)
+  spec all_pairs = pairs.among(source.chars, reading.of(source, listed).gaps)
   claim result.size == source.chars.size + 1
   claim every name in names { is_in_one_span(result, name) }
+  claim every pair in all_pairs { is_in_one_span(result, pair) }
 
   found = reading.of(source, listed)
   places = span_places(source, found, listed)
   tags = List.filled_by(found.gaps.size, at => tags_at(source.chars, places, at, found.gaps[at]))
-  prove every name in names {
-    spec start = start_of_span(places, name.from)
-    spec end = end_of_span(places, name.to)
+  prove every kept in names + all_pairs {
+    spec start = start_of_span(places, kept.from)
+    spec end = end_of_span(places, kept.to)
     tags[start].last() == :span
-      and has_no_tags(tags, start, name.to)
+      and has_no_tags(tags, start, kept.to)
       and tags[end].first() == :span_end
-      and has_no_tags(tags, name.from, end)
+      and has_no_tags(tags, kept.from, end)
   }
 
   tags

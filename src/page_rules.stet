@@ -77,13 +77,13 @@ spec fn written(chars: [Char], tags: [List<Tag>], count: Int) -> [Char] {
   if count <= chars.size { before + escape(chars[count - 1]) } else { before }
 }
 
-// A span opens before the name and closes after it, and there's no other tag between those two.
-spec fn is_in_one_span(tags: [List<Tag>], name: Span) -> Bool {
-  (any start in 0..name.from + 1 {
-    start < tags.size and tags[start].last() == :span and has_no_tags(tags, start, name.to)
+// A span opens before the stretch and closes after it, and there's no other tag between those two.
+spec fn is_in_one_span(tags: [List<Tag>], kept: Span) -> Bool {
+  (any start in 0..kept.from + 1 {
+    start < tags.size and tags[start].last() == :span and has_no_tags(tags, start, kept.to)
   })
-    and any end in name.to..tags.size {
-      tags[end].first() == :span_end and has_no_tags(tags, name.from, end)
+    and any end in kept.to..tags.size {
+      tags[end].first() == :span_end and has_no_tags(tags, kept.from, end)
     }
 }
 
