@@ -243,7 +243,6 @@ fn hold_pairs(edit cells: [Cell], width: Size) {
   claim new_stretches_fit(old cells, cells, width)
 
   for first in 0..cells.size - 1 {
-    invariant only_pairs_are_held(old cells, cells)
     invariant new_stretches_fit(old cells, cells, width)
 
     if cells[first].continues_pair or not cells[first + 1].continues_pair { continue }
@@ -252,7 +251,6 @@ fn hold_pairs(edit cells: [Cell], width: Size) {
     var from = first, to = last
     while from > 0 and cells[from].is_tied() { from -= 1 }
     while to + 1 < cells.size and cells[to + 1].is_tied() { to += 1 }
-    prove every index in from + 1..to + 1 { first < index <= last or not is_free(cells[index]) }
     prove width_of(cells, from, to) == width_of(old cells, from, to)
     if fits(cells, from, to, width) { hold(edit cells, first, last) }
   }

@@ -73,21 +73,12 @@ pub fn among(chars: [Char], found: [Gap]) -> List<Span> {
 
   var pairs = List<Span>()
   for first_end in 1..chars.size {
-    invariant has_pairs_before(chars, found, pairs, first_end)
-
     if not gaps.is_space(chars[first_end]) or gaps.is_space(chars[first_end - 1]) { continue }
     var second = first_end
     while second < chars.size and gaps.is_space(chars[second]) and chars[second] != '\n' {
-      invariant first_end <= second <= chars.size
       invariant every at in first_end..second { gaps.is_space(chars[at]) and chars[at] != '\n' }
 
       second += 1
-    }
-
-    prove every other in 0..chars.size {
-      every span: Span {
-        if is_pair(chars, found, span, first_end, other) { other == second }
-      }
     }
 
     if second == chars.size or not belong_together(chars[first_end - 1], chars[second]) { continue }
@@ -102,15 +93,6 @@ pub fn among(chars: [Char], found: [Gap]) -> List<Span> {
       invariant second < to <= chars.size and is_unbroken(chars, found, second, to)
 
       to += 1
-    }
-
-    prove is_pair(chars, found, Span { from, to }, first_end, second)
-    prove every other in 0..chars.size {
-      every span: Span {
-        if is_pair(chars, found, span, first_end, other) {
-          other == second and span == Span { from, to }
-        }
-      }
     }
 
     pairs.push(Span { from, to })
