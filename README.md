@@ -1,5 +1,5 @@
 # Thai Word Boundary Editor
-A terminal editor that finds the words in unspaced Thai text as you type. It shades stretches that have a rival reading, and learns hotel and place names when you join or split at the caret. Word movement, selection and wrapping follow those decisions, and the export has an invisible break mark (U+200B) between words. Names from your list stay on one line, on the screen and in an HTML page for your site.
+A terminal editor that finds the words in unspaced Thai text as you type. It shades stretches that have a rival reading, and learns hotel and place names when you join or split at the caret. Word movement, selection and wrapping follow those decisions, and the export has an invisible break mark (U+200B) between words. Names from your list, and numbers with their units, stay on one line, on the screen and in an HTML page for your site.
 
     stet build
     cp sample/hotel.txt sample/words.txt tmp/
@@ -38,6 +38,13 @@ To keep อนันตรา ริเวอร์ไซด์ together, select
 - Each part counts as a listed word, and a space still ends a word for moves, Ctrl-W and editing. Ctrl-D refuses a word that's only listed as part of a name, and says which name.
 - A word that an earlier version learned is a plain word. Press Ctrl-N in it to make it a name.
 
+## Numbers and ๆ
+A number stays on one line with its unit, as in 4,500 บาท, and a ๆ with its word, as in สวย ๆ. You don't have to mark them.
+- A *piece* is the text from one space or break mark to the next, as the export has them. Two pieces with only spaces between them are a *pair* if the first ends in a digit and the second starts with a Thai letter, or if the second starts with ๆ. So 20% ทุก and 5 km aren't pairs, and a line break is never inside one.
+- A row doesn't wrap inside a pair, unless that's wider than the screen. Pairs that share a piece, as in 2 วัน ๆ, count as one long pair.
+- A pair and a name that overlap share a row. If there's no room for both, the name stays whole.
+- Pairs only affect the rows and the page. They have no color, and the list learns nothing from them.
+
 ## Editing a joined name
 A letter here is a letter with its marks. Deleting, cutting, typing and pasting all follow the same rules, and none of them teaches the list anything.
 - After a deletion, the two letters that meet are joined only if they were in the same name.
@@ -59,7 +66,7 @@ They are all UTF-8 text, and have to be different files.
 - **The draft** is your text, with U+200B for each of your splits and U+2060 for each join.
 - **The word list** has a word on each line. A line that starts with # is a comment, and so is anything after a tab. If the comment after the tab is just `name`, the line holds a name, and that's how your corrections are saved. The sample has about 300 words, so use a full dictionary for real work.
 - **The export** is your text with U+200B between words, and no other change.
-- **The page** has each paragraph that isn't empty in `<p lang="th">`, and `<wbr>` for the export's marks. Each found name, and each word that you've joined, is in `<span style="white-space:nowrap">`, with no `<wbr>` inside. `&`, `<` and `>` are escaped. If the page or the export can't be written, the other still is.
+- **The page** has each paragraph that isn't empty in `<p lang="th">`, and `<wbr>` for the export's marks. Each found name, each pair and each word that you've joined is in `<span style="white-space:nowrap">`, with no `<wbr>` inside. Those that overlap share one span. `&`, `<` and `>` are escaped. If the page or the export can't be written, the other still is.
 
 If the terminal closes while there's unsaved work, your new names are saved, and the draft goes to `rescued-draft-N.txt` in the working folder. The rescue needs a working folder that can be written.
 
@@ -78,6 +85,11 @@ The proofs hold for any text and any word list. They're about calls that return,
 - A name that fits in a row is held together, and a row only ends inside such a stretch if that fills the row from its start and is too wide for it. Which letters on the screen are a name's, and so that each such name is in one row, is only tested.
 - On the page, each found name is inside one span, with no other tag in that span.
 - Taking the tags out of the page and undoing the three escapes gives back exactly the editor's text. How each tag is spelled, where the paragraphs' tags and `<wbr>` go, and which other words get a span, are only tested.
+
+**Proved about pairs.** Which characters are spaces and Thai letters is only tested.
+- The pairs that are found are just those that the rule above gives, and none has a line break in it, or a break mark inside a piece.
+- On the page, each pair is inside one span, with no other tag in that span.
+- A pair that fits in a row is held together as a name is, if no name is held across either of its ends. Holding a pair never makes a stretch that's too wide for a row. That each such pair ends up in one row, and what happens to one that overlaps a name, is only tested.
 
 **Proved about every command but undo and redo:**
 - Typing and pasting put exactly that text in place of the selection. Backspace and Delete take the selection, or else a stretch beside the caret with no more than one plain letter. A move or a correction never changes the text. Which command a key gives, and a paste's line endings, are only tested.
@@ -105,6 +117,7 @@ The proofs hold for any text and any word list. They're about calls that return,
 - That spaces which are taken straight back change no split or join, by examples and on random sessions.
 - That ฯลฯ is read as ฯ is, on random texts and lists.
 - Which names are found, against a model that tries every stretch of words. Their color, their message and Ctrl-D, by examples.
+- The spans and rows of texts in which pairs and names overlap, against a model that cuts the export into pieces. That pairs have no color or message, by an example.
 - Learning names and what a save does to the list's file, by examples and on random sessions.
 - A save with a failing disk or a power cut, in a simulation. The dialogs, two editors that share a list, a page or an export that can't be written, and the rescue, by examples.
 - The built program on a 5 MB draft with a list of 2 MB, where a key takes about 25 ms and the export and page about a second. A paragraph is read again at each key, so a single one of 20,000 words takes half a second.
