@@ -71,48 +71,52 @@ They are all UTF-8 text, and have to be different files.
 If the terminal closes while there's unsaved work, your new names are saved, and the draft goes to `rescued-draft-N.txt` in the working folder. The rescue needs a working folder that can be written.
 
 ## What's proved, and what's tested
-The proofs hold for any text and any word list. They're about calls that return, so that the editor doesn't crash is only tested. A *plain* letter is Thai or printable ASCII. Where other letters start and end comes from Unicode's tables, and is only tested.
+The proofs hold for any text and any word list. They don't rule out a crash, so only the tests guard against that. A *plain* letter is Thai or printable ASCII. Where other letters start and end comes from Unicode's tables, and is only tested.
 
 **Proved about reading the text:**
 - No word boundary, screen cell or exported break mark comes between a letter and a vowel or tone mark above or below it. Which characters those are is only tested, against Unicode's tables.
 - Between two plain letters that aren't spaces, your split is always a word break and your join never is. That holds in the export and in the screen's wrapping.
-- The words cover the text, and end at its boundaries and nowhere else. A move by words never stops at such a join, and the word at the caret never has such a split inside it. That a move stops at the very next word is only tested.
+- The words cover the text, and end at its boundaries and nowhere else. A move by words never stops at such a join, and the word at the caret never has such a split inside it. It's only tested that a move skips no word, and that the word at the caret is found at all. Neither is true of a joined word that starts with a sign such as # and isn't in your list (see REVIEWS.md).
 - A row starts inside a word only if that word fills the row above and is too wide for it. How wide a letter and a row are, and that every letter is drawn, is only tested.
 - The export has a mark at each word break and nowhere else, and removing the marks gives back exactly the editor's text.
 
 **Proved about names and the page.** That the names which are found are just those that the text spells is only tested.
 - A found name runs from the start of a word to the end of one, and has no split between two plain letters that aren't spaces.
-- A name that fits in a row is held together, and a row only ends inside such a stretch if that fills the row from its start and is too wide for it. Which letters on the screen are a name's, and so that each such name is in one row, is only tested.
+- A name that fits in a row is *held*: its letters are marked to stay together. Names that overlap are held if they fit together. A row only ends inside held text if that starts the row and is too wide for it. That the right letters are marked, so that the name really is in one row, is only tested.
 - On the page, each found name is inside one span, with no other tag in that span.
 - Taking the tags out of the page and undoing the three escapes gives back exactly the editor's text. How each tag is spelled, where the paragraphs' tags and `<wbr>` go, and which other words get a span, are only tested.
 
 **Proved about pairs.** Which characters are spaces and Thai letters is only tested.
 - The pairs that are found are just those that the rule above gives, and none has a line break in it, or a break mark inside a piece.
 - On the page, each pair is inside one span, with no other tag in that span.
-- A pair that fits in a row is held together as a name is, if no name is held across either of its ends. Holding a pair never makes a stretch that's too wide for a row. That each such pair ends up in one row, and what happens to one that overlaps a name, is only tested.
+- A pair that fits in a row is held as a name is, unless a held name runs past one of its ends. Pairs that share a piece count as one here. Holding a pair never ties together more text than fits in a row. That the pair really is in one row, and what happens where it overlaps a name, are only tested.
 
 **Proved about every command but undo and redo:**
-- Typing and pasting put exactly that text in place of the selection. Backspace and Delete take the selection, or else a stretch beside the caret with no more than one plain letter. A move or a correction never changes the text. Which command a key gives, and a paste's line endings, are only tested.
+- Typing and pasting put exactly that text in place of the selection. Backspace and Delete take the selection, or else a stretch beside the caret with no more than one plain letter. A move or a correction never changes the text. Which command a key gives, what Ctrl-X and Ctrl-C copy, and a paste's line endings are only tested.
 - After an edit the caret is just past the new text and any marks that belong to it, so typed characters keep their order.
 - The caret and the selection's ends are never brought between a letter and its mark.
 - An edit leaves the splits and joins outside it between the same letters.
 
 **Proved about the functions that edit and correct.** That each command calls the right one is only tested. A mend and the space or punctuation after it count as two edits here, and what counts as a mend is only tested.
-- An edit keeps a split at either of its edges, and makes none where the old and the new text had none. Which side of the new text the split goes to is proved for the usual cases. It's only tested after a space, around a typed vowel or tone or a letter that isn't plain, and when all that was deleted is typed again first.
+- An edit keeps a split that's at one of its edges, and makes none where the old and the new text had none.
+- A split at an edge stays on its own side of the new text, and so both stay if there's one at each edge. That's only tested in three cases: the split follows a space or starts the text; a vowel, a tone, punctuation or a letter that isn't plain is typed beside it; or the new text starts with all that was deleted.
 - An edit leaves no split just before closing punctuation in its new text, or just after opening punctuation there, unless it came with that text. That's only tested if the new text starts or ends as the deleted text did. Which characters open and close, and that ฯลฯ moves whole, are only tested.
 - In plain text, an edit never joins a neighbor that wasn't joined to the old letters. It puts the letters on either side in one name only if they were in one, unless pasted text brings joins of its own. Text with no space that's put inside a name gets a join at every gap that has no split.
 - Plain text that's deleted and put back in one edit gets its splits and joins back, unless the pasted text has a join where there was a split, or the reverse. When an edit ends is only tested.
-- Ctrl-K sets a split at the caret and changes no other decision. Between plain letters, Ctrl-J with nothing selected sets a join there and removes no other split, and Ctrl-N joins each part of the selection, and ends a word at each of its ends, leaving out any spaces there. It leaves no decision beside the spaces inside. That Ctrl-J and Ctrl-N aren't refused, and that Ctrl-N adds no break beside punctuation, is only tested.
+- Ctrl-K sets a split at the caret, and changes no other split or join.
+- Between plain letters, Ctrl-J with nothing selected sets a join at the caret, and removes no other split.
+- Ctrl-N on a selection leaves out the spaces at its ends, and ends a word at each end of the rest. It joins the plain letters of each part, and leaves no split or join beside the spaces inside. That it adds no break beside punctuation is only tested.
 
 **Proved about saving:**
 - A draft's file reads back with the same text, splits and joins.
-- A save writes exactly that file's contents, and the draft only counts as saved once the write has succeeded. An export writes exactly the export and the page. Which file each goes to, and opening it again, is only tested.
-- Ctrl-Q and "Save" in its dialog only quit once the draft and the list count as saved. Keeping track of the list's changes is only tested.
+- A save writes exactly that file's contents, and the draft only counts as saved once the write has succeeded. Whatever Ctrl-E writes is exactly the export or the page. It's only tested that Ctrl-S and Ctrl-E do write, to the right files, and that the editor opens what it saved.
+- Ctrl-Q and "Save" in its dialog only quit once the draft and the list count as saved. Keeping track of the list's changes, and which button does what, are only tested.
 
 **Only tested:**
 - Which reading is chosen and which stretches are shaded, against a model that tries every way to cut a short run.
 - That the screen, which reads a paragraph at a time, divides the text where the export does, on random texts.
 - Undo and redo, Ctrl-R, and scrolling, by examples and on random sessions.
+- Ctrl-J on a selection, Ctrl-N with nothing selected, and when either key is refused.
 - Mends, new words at an end of a name, and the splits and joins of text that's only partly typed again, by examples and on random drafts.
 - That spaces which are taken straight back change no split or join, by examples and on random sessions.
 - That ฯลฯ is read as ฯ is, on random texts and lists.
