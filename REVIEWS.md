@@ -29,3 +29,47 @@ These follow NOTES.md as it's written, but could hurt.
 - Files reached through links, a draft that's cut short inside a letter or replaced while it's open, a missing folder, and two editors that save at once.
 - A closed terminal and four signals with unsaved work, keys sent in one burst, keys and pastes during a dialog, and screens from 1 by 1 up.
 - A paste of 2 million characters, and cutting, pasting over and undoing all of a draft with 3,000 paragraphs. None took over two seconds.
+
+## 2027-01-09, a second review, at 337405d
+Three more bugs were found. The first loses work, but only in a very large draft. Each case below was seen in the built program, with the sample list unless it names another. The code hasn't changed since the review above, so its bug is still open too.
+
+### Bug 1: nothing is rescued if the terminal closes while the editor is behind on keys
+**Input.** Open the paragraph of 20,000 words from test/large.py, with that script's list. Type ฮฮฮ, select it and press Ctrl-N, and don't save. Hold Down for three seconds (30 keys a second), and close the terminal a second later, while the editor is still catching up.
+
+To see it with the sample files, make a draft of 200 copies of sample/hotel.txt, with spaces for its line breaks, and open it in tmux. Make the same changes, run `tmux send -N 600 Right`, and close that tmux a second later.
+
+**The right answer.** The draft goes to `rescued-draft-1.txt`, and the name to the list. README.md promises that, and so does rule 7. Both do happen if no key is held.
+
+**What the program did.** It ran on for five seconds, and then ended with no rescued draft, and with the draft and the list unchanged. So all the work since the last save was lost, and not just the keys that were waiting. With SIGTERM it's the same, and it prints only "stopped: the grace period after a signal ran out".
+
+It takes more than about five seconds' worth of waiting keys. A 5 MB draft of short paragraphs with no doubts got there too, with Tab held for ten seconds. The editor looks stuck at such times, which is when she's likeliest to close it.
+
+### Bug 2: Ctrl-K doesn't learn a joined name that starts with a Latin letter, so mending a wrong join loses the name
+**Input.** Open a draft with the two paragraphs `Theทะเลดาวตั้งอยู่` and `แขกของTheทะเลดาว`. Press Ctrl-Right and Ctrl-J twice over, and save. The list now has Theทะเลดาว, and both paragraphs find it. Press Ctrl-Right and Ctrl-J once more, which takes in ตั้ง by mistake, and then Ctrl-K to part it again. Save and export.
+
+**The right answer.** Theทะเลดาว is back in the list. README.md says that Ctrl-K learns an unknown name on either side, and this one has Thai in it and isn't listed, as NOTES.md asks. Rule 6 says that it's found the next time. With บ้าน in place of The, the same keys do that.
+
+**What the program did.** The status line said only "Split. Removed Theทะเลดาวตั้ง from your list." The save left the list with no name at all, and the second paragraph of the page became `แขก|ของ|The|ทะเล|ดาว`, with no span. With the caret in the joined name, the status line is blank, and doesn't say that it isn't listed. This may be related to the bug above, where Tab passes over `7ทะเลดาว`.
+
+### Bug 3: beside an unknown word, the reading that's chosen may not have the fewest words
+**Input.** Open `โรงแรมบนถนนราชดำริมองเห็นสวน`, and export.
+
+**The right answer.** `โรงแรม|บน|ถนน|ราชดำริ|มอง|เห็น|สวน`. NOTES.md says that the likeliest reading leaves the fewest letters outside listed words and then has the fewest words, and that unknown letters in a row are one word. `ราชดำริ|มอง` and `ราชดำ|ริม|อง` each leave seven unknown, and the first has two words to the other's three. It has the longer first word too.
+
+**What the program did.** It exported `โรงแรม|บน|ถนน|ราชดำ|ริม|อง|เห็น|สวน`, with a break inside the street's name and another inside มอง. The stretch is shaded, and the right reading is given as its rival. This is rare: see the count below.
+
+### For the owner to decide
+- **A name that's left the list's file can't be taught again until the editor is reopened.** Open the editor with the name บ้านทะเลดาว listed, and remove its line from the file, as a second editor's Ctrl-D would. Ctrl-N on the name says "Marked as one name.", and Ctrl-S says "Saved.", but the list still lacks it.
+- **The rescue also saves what Ctrl-D dropped.** Press Ctrl-D on ห้องพัก and hang up without saving, and its line is gone from the list, with no message. README.md says only that new names are saved.
+- **Deleting a space after a Ctrl-N name puts a break before punctuation.** In `พักที่ศรีพันวา , ภูเก็ต`, press Ctrl-N on ศรีพันวา and delete the stray space. The page has `{ศรีพันวา}|,`, so a line can start with the comma. NOTES.md allows it, but she never saw that split until the space went.
+- **A web address with Thai in it gets break marks,** as in `https://hotel.example/|ห้องพัก|ริม|ทะเล`. They can't be seen, and an address that's copied from the export is no longer the one that she typed.
+
+### What was tried, and found right
+- 350,000 runs of listed words and real place names, against a separate model of the likeliest reading. Four differed, all with ราชดำริมอง (bug 3).
+- 4,000 random sessions of 150 keys, with saves, undo and redo among them, and with flags, joined emoji, other scripts' clusters and control characters. The screen's library survives a panic and only reports it, so the output was searched for one, and had none. Reopening the saved draft and list always gave the same export and page. In the half that was checked for it, undoing everything restored the list's lines.
+- Names with periods, digits, apostrophes, ฯ and no-break spaces, found again beside brackets, quotes, ๆ and other scripts.
+- A real terminal (tmux): the widths of ำ, emoji and Chinese, the function keys, and the help on a small screen.
+- Options in other orders, odd and very long file names, file modes, a folder or a full disk as the export, and a size limit that fails the page and the list.
+- The rescue when the terminal has stopped reading, and drafts of one cluster with 50,000 marks, 50,000 spaces inside a pair, 20,000 pairs in a paragraph and 500,000 empty lines.
+
+The page wasn't opened in a browser, and a file that can't be written for lack of permission wasn't tried.
