@@ -3,20 +3,20 @@
 
 Computing takes no time in a simulation, so only the built program can fall behind.
 """
-import fcntl, os, pty, select, signal, struct, subprocess, tempfile, termios, time
+import fcntl, os, pty, re, select, signal, struct, subprocess, tempfile, termios, time
 from pathlib import Path
 
 SAMPLE = Path(__file__).resolve().parent.parent / "sample"
 TEXT = (SAMPLE / "hotel.txt").read_text("utf-8").replace("\n", " ") * 200
 WORDS = (SAMPLE / "words.txt").read_text("utf-8")
 NAME = "\u200bฮ\u2060ฮ\u2060ฮ\u200b"
-RIGHT = "\x1b[C"
+RIGHT, DOWN, LEFT, SELECT_RIGHT = "\x1b[C", "\x1b[B", "\x1b[D", "\x1b[1;2C"
 
 
 class Editor:
     """The program on a terminal of its own, with a new name that's been shown but not saved."""
 
-    def __init__(self):
+    def __init__(self, gets_hangup=True):
         self.folder = Path(tempfile.mkdtemp(dir="."))
         (self.folder / "draft.txt").write_text(TEXT, "utf-8")
         (self.folder / "words.txt").write_text(WORDS, "utf-8")
@@ -28,12 +28,13 @@ class Editor:
             stdin=child_end,
             stdout=child_end,
             start_new_session=True,
-            preexec_fn=lambda: fcntl.ioctl(0, termios.TIOCSCTTY, 0),
+            preexec_fn=(lambda: fcntl.ioctl(0, termios.TIOCSCTTY, 0)) if gets_hangup else None,
         )
+        self.device = os.ttyname(child_end)
         os.close(child_end)
         os.set_blocking(self.terminal, False)
         self.press("", "quit")
-        self.press("ฮฮฮ\x1b[1;2H\x0e", "Added")
+        self.press("ฮฮฮ" + LEFT * 3 + SELECT_RIGHT * 3 + "\x0e", "Added")
 
     def press(self, keys, expected):
         os.write(self.terminal, keys.encode())
@@ -43,12 +44,13 @@ class Editor:
             output += os.read(self.terminal, 65536)
 
     def flood(self, keys):
-        """Sends as many of the keys as the terminal takes, and gives the editor a second."""
+        """Sends as many of the keys as the terminal takes, and returns a second's output."""
         os.write(self.terminal, keys.encode())
-        deadline = time.monotonic() + 1
+        output, deadline = b"", time.monotonic() + 1
         while time.monotonic() < deadline:
             if select.select([self.terminal], [], [], 0.05)[0]:
-                os.read(self.terminal, 65536)
+                output += os.read(self.terminal, 65536)
+        return output.decode(errors="replace")
 
     def close(self):
         os.close(self.terminal)
@@ -68,8 +70,27 @@ class Editor:
         return (self.folder / "rescued-draft-1.txt").read_text("utf-8")
 
 
-for stop in [Editor.close, Editor.terminate]:
-    editor = Editor()
-    editor.flood(RIGHT * 3000)
+# Whatever keys are waiting, and however it's stopped, it promptly rescues all that it has shown.
+for stop, gets_hangup in [(Editor.close, True), (Editor.close, False), (Editor.terminate, True)]:
+    for keys in [RIGHT * 3000, DOWN * 3000, "\t" * 3000, "\x05" * 3000]:
+        editor = Editor(gets_hangup)
+        editor.flood(keys)
+        stop(editor)
+        assert editor.rescued() == NAME + TEXT
+
+    editor = Editor(gets_hangup)
+    editor.press("ก" * 5, "ก" * 5)
+    shown = max(map(len, re.findall("ก+", editor.flood("ก" * 595)) + ["ก" * 5]))
     stop(editor)
-    assert editor.rescued() == NAME + TEXT
+    rescued = editor.rescued()
+    typed = len(rescued) - len(NAME + TEXT)
+    assert shown <= typed <= 600 and rescued == NAME + "ก" * typed + TEXT
+
+# Nor is the work lost if it can't stop promptly. Here it's stuck on a frame that isn't being read.
+editor = Editor()
+termios.tcflow(os.open(editor.device, os.O_RDWR | os.O_NOCTTY), termios.TCOOFF)
+editor.flood(RIGHT)
+editor.terminate()
+time.sleep(8)
+editor.close()
+assert editor.rescued() == NAME + TEXT
