@@ -19,6 +19,7 @@
 12. A found name stays on one line: on the page it's inside one span, with no `<wbr>`, and on the screen it's in one row if it fits.
 13. Taking the tags out of the page and undoing the three escapes gives back exactly what I typed.
 14. A number stays on one line with its unit, and a ๆ with its word, wherever there's room for that.
+15. If the terminal closes, all the work that the screen has shown me is rescued, however far behind the editor is.
 
 ## Other rules
 - U+200B (zero width space) is never text: typed, pasted or loaded, it's a split by hand. Its opposite, U+2060 (word joiner), is a join by hand.
@@ -68,3 +69,4 @@
 - Saving asks before it overwrites another program's changes to the draft, and keeps such changes to the list. Exporting replaces its files without asking.
 - On the page, a paragraph of only spaces isn't empty, and a CR with no LF after it is text. A join that has no effect gives no span.
 - If the page or the export can't be written, the other still is. If the page turns out to be the same file as another once the editor is open, only the page is refused.
+- After a signal, the editor drops the keys that are waiting, but takes as long as it needs to rescue the work. So it finishes the key in hand, and if the terminal isn't reading, it waits until that reads or closes.

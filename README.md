@@ -68,7 +68,7 @@ They are all UTF-8 text, and have to be different files.
 - **The export** is your text with U+200B between words, and no other change.
 - **The page** has each paragraph that isn't empty in `<p lang="th">`, and `<wbr>` for the export's marks. Each found name, each pair and each word that you've joined is in `<span style="white-space:nowrap">`, with no `<wbr>` inside. Those that overlap share one span. `&`, `<` and `>` are escaped. If the page or the export can't be written, the other still is.
 
-If the terminal closes while there's unsaved work, your new names are saved, and the draft goes to `rescued-draft-N.txt` in the working folder. The rescue needs a working folder that can be written.
+If the terminal closes or SIGTERM comes while there's unsaved work, your new names are saved, and the draft goes to `rescued-draft-N.txt` in the working folder. Keys that the screen hadn't shown yet may be dropped. The rescue needs a working folder that can be written.
 
 ## What's proved, and what's tested
 The proofs hold for any text and any word list. They don't rule out a crash, so only the tests guard against that. A *plain* letter is Thai or printable ASCII. Where other letters start and end comes from Unicode's tables, and is only tested.
@@ -124,6 +124,7 @@ The proofs hold for any text and any word list. They don't rule out a crash, so 
 - The spans and rows of texts in which pairs and names overlap, against a model that cuts the export into pieces. That pairs have no color or message, by an example.
 - Learning names and what a save does to the list's file, by examples and on random sessions.
 - A save with a failing disk or a power cut, in a simulation. The dialogs, two editors that share a list, a page or an export that can't be written, and the rescue, by examples.
+- The rescue in the built program, with thousands of keys waiting, and with a terminal that isn't reading.
 - The built program on a 5 MB draft with a list of 2 MB, where a key takes about 25 ms and the export and page about a second. A paragraph is read again at each key, so a single one of 20,000 words takes half a second.
 
 **Checked as it runs:** that undo and redo only add a word or a name that the list lacks, and only remove one that it has.
