@@ -6,7 +6,7 @@ import server/scenarios {
   start_command, write_file,
 }
 import ./drafts { sample_list }
-import ./notation { marked, page_notation }
+import ./notation { marked, page_notation, unmarked }
 
 const arguments = "draft.txt --words words.txt --export out.txt"
 const save = "\x13"
@@ -469,5 +469,19 @@ test "a name with a space is rescued" with scenarios {
     process.signal(:hup)
     expect process.wait_for_exit(10s) is not none
     expect read_file("words.txt") == sample_with(["Sri Panwa"])
+  })
+}
+
+// Types the keys, exports and saves, and returns the export.
+fn export_after(process: HostProcess, keys: Str) -> Text {
+  press(process, keys + export, "Exported")
+  expect_quit(process, save + quit)
+  unmarked(read_file("out.txt") else panic("there's no export"))
+}
+
+test "a street that isn't listed stays whole beside a word that overlaps another" with scenarios {
+  scenarios.run(main, autostart: false, () => {
+    expect export_after(start_with_names("โรงแรมบนถนนราชดำริมองเห็นสวน"), "")
+      == "โรงแรม|บน|ถนน|ราชดำริ|มอง|เห็น|สวน"
   })
 }
