@@ -7,15 +7,15 @@ fn all_cuts(size: Size) -> List<List<Size>> {
   all.map(cuts => cuts + [size])
 }
 
-// Returns how many letters are outside listed words, and how many listed words there are.
+// Returns how many letters are outside listed words, and how many words there are.
 fn score(chars: [Char], cuts: [Size], listed: [Text]) -> (Int, Int) {
-  var unknown = 0, words = 0
+  var unknown = 0
   for index in 1..cuts.size {
     piece = chars[cuts[index - 1]..cuts[index]]
-    if listed.has(Text.from_chars(piece)) { words += 1 } else { unknown += piece.size }
+    if not listed.has(Text.from_chars(piece)) { unknown += piece.size }
   }
 
-  (unknown, words)
+  (unknown, cuts.size - 1)
 }
 
 // With two letters and short words, readings often compete.
@@ -33,10 +33,13 @@ fn divided(chars: [Char], listed: [Text]) -> List<Word> {
 
 fn cuts_of(words: [Word]) -> List<Size> { [0] + words.map(word => word.to) }
 
-test "no way to cut a run beats the chosen one" (run: [Bool; 8], choices: List<List<Bool>>) {
+test "the chosen reading is the best way to cut the run" (
+  run: [Bool; 8],
+  choices: List<List<Bool>>,
+) {
   (chars, listed) = (letters(run), short_words(choices))
-  best = all_cuts(chars.size).map(cuts => score(chars, cuts, listed)).min()
-  expect score(chars, cuts_of(divided(chars, listed)), listed) == best
+  best = all_cuts(chars.size).min_by(cuts => (score(chars, cuts, listed), cuts.map(cut => -cut)))
+  expect cuts_of(divided(chars, listed)) == best
 }
 
 fn has_rival_across(gap: Size, chars: [Char], listed: [Text], best: (Int, Int)) -> Bool {
