@@ -43,8 +43,24 @@ pub proof fn tiles_are_in_order(words: [Word], end: Int) {
   }
 }
 
-// A word that a reading could use. A reading's cost is the sum of its candidates' costs.
-data Candidate { word: Word, cost: Int }
+// What counts against a reading, with the weightiest first.
+data Cost { unknown_letters: Int = 0, words: Int = 0 }
+
+Cost is Ordered
+
+fn Cost.plus(self, other: Cost) -> Cost {
+  Cost { unknown_letters: @unknown_letters + other.unknown_letters, words: @words + other.words }
+}
+
+// The same, where an unknown word at the end of one runs on into one at the start of the other.
+fn Cost.run_into(self, other: Cost) -> Cost { @plus(other).plus(Cost { words: -1 }) }
+
+fn Cost.rivals(self, best: Cost) -> Bool {
+  @unknown_letters == best.unknown_letters and @words <= best.words + rival_extra_words
+}
+
+// A word that a reading could use. An unknown one is as short as it can be.
+data Candidate { word: Word, cost: Cost }
 
 // Returns the candidates in order of where they start, and then of where they end.
 fn candidates(chars: [Char], possible: [Gap], words: WordList) -> List<Candidate> {
@@ -54,8 +70,6 @@ fn candidates(chars: [Char], possible: [Gap], words: WordList) -> List<Candidate
       and possible[candidate.word.to].is_boundary
   }
 
-  // One unknown letter costs more than all the words that a run could have.
-  unknown_letter_cost = chars.size + rival_extra_words + 1
   var found = List<Candidate>(), next: Size = 0
   while next < chars.size {
     from = next
@@ -69,11 +83,12 @@ fn candidates(chars: [Char], possible: [Gap], words: WordList) -> List<Candidate
       :space | :opening | :closing | :binding => :separator
     }
 
-    cost = if kind is :unknown { (next - from) * unknown_letter_cost } else { 1 }
+    cost = Cost { unknown_letters: if kind is :unknown { next - from } else { 0 }, words: 1 }
     found.push(Candidate { word: Word { from, to: next, kind }, cost })
     words.each_prefix(chars[from..], size => {
       if possible[from + size].is_boundary {
-        found.push(Candidate { word: Word { from, to: from + size, kind: :listed }, cost: 1 })
+        word = Word { from, to: from + size, kind: :listed }
+        found.push(Candidate { word, cost: Cost { words: 1 } })
       }
     })
   }
@@ -81,16 +96,29 @@ fn candidates(chars: [Char], possible: [Gap], words: WordList) -> List<Candidate
   found
 }
 
+// Unknown letters in a row are probably one name, so they're one word.
+fn runs_on(first: Word, second: Word) -> Bool {
+  first.kind is :unknown and second.kind is :unknown and first.to == second.from
+}
+
 // Returns whether each gap is inside a listed word of a reading that's nearly as good as the best.
-fn straddled_gaps(found: [Candidate], cost_after: [Int]) -> List<Bool> {
-  var cost_before = List.filled(cost_after.size, Int.max_value())
+fn straddled_gaps(found: [Candidate], cost_after: [Cost]) -> List<Bool> {
+  var cost_before = List.filled(cost_after.size, Cost { unknown_letters: Int.max_value() })
   var is_straddled = List.filled(cost_after.size, false)
-  cost_before[0] = 0
+  cost_before[0] = Cost {}
+
+  // The last unknown word so far, with the cost of the cheapest reading that ends with it.
+  var unknown: Candidate? = none
   for candidate in found {
     word = candidate.word
-    cost = cost_before[word.from] + candidate.cost
+    var cost = cost_before[word.from].plus(candidate.cost)
+    if unknown is some(previous) and runs_on(previous.word, word) {
+      cost = min(cost, previous.cost.run_into(candidate.cost))
+    }
+
+    if word.kind is :unknown { unknown = Candidate { word, cost } }
     cost_before[word.to] = min(cost_before[word.to], cost)
-    if word.kind is :listed and cost + cost_after[word.to] <= cost_after[0] + rival_extra_words {
+    if word.kind is :listed and cost.plus(cost_after[word.to]).rivals(cost_after[0]) {
       for at in word.from + 1..word.to { is_straddled[at] = true }
     }
   }
@@ -106,8 +134,13 @@ pub fn divide(chars: [Char], possible: [Gap], words: WordList) -> List<Word> {
 
   found = candidates(chars, possible, words)
 
-  // For each gap, the cheapest way to read the rest of the run, and the word that starts it.
-  var cost_after = List.filled(chars.size + 1, 0), first_word = List<Word?>.filled(chars.size, none)
+  // For each gap, the cheapest way to read the rest of the run, and the longest word that starts
+  // it.
+  var cost_after = List.filled(chars.size + 1, Cost {})
+  var first_word = List<Word?>.filled(chars.size, none)
+
+  // The same for the nearest gap where an unknown word can start, if it has to.
+  var unknown: Candidate? = none
   for candidate in reverse found {
     invariant every at, first in first_word {
       if first is some(word) {
@@ -115,11 +148,21 @@ pub fn divide(chars: [Char], possible: [Gap], words: WordList) -> List<Word> {
       }
     }
 
-    word = candidate.word
-    cost = candidate.cost + cost_after[word.to]
-    if first_word[word.from] is none or cost < cost_after[word.from] {
-      cost_after[word.from] = cost
-      first_word[word.from] = word
+    invariant if unknown is some(next) {
+      next.word.from < next.word.to <= chars.size and possible[next.word.to].is_boundary
+    }
+
+    var word = candidate.word, cost = candidate.cost.plus(cost_after[word.to])
+    if unknown is some(next) and runs_on(word, next.word) {
+      longer = candidate.cost.run_into(next.cost)
+      if longer <= cost { (word.to, cost) = (next.word.to, longer) }
+    }
+
+    if word.kind is :unknown { unknown = Candidate { word, cost } }
+    is_beaten = first_word[word.from] is some(other)
+      and (cost_after[word.from], -other.to) <= (cost, -word.to)
+    if not is_beaten {
+      (cost_after[word.from], first_word[word.from]) = (cost, word)
     }
   }
 
@@ -128,13 +171,6 @@ pub fn divide(chars: [Char], possible: [Gap], words: WordList) -> List<Word> {
   while at < chars.size {
     var word = first_word[at] else panic("a candidate starts wherever one ends")
     at = word.to
-
-    // Unknown letters in a row are probably one name.
-    if word.kind is :unknown and chosen.last() is some(previous) and previous.kind is :unknown {
-      word.from = previous.from
-      chosen.pop()
-    }
-
     word.is_start_contested = is_straddled[word.from]
     word.is_end_contested = is_straddled[word.to]
     chosen.push(word)
