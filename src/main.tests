@@ -485,3 +485,20 @@ test "a street that isn't listed stays whole beside a word that overlaps another
       == "โรงแรม|บน|ถนน|ราชดำริ|มอง|เห็น|สวน"
   })
 }
+
+test "a name wins over a reading with as many words, but not over one with fewer" with scenarios {
+  (draft, added, page) = each(
+    ("พักที่ดินแดง", "ดินแดง\tname", `[พัก|ที่|{ดินแดง}]`),
+    ("พักที่ดินแดง", "", `[พัก|ที่ดิน|แดง]`),
+    ("พบกันที่พักดี โฮเทล", "พักดี โฮเทล\tname", `[พบ|กัน|ที่|{พักดี โฮเทล}]`),
+    ("สระว่ายน้ำทะเล", "น้ำทะเล\tname", `[สระว่ายน้ำ|ทะเล]`),
+  )
+
+  scenarios.run(main, autostart: false, () => {
+    write_file("draft.txt", draft)
+    write_file("words.txt", sample_with([]) + "ที่ดิน\nแดง\n{added}")
+    process = start_editor(with_page)
+    expect page_after(process, "") == page
+    expect_quit(process, quit)
+  })
+}

@@ -211,3 +211,11 @@ test "a tiny screen can be drawn" {
   _ = screen.press("ก" + down + page_down + up + "\x07")
   expect screen.state.editor.passage.size() == 6
 }
+
+test "a name that wins over plain words is still shaded" {
+  words = WordList.parse("พัก\nที่\nที่ดิน\nแดง\nดินแดง\tname")
+  state = App.new("hotel.txt", Editor.new(passage_of("พักที่ดินแดง"), words))
+  var screen = Screen { state, session: ui.Session.new((60, 10)) }
+  expect styled(screen.press(""), style => style == shaded) == "ที่·ดินแดง"
+  expect screen.press("\t").text().contains("ดินแดง has a rival reading: ที่ดิน·แดง")
+}
