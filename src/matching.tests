@@ -18,6 +18,12 @@ fn score(chars: [Char], cuts: [Size], listed: [Text]) -> (Int, Int) {
   (unknown, cuts.size - 1)
 }
 
+fn letters_in_names(chars: [Char], cuts: [Size], parts: [Text]) -> Int {
+  List
+    .filled_by(cuts.size - 1, index => Text.from_chars(chars[cuts[index]..cuts[index + 1]]))
+    .sum(piece => if parts.has(piece) { piece.char_count() } else { 0 })
+}
+
 // With two letters and short words, readings often compete.
 fn letters(choices: [Bool]) -> List<Char> {
   choices.map(choice => if choice { 'ก' } else { 'ม' })
@@ -27,8 +33,11 @@ fn short_words(choices: [List<Bool>]) -> List<Text> {
   choices.map(word => Text.from_chars(letters(word.first_items(3))))
 }
 
-fn divided(chars: [Char], listed: [Text]) -> List<Word> {
-  divide(chars, List.filled(chars.size + 1, Gap.word_break), WordList.parse(listed.join("\n")))
+// Each name has two of the parts, but the last may have one.
+fn divided(chars: [Char], plain: [Text], parts: [Text]) -> List<Word> {
+  names = parts.chunks(2).map(name => "{name.join(" ")}\tname")
+  words = WordList.parse((plain + names).join("\n"))
+  divide(chars, List.filled(chars.size + 1, Gap.word_break), words)
 }
 
 fn cuts_of(words: [Word]) -> List<Size> { [0] + words.map(word => word.to) }
@@ -36,10 +45,15 @@ fn cuts_of(words: [Word]) -> List<Size> { [0] + words.map(word => word.to) }
 test "the chosen reading is the best way to cut the run" (
   run: [Bool; 8],
   choices: List<List<Bool>>,
+  named: List<List<Bool>>,
 ) {
-  (chars, listed) = (letters(run), short_words(choices))
-  best = all_cuts(chars.size).min_by(cuts => (score(chars, cuts, listed), cuts.map(cut => -cut)))
-  expect cuts_of(divided(chars, listed)) == best
+  (chars, plain, parts) = (letters(run), short_words(choices), short_words(named))
+  listed = plain + parts
+  best = all_cuts(chars.size).min_by(cuts => {
+    (score(chars, cuts, listed), -letters_in_names(chars, cuts, parts), cuts.map(cut => -cut))
+  })
+
+  expect cuts_of(divided(chars, plain, parts)) == best
 }
 
 fn has_rival_across(gap: Size, chars: [Char], listed: [Text], best: (Int, Int)) -> Bool {
@@ -56,9 +70,11 @@ fn has_rival_across(gap: Size, chars: [Char], listed: [Text], best: (Int, Int)) 
 test "just the words that a rival cuts differently are doubtful" (
   run: [Bool; 7],
   choices: List<List<Bool>>,
+  named: List<List<Bool>>,
 ) {
-  (chars, listed) = (letters(run), short_words(choices))
-  words = divided(chars, listed)
+  (chars, plain, parts) = (letters(run), short_words(choices), short_words(named))
+  listed = plain + parts
+  words = divided(chars, plain, parts)
   best = score(chars, cuts_of(words), listed)
   for word in words {
     expect word.is_doubtful()
