@@ -20,6 +20,7 @@
 13. Taking the tags out of the page and undoing the three escapes gives back exactly what I typed.
 14. A number stays on one line with its unit, and a ๆ with its word, wherever there's room for that.
 15. If the terminal closes, all the work that the screen has shown me is rescued, however far behind the editor is.
+16. The reading that's chosen is always the best by the stated order: fewest unknown letters, fewest words, most letters in names, longest words first.
 
 ## Other rules
 - U+200B (zero width space) is never text: typed, pasted or loaded, it's a split by hand. Its opposite, U+2060 (word joiner), is a join by hand.
@@ -36,8 +37,8 @@
 - Pairs have no color and no message, and the list learns nothing from them.
 - The caret is in a found name if it's between two of its characters, or if the word at the caret is part of it. Of several, the status line and Ctrl-D take the one that starts first, and then the longest. Shading and its message come before a name's color and message.
 - Ctrl-D drops just the name's line if the caret is in a found name, or if the selection spells a name, with any spaces around it. Otherwise it drops the word's line, and refuses a word that's only listed as part of a name.
-- The likeliest reading leaves the fewest Thai letters outside listed words, then has the fewest words, and then has the longest words first. Unknown letters in a row are one word.
-- A rival reading has no more unknown letters and at most one more word, and has a listed word across one of the chosen boundaries. A compound isn't shaded just because its parts are words.
+- In rule 16, unknown letters are Thai letters outside listed words, and a mark counts as a letter. Those in a row are one word. Each part of a name counts as letters in names, even where the rest of the name is missing. A reading with fewer words still beats a name, which is the limit of rule 6.
+- A rival reading has no more unknown letters and at most one more word, and has a listed word across one of the chosen boundaries. A compound isn't shaded just because its parts are words. A stretch where a name has won is shaded like any other.
 - The editor only adds a break beside Thai, and not before ๆ, ฯ or closing punctuation, after an opening bracket, or beside a period, a straight quote or a no-break space.
 - ฯลฯ is one sign, like ฯ, whatever the list has. A split by hand inside it stands.
 - Ctrl-N leaves out the spaces at a selection's ends, with any stray mark on one at its start. It refuses a selection that has a line break or only spaces. Each part is joined by itself, no decision is left beside the spaces inside, and the list gets the name with single spaces.

@@ -38,6 +38,10 @@ To keep อนันตรา ริเวอร์ไซด์ together, select
 - Each part counts as a listed word, and a space still ends a word for moves, Ctrl-W and editing. Ctrl-D refuses a word that's only listed as part of a name, and says which name.
 - A word that an earlier version learned is a plain word. Press Ctrl-N in it to make it a name.
 
+Of the ways to read a run, the editor takes the one with the fewest unknown letters, then the fewest words, then the most letters in names, and then the longest words first. So with the name ดินแดง, พักที่ดินแดง is read as พัก·ที่·ดินแดง even if ที่ดิน and แดง are listed, and the stretch is shaded.
+
+**The editor can't know what you meant, so a reading with fewer words still beats a name.** With the name น้ำทะเล, สระว่ายน้ำทะเล is read as สระว่ายน้ำ·ทะเล. Press Ctrl-K where the name starts, or select it and press Ctrl-N.
+
 ## Numbers and ๆ
 A number stays on one line with its unit, as in 4,500 บาท, and a ๆ with its word, as in สวย ๆ. You don't have to mark them.
 - A *piece* is the text from one space or break mark to the next, as the export has them. Two pieces with only spaces between them are a *pair* if the first ends in a digit and the second starts with a Thai letter, or if the second starts with ๆ. So 20% ทุก and 5 km aren't pairs, and a line break is never inside one.

@@ -1,5 +1,6 @@
 // Divides a run of text into its likeliest words. The best reading leaves the fewest Thai letters
-// outside listed words, then has the fewest words, and then has the longest words first.
+// outside listed words, then has the fewest words, then the most letters in names, and then the
+// longest words first.
 import ./gaps { Gap }
 import ./word_list { WordList }
 
@@ -44,17 +45,22 @@ pub proof fn tiles_are_in_order(words: [Word], end: Int) {
 }
 
 // What counts against a reading, with the weightiest first.
-data Cost { unknown_letters: Int = 0, words: Int = 0 }
+data Cost { unknown_letters: Int = 0, words: Int = 0, outside_names: Int = 0 }
 
 Cost is Ordered
 
 fn Cost.plus(self, other: Cost) -> Cost {
-  Cost { unknown_letters: @unknown_letters + other.unknown_letters, words: @words + other.words }
+  Cost {
+    unknown_letters: @unknown_letters + other.unknown_letters,
+    words: @words + other.words,
+    outside_names: @outside_names + other.outside_names,
+  }
 }
 
 // The same, where an unknown word at the end of one runs on into one at the start of the other.
 fn Cost.run_into(self, other: Cost) -> Cost { @plus(other).plus(Cost { words: -1 }) }
 
+// A name only settles a tie, so it leaves the stretch in doubt.
 fn Cost.rivals(self, best: Cost) -> Bool {
   @unknown_letters == best.unknown_letters and @words <= best.words + rival_extra_words
 }
@@ -83,12 +89,14 @@ fn candidates(chars: [Char], possible: [Gap], words: WordList) -> List<Candidate
       :space | :opening | :closing | :binding => :separator
     }
 
-    cost = Cost { unknown_letters: if kind is :unknown { next - from } else { 0 }, words: 1 }
+    unknown_letters = if kind is :unknown { next - from } else { 0 }
+    cost = Cost { unknown_letters, words: 1, outside_names: next - from }
     found.push(Candidate { word: Word { from, to: next, kind }, cost })
-    words.each_prefix(chars[from..], size => {
+    words.each_prefix(chars[from..], (size, is_in_name) => {
       if possible[from + size].is_boundary {
         word = Word { from, to: from + size, kind: :listed }
-        found.push(Candidate { word, cost: Cost { words: 1 } })
+        outside_names = if is_in_name { 0 } else { size }
+        found.push(Candidate { word, cost: Cost { words: 1, outside_names } })
       }
     })
   }

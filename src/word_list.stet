@@ -132,16 +132,18 @@ pub fn WordList.set(edit self, entry: Entry, is_listed: Bool) {
   }
 }
 
-// Passes `found` the size of each listed word that `chars` starts with, the shortest first.
-pub fn WordList.each_prefix(self, chars: [Char], found: fn(Size)) {
+// Passes `found` the size of each listed word that `chars` starts with, the shortest first, and
+// whether it's a part of a name.
+pub fn WordList.each_prefix(self, chars: [Char], found: fn(Size, Bool)) {
   var node = word_root
   for at, char in chars {
     node = @children.get((node, char)) else return
-    if @nodes[node].is_listed() { found(at + 1) }
+    if @nodes[node].is_listed() { found(at + 1, @nodes[node].part_count > 0) }
   }
 }
 
-// The same for whole names. Any run of spaces matches a name's space, but a line break doesn't.
+// Likewise the size of each whole name. Any run of spaces matches a name's space, but a line break
+// doesn't.
 pub fn WordList.each_name_prefix(self, chars: [Char], found: fn(Size)) {
   var node = name_root
   for at, char in chars {

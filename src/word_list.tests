@@ -15,7 +15,7 @@ test "a list may have comments, counts, blank lines and Windows line endings" {
 test "every word at the start of a text is found" {
   var sizes = List<Size>()
   WordList.parse("ตา\nตาก\nตากลม\nตาม")
-    .each_prefix("ตากลมเย็น".char_list(), size => sizes.push(size))
+    .each_prefix("ตากลมเย็น".char_list(), (size, _) => sizes.push(size))
   expect sizes == [2, 3, 5]
 }
 
