@@ -502,3 +502,23 @@ test "a name wins over a reading with as many words, but not over one with fewer
     expect_quit(process, quit)
   })
 }
+
+test "splitting off a wrong join brings back a name that starts with Latin letters" with scenarios {
+  scenarios.run(main, autostart: false, () => {
+    process = start_with_names("Theทะเลดาวตั้งอยู่\nแขกของTheทะเลดาว")
+    page = page_after(process, (word_right + join).repeat(3) + split)
+    expect read_file("words.txt") == sample_with(["Theทะเลดาว"])
+    expect page.ends_with(`[แขก|ของ|{Theทะเลดาว}]`)
+    expect_quit(process, quit)
+  })
+}
+
+const pasted_join = "\x1b[200~\u{2060}\x1b[201~"
+
+test "a join between a number or Latin letters and Thai doesn't cut the Thai" with scenarios {
+  (draft, steps, divided) =
+    each(("ราคา 10บาทต่อคืน", 7, "ราคา 10บาท|ต่อ|คืน"), ("Spaริมทะเล", 3, "Spaริม|ทะเล"))
+  scenarios.run(main, autostart: false, () => {
+    expect export_after(start_with_names(draft), right.repeat(steps) + pasted_join) == divided
+  })
+}

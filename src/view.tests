@@ -219,3 +219,12 @@ test "a name that wins over plain words is still shaded" {
   expect styled(screen.press(""), style => style == shaded) == "ที่·ดินแดง"
   expect screen.press("\t").text().contains("ดินแดง has a rival reading: ที่ดิน·แดง")
 }
+
+test "a joined word that starts with a digit is unknown if it has Thai, and Latin alone isn't" {
+  var screen = Screen.new("ดี 7+ท+ะ+เ+ล+ด+า+ว ดี")
+  frame = screen.press("\t")
+  expect styled(frame, style => style.underline) == "7ทะเลดาว" and screen.state.editor.caret == 3
+  expect frame.text().contains("7ทะเลดาว isn't in your list.")
+  var latin = Screen.new("ดี E+a+s+e ดี")
+  expect latin.press("\t").text().contains("There are no rival readings or unknown words.")
+}
