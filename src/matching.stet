@@ -1,14 +1,14 @@
 // Divides a run of text into its likeliest words. The best reading leaves the fewest Thai letters
 // outside listed words, then has the fewest words, then the most letters in names, and then the
 // longest words first.
-import ./gaps { Gap }
+import ./gaps { Gap, Kind }
 import ./word_list { WordList }
 
 // How many more words than the best reading a rival may have.
 const rival_extra_words = 1
 
-// `unknown` is Thai that isn't in the list, `foreign` is a number or a word of another script, and
-// a `separator` is a space or a punctuation mark.
+// An `unknown` word has Thai in it and isn't in the list, `foreign` is a number or a word of
+// another script, and a `separator` is a space or a punctuation mark.
 pub type WordKind = listed | unknown | foreign | separator
 
 // An end of a word is contested if a rival reading has a listed word across it.
@@ -68,8 +68,15 @@ fn Cost.rivals(self, best: Cost) -> Bool {
 // A word that a reading could use. An unknown one is as short as it can be.
 data Candidate { word: Word, cost: Cost }
 
+fn unlisted_kind(kinds: [Kind]) -> WordKind {
+  // A stray mark on a space can hold on to the letter after it, but a word has no space in it.
+  if kinds[0] is :space { return :separator }
+  if kinds.has(:thai) { return :unknown }
+  if kinds[0] is :foreign { :foreign } else { :separator }
+}
+
 // Returns the candidates in order of where they start, and then of where they end.
-fn candidates(chars: [Char], possible: [Gap], words: WordList) -> List<Candidate> {
+fn candidates(chars: [Char], kinds: [Kind], possible: [Gap], words: WordList) -> List<Candidate> {
   require possible.size == chars.size + 1
   claim every candidate in result {
     candidate.word.from < candidate.word.to <= chars.size
@@ -83,13 +90,8 @@ fn candidates(chars: [Char], possible: [Gap], words: WordList) -> List<Candidate
     while not possible[next].is_boundary { next += 1 }
 
     // The shortest step is always a candidate, so that any text has a reading.
-    kind: WordKind = match gaps.kind_of(chars[from]) {
-      :thai => :unknown
-      :foreign => :foreign
-      :space | :opening | :closing | :binding => :separator
-    }
-
-    unknown_letters = if kind is :unknown { next - from } else { 0 }
+    kind = unlisted_kind(kinds[from..next])
+    unknown_letters = kinds[from..next].count(letter => letter is :thai)
     cost = Cost { unknown_letters, words: 1, outside_names: next - from }
     found.push(Candidate { word: Word { from, to: next, kind }, cost })
     words.each_prefix(chars[from..], (size, is_in_name) => {
@@ -105,12 +107,15 @@ fn candidates(chars: [Char], possible: [Gap], words: WordList) -> List<Candidate
 }
 
 // Unknown letters in a row are probably one name, so they're one word.
-fn runs_on(first: Word, second: Word) -> Bool {
-  first.kind is :unknown and second.kind is :unknown and first.to == second.from
+fn runs_on(first: Word, second: Word, kinds: [Kind]) -> Bool {
+  first.kind is :unknown
+    and second.kind is :unknown
+    and first.to == second.from
+    and kinds[second.from] is :thai
 }
 
 // Returns whether each gap is inside a listed word of a reading that's nearly as good as the best.
-fn straddled_gaps(found: [Candidate], cost_after: [Cost]) -> List<Bool> {
+fn straddled_gaps(found: [Candidate], kinds: [Kind], cost_after: [Cost]) -> List<Bool> {
   var cost_before = List.filled(cost_after.size, Cost { unknown_letters: Int.max_value() })
   var is_straddled = List.filled(cost_after.size, false)
   cost_before[0] = Cost {}
@@ -120,7 +125,7 @@ fn straddled_gaps(found: [Candidate], cost_after: [Cost]) -> List<Bool> {
   for candidate in found {
     word = candidate.word
     var cost = cost_before[word.from].plus(candidate.cost)
-    if unknown is some(previous) and runs_on(previous.word, word) {
+    if unknown is some(previous) and runs_on(previous.word, word, kinds) {
       cost = min(cost, previous.cost.run_into(candidate.cost))
     }
 
@@ -134,13 +139,14 @@ fn straddled_gaps(found: [Candidate], cost_after: [Cost]) -> List<Bool> {
   is_straddled
 }
 
-// Returns the words of a run, which cover it. `possible` has its gaps, including the two ends.
-pub fn divide(chars: [Char], possible: [Gap], words: WordList) -> List<Word> {
+// Returns the words of a run, which cover it. `kinds` has one for each character, and `possible`
+// has the gaps, including the two ends.
+pub fn divide(chars: [Char], kinds: [Kind], possible: [Gap], words: WordList) -> List<Word> {
   require possible.size == chars.size + 1
   claim tiles(result, chars.size)
   claim every word in result { possible[word.to].is_boundary }
 
-  found = candidates(chars, possible, words)
+  found = candidates(chars, kinds, possible, words)
 
   // For each gap, the cheapest way to read the rest of the run, and the longest word that starts
   // it.
@@ -161,7 +167,7 @@ pub fn divide(chars: [Char], possible: [Gap], words: WordList) -> List<Word> {
     }
 
     var word = candidate.word, cost = candidate.cost.plus(cost_after[word.to])
-    if unknown is some(next) and runs_on(word, next.word) {
+    if unknown is some(next) and runs_on(word, next.word, kinds) {
       longer = candidate.cost.run_into(next.cost)
       if longer <= cost { (word.to, cost) = (next.word.to, longer) }
     }
@@ -174,7 +180,7 @@ pub fn divide(chars: [Char], possible: [Gap], words: WordList) -> List<Word> {
     }
   }
 
-  is_straddled = straddled_gaps(found, cost_after)
+  is_straddled = straddled_gaps(found, kinds, cost_after)
   var chosen = List<Word>(), at: Size = 0
   while at < chars.size {
     var word = first_word[at] else panic("a candidate starts wherever one ends")

@@ -70,6 +70,7 @@ fn proposed_words(source: Passage, possible: [Gap], listed: WordList) -> List<Wo
   claim matching.tiles(result, source.chars.size)
   claim every word in result { is_allowed(word, source, possible) }
 
+  kinds = gaps.kinds(source.chars, possible)
   var words = List<Word>(), start: Size = 0
   for end in 1..source.size() + 1 {
     invariant start < end and possible[start].is_boundary and matching.tiles(words, start)
@@ -78,7 +79,12 @@ fn proposed_words(source: Passage, possible: [Gap], listed: WordList) -> List<Wo
     }
 
     if not (possible[end].is_boundary and gaps.is_forced(source, end)) { continue }
-    run = matching.divide(source.chars[start..end], possible[start..end + 1], listed)
+    run = matching.divide(
+      source.chars[start..end],
+      kinds[start..end],
+      possible[start..end + 1],
+      listed,
+    )
     for index, word in run {
       invariant matching.tiles(words, start + if index == 0 { 0 } else { run[index - 1].to })
 
