@@ -522,3 +522,36 @@ test "a join between a number or Latin letters and Thai doesn't cut the Thai" wi
     expect export_after(start_with_names(draft), right.repeat(steps) + pasted_join) == divided
   })
 }
+
+const word_left = "\x1b[1;5D"
+const text_start = "\x1b[1;5H"
+const select_word = "\x17"
+const release = "\x12"
+
+test "a hashtag that's been joined is a word for moves, Ctrl-W and Ctrl-R" with scenarios {
+  scenarios.run(main, autostart: false, () => {
+    draft = "ดู #โรงแรมป่าตอง ทุกวัน"
+    process = start_with_names(draft)
+    press(process, right.repeat(2) + select_word_right.repeat(3) + name, "can't hold it")
+
+    // What's typed shows where the caret or the selection was.
+    for (keys, shown) in [
+      (word_right.repeat(2), "ดู #โรงแรมป่าตอง|x ทุก"),
+      (word_right.repeat(2) + word_left, "ดู x|#โรงแรมป่าตอง ทุก"),
+      (right.repeat(5) + select_word, "ดู x ทุก"),
+    ] {
+      press(process, text_start + keys + "x", shown)
+      process.type_text(undo)
+    }
+
+    expect_quit(process, text_start + right.repeat(5) + release + save + quit)
+    expect read_file("draft.txt") == draft
+  })
+}
+
+test "Ctrl-W selects a joined Latin word that starts with a sign" with scenarios {
+  scenarios.run(main, autostart: false, () => {
+    process = start_with_names("ดู @+E+a+s+e ทุกวัน")
+    expect export_after(process, right.repeat(4) + select_word + "x") == "ดู x ทุก|วัน"
+  })
+}
