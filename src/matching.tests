@@ -119,7 +119,7 @@ fn kind_in(run: Mixed, from: Size, to: Size, is_listed: Bool) -> WordKind? {
   }
 
   if run[from..to].any(item => item.0.is_thai) { return :unknown }
-  if run[from].0 is :latin | :digit { :foreign } else { :separator }
+  if run[from..to].any(item => item.0 is :latin | :digit) { :foreign } else { :separator }
 }
 
 test "with joins, other scripts and signs too, the best reading is chosen, and its words' kinds" (

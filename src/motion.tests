@@ -40,3 +40,28 @@ test "moving by rows keeps to a column" {
   expect by_rows(source, listed, format, 8, 1, 4) == (13, 4)
   expect by_rows(source, listed, format, 13, -9, none) == (4, 4)
 }
+
+table Glyph | text: Str | makes_word: Bool {
+  thai      | "กี่"       | true
+  latin     | "b"       | true
+  digit     | "7"       | true
+  hash      | "#"       | false
+  bracket   | "("       | false
+  repeat    | "ๆ"       | false
+  so_on     | "ฯ+ล+ฯ"   | false
+  emoji     | "🌴"      | false
+}
+
+test "whatever is joined is a word at the caret and for moves, if it has a letter or a digit" (
+  glyphs: List<Glyph>,
+) {
+  source = passage_of("ดี {glyphs.first_items(5).map(glyph => glyph.text).join("+")} ดี")
+  (listed, end) = (sample_words(), source.size() - 3)
+  is_word = glyphs.first_items(5).any(glyph => glyph.makes_word)
+  expect next_word_end(source, listed, 2) == if is_word { end } else { source.size() }
+  expect previous_word_start(source, listed, end + 1) == if is_word { 3 } else { 0 }
+  for at in 3..=end {
+    found = word_at(source, listed, at).map(word => (word.from, word.to))
+    expect found == if is_word { (3, end) } else { none }
+  }
+}
