@@ -39,6 +39,7 @@
 - Ctrl-D drops just the name's line if the caret is in a found name, or if the selection spells a name, with any spaces around it. Otherwise it drops the word's line, and refuses a word that's only listed as part of a name.
 - In rule 16, unknown letters are Thai letters outside listed words, and a mark counts as a letter. Those in a row are one word. Each part of a name counts as letters in names, even where the rest of the name is missing. A reading with fewer words still beats a name, which is the limit of rule 6.
 - Whatever a word starts with, it's unknown if it has a Thai letter in it and isn't listed. It takes in the unknown Thai that follows it, but one that doesn't start with Thai stays apart from an unknown word before it.
+- A joined word with a letter or a digit in it is a word for every key, even if it starts with a sign and isn't listed. ๆ, ฯ and ฯลฯ aren't letters there.
 - A rival reading has no more unknown letters and at most one more word, and has a listed word across one of the chosen boundaries. A compound isn't shaded just because its parts are words. A stretch where a name has won is shaded like any other.
 - The editor only adds a break beside Thai, and not before ๆ, ฯ or closing punctuation, after an opening bracket, or beside a period, a straight quote or a no-break space.
 - ฯลฯ is one sign, like ฯ, whatever the list has. A split by hand inside it stands.

@@ -80,7 +80,7 @@ The proofs hold for any text and any word list. They don't rule out a crash, so 
 **Proved about reading the text:**
 - No word boundary, screen cell or exported break mark comes between a letter and a vowel or tone mark above or below it. Which characters those are is only tested, against Unicode's tables.
 - Between two plain letters that aren't spaces, your split is always a word break and your join never is. That holds in the export and in the screen's wrapping.
-- The words cover the text, and end at its boundaries and nowhere else. A move by words never stops at such a join, and the word at the caret never has such a split inside it. It's only tested that a move skips no word, and that the word at the caret is found at all. Neither is true of a joined word that starts with a sign such as # and isn't in your list (see REVIEWS.md).
+- The words cover the text, and end at its boundaries and nowhere else. A move by words never stops at such a join, and the word at the caret never has such a split inside it. It's only tested that a move skips no word, and that the word at the caret is found at all.
 - A row starts inside a word only if that word fills the row above and is too wide for it. How wide a letter and a row are, and that every letter is drawn, is only tested.
 - The export has a mark at each word break and nowhere else, and removing the marks gives back exactly the editor's text.
 

@@ -72,7 +72,7 @@ fn unlisted_kind(kinds: [Kind]) -> WordKind {
   // A stray mark on a space can hold on to the letter after it, but a word has no space in it.
   if kinds[0] is :space { return :separator }
   if kinds.has(:thai) { return :unknown }
-  if kinds[0] is :foreign { :foreign } else { :separator }
+  if kinds.has(:foreign) { :foreign } else { :separator }
 }
 
 // Returns the candidates in order of where they start, and then of where they end.
