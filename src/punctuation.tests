@@ -129,3 +129,16 @@ test "punctuation that's put at a split stays with its word, and no other text c
 
   expect draft(state) == "{start}{spelled(added[..place])}|{spelled(added[place..])}งาม"
 }
+
+test "a name's missing first vowel goes after the split, and a whole word still goes before it" {
+  (notation, is_pasted) = ("พักที่ ^|ซ+น+ท+า+ร+า|", each(false, true))
+  var state = pressed(notation, "")
+  put(edit state, "เ", is_pasted)
+  expect draft(state) == "พักที่ |เซ+น+ท+า+ร+า|" and exported(state) == "พัก|ที่ เซนทารา"
+  press(edit state, "K")
+  expect exported(state) == "พัก|ที่ เ|ซนทารา"
+
+  state = pressed(notation, "")
+  put(edit state, "โรงแรม", is_pasted)
+  expect draft(state) == "พักที่ โรงแรม|ซ+น+ท+า+ร+า|"
+}
