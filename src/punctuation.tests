@@ -84,6 +84,11 @@ table Sign       | text: Str | side: Side {
   emoji          | "👨‍👩‍👧"      | :previous
   opening_quote  | "“"       | :next
   opening        | "("       | :next
+  sara_e         | "เ"       | :next
+  sara_ae        | "แ"       | :next
+  sara_o         | "โ"       | :next
+  mai_muan       | "ใ"       | :next
+  mai_malai      | "ไ"       | :next
   straight_quote | "\""      | :either_way
   apostrophe     | "'"       | :either_way
   letter         | "มี"       | :neither
@@ -93,7 +98,7 @@ table Sign       | text: Str | side: Side {
 
 fn spelled(signs: [Sign]) -> Text { signs.map(sign => sign.text).join("") }
 
-test "punctuation that's put at a split stays with its word, and no other text changes sides" (
+test "punctuation or a first vowel at a split stays with its word, and no other text changes sides" (
   signs: List<Sign>,
   is_pasted: Bool,
 ) {

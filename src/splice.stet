@@ -169,8 +169,10 @@ spec fn char_before(previous: Char?, chars: [Char], at: Int) -> Char {
   if at > 0 { chars[at - 1] } else { previous else '\n' }
 }
 
+// Opening punctuation, or a vowel that's written before its consonant.
 spec fn opens_at(previous: Char?, chars: [Char], at: Int) -> Bool {
-  0 <= at < chars.size and gaps.opens(char_before(previous, chars, at), chars[at])
+  0 <= at < chars.size
+    and (chars[at] is 'เ' | 'แ' | 'โ' | 'ใ' | 'ไ' or gaps.opens(char_before(previous, chars, at), chars[at]))
 }
 
 spec fn closes_at(previous: Char?, chars: [Char], at: Int) -> Bool {
@@ -223,8 +225,8 @@ pub spec fn keeps_splits(
     }
   }
 
-  // No split is left before closing punctuation that's new, or after opening punctuation, unless
-  // it came with the text.
+  // No split is left before closing punctuation that's new, or after opening punctuation or a
+  // first vowel, unless it came with the text.
   is_all_new = old_end == 0
     or new_end == 0
     or (removed.chars[0] != typed.chars[0]
