@@ -58,7 +58,7 @@
 - A space, a line break or closing punctuation after a mend is put in as if the caret had moved first. But punctuation that was in the deleted text can still be typed again as part of the mend, and a join that's pasted there stands.
 - Spaces and line breaks that are typed, or pasted by themselves, don't end an edit if Backspace takes them straight back. Any other command in between does, even a save, and a mend that has changed a letter stays ended. If they replaced a selection, it counts as deleted. For undo, the spaces and their Backspace are still separate steps.
 - Text that's typed or pasted at a split goes after it, apart from a vowel or tone for the letter before, or letters that replace ones just deleted or cut before it. If the split follows a space or starts the text, it stays with the letter after it.
-- Either way, closing punctuation at the start of the new text goes before the split, and opening brackets and quotes at its end go after it. A split that Ctrl-K, a deletion, pasted text or a draft puts beside punctuation stands, also when that punctuation is deleted and typed again.
+- Either way, closing punctuation at the start of the new text goes before the split, and opening brackets and quotes, and the vowels เ, แ, โ, ใ and ไ, at its end go after it. A split that Ctrl-K, a deletion, pasted text or a draft puts beside punctuation or such a vowel stands, also when that is deleted and typed again.
 - Closing punctuation is ๆ, ฯ, ฯลฯ, a period, …, `, ; : ! ? / %`, a closing bracket or quote, a dash, or a symbol such as ® or an emoji. So -20% typed at a split leaves the split after the dash.
 - Splits and joins that come with pasted text stand, and such a join keeps a split in the replaced text from coming back.
 - If an edit brings a split and a join to the same gap, the split wins, even inside a name.

@@ -59,7 +59,7 @@ A letter here is a letter with its marks. Deleting, cutting, typing and pasting 
 **The editor can't know where a name stops once you've replaced its start or end.** So anything longer than one letter gets no join there, and the list divides it, even if it happens to start or end with the letter that you deleted. Press Ctrl-J to make it part of the name. To keep a mend and go straight on with more letters, move the caret first.
 
 ## Editing at a split
-Punctuation that you type or paste at a split stays with its word: ๆ, ฯ, ฯลฯ, a period and closing punctuation go before the split, and opening brackets and quotes go after it. To break beside punctuation anyway, press Ctrl-K there. A split at either edge of the text that you replace is kept.
+Punctuation that you type or paste at a split stays with its word: ๆ, ฯ, ฯลฯ, a period and closing punctuation go before the split, and opening brackets and quotes go after it. So does เ, แ, โ, ใ or ไ at the end of what you type or paste. To break beside any of them anyway, press Ctrl-K there. A split at either edge of the text that you replace is kept.
 
 **The editor can't know which way a straight quote faces.** So it opens after a space or at the start of a paragraph, and otherwise closes. To open a quote straight after a word, use a curly one.
 
@@ -104,7 +104,7 @@ The proofs hold for any text and any word list. They don't rule out a crash, so 
 **Proved about the functions that edit and correct.** That each command calls the right one is only tested. A mend and the space or punctuation after it count as two edits here, and what counts as a mend is only tested.
 - An edit keeps a split that's at one of its edges, and makes none where the old and the new text had none.
 - A split at an edge stays on its own side of the new text, and so both stay if there's one at each edge. That's only tested in three cases: the split follows a space or starts the text; a vowel, a tone, punctuation or a letter that isn't plain is typed beside it; or the new text starts with all that was deleted.
-- An edit leaves no split just before closing punctuation in its new text, or just after opening punctuation there, unless it came with that text. That's only tested if the new text starts or ends as the deleted text did. Which characters open and close, and that ฯลฯ moves whole, are only tested.
+- An edit leaves no split just before closing punctuation in its new text, or just after opening punctuation or เ, แ, โ, ใ or ไ there, unless it came with that text. That's only tested if the new text starts or ends as the deleted text did. Which characters open and close, and that ฯลฯ moves whole, are only tested.
 - In plain text, an edit never joins a neighbor that wasn't joined to the old letters. It puts the letters on either side in one name only if they were in one, unless pasted text brings joins of its own. Text with no space that's put inside a name gets a join at every gap that has no split.
 - Plain text that's deleted and put back in one edit gets its splits and joins back, unless the pasted text has a join where there was a split, or the reverse. When an edit ends is only tested.
 - Ctrl-K sets a split at the caret, and changes no other split or join.

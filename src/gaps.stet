@@ -40,13 +40,14 @@ pub fn kind_of(char: Char) -> Kind {
 
 fn is_straight_quote(char: Char) -> Bool { char is '"' | '\'' }
 
-// Whether punctuation that's typed after `previous` belongs with the next word. A straight quote
-// can face either way, so it's taken to open just after a space or a line break.
+// Whether punctuation or a vowel that's typed after `previous` belongs with the next word. A
+// straight quote can face either way, so it's taken to open just after a space or a line break.
 pub fn opens(previous: Char, char: Char) -> Bool {
-  if is_straight_quote(char) { is_space(previous) } else { kind_of(char) is :opening }
+  if is_straight_quote(char) { return is_space(previous) }
+  thai.is_leading_vowel(char) or kind_of(char) is :opening
 }
 
-// Whether it belongs with the word before it.
+// Whether punctuation belongs with the word before it.
 pub fn closes(previous: Char, char: Char) -> Bool {
   if is_straight_quote(char) { return not is_space(previous) }
   char is '.' | '…' or kind_of(char) is :closing

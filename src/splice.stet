@@ -58,7 +58,8 @@ fn Change.keep_with_previous(self, at: Size) -> Size {
   place
 }
 
-// A split stays with the letter after it, along with any opening punctuation that's added to that.
+// A split stays with the letter after it, along with any opening punctuation or first vowel that's
+// added to that.
 fn Change.keep_with_next(self, at: Size) -> Size {
   require at <= @typed.chars.size
   claim result <= at and not opens_at(@previous, @typed.chars, result - 1)
@@ -172,7 +173,8 @@ spec fn char_before(previous: Char?, chars: [Char], at: Int) -> Char {
 // Opening punctuation, or a vowel that's written before its consonant.
 spec fn opens_at(previous: Char?, chars: [Char], at: Int) -> Bool {
   0 <= at < chars.size
-    and (chars[at] is 'เ' | 'แ' | 'โ' | 'ใ' | 'ไ' or gaps.opens(char_before(previous, chars, at), chars[at]))
+    and (chars[at] is 'เ' | 'แ' | 'โ' | 'ใ' | 'ไ'
+      or gaps.opens(char_before(previous, chars, at), chars[at]))
 }
 
 spec fn closes_at(previous: Char?, chars: [Char], at: Int) -> Bool {

@@ -12,7 +12,7 @@ pub fn is_letter(char: Char) -> Bool {
 }
 
 // A vowel that's written before its consonant.
-fn is_leading_vowel(char: Char) -> Bool { char is 'เ'..='ไ' }
+pub fn is_leading_vowel(char: Char) -> Bool { char is 'เ'..='ไ' }
 
 // A mark, or a vowel that's written after its consonant.
 pub fn needs_letter_before(char: Char) -> Bool { is_mark(char) or char is 'ะ' | 'า' | 'ๅ' }
