@@ -389,8 +389,6 @@ test "whatever is deleted and put back at once has the joins and splits that it 
   (letters, original) = (letters_of(drawn), opened_drawn(drawn))
   for from in 0..letters.size {
     for to in from + 1..=letters.size {
-      // A typed space ends the edit.
-      if not is_pasted and letters[from..to - 1].any(letter => letter.is_space) { break }
       var state = copy original
       remove(edit state, letters, from, to, how)
       put(edit state, text_of(letters[from..to]), is_pasted)
