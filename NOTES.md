@@ -21,6 +21,7 @@
 14. A number stays on one line with its unit, and a ๆ with its word, wherever there's room for that.
 15. If the terminal closes, all the work that the screen has shown me is rescued, however far behind the editor is.
 16. The reading that's chosen is always the best by the stated order: fewest unknown letters, fewest words, most letters in names, longest words first.
+17. Text that I delete and type again at once, spaces and all, gets back all of its splits and joins.
 
 ## Other rules
 - U+200B (zero width space) is never text: typed, pasted or loaded, it's a split by hand. Its opposite, U+2060 (word joiner), is a join by hand.
@@ -51,12 +52,14 @@
 - A word that's wider than the screen is cut between clusters.
 - Backspace takes off one mark at a time. Delete takes a letter with its marks.
 - A decision is removed when the letters on both sides of it are deleted in one go, unless they're typed or pasted again at once. A split inside replaced text comes back only if what's put back, at either end of the new text, includes the two letters after it, or is all that was deleted. The two ends count together for that, so ก|ล replaced by กมล is ก|มล. A split at either edge is always kept.
-- For splits and joins, one edit is all the deleting, cutting and typing at one place, up to a move, a correction, an undo, a typed space, the end of a paste, or closing punctuation after a mend. Delete starts a new edit if something has been typed. A letter is a letter with its marks.
+- For splits and joins, one edit is all the deleting, cutting and typing at one place, up to a move, a correction, an undo, one typed space more than were deleted, the end of a paste, or closing punctuation after a mend. Delete starts a new edit if something has been typed. A letter is a letter with its marks.
+- Spaces and line breaks are counted together for that, and CR LF is one. Up to that count, typed text gets the splits and joins that pasting it gives.
+- If something was deleted, the space that's one more moves no split, and goes after one that's at the caret. For joins it still counts as part of the new text. If nothing was deleted, or the space is pasted, it goes where any other text would.
 - For joins, one letter in common with the deleted text, at either end, is chance, so ดอย in place of ดาว gets no join. Two or more are typed again, so ดารา there keeps ดา in the name. A first letter alone does count before a mend, or if it's all that was deleted.
 - A letter that's only put in, with nothing deleted, isn't a mend. So if a space follows it at once it gets no join, like any text with a space.
 - A mend has no more than one new letter, in place of one letter or of part of one name. It may have letters that are typed again around it, or only change a letter's marks. Longer text with a space gets no join, even before the space.
 - A space, a line break or closing punctuation after a mend is put in as if the caret had moved first. But punctuation that was in the deleted text can still be typed again as part of the mend, and a join that's pasted there stands.
-- Spaces and line breaks that are typed, or pasted by themselves, don't end an edit if Backspace takes them straight back. Any other command in between does, even a save, and a mend that has changed a letter stays ended. If they replaced a selection, it counts as deleted. For undo, the spaces and their Backspace are still separate steps.
+- Spaces and line breaks that would end an edit, typed or pasted by themselves, don't if Backspace takes them straight back. Any other command in between does, even a save, and a mend that has changed a letter stays ended. If they replaced a selection, it counts as deleted. For undo, the spaces and their Backspace are still separate steps.
 - Text that's typed or pasted at a split goes after it, apart from a vowel or tone for the letter before, or letters that replace ones just deleted or cut before it. If the split follows a space or starts the text, it stays with the letter after it.
 - Either way, closing punctuation at the start of the new text goes before the split, and opening brackets and quotes, and the vowels เ, แ, โ, ใ and ไ, at its end go after it. A split that Ctrl-K, a deletion, pasted text or a draft puts beside punctuation or such a vowel stands, also when that is deleted and typed again.
 - Closing punctuation is ๆ, ฯ, ฯลฯ, a period, …, `, ; : ! ? / %`, a closing bracket or quote, a dash, or a symbol such as ® or an emoji. So -20% typed at a split leaves the split after the dash.

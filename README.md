@@ -54,6 +54,7 @@ A letter here is a letter with its marks. Deleting, cutting, typing and pasting 
 - After a deletion, the two letters that meet are joined only if they were in the same name.
 - What you put inside a name becomes part of it, unless it has a space or a line break. Then the name is in two parts, unless you take the spaces straight back with Backspace.
 - Letters that you delete and type again at once keep their joins, to each other and to the rest of the name.
+- You can type as many spaces and line breaks as you've just deleted, and get the splits and joins that pasting the same text gives. One more ends the edit, and goes after a split that's at the caret.
 - A single new letter in place of part of one name is a mend, and stays joined to the rest, also when you go on with a space, a line break or closing punctuation.
 
 **The editor can't know where a name stops once you've replaced its start or end.** So anything longer than one letter gets no join there, and the list divides it, even if it happens to start or end with the letter that you deleted. Press Ctrl-J to make it part of the name. To keep a mend and go straight on with more letters, move the caret first.
@@ -122,6 +123,7 @@ The proofs hold for any text and any word list. They don't rule out a crash, so 
 - Undo and redo, Ctrl-R, and scrolling, by examples and on random sessions.
 - Ctrl-J on a selection, Ctrl-N with nothing selected, and when either key is refused.
 - Mends, new words at an end of a name, and the splits and joins of text that's only partly typed again, by examples and on random drafts.
+- That text with no more spaces than were deleted gets the same splits and joins typed as pasted, and that one more space moves no split, by examples and on random drafts.
 - That spaces which are taken straight back change no split or join, by examples and on random sessions.
 - That ฯลฯ is read as ฯ is, on random texts and lists.
 - Which names are found, against a model that tries every stretch of words. Their color, their message and Ctrl-D, by examples.

@@ -175,17 +175,22 @@ pub fn run_following(edit state: App, key: Key, command: Command, edit origins: 
   origins.replace_range(start, end, List<Size?>.filled(end - start + growth, none))
 }
 
-// Returns true if `key` isn't part of the edit that's been made to `before`.
+// Returns true if `key` isn't part of the edit that's been made to `before`. `pasted_at` keeps
+// where spaces have been pasted in that edit.
 pub fn starts_edit(
   edit state: App,
   before: Passage,
   previous: Key?,
   key: Key,
   origins: [Size?],
+  edit pasted_at: Size?,
 ) -> Bool {
   if previous is some(:left | :right | :select) { return true }
-  if previous is some(:paste(letters)) and not letters.all(letter => letter.is_space) {
-    return true
+  end = (origins.find_last_where(origin => origin is none) else -1) + 1
+  if pasted_at is some(at) and end <= at { pasted_at = none }
+  if previous is some(:paste(letters)) {
+    if not letters.all(letter => letter.is_space) { return true }
+    if pasted_at is none { pasted_at = end - letters.size }
   }
 
   var added = List<Char>()
@@ -193,13 +198,15 @@ pub fn starts_edit(
     if origins[at] is none { added.push(char) }
   }
 
-  // Spaces end an edit, unless they're taken straight back.
-  has_space = added.any(char => char is ' ' | '\n')
+  // A pasted space ends an edit, and so does one more than she deleted, unless it's taken straight
+  // back.
+  is_ended = pasted_at is not none
+    or state.editor.passage.chars.count(is_space) > before.chars.count(is_space)
 
-  // After a mend they end it for good. This doesn't know a mend from other replacements, so it ends
+  // After a mend it ends it for good. This doesn't know a mend from other replacements, so it ends
   // them all with a command that changes nothing.
   has_deleted = origins.size - added.size < before.size()
-  if has_space and has_deleted and added.any(char => char is not (' ' | '\n')) {
+  if is_ended and has_deleted and not added.all(is_space) {
     state.run(:toggle_dividers)
     return true
   }
@@ -207,7 +214,9 @@ pub fn starts_edit(
   match key {
     :delete => not added.is_empty()
     :backspace | :letter(:space | :newline) => false
-    :paste(letters) => has_space and not letters.all(letter => letter.is_space)
-    else => has_space
+    :paste(letters) => is_ended and not letters.all(letter => letter.is_space)
+    else => is_ended
   }
 }
+
+pub fn is_space(char: Char) -> Bool { char is ' ' | '\n' }

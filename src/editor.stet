@@ -1,8 +1,8 @@
 // The text that's being edited, with its word list, caret and selection.
-part corrections, history, typing, typing_rules
+part corrections, history, spaces, typing, typing_rules
 
 import ./gaps
-import ./joins { Edit }
+import ./joins { Edit, Ending }
 import ./layout { Format }
 import ./matching { Word }
 import ./motion { Spot }

@@ -185,7 +185,7 @@ test "so does any other kind of mend, and punctuation in a name can still be typ
 }
 
 test "longer text before a space or punctuation still isn't a mend" {
-  expect draft(pressed("ด+า+ง^|", "<วดี ")) == "ด+าวดี |"
+  expect draft(pressed("ด+า+ง^|", "<วดี ")) == "ด+าวดี| "
   expect draft(pressed("ด+า+ง^|", "<วดี,")) == "ด+าวดี,|"
 }
 
@@ -454,11 +454,13 @@ test "no keys join letters of different names, or part what's left of one" (
   go_after(edit state, "ก")
   var before = copy state.editor.passage, origins = places_in(before)
   var parted = Set<Size>(), previous: Key? = none
+  var pasted_at: Size? = none
   for key in keys.first_items(30) {
     for command in commands_of(key) {
       // What's being typed counts as already in the text once its edit has ended.
-      if starts_edit(edit state, before, previous, key, origins) {
+      if starts_edit(edit state, before, previous, key, origins, edit pasted_at) {
         (before, origins) = (copy state.editor.passage, places_in(state.editor.passage))
+        pasted_at = none
         parted.clear()
       }
 

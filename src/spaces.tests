@@ -1,8 +1,8 @@
 // Spaces and line breaks that are typed in place of deleted text.
 import ./app { App }
 import ./drafts {
-  Drawn, Letter, Removal, draft, exported, letters_of, opened_drawn, press, pressed, put, remove,
-  text_of,
+  Drawn, Letter, Removal, draft, exported, is_space, letters_of, opened_drawn, press, pressed, put,
+  remove, text_of,
 }
 
 test "a name that's deleted back across a space and typed again is as it was" {
@@ -16,6 +16,45 @@ test "the split at a name's end doesn't travel on past a space" {
   expect exported(state) == "พัก|ที่|ศรีพันวาริน วิว|สวย"
 }
 
+test "a pasted space still ends the edit, and goes before the split" {
+  var state = pressed("ก+ง+ม^|ดี", "<<")
+  put(edit state, " ", is_pasted: true)
+  expect draft(state) == "ก |ดี"
+
+  state = pressed("ดี ก+ง^", "<<<")
+  put(edit state, " ", is_pasted: true)
+  press(edit state, "กง")
+  expect draft(state) == "ดี กง"
+}
+
+test "with nothing deleted, a split after a space still stays with the letter after it" {
+  expect draft(pressed("พักที่ ^|ศ+รี", "โรงแรม ดี ")) == "พักที่ โรงแรม ดี |ศ+รี"
+}
+
+test "spaces after the one that ends an edit change no join" {
+  expect draft(pressed("\nก+ก\n^", "<<<< \nกก\n\n")) == " \nก+ก\n\n"
+}
+
+test "a line break counts as one space, with CR LF too" {
+  var state = App { ..pressed("ดี|\r\nก+ง^|", "<<<"), line_ending: "\r\n" }, other = copy state
+  state.run(:new_line)
+  press(edit state, "กง")
+  expect draft(state) == "ดี|\r\nก+ง|"
+  press(edit other, " ม ม")
+  expect draft(other) == "ดี| ม| ม"
+}
+
+test "a save doesn't end the typing again, and undo still goes back a phrase at a time" {
+  var state = pressed("ก+ง ม+ก|ม^", "<<<<<<กง ")
+  state.run(:save)
+  press(edit state, "มกม")
+  expect draft(state) == "ก+ง ม+ก|ม"
+  for earlier in ["ก+ง ", "ก+ง ม+ก|ม"] {
+    press(edit state, "Z")
+    expect draft(state) == earlier
+  }
+}
+
 // What's typed is often like what was deleted.
 type Stroke = letter(Letter) | sign(Sign) | again(u8) | start(u8) | end(u8)
 
@@ -24,8 +63,6 @@ table Sign    | text: Str {
   bracket     | "("
   first_vowel | "เ"
 }
-
-fn is_space(char: Char) -> Bool { char is ' ' | '\n' }
 
 // Spells the strokes, but with no more spaces and line breaks than were deleted.
 fn within_allowance(strokes: [Stroke], deleted: [Letter]) -> Text {

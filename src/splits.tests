@@ -125,6 +125,15 @@ test "new text, or none, in place of any stretch leaves each split on its side" 
         expected[if is_mend { 1 } else { added.size }] = true
       }
 
+      // A typed space, where none was deleted, goes after the split.
+      if not is_pasted
+          and from < to
+          and added is [only]
+          and only.is_space
+          and not letters[from..to].any(letter => letter.is_space) {
+        expected = [was[from] or was[to], false]
+      }
+
       var state = copy original
       remove(edit state, letters, from, to, how)
       put(edit state, text_of(added), is_pasted)
@@ -234,11 +243,13 @@ test "no keys make a split, move one past a letter, or remove one beside a lette
   var state = opened("ก|ง|" + rest.join(""))
   go_after(edit state, "ก")
   var before = copy state.editor.passage, origins = places_in(before), previous: Key? = none
+  var pasted_at: Size? = none
   for key in keys.first_items(30) {
     for command in commands_of(key) {
       // What's being typed counts as already in the text once its edit has ended.
-      if starts_edit(edit state, before, previous, key, origins) {
+      if starts_edit(edit state, before, previous, key, origins, edit pasted_at) {
         (before, origins) = (copy state.editor.passage, places_in(state.editor.passage))
+        pasted_at = none
       }
 
       previous = key

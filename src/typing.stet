@@ -1,7 +1,13 @@
 part of editor
 
 // Returns the edit as it stands once a key has put `inserted` in place of `from..to`.
-fn Editor.edit_with(self, from: Size, to: Size, inserted: Passage) -> Edit {
+fn Editor.edit_with(
+  self,
+  from: Size,
+  to: Size,
+  inserted: Passage,
+  is_pasted: Bool = false,
+) -> Edit {
   require from <= @caret <= to <= @passage.chars.size
   claim @is_edit(result, from, to, inserted)
 
@@ -21,7 +27,9 @@ fn Editor.edit_with(self, from: Size, to: Size, inserted: Passage) -> Edit {
 
   var whole = Passage.from_marked(@passage.chars[start..end])
   whole.overwrite(from - start, to - start, inserted)
-  Edit { from: start, removed, inserted: whole }
+  var change = Edit { from: start, removed, inserted: whole }
+  change.ending = @ending_of(change, from, inserted.chars, is_pasted)
+  change
 }
 
 // Takes back what there is of the edit so far, which ends at `end`, and makes all of it at once. So
@@ -54,7 +62,8 @@ fn make(edit source: Passage, change: Edit, end: Size) {
 fn Editor.type_over(edit self, from: Size, to: Size, typed: Passage) {
   claim @has_put(old self, from, to, typed.chars)
   spec made = (old self).edit_with(from, to, typed)
-  claim is_made(old @passage, @passage, made, made.end() - typed.chars.size + (to - from))
+  spec old_end = made.end() - typed.chars.size + (to - from)
+  claim is_made(old @passage, @passage, (old self).as_made(made, from, to, old_end), old_end)
   claim if @open_edit is some(open) {
     open.value == made
       and @first_chars() == (old self).first_chars()
@@ -64,19 +73,13 @@ fn Editor.type_over(edit self, from: Size, to: Size, typed: Passage) {
   change = @edit_with(from, to, typed)
   end = change.end() - typed.size() + (to - from)
   step = @continue_step(change.from, end)
-  make(edit @passage, change, end)
+  make(edit @passage, @as_made(change, from, to, end), end)
   @put_caret(from + typed.size())
   has_changed = @end_step(step, change.end())
   if @caret == change.end() {
     @open_edit = Frozen.of(change)
     @is_typing = has_changed and not typed.chars.any(gaps.is_space)
   }
-}
-
-// A space ends its edit, but that's left open in case Backspace takes the space straight back.
-// Anything but that or another space has to call this first.
-pub fn Editor.settle_spaces(edit self) {
-  if @open_edit is some(open) and open.inserted.chars.any(gaps.is_space) { @open_edit = none }
 }
 
 // Closes the open edit if this text isn't part of it. So Backspace doesn't reopen a mend that a
@@ -87,16 +90,12 @@ fn Editor.settle_before(edit self, typed: Passage) {
   (some(last), some(next)) = (open.inserted.chars.last(), typed.chars.first()) else return
   if joins.ends_mend(last, next)
       and not gaps.is_space(last)
-      and not open.removed.chars.has(next)
+      and (gaps.is_space(next) or not open.removed.chars.has(next))
       and joins.changes_letter(open.value)
       and joins.mend_size(@passage.chars, @edit_with(@caret, @caret, typed))
         == open.inserted.size() {
     @open_edit = none
   }
-}
-
-fn is_only_spaces(typed: Passage) -> Bool {
-  typed.chars.all(gaps.is_space) and typed.decisions.all(decision => decision is :undecided)
 }
 
 // An edit can put a letter in front of a stray mark, and the caret mustn't be left between them.
@@ -162,18 +161,19 @@ pub fn Editor.paste(edit self, inserted: Passage) {
 // open for what's typed or pasted in its place.
 fn Editor.paste_over(edit self, from: Size, to: Size, inserted: Passage) {
   claim @has_put(old self, from, to, inserted.chars)
-  spec made = (old self).edit_with(from, to, inserted)
-  claim is_made(old @passage, @passage, made, made.end() - inserted.chars.size + (to - from))
+  spec made = (old self).edit_with(from, to, inserted, is_pasted: true)
+  spec old_end = made.end() - inserted.chars.size + (to - from)
+  claim is_made(old @passage, @passage, (old self).as_made(made, from, to, old_end), old_end)
   claim if @open_edit is some(open) {
     open.value == made
       and @first_chars() == (old self).first_chars()
       and @first_decisions() == (old self).first_decisions()
   }
 
-  change = @edit_with(from, to, inserted)
+  change = @edit_with(from, to, inserted, is_pasted: true)
   end = change.end() - inserted.size() + (to - from)
   step = @begin_step(change.from, end)
-  make(edit @passage, change, end)
+  make(edit @passage, @as_made(change, from, to, end), end)
   @put_caret(from + inserted.size())
   @end_step(step, change.end())
   if @caret == change.end() and is_only_spaces(inserted) { @open_edit = Frozen.of(change) }
