@@ -102,12 +102,12 @@ The proofs hold for any text and any word list. They don't rule out a crash, so 
 - The caret and the selection's ends are never brought between a letter and its mark.
 - An edit leaves the splits and joins outside it between the same letters.
 
-**Proved about the functions that edit and correct.** That each command calls the right one is only tested. A mend and the space or punctuation after it count as two edits here, and what counts as a mend is only tested.
+**Proved about the functions that edit and correct.** That each command calls the right one is only tested. A mend and the space or punctuation after it count as two edits here, and what counts as a mend is only tested. So is what becomes of splits and joins when you type more spaces than you deleted.
 - An edit keeps a split that's at one of its edges, and makes none where the old and the new text had none.
 - A split at an edge stays on its own side of the new text, and so both stay if there's one at each edge. That's only tested in three cases: the split follows a space or starts the text; a vowel, a tone, punctuation or a letter that isn't plain is typed beside it; or the new text starts with all that was deleted.
 - An edit leaves no split just before closing punctuation in its new text, or just after opening punctuation or เ, แ, โ, ใ or ไ there, unless it came with that text. That's only tested if the new text starts or ends as the deleted text did. Which characters open and close, and that ฯลฯ moves whole, are only tested.
 - In plain text, an edit never joins a neighbor that wasn't joined to the old letters. It puts the letters on either side in one name only if they were in one, unless pasted text brings joins of its own. Text with no space that's put inside a name gets a join at every gap that has no split.
-- Plain text that's deleted and put back in one edit gets its splits and joins back, unless the pasted text has a join where there was a split, or the reverse. When an edit ends is only tested.
+- Plain text that's deleted and put back in one edit gets its splits and joins back, unless the pasted text has a join where there was a split, or the reverse. A key that goes on typing the deleted text, even a space or a line break, never ends that edit, unless a stray mark follows it. When else an edit ends is only tested.
 - Ctrl-K sets a split at the caret, and changes no other split or join.
 - Between plain letters, Ctrl-J with nothing selected sets a join at the caret, and removes no other split.
 - Ctrl-N on a selection leaves out the spaces at its ends, and ends a word at each end of the rest. It joins the plain letters of each part, and leaves no split or join beside the spaces inside. That it adds no break beside punctuation is only tested.
@@ -118,7 +118,7 @@ The proofs hold for any text and any word list. They don't rule out a crash, so 
 - Ctrl-Q and "Save" in its dialog only quit once the draft and the list count as saved. Keeping track of the list's changes, and which button does what, are only tested.
 
 **Only tested:**
-- Which reading is chosen and which stretches are shaded, against a model that tries every way to cut a short run.
+- Which reading is chosen, which of its words are unknown and which stretches are shaded, against models that try every way to cut a short run.
 - That the screen, which reads a paragraph at a time, divides the text where the export does, on random texts.
 - Undo and redo, Ctrl-R, and scrolling, by examples and on random sessions.
 - Ctrl-J on a selection, Ctrl-N with nothing selected, and when either key is refused.

@@ -2,25 +2,31 @@
 part of editor
 
 // CR LF counts as one.
-fn space_count(chars: [Char]) -> Int {
-  var count = 0
-  for at, char in chars {
-    if gaps.is_space(char) and not (char == '\n' and chars.get(at - 1) == '\r') { count += 1 }
-  }
-
-  count
-}
+fn is_counted(char: Char) -> Bool { gaps.is_space(char) and char != '\r' }
 
 // Returns how `change` has ended, if it has, once a key has put `added` at `at`. She may type as
 // many spaces as she's deleted, but a paste always ends it.
 fn Editor.ending_of(self, change: Edit, at: Size, added: [Char], is_pasted: Bool) -> Ending? {
+  claim if not is_pasted and @is_typing_again(change) { result is none }
+
+  proof if @is_typing_again(change) {
+    count_join(
+      change.inserted.chars,
+      change.removed.chars[change.inserted.chars.size..],
+      is_counted,
+    )
+  }
+
   if @open_edit is some(open) and open.ending is some(earlier) and earlier.at < at {
     return earlier
   }
 
   if not added.any(gaps.is_space) { return none }
   if is_pasted or change.removed.size() == 0 { return Ending { at, is_one_more: false } }
-  if space_count(change.inserted.chars) <= space_count(change.removed.chars) { return none }
+  if change.inserted.chars.count(is_counted) <= change.removed.chars.count(is_counted) {
+    return none
+  }
+
   Ending { at, is_one_more: true }
 }
 

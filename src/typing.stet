@@ -10,6 +10,7 @@ fn Editor.edit_with(
 ) -> Edit {
   require from <= @caret <= to <= @passage.chars.size
   claim @is_edit(result, from, to, inserted)
+  claim if not is_pasted and @is_typing_again(result) { result.ending is none }
 
   var start = from, end = to
 
@@ -64,6 +65,7 @@ fn Editor.type_over(edit self, from: Size, to: Size, typed: Passage) {
   spec made = (old self).edit_with(from, to, typed)
   spec old_end = made.end() - typed.chars.size + (to - from)
   claim is_made(old @passage, @passage, (old self).as_made(made, from, to, old_end), old_end)
+  claim @open_edit is not none
   claim if @open_edit is some(open) {
     open.value == made
       and @first_chars() == (old self).first_chars()
@@ -85,6 +87,13 @@ fn Editor.type_over(edit self, from: Size, to: Size, typed: Passage) {
 // Closes the open edit if this text isn't part of it. So Backspace doesn't reopen a mend that a
 // space or punctuation has ended, unless she may be typing the deleted text again.
 fn Editor.settle_before(edit self, typed: Passage) {
+  claim identical(self, old self) or identical(self, Editor { ..old self, open_edit: none })
+  claim if (old @open_edit) is some(open)
+      and open.ending is none
+      and (open.inserted.chars + typed.chars).is_prefix_of(open.removed.chars) {
+    identical(self, old self)
+  }
+
   if not is_only_spaces(typed) { @settle_spaces() }
   open = @open_edit else return
   (some(last), some(next)) = (open.inserted.chars.last(), typed.chars.first()) else return
@@ -115,6 +124,7 @@ fn Editor.put_caret(edit self, at: Size) {
 // Types what one key gives.
 pub fn Editor.type_text(edit self, text: Str) {
   claim @has_typed(old self, Passage.from_draft(text).chars)
+  claim @has_typed_again(old self, Passage.from_draft(text))
 
   typed = Passage.from_draft(text)
   if typed.decisions.any(decision => decision is not :undecided) { return @paste(typed) }

@@ -139,3 +139,35 @@ pub spec fn Editor.has_deleted_forward(self, earlier: Editor) -> Bool {
       motion.is_step(was, from, end) and not gaps.is_before_mark(was, end)
     }
 }
+
+// All that `change` has put in is the start of what it deleted, and no spaces have ended it.
+spec fn Editor.is_typing_again(self, change: Edit) -> Bool {
+  @open_edit?.ending is none
+    and change.removed.chars.size > 0
+    and change.inserted.chars.is_prefix_of(change.removed.chars)
+}
+
+// What an open edit has put in is just before the caret.
+spec fn Editor.has_open_text(self) -> Bool {
+  if @open_edit is some(open) { @passage.chars[open.from..@caret] == open.inserted.chars }
+}
+
+// If the key goes on typing what was deleted, it's part of the same edit, which doesn't end. Once
+// that has all of the text, it gives back the splits and joins.
+spec fn Editor.has_typed_again(self, earlier: Editor, typed: Passage) -> Bool {
+  (from, to) = earlier.selection()
+  made = earlier.edit_with(from, to, typed)
+  is_before_stray_mark = earlier.passage.chars.get(to) is some(next) and thai.is_mark(next)
+  if earlier.is_typing_again(made)
+      and earlier.has_open_text()
+      and not is_before_stray_mark
+      and every decision in typed.decisions { decision is :undecided } {
+    made.ending is none
+      and @open_edit is some(open)
+      and open.value == made
+      and @has_open_text()
+      and if made.inserted.chars == made.removed.chars {
+        is_remade(earlier.passage, @passage, made, made.end() - typed.chars.size + (to - from))
+      }
+  }
+}
