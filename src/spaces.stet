@@ -9,14 +9,6 @@ fn is_counted(char: Char) -> Bool { gaps.is_space(char) and char != '\r' }
 fn Editor.ending_of(self, change: Edit, at: Size, added: [Char], is_pasted: Bool) -> Ending? {
   claim if not is_pasted and @is_typing_again(change) { result is none }
 
-  proof if @is_typing_again(change) {
-    count_join(
-      change.inserted.chars,
-      change.removed.chars[change.inserted.chars.size..],
-      is_counted,
-    )
-  }
-
   if @open_edit is some(open) and open.ending is some(earlier) and earlier.at < at {
     return earlier
   }
