@@ -217,11 +217,11 @@ pub fn possible(source: Passage) -> List<Gap> {
 
 // Returns the kind of the cluster that each character is in. `found` has the possible gaps.
 pub fn kinds(chars: [Char], found: [Gap]) -> List<Kind> {
-  var all = List<Kind>(), kind = Kind.space
+  var all = List.filled(chars.size, Kind.space), kind = Kind.space
   for at, char in chars {
     is_in_sign = thai.is_middle_of_sign(chars, at) and not found[at].is_boundary
     if found[at] is not :in_cluster and not is_in_sign { kind = kind_of(char) }
-    all.push(kind)
+    all[at] = kind
   }
 
   all

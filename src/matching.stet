@@ -84,6 +84,7 @@ fn candidates(chars: [Char], kinds: [Kind], possible: [Gap], words: WordList) ->
   }
 
   var found = List<Candidate>(), next: Size = 0
+  found.reserve(2 * chars.size)
   while next < chars.size {
     from = next
     next += 1
@@ -125,11 +126,14 @@ fn straddled_gaps(found: [Candidate], kinds: [Kind], cost_after: [Cost]) -> List
   for candidate in found {
     word = candidate.word
     var cost = cost_before[word.from].plus(candidate.cost)
-    if unknown is some(previous) and runs_on(previous.word, word, kinds) {
-      cost = min(cost, previous.cost.run_into(candidate.cost))
+    if word.kind is :unknown {
+      if unknown is some(previous) and runs_on(previous.word, word, kinds) {
+        cost = min(cost, previous.cost.run_into(candidate.cost))
+      }
+
+      unknown = Candidate { word, cost }
     }
 
-    if word.kind is :unknown { unknown = Candidate { word, cost } }
     cost_before[word.to] = min(cost_before[word.to], cost)
     if word.kind is :listed and cost.plus(cost_after[word.to]).rivals(cost_after[0]) {
       for at in word.from + 1..word.to { is_straddled[at] = true }
