@@ -61,7 +61,8 @@ def edit(title, text):
         press("a key inside that name", "\x1b[Dฐ", "ฐ")
         press("replacing everything", "\x01ฒ", "ฒ")
         press("a key after that", "ฎ", "ฎ")
-        press("undoing it", "\x1a", "ฐ")
+        press("a space and a key in that edit", " ฑ", "ฑ")
+        press("undoing it", "\x1a\x1a", "ฐ")
         press("exporting", "\x05", "Exported")
         press("saving", "\x13", "Saved.")
         press("naming the last paragraph", "\x1b[F\x1b[1;2H\x0e", "Marked")
