@@ -1,8 +1,9 @@
 # Notes
 
 ## Open questions
-- **Which gives way when a pair overlaps a name, and each fits in a row but together they don't?** The ticket doesn't name rule 12, so the name stays whole, and the pair wraps like other text. If a name has a pair at each end and there's only room for one, the first is kept.
-- **Should a number stay with its unit inside a long pair that's wider than the screen?** There may be room for 2 วัน but not for 2 วัน ๆ. The ticket counts that as one pair, which wraps like other text, so no.
+- **Is a space "one more" if nothing was deleted?** The ticket is about replacing text, so no. In `พักที่ |ศรี`, typing `โรงแรม ดี` at the split still leaves that with ศรี, as rule 3 asks. A pasted space doesn't count as typed either.
+- **Should the space that's one more take joins away?** It does today, as any text with a space does. So ทรายดาว in place of a name's ดาว keeps the joins in ดาว only until a space follows.
+- **Is a joined 7ทะเล one word with unknown Thai just before it?** Their Thai letters aren't in a row, so no.
 
 ## Rules that must always hold
 1. A vowel or tone mark above or below a letter is never parted from it: not by a word boundary, a wrapped row, the caret or a break mark.
@@ -34,6 +35,8 @@
 - A piece is the text from one space or break mark to the next, as the export has them. Two pieces with only spaces between them are a pair if the first ends in a digit (0 to 9, or ๐ to ๙) and the second starts with a Thai letter, or if the second starts with ๆ. Pairs that share a piece count as one long pair.
 - A pair's spaces are those that a name may have, so a line break is never inside one. Any Thai consonant, vowel or mark counts as a letter there, but ฯ, ฿ and the Thai digits don't.
 - A row doesn't wrap inside a pair, unless it's wider than the screen, by itself or with the names that it overlaps. A name that's too wide to be kept whole doesn't count toward that.
+- If a pair overlaps a name, and each fits in a row but together they don't, the name stays whole and the pair wraps like other text. If a name has a pair at each end and there's only room for one, the first is kept.
+- A long pair that's wider than the screen wraps like other text, even between a number and its unit that would fit alone.
 - On the page, each pair is in a span, with its spaces as typed. It shares that span with any name or joined word that it overlaps.
 - Pairs have no color and no message, and the list learns nothing from them.
 - The caret is in a found name if it's between two of its characters, or if the word at the caret is part of it. Of several, the status line and Ctrl-D take the one that starts first, and then the longest. Shading and its message come before a name's color and message.

@@ -1,4 +1,5 @@
 # Reviews
+The four bugs below have since been fixed.
 
 ## 2027-01-09, at 2704be7
 One bug was found, and it loses no text. Each case below was seen in the built program, with the sample list.
