@@ -40,7 +40,7 @@ To keep อนันตรา ริเวอร์ไซด์ together, select
 
 Of the ways to read a run, the editor takes the one with the fewest unknown letters, then the fewest words, then the most letters in names, and then the longest words first. So with the name ดินแดง, พักที่ดินแดง is read as พัก·ที่·ดินแดง even if ที่ดิน and แดง are listed, and the stretch is shaded.
 
-**The editor can't know what you meant, so a reading with fewer words still beats a name.** With the name น้ำทะเล, สระว่ายน้ำทะเล is read as สระว่ายน้ำ·ทะเล. Press Ctrl-K where the name starts, or select it and press Ctrl-N.
+**The editor can't know what you meant, so a reading with fewer words still beats a name.** With the name น้ำทะเล, สระว่ายน้ำทะเล is read as สระว่ายน้ำ·ทะเล. To keep the name there, select it and press Ctrl-N.
 
 ## Numbers and ๆ
 A number stays on one line with its unit, as in 4,500 บาท, and a ๆ with its word, as in สวย ๆ. You don't have to mark them.
