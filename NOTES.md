@@ -1,10 +1,5 @@
 # Notes
 
-## Open questions
-- **Is a space "one more" if nothing was deleted?** The ticket is about replacing text, so no. In `พักที่ |ศรี`, typing `โรงแรม ดี` at the split still leaves that with ศรี, as rule 3 asks. A pasted space doesn't count as typed either.
-- **Should the space that's one more take joins away?** It does today, as any text with a space does. So ทรายดาว in place of a name's ดาว keeps the joins in ดาว only until a space follows.
-- **Is a joined 7ทะเล one word with unknown Thai just before it?** Their Thai letters aren't in a row, so no.
-
 ## Rules that must always hold
 1. A vowel or tone mark above or below a letter is never parted from it: not by a word boundary, a wrapped row, the caret or a break mark.
 2. Where I split or joined by hand, the word list never overrules me.
@@ -42,7 +37,7 @@
 - The caret is in a found name if it's between two of its characters, or if the word at the caret is part of it. Of several, the status line and Ctrl-D take the one that starts first, and then the longest. Shading and its message come before a name's color and message.
 - Ctrl-D drops just the name's line if the caret is in a found name, or if the selection spells a name, with any spaces around it. Otherwise it drops the word's line, and refuses a word that's only listed as part of a name.
 - In rule 16, unknown letters are Thai letters outside listed words, and a mark counts as a letter. Those in a row are one word. Each part of a name counts as letters in names, even where the rest of the name is missing. A reading with fewer words still beats a name, which is the limit of rule 6.
-- Whatever a word starts with, it's unknown if it has a Thai letter in it and isn't listed. It takes in the unknown Thai that follows it, but one that doesn't start with Thai stays apart from an unknown word before it.
+- Whatever a word starts with, it's unknown if it has a Thai letter in it and isn't listed. It takes in the unknown Thai that follows it, but one that doesn't start with Thai, such as a joined 7ทะเล, stays apart from an unknown word before it.
 - A joined word with a letter or a digit in it is a word for every key, even if it starts with a sign and isn't listed. ๆ, ฯ and ฯลฯ aren't letters there.
 - A rival reading has no more unknown letters and at most one more word, and has a listed word across one of the chosen boundaries. A compound isn't shaded just because its parts are words. A stretch where a name has won is shaded like any other.
 - The editor only adds a break beside Thai, and not before ๆ, ฯ or closing punctuation, after an opening bracket, or beside a period, a straight quote or a no-break space.
@@ -57,7 +52,7 @@
 - A decision is removed when the letters on both sides of it are deleted in one go, unless they're typed or pasted again at once. A split inside replaced text comes back only if what's put back, at either end of the new text, includes the two letters after it, or is all that was deleted. The two ends count together for that, so ก|ล replaced by กมล is ก|มล. A split at either edge is always kept.
 - For splits and joins, one edit is all the deleting, cutting and typing at one place, up to a move, a correction, an undo, one typed space more than were deleted, the end of a paste, or closing punctuation after a mend. Delete starts a new edit if something has been typed. A letter is a letter with its marks.
 - Spaces and line breaks are counted together for that, and CR LF is one. Up to that count, typed text gets the splits and joins that pasting it gives.
-- If something was deleted, the space that's one more moves no split, and goes after one that's at the caret. For joins it still counts as part of the new text. If nothing was deleted, or the space is pasted, it goes where any other text would.
+- If something was deleted, the space that's one more moves no split, and goes after one that's at the caret. For joins it still counts as part of the new text, so it can take them away. If nothing was deleted, or the space is pasted, it isn't one more, and goes where any other text would.
 - For joins, one letter in common with the deleted text, at either end, is chance, so ดอย in place of ดาว gets no join. Two or more are typed again, so ดารา there keeps ดา in the name. A first letter alone does count before a mend, or if it's all that was deleted.
 - A letter that's only put in, with nothing deleted, isn't a mend. So if a space follows it at once it gets no join, like any text with a space.
 - A mend has no more than one new letter, in place of one letter or of part of one name. It may have letters that are typed again around it, or only change a letter's marks. Longer text with a space gets no join, even before the space.
