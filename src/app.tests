@@ -1,6 +1,7 @@
 // Random sessions, checked after every command against the rules in NOTES.md.
 import ./export
-import ./notation { Piece, is_above_or_below, marked, passage_of, sample_words, spelled }
+import ./lists { small_list }
+import ./notation { Piece, is_above_or_below, marked, passage_of, spelled }
 import ./reading
 import ./word_list { Entry, WordList }
 
@@ -50,7 +51,7 @@ table motion_of(way: Way, format: Format) -> Motion {
 }
 
 fn started(pieces: [Piece]) -> App {
-  var state = App.new("", Editor.new(passage_of("โรง|แรมตากลม" + spelled(pieces)), sample_words()))
+  var state = App.new("", Editor.new(passage_of("โรง|แรมตากลม" + spelled(pieces)), small_list()))
 
   state.run(:move(:word_right, is_selecting: false))
   state
@@ -117,7 +118,7 @@ test "undoing everything restores the text, its decisions and its reading" (acti
   while state.editor.undo() { steps += 1 }
   expect state.editor.passage == original.passage
   expect export.text(finished.passage, state.editor.words.value)
-    == export.text(finished.passage, sample_words())
+    == export.text(finished.passage, small_list())
 
   for _ in 0..steps { expect state.editor.redo() }
   expect state.editor.passage == finished.passage
@@ -202,7 +203,7 @@ test "a name that's learned is found by itself, and each save leaves the file wi
 test "no typing after a split, or before one, moves it" (actions: List<Action>, is_before: Bool) {
   // Each side is too long for these keys to delete their way to the split.
   side = "ก".repeat(45)
-  var state = App.new("", Editor.new(passage_of("{side}ข|ค+ง{side}"), sample_words()))
+  var state = App.new("", Editor.new(passage_of("{side}ข|ค+ง{side}"), small_list()))
   if not is_before { state.run(:move(:text_end, is_selecting: false)) }
   for action in actions.first_items(40) {
     if action is not (:key(_) | :paste(_, _) | :backspace | :delete | :move(:left | :right, _)) {

@@ -2,17 +2,11 @@
 import ./app { App, Command }
 import ./editor { Editor }
 import ./export
+import ./lists { fuller_list }
 import ./notation { marked, notation_of, passage_of, unmarked }
 import ./passage { Passage }
-import ./word_list { WordList }
 
-pub const sample_list: [u8] = embed "../sample/words.txt"
-
-// A full dictionary has these short words too, which fit the pieces of a word that's been cut.
-pub fn opened(notation: Str) -> App {
-  words = WordList.parse(sample_list.utf8_lossy() + "โรง\nแร\nรา\nราย\n")
-  App.new("", Editor.new(passage_of(notation), words))
-}
+pub fn opened(notation: Str) -> App { App.new("", Editor.new(passage_of(notation), fuller_list())) }
 
 // Puts the caret after `start`, which is how the text begins.
 pub fn go_after(edit state: App, start: Str) {

@@ -1,10 +1,11 @@
 import ./export
 import ./found_names { Span }
-import ./notation { Piece, notation_of, passage_of, sample_words, spelled, unmarked }
+import ./lists { small_list }
+import ./notation { Piece, notation_of, passage_of, spelled, unmarked }
 
 // The caret is written as ^.
 fn editing(notation: Str) -> Editor {
-  var editor = Editor.new(passage_of(notation.replace("^", "")), sample_words())
+  var editor = Editor.new(passage_of(notation.replace("^", "")), small_list())
   editor.put_caret(passage_of(notation.cut('^').0).size())
   editor
 }
@@ -334,7 +335,7 @@ test "whatever Ctrl-N takes is then found there as a name" (
 
 fn naming(notation: Str, names: [Text]) -> Editor {
   var editor = editing(notation)
-  editor.words = Frozen.of(sample_words(names))
+  editor.words = Frozen.of(small_list(names))
   editor
 }
 

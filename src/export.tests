@@ -1,6 +1,7 @@
-import ./notation { Piece, is_above_or_below, passage_of, sample_words, spelled, unmarked }
+import ./lists { small_list }
+import ./notation { Piece, is_above_or_below, passage_of, spelled, unmarked }
 
-fn exported(notation: Str) -> Text { unmarked(text(passage_of(notation), sample_words())) }
+fn exported(notation: Str) -> Text { unmarked(text(passage_of(notation), small_list())) }
 
 test "there's a mark between words that no space separates" {
   expect exported("โรงแรมใกล้หาด มีWiFiดีๆ\r\n(ห้องพัก)\n") == "โรงแรม|ใกล้|หาด มี|WiFi|ดีๆ\r\n(ห้อง|พัก)\n"
@@ -13,7 +14,7 @@ test "a split is exported, and a joined name has no mark in it" {
 
 test "removing the marks gives back any text" (typed: Text) {
   plain = typed.replace("\u{200b}", "").replace("\u{2060}", "")
-  expect text(Passage.from_draft(plain), sample_words()).replace("\u{200b}", "") == plain
+  expect text(Passage.from_draft(plain), small_list()).replace("\u{200b}", "") == plain
 }
 
 test "no mark parts a letter from its vowel, and an export exports as itself" (

@@ -1,8 +1,9 @@
-import ./notation { Phrase, passage_of, phrased, piece_names, sample_words }
+import ./lists { small_list }
+import ./notation { Phrase, passage_of, phrased, piece_names }
 import ./reading
 
 fn found(notation: Str, names: [Text]) -> List<Text> {
-  (source, listed) = (passage_of(notation), sample_words(names))
+  (source, listed) = (passage_of(notation), small_list(names))
   among(source, reading.of(source, listed).words, listed)
     .map(name => source.text(name.from, name.to))
 }
@@ -29,7 +30,7 @@ test "names that overlap are all found" {
 }
 
 test "the names are those that trying every stretch of words finds" (phrases: List<Phrase>) {
-  (source, listed) = (passage_of(phrased(phrases.first_items(12))), sample_words(piece_names))
+  (source, listed) = (passage_of(phrased(phrases.first_items(12))), small_list(piece_names))
   whole = reading.of(source, listed)
   var expected = List<Span>()
   for index, first in whole.words {

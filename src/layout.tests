@@ -1,12 +1,13 @@
 import ./export
 import ./found_names { Span }
+import ./lists { small_list }
 import ./notation {
   Phrase, Piece, Scrap, is_above_or_below, pairs_in_export, passage_of, phrased, piece_names,
-  sample_words, scrap_names, scrapped, spelled,
+  scrap_names, scrapped, spelled,
 }
 
 fn all_rows(source: Passage, width: Size, shows_dividers: Bool, names: [Text] = []) -> List<Row> {
-  rows_from(source, sample_words(names), Format { width, shows_dividers }, 0, source.size() + 1)
+  rows_from(source, small_list(names), Format { width, shows_dividers }, 0, source.size() + 1)
 }
 
 fn texts(rows: [Row]) -> List<Text> { rows.map(row => row.map(cell => cell.shown).join("")) }
@@ -87,9 +88,9 @@ test "what would be invisible has a stand-in" {
 
 test "rows can be taken from anywhere, in both directions" {
   (source, format) = (passage_of("หาดป่าตอง\nดี\nห้องพัก"), Format { width: 3, shows_dividers: false })
-  expect texts(rows_from(source, sample_words(), format, 7, 3)) == ["ตอง", "ดี", "ห้อง"]
-  expect texts(rows_up_to(source, sample_words(), format, 14, 4)) == ["ป่า", "ตอง", "ดี", "ห้อง"]
-  expect texts(rows_up_to(source, sample_words(), format, 3, 9)) == ["หาด", "ป่า"]
+  expect texts(rows_from(source, small_list(), format, 7, 3)) == ["ตอง", "ดี", "ห้อง"]
+  expect texts(rows_up_to(source, small_list(), format, 14, 4)) == ["ป่า", "ตอง", "ดี", "ห้อง"]
+  expect texts(rows_up_to(source, small_list(), format, 3, 9)) == ["หาด", "ป่า"]
 }
 
 type Width = Int where 3 <= it <= 12
@@ -100,7 +101,7 @@ test "rows fit, lose nothing, and only cut a word that fills one" (
   shows_dividers: Bool,
 ) {
   source = passage_of(spelled(pieces))
-  whole = reading.of(source, sample_words())
+  whole = reading.of(source, small_list())
   rows = all_rows(source, width, shows_dividers)
   cells = rows.flat_map(row => copy row)
   for index, row in rows {
@@ -129,7 +130,7 @@ test "the screen has a divider just where the export has a break mark" (pieces: 
     if cells[index - 1].divider_after is not none { drawn.add("\u{200b}") }
   }
 
-  expect drawn == export.text(source, sample_words())
+  expect drawn == export.text(source, small_list())
 }
 
 test "a row only starts inside names that are too wide, and names never make a row too wide" (
@@ -137,7 +138,7 @@ test "a row only starts inside names that are too wide, and names never make a r
   width: Width,
   shows_dividers: Bool,
 ) {
-  (source, listed) = (passage_of(phrased(phrases)), sample_words(piece_names))
+  (source, listed) = (passage_of(phrased(phrases)), small_list(piece_names))
   whole = reading.of(source, listed)
   names = found_names.among(source, whole.words, listed)
   rows = all_rows(source, width, shows_dividers, piece_names)
@@ -175,7 +176,7 @@ test "a name that fits is in one row, and so is a pair unless its row would have
   width: Width,
   shows_dividers: Bool,
 ) {
-  (source, listed) = (passage_of(scrapped(scraps)), sample_words(scrap_names))
+  (source, listed) = (passage_of(scrapped(scraps)), small_list(scrap_names))
   whole = reading.of(source, listed)
   rows = all_rows(source, width, shows_dividers, scrap_names)
   cells = rows.flat_map(row => copy row)

@@ -5,7 +5,7 @@ import server/scenarios {
   HostProcess, becomes_true, main_host, power_loss, read_file, run_command, set_disk_fault,
   start_command, write_file,
 }
-import ./drafts { sample_list }
+import ./lists { sample_file }
 import ./notation { marked, page_notation, unmarked }
 
 const arguments = "draft.txt --words words.txt --export out.txt"
@@ -306,13 +306,9 @@ test "Ctrl-E writes the page too, which is empty for an empty draft" with scenar
 
 const sample_draft: [u8] = embed "../sample/hotel.txt"
 
-fn sample_with(names: [Text]) -> Text {
-  sample_list.utf8_lossy() + names.map(added => "{added}\tname\n").join("")
-}
-
 fn start_with_names(draft: Str, names: [Text] = []) -> HostProcess {
   write_file("draft.txt", marked(draft))
-  write_file("words.txt", sample_with(names))
+  write_file("words.txt", sample_file(names))
   start_editor(with_page)
 }
 
@@ -339,13 +335,13 @@ test "a name with a space is learned once, kept whole in each paragraph, and und
       <p lang="th">พัก<wbr>ที่<wbr><span style="white-space:nowrap">อนันตรา ริเวอร์ไซด์</span><wbr>ริม<wbr>แม่น้ำ</p>
       <p lang="th">ชม<wbr><span style="white-space:nowrap">อนันตรา  ริเวอร์ไซด์</span>, กรุงเทพ</p>
       """
-    expect read_file("words.txt") == sample_with(["อนันตรา ริเวอร์ไซด์"])
+    expect read_file("words.txt") == sample_file(["อนันตรา ริเวอร์ไซด์"])
     expect read_file("draft.txt") == marked("พักที่|อ+นั+น+ต+ร+า ริ+เ+ว+อ+ร์+ไ+ซ+ด์|ริมแม่น้ำ") + second
     expect read_file("out.txt")
       == marked("พัก|ที่|อนันตรา ริเวอร์ไซด์|ริม|แม่น้ำ\nชม|อนันตรา  ริเวอร์ไซด์, กรุงเทพ")
 
     expect_quit(process, undo + save + quit)
-    expect read_file("draft.txt") == draft and read_file("words.txt") == sample_with([])
+    expect read_file("draft.txt") == draft and read_file("words.txt") == sample_file()
   })
 }
 
@@ -355,14 +351,14 @@ test "a name needs no Thai, and isn't found in a longer word or across a line br
     first = start_with_names("พักที่Sri Panwa & Spa <3")
     expect page_after(first, right.repeat(3) + select_right.repeat(10) + name)
       == `[พัก|ที่|{Sri Panwa} &amp; Spa &lt;3]`
-    expect read_file("words.txt") == sample_with(["Sri Panwa"])
+    expect read_file("words.txt") == sample_file(["Sri Panwa"])
     expect_quit(first, quit)
 
     draft = "Sri\nPanwa\nSri Panwan"
     second = start_with_names(draft, ["Sri Panwa"])
     press(second, select_right.repeat(9) + name, "A name can't have a line break in it.")
     expect page_after(second, "") == "[Sri]\n[Panwa]\n[Sri Panwan]"
-    expect read_file("draft.txt") == draft and read_file("words.txt") == sample_with(["Sri Panwa"])
+    expect read_file("draft.txt") == draft and read_file("words.txt") == sample_file(["Sri Panwa"])
     expect_quit(second, quit)
   })
 }
@@ -377,7 +373,7 @@ test "two names that overlap share a span until one is split or dropped" with sc
     is_split = each(true, false)
     keys = if is_split { right.repeat(4) + split } else { right.repeat(11) + drop }
     expect page_after(process, keys) == `[ที่|บ้าน|ทะเล {หัวหิน รีสอร์ท}|มี|สปา]`
-    expect read_file("words.txt") == sample_with(overlapping[if is_split { 0 } else { 1 }..])
+    expect read_file("words.txt") == sample_file(overlapping[if is_split { 0 } else { 1 }..])
     expect_quit(process, quit)
   })
 }
@@ -387,7 +383,7 @@ test "a part of a name is a word by itself, with no span, and can't be dropped" 
     process = start_with_names("ไปหัวหิน", overlapping)
     press(process, word_right + right + drop, "part of the name บ้านทะเล หัวหิน.")
     expect page_after(process, "") == "[ไป|หัวหิน]"
-      and read_file("words.txt") == sample_with(overlapping)
+      and read_file("words.txt") == sample_file(overlapping)
     expect_quit(process, quit)
   })
 }
@@ -398,7 +394,7 @@ test "two joins in the sample make one name, which has a span in both paragraphs
     page = page_after(process, word_right + word_right + join + word_right + join)
     expect page.starts_with(`[โรงแรม|{บ้านทะเลดาว}|ตั้ง|อยู่`)
     expect page.contains("]\n\n" + `[แขก|ของ|{บ้านทะเลดาว}|สามารถ`)
-    expect read_file("words.txt") == sample_with(["บ้านทะเลดาว"])
+    expect read_file("words.txt") == sample_file(["บ้านทะเลดาว"])
     expect_quit(process, quit)
   })
 }
@@ -407,11 +403,11 @@ test "a plain word gains a name's line, and Ctrl-D drops that before the word's"
   scenarios.run(main, autostart: false, () => {
     process = start_with_names("ไปภูเก็ต ชมภูเก็ต")
     expect page_after(process, word_right + right + name) == `[ไป|{ภูเก็ต} ชม|{ภูเก็ต}]`
-    expect read_file("words.txt") == sample_with(["ภูเก็ต"])
+    expect read_file("words.txt") == sample_file(["ภูเก็ต"])
     expect page_after(process, drop) == `[ไป|{ภูเก็ต} ชม|ภูเก็ต]`
-    expect read_file("words.txt") == sample_with([])
+    expect read_file("words.txt") == sample_file()
     expect_quit(process, drop + save + quit)
-    expect read_file("words.txt") == sample_with([]).replace("\nภูเก็ต\n", "\n")
+    expect read_file("words.txt") == sample_file().replace("\nภูเก็ต\n", "\n")
   })
 }
 
@@ -430,7 +426,7 @@ test "a pair has a span on the page, and changes no other file" with scenarios {
     process = start_with_names(draft)
     expect page_after(process, "") == `[ราคา|เริ่มต้น {4,500 บาท}|ต่อ|คืน]`
     expect read_file("out.txt") == marked("ราคา|เริ่มต้น 4,500 บาท|ต่อ|คืน")
-    expect read_file("draft.txt") == draft and read_file("words.txt") == sample_with([])
+    expect read_file("draft.txt") == draft and read_file("words.txt") == sample_file()
     expect_quit(process, quit)
   })
 }
@@ -468,7 +464,7 @@ test "a name with a space is rescued" with scenarios {
     press(process, select_word_right + select_word_right + name, "Added Sri Panwa")
     process.signal(:hup)
     expect process.wait_for_exit(10s) is not none
-    expect read_file("words.txt") == sample_with(["Sri Panwa"])
+    expect read_file("words.txt") == sample_file(["Sri Panwa"])
   })
 }
 
@@ -496,7 +492,7 @@ test "a name wins over a reading with as many words, but not over one with fewer
 
   scenarios.run(main, autostart: false, () => {
     write_file("draft.txt", draft)
-    write_file("words.txt", sample_with([]) + "ที่ดิน\nแดง\n{added}")
+    write_file("words.txt", sample_file() + "ที่ดิน\nแดง\n{added}")
     process = start_editor(with_page)
     expect page_after(process, "") == page
     expect_quit(process, quit)
@@ -507,7 +503,7 @@ test "splitting off a wrong join brings back a name that starts with Latin lette
   scenarios.run(main, autostart: false, () => {
     process = start_with_names("Theทะเลดาวตั้งอยู่\nแขกของTheทะเลดาว")
     page = page_after(process, (word_right + join).repeat(3) + split)
-    expect read_file("words.txt") == sample_with(["Theทะเลดาว"])
+    expect read_file("words.txt") == sample_file(["Theทะเลดาว"])
     expect page.ends_with(`[แขก|ของ|{Theทะเลดาว}]`)
     expect_quit(process, quit)
   })

@@ -1,4 +1,5 @@
-import ./notation { passage_of, sample_words }
+import ./lists { small_list }
+import ./notation { passage_of }
 
 // Returns the places that a motion goes through, until it stays put or comes round again.
 fn visited(start: Size, step: fn(Size) -> Size?) -> List<Size> {
@@ -16,25 +17,25 @@ test "the caret steps over a letter with its marks, and over a whole line break"
 }
 
 test "word movement follows the list and the decisions, and skips separators" {
-  (source, listed) = (passage_of("โรง|แรมป่า+ตอง, \n\nหาดดี."), sample_words())
+  (source, listed) = (passage_of("โรง|แรมป่า+ตอง, \n\nหาดดี."), small_list())
   expect visited(0, at => next_word_end(source, listed, at)) == [0, 3, 6, 12, 19, 21, 22]
   expect visited(22, at => previous_word_start(source, listed, at)) == [22, 19, 16, 6, 3, 0]
 }
 
 test "the word at the caret is the one after it, if there is one" {
   source = passage_of("หาดดี  ")
-  expect [0, 2, 3, 5, 6].map(at => word_at(source, sample_words(), at)?.from) == [0, 0, 3, 3, none]
+  expect [0, 2, 3, 5, 6].map(at => word_at(source, small_list(), at)?.from) == [0, 0, 3, 3, none]
 }
 
 test "doubts are visited in a circle" {
-  (source, listed) = (passage_of("กะรนดี\nที่ตากลม"), sample_words())
+  (source, listed) = (passage_of("กะรนดี\nที่ตากลม"), small_list())
   expect visited(5, at => next_doubt(source, listed, at)) == [5, 13, 0]
   expect visited(5, at => previous_doubt(source, listed, at)) == [5, 0, 13]
   expect next_doubt(passage_of("หาดดี"), listed, 0) is none
 }
 
 test "moving by rows keeps to a column" {
-  (source, listed) = (passage_of("โรงแรมดี\nโรงแรม"), sample_words())
+  (source, listed) = (passage_of("โรงแรมดี\nโรงแรม"), small_list())
   format = Format { width: 6, shows_dividers: false }
   expect by_rows(source, listed, format, 4, 1, none) == (8, 4)
   expect by_rows(source, listed, format, 8, 1, 4) == (13, 4)
@@ -56,7 +57,7 @@ test "whatever is joined is a word at the caret and for moves, if it has a lette
   glyphs: List<Glyph>,
 ) {
   source = passage_of("ดี {glyphs.first_items(5).map(glyph => glyph.text).join("+")} ดี")
-  (listed, end) = (sample_words(), source.size() - 3)
+  (listed, end) = (small_list(), source.size() - 3)
   is_word = glyphs.first_items(5).any(glyph => glyph.makes_word)
   expect next_word_end(source, listed, 2) == if is_word { end } else { source.size() }
   expect previous_word_start(source, listed, end + 1) == if is_word { 3 } else { 0 }

@@ -12,18 +12,6 @@ pub fn passage_of(notation: Str) -> Passage { Passage.from_draft(marked(notation
 
 pub fn notation_of(source: Passage) -> Text { unmarked(source.draft()) }
 
-pub fn sample_words(names: [Text] = []) -> WordList {
-  var words = WordList.parse(
-    "ตา ตาก กลม ลม ไป หา หาม เห สี มเหสี โรง แรม โรงแรม ห้อง พัก หาด ป่า ตอง มี ที่ ดี ใกล้ น้ำ".replace(
-      " ",
-      "\n",
-    )
-  )
-
-  for name in names { words.set(:name(name), is_listed: true) }
-  words
-}
-
 // Generated texts are made of these, so that they have words, stray marks and decisions.
 pub table Piece | notation: Str {
   eye           | "ตา"

@@ -1,15 +1,16 @@
 import ./export
+import ./lists { small_list }
 import ./notation {
-  Phrase, Scrap, page_notation, pairs_in_export, passage_of, phrased, piece_names, sample_words,
-  scrap_names, scrapped, unmarked,
+  Phrase, Scrap, page_notation, pairs_in_export, passage_of, phrased, piece_names, scrap_names,
+  scrapped, unmarked,
 }
 
 fn page_of(notation: Str, names: [Text] = []) -> Text {
-  page_notation(text(passage_of(notation), sample_words(names)))
+  page_notation(text(passage_of(notation), small_list(names)))
 }
 
 test "each paragraph that isn't empty has tags, and the line breaks stay outside them" {
-  expect text(passage_of("ที่ป่า+ตอง\n"), sample_words())
+  expect text(passage_of("ที่ป่า+ตอง\n"), small_list())
     == `<p lang="th">ที่<wbr><span style="white-space:nowrap">ป่าตอง</span></p>` + "\n"
   expect page_of("\nดี\r\n\r\n \n|\na\rb\r") == "\n[ดี]\r\n\r\n[ ]\n\n[a\rb\r]"
   expect page_of(each("", "|")) == ""
@@ -48,15 +49,15 @@ fn read_back(page: Str) -> Text {
 
 test "taking out the tags and undoing the escapes gives back any text" (typed: Text) {
   source = Passage.from_draft(typed)
-  expect read_back(text(source, sample_words(piece_names))).char_list() == source.chars
+  expect read_back(text(source, small_list(piece_names))).char_list() == source.chars
 }
 
 test "the page is the export, with a span around each name or joined word" (phrases: List<Phrase>) {
-  check_page(passage_of(phrased(phrases)), sample_words(piece_names))
+  check_page(passage_of(phrased(phrases)), small_list(piece_names))
 }
 
 test "and around each pair" (scraps: List<Scrap>) {
-  check_page(passage_of(scrapped(scraps)), sample_words(scrap_names))
+  check_page(passage_of(scrapped(scraps)), small_list(scrap_names))
 }
 
 fn check_page(source: Passage, listed: WordList) {

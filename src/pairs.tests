@@ -1,9 +1,10 @@
-import ./notation { Scrap, pairs_in_export, passage_of, sample_words, scrap_names, scrapped }
+import ./lists { small_list }
+import ./notation { Scrap, pairs_in_export, passage_of, scrap_names, scrapped }
 import ./reading
 
 fn pairs_of(notation: Str) -> List<Text> {
   source = passage_of(notation)
-  among(source.chars, reading.of(source, sample_words()).gaps)
+  among(source.chars, reading.of(source, small_list()).gaps)
     .map(pair => source.text(pair.from, pair.to))
 }
 
@@ -38,6 +39,6 @@ test "splits and joins change the pieces, but not beside a space" {
 }
 
 test "the pairs are those that the export's pieces make" (scraps: List<Scrap>) {
-  (source, listed) = (passage_of(scrapped(scraps)), sample_words(scrap_names))
+  (source, listed) = (passage_of(scrapped(scraps)), small_list(scrap_names))
   expect among(source.chars, reading.of(source, listed).gaps) == pairs_in_export(source, listed)
 }

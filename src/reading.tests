@@ -1,7 +1,8 @@
-import ./notation { Piece, is_above_or_below, passage_of, sample_words, spelled }
+import ./lists { small_list }
+import ./notation { Piece, is_above_or_below, passage_of, spelled }
 
 // Draws the words with a / between them, and a ? after each unknown one.
-fn drawn(notation: Str, listed: WordList = sample_words()) -> Text {
+fn drawn(notation: Str, listed: WordList = small_list()) -> Text {
   source = passage_of(notation)
   of(source, listed).words
     .map(word => {
@@ -43,7 +44,7 @@ test "decisions outrank the list" {
 
 test "the words cover the text, and end just at its boundaries" (pieces: List<Piece>) {
   source = passage_of(spelled(pieces))
-  found = of(source, sample_words())
+  found = of(source, small_list())
   var at = 0
   for word in found.words {
     expect word.from == at and word.to > at and found.gaps[word.to].is_boundary
@@ -58,8 +59,8 @@ test "the words cover the text, and end just at its boundaries" (pieces: List<Pi
 // Returns each doubtful word with its rival.
 fn rivals(notation: Str) -> List<Text> {
   source = passage_of(notation)
-  of(source, sample_words()).words.filter(word => word.is_doubtful()).map(word => {
-    other = rival(source, sample_words(), word).map(part => source.text(part.from, part.to))
+  of(source, small_list()).words.filter(word => word.is_doubtful()).map(word => {
+    other = rival(source, small_list(), word).map(part => source.text(part.from, part.to))
     "{source.text(word.from, word.to)}: {other.join("/")}"
   })
 }

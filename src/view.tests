@@ -1,6 +1,6 @@
 // A Session runs the view with no terminal.
-import ./drafts { sample_list }
-import ./notation { passage_of, sample_words }
+import ./lists { sample_list, small_list }
+import ./notation { passage_of }
 import ./word_list { WordList }
 
 const right = "\x1b[C"
@@ -12,8 +12,12 @@ const page_down = "\x1b[6~"
 
 type Screen { state: App, session: ui.Session }
 
-fn Screen.new(notation: Str, size: (Int, Int) = (60, 10), names: [Text] = []) -> Screen {
-  state = App.new("hotel.txt", Editor.new(passage_of(notation), sample_words(names)))
+fn Screen.new(
+  notation: Str,
+  size: (Int, Int) = (60, 10),
+  listed: WordList = small_list(),
+) -> Screen {
+  state = App.new("hotel.txt", Editor.new(passage_of(notation), listed))
   var screen = Screen { state, session: ui.Session.new(size) }
   _ = screen.press("")
   screen
@@ -54,14 +58,14 @@ test "Tab goes to each doubt, and the status line explains it" {
 }
 
 test "a found name has its own color, and is bold where it's joined" {
-  var screen = Screen.new("ที่ป่+า+ต+อ+ง ห้องพักดี ป่าตอง", names: ["ป่าตอง ห้องพัก"])
+  var screen = Screen.new("ที่ป่+า+ต+อ+ง ห้องพักดี ป่าตอง", listed: small_list(["ป่าตอง ห้องพัก"]))
   frame = screen.press("")
   expect styled(frame, style => style.color == named.color) == "ป่าตอง ห้องพัก"
   expect styled(frame, style => style.bold) == "ป่าตอง"
 }
 
 test "the status line gives all of the name at the caret, and Ctrl-W selects one part" {
-  var screen = Screen.new("ที่ป่าตอง  ห้องพักดี", names: ["ป่าตอง ห้องพัก"])
+  var screen = Screen.new("ที่ป่าตอง  ห้องพักดี", listed: small_list(["ป่าตอง ห้องพัก"]))
   message = "ป่าตอง ห้องพัก is a name in your list."
   expect screen.press("").text().contains("ที่ is in your list.")
   for _ in 0..12 { expect screen.press(right).text().contains(message) }
@@ -70,7 +74,7 @@ test "the status line gives all of the name at the caret, and Ctrl-W selects one
 }
 
 test "Ctrl-D says which name keeps a word in the list" {
-  var screen = Screen.new("กะรน\nดี", names: ["หาด กะรน", "ดี"])
+  var screen = Screen.new("กะรน\nดี", listed: small_list(["หาด กะรน", "ดี"]))
   expect screen.press("\x04").text().contains("กะรน is only listed as part of the name หาด กะรน.")
   expect screen.state.is_saved()
   expect screen.press(down + "\x04")
@@ -79,7 +83,7 @@ test "Ctrl-D says which name keeps a word in the list" {
 }
 
 test "shading and its message come before a name's" {
-  var screen = Screen.new("ดี ตากลม", names: ["ดี ตาก"])
+  var screen = Screen.new("ดี ตากลม", listed: small_list(["ดี ตาก"]))
   frame = screen.press("")
   expect styled(frame, style => style == named) == "ดี " and frame.text().contains("ดี ตาก is a name")
   expect styled(frame, style => style == shaded) == "ตาก·ลม"
@@ -155,13 +159,7 @@ test "a join changes the wrapping, and says what was learned" {
 }
 
 test "a hotel's name is kept in one row unless the terminal is too narrow for it" {
-  var screen = Screen.new("")
-  screen.state.editor = Editor.new(
-    passage_of("ยินดีต้อนรับสู่อนันตรา ริเวอร์ไซด์"),
-    WordList.parse(sample_list.utf8_lossy() + "อนันตรา ริเวอร์ไซด์\tname\n"),
-  )
-
-  screen.session.resize((24, 11))
+  var screen = Screen.new("ยินดีต้อนรับสู่อนันตรา ริเวอร์ไซด์", (24, 11), sample_list(["อนันตรา ริเวอร์ไซด์"]))
   expect rows(screen.press(""))[..3] == ["ยินดี·ต้อนรับ·สู่·", "อนันตรา ริเวอร์ไซด์", ""]
   screen.session.resize((14, 11))
   expect rows(screen.press(""))[..4] == ["ยินดี·ต้อนรับ·สู่·", "อนันตรา", "ริเวอร์ไซด์", ""]
@@ -173,11 +171,7 @@ test "a hotel's name is kept in one row unless the terminal is too narrow for it
 }
 
 test "a price stays in one row with its unit, but has no color or message, and is still two words" {
-  var screen = Screen.new("")
-  screen.state.editor =
-    Editor.new(passage_of("ราคาเริ่มต้น 4,500 บาทต่อคืน"), WordList.parse(sample_list.utf8_lossy()))
-
-  screen.session.resize((21, 11))
+  var screen = Screen.new("ราคาเริ่มต้น 4,500 บาทต่อคืน", (21, 11), sample_list())
   expect rows(screen.press(""))[..3] == ["ราคา·เริ่มต้น", "4,500 บาท·ต่อ·คืน", ""]
   screen.session.resize((23, 11))
   expect rows(screen.press(""))[..3] == ["ราคา·เริ่มต้น 4,500 บาท·", "ต่อ·คืน", ""]
@@ -213,9 +207,7 @@ test "a tiny screen can be drawn" {
 }
 
 test "a name that wins over plain words is still shaded" {
-  words = WordList.parse("พัก\nที่\nที่ดิน\nแดง\nดินแดง\tname")
-  state = App.new("hotel.txt", Editor.new(passage_of("พักที่ดินแดง"), words))
-  var screen = Screen { state, session: ui.Session.new((60, 10)) }
+  var screen = Screen.new("พักที่ดินแดง", listed: WordList.parse("พัก\nที่\nที่ดิน\nแดง\nดินแดง\tname"))
   expect styled(screen.press(""), style => style == shaded) == "ที่·ดินแดง"
   expect screen.press("\t").text().contains("ดินแดง has a rival reading: ที่ดิน·แดง")
 }
