@@ -1,7 +1,8 @@
 // Random sessions, checked after every command against the rules in NOTES.md.
+import ./drafts { opened }
 import ./export
 import ./lists { small_list }
-import ./notation { Piece, is_above_or_below, marked, passage_of, spelled }
+import ./notation { Piece, is_above_or_below, marked, spelled }
 import ./reading
 import ./word_list { Entry, WordList }
 
@@ -51,8 +52,7 @@ table motion_of(way: Way, format: Format) -> Motion {
 }
 
 fn started(pieces: [Piece]) -> App {
-  var state = App.new("", Editor.new(passage_of("โรง|แรมตากลม" + spelled(pieces)), small_list()))
-
+  var state = opened("โรง|แรมตากลม" + spelled(pieces), small_list())
   state.run(:move(:word_right, is_selecting: false))
   state
 }
@@ -168,10 +168,7 @@ test "a name that's learned is found by itself, and each save leaves the file wi
 ) {
   // The file has no line break at its end. No key can make หาด, so its line has to stay.
   var file = "# mine\nหาด\t7\nตา\nลม\nโรงแรม"
-  var state = App.new(
-    "",
-    Editor.new(passage_of("โรงแรมตากลม" + spelled(pieces.first_items(6))), WordList.parse(file)),
-  )
+  var state = opened("โรงแรมตากลม" + spelled(pieces.first_items(6)), WordList.parse(file))
   var seen = Set.of(["หาด", "ตา", "ลม", "โรงแรม"].map(word => Entry.word(word)))
   for (action, correction, is_saved) in steps.first_items(15) {
     for command in commands(action, state.format) + [:correct(correction)] {
@@ -203,7 +200,7 @@ test "a name that's learned is found by itself, and each save leaves the file wi
 test "no typing after a split, or before one, moves it" (actions: List<Action>, is_before: Bool) {
   // Each side is too long for these keys to delete their way to the split.
   side = "ก".repeat(45)
-  var state = App.new("", Editor.new(passage_of("{side}ข|ค+ง{side}"), small_list()))
+  var state = opened("{side}ข|ค+ง{side}", small_list())
   if not is_before { state.run(:move(:text_end, is_selecting: false)) }
   for action in actions.first_items(40) {
     if action is not (:key(_) | :paste(_, _) | :backspace | :delete | :move(:left | :right, _)) {

@@ -1,12 +1,21 @@
-// Drawn drafts, and the keys that edit them, for the tests of joins and of splits.
+// Opens a draft, presses keys in it, and reads back what it has.
 import ./app { App, Command }
 import ./editor { Editor }
 import ./export
 import ./lists { fuller_list }
 import ./notation { marked, notation_of, passage_of, unmarked }
 import ./passage { Passage }
+import ./word_list { WordList }
 
-pub fn opened(notation: Str) -> App { App.new("", Editor.new(passage_of(notation), fuller_list())) }
+// Opens a draft in which ^ is the caret. Without one, the caret is at the start.
+pub fn opened(notation: Str, listed: WordList = fuller_list()) -> App {
+  var state = App.new("draft.txt", Editor.new(passage_of(notation.replace("^", "")), listed))
+  if notation.cut('^') is (start, some(_)) {
+    go_after(edit state, Text.from_chars(passage_of(start).chars))
+  }
+
+  state
+}
 
 // Puts the caret after `start`, which is how the text begins.
 pub fn go_after(edit state: App, start: Str) {
@@ -41,11 +50,8 @@ pub fn press(edit state: App, keys: Str) {
   }
 }
 
-// Opens a draft in which ^ is the caret, and presses the keys there.
 pub fn pressed(notation: Str, keys: Str) -> App {
-  var state = opened(notation.replace("^", ""))
-  start = passage_of(notation.cut('^').0)
-  go_after(edit state, start.text(0, start.size()))
+  var state = opened(notation)
   press(edit state, keys)
   state
 }

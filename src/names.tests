@@ -215,16 +215,11 @@ test "Delete leaves what's just been typed as it is" {
 }
 
 test "a letter that takes on a stray mark doesn't take on its join" {
-  var state = opened("ก\n\u{e48}+ง")
-  go_after(edit state, "ก")
-  press(edit state, ">")
-  expect draft(state) == "ก\u{e48}ง"
+  expect draft(pressed("ก^\n\u{e48}+ง", ">")) == "ก\u{e48}ง"
 }
 
 test "a stray mark that still starts its line keeps its join" {
-  var state = opened("\u{e48}+ง")
-  press(edit state, "\n")
-  expect draft(state) == "\n\u{e48}+ง"
+  expect draft(pressed("^\u{e48}+ง", "\n")) == "\n\u{e48}+ง"
 }
 
 test "a split that lands on a join outranks it" {
@@ -450,8 +445,7 @@ test "no keys join letters of different names, or part what's left of one" (
   bits: List<Bit>,
   keys: List<Key>,
 ) {
-  var state = opened("ก+มี+" + bits.first_items(10).map(bit => bit.notation).join(""))
-  go_after(edit state, "ก")
+  var state = opened("ก^+มี+" + bits.first_items(10).map(bit => bit.notation).join(""))
   var before = copy state.editor.passage, origins = places_in(before)
   var parted = Set<Size>(), previous: Key? = none
   var pasted_at: Size? = none
@@ -476,8 +470,7 @@ test "after any keys, spaces that are taken straight back change no split or joi
   keys: List<Key>,
   spaces: List<(Bool, Bool)>,
 ) {
-  var state = opened("ก+มี+" + bits.first_items(10).map(bit => bit.notation).join(""))
-  go_after(edit state, "ก")
+  var state = opened("ก^+มี+" + bits.first_items(10).map(bit => bit.notation).join(""))
   for key in keys.first_items(15) {
     for command in commands_of(key) { state.run(command) }
 

@@ -38,7 +38,7 @@ test "a sign goes before a split, and Backspace takes just the sign away" {
 }
 
 test "a split beside punctuation stands if Ctrl-K, a deletion, a paste or the draft puts it there" {
-  var state = pressed("ห้องสวย^ มาก", "")
+  var state = opened("ห้องสวย^ มาก")
   put(edit state, "|,", is_pasted: true)
   for other in [
     state,
@@ -137,13 +137,13 @@ test "punctuation or a first vowel at a split stays with its word, and no other 
 
 test "a name's missing first vowel goes after the split, and a whole word still goes before it" {
   (notation, is_pasted) = ("พักที่ ^|ซ+น+ท+า+ร+า|", each(false, true))
-  var state = pressed(notation, "")
+  var state = opened(notation)
   put(edit state, "เ", is_pasted)
   expect draft(state) == "พักที่ |เซ+น+ท+า+ร+า|" and exported(state) == "พัก|ที่ เซนทารา"
   press(edit state, "K")
   expect exported(state) == "พัก|ที่ เ|ซนทารา"
 
-  state = pressed(notation, "")
+  state = opened(notation)
   put(edit state, "โรงแรม", is_pasted)
   expect draft(state) == "พักที่ โรงแรม|ซ+น+ท+า+ร+า|"
 }

@@ -8,24 +8,17 @@ import ./drafts {
 import ./notation { is_above_or_below }
 import ./passage { Passage }
 
-fn after_keys(notation: Str, start: Str, keys: Str) -> Text {
-  var state = opened(notation)
-  go_after(edit state, start)
-  press(edit state, keys)
-  draft(state)
-}
-
 test "a name that's cut and pasted straight back has a split at each end again" {
-  expect after_keys("หาด|ป่+า+ต+อ+ง|ดี", "หาด", "]]]]]XV") == "หาด|ป่+า+ต+อ+ง|ดี"
+  expect draft(pressed("หาด^|ป่+า+ต+อ+ง|ดี", "]]]]]XV")) == "หาด|ป่+า+ต+อ+ง|ดี"
 }
 
 test "a letter in place of one that's cut before a split goes before it" {
-  expect after_keys("ตอบ|มี", "ตอ", "]Xง") == "ตอง|มี"
+  expect draft(pressed("ตอ^บ|มี", "]Xง")) == "ตอง|มี"
 }
 
 test "mending the letters on both sides of a split, one after the other, keeps it" {
-  expect after_keys("ตอบ|ปาก", "ตอบ", "<ง>ม") == "ตอง|มาก"
-  expect after_keys("ก+มี|ง", "ก", ">ง>") == "ก+ง|"
+  expect draft(pressed("ตอบ^|ปาก", "<ง>ม")) == "ตอง|มาก"
+  expect draft(pressed("ก^+มี|ง", ">ง>")) == "ก+ง|"
 }
 
 test "a split doesn't move past a stray mark that a deletion brings up to it" {
@@ -240,8 +233,7 @@ test "no keys make a split, move one past a letter, or remove one beside a lette
 ) {
   rest =
     bits.first_items(8).map(((bit, is_split)) => bit.notation + if is_split { "|" } else { "" })
-  var state = opened("ก|ง|" + rest.join(""))
-  go_after(edit state, "ก")
+  var state = opened("ก^|ง|" + rest.join(""))
   var before = copy state.editor.passage, origins = places_in(before), previous: Key? = none
   var pasted_at: Size? = none
   for key in keys.first_items(30) {

@@ -1,6 +1,6 @@
 // A Session runs the view with no terminal.
+import ./drafts { opened }
 import ./lists { sample_list, small_list }
-import ./notation { passage_of }
 import ./word_list { WordList }
 
 const right = "\x1b[C"
@@ -17,8 +17,7 @@ fn Screen.new(
   size: (Int, Int) = (60, 10),
   listed: WordList = small_list(),
 ) -> Screen {
-  state = App.new("hotel.txt", Editor.new(passage_of(notation), listed))
-  var screen = Screen { state, session: ui.Session.new(size) }
+  var screen = Screen { state: opened(notation, listed), session: ui.Session.new(size) }
   _ = screen.press("")
   screen
 }
