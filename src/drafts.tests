@@ -1,10 +1,9 @@
 // Opens a draft, presses keys in it, and reads back what it has.
-import ./app { App, Command }
+import ./app { App }
 import ./editor { Editor }
 import ./export
 import ./lists { fuller_list }
 import ./notation { marked, notation_of, passage_of, unmarked }
-import ./passage { Passage }
 import ./word_list { WordList }
 
 // Opens a draft in which ^ is the caret. Without one, the caret is at the start.
@@ -119,104 +118,6 @@ pub type Letters = List<Letter> where 1 <= it.size <= 4
 // A single letter that has a space after it, which in place of part of one name is still a mend.
 pub fn starts_with_mend(added: [Letter]) -> Bool {
   added is [first, second, ..] and not first.is_space and second.is_space
-}
-
-pub table Bit | notation: Str {
-  joined      | "ก+"
-  marked      | "มี+"
-  plain       | "ง"
-  tone        | "\u{e48}+"
-  space       | " +"
-  newline     | "\n"
-  split       | "|"
-}
-
-pub type Key =
-  | letter(Letter)
-  | tone
-  | paste(Letters)
-  | backspace
-  | delete
-  | cut
-  | left
-  | right
-  | select
-
-pub fn commands_of(key: Key) -> List<Command> {
-  match key {
-    :letter(letter) => letter.text.char_list().map(char => Command.type_char(char))
-    :tone => [:type_char('\u{e48}')]
-    :paste(letters) => [:paste_text(text_of(letters))]
-    :backspace => [:delete_backward]
-    :delete => [:delete_forward]
-    :cut => [:cut]
-    :left => [:move(:left, is_selecting: false)]
-    :right => [:move(:right, is_selecting: false)]
-    :select => [:move(:right, is_selecting: true)]
-  }
-}
-
-pub fn places_in(source: Passage) -> List<Size?> { List.filled_by(source.size(), at => at) }
-
-// Runs one of the key's commands. `origins` says where each character once was, or is none if it's
-// been put in since.
-pub fn run_following(edit state: App, key: Key, command: Command, edit origins: List<Size?>) {
-  (from, to) = state.editor.selection()
-  size = state.editor.passage.size()
-  state.run(command)
-  growth = state.editor.passage.size() - size
-  (start, end) = match key {
-    :left | :right | :select => (from, from)
-    :backspace => (to + growth, to)
-    :delete => (from, from - growth)
-    :letter(_) | :tone | :paste(_) | :cut => (from, to)
-  }
-
-  origins.replace_range(start, end, List<Size?>.filled(end - start + growth, none))
-}
-
-// Returns true if `key` isn't part of the edit that's been made to `before`. `pasted_at` keeps
-// where spaces have been pasted in that edit.
-pub fn starts_edit(
-  edit state: App,
-  before: Passage,
-  previous: Key?,
-  key: Key,
-  origins: [Size?],
-  edit pasted_at: Size?,
-) -> Bool {
-  if previous is some(:left | :right | :select) { return true }
-  end = (origins.find_last_where(origin => origin is none) else -1) + 1
-  if pasted_at is some(at) and end <= at { pasted_at = none }
-  if previous is some(:paste(letters)) {
-    if not letters.all(letter => letter.is_space) { return true }
-    if pasted_at is none { pasted_at = end - letters.size }
-  }
-
-  var added = List<Char>()
-  for at, char in state.editor.passage.chars {
-    if origins[at] is none { added.push(char) }
-  }
-
-  // A pasted space ends an edit, and so does one more than she deleted, unless it's taken straight
-  // back.
-  is_ended = pasted_at is not none
-    or state.editor.passage.chars.count(is_space) > before.chars.count(is_space)
-
-  // After a mend it ends it for good. This doesn't know a mend from other replacements, so it ends
-  // them all with a command that changes nothing.
-  has_deleted = origins.size - added.size < before.size()
-  if is_ended and has_deleted and not added.all(is_space) {
-    state.run(:toggle_dividers)
-    return true
-  }
-
-  match key {
-    :delete => not added.is_empty()
-    :backspace | :letter(:space | :newline) => false
-    :paste(letters) => is_ended and not letters.all(letter => letter.is_space)
-    else => is_ended
-  }
 }
 
 pub fn is_space(char: Char) -> Bool { char is ' ' | '\n' }

@@ -1,12 +1,12 @@
 // Edits in and around joined names, through the commands that the keys give.
 import ./app { App, Command }
 import ./drafts {
-  Bit, Drawn, Key, Letter, Letters, Removal, commands_of, draft, exported, go_after, letters_of,
-  opened, opened_drawn, places_in, press, pressed, put, starts_with_mend, remove, run_following,
-  starts_edit, text_of,
+  Drawn, Letter, Letters, Removal, draft, exported, go_after, letters_of, opened, opened_drawn,
+  press, pressed, put, remove, starts_with_mend, text_of,
 }
 import ./notation { is_above_or_below }
 import ./passage { Passage }
+import ./trails { Bit, Key, commands_of, trails_of }
 
 // Joins บ้านทะเลดาว, which is followed by `rest`.
 fn hotel(rest: Str = "ตั้งอยู่ริมหาด") -> App {
@@ -416,7 +416,6 @@ fn names_in(source: Passage) -> List<Size?> {
   names
 }
 
-// `origins` says where each character was in `before`, or is none if it's been put in since.
 // `parted` collects the places that a split has landed on, since a split outranks a join.
 fn check_names(before: Passage, after: Passage, origins: [Size?], edit parted: Set<Size>) {
   (was, now) = (names_in(before), names_in(after))
@@ -445,22 +444,11 @@ test "no keys join letters of different names, or part what's left of one" (
   bits: List<Bit>,
   keys: List<Key>,
 ) {
-  var state = opened("ก^+มี+" + bits.first_items(10).map(bit => bit.notation).join(""))
-  var before = copy state.editor.passage, origins = places_in(before)
-  var parted = Set<Size>(), previous: Key? = none
-  var pasted_at: Size? = none
-  for key in keys.first_items(30) {
-    for command in commands_of(key) {
-      // What's being typed counts as already in the text once its edit has ended.
-      if starts_edit(edit state, before, previous, key, origins, edit pasted_at) {
-        (before, origins) = (copy state.editor.passage, places_in(state.editor.passage))
-        pasted_at = none
-        parted.clear()
-      }
-
-      previous = key
-      run_following(edit state, key, command, edit origins)
-      check_names(before, state.editor.passage, origins, edit parted)
+  state = opened("ก^+มี+" + bits.first_items(10).map(bit => bit.notation).join(""))
+  for trail in trails_of(state, keys.first_items(30)) {
+    var parted = Set<Size>()
+    for now in trail.snapshots {
+      check_names(trail.before, now.after, now.origins, edit parted)
     }
   }
 }

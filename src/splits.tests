@@ -1,12 +1,12 @@
 // Edits at and around splits, through the commands that the keys give.
 import ./app { App }
 import ./drafts {
-  Bit, Drawn, Key, Letter, Letters, Removal, commands_of, draft, exported, go_after, letters_of,
-  opened, opened_drawn, places_in, press, pressed, put, starts_with_mend, remove, run_following,
-  starts_edit, text_of,
+  Drawn, Letter, Letters, Removal, draft, exported, go_after, letters_of, opened, opened_drawn,
+  press, pressed, put, remove, starts_with_mend, text_of,
 }
 import ./notation { is_above_or_below }
 import ./passage { Passage }
+import ./trails { Bit, Key, trails_of }
 
 test "a name that's cut and pasted straight back has a split at each end again" {
   expect draft(pressed("หาด^|ป่+า+ต+อ+ง|ดี", "]]]]]XV")) == "หาด|ป่+า+ต+อ+ง|ดี"
@@ -233,20 +233,8 @@ test "no keys make a split, move one past a letter, or remove one beside a lette
 ) {
   rest =
     bits.first_items(8).map(((bit, is_split)) => bit.notation + if is_split { "|" } else { "" })
-  var state = opened("ก^|ง|" + rest.join(""))
-  var before = copy state.editor.passage, origins = places_in(before), previous: Key? = none
-  var pasted_at: Size? = none
-  for key in keys.first_items(30) {
-    for command in commands_of(key) {
-      // What's being typed counts as already in the text once its edit has ended.
-      if starts_edit(edit state, before, previous, key, origins, edit pasted_at) {
-        (before, origins) = (copy state.editor.passage, places_in(state.editor.passage))
-        pasted_at = none
-      }
-
-      previous = key
-      run_following(edit state, key, command, edit origins)
-      check_splits(before, state.editor.passage, origins)
-    }
+  state = opened("ก^|ง|" + rest.join(""))
+  for trail in trails_of(state, keys.first_items(30)) {
+    for now in trail.snapshots { check_splits(trail.before, now.after, now.origins) }
   }
 }
