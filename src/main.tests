@@ -5,22 +5,11 @@ import server/scenarios {
   HostProcess, becomes_true, main_host, power_loss, read_file, run_command, set_disk_fault,
   start_command, write_file,
 }
+import ./key
 import ./lists { sample_file }
 import ./notation { marked, page_notation, unmarked }
 
 const arguments = "draft.txt --words words.txt --export out.txt"
-const save = "\x13"
-const export = "\x05"
-const join = "\n"
-const split = "\x0b"
-const right = "\x1b[C"
-const word_right = "\x1b[1;5C"
-const select_right = "\x1b[1;2C"
-const select_word_right = "\x1b[1;6C"
-const name = "\x0e"
-const drop = "\x04"
-const undo = "\x1a"
-const quit = "\x11"
 
 fn screen(process: HostProcess) -> Text {
   var pane = tui.Pane.new(80, 24, 0)
@@ -40,7 +29,7 @@ test "a draft is shown until Ctrl-Q" with scenarios {
     write_file("words.txt", "ห้อง\nพัก\n")
     process = start_command(arguments, has_terminal: true)
     press(process, "", "ห้อง·พัก")
-    process.type_text(quit)
+    process.type_text(key.quit)
     expect process.wait_for_exit(5s) == 0
   })
 }
@@ -82,27 +71,27 @@ fn expect_quit(process: HostProcess, keys: Str) {
 test "a corrected name is saved, exported, and found in the next draft" with scenarios {
   scenarios.run(main, autostart: false, () => {
     first = start_on("หาดป่าตอง")
-    press(first, word_right + word_right + join, "(unsaved)")
-    press(first, export, "Exported to out.txt")
-    press(first, save, "Saved.")
-    expect_quit(first, quit)
+    press(first, key.word_right + key.word_right + key.join, "(unsaved)")
+    press(first, key.export, "Exported to out.txt")
+    press(first, key.save, "Saved.")
+    expect_quit(first, key.quit)
     expect read_file("draft.txt") == marked("หาดป่+า+ต+อ+ง")
     expect read_file("words.txt") == list + "ป่าตอง\tname\n"
     expect read_file("out.txt") == marked("หาด|ป่าตอง")
 
     second = start_editor("new.txt --words words.txt --export out.txt")
     press(second, "ป่าตองหาด", "ป่าตอง·หาด")
-    expect_quit(second, quit + "\r")
+    expect_quit(second, key.quit + "\r")
     expect read_file("new.txt") == "ป่าตองหาด"
   })
 }
 
 test "a split is still there when the draft is opened again" with scenarios {
   scenarios.run(main, autostart: false, () => {
-    expect_quit(start_on("หาดป่า"), word_right + split + save + quit)
+    expect_quit(start_on("หาดป่า"), key.word_right + key.split + key.save + key.quit)
     again = start_editor(arguments)
     press(again, "", "หาด|ป่า")
-    expect_quit(again, quit)
+    expect_quit(again, key.quit)
   })
 }
 
@@ -110,24 +99,37 @@ test "an edited name is exported the same once it's opened again, and isn't lear
     with scenarios {
   scenarios.run(main, autostart: false, () => {
     first = start_on(marked("หาดป่+า+ต+อ+งหาด"))
-    expect_quit(first, word_right + right + right + "หาด" + word_right + "\x7f" + save + quit)
+    expect_quit(
+      first,
+      key.word_right
+        + key.right
+        + key.right
+        + "หาด"
+        + key.word_right
+        + key.backspace
+        + key.save
+        + key.quit,
+    )
     expect read_file("draft.txt") == marked("หาดป่+า+ห+า+ด+ต+อหาด")
 
-    expect_quit(start_editor(arguments), export + quit)
+    expect_quit(start_editor(arguments), key.export + key.quit)
     expect read_file("out.txt") == marked("หาด|ป่าหาดตอ|หาด") and read_file("words.txt") == list
   })
 }
 
 test "a name that's undone after a save leaves the list at the next one" with scenarios {
   scenarios.run(main, autostart: false, () => {
-    expect_quit(start_on("ป่าตอง"), word_right + join + save + undo + save + quit)
+    expect_quit(
+      start_on("ป่าตอง"),
+      key.word_right + key.join + key.save + key.undo + key.save + key.quit,
+    )
     expect read_file("words.txt") == list and read_file("draft.txt") == "ป่าตอง"
   })
 }
 
 test "a draft from Windows keeps its line endings" with scenarios {
   scenarios.run(main, autostart: false, () => {
-    expect_quit(start_on("\u{feff}หาด\r\n"), "a\r" + save + quit)
+    expect_quit(start_on("\u{feff}หาด\r\n"), "a\r" + key.save + key.quit)
     expect read_file("draft.txt") == "a\r\nหาด\r\n"
   })
 }
@@ -135,8 +137,8 @@ test "a draft from Windows keeps its line endings" with scenarios {
 test "a U+FEFF that's pasted at the start of the text is there when it's opened again"
     with scenarios {
   scenarios.run(main, autostart: false, () => {
-    expect_quit(start_on("หาด"), "\x1b[200~\u{feff}\x1b[201~" + save + quit)
-    expect_quit(start_editor(arguments), export + quit)
+    expect_quit(start_on("หาด"), key.pasted("\u{feff}") + key.save + key.quit)
+    expect_quit(start_editor(arguments), key.export + key.quit)
     expect read_file("out.txt") == "\u{feff}หาด"
   })
 }
@@ -144,9 +146,9 @@ test "a U+FEFF that's pasted at the start of the text is there when it's opened 
 test "quitting asks about unsaved work" with scenarios {
   scenarios.run(main, autostart: false, () => {
     process = start_on("หาด")
-    press(process, "a" + quit, "Save your changes first?")
-    press(process, "\x03b", "ab·หาด")
-    expect_quit(process, quit + right + "\r")
+    press(process, "a" + key.quit, "Save your changes first?")
+    press(process, key.ctrl_c + "b", "ab·หาด")
+    expect_quit(process, key.quit + key.right + "\r")
     expect read_file("draft.txt") == "หาด"
   })
 }
@@ -155,11 +157,11 @@ test "if a save fails, the editor says so and stays open" with scenarios {
   scenarios.run(main, autostart: false, () => {
     process = start_on("หาด")
     set_disk_fault(:full)
-    press(process, "a" + quit + "\r", "Not saved")
-    press(process, export, "Not exported")
+    press(process, "a" + key.quit + "\r", "Not saved")
+    press(process, key.export, "Not exported")
     expect read_file("draft.txt") == "หาด"
     set_disk_fault(:ok)
-    expect_quit(process, quit + "\r")
+    expect_quit(process, key.quit + "\r")
     expect read_file("draft.txt") == "aหาด"
   })
 }
@@ -168,10 +170,10 @@ test "a failing disk or a power cut during a save leaves each file old or new, a
     with scenarios {
   scenarios.run(main, autostart: false, () => {
     process = start_on("ป่าตอง")
-    press(process, word_right + join, "Joined.")
+    press(process, key.word_right + key.join, "Joined.")
     var exit_code: Int? = none
     simulate(() => {
-      process.type_text(quit + "\r")
+      process.type_text(key.quit + "\r")
       exit_code = process.wait_for_exit(30s)
     })
 
@@ -188,10 +190,10 @@ test "a draft that another program changed is only overwritten on request" with 
   scenarios.run(main, autostart: false, () => {
     process = start_on("หาด")
     write_file("draft.txt", "theirs")
-    press(process, "a" + save, "Another program has changed")
+    press(process, "a" + key.save, "Another program has changed")
     press(process, "\rb", "ab·หาด")
     expect read_file("draft.txt") == "theirs"
-    expect_quit(process, save + right + "\r" + quit)
+    expect_quit(process, key.save + key.right + "\r" + key.quit)
     expect read_file("draft.txt") == "abหาด"
   })
 }
@@ -200,7 +202,10 @@ test "two editors that save at once both add to the list" with scenarios {
   scenarios.run(main, autostart: false, () => {
     write_file("other.txt", "หาดป่า")
     editors = [start_on("ป่าตอง"), start_editor("other.txt --words words.txt --export out.txt")]
-    for process in editors { process.type_text(word_right + join + save + quit) }
+    for process in editors {
+      process.type_text(key.word_right + key.join + key.save + key.quit)
+    }
+
     for process in editors { expect process.wait_for_exit(5s) == 0 }
     saved = read_file("words.txt")
     expect saved == list + "ป่าตอง\tname\nหาดป่า\tname\n"
@@ -219,9 +224,9 @@ test "the export never replaces the draft or the list" with scenarios {
       file_details.make_symlink("a.txt", "out.txt") catch e { panic("{e}") }
     })
 
-    press(process, "หาดป่า" + save + export, "Not exported")
+    press(process, "หาดป่า" + key.save + key.export, "Not exported")
     expect read_file("a.txt") == "หาดป่า"
-    expect_quit(process, quit)
+    expect_quit(process, key.quit)
   })
 }
 
@@ -244,7 +249,7 @@ test "unsaved work is rescued if the terminal closes or the editor is stopped" w
   scenarios.run(main, autostart: false, () => {
     write_file("rescued-draft-1.txt", "earlier")
     process = start_on("ป่าตอง")
-    press(process, word_right + join, "Joined.")
+    press(process, key.word_right + key.join, "Joined.")
     process.signal(each(:hup, :term))
     expect process.wait_for_exit(10s) is not none
     expect read_file("rescued-draft-2.txt") == marked("ป่+า+ต+อ+ง")
@@ -270,10 +275,10 @@ test "the page is never the draft, the list or the export" with scenarios {
     })
 
     expect read_file("out.txt") is none
-    press(process, export, "The page wasn't written, but the export was")
+    press(process, key.export, "The page wasn't written, but the export was")
     expect read_file("draft.txt") == "หาด" and read_file("words.txt") == list
     expect read_file("out.txt") == "หาด"
-    expect_quit(process, quit)
+    expect_quit(process, key.quit)
   })
 }
 
@@ -282,25 +287,25 @@ test "if the page or the export can't be written, the other still is" with scena
     write_file("draft.txt", "หาด")
     write_file("folder/kept.txt", "")
     first = start_editor("{arguments} --page folder")
-    press(first, export, "The page wasn't written, but the export was")
-    expect_quit(first, quit)
+    press(first, key.export, "The page wasn't written, but the export was")
+    expect_quit(first, key.quit)
     expect read_file("out.txt") == "หาด"
 
     second = start_editor("draft.txt --words words.txt --export folder --page page.html")
-    press(second, export, "The export wasn't written, but the page was")
+    press(second, key.export, "The export wasn't written, but the page was")
     expect read_file("page.html") == `<p lang="th">หาด</p>`
     set_disk_fault(:full)
-    press(second, export, "Neither the export nor the page was written")
-    expect_quit(second, quit)
+    press(second, key.export, "Neither the export nor the page was written")
+    expect_quit(second, key.quit)
   })
 }
 
 test "Ctrl-E writes the page too, which is empty for an empty draft" with scenarios {
   scenarios.run(main, autostart: false, () => {
     process = start_editor(with_page)
-    press(process, export, "Exported to out.txt and page.html.")
+    press(process, key.export, "Exported to out.txt and page.html.")
     expect read_file("page.html") == "" and read_file("out.txt") == ""
-    expect_quit(process, quit)
+    expect_quit(process, key.quit)
   })
 }
 
@@ -315,11 +320,11 @@ fn start_with_names(draft: Str, names: [Text] = []) -> HostProcess {
 // Types the keys, saves, and returns the page, which has to be the same in another editor that then
 // opens the draft.
 fn page_after(process: HostProcess, keys: Str) -> Text {
-  press(process, keys + save, "Saved.")
-  press(process, export, "Exported")
+  press(process, keys + key.save, "Saved.")
+  press(process, key.export, "Exported")
   page = read_file("page.html") else panic("there's no page")
   write_file("page.html", "stale")
-  expect_quit(start_editor(with_page), export + quit)
+  expect_quit(start_editor(with_page), key.export + key.quit)
   expect read_file("page.html") == page
   page_notation(page)
 }
@@ -330,7 +335,7 @@ test "a name with a space is learned once, kept whole in each paragraph, and und
     second = "\nชมอนันตรา  ริเวอร์ไซด์, กรุงเทพ"
     draft = "พักที่อนันตรา ริเวอร์ไซด์ริมแม่น้ำ" + second
     process = start_with_names(draft)
-    _ = page_after(process, right.repeat(3) + select_right.repeat(15) + name)
+    _ = page_after(process, key.right.repeat(3) + key.select_right.repeat(15) + key.name)
     expect read_file("page.html") == """
       <p lang="th">พัก<wbr>ที่<wbr><span style="white-space:nowrap">อนันตรา ริเวอร์ไซด์</span><wbr>ริม<wbr>แม่น้ำ</p>
       <p lang="th">ชม<wbr><span style="white-space:nowrap">อนันตรา  ริเวอร์ไซด์</span>, กรุงเทพ</p>
@@ -340,7 +345,7 @@ test "a name with a space is learned once, kept whole in each paragraph, and und
     expect read_file("out.txt")
       == marked("พัก|ที่|อนันตรา ริเวอร์ไซด์|ริม|แม่น้ำ\nชม|อนันตรา  ริเวอร์ไซด์, กรุงเทพ")
 
-    expect_quit(process, undo + save + quit)
+    expect_quit(process, key.undo + key.save + key.quit)
     expect read_file("draft.txt") == draft and read_file("words.txt") == sample_file()
   })
 }
@@ -349,17 +354,17 @@ test "a name needs no Thai, and isn't found in a longer word or across a line br
     with scenarios {
   scenarios.run(main, autostart: false, () => {
     first = start_with_names("พักที่Sri Panwa & Spa <3")
-    expect page_after(first, right.repeat(3) + select_right.repeat(10) + name)
+    expect page_after(first, key.right.repeat(3) + key.select_right.repeat(10) + key.name)
       == `[พัก|ที่|{Sri Panwa} &amp; Spa &lt;3]`
     expect read_file("words.txt") == sample_file(["Sri Panwa"])
-    expect_quit(first, quit)
+    expect_quit(first, key.quit)
 
     draft = "Sri\nPanwa\nSri Panwan"
     second = start_with_names(draft, ["Sri Panwa"])
-    press(second, select_right.repeat(9) + name, "A name can't have a line break in it.")
+    press(second, key.select_right.repeat(9) + key.name, "A name can't have a line break in it.")
     expect page_after(second, "") == "[Sri]\n[Panwa]\n[Sri Panwan]"
     expect read_file("draft.txt") == draft and read_file("words.txt") == sample_file(["Sri Panwa"])
-    expect_quit(second, quit)
+    expect_quit(second, key.quit)
   })
 }
 
@@ -371,42 +376,43 @@ test "two names that overlap share a span until one is split or dropped" with sc
     expect page_after(process, "") == `[ที่|{บ้านทะเล หัวหิน รีสอร์ท}|มี|สปา]`
 
     is_split = each(true, false)
-    keys = if is_split { right.repeat(4) + split } else { right.repeat(11) + drop }
+    keys = if is_split { key.right.repeat(4) + key.split } else { key.right.repeat(11) + key.drop }
     expect page_after(process, keys) == `[ที่|บ้าน|ทะเล {หัวหิน รีสอร์ท}|มี|สปา]`
     expect read_file("words.txt") == sample_file(overlapping[if is_split { 0 } else { 1 }..])
-    expect_quit(process, quit)
+    expect_quit(process, key.quit)
   })
 }
 
 test "a part of a name is a word by itself, with no span, and can't be dropped" with scenarios {
   scenarios.run(main, autostart: false, () => {
     process = start_with_names("ไปหัวหิน", overlapping)
-    press(process, word_right + right + drop, "part of the name บ้านทะเล หัวหิน.")
+    press(process, key.word_right + key.right + key.drop, "part of the name บ้านทะเล หัวหิน.")
     expect page_after(process, "") == "[ไป|หัวหิน]"
       and read_file("words.txt") == sample_file(overlapping)
-    expect_quit(process, quit)
+    expect_quit(process, key.quit)
   })
 }
 
 test "two joins in the sample make one name, which has a span in both paragraphs" with scenarios {
   scenarios.run(main, autostart: false, () => {
     process = start_with_names(sample_draft.utf8_lossy())
-    page = page_after(process, word_right + word_right + join + word_right + join)
+    page =
+      page_after(process, key.word_right + key.word_right + key.join + key.word_right + key.join)
     expect page.starts_with(`[โรงแรม|{บ้านทะเลดาว}|ตั้ง|อยู่`)
     expect page.contains("]\n\n" + `[แขก|ของ|{บ้านทะเลดาว}|สามารถ`)
     expect read_file("words.txt") == sample_file(["บ้านทะเลดาว"])
-    expect_quit(process, quit)
+    expect_quit(process, key.quit)
   })
 }
 
 test "a plain word gains a name's line, and Ctrl-D drops that before the word's" with scenarios {
   scenarios.run(main, autostart: false, () => {
     process = start_with_names("ไปภูเก็ต ชมภูเก็ต")
-    expect page_after(process, word_right + right + name) == `[ไป|{ภูเก็ต} ชม|{ภูเก็ต}]`
+    expect page_after(process, key.word_right + key.right + key.name) == `[ไป|{ภูเก็ต} ชม|{ภูเก็ต}]`
     expect read_file("words.txt") == sample_file(["ภูเก็ต"])
-    expect page_after(process, drop) == `[ไป|{ภูเก็ต} ชม|ภูเก็ต]`
+    expect page_after(process, key.drop) == `[ไป|{ภูเก็ต} ชม|ภูเก็ต]`
     expect read_file("words.txt") == sample_file()
-    expect_quit(process, drop + save + quit)
+    expect_quit(process, key.drop + key.save + key.quit)
     expect read_file("words.txt") == sample_file().replace("\nภูเก็ต\n", "\n")
   })
 }
@@ -416,7 +422,7 @@ test "a joined word has a span without being a name, and CR LF stays outside the
   scenarios.run(main, autostart: false, () => {
     process = start_with_names("นั่งต+า+ก+แ+ด+ด\r\n\r\nริมหาด")
     expect page_after(process, "") == `[นั่ง|{ตากแดด}]` + "\r\n\r\n[ริม|หาด]"
-    expect_quit(process, quit)
+    expect_quit(process, key.quit)
   })
 }
 
@@ -427,7 +433,7 @@ test "a pair has a span on the page, and changes no other file" with scenarios {
     expect page_after(process, "") == `[ราคา|เริ่มต้น {4,500 บาท}|ต่อ|คืน]`
     expect read_file("out.txt") == marked("ราคา|เริ่มต้น 4,500 บาท|ต่อ|คืน")
     expect read_file("draft.txt") == draft and read_file("words.txt") == sample_file()
-    expect_quit(process, quit)
+    expect_quit(process, key.quit)
   })
 }
 
@@ -454,14 +460,14 @@ test "prices, sizes, times and ๆ get their spans, and other numbers get none" 
   scenarios.run(main, autostart: false, () => {
     process = start_with_names(cases.map(((draft, _)) => draft).join("\n"))
     expect page_after(process, "") == cases.map(((_, page)) => "[{page}]").join("\n")
-    expect_quit(process, quit)
+    expect_quit(process, key.quit)
   })
 }
 
 test "a name with a space is rescued" with scenarios {
   scenarios.run(main, autostart: false, () => {
     process = start_with_names("Sri Panwa")
-    press(process, select_word_right + select_word_right + name, "Added Sri Panwa")
+    press(process, key.select_word_right + key.select_word_right + key.name, "Added Sri Panwa")
     process.signal(:hup)
     expect process.wait_for_exit(10s) is not none
     expect read_file("words.txt") == sample_file(["Sri Panwa"])
@@ -470,8 +476,8 @@ test "a name with a space is rescued" with scenarios {
 
 // Types the keys, exports and saves, and returns the export.
 fn export_after(process: HostProcess, keys: Str) -> Text {
-  press(process, keys + export, "Exported")
-  expect_quit(process, save + quit)
+  press(process, keys + key.export, "Exported")
+  expect_quit(process, key.save + key.quit)
   unmarked(read_file("out.txt") else panic("there's no export"))
 }
 
@@ -495,52 +501,50 @@ test "a name wins over a reading with as many words, but not over one with fewer
     write_file("words.txt", sample_file() + "ที่ดิน\nแดง\n{added}")
     process = start_editor(with_page)
     expect page_after(process, "") == page
-    expect_quit(process, quit)
+    expect_quit(process, key.quit)
   })
 }
 
 test "splitting off a wrong join brings back a name that starts with Latin letters" with scenarios {
   scenarios.run(main, autostart: false, () => {
     process = start_with_names("Theทะเลดาวตั้งอยู่\nแขกของTheทะเลดาว")
-    page = page_after(process, (word_right + join).repeat(3) + split)
+    page = page_after(process, (key.word_right + key.join).repeat(3) + key.split)
     expect read_file("words.txt") == sample_file(["Theทะเลดาว"])
     expect page.ends_with(`[แขก|ของ|{Theทะเลดาว}]`)
-    expect_quit(process, quit)
+    expect_quit(process, key.quit)
   })
 }
-
-const pasted_join = "\x1b[200~\u{2060}\x1b[201~"
 
 test "a join between a number or Latin letters and Thai doesn't cut the Thai" with scenarios {
   (draft, steps, divided) =
     each(("ราคา 10บาทต่อคืน", 7, "ราคา 10บาท|ต่อ|คืน"), ("Spaริมทะเล", 3, "Spaริม|ทะเล"))
   scenarios.run(main, autostart: false, () => {
-    expect export_after(start_with_names(draft), right.repeat(steps) + pasted_join) == divided
+    expect export_after(start_with_names(draft), key.right.repeat(steps) + key.pasted("\u{2060}"))
+      == divided
   })
 }
-
-const word_left = "\x1b[1;5D"
-const text_start = "\x1b[1;5H"
-const select_word = "\x17"
-const release = "\x12"
 
 test "a hashtag that's been joined is a word for moves, Ctrl-W and Ctrl-R" with scenarios {
   scenarios.run(main, autostart: false, () => {
     draft = "ดู #โรงแรมป่าตอง ทุกวัน"
     process = start_with_names(draft)
-    press(process, right.repeat(2) + select_word_right.repeat(3) + name, "can't hold it")
+    press(
+      process,
+      key.right.repeat(2) + key.select_word_right.repeat(3) + key.name,
+      "can't hold it",
+    )
 
     // What's typed shows where the caret or the selection was.
     for (keys, shown) in [
-      (word_right.repeat(2), "ดู #โรงแรมป่าตอง|x ทุก"),
-      (word_right.repeat(2) + word_left, "ดู x|#โรงแรมป่าตอง ทุก"),
-      (right.repeat(5) + select_word, "ดู x ทุก"),
+      (key.word_right.repeat(2), "ดู #โรงแรมป่าตอง|x ทุก"),
+      (key.word_right.repeat(2) + key.word_left, "ดู x|#โรงแรมป่าตอง ทุก"),
+      (key.right.repeat(5) + key.select_word, "ดู x ทุก"),
     ] {
-      press(process, text_start + keys + "x", shown)
-      process.type_text(undo)
+      press(process, key.text_start + keys + "x", shown)
+      process.type_text(key.undo)
     }
 
-    expect_quit(process, text_start + right.repeat(5) + release + save + quit)
+    expect_quit(process, key.text_start + key.right.repeat(5) + key.release + key.save + key.quit)
     expect read_file("draft.txt") == draft
   })
 }
@@ -548,6 +552,6 @@ test "a hashtag that's been joined is a word for moves, Ctrl-W and Ctrl-R" with 
 test "Ctrl-W selects a joined Latin word that starts with a sign" with scenarios {
   scenarios.run(main, autostart: false, () => {
     process = start_with_names("ดู @+E+a+s+e ทุกวัน")
-    expect export_after(process, right.repeat(4) + select_word + "x") == "ดู x ทุก|วัน"
+    expect export_after(process, key.right.repeat(4) + key.select_word + "x") == "ดู x ทุก|วัน"
   })
 }
