@@ -1,8 +1,11 @@
 #!/usr/bin/env python3
 """Edits large drafts with a large word list in the built program, and checks the files it writes."""
-import fcntl, os, pty, random, re, select, struct, subprocess, termios, time
+import random, re, time
 
-BREAK, JOIN = "\u200b", "\u2060"
+from terminal import BREAK, JOIN, LEAVES_SCREEN, Editor
+from terminal import END, LEFT, SELECT_ALL, SELECT_TO_START, TEXT_END, UP
+from terminal import DROP, EXPORT, NAME, QUIT, SAVE, UNDO
+
 rng = random.Random(1)
 
 
@@ -27,59 +30,39 @@ def paragraph(word_count):
     return "".join(word() for _ in range(word_count))
 
 
-def read(path):
-    with open(path, encoding="utf-8") as file:
-        return file.read()
-
-
 def edit(title, text):
-    for path, contents in [("draft.txt", text), ("words.txt", word_list)]:
-        with open(path, "w", encoding="utf-8") as file:
-            file.write(contents)
-
-    terminal, child_end = pty.openpty()
-    fcntl.ioctl(terminal, termios.TIOCSWINSZ, struct.pack("HHHH", 24, 80, 0, 0))
-    command = [os.environ["PROGRAM"], "draft.txt", "--words", "words.txt", "--export", "out.txt"]
-    command += ["--page", "page.html"]
-    child = subprocess.Popen(command, stdin=child_end, stdout=child_end, start_new_session=True)
-
     def press(what, keys, expected):
-        started, output = time.monotonic(), b""
-        os.write(terminal, keys.encode())
-        while expected.encode() not in output:
-            assert select.select([terminal], [], [], 60)[0], f"{what}: it didn't show {expected}"
-            output += os.read(terminal, 65536)
+        started = time.monotonic()
+        editor.press(keys, expected)
         print(f"{title}: {what} took {time.monotonic() - started:.3f} s")
 
-    try:
+    with Editor(text, word_list, ["--page", "page.html"]) as editor:
         press("opening", "", "quit")
         press("a key", "ฮ", "ฮ")
         press("a new line", "ฬ\r", "ฬ")
-        press("a correction", "\x1b[A\x0e", "Added ฮฬ")
-        press("going to the end", "\x1b[1;5F ฆ", "ฆ")
-        press("a name at the end", "\u2060ฌ", "ฌ")
-        press("a key inside that name", "\x1b[Dฐ", "ฐ")
-        press("replacing everything", "\x01ฒ", "ฒ")
+        press("a correction", UP + NAME, "Added ฮฬ")
+        press("going to the end", TEXT_END + " ฆ", "ฆ")
+        press("a name at the end", JOIN + "ฌ", "ฌ")
+        press("a key inside that name", LEFT + "ฐ", "ฐ")
+        press("replacing everything", SELECT_ALL + "ฒ", "ฒ")
         press("a key after that", "ฎ", "ฎ")
         press("a space and a key in that edit", " ฑ", "ฑ")
-        press("undoing it", "\x1a\x1a", "ฐ")
-        press("exporting", "\x05", "Exported")
-        press("saving", "\x13", "Saved.")
-        press("naming the last paragraph", "\x1b[F\x1b[1;2H\x0e", "Marked")
-        press("dropping that name", "\x04", "Removed")
-        press("undoing both and quitting", "\x1a\x1a\x11", "\x1b[?1049l")
-        assert child.wait(60) == 0
-    finally:
-        child.kill()
+        press("undoing it", UNDO * 2, "ฐ")
+        press("exporting", EXPORT, "Exported")
+        press("saving", SAVE, "Saved.")
+        press("naming the last paragraph", END + SELECT_TO_START + NAME, "Marked")
+        press("dropping that name", DROP, "Removed")
+        press("undoing both and quitting", UNDO * 2 + QUIT, LEAVES_SCREEN)
+        assert editor.child.wait(60) == 0
 
-    typed, exported = f"ฮฬ\n{text} ฆฐฌ", read("out.txt")
+    typed, exported = f"ฮฬ\n{text} ฆฐฌ", editor.read("out.txt")
     assert exported.replace(BREAK, "") == typed
     assert exported.count(BREAK) > len(text) // 20
     assert not any(BREAK + mark in exported for mark in "\u0e31\u0e33\u0e35\u0e39\u0e48\u0e49")
-    assert read("draft.txt") == f"{BREAK}ฮ{JOIN}ฬ{BREAK}\n{text} ฆ{JOIN}ฐ{JOIN}ฌ"
-    assert read("words.txt") == word_list + "ฮฬ\tname\n"
+    assert editor.read("draft.txt") == f"{BREAK}ฮ{JOIN}ฬ{BREAK}\n{text} ฆ{JOIN}ฐ{JOIN}ฌ"
+    assert editor.read("words.txt") == word_list + "ฮฬ\tname\n"
 
-    page = read("page.html")
+    page = editor.read("page.html")
     assert re.sub("<[^>]*>", "", page.replace("<wbr>", BREAK)) == exported
     assert len(re.findall(SPAN + "Hotel[0-9]+ [^<]+</span>", page)) == text.count("Hotel")
     assert len(re.findall(SPAN + "฿[0-9,]+ [^<]+</span>", page)) == text.count("฿")
