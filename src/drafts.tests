@@ -68,6 +68,26 @@ pub fn exported(state: App) -> Text {
   unmarked(export.text(source, words))
 }
 
+// Joins บ้านทะเลดาว, which is followed by `rest`.
+pub fn hotel(rest: Str = "ตั้งอยู่ริมหาด") -> App {
+  var state = opened("โรงแรมบ้านทะเลดาว{rest}")
+  for start in ["โรงแรมบ้าน", "โรงแรมบ้านทะเล"] {
+    go_after(edit state, start)
+    press(edit state, "J")
+  }
+
+  state
+}
+
+// Presses the keys after `start` in that draft. They mustn't teach the list anything.
+pub fn hotel_after(start: Str, keys: Str) -> App {
+  var state = hotel()
+  go_after(edit state, start)
+  press(edit state, keys)
+  expect state.editor.added_words == hotel().editor.added_words
+  state
+}
+
 // A draft is drawn as a list of letters, so a test knows where each letter starts without asking
 // the editor.
 pub table Letter | text: Str | is_space: Bool {

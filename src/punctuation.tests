@@ -69,7 +69,7 @@ test "a split inside ฯลฯ stands, and teaches the list nothing" {
   }
 }
 
-// Which word each of these belongs with, from the ticket and NOTES.md.
+// Which word each of these belongs with, as README.md and NOTES.md give it.
 type Side = previous | next | either_way | neither
 
 table Sign       | text: Str | side: Side {

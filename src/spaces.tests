@@ -1,9 +1,11 @@
-// Spaces and line breaks that are typed in place of deleted text.
-import ./app { App }
+// Spaces and line breaks that are typed in place of deleted text, or taken straight back.
+import ./app { App, Command }
 import ./drafts {
-  Drawn, Letter, Removal, draft, exported, is_space, letters_of, opened_drawn, press, pressed, put,
-  remove, text_of,
+  Drawn, Letter, Removal, draft, exported, hotel, hotel_after, is_space, letters_of, opened,
+  opened_drawn, press, pressed, put, remove, text_of,
 }
+import ./notation { is_above_or_below }
+import ./trails { Bit, Key, commands_of }
 
 test "a name that's deleted back across a space and typed again is as it was" {
   notation = "พักที่ |ศ+รี+พั+น^+ว+า|ภูเก็ต"
@@ -53,6 +55,58 @@ test "a save doesn't end the typing again, and undo still goes back a phrase at 
     press(edit state, "Z")
     expect draft(state) == earlier
   }
+}
+
+test "spaces that are typed in a name and taken straight back leave it whole" {
+  for (spaces, keys) in [(" ", "<"), ("\n", "<"), ("  ", "<<"), (" \n", "< <<")] {
+    var state = hotel_after("โรงแรมบ้านทะเล", "")
+    put(edit state, spaces, is_pasted: each(false, true))
+    press(edit state, keys)
+    expect draft(state) == draft(hotel())
+    expect exported(state) == "โรงแรม|บ้านทะเลดาว|ตั้ง|อยู่|ริม|หาด"
+  }
+}
+
+test "Enter is taken back whole in a draft that has CR LF" {
+  var state = App { ..hotel_after("โรงแรมบ้านทะเล", ""), line_ending: "\r\n" }
+  for command in [Command.new_line, :delete_backward] { state.run(command) }
+  expect draft(state) == draft(hotel())
+}
+
+test "after anything else between a space and its Backspace, the two parts stay apart" {
+  for keys in [" ←→<", " ก<<", "  <ก<<"] {
+    expect exported(pressed("โรงแรมบ้+า+น+ท+ะ+เ+ล^+ด+า+ว", keys)) == "โรงแรม|บ้านทะเล|ดาว"
+  }
+
+  for command in [
+    Command.save,
+    :toggle_dividers,
+    :copy_selection,
+    :paste,
+    :redo,
+    :correct(:split),
+  ] {
+    var state = pressed("โรงแรมบ้+า+น+ท+ะ+เ+ล^+ด+า+ว", " ")
+    state.run(command)
+    press(edit state, "<")
+    expect exported(state) == "โรงแรม|บ้านทะเล|ดาว"
+  }
+}
+
+test "a stray space doesn't stop deleted letters from being typed again" {
+  expect draft(hotel_after("โรงแรมบ้านทะเลดาว", each("<<< <ดาว", "<<<ด <าว"))) == draft(hotel())
+}
+
+test "a second stray space doesn't end the edit, though the first was typed again" {
+  for (notation, keys) in [("ด+า+ง| ^ดี", "<<ว"), ("มี^|\n\u{e48}", ">")] {
+    expect draft(pressed(notation, keys + each(" \n<<", "\n <<"))) == draft(pressed(notation, keys))
+  }
+}
+
+test "a stray space doesn't end the edit of a letter that's typed again with more beside it" {
+  expect draft(pressed("ก^|ง", "<กง <<<")) == "|ง"
+  expect draft(pressed("ก ^|ง", ">มง <<<")) == "ก |"
+  expect draft(pressed("ก\n^|\u{e48}", "b <<<")) == "ก\n|"
 }
 
 // What's typed is often like what was deleted.
@@ -136,5 +190,30 @@ test "one more space moves no split, and ends the edit unless it's taken straigh
       press(edit state, text_of(letters[from..to]))
       expect draft(state) == draft(moved)
     }
+  }
+}
+
+test "after any keys, spaces that are taken straight back change no split or join" (
+  bits: List<Bit>,
+  keys: List<Key>,
+  spaces: List<(Bool, Bool)>,
+) {
+  var state = opened("ก^+มี+" + bits.first_items(10).map(bit => bit.notation).join(""))
+  for key in keys.first_items(15) {
+    for command in commands_of(key) { state.run(command) }
+
+    // A space would take on a stray mark, and Backspace would then take that off.
+    (source, end) = (state.editor.passage, state.editor.selection().1)
+    if source.chars.get(end) is some(next) and is_above_or_below(next) { continue }
+
+    var expected = copy state, strayed = copy state
+    if state.editor.has_selection() { press(edit expected, "<") }
+    added = [(false, false)] + spaces.first_items(3)
+    for (is_enter, is_pasted) in reverse added {
+      put(edit strayed, if is_enter { "\n" } else { " " }, is_pasted)
+    }
+
+    press(edit strayed, "<".repeat(added.size))
+    expect draft(strayed) == draft(expected)
   }
 }

@@ -26,12 +26,6 @@ test "a split doesn't move past a stray mark that a deletion brings up to it" {
   expect draft(pressed("ก^|ง|\n\u{e48}ก", ">>><")) == "ก|"
 }
 
-test "a stray space doesn't end the edit of a letter that's typed again with more beside it" {
-  expect draft(pressed("ก^|ง", "<กง <<<")) == "|ง"
-  expect draft(pressed("ก ^|ง", ">มง <<<")) == "ก |"
-  expect draft(pressed("ก\n^|\u{e48}", "b <<<")) == "ก\n|"
-}
-
 test "a join that comes with pasted text stands over a split in the text that it replaces" {
   var state = opened("ป่า|ตอง")
   state.run(:select_all)
@@ -92,7 +86,8 @@ test "new text, or none, in place of any stretch leaves each split on its side" 
     for to in from..=letters.size {
       added = typed.filter(letter => not letters[from..to].has(letter))
 
-      // A typed space ends the edit, and with nothing to put, a selection isn't deleted.
+      // One typed space more than were deleted would end the edit part way through, and
+      // spaces.tests has those. With nothing to put, a selection isn't deleted.
       if not is_pasted and added.any(letter => letter.is_space) and added.size > 1 { continue }
       if added.is_empty() and how is :select { continue }
 
@@ -145,7 +140,7 @@ test "a split in replaced text comes back just with its next two letters, or wit
   how: Removal,
   is_pasted: Bool,
 ) {
-  // A typed space would end the edit.
+  // Spaces are left to spaces.tests, since one more than were deleted ends the edit.
   letters = letters_of(drawn).filter(letter => not letter.is_space)
   added = letters.first_items(counts.0)
     + typed.filter(letter => not letter.is_space).first_items(counts.1)

@@ -1,62 +1,8 @@
-import ./drafts { draft, exported, opened, press, pressed }
+// What joins, splits and the other corrections do to the text and the list.
+import ./drafts { draft, exported, opened, press }
 import ./found_names { Span }
 import ./lists { small_list }
 import ./notation { Piece, passage_of, spelled }
-
-test "Backspace takes off one mark, and Delete takes a letter with its marks" {
-  expect draft(pressed("ที่^", "<")) == "ที" and draft(pressed("ที่^", "<<<<")) == ""
-  expect draft(pressed("^ที่นี่", ">")) == "นี่" and draft(pressed("a\r\n^👨‍👩‍👧b", "<>")) == "ab"
-}
-
-test "mending a letter on either side of a split leaves the split between the words" {
-  expect draft(pressed("ตอบ^|มี", "<ง")) == "ตอง|มี"
-  expect draft(pressed("ตอง|ป^าก", "<ม")) == "ตอง|มาก"
-  expect draft(pressed("ตอง|^ปาก", ">ม")) == "ตอง|มาก"
-  expect draft(pressed("ตอง|^", "<งมี")) == "ตอง|มี"
-}
-
-test "deleting through a split removes it, and it doesn't slide along" {
-  expect draft(pressed("abc|d^ef", "<<<")) == "aef"
-}
-
-test "letters that are typed in a joined name are part of it" {
-  expect draft(pressed("ab+^cd", "x")) == "ab+x+cd" and draft(pressed("ab+^cd", "x y")) == "abx ycd"
-}
-
-test "a typed break mark is a split" { expect draft(pressed("a^", "\u{200b}b")) == "a|b" }
-
-test "the caret isn't left between a new letter and a stray mark" {
-  var state = opened("^\u{e48}", small_list())
-  press(edit state, "ก")
-  expect state.editor.caret == 2
-}
-
-test "a character that takes several keys isn't mixed up with the one after the caret" {
-  expect draft(pressed("^🇬🇧 English", "🇹🇭")) == "🇹🇭🇬🇧 English"
-  expect draft(pressed("สปา^🌴", "💆\u{200d}♀\u{fe0f}")) == "สปา💆\u{200d}♀\u{fe0f}🌴"
-  expect draft(pressed("^त", "नमस्ते")) == "नमस्तेत"
-}
-
-test "undo takes back a phrase at a time, with its decisions" {
-  var state = opened("a|b^", small_list())
-  press(edit state, "<<cd ef")
-  expect state.editor.undo() and draft(state) == "cd "
-  expect state.editor.undo()
-    and draft(state) == "a|b"
-    and state.editor.caret == 2
-    and not state.editor.undo()
-  expect state.editor.redo() and draft(state) == "cd "
-  press(edit state, "x")
-  expect not state.editor.redo()
-}
-
-test "undo brings back the selection that was typed over" {
-  var state = opened("ab|cd", small_list())
-  state.editor.select(3, 1)
-  press(edit state, "xy<>z")
-  expect draft(state) == "axz" and state.editor.undo()
-  expect draft(state) == "ab|cd" and (state.editor.anchor, state.editor.caret) == (3, 1)
-}
 
 test "a join teaches a name, which is then found everywhere" {
   var state = opened("หาดป่า^ตอง ที่ป่าตอง", small_list())

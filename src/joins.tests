@@ -1,31 +1,12 @@
 // Edits in and around joined names, through the commands that the keys give.
-import ./app { App, Command }
+import ./app { App }
 import ./drafts {
-  Drawn, Letter, Letters, Removal, draft, exported, go_after, letters_of, opened, opened_drawn,
-  press, pressed, put, remove, starts_with_mend, text_of,
+  Drawn, Letter, Letters, Removal, draft, exported, go_after, hotel, hotel_after, letters_of,
+  opened, opened_drawn, press, pressed, put, remove, starts_with_mend, text_of,
 }
 import ./notation { is_above_or_below }
 import ./passage { Passage }
-import ./trails { Bit, Key, commands_of, trails_of }
-
-// Joins บ้านทะเลดาว, which is followed by `rest`.
-fn hotel(rest: Str = "ตั้งอยู่ริมหาด") -> App {
-  var state = opened("โรงแรมบ้านทะเลดาว{rest}")
-  for start in ["โรงแรมบ้าน", "โรงแรมบ้านทะเล"] {
-    go_after(edit state, start)
-    press(edit state, "J")
-  }
-
-  state
-}
-
-fn hotel_after(start: Str, keys: Str) -> App {
-  var state = hotel()
-  go_after(edit state, start)
-  press(edit state, keys)
-  expect state.editor.added_words == hotel().editor.added_words
-  state
-}
+import ./trails { Bit, Key, trails_of }
 
 test "a name without its start isn't joined to the word before it" {
   state = hotel_after("โรงแรม", ">>>")
@@ -67,52 +48,6 @@ test "text with a space ends the name that it's put in, and the list divides it"
   var state = hotel_after("โรงแรมบ้านทะเล", "")
   put(edit state, "ทราย สวย", is_pasted: each(false, true))
   expect exported(state) == "โรงแรม|บ้านทะเล|ทราย สวย|ดาว|ตั้ง|อยู่|ริม|หาด"
-}
-
-test "spaces that are typed in a name and taken straight back leave it whole" {
-  for (spaces, keys) in [(" ", "<"), ("\n", "<"), ("  ", "<<"), (" \n", "< <<")] {
-    var state = hotel_after("โรงแรมบ้านทะเล", "")
-    put(edit state, spaces, is_pasted: each(false, true))
-    press(edit state, keys)
-    expect draft(state) == draft(hotel())
-    expect exported(state) == "โรงแรม|บ้านทะเลดาว|ตั้ง|อยู่|ริม|หาด"
-  }
-}
-
-test "Enter is taken back whole in a draft that has CR LF" {
-  var state = App { ..hotel_after("โรงแรมบ้านทะเล", ""), line_ending: "\r\n" }
-  for command in [Command.new_line, :delete_backward] { state.run(command) }
-  expect draft(state) == draft(hotel())
-}
-
-test "after anything else between a space and its Backspace, the two parts stay apart" {
-  for keys in [" ←→<", " ก<<", "  <ก<<"] {
-    expect exported(pressed("โรงแรมบ้+า+น+ท+ะ+เ+ล^+ด+า+ว", keys)) == "โรงแรม|บ้านทะเล|ดาว"
-  }
-
-  for command in [
-    Command.save,
-    :toggle_dividers,
-    :copy_selection,
-    :paste,
-    :redo,
-    :correct(:split),
-  ] {
-    var state = pressed("โรงแรมบ้+า+น+ท+ะ+เ+ล^+ด+า+ว", " ")
-    state.run(command)
-    press(edit state, "<")
-    expect exported(state) == "โรงแรม|บ้านทะเล|ดาว"
-  }
-}
-
-test "a stray space doesn't stop deleted letters from being typed again" {
-  expect draft(hotel_after("โรงแรมบ้านทะเลดาว", each("<<< <ดาว", "<<<ด <าว"))) == draft(hotel())
-}
-
-test "a second stray space doesn't end the edit, though the first was typed again" {
-  for (notation, keys) in [("ด+า+ง| ^ดี", "<<ว"), ("มี^|\n\u{e48}", ">")] {
-    expect draft(pressed(notation, keys + each(" \n<<", "\n <<"))) == draft(pressed(notation, keys))
-  }
 }
 
 test "a new word in place of the end of a name gets no join" {
@@ -450,30 +385,5 @@ test "no keys join letters of different names, or part what's left of one" (
     for now in trail.snapshots {
       check_names(trail.before, now.after, now.origins, edit parted)
     }
-  }
-}
-
-test "after any keys, spaces that are taken straight back change no split or join" (
-  bits: List<Bit>,
-  keys: List<Key>,
-  spaces: List<(Bool, Bool)>,
-) {
-  var state = opened("ก^+มี+" + bits.first_items(10).map(bit => bit.notation).join(""))
-  for key in keys.first_items(15) {
-    for command in commands_of(key) { state.run(command) }
-
-    // A space would take on a stray mark, and Backspace would then take that off.
-    (source, end) = (state.editor.passage, state.editor.selection().1)
-    if source.chars.get(end) is some(next) and is_above_or_below(next) { continue }
-
-    var expected = copy state, strayed = copy state
-    if state.editor.has_selection() { press(edit expected, "<") }
-    added = [(false, false)] + spaces.first_items(3)
-    for (is_enter, is_pasted) in reverse added {
-      put(edit strayed, if is_enter { "\n" } else { " " }, is_pasted)
-    }
-
-    press(edit strayed, "<".repeat(added.size))
-    expect draft(strayed) == draft(expected)
   }
 }
