@@ -6,7 +6,10 @@ pub const up = "\x1b[A"
 pub const down = "\x1b[B"
 pub const word_left = "\x1b[1;5D"
 pub const word_right = "\x1b[1;5C"
+pub const alt_b = "\x1bb"
+pub const alt_f = "\x1bf"
 pub const home = "\x1b[H"
+pub const end = "\x1b[F"
 pub const text_start = "\x1b[1;5H"
 pub const text_end = "\x1b[1;5F"
 pub const page_up = "\x1b[5~"
@@ -22,10 +25,12 @@ pub const select_all = "\x01"
 
 // Editing
 pub const backspace = "\x7f"
+pub const ctrl_h = "\x08"
 pub const cut = "\x18"
 pub const ctrl_c = "\x03"
 pub const paste = "\x16"
 pub const undo = "\x1a"
+pub const redo = "\x19"
 
 // Corrections
 pub const join = "\n"
@@ -35,12 +40,15 @@ pub const release = "\x12"
 pub const drop = "\x04"
 pub const f2 = "\x1bOQ"
 pub const f3 = "\x1bOR"
+pub const f4 = "\x1bOS"
 
 // The rest
 pub const toggle_dividers = "\x14"
 pub const save = "\x13"
 pub const export = "\x05"
 pub const help = "\x07"
+pub const f1 = "\x1bOP"
+pub const escape = "\x1b"
 pub const quit = "\x11"
 
 // The terminal's own paste.

@@ -4,6 +4,7 @@ import ./drafts {
   Drawn, Letter, Removal, draft, exported, hotel, hotel_after, is_space, letters_of, opened,
   opened_drawn, press, pressed, put, remove, text_of,
 }
+import ./lists { sample_list }
 import ./notation { is_above_or_below }
 import ./trails { Bit, Key, commands_of }
 
@@ -31,6 +32,14 @@ test "a pasted space still ends the edit, and goes before the split" {
 
 test "with nothing deleted, a split after a space still stays with the letter after it" {
   expect draft(pressed("พักที่ ^|ศ+รี", "โรงแรม ดี ")) == "พักที่ โรงแรม ดี |ศ+รี"
+}
+
+test "the space that's one more takes away the joins of letters that were typed again" {
+  var state = opened("โรงแรมบ้+า+น+ท+ะ+เ+ล+ด+า+ว^", sample_list())
+  press(edit state, "<<<ทรายดาว")
+  expect draft(state) == "โรงแรมบ้+า+น+ท+ะ+เ+ลทรายด+า+ว"
+  press(edit state, " ")
+  expect draft(state) == "โรงแรมบ้+า+น+ท+ะ+เ+ลทรายดาว "
 }
 
 test "spaces after the one that ends an edit change no join" {

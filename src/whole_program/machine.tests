@@ -13,7 +13,7 @@ pub const short_list = "# beaches\nหาด\nป่า\nตอง\n"
 
 pub fn on_machine(scene: fn()) { scenarios.run(main.main, autostart: false, scene) }
 
-fn screen(process: HostProcess) -> Text {
+pub fn screen(process: HostProcess) -> Text {
   var pane = tui.Pane.new(80, 24, 0)
   _ = pane.push(process.terminal_output().bytes)
   pane.frame(0).text()

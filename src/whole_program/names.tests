@@ -138,3 +138,14 @@ test "a part of a name is a word by itself, with no span, and can't be dropped" 
     expect_quit(process, key.quit)
   })
 }
+
+test "the list keeps what a split learned after Ctrl-R, but not after Ctrl-Z" with scenarios {
+  (keys, list) = each((key.release, sample_file(["ห้อ"])), (key.undo, sample_file()))
+  on_machine(() => {
+    expect_quit(
+      start_on_sample("ห้องพัก"),
+      key.right.repeat(2) + key.split + keys + key.save + key.quit,
+    )
+    expect read_file("draft.txt") == "ห้องพัก" and read_file("words.txt") == list
+  })
+}

@@ -41,3 +41,14 @@ test "a name with a space is rescued" with scenarios {
     expect read_file("words.txt") == sample_file(["Sri Panwa"])
   })
 }
+
+test "a rescue saves what Ctrl-D dropped, and copies no draft that's unchanged" with scenarios {
+  on_machine(() => {
+    process = start_on_sample("ห้องพัก")
+    press_until(process, key.drop, "Removed ห้องพัก from your list.")
+    process.signal(:term)
+    expect process.wait_for_exit(10s) is not none
+    expect read_file("words.txt") == sample_file().replace("\nห้องพัก\n", "\n")
+    expect read_file("rescued-draft-1.txt") is none
+  })
+}

@@ -1,9 +1,13 @@
 // Saving the draft and the list, and opening them again.
-import server/scenarios { power_loss, read_file, set_disk_fault, write_file }
+import server/scenarios {
+  main_host, power_loss, read_file, remove_file, set_disk_fault, write_file,
+}
 import ../key
+import ../lists { sample_file }
 import ../notation { marked }
 import ./machine {
-  arguments, expect_quit, on_machine, press_until, short_list, start_editor, start_on,
+  arguments, expect_quit, on_machine, press_until, screen, short_list, start_editor, start_on,
+  start_on_sample,
 }
 
 test "a split is still there when the draft is opened again" with scenarios {
@@ -74,6 +78,23 @@ test "if a save fails, the editor says so and stays open" with scenarios {
     set_disk_fault(:ok)
     expect_quit(process, key.quit + "\r")
     expect read_file("draft.txt") == "aหาด"
+  })
+}
+
+test "if only the list can't be saved, the editor stays open, and the next save adds the name"
+    with scenarios {
+  on_machine(() => {
+    process = start_on_sample("ไปหาด")
+    press_until(process, key.end + key.name, "Added หาด")
+    remove_file("words.txt")
+    main_host().edit_disk(disk => disk.folders["words.txt"] = true)
+    press_until(process, key.quit + "\r", " The draft is saved, but your list isn't")
+    expect read_file("draft.txt") == marked("ไป|ห+า+ด|") and screen(process).contains("(unsaved)")
+
+    main_host().edit_disk(disk => _ = disk.folders.swap_remove("words.txt"))
+    write_file("words.txt", sample_file())
+    expect_quit(process, key.save + key.quit)
+    expect read_file("words.txt") == sample_file(["หาด"])
   })
 }
 

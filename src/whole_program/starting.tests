@@ -1,7 +1,8 @@
 // Starting the editor, and what it refuses to start on.
-import server/scenarios { run_command, start_command, write_file }
+import server/scenarios { read_file, run_command, start_command, write_file }
 import ../key
-import ./machine { arguments, on_machine, press_until }
+import ../notation { marked }
+import ./machine { arguments, expect_quit, on_machine, press_until, start_editor }
 
 test "a draft is shown until Ctrl-Q" with scenarios {
   on_machine(() => {
@@ -41,5 +42,18 @@ test "one file is refused for two jobs even if it doesn't exist yet" with scenar
     )
 
     expect process.wait_for_exit(5s) == 1
+  })
+}
+
+test "a draft and a list that don't exist start empty, and a save makes them" with scenarios {
+  on_machine(() => {
+    process = start_editor(arguments)
+    press_until(process, "", "That word list doesn't exist yet, so it starts empty.")
+    press_until(process, key.undo, "There's nothing to undo.")
+    press_until(process, key.redo, "There's nothing to redo.")
+    press_until(process, key.paste, "Nothing has been copied.")
+    expect_quit(process, "กะรน" + key.f4 + key.save + key.quit)
+    expect read_file("draft.txt") == marked("|ก+ะ+ร+น|")
+      and read_file("words.txt") == "กะรน\tname\n"
   })
 }

@@ -1,10 +1,10 @@
 // Where words end, in the export, on the page and for the keys.
-import server/scenarios { read_file }
+import server/scenarios { becomes_true, read_file }
 import ../key
 import ../lists { sample_file }
 import ../notation { marked }
 import ./machine {
-  expect_quit, export_after, on_machine, page_after, press_until, start_on, start_on_sample,
+  expect_quit, export_after, on_machine, page_after, press_until, screen, start_on, start_on_sample,
   with_page,
 }
 
@@ -106,5 +106,34 @@ test "prices, sizes, times and ๆ get their spans, and other numbers get none" 
     process = start_on_sample(cases.map(((draft, _)) => draft).join("\n"))
     expect page_after(process, "") == cases.map(((_, page)) => "[{page}]").join("\n")
     expect_quit(process, key.quit)
+  })
+}
+
+test "Alt-F and Alt-B move by words, Ctrl-H deletes, and Escape closes F1's help" with scenarios {
+  on_machine(() => {
+    process = start_on_sample("ห้องพักริมทะเล")
+    press_until(process, key.alt_f + key.alt_f + key.alt_b + key.ctrl_h + key.save, "Saved.")
+    expect read_file("draft.txt") == "ห้องพัริมทะเล"
+    press_until(process, key.f1, "Keys (^ is Ctrl)")
+    process.type_text(key.escape)
+    expect becomes_true(5s, () => not screen(process).contains("Keys (^ is Ctrl)"))
+    expect_quit(process, "ก" + key.save + key.quit)
+    expect read_file("draft.txt") == "ห้องพักริมทะเล"
+  })
+}
+
+test "a joined word that starts with a digit only takes in the unknown Thai after it"
+    with scenarios {
+  on_machine(() => {
+    expect export_after(start_on_sample("ฮฮ7+ท+ะ+เ+ลฮฮ"), "") == "ฮฮ|7ทะเลฮฮ"
+  })
+}
+
+test "a web address with Thai in it gets break marks until it's joined" with scenarios {
+  on_machine(() => {
+    address = "https://example.com/ห้องพักริมทะเล"
+    expect export_after(start_on_sample(address), "") == "https://example.com/|ห้องพัก|ริม|ทะเล"
+    expect export_after(start_on_sample(address), key.select_all + key.join) == address
+    expect read_file("words.txt") == sample_file([address])
   })
 }
