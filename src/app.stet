@@ -99,11 +99,19 @@ pub fn App.run(edit self, command: Command) {
   claim @saved_passage.value == old @saved_passage.value
 
   @notice.clear()
-  is_typing = command is :type_char(_) | :new_line | :delete_backward | :paste_text(_)
-    or (command is :paste and @clipboard is not none)
-  if not is_typing { @editor.settle_spaces() }
-
   match command {
+    :type_char(char) => return @editor.type_text("{char}")
+    :new_line => return @editor.type_text(@line_ending)
+    :delete_backward => return @editor.delete_backward()
+    :delete_forward => return @editor.delete_forward()
+    :paste_text(text) => return @editor.paste(pasted(text, @line_ending))
+    :cut => if @copy_selection() { return @editor.paste(Passage.from_draft("")) }
+    :paste => if @clipboard is some(copied) {
+      return @editor.paste(copied)
+    } else {
+      @notice = "Nothing has been copied."
+    }
+    :copy_selection => _ = @copy_selection()
     :move(how, is_selecting) => @editor.move(how, is_selecting)
     :go_to_doubt(is_forward) => if not @editor.go_to_doubt(is_forward) {
       @notice = "There are no rival readings or unknown words."
@@ -111,18 +119,6 @@ pub fn App.run(edit self, command: Command) {
     :select_word => @editor.select_word()
     :select_all => @editor.select_all()
     :toggle_dividers => @format.shows_dividers = not @format.shows_dividers
-    :type_char(char) => @editor.type_text("{char}")
-    :new_line => @editor.type_text(@line_ending)
-    :delete_backward => @editor.delete_backward()
-    :delete_forward => @editor.delete_forward()
-    :paste_text(text) => @editor.paste(pasted(text, @line_ending))
-    :cut => if @copy_selection() { @editor.paste(Passage.from_draft("")) }
-    :copy_selection => _ = @copy_selection()
-    :paste => if @clipboard is some(copied) {
-      @editor.paste(copied)
-    } else {
-      @notice = "Nothing has been copied."
-    }
     :undo => if not @editor.undo() { @notice = "There's nothing to undo." }
     :redo => if not @editor.redo() { @notice = "There's nothing to redo." }
     :correct(correction) => @notice = @correct(correction) catch e {
@@ -136,6 +132,9 @@ pub fn App.run(edit self, command: Command) {
     :help => @dialog = :help
     :quit => if @is_saved() { @has_quit = true } else { @dialog = :unsaved }
   }
+
+  // The commands that edit the text have returned by now.
+  @editor.end_edit_at(:other_command)
 }
 
 // A terminal sends a pasted line break as CR.

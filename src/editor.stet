@@ -1,8 +1,8 @@
 // The text that's being edited, with its word list, caret and selection.
-part corrections, history, spaces, typing, typing_rules
+part corrections, edit_ends, history, typing, typing_rules
 
 import ./gaps
-import ./joins { Edit, Ending }
+import ./joins { Edit }
 import ./layout { Format }
 import ./matching { Word }
 import ./motion { Spot }
@@ -27,12 +27,12 @@ pub type Editor {
   future: List<Frozen<Step>> = [],
   // The edit that ends at the caret, if the next key that changes the text continues it. It can
   // outlast a step, since a cut is undone by itself, and typing again what was deleted is no step.
-  open_edit: Frozen<Edit>? = none,
+  open_edit: Frozen<OpenEdit>? = none,
   // Whether the next key that types or deletes continues the last step.
-  is_typing: Bool = false,
+  is_step_open: Bool = false,
 }
   claim if @open_edit is some(open) {
-    @anchor == @caret and @caret == open.from + open.inserted.chars.size
+    @anchor == @caret and @caret == open.change.from + open.change.inserted.chars.size
   }
 
 pub type Motion =
@@ -70,7 +70,7 @@ pub fn Editor.spot_at_caret(self) -> Spot { motion.spot_at(@passage, @words.valu
 
 fn Editor.select(edit self, anchor: Size, caret: Size) {
   (@anchor, @caret, @column) = (anchor, caret, none)
-  (@open_edit, @is_typing) = (none, false)
+  (@open_edit, @is_step_open) = (none, false)
 }
 
 // Typing can leave the caret inside a cluster, and then it's shown at the end of that.

@@ -23,7 +23,7 @@ fn Editor.begin_step(self, from: Size, to: Size) -> Step {
 // The same, for a key that types or deletes. If it continues the last step, that's taken out of the
 // history, and the result has both.
 fn Editor.continue_step(edit self, from: Size, to: Size) -> Step {
-  earlier = (if @is_typing { @past.pop() } else { none }) else return @begin_step(from, to)
+  earlier = (if @is_step_open { @past.pop() } else { none }) else return @begin_step(from, to)
   var step = @begin_step(min(from, earlier.from), to)
   offset = earlier.from - step.from
   step.before.overwrite(offset, offset + earlier.after.size(), earlier.before)

@@ -9,11 +9,7 @@ import ./thai
 
 // All that's been deleted at one place, and all that's been put there, by one key or by several.
 // The only decisions in `inserted` are those that came with it.
-pub data Edit { from: Size, removed: Passage, inserted: Passage, ending: Ending? = none }
-
-// The spaces that have ended an edit, which start at this gap of the whole text. The first is
-// one more than she deleted, or else it was pasted, or the edit replaces nothing.
-pub data Ending { at: Size, is_one_more: Bool }
+pub data Edit { from: Size, removed: Passage, inserted: Passage }
 
 pub fn Edit.end(self) -> Size { @from + @inserted.size() }
 

@@ -87,7 +87,7 @@ test "new text, or none, in place of any stretch leaves each split on its side" 
       added = typed.filter(letter => not letters[from..to].has(letter))
 
       // One typed space more than were deleted would end the edit part way through, and
-      // spaces.tests has those. With nothing to put, a selection isn't deleted.
+      // edit_ends.tests has those. With nothing to put, a selection isn't deleted.
       if not is_pasted and added.any(letter => letter.is_space) and added.size > 1 { continue }
       if added.is_empty() and how is :select { continue }
 
@@ -140,7 +140,7 @@ test "a split in replaced text comes back just with its next two letters, or wit
   how: Removal,
   is_pasted: Bool,
 ) {
-  // Spaces are left to spaces.tests, since one more than were deleted ends the edit.
+  // Spaces are left to edit_ends.tests, since one more than were deleted ends the edit.
   letters = letters_of(drawn).filter(letter => not letter.is_space)
   added = letters.first_items(counts.0)
     + typed.filter(letter => not letter.is_space).first_items(counts.1)

@@ -7,10 +7,10 @@ fn Editor.edit_with(
   to: Size,
   inserted: Passage,
   is_pasted: Bool = false,
-) -> Edit {
+) -> OpenEdit {
   require from <= @caret <= to <= @passage.chars.size
-  claim @is_edit(result, from, to, inserted)
-  claim if not is_pasted and @is_typing_again(result) { result.ending is none }
+  claim @is_edit(result.change, from, to, inserted)
+  claim if not is_pasted and @is_typing_again(result.change) { result.ending is none }
 
   var start = from, end = to
 
@@ -19,18 +19,19 @@ fn Editor.edit_with(
     while end < @passage.size() and thai.is_mark(@passage.chars[end]) { end += 1 }
   }
 
-  if @open_edit is some(open) { (start, end) = (min(start, open.from), max(end, open.end())) }
+  if @open_edit is some(open) {
+    (start, end) = (min(start, open.change.from), max(end, open.change.end()))
+  }
 
   var removed = @passage.slice(start, end)
   if @open_edit is some(open) {
-    removed.overwrite(open.from - start, open.end() - start, open.removed)
+    removed.overwrite(open.change.from - start, open.change.end() - start, open.change.removed)
   }
 
   var whole = Passage.from_marked(@passage.chars[start..end])
   whole.overwrite(from - start, to - start, inserted)
-  var change = Edit { from: start, removed, inserted: whole }
-  change.ending = @ending_of(change, from, inserted.chars, is_pasted)
-  change
+  change = Edit { from: start, removed, inserted: whole }
+  OpenEdit { ending: @ending_of(change, from, inserted.chars, is_pasted), change }
 }
 
 // Takes back what there is of the edit so far, which ends at `end`, and makes all of it at once. So
@@ -63,7 +64,7 @@ fn make(edit source: Passage, change: Edit, end: Size) {
 fn Editor.type_over(edit self, from: Size, to: Size, typed: Passage) {
   claim @has_put(old self, from, to, typed.chars)
   spec made = (old self).edit_with(from, to, typed)
-  spec old_end = made.end() - typed.chars.size + (to - from)
+  spec old_end = made.change.end() - typed.chars.size + (to - from)
   claim is_made(old @passage, @passage, (old self).as_made(made, from, to, old_end), old_end)
   claim @open_edit is not none
   claim if @open_edit is some(open) {
@@ -72,38 +73,15 @@ fn Editor.type_over(edit self, from: Size, to: Size, typed: Passage) {
       and @first_decisions() == (old self).first_decisions()
   }
 
-  change = @edit_with(from, to, typed)
-  end = change.end() - typed.size() + (to - from)
-  step = @continue_step(change.from, end)
-  make(edit @passage, @as_made(change, from, to, end), end)
+  open = @edit_with(from, to, typed)
+  end = open.change.end() - typed.size() + (to - from)
+  step = @continue_step(open.change.from, end)
+  make(edit @passage, @as_made(open, from, to, end), end)
   @put_caret(from + typed.size())
-  has_changed = @end_step(step, change.end())
-  if @caret == change.end() {
-    @open_edit = Frozen.of(change)
-    @is_typing = has_changed and not typed.chars.any(gaps.is_space)
-  }
-}
-
-// Closes the open edit if this text isn't part of it. So Backspace doesn't reopen a mend that a
-// space or punctuation has ended, unless she may be typing the deleted text again.
-fn Editor.settle_before(edit self, typed: Passage) {
-  claim identical(self, old self) or identical(self, Editor { ..old self, open_edit: none })
-  claim if (old @open_edit) is some(open)
-      and open.ending is none
-      and (open.inserted.chars + typed.chars).is_prefix_of(open.removed.chars) {
-    identical(self, old self)
-  }
-
-  if not is_only_spaces(typed) { @settle_spaces() }
-  open = @open_edit else return
-  (some(last), some(next)) = (open.inserted.chars.last(), typed.chars.first()) else return
-  if joins.ends_mend(last, next)
-      and not gaps.is_space(last)
-      and (gaps.is_space(next) or not open.removed.chars.has(next))
-      and joins.changes_letter(open.value)
-      and joins.mend_size(@passage.chars, @edit_with(@caret, @caret, typed))
-        == open.inserted.size() {
-    @open_edit = none
+  has_changed = @end_step(step, open.change.end())
+  if @caret == open.change.end() {
+    @open_edit = Frozen.of(open)
+    @is_step_open = has_changed and not typed.chars.any(gaps.is_space)
   }
 }
 
@@ -128,7 +106,7 @@ pub fn Editor.type_text(edit self, text: Str) {
 
   typed = Passage.from_draft(text)
   if typed.decisions.any(decision => decision is not :undecided) { return @paste(typed) }
-  @settle_before(typed)
+  @end_edit_at(:text(typed))
   (from, to) = @selection()
   @type_over(from, to, typed)
 }
@@ -152,8 +130,7 @@ pub fn Editor.delete_backward(edit self) {
 pub fn Editor.delete_forward(edit self) {
   claim @has_deleted_forward(old self)
 
-  // What's been typed didn't replace the letter that goes now, so this starts another edit.
-  if @open_edit is some(open) and open.inserted.size() > 0 { @open_edit = none }
+  @end_edit_at(:delete)
   (from, to) = @selection()
   end = if from == to { motion.next_cluster(@passage, to) } else { to }
   @type_over(from, end, Passage.from_marked([]))
@@ -162,17 +139,15 @@ pub fn Editor.delete_forward(edit self) {
 pub fn Editor.paste(edit self, inserted: Passage) {
   claim @has_typed(old self, inserted.chars)
 
-  @settle_before(inserted)
+  @end_edit_at(:text(inserted))
   (from, to) = @selection()
   @paste_over(from, to, inserted)
 }
 
-// A paste ends its edit, unless it's only spaces, or nothing at all. That's a cut, whose edit stays
-// open for what's typed or pasted in its place.
 fn Editor.paste_over(edit self, from: Size, to: Size, inserted: Passage) {
   claim @has_put(old self, from, to, inserted.chars)
   spec made = (old self).edit_with(from, to, inserted, is_pasted: true)
-  spec old_end = made.end() - inserted.chars.size + (to - from)
+  spec old_end = made.change.end() - inserted.chars.size + (to - from)
   claim is_made(old @passage, @passage, (old self).as_made(made, from, to, old_end), old_end)
   claim if @open_edit is some(open) {
     open.value == made
@@ -180,13 +155,15 @@ fn Editor.paste_over(edit self, from: Size, to: Size, inserted: Passage) {
       and @first_decisions() == (old self).first_decisions()
   }
 
-  change = @edit_with(from, to, inserted, is_pasted: true)
-  end = change.end() - inserted.size() + (to - from)
-  step = @begin_step(change.from, end)
-  make(edit @passage, @as_made(change, from, to, end), end)
+  open = @edit_with(from, to, inserted, is_pasted: true)
+  end = open.change.end() - inserted.size() + (to - from)
+  step = @begin_step(open.change.from, end)
+  make(edit @passage, @as_made(open, from, to, end), end)
   @put_caret(from + inserted.size())
-  @end_step(step, change.end())
-  if @caret == change.end() and is_only_spaces(inserted) { @open_edit = Frozen.of(change) }
+  @end_step(step, open.change.end())
+  if @caret == open.change.end() and stays_open(inserted, is_pasted: true) {
+    @open_edit = Frozen.of(open)
+  }
 }
 
 // The decisions at the selection's ends are about its neighbors, so they aren't copied.

@@ -3,18 +3,20 @@ part of editor
 
 // Where the edit starts that a key at `from` is part of.
 spec fn Editor.edit_start(self, from: Int) -> Int {
-  if @open_edit is some(open) { min(from, open.from) } else { from }
+  if @open_edit is some(open) { min(from, open.change.from) } else { from }
 }
 
 // The text as it was before the open edit, if there is one.
 spec fn Editor.first_chars(self) -> [Char] {
   open = @open_edit else return @passage.chars
-  @passage.chars[..open.from] + open.removed.chars + @passage.chars[@caret..]
+  @passage.chars[..open.change.from] + open.change.removed.chars + @passage.chars[@caret..]
 }
 
 spec fn Editor.first_decisions(self) -> [Decision] {
   open = @open_edit else return @passage.decisions
-  @passage.decisions[..open.from] + open.removed.decisions + @passage.decisions[@caret + 1..]
+  @passage.decisions[..open.change.from]
+    + open.change.removed.decisions
+    + @passage.decisions[@caret + 1..]
 }
 
 // `change` is the open edit, if any, along with a key that puts `inserted` in place of `from..to`.
@@ -149,7 +151,9 @@ spec fn Editor.is_typing_again(self, change: Edit) -> Bool {
 
 // What an open edit has put in is just before the caret.
 spec fn Editor.has_open_text(self) -> Bool {
-  if @open_edit is some(open) { @passage.chars[open.from..@caret] == open.inserted.chars }
+  if @open_edit is some(open) {
+    @passage.chars[open.change.from..@caret] == open.change.inserted.chars
+  }
 }
 
 // If the key goes on typing what was deleted, it's part of the same edit, which doesn't end. Once
@@ -158,7 +162,7 @@ spec fn Editor.has_typed_again(self, earlier: Editor, typed: Passage) -> Bool {
   (from, to) = earlier.selection()
   made = earlier.edit_with(from, to, typed)
   is_before_stray_mark = earlier.passage.chars.get(to) is some(next) and thai.is_mark(next)
-  if earlier.is_typing_again(made)
+  if earlier.is_typing_again(made.change)
       and earlier.has_open_text()
       and not is_before_stray_mark
       and every decision in typed.decisions { decision is :undecided } {
@@ -166,8 +170,13 @@ spec fn Editor.has_typed_again(self, earlier: Editor, typed: Passage) -> Bool {
       and @open_edit is some(open)
       and open.value == made
       and @has_open_text()
-      and if made.inserted.chars == made.removed.chars {
-        is_remade(earlier.passage, @passage, made, made.end() - typed.chars.size + (to - from))
+      and if made.change.inserted.chars == made.change.removed.chars {
+        is_remade(
+          earlier.passage,
+          @passage,
+          made.change,
+          made.change.end() - typed.chars.size + (to - from),
+        )
       }
   }
 }
