@@ -60,29 +60,29 @@ fn make(edit source: Passage, change: Edit, end: Size) {
   remake(edit source, rest, from)
 }
 
-// Keys that type and delete at one place make up a single step.
-fn Editor.type_over(edit self, from: Size, to: Size, typed: Passage) {
-  claim @has_put(old self, from, to, typed.chars)
-  spec made = (old self).edit_with(from, to, typed)
-  spec old_end = made.change.end() - typed.chars.size + (to - from)
+// Puts `text` in place of `from..to`, as part of the open edit if there is one. For undo, keys that
+// type and delete at one place make up a single step, and a paste is a step by itself.
+fn Editor.put(edit self, from: Size, to: Size, text: Passage, is_pasted: Bool) {
+  claim @has_put(old self, from, to, text.chars)
+  spec made = (old self).edit_with(from, to, text, is_pasted)
+  spec old_end = made.change.end() - text.chars.size + (to - from)
   claim is_made(old @passage, @passage, (old self).as_made(made, from, to, old_end), old_end)
-  claim @open_edit is not none
+  claim is_pasted or @open_edit is not none
   claim if @open_edit is some(open) {
     open.value == made
       and @first_chars() == (old self).first_chars()
       and @first_decisions() == (old self).first_decisions()
   }
 
-  open = @edit_with(from, to, typed)
-  end = open.change.end() - typed.size() + (to - from)
-  step = @continue_step(open.change.from, end)
+  open = @edit_with(from, to, text, is_pasted)
+  (start, new_end) = (open.change.from, open.change.end())
+  end = new_end - text.size() + (to - from)
+  step = if is_pasted { @begin_step(start, end) } else { @continue_step(start, end) }
   make(edit @passage, @as_made(open, from, to, end), end)
-  @put_caret(from + typed.size())
-  has_changed = @end_step(step, open.change.end())
-  if @caret == open.change.end() {
-    @open_edit = Frozen.of(open)
-    @is_step_open = has_changed and not typed.chars.any(gaps.is_space)
-  }
+  @put_caret(from + text.size())
+  has_changed = @end_step(step, new_end)
+  @is_step_open = has_changed and not is_pasted and not text.chars.any(gaps.is_space)
+  if stays_open(text, is_pasted) { @open_edit = Frozen.of(open) }
 }
 
 // An edit can put a letter in front of a stray mark, and the caret mustn't be left between them.
@@ -108,7 +108,7 @@ pub fn Editor.type_text(edit self, text: Str) {
   if typed.decisions.any(decision => decision is not :undecided) { return @paste(typed) }
   @end_edit_at(:text(typed))
   (from, to) = @selection()
-  @type_over(from, to, typed)
+  @put(from, to, typed, is_pasted: false)
 }
 
 // As in other Thai editors, this takes off one mark at a time, so a wrong tone is quick to mend.
@@ -124,7 +124,7 @@ pub fn Editor.delete_backward(edit self) {
     }
   }
 
-  @type_over(from, to, Passage.from_marked([]))
+  @put(from, to, Passage.from_marked([]), is_pasted: false)
 }
 
 pub fn Editor.delete_forward(edit self) {
@@ -133,7 +133,7 @@ pub fn Editor.delete_forward(edit self) {
   @end_edit_at(:delete)
   (from, to) = @selection()
   end = if from == to { motion.next_cluster(@passage, to) } else { to }
-  @type_over(from, end, Passage.from_marked([]))
+  @put(from, end, Passage.from_marked([]), is_pasted: false)
 }
 
 pub fn Editor.paste(edit self, inserted: Passage) {
@@ -141,29 +141,7 @@ pub fn Editor.paste(edit self, inserted: Passage) {
 
   @end_edit_at(:text(inserted))
   (from, to) = @selection()
-  @paste_over(from, to, inserted)
-}
-
-fn Editor.paste_over(edit self, from: Size, to: Size, inserted: Passage) {
-  claim @has_put(old self, from, to, inserted.chars)
-  spec made = (old self).edit_with(from, to, inserted, is_pasted: true)
-  spec old_end = made.change.end() - inserted.chars.size + (to - from)
-  claim is_made(old @passage, @passage, (old self).as_made(made, from, to, old_end), old_end)
-  claim if @open_edit is some(open) {
-    open.value == made
-      and @first_chars() == (old self).first_chars()
-      and @first_decisions() == (old self).first_decisions()
-  }
-
-  open = @edit_with(from, to, inserted, is_pasted: true)
-  end = open.change.end() - inserted.size() + (to - from)
-  step = @begin_step(open.change.from, end)
-  make(edit @passage, @as_made(open, from, to, end), end)
-  @put_caret(from + inserted.size())
-  @end_step(step, open.change.end())
-  if @caret == open.change.end() and stays_open(inserted, is_pasted: true) {
-    @open_edit = Frozen.of(open)
-  }
+  @put(from, to, inserted, is_pasted: true)
 }
 
 // The decisions at the selection's ends are about its neighbors, so they aren't copied.
