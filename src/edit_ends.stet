@@ -84,9 +84,10 @@ fn Editor.ending_of(self, change: Edit, at: Size, added: [Char], is_pasted: Bool
   Ending { at, is_one_more: true }
 }
 
-// Returns the edit to make for a key that replaces `from..to`, in place of all up to `end`. What a
-// space leaves alone is put where it is now, as if it had come with the new text.
-fn Editor.as_made(self, open: OpenEdit, from: Size, to: Size, end: Size) -> Edit {
+// Returns the edit to apply for a key that replaces `from..to`, in place of all up to `end`. That's
+// just the open edit, until one more space ends it. The splits and joins that such a space leaves
+// alone are then pinned where they are now, as if they had come with the new text.
+fn Editor.with_decisions_pinned(self, open: OpenEdit, from: Size, to: Size, end: Size) -> Edit {
   claim result.from == open.change.from
     and result.removed.chars == open.change.removed.chars
     and result.inserted.chars == open.change.inserted.chars
@@ -98,18 +99,18 @@ fn Editor.as_made(self, open: OpenEdit, from: Size, to: Size, end: Size) -> Edit
   // The space that ends the edit moves no split, but like any text with a space, it can part a
   // name. Those after it change nothing.
   keeps_joins = start < from
-  var made = copy change
+  var pinned = copy change
   for at, decision in change.removed.decisions {
-    if decision is :split or keeps_joins { made.removed.decide(at, :undecided) }
+    if decision is :split or keeps_joins { pinned.removed.decide(at, :undecided) }
   }
 
   for at in change.from..end + 1 {
     decision = @passage.decisions[at]
     if (decision is :split or keeps_joins) and not (from < at < to) {
       place = if at <= to { min(at, from) } else { change.end() - (end - at) }
-      made.inserted.merge_decision(place - change.from, decision)
+      pinned.inserted.merge_decision(place - change.from, decision)
     }
   }
 
-  made
+  pinned
 }

@@ -3,7 +3,7 @@
 part of joins
 
 // The text has what the edit put in, with any splits that came with it.
-pub spec fn is_made(source: Passage, change: Edit) -> Bool {
+pub spec fn has_new_text(source: Passage, change: Edit) -> Bool {
   end = change.from + change.inserted.chars.size
   end <= source.chars.size
     and source.chars[change.from..end] == change.inserted.chars

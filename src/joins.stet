@@ -115,7 +115,7 @@ spec fn is_same_gap(part: [Char], at: Int, whole: [Char], place: Int) -> Bool {
 
 // Returns the inserted text with the joins that it gets from the text that it replaced.
 fn with_joins(source: Passage, change: Edit) -> Passage {
-  proved require is_made(source, change)
+  proved require has_new_text(source, change)
   claim result.chars == change.inserted.chars
   claim every at, decision in result.decisions {
     (decision is :split) == (change.inserted.decisions[at] is :split)
@@ -230,7 +230,7 @@ fn match_to(edit source: Passage, from: Size, model: Passage) {
 // stand, and so does every split.
 pub fn carry(edit source: Passage, change: Edit) {
   require change.end() <= source.chars.size
-  proved require is_made(source, change)
+  proved require has_new_text(source, change)
   claim source.chars == old source.chars
   claim are_settled(source.chars, change, source.decisions[change.from..change.end() + 1])
   claim every at, decision in source.decisions {

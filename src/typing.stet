@@ -34,42 +34,47 @@ fn Editor.edit_with(
   OpenEdit { ending: @ending_of(change, from, inserted.chars, is_pasted), change }
 }
 
-// Takes back what there is of the edit so far, which ends at `end`, and makes all of it at once. So
-// deleting a letter and putting in another is a replacement, and a split beside it stays on the
-// same side.
-fn remake(edit source: Passage, change: Edit, end: Size) {
-  claim is_remade(old source, source, change, end)
+// Puts the edit in place of what there is of it so far, which ends at `end`. If it's a mend and
+// then a space or closing punctuation, those are applied as two edits.
+fn apply(edit source: Passage, change: Edit, end: Size) {
+  claim is_applied(old source, source, change, end)
+
+  size = joins.mend_size(source.chars, change) else return apply_whole(edit source, change, end)
+  var mend = Edit { ..change, inserted: change.inserted.slice(0, size) }
+  mend.inserted.decide(size, :undecided)
+  apply_whole(edit source, mend, end)
+
+  from = mend.end()
+  inserted = change.inserted.slice(size, change.inserted.size())
+  rest = Edit { from, removed: source.slice(from, from), inserted }
+  apply_whole(edit source, rest, from)
+}
+
+// Applies all of the edit at once, to the text as it first stood. So deleting a letter and putting
+// in another is a replacement, and a split beside it stays on the same side.
+fn apply_whole(edit source: Passage, change: Edit, end: Size) {
+  claim is_applied_whole(old source, source, change, end)
 
   source.overwrite(change.from, end, change.removed)
   splice.retype(edit source, change.from, change.from + change.removed.size(), change.inserted)
   joins.carry(edit source, change)
 }
 
-// The same, but a mend is an edit by itself if a space or closing punctuation follows it.
-fn make(edit source: Passage, change: Edit, end: Size) {
-  claim is_made(old source, source, change, end)
-
-  size = joins.mend_size(source.chars, change) else return remake(edit source, change, end)
-  var mend = Edit { ..change, inserted: change.inserted.slice(0, size) }
-  mend.inserted.decide(size, :undecided)
-  remake(edit source, mend, end)
-
-  from = mend.end()
-  inserted = change.inserted.slice(size, change.inserted.size())
-  rest = Edit { from, removed: source.slice(from, from), inserted }
-  remake(edit source, rest, from)
-}
-
 // Puts `text` in place of `from..to`, as part of the open edit if there is one. For undo, keys that
 // type and delete at one place make up a single step, and a paste is a step by itself.
 fn Editor.put(edit self, from: Size, to: Size, text: Passage, is_pasted: Bool) {
   claim @has_put(old self, from, to, text.chars)
-  spec made = (old self).edit_with(from, to, text, is_pasted)
-  spec old_end = made.change.end() - text.chars.size + (to - from)
-  claim is_made(old @passage, @passage, (old self).as_made(made, from, to, old_end), old_end)
+  spec extended = (old self).edit_with(from, to, text, is_pasted)
+  spec old_end = extended.change.end() - text.chars.size + (to - from)
+  claim is_applied(
+    old @passage,
+    @passage,
+    (old self).with_decisions_pinned(extended, from, to, old_end),
+    old_end,
+  )
   claim is_pasted or @open_edit is not none
   claim if @open_edit is some(open) {
-    open.value == made
+    open.value == extended
       and @first_chars() == (old self).first_chars()
       and @first_decisions() == (old self).first_decisions()
   }
@@ -78,7 +83,7 @@ fn Editor.put(edit self, from: Size, to: Size, text: Passage, is_pasted: Bool) {
   (start, new_end) = (open.change.from, open.change.end())
   end = new_end - text.size() + (to - from)
   step = if is_pasted { @begin_step(start, end) } else { @continue_step(start, end) }
-  make(edit @passage, @as_made(open, from, to, end), end)
+  apply(edit @passage, @with_decisions_pinned(open, from, to, end), end)
   @put_caret(from + text.size())
   has_changed = @end_step(step, new_end)
   @is_step_open = has_changed and not is_pasted and not text.chars.any(gaps.is_space)

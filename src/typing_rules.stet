@@ -38,8 +38,8 @@ spec fn Editor.is_edit(self, change: Edit, from: Int, to: Int, inserted: Passage
     }
 }
 
-// `now` is `was` with `change` made again in place of all up to `end`.
-spec fn is_remade(was: Passage, now: Passage, change: Edit, end: Int) -> Bool {
+// `now` is `was` with all of `change` applied at once, in place of all up to `end`.
+spec fn is_applied_whole(was: Passage, now: Passage, change: Edit, end: Int) -> Bool {
   (from, new_end) = (change.from, change.from + change.inserted.chars.size)
   from <= end <= was.chars.size
     and now.chars == was.chars[..from] + change.inserted.chars + was.chars[end..]
@@ -54,9 +54,9 @@ spec fn is_remade(was: Passage, now: Passage, change: Edit, end: Int) -> Bool {
     and joins.are_settled(now.chars, change, now.decisions[from..new_end + 1])
 }
 
-// `change` is cut before a space or closing punctuation, and its parts are made one after the
+// `change` is cut before a space or closing punctuation, and its parts are applied one after the
 // other.
-spec fn is_made_in_two(
+spec fn is_applied_in_two(
   was: Passage,
   mended: Passage,
   now: Passage,
@@ -71,18 +71,19 @@ spec fn is_made_in_two(
     and mend.removed == change.removed
     and mend.inserted.chars == whole.chars[..size]
     and mend.inserted.decisions == whole.decisions[..size] + [:undecided]
-    and is_remade(was, mended, mend, end)
+    and is_applied_whole(was, mended, mend, end)
     and rest.from == change.from + size
     and rest.removed.decisions == [mended.decisions[rest.from]]
     and rest.inserted.chars == whole.chars[size..]
     and rest.inserted.decisions == whole.decisions[size..]
-    and is_remade(mended, now, rest, rest.from)
+    and is_applied_whole(mended, now, rest, rest.from)
 }
 
-spec fn is_made(was: Passage, now: Passage, change: Edit, end: Int) -> Bool {
-  is_remade(was, now, change, end) or any mended: Passage {
+// `change` is applied in one of those two ways.
+spec fn is_applied(was: Passage, now: Passage, change: Edit, end: Int) -> Bool {
+  is_applied_whole(was, now, change, end) or any mended: Passage {
     any mend: Edit {
-      any rest: Edit { is_made_in_two(was, mended, now, change, mend, rest, end) }
+      any rest: Edit { is_applied_in_two(was, mended, now, change, mend, rest, end) }
     }
   }
 }
@@ -160,22 +161,22 @@ spec fn Editor.has_open_text(self) -> Bool {
 // that has all of the text, it gives back the splits and joins.
 spec fn Editor.has_typed_again(self, earlier: Editor, typed: Passage) -> Bool {
   (from, to) = earlier.selection()
-  made = earlier.edit_with(from, to, typed)
+  extended = earlier.edit_with(from, to, typed)
   is_before_stray_mark = earlier.passage.chars.get(to) is some(next) and thai.is_mark(next)
-  if earlier.is_typing_again(made.change)
+  if earlier.is_typing_again(extended.change)
       and earlier.has_open_text()
       and not is_before_stray_mark
       and every decision in typed.decisions { decision is :undecided } {
-    made.ending is none
+    extended.ending is none
       and @open_edit is some(open)
-      and open.value == made
+      and open.value == extended
       and @has_open_text()
-      and if made.change.inserted.chars == made.change.removed.chars {
-        is_remade(
+      and if extended.change.inserted.chars == extended.change.removed.chars {
+        is_applied_whole(
           earlier.passage,
           @passage,
-          made.change,
-          made.change.end() - typed.chars.size + (to - from),
+          extended.change,
+          extended.change.end() - typed.chars.size + (to - from),
         )
       }
   }
