@@ -1,13 +1,14 @@
 // The text that's being edited, with its word list, caret and selection.
 part corrections, edit_ends, history, typing, typing_rules
 
+import ./edits { Edit }
 import ./gaps
-import ./joins { Edit }
+import ./joins
 import ./layout { Format }
 import ./matching { Word }
 import ./motion { Spot }
 import ./passage { Decision, Passage }
-import ./splice
+import ./splits
 import ./thai
 import ./word_list { Entry, WordList }
 

@@ -3,15 +3,10 @@
 // A letter here is a cluster, and a name is a row of letters with a join between each two.
 part join_rules, mends
 
+import ./edits { Edit }
 import ./gaps
 import ./passage { Decision, Passage }
 import ./thai
-
-// All that's been deleted at one place, and all that's been put there, by one key or by several.
-// The only decisions in `inserted` are those that came with it.
-pub data Edit { from: Size, removed: Passage, inserted: Passage }
-
-pub fn Edit.end(self) -> Size { @from + @inserted.size() }
 
 // Returns the gaps of `from..=to` that are between letters.
 fn edges_in(chars: [Char], from: Size, to: Size) -> List<Size> {
@@ -126,7 +121,7 @@ fn with_joins(source: Passage, change: Edit) -> Passage {
   claim keeps_brought_joins(change, result.decisions)
   claim restores_joins(source.chars, change, result.decisions)
 
-  Edit { from, removed, inserted, .. } = change
+  Edit { from, removed, inserted } = change
   var joined = copy inserted
   if not removed.decisions.has(:join) { return joined }
 

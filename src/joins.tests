@@ -5,7 +5,6 @@ import ./drafts {
   opened, opened_drawn, press, pressed, put, remove, starts_with_mend, text_of,
 }
 import ./notation { is_above_or_below }
-import ./passage { Passage }
 import ./trails { Bit, Key, trails_of }
 
 test "a name without its start isn't joined to the word before it" {

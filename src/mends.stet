@@ -46,7 +46,7 @@ pub spec fn may_end_mend(chars: [Char], change: Edit, at: Int) -> Bool {
 pub fn mend_size(chars: [Char], change: Edit) -> Size? {
   claim if result is some(size) { may_end_mend(chars, change, size) }
 
-  Edit { from, removed, inserted, .. } = change
+  Edit { from, removed, inserted } = change
   if removed.size() == 0 or removed.chars == inserted.chars { return none }
 
   // This keeps keys quick after a long text is deleted. What's too far in to have been typed again

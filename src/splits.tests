@@ -1,12 +1,61 @@
-// Edits at and around splits, through the commands that the keys give.
+// Edits at and around splits: first by themselves, and then through the commands that keys give.
 import ./app { App }
 import ./drafts {
   Drawn, Letter, Letters, Removal, draft, exported, go_after, letters_of, opened, opened_drawn,
   press, pressed, put, remove, starts_with_mend, text_of,
 }
-import ./notation { is_above_or_below }
-import ./passage { Passage }
+import ./notation { is_above_or_below, notation_of, passage_of }
 import ./trails { Bit, Key, trails_of }
+
+fn replaced(notation: Str, from: Size, to: Size, typed: Str) -> Text {
+  var source = passage_of(notation)
+  carry(
+    edit source,
+    Edit { from, removed: source.slice(from, to), inserted: passage_of(typed) },
+    to,
+  )
+  notation_of(source)
+}
+
+test "decisions move with their letters" {
+  expect replaced("ab|cd+ef", 1, 1, "xyz") == "axyzb|cd+ef"
+  expect replaced("ab|cd+ef", 0, 1, "") == "b|cd+ef"
+}
+
+test "changing or deleting a letter beside a split keeps it" {
+  expect replaced("ab|cd", 1, 2, "xy") == "axy|cd" and replaced("ab|cd", 2, 3, "xy") == "ab|xyd"
+  expect replaced("ab|cd", 1, 2, "") == "a|cd" and replaced("ab+cd", 2, 3, "") == "abd"
+  expect replaced("a+b|c", 1, 2, "") == "a|c"
+}
+
+test "a decision goes when the letters on both sides do" {
+  expect replaced("ab|cd", 1, 3, "x") == "axd"
+}
+
+test "text that's typed at a split goes after it, unless it belongs to the letter before" {
+  expect replaced("ab|cd", 2, 2, "x") == "ab|xcd"
+  expect replaced("มี|ดี", 2, 2, "\u{e48}ก") == "มี่|กดี" and replaced("ต|ก", 1, 1, "า") == "ตา|ก"
+  expect replaced("a |cd", 2, 2, "x") == "a x|cd"
+}
+
+test "inserted text brings its own decisions" {
+  expect replaced("ab", 1, 1, "x+y|z") == "ax+y|zb" and replaced("ab", 1, 1, "|") == "a|b"
+}
+
+test "what's deleted and typed again keeps its splits" {
+  expect replaced("ab|", 1, 2, "bcd") == "ab|cd"
+  expect replaced("ab|c+d", 0, 4, "xbcd") == "xb|cd"
+  expect replaced("ab|bcd", 0, 5, "abcd") == "a|bcd" and replaced("a|bc", 0, 3, "abxbc") == "abx|bc"
+}
+
+test "a letter that's put back with other marks is a new one" {
+  expect replaced("ตา|กลม", 0, 5, "ตากลี") == "ตากลี" and replaced("ตา|กลี", 0, 5, "ตากล") == "ตากล"
+  expect replaced("ก|ม", 0, 2, "กีม") == "กีม" and replaced("ก|ม", 0, 2, "กมี") == "กมี"
+}
+
+test "a join that comes with the text keeps just its own gap's split from coming back" {
+  expect replaced("a|b|c|d", 0, 4, "ab+cd") == "a|b+c|d"
+}
 
 test "a name that's cut and pasted straight back has a split at each end again" {
   expect draft(pressed("หาด^|ป่+า+ต+อ+ง|ดี", "]]]]]XV")) == "หาด|ป่+า+ต+อ+ง|ดี"
@@ -59,7 +108,7 @@ test "one Ctrl-R at either end of a name releases it, if that's beside a space o
 }
 
 // Returns whether each gap between these letters has a split. No other gap may have one.
-fn splits(state: App, letters: [Letter]) -> List<Bool> {
+fn split_gaps(state: App, letters: [Letter]) -> List<Bool> {
   source = state.editor.passage
   expect source.text(0, source.size()) == text_of(letters)
   found = List.filled_by(letters.size + 1, at => {
@@ -81,7 +130,7 @@ test "new text, or none, in place of any stretch leaves each split on its side" 
   is_pasted: Bool,
 ) {
   (letters, original) = (letters_of(drawn), opened_drawn(drawn))
-  was = splits(original, letters)
+  was = split_gaps(original, letters)
   for from in 0..=letters.size {
     for to in from..=letters.size {
       added = typed.filter(letter => not letters[from..to].has(letter))
@@ -125,7 +174,7 @@ test "new text, or none, in place of any stretch leaves each split on its side" 
       var state = copy original
       remove(edit state, letters, from, to, how)
       put(edit state, text_of(added), is_pasted)
-      expect splits(state, letters[..from] + added + letters[to..])
+      expect split_gaps(state, letters[..from] + added + letters[to..])
         == was[..from] + expected + was[to + 1..]
     }
   }
@@ -173,7 +222,7 @@ test "a split in replaced text comes back just with its next two letters, or wit
       }
     }
 
-    found = splits(state, added)
+    found = split_gaps(state, added)
     expect found.count(is_split => is_split) == min(places.size, 1)
     if found.find(true) is some(place) { expect places.has(place) }
   }

@@ -55,8 +55,7 @@ fn apply(edit source: Passage, change: Edit, end: Size) {
 fn apply_whole(edit source: Passage, change: Edit, end: Size) {
   claim is_applied_whole(old source, source, change, end)
 
-  source.overwrite(change.from, end, change.removed)
-  splice.retype(edit source, change.from, change.from + change.removed.size(), change.inserted)
+  splits.carry(edit source, change, end)
   joins.carry(edit source, change)
 }
 

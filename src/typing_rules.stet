@@ -45,12 +45,7 @@ spec fn is_applied_whole(was: Passage, now: Passage, change: Edit, end: Int) -> 
     and now.chars == was.chars[..from] + change.inserted.chars + was.chars[end..]
     and now.decisions[..from] == was.decisions[..from]
     and now.decisions[new_end + 1..] == was.decisions[end + 1..]
-    and splice.keeps_splits(
-      was.chars[..from].last(),
-      change.removed,
-      change.inserted,
-      now.decisions[from..new_end + 1],
-    )
+    and splits.are_settled(was.chars[..from].last(), change, now.decisions[from..new_end + 1])
     and joins.are_settled(now.chars, change, now.decisions[from..new_end + 1])
 }
 
