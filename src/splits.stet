@@ -122,8 +122,42 @@ fn Comparison.two_letters_on(self, at: Size) -> Size? {
   first + 1 + try @is_edge[first + 1..].find(true)
 }
 
-// Returns where the splits inside the old text come back. A new word can share a letter or two with
-// the old one by chance, so it takes the two letters after the split, or all that was deleted.
+// Returns how much of the prefix is whole letters. One that's lost or gained a mark isn't put back.
+fn Comparison.whole_prefix(self) -> Size {
+  was_edge = gaps.cluster_edges(@was.first_items(@prefix + 1))
+  var kept = @prefix
+  while not (was_edge[kept] and @is_edge[kept]) { kept -= 1 }
+  kept
+}
+
+// Returns where a split comes back that was at this gap inside the old text, if it does. A new word
+// can share a letter or two with the old one by chance, so it takes the two letters after the
+// split, or all that was deleted. `kept` is the whole prefix.
+fn Comparison.place_of_inner(self, at: Size, kept: Size) -> Size? {
+  // The new text starts as the old did, up to two letters past the split.
+  if at < kept and @two_letters_on(at) is some(next) and next <= kept { return at }
+
+  // All that was deleted is back, and the rest was put in at the split.
+  is_all_back = @was.size <= @now.size and @was.size - kept <= @suffix
+  if is_all_back and at == kept { return @after_insertion(at) }
+
+  // The new text ends with all that followed the split, which is two letters or more. If what's
+  // just before that is new, the split goes before any opening punctuation or first vowel there.
+  rest = @was.size - at
+  if rest <= @suffix and @two_letters_on(@from_end(at)) is not none {
+    return if rest == @suffix { @keep_with_next(@from_end(at)) } else { @from_end(at) }
+  }
+
+  // All that was deleted is back, and the rest was put in elsewhere.
+  if is_all_back {
+    return if at < kept { at } else { @from_end(at) }
+  }
+
+  none
+}
+
+// Returns where the splits inside the old text come back. A join that comes with the new text keeps
+// one from coming back to its gap.
 fn Comparison.places_of_inner(self) -> List<Size> {
   claim if @prefix == 0 and @suffix == 0 { result.size == 0 }
   claim if @now == @was {
@@ -133,14 +167,7 @@ fn Comparison.places_of_inner(self) -> List<Size> {
     }
   }
 
-  end = @was.size
-
-  // A letter that's lost or gained a mark hasn't been put back.
-  was_edge = gaps.cluster_edges(@was.first_items(@prefix + 1))
-  var kept = @prefix
-  while not (was_edge[kept] and @is_edge[kept]) { kept -= 1 }
-  is_all_back = end <= @now.size and end - kept <= @suffix
-
+  (end, kept) = (@was.size, @whole_prefix())
   var places = List<Size>()
   prove if @now == @was { @prefix == end and @suffix == end and kept == end }
   for at in 1..end {
@@ -152,18 +179,7 @@ fn Comparison.places_of_inner(self) -> List<Size> {
     }
 
     if @change.removed.decisions[at] is not :split { continue }
-    place = if at < kept and @two_letters_on(at) is some(next) and next <= kept {
-      at
-    } else if is_all_back and at == kept {
-      @after_insertion(at)
-    } else if end - at <= @suffix and @two_letters_on(@from_end(at)) is not none {
-      if end - at == @suffix { @keep_with_next(@from_end(at)) } else { @from_end(at) }
-    } else if is_all_back {
-      if at < kept { at } else { @from_end(at) }
-    } else {
-      continue
-    }
-
+    place = @place_of_inner(at, kept) else continue
     if not @brings_join(place) { places.push(place) }
   }
 
