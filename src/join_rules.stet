@@ -1,4 +1,4 @@
-// What `carry` is proved to do. In each rule, `chars` is the whole text with the edit made, and
+// What `carry` and `mend_size` are proved to do. `chars` is the whole text with the edit made, and
 // `now` has the decisions in and beside the new text.
 part of joins
 
@@ -95,4 +95,16 @@ spec fn restores_joins(chars: [Char], change: Edit, now: [Decision]) -> Bool {
       }
     }
   }
+}
+
+// The edit replaced something, and has a space or closing punctuation at this gap of its new text.
+// Here `chars` need only reach as far as the edit.
+pub spec fn may_end_mend(chars: [Char], change: Edit, at: Int) -> Bool {
+  inserted = change.inserted.chars
+  change.removed.chars.size > 0
+    and change.removed.chars != inserted
+    and 0 <= at < inserted.size
+    and change.from <= chars.size
+    and (chars[..change.from] + inserted[..at]).last() is some(previous)
+    and ends_mend(previous, inserted[at])
 }

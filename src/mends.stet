@@ -30,57 +30,52 @@ pub fn changes_letter(change: Edit) -> Bool {
   (differing.size == 2 or differing.any(thai.is_mark)) and not now.ends_with(was)
 }
 
-// The edit replaced something, and has a space or closing punctuation at this gap of its new text.
-pub spec fn may_end_mend(chars: [Char], change: Edit, at: Int) -> Bool {
-  inserted = change.inserted.chars
-  change.removed.chars.size > 0
-    and change.removed.chars != inserted
-    and 0 <= at < inserted.size
-    and change.from <= chars.size
-    and (chars[..change.from] + inserted[..at]).last() is some(previous)
-    and ends_mend(previous, inserted[at])
-}
-
 // If the edit is a mend and then a space or closing punctuation, and perhaps more, returns how many
 // of its characters are the mend. `chars` is the text, at least up to the edit.
 pub fn mend_size(chars: [Char], change: Edit) -> Size? {
   claim if result is some(size) { may_end_mend(chars, change, size) }
 
-  Edit { from, removed, inserted } = change
-  if removed.size() == 0 or removed.chars == inserted.chars { return none }
+  if change.removed.size() == 0 or change.removed.chars == change.inserted.chars { return none }
 
-  // This keeps keys quick after a long text is deleted. What's too far in to have been typed again
-  // has to be part of one name.
-  reach = inserted.size()
-  if 2 * reach < removed.size()
-      and removed.chars[reach..removed.size() - reach].any(gaps.is_space) {
-    return none
-  }
-
-  before = chars[..from].last_items(1)
-  now = before + inserted.chars
+  // These two tests are much quicker than comparing the letters, after a long text is deleted.
+  if replaces_space(change) { return none }
+  before = chars[..change.from].last_items(1)
+  now = before + change.inserted.chars
   if not any at in 1..now.size { ends_mend(now[at - 1], now[at]) } { return none }
 
-  was = before + removed.chars
-  (old_edges, new_edges) =
-    (edges_in(was, before.size, was.size), edges_in(now, before.size, now.size))
-  (old_letters, new_letters) = (letters_between(was, old_edges), letters_between(now, new_edges))
-  links = old_edges.map(at => removed.decisions[at - before.size] is :join)
+  longest_mend(change, before + change.removed.chars, now, before.size)
+}
 
-  // A name can have punctuation in it that's typed again, so the longest mend is the one that
-  // counts.
+// Whether a space was deleted too far from either end to have been typed again. No mend replaces
+// one.
+fn replaces_space(change: Edit) -> Bool {
+  (was, reach) = (change.removed.chars, change.inserted.size())
+  2 * reach < was.size and was[reach..was.size - reach].any(gaps.is_space)
+}
+
+// Tries each place where the mend could end. A name can have punctuation in it that's typed again,
+// so the longest mend is the one that counts. `was` and `now` are the edit's old and new text,
+// after `offset` characters of what's before it.
+fn longest_mend(change: Edit, was: [Char], now: [Char], offset: Size) -> Size? {
+  (old_edges, new_edges) = (edges_in(was, offset, was.size), edges_in(now, offset, now.size))
+  (old_letters, new_letters) = (letters_between(was, old_edges), letters_between(now, new_edges))
+  links = old_edges.map(at => change.removed.decisions[at - offset] is :join)
+
+  // If all of the new text is a mend, nothing follows it.
   if is_mend(links, old_letters, new_letters) { return none }
-  first = old_letters.common_prefix(new_letters).size
+
+  // A mend has all the letters that are typed again at its start. It has at most one new letter, so
+  // it's at most one longer than the old text, and it leaves a letter to follow it.
+  fewest = old_letters.common_prefix(new_letters).size
+  most = min(old_letters.size + 1, new_letters.size - 1)
   var found: Size? = none
-  for count in first..min(new_letters.size, old_letters.size + 2) {
+  for count in fewest..most + 1 {
     at = new_edges[count]
-    size = at - before.size
+    size = at - offset
 
     // With nothing put in, it's only a mend if a letter has lost a mark.
-    if (size > 0 or old_edges[0] > before.size)
-        and ends_mend(now[at - 1], now[at])
-        and not thai.is_middle_of_sign(now, at - 1)
-        and inserted.decisions[size] is not :join
+    if (size > 0 or old_edges[0] > offset)
+        and can_stop_at(now, at, change.inserted.decisions[size])
         and is_mend(links, old_letters, new_letters[..count]) {
       found = size
     }
@@ -89,4 +84,12 @@ pub fn mend_size(chars: [Char], change: Edit) -> Size? {
   }
 
   found
+}
+
+// A mend stops before a space or closing punctuation, but not inside ฯลฯ or at a join that's
+// pasted.
+fn can_stop_at(chars: [Char], at: Size, decision: Decision) -> Bool {
+  ends_mend(chars[at - 1], chars[at])
+    and not thai.is_middle_of_sign(chars, at - 1)
+    and decision is not :join
 }
