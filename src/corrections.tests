@@ -1,8 +1,9 @@
 // What joins, splits and the other corrections do to the text and the list.
 import ./drafts { draft, exported, opened, press }
-import ./found_names { Span }
+import ./found_names
 import ./lists { small_list }
 import ./notation { Piece, passage_of, spelled }
+import ./spans { Span }
 
 test "a join teaches a name, which is then found everywhere" {
   var state = opened("หาดป่า^ตอง ที่ป่าตอง", small_list())

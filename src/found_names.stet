@@ -2,9 +2,8 @@
 import ./gaps
 import ./matching { Word }
 import ./passage { Passage }
+import ./spans { Span }
 import ./word_list { WordList }
-
-pub data Span { from: Size, to: Size }
 
 pub spec fn has_no_split(source: Passage, from: Int, to: Int) -> Bool {
   every at in from + 1..to { not gaps.is_decided(source, at, :split) }
@@ -63,33 +62,4 @@ pub fn at_gap(names: [Span], at: Size, word: Word?) -> Span? {
       name => name.from < at < name.to or (word is some(part) and name.from <= part.from < name.to)
     )
     .min_by(name => (name.from, -name.to))
-}
-
-// Where a character is in a stretch that stays on one line.
-pub type Place = outside | first | later
-
-// Returns the place of each of `size` characters. Spans that overlap count as one long span.
-pub fn places(spans: [Span], size: Size) -> List<Place> {
-  claim result.size == size
-  claim every span in spans {
-    span.from < size
-      and result[span.from] is not :outside
-      and every at in span.from + 1..span.to { at < size and result[at] is :later }
-  }
-
-  claim every at, place in result {
-    match place {
-      :outside => true
-      :first => any span in spans { span.from == at }
-      :later => any span in spans { span.from < at < span.to }
-    }
-  }
-
-  var found = List.filled(size, Place.outside)
-  for span in spans {
-    if found[span.from] is :outside { found[span.from] = :first }
-    for at in span.from + 1..span.to { found[at] = :later }
-  }
-
-  found
 }

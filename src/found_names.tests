@@ -48,8 +48,3 @@ test "the names are those that trying every stretch of words finds" (phrases: Li
 
   expect among(source, whole.words, listed) == expected
 }
-
-test "spans that overlap are one, and spans that only touch aren't" {
-  spans = [(3, 5), (0, 2), (2, 4), (6, 7)].map(((from, to)) => Span { from, to })
-  expect places(spans, 7) == [:first, :later, :first, :later, :later, :outside, :first]
-}

@@ -1,12 +1,13 @@
 // Wraps the text into rows. Only the paragraphs that are asked for are read, and nothing is kept
 // between calls, so the rows always follow the latest text and word list.
 import extra/tui
-import ./found_names { Place }
+import ./found_names
 import ./gaps { Gap }
 import ./matching { Word }
 import ./pairs
 import ./passage { Passage }
 import ./reading
+import ./spans { Place }
 import ./thai
 import ./word_list { WordList }
 
@@ -109,8 +110,8 @@ fn cells_of(paragraph: Passage, start: Size, listed: WordList, format: Format) -
 
   found = reading.of(paragraph, listed)
   is_joined = paragraph.decisions.map(decision => decision is :join)
-  in_name = found_names.places(found_names.among(paragraph, found.words, listed), paragraph.size())
-  in_pair = found_names.places(pairs.among(paragraph.chars, found.gaps), paragraph.size())
+  in_name = spans.places(found_names.among(paragraph, found.words, listed), paragraph.size())
+  in_pair = spans.places(pairs.among(paragraph.chars, found.gaps), paragraph.size())
   var cells = List<Cell>()
   for word in found.words {
     var from = word.from

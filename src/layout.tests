@@ -1,10 +1,10 @@
 import ./export
-import ./found_names { Span }
 import ./lists { small_list }
 import ./notation {
   Phrase, Piece, Scrap, is_above_or_below, pairs_in_export, passage_of, phrased, piece_names,
   scrap_names, scrapped, spelled,
 }
+import ./spans { Span }
 
 fn all_rows(source: Passage, width: Size, shows_dividers: Bool, names: [Text] = []) -> List<Row> {
   rows_from(source, small_list(names), Format { width, shows_dividers }, 0, source.size() + 1)
@@ -158,9 +158,9 @@ test "a row only starts inside names that are too wide, and names never make a r
 }
 
 // Returns the spans in order, with those that overlap made one.
-fn merged(spans: [Span]) -> List<Span> {
+fn merged(short: [Span]) -> List<Span> {
   var long = List<Span>()
-  for span in spans.sorted_by(span => span.from) {
+  for span in short.sorted_by(span => span.from) {
     if long.last() is some(last) and span.from < last.to {
       long[long.size - 1].to = max(last.to, span.to)
     } else {

@@ -1,7 +1,7 @@
 // Tests write a split by hand as | and a join by hand as +.
 import ./export
-import ./found_names { Span }
 import ./passage { Passage }
+import ./spans { Span }
 import ./word_list { WordList }
 
 pub fn marked(notation: Str) -> Text { notation.replace("|", "\u{200b}").replace("+", "\u{2060}") }

@@ -1,12 +1,13 @@
 // The text as a piece of HTML, in which a browser can't break a name or a pair.
 part page_rules
 
-import ./found_names { Place, Span }
+import ./found_names
 import ./gaps { Gap }
 import ./matching { Word }
 import ./pairs
 import ./passage { Passage }
 import ./reading { Reading }
+import ./spans { Place, Span }
 import ./word_list { WordList }
 
 // `inside` is what stands between the angle brackets.
@@ -46,12 +47,12 @@ fn span_places(source: Passage, found: Reading, listed: WordList) -> List<Place>
       and every at in pair.from + 1..pair.to { at < result.size and result[at] is :later }
   }
 
-  var spans = found_names.among(source, found.words, listed) + pairs.among(source.chars, found.gaps)
+  var kept = found_names.among(source, found.words, listed) + pairs.among(source.chars, found.gaps)
   for word in found.words {
-    if is_joined(source, found.gaps, word) { spans.push(Span { from: word.from, to: word.to }) }
+    if is_joined(source, found.gaps, word) { kept.push(Span { from: word.from, to: word.to }) }
   }
 
-  found_names.places(spans, source.size())
+  spans.places(kept, source.size())
 }
 
 // Returns false for a line break, and past either end of the text.

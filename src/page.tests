@@ -62,25 +62,25 @@ test "and around each pair" (scraps: List<Scrap>) {
 
 fn check_page(source: Passage, listed: WordList) {
   whole = reading.of(source, listed)
-  var spans = found_names.among(source, whole.words, listed) + pairs_in_export(source, listed)
+  var kept = found_names.among(source, whole.words, listed) + pairs_in_export(source, listed)
   for at, decision in source.decisions {
     if decision is :join and whole.gaps[at] is :in_word and whole.word_at(at) is some(word) {
-      spans.push(Span { from: word.from, to: word.to })
+      kept.push(Span { from: word.from, to: word.to })
     }
   }
 
   var marked = "", at = 0
   for char in unmarked(export.text(source, listed)).chars {
-    is_inside = spans.any(span => span.from < at < span.to)
+    is_inside = kept.any(span => span.from < at < span.to)
     if char == '|' {
       if not is_inside { marked.push('|') }
       continue
     }
 
-    if not is_inside and spans.any(span => span.from == at) { marked.push('{') }
+    if not is_inside and kept.any(span => span.from == at) { marked.push('{') }
     marked.push_char(char)
     at += 1
-    if spans.any(span => span.to == at) and not spans.any(span => span.from < at < span.to) {
+    if kept.any(span => span.to == at) and not kept.any(span => span.from < at < span.to) {
       marked.push('}')
     }
   }

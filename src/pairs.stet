@@ -2,8 +2,8 @@
 //
 // A pair is two pieces and the spaces between them. A piece runs from one space or break mark to
 // the next, so 4,500 is one piece, though it's three words.
-import ./found_names { Span }
 import ./gaps { Gap }
+import ./spans { Span }
 import ./thai
 
 // There's no space or break mark in `from..to`.
@@ -30,12 +30,12 @@ spec fn is_pair(chars: [Char], found: [Gap], span: Span, first_end: Int, second:
         and thai.is_letter(chars[second])))
 }
 
-// Every pair whose first piece ends before `limit` is among the spans.
-spec fn has_pairs_before(chars: [Char], found: [Gap], spans: [Span], limit: Int) -> Bool {
+// Every pair whose first piece ends before `limit` is among `pairs`.
+spec fn has_pairs_before(chars: [Char], found: [Gap], pairs: [Span], limit: Int) -> Bool {
   every first_end in 0..limit {
     every second in 0..chars.size {
       every span: Span {
-        if is_pair(chars, found, span, first_end, second) { spans.has(span) }
+        if is_pair(chars, found, span, first_end, second) { pairs.has(span) }
       }
     }
   }
