@@ -27,9 +27,9 @@ pub data Cell {
   word: Word? = none,
   // Whether a join by hand touches it.
   is_joined: Bool = false,
+  // Where its first character is in a found name, and in a pair.
   in_name: Place = :outside,
-  // Whether it's in a pair with the cell before it.
-  continues_pair: Bool = false,
+  in_pair: Place = :outside,
   divider_after: Divider? = none,
   wrap_before: Wrap = :between_words,
 }
@@ -96,13 +96,13 @@ fn cells_of(paragraph: Passage, start: Size, listed: WordList, format: Format) -
   }
 
   claim every cell in result {
-    if cell.in_name is :later or cell.continues_pair {
+    if cell.in_name is :later or cell.in_pair is :later {
       not gaps.is_decided(paragraph, cell.at - start, :split)
     }
   }
 
   claim every cell in result {
-    cell.continues_pair
+    (cell.in_pair is :later)
       == any pair in pairs.among(paragraph.chars, reading.of(paragraph, listed).gaps) {
         pair.from < cell.at - start < pair.to
       }
@@ -128,7 +128,7 @@ fn cells_of(paragraph: Passage, start: Size, listed: WordList, format: Format) -
         word: word.moved_by(start),
         is_joined: (from > word.from and is_joined[from]) or (to < word.to and is_joined[to]),
         in_name: in_name[from],
-        continues_pair: in_pair[from] is :later,
+        in_pair: in_pair[from],
         divider_after: if format.shows_dividers and found.gaps[to] is :word_break {
           divider
         } else {
@@ -194,11 +194,11 @@ fn hold_names(edit cells: [Cell], width: Size) {
 // The cells from `first` to `last` are all of a pair, and no name is held across either end.
 spec fn is_lone_pair(cells: [Cell], first: Int, last: Int) -> Bool {
   0 <= first < last < cells.size
-    and not cells[first].continues_pair
+    and cells[first].in_pair is not :later
     and (first == 0 or is_free(cells[first]))
-    and (every index in first + 1..last + 1 { cells[index].continues_pair })
+    and (every index in first + 1..last + 1 { cells[index].in_pair is :later })
     and (last + 1 == cells.size
-      or (is_free(cells[last + 1]) and not cells[last + 1].continues_pair))
+      or (is_free(cells[last + 1]) and cells[last + 1].in_pair is not :later))
 }
 
 // A row is free to end on either side of these cells, and nowhere between them.
@@ -213,7 +213,7 @@ spec fn only_pairs_are_held(before: [Cell], after: [Cell]) -> Bool {
   before.size == after.size and every index, cell in after {
     spec was = before[index]
     cell == was
-      or (was.continues_pair and is_free(was) and cell == Cell { ..was, wrap_before: :held })
+      or (was.in_pair is :later and is_free(was) and cell == Cell { ..was, wrap_before: :held })
   }
 }
 
@@ -246,9 +246,10 @@ fn hold_pairs(edit cells: [Cell], width: Size) {
   for first in 0..cells.size - 1 {
     invariant new_stretches_fit(old cells, cells, width)
 
-    if cells[first].continues_pair or not cells[first + 1].continues_pair { continue }
+    // A pair can start at a stray mark on a space, and then none of its cells is `first`.
+    if cells[first].in_pair is :later or cells[first + 1].in_pair is not :later { continue }
     var last = first + 1
-    while last + 1 < cells.size and cells[last + 1].continues_pair { last += 1 }
+    while last + 1 < cells.size and cells[last + 1].in_pair is :later { last += 1 }
     var from = first, to = last
     while from > 0 and cells[from].is_tied() { from -= 1 }
     while to + 1 < cells.size and cells[to + 1].is_tied() { to += 1 }
