@@ -57,16 +57,17 @@ fn Cost.plus(self, other: Cost) -> Cost {
   }
 }
 
-// The same, where an unknown word at the end of one runs on into one at the start of the other.
-fn Cost.run_into(self, other: Cost) -> Cost { @plus(other).plus(Cost { words: -1 }) }
-
 // A name only settles a tie, so it leaves the stretch in doubt.
 fn Cost.rivals(self, best: Cost) -> Bool {
   @unknown_letters == best.unknown_letters and @words <= best.words + rival_extra_words
 }
 
-// A word that a reading could use. An unknown one is as short as it can be.
+// A word that a reading could use, and what that word costs. An unknown one is as short as it can
+// be.
 data Candidate { word: Word, cost: Cost }
+
+// A reading from one end of the run that has reached `word`, and what all of it costs.
+data Partial { word: Word, total: Cost }
 
 fn unlisted_kind(kinds: [Kind]) -> WordKind {
   // A stray mark on a space can hold on to the letter after it, but a word has no space in it.
@@ -107,12 +108,36 @@ fn candidates(chars: [Char], kinds: [Kind], possible: [Gap], words: WordList) ->
   found
 }
 
-// Unknown letters in a row are probably one name, so they're one word.
-fn runs_on(first: Word, second: Word, kinds: [Kind]) -> Bool {
-  first.kind is :unknown
-    and second.kind is :unknown
-    and first.to == second.from
-    and kinds[second.from] is :thai
+// Unknown letters in a row are probably one name, so two unknown words are one if they touch and
+// the later starts with Thai. They may be given in either order.
+fn are_one_word(word: Word, other: Word, kinds: [Kind]) -> Bool {
+  later = max(word.from, other.from)
+  min(word.to, other.to) == later and kinds[later] is :thai
+}
+
+// Adds a candidate to the cheapest reading that reaches it, which costs `so_far`, going either way
+// along the run. `unknown` keeps the last result whose word was unknown. An unknown candidate
+// becomes part of that word if it can, unless that costs more.
+inline fn extend(
+  so_far: Cost,
+  candidate: Candidate,
+  edit unknown: Partial?,
+  kinds: [Kind],
+) -> Partial {
+  var word = candidate.word, total = so_far.plus(candidate.cost)
+  if word.kind is :unknown {
+    if unknown is some(other) and are_one_word(word, other.word, kinds) {
+      as_one = other.total.plus(Cost { ..candidate.cost, words: 0 })
+      if as_one <= total {
+        (word.from, word.to) = (min(word.from, other.word.from), max(word.to, other.word.to))
+        total = as_one
+      }
+    }
+
+    unknown = Partial { word, total }
+  }
+
+  Partial { word, total }
 }
 
 // Returns whether each gap is inside a listed word of a reading that's nearly as good as the best.
@@ -121,21 +146,12 @@ fn straddled_gaps(found: [Candidate], kinds: [Kind], cost_after: [Cost]) -> List
   var is_straddled = List.filled(cost_after.size, false)
   cost_before[0] = Cost {}
 
-  // The last unknown word so far, with the cost of the cheapest reading that ends with it.
-  var unknown: Candidate? = none
+  var unknown: Partial? = none
   for candidate in found {
-    word = candidate.word
-    var cost = cost_before[word.from].plus(candidate.cost)
-    if word.kind is :unknown {
-      if unknown is some(previous) and runs_on(previous.word, word, kinds) {
-        cost = min(cost, previous.cost.run_into(candidate.cost))
-      }
-
-      unknown = Candidate { word, cost }
-    }
-
-    cost_before[word.to] = min(cost_before[word.to], cost)
-    if word.kind is :listed and cost.plus(cost_after[word.to]).rivals(cost_after[0]) {
+    Partial { word, total } =
+      extend(cost_before[candidate.word.from], candidate, edit unknown, kinds)
+    cost_before[word.to] = min(cost_before[word.to], total)
+    if word.kind is :listed and total.plus(cost_after[word.to]).rivals(cost_after[0]) {
       for at in word.from + 1..word.to { is_straddled[at] = true }
     }
   }
@@ -156,9 +172,7 @@ pub fn divide(chars: [Char], kinds: [Kind], possible: [Gap], words: WordList) ->
   // it.
   var cost_after = List.filled(chars.size + 1, Cost {})
   var first_word = List<Word?>.filled(chars.size, none)
-
-  // The same for the nearest gap where an unknown word can start, if it has to.
-  var unknown: Candidate? = none
+  var unknown: Partial? = none
   for candidate in reverse found {
     invariant every at, first in first_word {
       if first is some(word) {
@@ -170,17 +184,14 @@ pub fn divide(chars: [Char], kinds: [Kind], possible: [Gap], words: WordList) ->
       next.word.from < next.word.to <= chars.size and possible[next.word.to].is_boundary
     }
 
-    var word = candidate.word, cost = candidate.cost.plus(cost_after[word.to])
-    if unknown is some(next) and runs_on(word, next.word, kinds) {
-      longer = candidate.cost.run_into(next.cost)
-      if longer <= cost { (word.to, cost) = (next.word.to, longer) }
-    }
+    Partial { word, total } = extend(cost_after[candidate.word.to], candidate, edit unknown, kinds)
 
-    if word.kind is :unknown { unknown = Candidate { word, cost } }
+    // Of two readings that cost the same, the one with the longer first word wins.
+    best = cost_after[word.from]
     is_beaten = first_word[word.from] is some(other)
-      and (cost_after[word.from], -other.to) <= (cost, -word.to)
+      and (best < total or (best == total and other.to >= word.to))
     if not is_beaten {
-      (cost_after[word.from], first_word[word.from]) = (cost, word)
+      (cost_after[word.from], first_word[word.from]) = (total, word)
     }
   }
 
