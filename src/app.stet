@@ -2,6 +2,7 @@
 import ./editor { Editor, Lesson, Motion, OnlyInName, Refusal }
 import ./layout { Format, Row }
 import ./passage { Passage, break_mark, join_mark }
+import ./word_list { Entry }
 
 pub type Correction = join | split | name | release | forget
 
@@ -168,11 +169,11 @@ fn App.correct(edit self, correction: Correction) -> Text {
 fn described(lesson: Lesson) -> Text {
   var description = ""
   if not lesson.learned.is_empty() {
-    description.add(" Added {lesson.learned_words().join(" and ")} to your list.")
+    description.add(" Added {as_phrase(lesson.learned)} to your list.")
   }
 
   if not lesson.forgotten.is_empty() {
-    description.add(" Removed {lesson.forgotten_words().join(" and ")} from your list.")
+    description.add(" Removed {as_phrase(lesson.forgotten)} from your list.")
   }
 
   if lesson.is_unlistable {
@@ -181,6 +182,8 @@ fn described(lesson: Lesson) -> Text {
 
   description
 }
+
+fn as_phrase(entries: [Entry]) -> Text { entries.map(entry => entry.text()).join(" and ") }
 
 fn App.copy_selection(edit self) -> Bool {
   if @editor.has_selection() {

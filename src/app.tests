@@ -4,7 +4,7 @@ import ./export
 import ./lists { small_list }
 import ./notation { Piece, is_above_or_below, marked, spelled }
 import ./reading
-import ./word_list { Entry, WordList }
+import ./word_list { WordList }
 
 type Way = left | right | word_left | word_right | up | down | home | end
 

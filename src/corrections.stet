@@ -1,21 +1,16 @@
 part of editor
 
-// A name that a correction made, as the list spells it, and where it stood in the text.
-pub data Name { text: Text, from: Size, to: Size }
+// A name that a correction made, as the list spells it, and where it stood in the text. It's
+// learned if that correction added it to the list.
+data Name { text: Text, from: Size, to: Size, is_learned: Bool = false }
 
 // What a correction did to the word list.
 pub data Lesson {
-  learned: List<Name> = [],
+  learned: List<Entry> = [],
   forgotten: List<Entry> = [],
   // Whether she asked for a name that no line of the list can hold.
   is_unlistable: Bool = false,
 }
-
-pub fn Lesson.learned_words(self) -> List<Text> { @learned.map(name => name.text) }
-
-pub fn Lesson.forgotten_words(self) -> List<Text> { @forgotten.map(entry => entry.text()) }
-
-fn Lesson.learned_entries(self) -> List<Entry> { @learned.map(name => Entry.name(name.text)) }
 
 pub table Refusal     | message: Str {
   not_between_letters | "Put the caret between two letters first."
@@ -49,18 +44,19 @@ fn Editor.name_text(self, from: Size, to: Size) -> Text {
 }
 
 fn Editor.learn(edit self, edit step: Step, from: Size, to: Size, learning: Learning) {
-  name = Name { text: @name_text(from, to), from, to }
-  step.named.push(name)
-  entry = Entry.name(name.text)
+  text = @name_text(from, to)
+  entry = Entry.name(text)
   is_wanted = match learning {
     :any_name => not @words.has_entry(entry)
-    :new_thai => @passage.chars[from..to].any(thai.is_letter) and not @words.has(name.text)
+    :new_thai => @passage.chars[from..to].any(thai.is_letter) and not @words.has(text)
   }
 
-  if is_wanted and word_list.can_hold(entry) {
+  is_learned = is_wanted and word_list.can_hold(entry)
+  step.named.push(Name { text, from, to, is_learned })
+  if is_learned {
     // allow(slow-guard): it looks up one entry, as in `change_list`.
     @set_listed(entry, true)
-    step.lesson.learned.push(name)
+    step.lesson.learned.push(entry)
   }
 }
 
@@ -71,7 +67,7 @@ fn Editor.forget_superseded(edit self, edit lesson: Lesson, is_superseded: fn(Na
   var superseded = List<Name>()
   last_edit = @past.find_last_where(step => step.before.chars != step.after.chars)
   for step in @past[if last_edit is some(index) { index + 1 } else { 0 }..] {
-    superseded.append(step.lesson.learned.filter(is_superseded))
+    superseded.append(step.named.filter(name => name.is_learned and is_superseded(name)))
     for other in step.named {
       if not is_superseded(other) { superseded.retain(name => name.text != other.text) }
     }

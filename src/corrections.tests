@@ -7,7 +7,7 @@ import ./spans { Span }
 
 test "a join teaches a name, which is then found everywhere" {
   var state = opened("หาดป่า^ตอง ที่ป่าตอง", small_list())
-  expect state.editor.join().learned_words() == ["ป่าตอง"]
+  expect state.editor.join().learned == [:name("ป่าตอง")]
   expect exported(state) == "หาด|ป่าตอง ที่|ป่าตอง"
   expect state.editor.undo() and exported(state) == "หาด|ป่า|ตอง ที่|ป่า|ตอง"
   expect state.editor.redo() and exported(state) == "หาด|ป่าตอง ที่|ป่าตอง"
@@ -15,10 +15,10 @@ test "a join teaches a name, which is then found everywhere" {
 
 test "the pieces of a long name don't stay in the list" {
   var state = opened("หาด^ป่าตอง", small_list())
-  expect state.editor.join().learned_words() == ["หาดป่า"]
+  expect state.editor.join().learned == [:name("หาดป่า")]
   state.editor.move(:word_right, is_selecting: false)
   lesson = state.editor.join()
-  expect lesson.learned_words() == ["หาดป่าตอง"] and lesson.forgotten == [:name("หาดป่า")]
+  expect lesson.learned == [:name("หาดป่าตอง")] and lesson.forgotten == [:name("หาดป่า")]
 }
 
 test "a name stays in the list when it's part of a longer one elsewhere" {
@@ -35,7 +35,7 @@ test "a name that was made in two places stays in the list when one of them grow
   state.editor.put_caret(13)
   _ = if each(false, true) { state.editor.join() } else { state.editor.name() }
   state.editor.put_caret(3)
-  expect state.editor.join().learned_words() == ["หาดป่าตอง"] and state.editor.words.has("ป่าตอง")
+  expect state.editor.join().learned == [:name("หาดป่าตอง")] and state.editor.words.has("ป่าตอง")
 }
 
 test "a name counts as made again even where it was joined already" {
@@ -61,10 +61,10 @@ test "a name stays in the list though it was once a step toward a longer one" {
 
 test "a split teaches the unknown names beside it, but not a lone letter" {
   var state = opened("ที่กะรน^กะตะ ที่ก", small_list())
-  expect state.editor.split().learned_words() == ["กะรน", "กะตะ"]
+  expect state.editor.split().learned == [:name("กะรน"), :name("กะตะ")]
   state = opened("ตา^กล", small_list())
   state.editor.move(:right, is_selecting: false)
-  expect state.editor.split().learned_words().is_empty() and exported(state) == "ตาก|ล"
+  expect state.editor.split().learned.is_empty() and exported(state) == "ตาก|ล"
 }
 
 test "a split picks a rival reading, or overrules a listed word just there" {
@@ -86,7 +86,7 @@ test "splitting a mistaken join takes its name back" {
 test "a selection becomes exactly one name, which outlasts the list and a mended letter" {
   var state = opened("ไปหามตาดี", small_list())
   state.editor.select(4, 7)
-  expect state.editor.name().learned_words() == ["มตา"] and draft(state) == "ไปหา|ม+ต+า|ดี"
+  expect state.editor.name().learned == [:name("มตา")] and draft(state) == "ไปหา|ม+ต+า|ดี"
   state.editor.put_caret(5)
   expect state.editor.forget().forgotten == [:name("มตา")] and exported(state) == "ไป|หา|มตา|ดี"
   press(edit state, ">ห")
@@ -179,7 +179,7 @@ test "a join only learns Thai that isn't listed, but Ctrl-N learns any name once
 test "a selection with spaces is one name, whose parts are joined by themselves" {
   var state = opened("ที่ ป่า|ตอง+ |\t+ab ดี", small_list())
   state.editor.select(3, 15)
-  expect state.editor.name().learned_words() == ["ป่าตอง ab"]
+  expect state.editor.name().learned == [:name("ป่าตอง ab")]
   expect draft(state) == "ที่ |ป่+า+ต+อ+ง \ta+b| ดี"
   expect state.editor.undo()
     and draft(state) == "ที่ ป่า|ตอง+ |\t+ab ดี"
@@ -190,7 +190,7 @@ test "a selection with spaces is one name, whose parts are joined by themselves"
 test "a name doesn't start with a stray mark that's on a space" {
   var state = opened(" \u{e48} ab", small_list())
   state.editor.select_all()
-  expect state.editor.name().learned_words() == ["ab"]
+  expect state.editor.name().learned == [:name("ab")]
 }
 
 test "a selection with a line break is refused, even at one end" {
@@ -213,9 +213,9 @@ test "the steps toward a name with spaces are dropped, but not the line of a pla
   state.editor.put_caret(8)
   _ = state.editor.name()
   state.editor.select(0, 10)
-  expect state.editor.name().forgotten_words() == ["ป่าตอง", "หาด"]
+  expect state.editor.name().forgotten == [:name("ป่าตอง"), :name("หาด")]
   state.editor.select_all()
-  expect state.editor.name().forgotten_words() == ["ป่าตอง หาด"]
+  expect state.editor.name().forgotten == [:name("ป่าตอง หาด")]
   expect state.editor.added_words == Set.of([Entry.name("ป่าตอง หาด ดี")])
     and state.editor.removed_words.is_empty()
 }
@@ -226,7 +226,7 @@ test "a new name with spaces outlasts a join inside a part, but not a split" {
   _ = state.editor.name()
   state.editor.put_caret(3)
   expect state.editor.join() == Lesson {}
-  expect state.editor.split().forgotten_words() == ["ป่าตอง หาด"]
+  expect state.editor.split().forgotten == [:name("ป่าตอง หาด")]
 }
 
 test "whatever Ctrl-N takes is then found there as a name" (
@@ -251,7 +251,8 @@ test "whatever Ctrl-N takes is then found there as a name" (
     return
   }
 
-  name = lesson.learned[0]
+  name = state.editor.past[0].named[0]
+  expect lesson.learned == [:name(name.text)]
   words = motion.words_around(state.editor.passage, state.editor.words.value, name.from)
   expect found_names.among(state.editor.passage, words, state.editor.words.value)
     .has(Span { from: name.from, to: name.to })
@@ -302,7 +303,7 @@ fn Editor.teach(edit self, teaching: Teaching) -> List<Text> {
   (aimed_at, beside) = (@text_at_caret(), @words_beside_caret())
   match teaching {
     :join => _ = @join()
-    :split => return @split().learned_words()
+    :split => return @split().learned.map(entry => entry.text())
     :name(_) => _ = @name()
     :release => @release()
     :forget => _ = @forget()

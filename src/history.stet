@@ -51,7 +51,7 @@ fn Editor.change_list(edit self, removed: [Entry], added: [Entry]) {
 
 fn Editor.revert(edit self, step: Step) {
   @passage.overwrite(step.from, step.from + step.after.size(), step.before)
-  @change_list(step.lesson.learned_entries(), step.lesson.forgotten)
+  @change_list(step.lesson.learned, step.lesson.forgotten)
   @select(step.selection_before.0, step.selection_before.1)
 }
 
@@ -66,7 +66,7 @@ pub fn Editor.undo(edit self) -> Bool {
 pub fn Editor.redo(edit self) -> Bool {
   step = @future.pop() else return false
   @passage.overwrite(step.from, step.from + step.before.size(), step.after)
-  @change_list(step.lesson.forgotten, step.lesson.learned_entries())
+  @change_list(step.lesson.forgotten, step.lesson.learned)
   @select(step.selection_after.0, step.selection_after.1)
   @past.push(step)
   true
