@@ -66,7 +66,7 @@ pub fn App.new(title: Str, take opened: Editor) -> App {
 pub fn App.is_draft_saved(self) -> Bool { @editor.passage == @saved_passage.value }
 
 pub fn App.is_saved(self) -> Bool {
-  @is_draft_saved() and @editor.added_words.is_empty() and @editor.removed_words.is_empty()
+  @is_draft_saved() and @editor.added_entries.is_empty() and @editor.removed_entries.is_empty()
 }
 
 pub fn App.run(edit self, command: Command) {
@@ -160,7 +160,7 @@ fn App.correct(edit self, correction: Correction) -> Text {
     }
     :forget => {
       lesson = @editor.forget()
-      is_still_word = lesson.forgotten.any(entry => @editor.words.has(entry.text()))
+      is_still_word = lesson.forgotten.any(entry => @editor.list.has(entry.text()))
       "{described(lesson).trim()}{if is_still_word { " It still counts as a word." } else { "" }}"
     }
   }
@@ -199,9 +199,9 @@ fn App.copy_selection(edit self) -> Bool {
 pub fn App.fit(edit self, columns: Size, height: Size) -> List<Row> {
   (@format.width, @height) = (max(columns - 1, 0), max(height, 1))
   (source, caret) = (@editor.passage, @editor.shown_caret())
-  var rows = layout.rows_from(source, @editor.words.value, @format, min(@top, caret), @height)
+  var rows = layout.rows_from(source, @editor.list.value, @format, min(@top, caret), @height)
   if not rows.any(row => row.any(cell => cell.at == caret)) {
-    rows = layout.rows_up_to(source, @editor.words.value, @format, caret, @height)
+    rows = layout.rows_up_to(source, @editor.list.value, @format, caret, @height)
   }
 
   @top = rows[0][0].at

@@ -102,7 +102,7 @@ test "whatever is pressed, the text is as typed and the caret is on screen, off 
     }
   }
 
-  exported = export.text(state.editor.passage, state.editor.words.value)
+  exported = export.text(state.editor.passage, state.editor.list.value)
   expect exported.replace("\u{200b}", "").char_list() == state.editor.passage.chars
 }
 
@@ -117,7 +117,7 @@ test "undoing everything restores the text, its decisions and its reading" (acti
   var steps = 0
   while state.editor.undo() { steps += 1 }
   expect state.editor.passage == original.passage
-  expect export.text(finished.passage, state.editor.words.value)
+  expect export.text(finished.passage, state.editor.list.value)
     == export.text(finished.passage, small_list())
 
   for _ in 0..steps { expect state.editor.redo() }
@@ -130,8 +130,8 @@ data Work { source: Passage, added: Set<Entry>, removed: Set<Entry> }
 fn work_of(state: App) -> Work {
   Work {
     source: state.editor.passage,
-    added: state.editor.added_words,
-    removed: state.editor.removed_words,
+    added: state.editor.added_entries,
+    removed: state.editor.removed_entries,
   }
 }
 
@@ -173,13 +173,13 @@ test "a name that's learned is found by itself, and each save leaves the file wi
   for (action, correction, is_saved) in steps.first_items(15) {
     for command in commands(action, state.format) + [:correct(correction)] {
       state.run(command)
-      seen.add_all(state.editor.added_words)
+      seen.add_all(state.editor.added_entries)
     }
 
     if not is_saved { continue }
-    file = word_list.updated_file(file, state.editor.added_words, state.editor.removed_words)
+    file = word_list.updated_file(file, state.editor.added_entries, state.editor.removed_entries)
     reopened = WordList.parse(file)
-    for entry in state.editor.added_words {
+    for entry in state.editor.added_entries {
       for part in entry.text().split(' ') {
         found = reading.of(Passage.from_draft("{part} "), reopened).words
         expect found.size == 2 and found[0].kind is :listed | :foreign
@@ -190,9 +190,9 @@ test "a name that's learned is found by itself, and each save leaves the file wi
       }
     }
 
-    state.editor.mark_words_saved()
+    state.editor.mark_list_saved()
     expect file.starts_with("# mine\nหาด\t7\n")
-    expect seen.all(entry => reopened.has_entry(entry) == state.editor.words.has_entry(entry))
+    expect seen.all(entry => reopened.has_entry(entry) == state.editor.list.has_entry(entry))
     expect file.lines().size == 1 + seen.count(entry => reopened.has_entry(entry))
   }
 }

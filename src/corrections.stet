@@ -26,13 +26,13 @@ pub table Refusal     | message: Str {
 pub data OnlyInName { word: Text, name: Text }
 
 fn Editor.set_listed(edit self, entry: Entry, is_listed: Bool) {
-  require @words.has_entry(entry) != is_listed
+  require @list.has_entry(entry) != is_listed
 
-  @words.edit_value(words => words.set(entry, is_listed))
+  @list.edit_value(list => list.set(entry, is_listed))
   if is_listed {
-    if not @removed_words.swap_remove(entry) { @added_words.add(entry) }
+    if not @removed_entries.swap_remove(entry) { @added_entries.add(entry) }
   } else {
-    if not @added_words.swap_remove(entry) { @removed_words.add(entry) }
+    if not @added_entries.swap_remove(entry) { @removed_entries.add(entry) }
   }
 }
 
@@ -47,8 +47,8 @@ fn Editor.learn(edit self, edit step: Step, from: Size, to: Size, learning: Lear
   text = @name_text(from, to)
   entry = Entry.name(text)
   is_wanted = match learning {
-    :any_name => not @words.has_entry(entry)
-    :new_thai => @passage.chars[from..to].any(thai.is_letter) and not @words.has(text)
+    :any_name => not @list.has_entry(entry)
+    :new_thai => @passage.chars[from..to].any(thai.is_letter) and not @list.has(text)
   }
 
   is_learned = is_wanted and word_list.can_hold(entry)
@@ -75,7 +75,7 @@ fn Editor.forget_superseded(edit self, edit lesson: Lesson, is_superseded: fn(Na
 
   for name in superseded {
     entry = Entry.name(name.text)
-    if @words.has_entry(entry) {
+    if @list.has_entry(entry) {
       @set_listed(entry, false)
       lesson.forgotten.push(entry)
     }
@@ -136,7 +136,7 @@ fn Editor.words_beside_caret(self) -> List<Word> {
     word.from <= @caret <= word.to and motion.is_whole(@passage, word)
   }
 
-  motion.words_around(@passage, @words.value, @caret).filter(word => word.from <= @caret <= word.to)
+  motion.words_around(@passage, @list.value, @caret).filter(word => word.from <= @caret <= word.to)
 }
 
 // Makes one word of the two that meet at the caret, or of the selection.
@@ -216,7 +216,7 @@ fn Editor.end_name(edit self, at: Size) {
 
 // Returns true if a word starts at `from` and one ends at `to`.
 fn Editor.is_whole_words(self, from: Size, to: Size) -> Bool {
-  words = motion.words_around(@passage, @words.value, from)
+  words = motion.words_around(@passage, @list.value, from)
   words.any(word => word.from == from) and words.any(word => word.to == to)
 }
 
@@ -307,14 +307,14 @@ fn Editor.name_to_forget(self) -> Text? {
   if not @has_selection() { return @spot_at_caret().name }
   (from, to) = @selection()
   name = @name_text(from, to)
-  if @words.has_entry(:name(name)) and not @passage.chars[from..to].has('\n') { name } else { none }
+  if @list.has_entry(:name(name)) and not @passage.chars[from..to].has('\n') { name } else { none }
 }
 
 fn Editor.word_to_forget(self) -> Text {
   (from, to) = @selection_or_word()
   word = @passage.text(from, to)
-  if @words.has_entry(:word(word)) { return word }
-  name = @words.name_with_part(word) else fail Refusal.not_listed
+  if @list.has_entry(:word(word)) { return word }
+  name = @list.name_with_part(word) else fail Refusal.not_listed
   fail OnlyInName { word, name }
 }
 

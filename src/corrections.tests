@@ -26,7 +26,7 @@ test "a name stays in the list when it's part of a longer one elsewhere" {
   _ = state.editor.join()
   state.editor.put_caret(10)
   _ = state.editor.join()
-  expect state.editor.words.has("ป่าตอง") and state.editor.words.has("หาดป่าตอง")
+  expect state.editor.list.has("ป่าตอง") and state.editor.list.has("หาดป่าตอง")
 }
 
 test "a name that was made in two places stays in the list when one of them grows" {
@@ -35,7 +35,7 @@ test "a name that was made in two places stays in the list when one of them grow
   state.editor.put_caret(13)
   _ = if each(false, true) { state.editor.join() } else { state.editor.name() }
   state.editor.put_caret(3)
-  expect state.editor.join().learned == [:name("หาดป่าตอง")] and state.editor.words.has("ป่าตอง")
+  expect state.editor.join().learned == [:name("หาดป่าตอง")] and state.editor.list.has("ป่าตอง")
 }
 
 test "a name counts as made again even where it was joined already" {
@@ -45,7 +45,7 @@ test "a name counts as made again even where it was joined already" {
     _ = state.editor.join()
   }
 
-  expect state.editor.words.has("ป่าตอง") and state.editor.words.has("หาดป่าตอง")
+  expect state.editor.list.has("ป่าตอง") and state.editor.list.has("หาดป่าตอง")
 }
 
 test "a name stays in the list though it was once a step toward a longer one" {
@@ -56,7 +56,7 @@ test "a name stays in the list though it was once a step toward a longer one" {
   }
 
   state.editor.put_caret(0)
-  expect state.editor.name().forgotten.is_empty() and state.editor.words.has("หาดป่า")
+  expect state.editor.name().forgotten.is_empty() and state.editor.list.has("หาดป่า")
 }
 
 test "a split teaches the unknown names beside it, but not a lone letter" {
@@ -183,8 +183,8 @@ test "a selection with spaces is one name, whose parts are joined by themselves"
   expect draft(state) == "ที่ |ป่+า+ต+อ+ง \ta+b| ดี"
   expect state.editor.undo()
     and draft(state) == "ที่ ป่า|ตอง+ |\t+ab ดี"
-    and state.editor.added_words.is_empty()
-  expect state.editor.redo() and state.editor.added_words == Set.of([Entry.name("ป่าตอง ab")])
+    and state.editor.added_entries.is_empty()
+  expect state.editor.redo() and state.editor.added_entries == Set.of([Entry.name("ป่าตอง ab")])
 }
 
 test "a name doesn't start with a stray mark that's on a space" {
@@ -216,8 +216,8 @@ test "the steps toward a name with spaces are dropped, but not the line of a pla
   expect state.editor.name().forgotten == [:name("ป่าตอง"), :name("หาด")]
   state.editor.select_all()
   expect state.editor.name().forgotten == [:name("ป่าตอง หาด")]
-  expect state.editor.added_words == Set.of([Entry.name("ป่าตอง หาด ดี")])
-    and state.editor.removed_words.is_empty()
+  expect state.editor.added_entries == Set.of([Entry.name("ป่าตอง หาด ดี")])
+    and state.editor.removed_entries.is_empty()
 }
 
 test "a new name with spaces outlasts a join inside a part, but not a split" {
@@ -253,8 +253,8 @@ test "whatever Ctrl-N takes is then found there as a name" (
 
   name = state.editor.past[0].named[0]
   expect lesson.learned == [:name(name.text)]
-  words = motion.words_around(state.editor.passage, state.editor.words.value, name.from)
-  expect found_names.among(state.editor.passage, words, state.editor.words.value)
+  words = motion.words_around(state.editor.passage, state.editor.list.value, name.from)
+  expect found_names.among(state.editor.passage, words, state.editor.list.value)
     .has(Span { from: name.from, to: name.to })
 }
 
@@ -267,7 +267,7 @@ test "Ctrl-D drops the name that starts first and then the longest, and at last 
   expect state.editor.forget().forgotten == [:word("ตอง")]
   expect state.editor.forget() fails Refusal.not_listed
   while state.editor.undo() {}
-  expect state.editor.spot_at_caret().name == "ป่า ตอง ดี" and state.editor.removed_words.is_empty()
+  expect state.editor.spot_at_caret().name == "ป่า ตอง ดี" and state.editor.removed_entries.is_empty()
 }
 
 test "Ctrl-D takes a name from either end or from between its spaces, but not from the next word" {
@@ -331,7 +331,7 @@ test "a name stays in the list until it's dropped, or corrected again where it w
     last_made[place] = state.editor.teach(teaching) catch _ { continue }
     for edit names in last_made {
       if teaching is :forget { names.retain(name => name != aimed_at) }
-      expect names.all(name => state.editor.words.has(name))
+      expect names.all(name => state.editor.list.has(name))
     }
   }
 }

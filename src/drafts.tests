@@ -63,9 +63,9 @@ pub fn draft(state: App) -> Text { notation_of(state.editor.passage) }
 
 // Returns the export, which has to be the same once the draft has been saved and opened again.
 pub fn exported(state: App) -> Text {
-  (source, words) = (state.editor.passage, state.editor.words.value)
-  expect export.text(passage_of(notation_of(source)), words) == export.text(source, words)
-  unmarked(export.text(source, words))
+  (source, listed) = (state.editor.passage, state.editor.list.value)
+  expect export.text(passage_of(notation_of(source)), listed) == export.text(source, listed)
+  unmarked(export.text(source, listed))
 }
 
 // Joins บ้านทะเลดาว, which is followed by `rest`.
@@ -84,7 +84,7 @@ pub fn hotel_after(start: Str, keys: Str) -> App {
   var state = hotel()
   go_after(edit state, start)
   press(edit state, keys)
-  expect state.editor.added_words == hotel().editor.added_words
+  expect state.editor.added_entries == hotel().editor.added_entries
   state
 }
 

@@ -15,10 +15,10 @@ import ./word_list { Entry, WordList }
 pub type Editor {
   pub readonly passage: Passage,
   // The editor is copied for each key, and this makes that cheap.
-  pub readonly words: Frozen<WordList>,
+  pub readonly list: Frozen<WordList>,
   // How the list differs from when it was last opened or saved.
-  pub readonly added_words: Set<Entry> = Set(),
-  pub readonly removed_words: Set<Entry> = Set(),
+  pub readonly added_entries: Set<Entry> = Set(),
+  pub readonly removed_entries: Set<Entry> = Set(),
   pub readonly caret: Size = 0,
   // The selection's other end. Nothing is selected while it's at the caret.
   anchor: Size = 0,
@@ -53,21 +53,21 @@ pub spec fn Editor.is_off_marks(self) -> Bool {
     and not gaps.is_before_mark(@passage.chars, @caret)
 }
 
-pub fn Editor.new(take source: Passage, take words: WordList) -> Editor {
+pub fn Editor.new(take source: Passage, take list: WordList) -> Editor {
   claim result.passage == source and result.is_off_marks()
 
-  Editor { passage: source, words: Frozen.of(words) }
+  Editor { passage: source, list: Frozen.of(list) }
 }
 
-pub fn Editor.mark_words_saved(edit self) { (@added_words, @removed_words) = (Set(), Set()) }
+pub fn Editor.mark_list_saved(edit self) { (@added_entries, @removed_entries) = (Set(), Set()) }
 
 pub fn Editor.selection(self) -> (Size, Size) { (min(@anchor, @caret), max(@anchor, @caret)) }
 
 pub fn Editor.has_selection(self) -> Bool { @anchor != @caret }
 
-pub fn Editor.word_at_caret(self) -> Word? { motion.word_at(@passage, @words.value, @caret) }
+pub fn Editor.word_at_caret(self) -> Word? { motion.word_at(@passage, @list.value, @caret) }
 
-pub fn Editor.spot_at_caret(self) -> Spot { motion.spot_at(@passage, @words.value, @caret) }
+pub fn Editor.spot_at_caret(self) -> Spot { motion.spot_at(@passage, @list.value, @caret) }
 
 fn Editor.select(edit self, anchor: Size, caret: Size) {
   (@anchor, @caret, @column) = (anchor, caret, none)
@@ -102,10 +102,10 @@ pub fn Editor.move(edit self, how: Motion, is_selecting: Bool) {
   caret = match how {
     :left => if is_collapsing { from } else { motion.previous_cluster(@passage, @caret) }
     :right => if is_collapsing { to } else { motion.next_cluster(@passage, @caret) }
-    :word_left => motion.previous_word_start(@passage, @words.value, @caret)
-    :word_right => motion.next_word_end(@passage, @words.value, @caret)
+    :word_left => motion.previous_word_start(@passage, @list.value, @caret)
+    :word_right => motion.next_word_end(@passage, @list.value, @caret)
     :rows(count, format) => {
-      (at, aim) = motion.by_rows(@passage, @words.value, format, @caret, count, @column)
+      (at, aim) = motion.by_rows(@passage, @list.value, format, @caret, count, @column)
       column = aim
       at
     }
@@ -122,9 +122,9 @@ pub fn Editor.move(edit self, how: Motion, is_selecting: Bool) {
 // Returns false if the text has no doubtful or unknown words.
 pub fn Editor.go_to_doubt(edit self, is_forward: Bool) -> Bool {
   found = if is_forward {
-    motion.next_doubt(@passage, @words.value, @caret)
+    motion.next_doubt(@passage, @list.value, @caret)
   } else {
-    motion.previous_doubt(@passage, @words.value, @caret)
+    motion.previous_doubt(@passage, @list.value, @caret)
   }
 
   at = found else return false

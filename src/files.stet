@@ -8,7 +8,7 @@ import ./page
 import ./passage { Passage }
 import ./word_list { WordList }
 
-pub data Files { draft: Path, words: Path, export: Path, page: Path? }
+pub data Files { draft: Path, list: Path, export: Path, page: Path? }
 
 // One file has been given two jobs, so writing it would destroy the other.
 pub type SameFile {}
@@ -29,13 +29,13 @@ fn is_one_file(first: Path, second: Path) -> Bool {
 }
 
 fn Files.check_distinct(self) {
-  if is_one_file(@draft, @words) or is_one_file(@draft, @export) or is_one_file(@words, @export) {
+  if is_one_file(@draft, @list) or is_one_file(@draft, @export) or is_one_file(@list, @export) {
     fail SameFile {}
   }
 }
 
 fn Files.check_page_distinct(self, path: Path) {
-  if is_one_file(path, @draft) or is_one_file(path, @words) or is_one_file(path, @export) {
+  if is_one_file(path, @draft) or is_one_file(path, @list) or is_one_file(path, @export) {
     fail SameFile {}
   }
 }
@@ -44,18 +44,14 @@ fn Files.check_page_distinct(self, path: Path) {
 pub fn Files.open(self, title: Str) -> App {
   @check_distinct()
   if @page is some(path) { @check_page_distinct(path) }
-  (draft, words) = (read_if_there(@draft), read_if_there(@words))
+  (draft, list) = (read_if_there(@draft), read_if_there(@list))
   text = draft else ""
-  opened = Editor.new(Passage.from_file(text), WordList.parse(words else ""))
+  opened = Editor.new(Passage.from_file(text), WordList.parse(list else ""))
   App {
     ..App.new(title, opened),
     draft_on_disk: Frozen.of(draft),
     line_ending: if text.contains("\r\n") { "\r\n" } else { "\n" },
-    notice: if words is none {
-      "That word list doesn't exist yet, so it starts empty."
-    } else {
-      ""
-    },
+    notice: if list is none { "That word list doesn't exist yet, so it starts empty." } else { "" },
   }
 }
 
@@ -85,24 +81,24 @@ fn Files.save_draft(self, edit state: App, overwrites: Bool) {
   state.draft_on_disk = Frozen.of(draft)
 }
 
-// Only this session's changes are made to the file, so words that others have added are kept.
-fn Files.save_words(self, edit state: App) {
+// Only this session's changes are made to the file, so lines that others have added are kept.
+fn Files.save_list(self, edit state: App) {
   claim if fails {
     identical(state, old state)
   } else {
     identical(state, old state) or io.update returned _
   }
 
-  (added, removed) = (state.editor.added_words, state.editor.removed_words)
+  (added, removed) = (state.editor.added_entries, state.editor.removed_entries)
   if added.is_empty() and removed.is_empty() { return }
 
   @check_distinct()
-  io.update(@words, contents => {
-    file = (contents else []).utf8() else fail io.error(@words, :not_utf8)
+  io.update(@list, contents => {
+    file = (contents else []).utf8() else fail io.error(@list, :not_utf8)
     word_list.updated_file(file, added, removed).into_bytes()
   })
 
-  state.editor.mark_words_saved()
+  state.editor.mark_list_saved()
 }
 
 fn Files.save(self, edit state: App, how: app.Save) {
@@ -118,7 +114,7 @@ fn Files.save(self, edit state: App, how: app.Save) {
     return
   }
 
-  @save_words(edit state) catch e {
+  @save_list(edit state) catch e {
     state.notice = "The draft is saved, but your list isn't: {e}"
     return
   }
@@ -130,21 +126,21 @@ fn Files.save(self, edit state: App, how: app.Save) {
 fn Files.write_export(self, state: App) {
   claim before io.save(_, bytes, _) {
     Files.check_distinct returned _
-      and bytes == export.text(state.editor.passage, state.editor.words.value).bytes
+      and bytes == export.text(state.editor.passage, state.editor.list.value).bytes
   }
 
   @check_distinct()
-  io.save(@export, export.text(state.editor.passage, state.editor.words.value))
+  io.save(@export, export.text(state.editor.passage, state.editor.list.value))
 }
 
 fn Files.write_page(self, path: Path, state: App) {
   claim before io.save(_, bytes, _) {
     Files.check_page_distinct returned _
-      and bytes == page.text(state.editor.passage, state.editor.words.value).bytes
+      and bytes == page.text(state.editor.passage, state.editor.list.value).bytes
   }
 
   @check_page_distinct(path)
-  io.save(path, page.text(state.editor.passage, state.editor.words.value))
+  io.save(path, page.text(state.editor.passage, state.editor.list.value))
 }
 
 // Writes the export and any page, each even if the other fails, and returns what to tell the user.
@@ -189,7 +185,7 @@ fn save_copy(draft: Str) -> Path {
 // Keeps unsaved work when the editor is stopped with no chance to ask. The draft's own file is left
 // alone, since she may not have wanted these changes.
 pub fn Files.rescue(self, edit state: App) {
-  @save_words(edit state) catch e {
+  @save_list(edit state) catch e {
     io.print_error("thai-editor: your new names weren't saved: {e}")
   }
 

@@ -55,7 +55,7 @@ fn main() -> u8 {
   options = cli.read<Options>("thai-editor") catch e { return cli.report(e) }
   paths = Files {
     draft: options.draft.path(),
-    words: options.words.path(),
+    list: options.words.path(),
     export: options.export.path(),
     page: options.page?.path(),
   }

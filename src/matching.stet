@@ -77,7 +77,7 @@ fn unlisted_kind(kinds: [Kind]) -> WordKind {
 }
 
 // Returns the candidates in order of where they start, and then of where they end.
-fn candidates(chars: [Char], kinds: [Kind], possible: [Gap], words: WordList) -> List<Candidate> {
+fn candidates(chars: [Char], kinds: [Kind], possible: [Gap], listed: WordList) -> List<Candidate> {
   require possible.size == chars.size + 1
   claim every candidate in result {
     candidate.word.from < candidate.word.to <= chars.size
@@ -96,7 +96,7 @@ fn candidates(chars: [Char], kinds: [Kind], possible: [Gap], words: WordList) ->
     unknown_letters = kinds[from..next].count(letter => letter is :thai)
     cost = Cost { unknown_letters, words: 1, outside_names: next - from }
     found.push(Candidate { word: Word { from, to: next, kind }, cost })
-    words.each_prefix(chars[from..], (size, is_in_name) => {
+    listed.each_prefix(chars[from..], (size, is_in_name) => {
       if possible[from + size].is_boundary {
         word = Word { from, to: from + size, kind: :listed }
         outside_names = if is_in_name { 0 } else { size }
@@ -161,12 +161,12 @@ fn straddled_gaps(found: [Candidate], kinds: [Kind], cost_after: [Cost]) -> List
 
 // Returns the words of a run, which cover it. `kinds` has one for each character, and `possible`
 // has the gaps, including the two ends.
-pub fn divide(chars: [Char], kinds: [Kind], possible: [Gap], words: WordList) -> List<Word> {
+pub fn divide(chars: [Char], kinds: [Kind], possible: [Gap], listed: WordList) -> List<Word> {
   require possible.size == chars.size + 1
   claim tiles(result, chars.size)
   claim every word in result { possible[word.to].is_boundary }
 
-  found = candidates(chars, kinds, possible, words)
+  found = candidates(chars, kinds, possible, listed)
 
   // For each gap, the cheapest way to read the rest of the run, and the longest word that starts
   // it.

@@ -65,7 +65,7 @@ test "ฯลฯ is one sign, and isn't an unknown word" {
 test "a split inside ฯลฯ stands, and teaches the list nothing" {
   for notation in ["สปา ฯ^ลฯ", "สปา ฯล^ฯ"] {
     state = pressed(notation, "K")
-    expect exported(state) == notation.replace("^", "|") and state.editor.added_words.is_empty()
+    expect exported(state) == notation.replace("^", "|") and state.editor.added_entries.is_empty()
   }
 }
 

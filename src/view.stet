@@ -177,7 +177,7 @@ fn status(state: App) -> List<Run> {
 fn rival_text(current: Editor, word: Word) -> Text {
   (start, end) = current.passage.paragraph_at(word.from)
   paragraph = current.passage.slice(start, end)
-  rival = reading.rival(paragraph, current.words.value, word.moved_by(-start))
+  rival = reading.rival(paragraph, current.list.value, word.moved_by(-start))
   rival.map(other => paragraph.text(other.from, other.to)).join(divider_text(:found))
 }
 

@@ -34,12 +34,12 @@ data Node { ends_entry: Bool = false, part_count: Size = 0 }
 fn Node.is_listed(self) -> Bool { @ends_entry or @part_count > 0 }
 
 pub fn WordList.parse(file: Str) -> WordList {
-  var words = WordList {}
+  var list = WordList {}
   for line in file.split('\n') {
-    if entry_on(line) is some(entry) { words.set(entry, is_listed: true) }
+    if entry_on(line) is some(entry) { list.set(entry, is_listed: true) }
   }
 
-  words
+  list
 }
 
 // Returns the text as the list spells a name.
