@@ -110,7 +110,7 @@ test "rows fit, lose nothing, and only cut a word that fills one" (
     if index == 0 or source.chars[start - 1] == '\n' { continue }
     expect not is_above_or_below(source.chars[start])
     if not whole.gaps[start].is_boundary {
-      word = whole.word_at(start) else panic("a gap that's no boundary is in a word")
+      word = reading.word_across(whole, start) else panic("a gap that's no boundary is in a word")
       expect word.from <= rows[index - 1][0].at
       expect cells.filter(cell => word.from <= cell.at < word.to).sum(cell => cell.width) > width
     }

@@ -64,7 +64,9 @@ fn check_page(source: Passage, listed: WordList) {
   whole = reading.of(source, listed)
   var kept = found_names.among(source, whole.words, listed) + pairs_in_export(source, listed)
   for at, decision in source.decisions {
-    if decision is :join and whole.gaps[at] is :in_word and whole.word_at(at) is some(word) {
+    if decision is :join
+        and whole.gaps[at] is :in_word
+        and reading.word_across(whole, at) is some(word) {
       kept.push(Span { from: word.from, to: word.to })
     }
   }

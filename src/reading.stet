@@ -97,11 +97,6 @@ fn proposed_words(source: Passage, possible: [Gap], listed: WordList) -> List<Wo
   words
 }
 
-// Returns the word that starts at this gap or spans it.
-pub fn Reading.word_at(self, at: Size) -> Word? {
-  @words.get(@words.partition_point(word => word.to <= at))
-}
-
 // Returns the words that the best rival of a doubtful word has in its place, and in place of any
 // neighbors that it takes letters from.
 pub fn rival(source: Passage, listed: WordList, doubtful: Word) -> List<Word> {

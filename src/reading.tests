@@ -1,6 +1,11 @@
 import ./lists { small_list }
 import ./notation { Piece, is_above_or_below, passage_of, spelled }
 
+// Returns the word that has this gap inside it.
+pub fn word_across(found: Reading, at: Size) -> Word? {
+  found.words.first_where(word => word.from < at < word.to)
+}
+
 // Draws the words with a / between them, and a ? after each unknown one.
 fn drawn(notation: Str, listed: WordList = small_list()) -> Text {
   source = passage_of(notation)
